@@ -1,0 +1,115 @@
+// Where things are in a workbook, and how that's written in A1 notation.
+
+// These are the limits of the notation, whose last cell is XFD1048576.
+pub const last_row = 1_048_576
+pub const last_column = 16_384
+
+// A line is a row or a column. Both are numbered from 1.
+pub type Line = Int where 1 <= it <= last_row
+
+pub table Axis | noun: Str {
+  rows         | "row"
+  columns      | "column"
+}
+
+pub fn Axis.other(self) -> Axis {
+  if self is :rows { :columns } else { :rows }
+}
+
+// A line as a spreadsheet shows it: a number for a row, and letters for a column.
+pub fn Axis.line_name(self, line: Line) -> Text {
+  if self is :rows { return "{line}" }
+  var letters = "", rest: Int = line
+  while rest > 0 {
+    letters.insert(0, "{Char(u8('A' + (rest - 1) % 26))}")
+    rest = (rest - 1) / 26
+  }
+
+  letters
+}
+
+// Neighboring lines, including both ends.
+pub data Span { first: Line, last: Line } where first <= last
+
+pub fn Span.between(one: Line, other: Line) -> Span {
+  Span { first: min(one, other), last: max(one, other) }
+}
+
+pub fn Span.of_line(line: Line) -> Span { Span { first: line, last: line } }
+pub fn Span.has(self, line: Int) -> Bool { @first <= line <= @last }
+pub fn Span.count(self) -> Int { @last - @first + 1 }
+pub fn Span.is_single(self) -> Bool { @first == @last }
+
+// One cell's position. `sheet` is an index into its workbook's sheets.
+pub data Place { sheet: Size, row: Line, column: Line }
+
+pub fn Place.line(self, axis: Axis) -> Line {
+  if axis is :rows { @row } else { @column }
+}
+
+pub fn Place.name(self) -> Text { "{Axis.columns.line_name(@column)}{@row}" }
+
+// A rectangle of cells on one sheet.
+pub data Area { sheet: Size, rows: Span, columns: Span }
+
+pub fn Area.of_place(place: Place) -> Area {
+  Area { sheet: place.sheet, rows: Span.of_line(place.row), columns: Span.of_line(place.column) }
+}
+
+pub fn Area.span(self, axis: Axis) -> Span {
+  if axis is :rows { @rows } else { @columns }
+}
+
+pub fn Area.is_single(self) -> Bool { @rows.is_single() and @columns.is_single() }
+
+pub fn Area.top_left(self) -> Place {
+  Place { sheet: @sheet, row: @rows.first, column: @columns.first }
+}
+
+pub fn Area.has(self, place: Place) -> Bool {
+  place.sheet == @sheet and @rows.has(place.row) and @columns.has(place.column)
+}
+
+pub fn Area.name(self) -> Text {
+  left = Axis.columns.line_name(@columns.first)
+  right = Axis.columns.line_name(@columns.last)
+  if @rows.count() == last_row { return "{left}:{right}" }
+  if @columns.count() == last_column { return "{@rows.first}:{@rows.last}" }
+  if @is_single() { "{left}{@rows.first}" } else { "{left}{@rows.first}:{right}{@rows.last}" }
+}
+
+fn parse_row(text: Str) -> Line? { Line.of(try text.trim_prefix("$").parse_digits(10)) }
+
+fn parse_column(text: Str) -> Line? {
+  var number = 0
+  for letter in text.trim_prefix("$").bytes {
+    if not letter.is_letter() { return none }
+    number = number * 26 + Int(letter.lower_ascii()) - Int('a') + 1
+    if number > last_column { return none }
+  }
+
+  Line.of(number)
+}
+
+// Reads an address such as B7 or $b$7.
+pub fn parse_place(text: Str, sheet: Size) -> Place? {
+  row_start = try text.bytes.find_where(byte => byte.is_digit())
+  column = try parse_column(text[..row_start].trim_suffix("$"))
+  Place { sheet, row: try parse_row(text[row_start..]), column }
+}
+
+// Reads B7, B2:D7, whole columns such as B:D, or whole rows such as 2:7.
+pub fn parse_area(text: Str, sheet: Size) -> Area? {
+  (start, some(end)) = text.cut(':') else return Area.of_place(try parse_place(text, sheet))
+  if parse_place(start, sheet) is some(one) and parse_place(end, sheet) is some(other) {
+    rows = Span.between(one.row, other.row)
+    return Area { sheet, rows, columns: Span.between(one.column, other.column) }
+  }
+
+  if parse_column(start) is some(one) and parse_column(end) is some(other) {
+    return Area { sheet, rows: Span.between(1, last_row), columns: Span.between(one, other) }
+  }
+
+  rows = Span.between(try parse_row(start), try parse_row(end))
+  Area { sheet, rows, columns: Span.between(1, last_column) }
+}

@@ -1,0 +1,203 @@
+// Splits a formula into its logic and the cells that it reads. Nothing is ever calculated.
+import scan
+import unicode
+import ./address { Area }
+import ./number
+
+pub data Reference { area: Area }
+
+pub data Formula {
+  // The formula's tokens, with a placeholder for each reference. Spacing, the case of names and the
+  // spelling of numbers make no difference to it.
+  shape: Text = "",
+  references: List<Reference> = [],
+  // True if it's only arithmetic on typed numbers, such as =1200+50.
+  is_constant: Bool = true,
+}
+
+pub table FormulaError | message: Str {
+  empty                | "the formula is empty"
+  unclosed_quote       | "the formula has a quote that isn't closed"
+  unbalanced           | "the formula's brackets don't match"
+  missing_bang         | "the formula has a quoted sheet name with no ! after it"
+}
+
+// Each listed sheet's index, by `sheet_key`.
+pub type SheetIndex = Map<Text, Size>
+
+pub fn sheet_key(name: Str) -> Text { unicode.lower(name) }
+
+const spaces = ascii_set(" \t")
+const word_marks = ascii_set("_.$\\")
+const error_letters = ascii_set_where(c => c is 'a'..='z' | 'A'..='Z' | '0'..='9' | '/' | '_')
+
+type Parser { input: scan.Scanner, home: Size, formula: Formula = Formula {}, depth: Int = 0 }
+
+// Parses the text after the equals sign of a formula on the sheet `home`.
+pub fn parse(text: Str, home: Size, sheets: SheetIndex) -> Formula {
+  var parser = Parser { input: scan.new(text), home }
+  loop {
+    parser.input.skip_while(spaces)
+    next = parser.input.peek_byte() else break
+    match next {
+      '"' => parser.read_string()
+      '#' => parser.read_error_value()
+      else => if next == '\'' or next == '[' or is_word_byte(next) {
+        parser.read_operand(sheets)
+      } else {
+        parser.read_symbol(next)
+      }
+    }
+  }
+
+  if parser.depth != 0 { fail FormulaError.unbalanced }
+  if parser.formula.shape.is_empty() { fail FormulaError.empty }
+  take parser.formula
+}
+
+fn is_word_byte(byte: u8) -> Bool {
+  byte >= 128 or byte.is_letter() or byte.is_digit() or word_marks.has(byte)
+}
+
+// A listing's line can't hold a line break, so two different runs of tokens never share a shape.
+fn Parser.add_token(edit self, token: Str) {
+  @formula.shape.add(token)
+  @formula.shape.push('\n')
+}
+
+fn Parser.add_name(edit self, name: Str) {
+  @formula.is_constant = false
+  @add_token(unicode.lower(name))
+}
+
+fn Parser.add_reference(edit self, area: Area) {
+  @formula.is_constant = false
+  @formula.references.push(Reference { area })
+  @add_token("")
+}
+
+fn Parser.read_symbol(edit self, symbol: u8) {
+  _ = @input.next()
+  if symbol == '(' { @depth += 1 }
+  if symbol == ')' { @depth -= 1 }
+  if @depth < 0 { fail FormulaError.unbalanced }
+  @add_token("{Char(symbol)}")
+}
+
+fn Parser.read_string(edit self) {
+  @formula.is_constant = false
+  text = eat_quoted(edit @input, '"')
+  @add_token("\"{text}")
+}
+
+// Reads #N/A, #DIV/0! and the like. #REF!B2 is what's left of a reference to a deleted sheet.
+fn Parser.read_error_value(edit self) {
+  start = @input.offset()
+  _ = @input.eat("#")
+  @input.skip_while(error_letters)
+  if @input.eat("!") { _ = eat_area(edit @input, "", 0) } else { _ = @input.eat("?") }
+  @add_name(@input.text_since(start))
+}
+
+// Reads a reference, a function's name, a number or some other name.
+fn Parser.read_operand(edit self, sheets: SheetIndex) {
+  start = @input.offset()
+  if eat_sheet_name(edit @input) is some(name) {
+    area = eat_area(edit @input, @input.text_since(start), 0)
+    @add_sheet_reference(name, area, sheets)
+  } else if eat_area(edit @input, "", @home) is some(area) {
+    @add_reference(area)
+  } else {
+    word = eat_word(edit @input)
+    if is_cut_at_exponent(word) and (@input.eat("+") or @input.eat("-")) {
+      _ = eat_word(edit @input)
+    }
+
+    whole = @input.text_since(start)
+    if number.canonical(whole) is some(value) { @add_token(value) } else { @add_name(whole) }
+  }
+}
+
+fn is_cut_at_exponent(word: Str) -> Bool {
+  (word.ends_with("e") or word.ends_with("E")) and number.canonical(word + "0") is not none
+}
+
+// A sheet that isn't listed can't be aligned, so a reference to it is compared as it's written.
+fn Parser.add_sheet_reference(edit self, name: Str, area: Area?, sheets: SheetIndex) {
+  // In a run of sheets, such as 'Week 1:Week 9'!B2, the reference goes by the last one.
+  (first, last) = name.cut_last(':')
+  if area is some(found) and sheets.get(sheet_key(last else first)) is some(sheet) {
+    if last is not none { @add_name("{first}:") }
+    @add_reference(Area { ..found, sheet })
+  } else {
+    @add_name("{name}!{area.map(found => found.name()) else ""}")
+  }
+}
+
+// Returns what's between two quotes. Inside them, a doubled quote stands for one.
+fn eat_quoted(edit input: scan.Scanner, quote: Ascii) -> Text {
+  mark = "{Char(quote)}"
+  _ = input.eat(mark)
+  var text = ""
+  loop {
+    text.add(input.eat_until(quote))
+    if not input.eat(mark) { fail FormulaError.unclosed_quote }
+    if not input.eat(mark) { return text }
+    text.add(mark)
+  }
+}
+
+// A word takes in anything in square brackets, as in Costs[Unit price] and [Last year]Budget.
+fn eat_word(edit input: scan.Scanner) -> Str {
+  start = input.offset()
+  var depth = 0
+  while input.peek_byte() is some(byte) and (depth > 0 or byte == '[' or is_word_byte(byte)) {
+    if byte == '[' { depth += 1 }
+    if byte == ']' { depth -= 1 }
+    if byte == '\'' { _ = input.next() }  // This escapes the next character.
+    _ = input.next()
+  }
+
+  if depth > 0 { fail FormulaError.unbalanced }
+  input.text_since(start)
+}
+
+// Reads Budget! or 'Cost centers'!, and otherwise leaves the input as it was.
+fn eat_sheet_name(edit input: scan.Scanner) -> Text? {
+  if input.peek_byte() == '\'' {
+    name = eat_quoted(edit input, '\'')
+    if not input.eat("!") { fail FormulaError.missing_bang }
+    return name
+  }
+
+  var ahead = input
+  name = eat_word(edit ahead)
+  if not ahead.eat("!") { return none }
+  input = ahead
+  name
+}
+
+// Reads a cell or a range, and otherwise leaves the input as it was. A range may repeat its sheet's
+// `prefix` after the colon.
+fn eat_area(edit input: scan.Scanner, prefix: Str, sheet: Size) -> Area? {
+  var after_start = input
+  start = eat_word(edit after_start)
+  var after_end = after_start
+  if after_end.eat(":") {
+    _ = after_end.eat(prefix)
+    end = eat_word(edit after_end)
+    if not is_at_call_or_sheet(after_end)
+        and address.parse_area("{start}:{end}", sheet) is some(area) {
+      input = after_end
+      return area
+    }
+  }
+
+  if is_at_call_or_sheet(after_start) { return none }
+  area = try address.parse_area(start, sheet)
+  input = after_start
+  area
+}
+
+// LOG10( and Jan:Dec! only look like addresses.
+fn is_at_call_or_sheet(input: scan.Scanner) -> Bool { input.peek_byte() is some('(' | '!') }

@@ -1,0 +1,50 @@
+fn parsed(text: Str) -> Formula {
+  parse(text, 0, Map.of_pairs([("budget", Size(0)), ("ann's costs", Size(1)), ("dec", Size(2))]))
+}
+
+fn areas_in(text: Str) -> Text {
+  parsed(text).references.map(each => "{each.area.sheet}/{each.area.name()}").join(" ")
+}
+
+test "references are found" {
+  expect areas_in("SUM($B$2:b8)*C1") == "0/B2:B8 0/C1"
+  expect areas_in("'Ann''s costs'!A1+BUDGET!B:C+2:3") == "1/A1 0/B:C 0/2:3"
+  expect areas_in("SUM(Dec!A1:Dec!B2)") == "2/A1:B2"
+  expect areas_in(each("SUM(Jan:Dec!B2)", "SUM('Week 1:Dec'!B2)")) == "2/B2"
+  expect areas_in("A1:INDEX(B1:B9,2)") == "0/A1 0/B1:B9"
+}
+
+test "what only looks like a reference isn't one" {
+  expect areas_in(each(`"A1 ""B2"""`, "LOG10(1E+5)", "Costs[A1]", "Rate_A1", "#REF!A1")) == ""
+  expect areas_in(each("Elsewhere!A1", "[Last year]Budget!A1", "Budget!#REF!")) == ""
+}
+
+test "spelling doesn't change a shape" {
+  expect parsed("sum( $A$1:A9 ) * 1.50").shape == parsed("SUM(C3:D4)*15E-1").shape
+  expect parsed("'elsewhere'!$A$1").shape == parsed("Elsewhere!A1").shape
+}
+
+test "logic changes a shape" {
+  (one, other) = each(
+    ("A1+A2", "A1-A2"),
+    ("A1*2", "A1*3"),
+    (`IF(A1,"a")`, `IF(A1,"A")`),
+    (`"a b"`, `"ab"`),
+    (`"1"`, "1"),
+    ("A1", "#REF!"),
+    ("Elsewhere!A1", "Elsewhere!A2"),
+  )
+  expect parsed(one).shape != parsed(other).shape
+}
+
+test "arithmetic on typed numbers is a constant" {
+  expect parsed("(1200+50)*5%").is_constant
+  expect not parsed(each("A1", "TODAY()", "Rate", "Elsewhere!A1")).is_constant
+}
+
+test "a damaged formula is refused" {
+  expect parsed(" ") fails FormulaError.empty
+  expect parsed(each(`"a`, "'a!A1")) fails FormulaError.unclosed_quote
+  expect parsed(each("SUM(A1", ")(", "Costs[a")) fails FormulaError.unbalanced
+  expect parsed("'a'A1") fails FormulaError.missing_bang
+}

@@ -1,0 +1,92 @@
+// One copy of the spreadsheet: its sheets, and the cells that aren't blank.
+import ./address { Area, Place }
+import ./formula { Formula, Reference }
+
+// A number is held in its canonical spelling.
+pub type Content = number(Text) | text(Text) | formula(Formula)
+
+// `source` is the content as the listing has it.
+pub data Cell { place: Place, source: Text, content: Content }
+
+pub fn Cell.references(self) -> [Reference] {
+  if @content is :formula(formula) { formula.references } else { [] }
+}
+
+pub fn Cell.is_text(self) -> Bool { @content is :text(_) }
+
+// Whether the cell works its value out. A formula such as =1200+50 is only a way to type a number.
+pub fn Cell.has_logic(self) -> Bool { @content is :formula(formula) and not formula.is_constant }
+
+// Whether two cells are the same, apart from where their references point.
+pub fn Cell.looks_like(self, other: Cell) -> Bool {
+  match (@content, other.content) {
+    (:number(a), :number(b)) | (:text(a), :text(b)) => a == b
+    (:formula(a), :formula(b)) => a.shape == b.shape and a.references.size == b.references.size
+    else => false
+  }
+}
+
+pub type Workbook {
+  pub readonly sheet_names: List<Text>,
+  // These are sorted by sheet, column and row. A cell's index here is its id.
+  pub readonly cells: List<Cell>,
+  ids: Map<Place, Size>,
+}
+
+// The ids from `start` up to, but not including, `end`.
+pub data Stretch { start: Size, end: Size }
+
+fn sort_key(sheet: Int, column: Int, row: Int) -> Int {
+  (sheet * (address.last_column + 2) + column) * (address.last_row + 2) + row
+}
+
+fn Cell.sort_key(self) -> Int { sort_key(@place.sheet, @place.column, @place.row) }
+
+// No two of the cells may be in the same place.
+pub fn Workbook.new(take sheet_names: List<Text>, take cells: List<Cell>) -> Workbook {
+  cells.sort_by_int(cell => cell.sort_key())
+  var ids = Map<Place, Size>()
+  for id, cell in cells { ids[cell.place] = id }
+  Workbook { sheet_names, cells, ids }
+}
+
+pub fn Workbook.id_at(self, place: Place) -> Size? { @ids.get(place) }
+pub fn Workbook.cell_at(self, place: Place) -> read Cell? { @cells[try @ids.get(place)] }
+
+fn Workbook.first_id_from(self, sheet: Int, column: Int, row: Int) -> Size {
+  key = sort_key(sheet, column, row)
+  @cells.partition_point(cell => cell.sort_key() < key)
+}
+
+pub fn Workbook.cells_on(self, sheet: Size) -> [Cell] {
+  @cells[@first_id_from(sheet, 0, 0)..@first_id_from(sheet + 1, 0, 0)]
+}
+
+// Returns the cells in an area, a column at a time. Blank columns cost nothing.
+pub fn Workbook.stretches_in(self, area: Area) -> List<Stretch> {
+  var stretches = List<Stretch>(), id = @first_id_from(area.sheet, area.columns.first, 0)
+  while @cells.get(id) is some(cell) and cell.place.sheet == area.sheet {
+    column = cell.place.column
+    if column > area.columns.last { break }
+    start = @first_id_from(area.sheet, column, area.rows.first)
+    end = @first_id_from(area.sheet, column, area.rows.last + 1)
+    if start < end { stretches.push(Stretch { start, end }) }
+    id = @first_id_from(area.sheet, column + 1, 0)
+  }
+
+  stretches
+}
+
+test "an area's cells are found" (places: List<(u8, u8, Bool)>, corners: [u8; 4]) {
+  spots = Set.of(places.map(((row, column, is_second)) => {
+    Place { sheet: if is_second { 1 } else { 0 }, row: 1 + row % 5, column: 1 + column % 5 }
+  }))
+
+  book = Workbook(["a", "b"], spots.map(place => Cell { place, source: "", content: :text("") }))
+  rows = address.Span.between(1 + corners[0] % 6, 1 + corners[1] % 6)
+  columns = address.Span.between(1 + corners[2] % 6, 1 + corners[3] % 6)
+  area = Area { sheet: each(0, 1), rows, columns }
+
+  found = book.stretches_in(area).flat_map(each => copy book.cells[each.start..each.end])
+  expect found == book.cells.filter(cell => area.has(cell.place))
+}

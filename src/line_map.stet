@@ -1,0 +1,127 @@
+// How one sheet's rows, or its columns, correspond between the copies, and what that does to a
+// reference. Only lines that hold something are paired, since blank ones can't be told apart.
+import ./address { Line, Span }
+import ./pairing { Pairing }
+
+// A line that's in both copies. A run is a longest series of these that are neighbors in both, if
+// blank, inserted and deleted lines are ignored. So only a move breaks a run.
+data Survivor { line: Line, partner: Line, run_end: Size }
+
+// The lines of one copy, in order.
+pub type Side { pub readonly used: List<Line>, survivors: List<Survivor> }
+
+pub type LineMap {
+  pub readonly pairing: Pairing<Line>,
+  pub readonly before: Side,
+  pub readonly after: Side,
+}
+
+// The lists have the lines that hold something in each copy, in order.
+pub fn LineMap.new(
+  take before: List<Line>,
+  take after: List<Line>,
+  take pairing: Pairing<Line>,
+) -> LineMap {
+  old_side = Side(before, pairing.forward)
+  new_side = Side(after, pairing.backward)
+  LineMap { pairing, before: old_side, after: new_side }
+}
+
+fn Side.new(take used: List<Line>, partners: Map<Line, Line>) -> Side {
+  var survivors =
+    used.filter_map(line => Survivor { line, partner: try partners.get(line), run_end: 0 })
+  ordered = survivors.map(survivor => survivor.partner).sorted()
+  for index in reverse 0..survivors.size {
+    following = ordered.get(ordered.partition_point(line => line <= survivors[index].partner))
+    survivors[index].run_end = if survivors.get(index + 1) is some(next)
+        and next.partner == following {
+      next.run_end
+    } else {
+      index + 1
+    }
+  }
+
+  Side { used, survivors }
+}
+
+pub fn Side.is_blank(self, line: Line) -> Bool {
+  @used.get(@used.partition_point(each => each < line)) != line
+}
+
+// Counts the survivors that come before a line.
+fn Side.rank(self, line: Int) -> Size { @survivors.partition_point(each => each.line < line) }
+
+// How the survivors in a span relate to a span in the other copy.
+pub data Overlap {
+  kept: Int = 0,             // how many have their partner in the other span
+  strays: List<Span> = [],   // the rest
+  splits_run: Bool = false,  // whether some run has both kinds
+}
+
+// This goes a run at a time, so that a long column of running totals doesn't take quadratic time.
+pub fn Side.overlap(self, span: Span, other: Span) -> Overlap {
+  var overlap = Overlap {}, start = @rank(span.first)
+  end = @rank(span.last + 1)
+  while start < end {
+    run = @survivors[start..min(@survivors[start].run_end, end)]
+    low = run.partition_point(each => each.partner < other.first)
+    high = run.partition_point(each => each.partner <= other.last)
+    if low > 0 {
+      overlap.strays.push(Span.between(run[0].line, run[low - 1].line))
+    }
+
+    if high < run.size {
+      overlap.strays.push(Span.between(run[high].line, run[run.size - 1].line))
+    }
+
+    if 0 < high - low < run.size { overlap.splits_run = true }
+    overlap.kept += high - low
+    start += run.size
+  }
+
+  overlap
+}
+
+// Whether moving, inserting and deleting lines explains why a reference that spanned `before` now
+// spans `after`. If not, somebody pointed it somewhere else.
+pub fn LineMap.follows(self, before: Span, after: Span) -> Bool {
+  // A reference whose ends went where their lines went has followed them.
+  claim if @pairing.new_of(before.first) is some(first)
+      and @pairing.new_of(before.last) is some(last) {
+    if after.first == min(first, last) and after.last == max(first, last) { result }
+  }
+
+  // The harm: a reference to one line that now points at any other line never passes.
+  claim if before.first == before.last and @pairing.new_of(before.first) is some(partner) {
+    if after.first != partner or after.last != partner { not result }
+  }
+
+  if @moved_ends(before) == after { return true }
+  if before.is_single() {
+    return after.is_single() and @stands_in(before.first, after.first)
+  }
+
+  // A range also survives the loss of an end, or a sort. A move takes whole runs in or out of it,
+  // whereas a hand that drags its edge cuts through one.
+  outgoing = @before.overlap(before, after)
+  if outgoing.splits_run or @after.overlap(after, before).splits_run { return false }
+  outgoing.kept > 0 or @stands_in(before.first, after.first) or @stands_in(before.last, after.last)
+}
+
+// Where a span's ends are now, if both survived.
+pub fn LineMap.moved_ends(self, before: Span) -> Span? {
+  Span.between(try @pairing.new_of(before.first), try @pairing.new_of(before.last))
+}
+
+// Whether two lines that have no partners could be the same line: both are blank, or it was filled
+// in, cleared or typed over where it stood.
+fn LineMap.stands_in(self, before: Line, after: Line) -> Bool {
+  if not @pairing.are_free(before, after) { return false }
+  if @before.is_blank(before) and @after.is_blank(after) { return true }
+
+  // It's enough that the neighbors on one side match.
+  (old_rank, new_rank) = (@before.rank(before), @after.rank(after))
+  [-1, 0].any(side => {
+    @before.survivors.get(old_rank + side)?.partner == @after.survivors.get(new_rank + side)?.line
+  })
+}

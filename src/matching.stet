@@ -2,6 +2,7 @@
 // named here by their indexes in the two lists. A poor guess makes a report longer, but can't hide
 // an edit.
 import diff
+import ./in_place
 import ./pairing { Pairing }
 import ./profile { Census, Likeness, Profile }
 
@@ -17,17 +18,24 @@ pub fn match_lines(before: [Profile], after: [Profile]) -> Pairing<Size> {
   var matcher = Matcher { before, after, pairs: Pairing() }
   matcher.pair_unique(line => line.content)
   matcher.pair_unique(identity)
-  if matcher.is_done() { return take matcher.pairs }
+  matcher.pair_the_rest()
+  in_place.prefer_edits(before, after, edit matcher.pairs)
 
-  census = Census(before, after)
-  matcher.pair_mutual_favorites(census)
-  matcher.pair_equal_neighbors(identity)
-  matcher.pair_equal_anywhere(identity)
-  matcher.pair_equal_neighbors(line => line.content)
-  matcher.pair_mutual_favorites(census)
-  matcher.pair_similar_neighbors(census)
-  matcher.pair_equal_anywhere(line => line.content)
+  // That may have left a line without the partner that it had by coincidence.
+  matcher.pair_the_rest()
   take matcher.pairs
+}
+
+fn Matcher.pair_the_rest(edit self) {
+  if @is_done() { return }
+  census = Census(@before, @after)
+  @pair_mutual_favorites(census)
+  @pair_equal_neighbors(identity)
+  @pair_equal_anywhere(identity)
+  @pair_equal_neighbors(line => line.content)
+  @pair_mutual_favorites(census)
+  @pair_similar_neighbors(census)
+  @pair_equal_anywhere(line => line.content)
 }
 
 // Tells apart lines that hold the same things by the formulas that read them.

@@ -61,3 +61,14 @@ test "a stretch longer than the window is paired to its end" {
   after = List.filled_by(300, index => "{1000 + index}").join(",")
   expect matched(before, after) == before.replace(",", " ")
 }
+
+test "a number that turns up in another line isn't a move" {
+  expect matched("a, r 1, b, c, r 2, d", each("a, r 2, b, c, r 3, d", "a, r 2, b, c, r 1, d"))
+    == "0 1 2 3 4 5"
+  expect matched("1, 2, 3, 4", each("1, 3, 9, 4", "1, 3, 2, 4", "7, 2, 3, 1")) == "0 1 2 3"
+}
+
+test "it is a move if the readers or many numbers went along" {
+  expect matched("1, 2 @r, 3, 4", "1, 3, 2 @r, 4") == "0 2 1 3"
+  expect matched("1 2 3, 4 5 6", "4 5 6, 1 2 3") == "1 0"
+}

@@ -1,9 +1,13 @@
 // Undoes moves that are only coincidences. If one department's rent goes from 100 to 200 while
 // another's goes from 200 to 300, the two rows with 200 match exactly, and yet nothing moved.
 import ./pairing { Pairing }
-import ./profile { Profile }
+import ./profile { Feature, Profile }
 
-// An explanation costs 1 for each feature that differs, and these amounts for the rest.
+// What each part of an explanation costs. Changed logic is less likely than a move or a new number.
+fn cost_of(feature: Feature) -> Int {
+  if feature.kind is :shape | :targets { 3 } else { 1 }
+}
+
 const move_cost = 2
 const unpaired_cost = 1
 const other_readers_cost = 6
@@ -37,8 +41,8 @@ pub fn prefer_edits(before: [Profile], after: [Profile], edit pairs: Pairing<Siz
 }
 
 fn edit_cost(before: Profile, after: Profile) -> Int {
-  var cost = max(before.features.size, after.features.size)
-  before.each_shared(after, _ => cost -= 1)
+  var cost = max(before.features.sum(cost_of), after.features.sum(cost_of))
+  before.each_shared(after, feature => cost -= cost_of(feature))
   if before.readers == after.readers { cost } else { cost + other_readers_cost }
 }
 
@@ -68,10 +72,10 @@ fn cost_as_paired(
       cost += edit_cost(before[from], after[partner])
       if moved.has(from) { cost += move_cost }
     } else {
-      cost += unpaired_cost + before[from].features.size
+      cost += unpaired_cost + before[from].features.sum(cost_of)
     }
 
-    if pairs.old_of(to) is none { cost += unpaired_cost + after[to].features.size }
+    if pairs.old_of(to) is none { cost += unpaired_cost + after[to].features.sum(cost_of) }
   }
 
   cost

@@ -17,6 +17,11 @@ pub fn mix(hash: u64, more: u64) -> u64 { splitmix.mix(splitmix.mix(hash) +% mor
 // same sums, and a line that none reads has zeros.
 pub data Readers { all: u64 = 0, ranges: u64 = 0 }
 
+pub fn Readers.add(edit self, all: u64, ranges: u64) {
+  @all = @all +% all
+  @ranges = @ranges +% ranges
+}
+
 pub data Profile {
   features: List<Feature>,  // sorted by hash
   content: u64,             // a hash of all the features

@@ -1,0 +1,198 @@
+// Aligns the rows and columns of two copies. Rows are easier to recognize once columns are paired,
+// and the other way around, so this goes back and forth until neither changes.
+import ./address { Area, Axis, Line, Place, Span }
+import ./line_map { LineMap }
+import ./matching
+import ./pairing { Pairing }
+import ./profile { Feature, Profile, Readers, mix }
+import ./sheets
+import ./workbook { Cell, Workbook }
+
+// Two or three rounds usually settle it, but lines that are all alike can go on trading partners.
+const max_rounds = 5
+
+pub type Version = before | after
+
+pub type Alignment {
+  pub readonly sheets: Pairing<Size>,
+  maps: Map<(Size, Axis), LineMap>,  // by the sheet's index in the new copy
+}
+
+pub fn Alignment.new(before: Workbook, after: Workbook) -> Alignment {
+  var alignment = Alignment { sheets: sheets.pair_sheets(before, after), maps: Map() }
+  for _ in 0..max_rounds {
+    columns_changed = alignment.refine(before, after, :columns)
+    rows_changed = alignment.refine(before, after, :rows)
+    if not columns_changed and not rows_changed { break }
+  }
+
+  alignment
+}
+
+// Returns none for a sheet that's only in the new copy.
+pub fn Alignment.lines(self, new_sheet: Size, axis: Axis) -> read LineMap? {
+  @maps.get((new_sheet, axis))
+}
+
+pub fn Alignment.new_place(self, place: Place) -> Place? {
+  sheet = try @sheets.new_of(place.sheet)
+  row = try (try @lines(sheet, :rows)).pairing.new_of(place.row)
+  Place { sheet, row, column: try (try @lines(sheet, :columns)).pairing.new_of(place.column) }
+}
+
+pub fn Alignment.old_place(self, place: Place) -> Place? {
+  row = try (try @lines(place.sheet, :rows)).pairing.old_of(place.row)
+  column = try (try @lines(place.sheet, :columns)).pairing.old_of(place.column)
+  Place { sheet: try @sheets.old_of(place.sheet), row, column }
+}
+
+// Whether a reference to `before` became one to `after` only by following its cells.
+pub fn Alignment.follows(self, before: Area, after: Area) -> Bool {
+  @sheets.new_of(before.sheet) == after.sheet
+    and @lines(after.sheet, :rows) is some(rows)
+    and rows.follows(before.rows, after.rows)
+    and @lines(after.sheet, :columns) is some(columns)
+    and columns.follows(before.columns, after.columns)
+}
+
+// Pairs every sheet's lines along one axis afresh, and returns whether any pair changed.
+fn Alignment.refine(edit self, before: Workbook, after: Workbook, axis: Axis) -> Bool {
+  sightings = @sightings(before, after, axis)
+  var has_changed = false
+  for old_sheet, new_sheet in copy @sheets.forward {
+    seen = sightings[new_sheet][..]
+    (old_lines, olds) = @profiles(before.cells_on(old_sheet), :before, axis, seen)
+    (new_lines, news) = @profiles(after.cells_on(new_sheet), :after, axis, seen)
+    var pairs = Pairing<Line>()
+    for from, to in matching.match_lines(olds, news).forward {
+      pairs.link(old_lines[from], new_lines[to])
+    }
+
+    if @lines(new_sheet, axis) is some(map) and map.pairing.forward == pairs.forward { continue }
+    @maps[(new_sheet, axis)] = LineMap(old_lines, new_lines, pairs)
+    has_changed = true
+  }
+
+  has_changed
+}
+
+// The lines that one reference covers in each copy of a formula.
+data Sighting { hash: u64, before: Span, after: Span }
+
+// Collects, for each new sheet, the references to it from formulas that have kept their shape.
+fn Alignment.sightings(
+  self,
+  before: Workbook,
+  after: Workbook,
+  axis: Axis,
+) -> List<List<Sighting>> {
+  var sightings = List.filled(after.sheet_names.size, List<Sighting>())
+  for id, cell in before.cells {
+    if cell.references().is_empty() { continue }
+    partner = after.cell_at(@new_place(cell.place) else continue) else continue
+    if not cell.looks_like(partner) { continue }
+    for nth, reference in cell.references() {
+      (from, to) = (reference.area, partner.references()[nth].area)
+      if @sheets.new_of(from.sheet) != to.sheet { continue }
+
+      // A formula that reads its own line would only confirm the last round's guess.
+      if from.sheet == cell.place.sheet and from.span(axis) == Span.of_line(cell.place.line(axis)) {
+        continue
+      }
+
+      hash = mix(u64(id), u64(nth))
+      sightings[to.sheet].push(Sighting { hash, before: from.span(axis), after: to.span(axis) })
+    }
+  }
+
+  sightings
+}
+
+// Returns the readers of each of the lines, which are in order.
+fn readers_of(lines: [Line], version: Version, sightings: [Sighting]) -> List<Readers> {
+  var steps = List.filled(lines.size + 1, Readers {})
+  for Sighting { hash, before, after } in sightings {
+    span = if version is :before { before } else { after }
+    ranges = if before.is_single() { 0 } else { hash }
+    steps[lines.partition_point(line => line < span.first)].add(hash, ranges)
+    steps[lines.partition_point(line => line <= span.last)].add(0 -% hash, 0 -% ranges)
+  }
+
+  var sum = Readers {}
+  steps[..lines.size].map(step => {
+    sum.add(step.all, step.ranges)
+    sum
+  })
+}
+
+// Returns a sheet's lines that hold something, in order, and the profile of each.
+fn Alignment.profiles(
+  self,
+  cells: [Cell],
+  version: Version,
+  axis: Axis,
+  sightings: [Sighting],
+) -> (List<Line>, List<Profile>) {
+  var features = Map<Line, List<Feature>>()
+  for cell in cells {
+    edit line = features.get_or_insert(cell.place.line(axis), [])
+
+    // A cell in an inserted or deleted column says nothing about which row this is.
+    across = @shared_name(version, cell.place.sheet, axis.other(), cell.place.line(axis.other()))
+      else continue
+    feature = sheets.feature_of(cell)
+    hash = mix(feature.hash, across)
+    line.push(Feature { ..feature, hash })
+    if not cell.references().is_empty() {
+      line.push(Feature { kind: :targets, hash: mix(hash, @targets_hash(cell, version)) })
+    }
+  }
+
+  lines = features.keys().sorted()
+  readers = readers_of(lines, version, sightings)
+  profiles = List.filled_by(lines.size, index => {
+    Profile(features.swap_remove(lines[index]) else panic("each key comes once"), readers[index])
+  })
+
+  (lines, profiles)
+}
+
+fn Alignment.shared_sheet(self, version: Version, sheet: Size) -> Size? {
+  if version is :before {
+    @sheets.new_of(sheet)
+  } else if @sheets.backward.has(sheet) {
+    sheet
+  } else {
+    none
+  }
+}
+
+// A number that a line and its partner share, or none if it has no partner. Until an axis has been
+// aligned, all its lines share 0.
+fn Alignment.shared_name(self, version: Version, sheet: Size, axis: Axis, line: Line) -> u64? {
+  map = @lines(try @shared_sheet(version, sheet), axis) else return 0
+  if version is :before { return u64(try map.pairing.new_of(line)) }
+  if map.pairing.backward.has(line) { u64(line) } else { none }
+}
+
+// A hash of the cells that a formula reads, which is the same in both copies if it followed them.
+fn Alignment.targets_hash(self, cell: Cell, version: Version) -> u64 {
+  var hash: u64 = 0
+  for reference in cell.references() {
+    area = reference.area
+    hash = mix(hash, u64(@shared_sheet(version, area.sheet) else continue))
+    for axis in Axis.all {
+      for end in [area.span(axis).first, area.span(axis).last] {
+        is_own_line = area.sheet == cell.place.sheet and end == cell.place.line(axis)
+        if is_own_line {
+          hash = mix(hash, u64.max_value())
+          continue
+        }
+
+        hash = mix(hash, @shared_name(version, area.sheet, axis, end) else 0)
+      }
+    }
+  }
+
+  hash
+}

@@ -1,0 +1,40 @@
+import ./grids { book }
+
+// Where each old cell went, a column at a time.
+fn destinations(before: Str, after: Str) -> Text {
+  old_book = book(before)
+  alignment = Alignment(old_book, book(after))
+  old_book.cells
+    .map(cell => alignment.new_place(cell.place).map(to => to.name()) else "-")
+    .join(" ")
+}
+
+test "rows and columns are aligned together" {
+  expect destinations(
+    "Item|Qty|Price; a|1|2; b|3|4",
+    "Price|Note|Item|Qty; 4||b|3; 9||x|9; 2|new|a|1",
+  ) == "C1 C4 C2 D1 D4 D2 A1 A4 A2"
+}
+
+test "columns with the same numbers are told apart by their rows" {
+  expect destinations("a|1|2; b|2|3; c|3|1", "a|2|1; b|3|2; c|1|3") == "A1 A2 A3 C1 C2 C3 B1 B2 B3"
+}
+
+test "a sum says which of two identical rows is the copy" {
+  expect destinations("1; 2; =SUM(A1:A2)", "1; 1; 2; =SUM(A2:A3)") == "A2 A3 A4"
+  expect destinations("1; 2; =SUM(A1:A2)", "1; 2; 2; =SUM(A1:A2)") == "A1 A2 A4"
+}
+
+test "rows of formulas are told apart by what they read" {
+  expect destinations(
+    "[Data]; a; b; [View]; =Data!A1; =Data!A2",
+    "[Data]; a; b; [View]; =Data!A2; =Data!A1",
+  ) == "A1 A2 A2 A1"
+}
+
+test "a renamed sheet is found, but an unrelated one isn't" {
+  before = book("[Keep]; 1; [Costs]; Rent|1; Food|2; [Old]; Total|5; a|6")
+  after = book("[New]; Total|7; b|8; [Spending]; Rent|3; Food|4; [KEEP]; 2")
+  expect Alignment(before, after).sheets.forward
+    == Map.of_pairs([(Size(0), Size(2)), (Size(1), Size(1))])
+}

@@ -1,0 +1,78 @@
+// Compares each cell with its partner.
+import ./alignment { Alignment }
+import ./workbook { Cell, Workbook }
+
+pub data Copies { before: Workbook, after: Workbook, alignment: Alignment }
+
+pub fn Copies.new(take before: Workbook, take after: Workbook) -> Copies {
+  alignment = Alignment(before, after)
+  Copies { before, after, alignment }
+}
+
+// Return the id of a cell's partner, or none if that place is blank or gone.
+pub fn Copies.old_id(self, new_id: Size) -> Size? {
+  @before.id_at(try @alignment.old_place(@after.cells[new_id].place))
+}
+
+pub fn Copies.new_id(self, old_id: Size) -> Size? {
+  @after.id_at(try @alignment.new_place(@before.cells[old_id].place))
+}
+
+pub type Change = overwritten | logic | input
+
+pub type Edit =
+  | changed(Change, old_id: Size, new_id: Size)
+  | added(new_id: Size)
+  | removed(old_id: Size)
+
+// Returns none if the cell is as it was.
+pub fn change_between(before: Cell, after: Cell, alignment: Alignment) -> Change? {
+  // A formula is unchanged exactly when its logic is the same and all its references followed.
+  claim if before.content is :formula(was) and after.content is :formula(now) {
+    (result is none)
+      == (was.shape == now.shape
+        and was.references.size == now.references.size
+        and every nth in 0..was.references.size {
+          alignment.follows(was.references[nth].area, now.references[nth].area)
+        })
+  }
+
+  // Anything else is unchanged exactly when it's equal.
+  claim if before.content is not :formula(_) or after.content is not :formula(_) {
+    (result is none) == (before.content == after.content)
+  }
+
+  // The harm: a number that was typed over a working formula never passes for a mere input.
+  claim if before.content is :formula(was) and not was.is_constant and after.content is :number(_) {
+    result == :overwritten
+  }
+
+  if before.looks_like(after) and references_follow(before, after, alignment) { return none }
+  if after.has_logic() { :logic } else if before.has_logic() { :overwritten } else { :input }
+}
+
+fn references_follow(before: Cell, after: Cell, alignment: Alignment) -> Bool {
+  for nth, reference in before.references() {
+    if not alignment.follows(reference.area, after.references()[nth].area) { return false }
+  }
+
+  true
+}
+
+pub fn find_edits(copies: Copies) -> List<Edit> {
+  var edits = List<Edit>()
+  for new_id, cell in copies.after.cells {
+    if copies.old_id(new_id) is some(old_id) {
+      change = change_between(copies.before.cells[old_id], cell, copies.alignment) else continue
+      edits.push(:changed(change, old_id, new_id))
+    } else {
+      edits.push(:added(new_id))
+    }
+  }
+
+  for old_id in 0..copies.before.cells.size {
+    if copies.new_id(old_id) is none { edits.push(:removed(old_id)) }
+  }
+
+  edits
+}

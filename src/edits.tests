@@ -1,0 +1,60 @@
+import ./grids { book }
+
+fn edits_in(before: Str, after: Str) -> Text {
+  copies = Copies(book(before), book(after))
+  find_edits(copies)
+    .map(each => match each {
+      :changed(change, _, id) => "{change.name} {copies.after.cells[id].place.name()}"
+      :added(id) => "added {copies.after.cells[id].place.name()}"
+      :removed(id) => "removed {copies.before.cells[id].place.name()}"
+    })
+    .join(", ")
+}
+
+test "references that followed a moved row and column are no edit" {
+  expect edits_in("a|1|=B1*$B$3; b|2|=B2*$B$3; rate|5", "rate||5; ; a|=C3*$C$1|1; b|=C4*$C$1|2")
+    == ""
+}
+
+test "a reference that failed to follow is an edit, though its text is the same" {
+  expect edits_in("a|1; b|2; c|=B1", "b|2; a|1; c|=B1") == "logic B3"
+}
+
+test "a reference that's pointed at another row is an edit, even if the number there is equal" {
+  expect edits_in("a|1; b|1; c|=B1", "a|1; b|1; c|=B2") == "logic B3"
+  expect edits_in("1; 2; =A1", "1; 2; =A2") == "logic A3"
+}
+
+test "a reference to a deleted row is an edit, but a range that lost one isn't" {
+  expect edits_in("a|1; b|2; c|3; t|=SUM(B1:B3)|=B3", "a|1; b|2; t|=SUM(B1:B2)|=#REF!")
+    == "logic C3, removed A3, removed B3"
+}
+
+test "each kind of change is told apart" {
+  (was, now, expected) = each(
+    ("=B1", "7", "overwritten B2"),
+    ("=B1", "=3+4", "overwritten B2"),
+    ("=B1", "n/a", "overwritten B2"),
+    ("=B1", "", "removed B2"),
+    ("=B1", "=B1*2", "logic B2"),
+    ("7", "=B1", "logic B2"),
+    ("7", "8", "input B2"),
+    ("7", "'7", "input B2"),
+    ("=3+4", "=3+5", "input B2"),
+    ("", "7", "added B2"),
+    ("7", "7.0", ""),
+    ("=B1", "= $b$1", ""),
+  )
+  expect edits_in("a|1; b|{was}", "a|1; b|{now}") == expected
+}
+
+test "references follow a renamed sheet, but not a switch to another one" {
+  before = "[In]; a|1; [Other]; a|1; [Out]; t|=In!B1"
+  expect edits_in(before, "[My inputs]; ; a|1; [Other]; a|1; [Out]; t|='My inputs'!B2") == ""
+  expect edits_in(before, "[In]; a|1; [Other]; a|1; [Out]; t|=Other!B1") == "logic B1"
+}
+
+test "a reference to a blank cell still follows once it's filled in" {
+  expect edits_in("a|1; ; t|=B1+B2+C1", "; a|1|4; b|2; t|=B2+B3+C2")
+    == "added A3, added B3, added C2"
+}

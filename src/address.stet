@@ -66,6 +66,10 @@ pub fn Area.top_left(self) -> Place {
   Place { sheet: @sheet, row: @rows.first, column: @columns.first }
 }
 
+pub fn Area.bottom_right(self) -> Place {
+  Place { sheet: @sheet, row: @rows.last, column: @columns.last }
+}
+
 pub fn Area.has(self, place: Place) -> Bool {
   place.sheet == @sheet and @rows.has(place.row) and @columns.has(place.column)
 }

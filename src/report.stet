@@ -1,0 +1,143 @@
+// Writes the comparison out for a reader.
+import printf
+import ./address { Area, Span }
+import ./edits { Copies, Edit }
+import ./layout
+import ./names { Names }
+import ./workbook { Cell }
+
+// The most worrying come first.
+table Section | heading: Str {
+  overwritten | "Formulas replaced by typed values"
+  logic       | "Changed logic"
+  input       | "Changed inputs"
+  added       | "Added cells"
+  removed     | "Removed cells"
+}
+
+table section_of(finding: Edit) -> Section {
+  :changed(:overwritten, _, _) => :overwritten
+  :changed(:logic, _, _)       => :logic
+  :changed(:input, _, _)       => :input
+  :added(_)                    => :added
+  :removed(_)                  => :removed
+}
+
+pub data Report { text: Text, has_findings: Bool }
+
+type Writer { copies: read Copies, old_names: Names, new_names: Names, text: Text = "" }
+
+pub fn write(copies: Copies) -> Report {
+  var writer = Writer { copies, old_names: Names(copies.before), new_names: Names(copies.after) }
+  findings = edits.find_edits(copies).sorted_by(finding => writer.reading_order(finding))
+
+  for index, line in layout.describe(copies, writer.old_names, writer.new_names) {
+    if index == 0 { writer.start_section("Layout") }
+    writer.add_line("  {line}")
+  }
+
+  for index, finding in findings {
+    section = section_of(finding)
+    if index == 0 or section_of(findings[index - 1]) != section {
+      writer.start_section(section.heading)
+    }
+
+    number = "  [{index + 1}] "
+    writer.add_line(number + writer.headline(finding))
+    for detail in writer.details(finding) { writer.add_line(" ".repeat(number.size) + detail) }
+  }
+
+  shifted = count_shifted(copies).with_noun("formula", "formulas")
+  writer.start_section(
+    "{findings.size.with_noun("finding", "findings")}. {shifted} only followed moved cells."
+  )
+  Report { text: take writer.text, has_findings: not findings.is_empty() }
+}
+
+// Counts the formulas that point at other addresses now, and yet haven't changed.
+fn count_shifted(copies: Copies) -> Int {
+  var count = 0
+  for new_id, cell in copies.after.cells {
+    was = copies.before.cells[copies.old_id(new_id) else continue]
+    has_shifted = spans_read_by(was) != spans_read_by(cell)
+    if has_shifted and edits.change_between(was, cell, copies.alignment) is none { count += 1 }
+  }
+
+  count
+}
+
+fn spans_read_by(cell: Cell) -> List<(Span, Span)> {
+  cell.references().map(reference => (reference.area.rows, reference.area.columns))
+}
+
+// A listing comes from someone else, so it mustn't be able to send the terminal any commands.
+fn Writer.add_line(edit self, line: Str) {
+  @text.add(printf.replace_control_chars(line.replace("\t", " ")))
+  @text.push('\n')
+}
+
+fn Writer.start_section(edit self, heading: Str) {
+  if not @text.is_empty() { @text.push('\n') }
+  @add_line(heading)
+}
+
+fn Writer.reading_order(self, finding: Edit) -> (Int, Int, Int, Int) {
+  place = match finding {
+    :changed(_, _, id) | :added(id) => @copies.after.cells[id].place
+    :removed(id) => @copies.before.cells[id].place
+  }
+
+  (Int(section_of(finding)), place.sheet, place.row, place.column)
+}
+
+fn Writer.headline(self, finding: Edit) -> Text {
+  match finding {
+    :changed(_, old_id, new_id) => {
+      (was, now) = (@copies.before.cells[old_id], @copies.after.cells[new_id])
+      origin = if was.place.name() == now.place.name() { "" } else { ", was {was.place.name()}" }
+      "{@new_names.cell(new_id)}{origin}: {was.source} -> {now.source}"
+    }
+    :added(id) => "{@new_names.cell(id)}: {@copies.after.cells[id].source}"
+    :removed(id) => "old {@old_names.cell(id)}: {@copies.before.cells[id].source}"
+  }
+}
+
+// Says what became of the cells that a formula no longer reads. Without that, a formula that failed
+// to follow them would seem to have changed into itself.
+fn Writer.details(self, finding: Edit) -> List<Text> {
+  :changed(:logic, old_id, new_id) = finding else return []
+  (was, now) = (@copies.before.cells[old_id], @copies.after.cells[new_id])
+  var details = List<Text>()
+  for nth, reference in was.references() {
+    successors = if was.looks_like(now) { now.references()[nth..nth + 1] } else { now.references() }
+    if successors.any(each => @copies.alignment.follows(reference.area, each.area)) { continue }
+    if @fate(reference.area) is some(fate) { details.push_unique(fate) }
+  }
+
+  details
+}
+
+// Returns none if the area is where it was, or if its corners don't say where it went.
+fn Writer.fate(self, area: Area) -> Text? {
+  name = @old_names.area(area)
+  if @copies.alignment.new_place(area.top_left()) is some(start)
+      and @copies.alignment.new_place(area.bottom_right()) is some(end) {
+    moved = Area {
+      sheet: start.sheet,
+      rows: Span.between(start.row, end.row),
+      columns: Span.between(start.column, end.column),
+    }
+
+    return if moved.name() == area.name() {
+      none
+    } else {
+      "old {name} is now {@new_names.area(moved)}"
+    }
+  }
+
+  if area.is_single() and @copies.before.id_at(area.top_left()) is not none {
+    "old {name} was deleted"
+  } else {
+    none
+  }
+}

@@ -60,6 +60,10 @@ pub fn Area.span(self, axis: Axis) -> Span {
   if axis is :rows { @rows } else { @columns }
 }
 
+pub fn Area.with_span(self, axis: Axis, span: Span) -> Area {
+  if axis is :rows { Area { ..self, rows: span } } else { Area { ..self, columns: span } }
+}
+
 pub fn Area.is_single(self) -> Bool { @rows.is_single() and @columns.is_single() }
 
 pub fn Area.top_left(self) -> Place {
@@ -72,6 +76,10 @@ pub fn Area.bottom_right(self) -> Place {
 
 pub fn Area.has(self, place: Place) -> Bool {
   place.sheet == @sheet and @rows.has(place.row) and @columns.has(place.column)
+}
+
+pub fn Area.covers(self, other: Area) -> Bool {
+  @has(other.top_left()) and @has(other.bottom_right())
 }
 
 pub fn Area.name(self) -> Text {

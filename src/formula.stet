@@ -4,7 +4,18 @@ import unicode
 import ./address { Area }
 import ./number
 
-pub data Reference { area: Area }
+// A call of a function, whose name is in lower case. Calls are told apart by where they start.
+pub data Call { function: Text, offset: Size }
+
+pub data Reference {
+  area: Area,
+  is_written_as_range: Bool,  // true of B2:B2, and false of B2
+  call: Call?,                // the innermost call that it's an argument of
+}
+
+pub fn Reference.function(self) -> Str {
+  if @call is some(call) { call.function } else { "" }
+}
 
 pub data Formula {
   // The formula's tokens, with a placeholder for each reference. Spacing, the case of names and the
@@ -31,7 +42,13 @@ const spaces = ascii_set(" \t")
 const word_marks = ascii_set("_.$\\")
 const error_letters = ascii_set_where(c => c is 'a'..='z' | 'A'..='Z' | '0'..='9' | '/' | '_')
 
-type Parser { input: scan.Scanner, home: Size, formula: Formula = Formula {}, depth: Int = 0 }
+type Parser {
+  input: scan.Scanner,
+  home: Size,
+  formula: Formula = Formula {},
+  open_calls: List<Call?> = [],  // the innermost call at each bracket that's open
+  next_call: Call? = none,       // a function whose bracket comes next
+}
 
 // Parses the text after the equals sign of a formula on the sheet `home`.
 pub fn parse(text: Str, home: Size, sheets: SheetIndex) -> Formula {
@@ -50,7 +67,7 @@ pub fn parse(text: Str, home: Size, sheets: SheetIndex) -> Formula {
     }
   }
 
-  if parser.depth != 0 { fail FormulaError.unbalanced }
+  if not parser.open_calls.is_empty() { fail FormulaError.unbalanced }
   if parser.formula.shape.is_empty() { fail FormulaError.empty }
   take parser.formula
 }
@@ -70,17 +87,23 @@ fn Parser.add_name(edit self, name: Str) {
   @add_token(unicode.lower(name))
 }
 
-fn Parser.add_reference(edit self, area: Area) {
+fn Parser.innermost_call(self) -> Call? { try @open_calls.last() }
+
+fn Parser.add_reference(edit self, area: Area, written: Str) {
   @formula.is_constant = false
-  @formula.references.push(Reference { area })
+  @formula.references.push(Reference {
+    area,
+    is_written_as_range: written.has(':'),
+    call: @innermost_call(),
+  })
+
   @add_token("")
 }
 
 fn Parser.read_symbol(edit self, symbol: u8) {
   _ = @input.next()
-  if symbol == '(' { @depth += 1 }
-  if symbol == ')' { @depth -= 1 }
-  if @depth < 0 { fail FormulaError.unbalanced }
+  if symbol == '(' { @open_calls.push(@next_call.take() else @innermost_call()) }
+  if symbol == ')' and @open_calls.pop() is none { fail FormulaError.unbalanced }
   @add_token("{Char(symbol)}")
 }
 
@@ -103,10 +126,9 @@ fn Parser.read_error_value(edit self) {
 fn Parser.read_operand(edit self, sheets: SheetIndex) {
   start = @input.offset()
   if eat_sheet_name(edit @input) is some(name) {
-    area = eat_area(edit @input, @input.text_since(start), 0)
-    @add_sheet_reference(name, area, sheets)
+    @read_sheet_reference(name, @input.text_since(start), sheets)
   } else if eat_area(edit @input, "", @home) is some(area) {
-    @add_reference(area)
+    @add_reference(area, @input.text_since(start))
   } else {
     word = eat_word(edit @input)
     if is_cut_at_exponent(word) and (@input.eat("+") or @input.eat("-")) {
@@ -115,6 +137,9 @@ fn Parser.read_operand(edit self, sheets: SheetIndex) {
 
     whole = @input.text_since(start)
     if number.canonical(whole) is some(value) { @add_token(value) } else { @add_name(whole) }
+    if @input.peek_byte() == '(' {
+      @next_call = Call { function: whole.lower_ascii(), offset: start }
+    }
   }
 }
 
@@ -123,12 +148,15 @@ fn is_cut_at_exponent(word: Str) -> Bool {
 }
 
 // A sheet that isn't listed can't be aligned, so a reference to it is compared as it's written.
-fn Parser.add_sheet_reference(edit self, name: Str, area: Area?, sheets: SheetIndex) {
+fn Parser.read_sheet_reference(edit self, name: Str, prefix: Str, sheets: SheetIndex) {
+  start = @input.offset()
+  area = eat_area(edit @input, prefix, 0)
+
   // In a run of sheets, such as 'Week 1:Week 9'!B2, the reference goes by the last one.
   (first, last) = name.cut_last(':')
   if area is some(found) and sheets.get(sheet_key(last else first)) is some(sheet) {
     if last is not none { @add_name("{first}:") }
-    @add_reference(Area { ..found, sheet })
+    @add_reference(Area { ..found, sheet }, @input.text_since(start))
   } else {
     @add_name("{name}!{area.map(found => found.name()) else ""}")
   }

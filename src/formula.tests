@@ -48,3 +48,10 @@ test "a damaged formula is refused" {
   expect parsed(each("SUM(A1", ")(", "Costs[a")) fails FormulaError.unbalanced
   expect parsed("'a'A1") fails FormulaError.missing_bang
 }
+
+test "a reference knows its function" {
+  references = parsed("A1+SUM((A2:A2),Round(Budget!A3,0),A4)").references
+  expect references.map(each => each.function()) == ["", "sum", "round", "sum"]
+  expect references.map(each => each.is_written_as_range) == [false, true, false, false]
+  expect references[1].call == references[3].call
+}

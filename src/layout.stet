@@ -3,7 +3,6 @@ import ./address { Axis, Line, Span }
 import ./edits { Copies }
 import ./line_map { LineMap }
 import ./names { Names }
-import ./pairing
 
 pub fn describe(copies: Copies, old_names: Names, new_names: Names) -> List<Text> {
   var lines = List<Text>()
@@ -60,11 +59,9 @@ fn spans_of(lines: [Line]) -> List<Span> {
 
 // Returns where each block of moved lines was and is. Lines that only shifted haven't moved.
 fn moves(map: LineMap) -> List<(Span, Span)> {
-  pairs = map.pairing.forward.map((from, to) => (from, to)).sorted()
-  stayed = pairing.stayed_put(pairs.map(((_, to)) => Int(to)))
   var blocks = List<(Span, Span)>()
-  for index, (from, to) in pairs {
-    if stayed[index] { continue }
+  for from in map.before.used.filter(line => map.moved.has(line)) {
+    to = map.pairing.new_of(from) else panic("a line that moved has a partner")
     if edit blocks.last() is some(block) and block.0.last + 1 == from and block.1.last + 1 == to {
       block.0.last = from
       block.1.last = to

@@ -1,11 +1,11 @@
 // How one sheet's rows, or its columns, correspond between the copies, and what that does to a
 // reference. Only lines that hold something are paired, since blank ones can't be told apart.
 import ./address { Line, Span }
-import ./pairing { Pairing }
+import ./pairing { Pairing, stayed_put }
 
 // A line that's in both copies. A run is a longest series of these that are neighbors in both, if
 // blank, inserted and deleted lines are ignored. So only a move breaks a run.
-data Survivor { line: Line, partner: Line, run_end: Size }
+pub data Survivor { line: Line, partner: Line, run_end: Size = 0 }
 
 // The lines of one copy, in order.
 pub type Side { pub readonly used: List<Line>, survivors: List<Survivor> }
@@ -14,6 +14,8 @@ pub type LineMap {
   pub readonly pairing: Pairing<Line>,
   pub readonly before: Side,
   pub readonly after: Side,
+  // The fewest old lines that must have been moved. The other survivors only shifted.
+  pub readonly moved: Set<Line>,
 }
 
 // The lists have the lines that hold something in each copy, in order.
@@ -24,12 +26,16 @@ pub fn LineMap.new(
 ) -> LineMap {
   old_side = Side(before, pairing.forward)
   new_side = Side(after, pairing.backward)
-  LineMap { pairing, before: old_side, after: new_side }
+  var moved = Set<Line>()
+  for index, has_stayed in stayed_put(old_side.survivors.map(each => Int(each.partner))) {
+    if not has_stayed { _ = moved.add(old_side.survivors[index].line) }
+  }
+
+  LineMap { pairing, before: old_side, after: new_side, moved }
 }
 
 fn Side.new(take used: List<Line>, partners: Map<Line, Line>) -> Side {
-  var survivors =
-    used.filter_map(line => Survivor { line, partner: try partners.get(line), run_end: 0 })
+  var survivors = used.filter_map(line => Survivor { line, partner: try partners.get(line) })
   ordered = survivors.map(survivor => survivor.partner).sorted()
   for index in reverse 0..survivors.size {
     following = ordered.get(ordered.partition_point(line => line <= survivors[index].partner))
@@ -50,6 +56,18 @@ pub fn Side.is_blank(self, line: Line) -> Bool {
 
 // Counts the survivors that come before a line.
 fn Side.rank(self, line: Int) -> Size { @survivors.partition_point(each => each.line < line) }
+
+// Return the nearest survivor on either side of a line, apart from the line itself.
+pub fn Side.survivor_before(self, line: Int) -> Survivor? { @survivors.get(@rank(line) - 1) }
+pub fn Side.survivor_after(self, line: Int) -> Survivor? { @survivors.get(@rank(line + 1)) }
+
+// Returns the span from the first to the last line that holds something, strictly between two
+// lines.
+pub fn Side.used_between(self, low: Int, high: Int) -> Span? {
+  first = try @used.get(@used.partition_point(line => line <= low))
+  if first >= high { return none }
+  Span.between(first, @used[@used.partition_point(line => line < high) - 1])
+}
 
 // How the survivors in a span relate to a span in the other copy.
 pub data Overlap {
@@ -120,8 +138,6 @@ fn LineMap.stands_in(self, before: Line, after: Line) -> Bool {
   if @before.is_blank(before) and @after.is_blank(after) { return true }
 
   // It's enough that the neighbors on one side match.
-  (old_rank, new_rank) = (@before.rank(before), @after.rank(after))
-  [-1, 0].any(side => {
-    @before.survivors.get(old_rank + side)?.partner == @after.survivors.get(new_rank + side)?.line
-  })
+  @before.survivor_before(before)?.partner == @after.survivor_before(after)?.line
+    or @before.survivor_after(before)?.partner == @after.survivor_after(after)?.line
 }

@@ -50,6 +50,26 @@ test "every kind of edit is reported" with scenarios {
   })
 }
 
+test "a sum that leaves out a new row is flagged, and not called changed" with scenarios {
+  before = listing_of("Rent|900; Food|300; Total|=SUM(B1:B2)")
+  with_listings(before, listing_of("Rent|900; Food|300; Pets; Total|=SUM(B1:B2)"), () => {
+    expect run_command("old new").stdout == """
+      Layout
+        row 3 (Pets) inserted
+
+      Ranges to check
+        [1] B4 (Total): =SUM(B1:B2)
+            B1:B2 leaves out row 3 (Pets), inserted at its edge
+
+      Added cells
+        [2] A3: Pets
+
+      2 findings. 0 formulas only followed moved cells.
+
+      """
+  })
+}
+
 test "copies that only differ by a shift exit with 0" with scenarios {
   with_listings("A1 5\nA2 =A1*2", "B3 5\nB4 =B3*2", () => {
     expect run_command("old new")

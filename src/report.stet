@@ -4,23 +4,30 @@ import ./address { Area, Span }
 import ./edits { Copies, Edit }
 import ./layout
 import ./names { Names }
+import ./warnings { Warning }
 import ./workbook { Cell }
+
+type Finding = edited(Edit) | warned(new_id: Size, List<Warning>)
 
 // The most worrying come first.
 table Section | heading: Str {
   overwritten | "Formulas replaced by typed values"
   logic       | "Changed logic"
+  ranges      | "Ranges to check"
   input       | "Changed inputs"
   added       | "Added cells"
   removed     | "Removed cells"
 }
 
-table section_of(finding: Edit) -> Section {
-  :changed(:overwritten, _, _) => :overwritten
-  :changed(:logic, _, _)       => :logic
-  :changed(:input, _, _)       => :input
-  :added(_)                    => :added
-  :removed(_)                  => :removed
+fn section_of(finding: Finding) -> Section {
+  match finding {
+    :edited(:changed(:overwritten, _, _)) => :overwritten
+    :edited(:changed(:logic, _, _)) => :logic
+    :edited(:changed(:input, _, _)) => :input
+    :edited(:added(_)) => :added
+    :edited(:removed(_)) => :removed
+    :warned(_, _) => :ranges
+  }
 }
 
 pub data Report { text: Text, has_findings: Bool }
@@ -29,7 +36,7 @@ type Writer { copies: read Copies, old_names: Names, new_names: Names, text: Tex
 
 pub fn write(copies: Copies) -> Report {
   var writer = Writer { copies, old_names: Names(copies.before), new_names: Names(copies.after) }
-  findings = edits.find_edits(copies).sorted_by(finding => writer.reading_order(finding))
+  findings = find_all(copies).sorted_by(finding => writer.reading_order(finding))
 
   for index, line in layout.describe(copies, writer.old_names, writer.new_names) {
     if index == 0 { writer.start_section("Layout") }
@@ -52,6 +59,16 @@ pub fn write(copies: Copies) -> Report {
     "{findings.size.with_noun("finding", "findings")}. {shifted} only followed moved cells."
   )
   Report { text: take writer.text, has_findings: not findings.is_empty() }
+}
+
+fn find_all(copies: Copies) -> List<Finding> {
+  var findings = edits.find_edits(copies).map(each => Finding.edited(each))
+  for new_id in 0..copies.after.cells.size {
+    found = warnings.for_cell(copies, new_id)
+    if not found.is_empty() { findings.push(:warned(new_id, found)) }
+  }
+
+  findings
 }
 
 // Counts the formulas that point at other addresses now, and yet haven't changed.
@@ -81,31 +98,53 @@ fn Writer.start_section(edit self, heading: Str) {
   @add_line(heading)
 }
 
-fn Writer.reading_order(self, finding: Edit) -> (Int, Int, Int, Int) {
+fn Writer.reading_order(self, finding: Finding) -> (Int, Int, Int, Int) {
   place = match finding {
-    :changed(_, _, id) | :added(id) => @copies.after.cells[id].place
-    :removed(id) => @copies.before.cells[id].place
+    :edited(:changed(_, _, id) | :added(id)) | :warned(id, _) => @copies.after.cells[id].place
+    :edited(:removed(id)) => @copies.before.cells[id].place
   }
 
   (Int(section_of(finding)), place.sheet, place.row, place.column)
 }
 
-fn Writer.headline(self, finding: Edit) -> Text {
+fn Writer.headline(self, finding: Finding) -> Text {
   match finding {
-    :changed(_, old_id, new_id) => {
+    :edited(:changed(_, old_id, new_id)) => {
       (was, now) = (@copies.before.cells[old_id], @copies.after.cells[new_id])
       origin = if was.place.name() == now.place.name() { "" } else { ", was {was.place.name()}" }
       "{@new_names.cell(new_id)}{origin}: {was.source} -> {now.source}"
     }
-    :added(id) => "{@new_names.cell(id)}: {@copies.after.cells[id].source}"
-    :removed(id) => "old {@old_names.cell(id)}: {@copies.before.cells[id].source}"
+    :edited(:added(id)) | :warned(id, _) =>
+      "{@new_names.cell(id)}: {@copies.after.cells[id].source}"
+    :edited(:removed(id)) => "old {@old_names.cell(id)}: {@copies.before.cells[id].source}"
+  }
+}
+
+fn Writer.details(self, finding: Finding) -> List<Text> {
+  match finding {
+    :edited(:changed(:logic, old_id, new_id)) => @lost_references(old_id, new_id)
+    :edited(_) => []
+    :warned(_, found) => found.map(warning => "{@new_names.area(warning.area)} {@concern(warning)}")
+  }
+}
+
+fn Writer.concern(self, warning: Warning) -> Text {
+  sheet = warning.area.sheet
+  match warning.concern {
+    :left_out(axis, span, arrival) => {
+      lines = @new_names.lines(sheet, axis, span)
+      match arrival {
+        :inserted => "leaves out {lines}, inserted at its edge"
+        :blank => "leaves out {lines}, inserted at its edge and still blank"
+        :moved => "leaves out {lines}, moved to its edge"
+      }
+    }
   }
 }
 
 // Says what became of the cells that a formula no longer reads. Without that, a formula that failed
 // to follow them would seem to have changed into itself.
-fn Writer.details(self, finding: Edit) -> List<Text> {
-  :changed(:logic, old_id, new_id) = finding else return []
+fn Writer.lost_references(self, old_id: Size, new_id: Size) -> List<Text> {
   (was, now) = (@copies.before.cells[old_id], @copies.after.cells[new_id])
   var details = List<Text>()
   for nth, reference in was.references() {

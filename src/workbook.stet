@@ -77,6 +77,10 @@ pub fn Workbook.stretches_in(self, area: Area) -> List<Stretch> {
   stretches
 }
 
+pub fn Workbook.has_amounts_in(self, area: Area) -> Bool {
+  @stretches_in(area).any(each => @cells[each.start..each.end].any(cell => not cell.is_text()))
+}
+
 test "an area's cells are found" (places: List<(u8, u8, Bool)>, corners: [u8; 4]) {
   spots = Set.of(places.map(((row, column, is_second)) => {
     Place { sheet: if is_second { 1 } else { 0 }, row: 1 + row % 5, column: 1 + column % 5 }

@@ -1,0 +1,60 @@
+// Finds the lines that turned up at the edge of a range, and that it leaves out. A spreadsheet only
+// stretches a range over a line that's inserted inside it.
+import ./address { Line, Span }
+import ./line_map { LineMap }
+
+// Returns the inserted lines between a span of the new copy and the nearest old line on each side.
+// If the formula is in line with its range, `own` is its line: what's there or beyond it is no part
+// of the list that it adds up.
+pub fn inserted_beside(map: LineMap, span: Span, own: Line?) -> List<Span> {
+  var low: Int = map.after.survivor_before(span.first)?.line else 0
+  var high: Int = map.after.survivor_after(span.last)?.line else (address.last_row + 1)
+  if own is some(line) {
+    if line < span.first { low = max(low, line) }
+    if line > span.last { high = min(high, line) }
+  }
+
+  var found = List<Span>()
+  if map.after.used_between(low, span.first) is some(above) { found.push(above) }
+  if map.after.used_between(span.last, high) is some(below) { found.push(below) }
+  found
+}
+
+// A blank line only shows as a wider gap between a range and its neighbor. Returns the lines by
+// which each gap has grown, if it's still all blank.
+pub fn blanks_beside(map: LineMap, before: Span, after: Span) -> List<Span> {
+  var found = List<Span>()
+  if map.after.survivor_before(after.first) is some(above)
+      and map.before.survivor_before(before.first)?.line == above.partner
+      and map.after.used_between(above.line, after.first) is none {
+    growth = (after.first - above.line) - (before.first - above.partner)
+    if growth > 0 {
+      found.push(Span.between(after.first - growth, after.first - 1))
+    }
+  }
+
+  if map.after.survivor_after(after.last) is some(below)
+      and map.before.survivor_after(before.last)?.line == below.partner
+      and map.after.used_between(after.last, below.line) is none {
+    growth = (below.line - after.last) - (below.partner - before.last)
+    if growth > 0 {
+      found.push(Span.between(after.last + 1, after.last + growth))
+    }
+  }
+
+  found
+}
+
+// Returns the lines that were cut from somewhere else and inserted next to a range. One that moved
+// together with the range isn't among them, and nor is one that was in it.
+pub fn moved_beside(map: LineMap, before: Span, after: Span) -> List<Line> {
+  edges = [
+    (map.after.survivor_before(after.first), map.after.survivor_after(after.first - 1)),
+    (map.after.survivor_after(after.last), map.after.survivor_before(after.last + 1)),
+  ]
+  edges.filter_map(((outside, inside)) => {
+    neighbor = try outside
+    is_stranger = inside?.run_end != neighbor.run_end and not before.has(neighbor.partner)
+    if is_stranger and map.moved.has(neighbor.partner) { neighbor.line } else { none }
+  })
+}

@@ -1,0 +1,77 @@
+import ./grids { book }
+import ./names
+
+fn warnings_in(before: Str, after: Str) -> Text {
+  copies = Copies(book(before), book(after))
+  var found = List<Text>()
+  for id, cell in copies.after.cells {
+    for warning in for_cell(copies, id) {
+      found.push("{cell.place.name()} {summary(warning.concern)}")
+    }
+  }
+
+  found.join(", ")
+}
+
+fn summary(concern: Concern) -> Text {
+  match concern {
+    :left_out(axis, lines, arrival) => "omits {arrival.name} {names.bare_lines(axis, lines)}"
+  }
+}
+
+const costs = "Costs; a|1; b|2; t|=SUM(B2:B3)"
+
+test "a row inserted at either edge is flagged, whatever it holds" {
+  row = each("x|9", "x", "|9", "b|2", "a|1", "x|=B1")
+  expect warnings_in(costs, "Costs; a|1; b|2; {row}; t|=SUM(B2:B3)") == "B5 omits inserted row 4"
+  expect warnings_in(costs, "Costs; {row}; a|1; b|2; t|=SUM(B3:B4)") == "B5 omits inserted row 2"
+}
+
+test "a blank row inserted at an edge is flagged" {
+  expect warnings_in(costs, "Costs; ; a|1; b|2; ; ; t|=SUM(B3:B4)")
+    == "B7 omits blank row 2, B7 omits blank rows 5 to 6"
+}
+
+test "a spacer doesn't hide an inserted row" {
+  expect warnings_in("a|1; b|2; ; t|=SUM(B1:B2)", "a|1; b|2; ; x|8; y|9; t|=SUM(B1:B2)")
+    == "B6 omits inserted rows 4 to 5"
+}
+
+test "a row that replaces the last one is flagged" {
+  expect warnings_in(costs, "Costs; a|1; x|2; t|=SUM(B2:B2)") == "B4 omits inserted row 3"
+}
+
+test "a row that's moved to an edge is flagged" {
+  expect warnings_in(
+    "a|1; b|2; t|=SUM(B1:B2); c|3; d|4; x|9",
+    "a|1; b|2; x|9; t|=SUM(B1:B2); c|3; d|4",
+  ) == "B4 omits moved row 3"
+}
+
+test "a sum is flagged even if it's new, edited, of one cell or on another sheet" {
+  expect warnings_in("a|1; b|2", "a|1; b|2; x|9; t|=SUM(B1:B2)") == "B4 omits inserted row 3"
+  expect warnings_in(costs, "Costs; a|1; b|2; x|9; t|=B4/SUM(B2:B3)") == "B5 omits inserted row 4"
+  expect warnings_in("a|1; t|=SUM(B1)", "a|1; x|9; t|=SUM(B1)") == "B3 omits inserted row 2"
+  expect warnings_in("[A]; 1; 2; [B]; =SUM(A!A1:A2)", "[A]; 1; 2; 3; [B]; =SUM(A!A1:A2)")
+    == "A1 omits inserted row 3"
+}
+
+test "a column of amounts inserted at an edge is flagged, and one of notes isn't" {
+  before = "Jan|Feb|All; 1|2|=SUM(A2:B2)"
+  expect warnings_in(before, "Jan|Feb|Mar|All; 1|2|3|=SUM(A2:B2)") == "D2 omits inserted column C"
+  expect warnings_in(before, "Jan|Feb|Note|All; 1|2|late|=SUM(A2:B2)") == ""
+}
+
+test "nothing is flagged if nothing is left out" {
+  expect warnings_in(
+    costs,
+    each(
+      "Costs; a|1; x|9; b|2; t|=SUM(B2:B4)",
+      "Costs; a|1; b|2; x|9; t|=SUM(B2:B3,B4)",
+      "x|9; Costs; a|1; b|2; t|=SUM(B3:B4); y|8",
+      "Expenses; a|1; b|2; t|=SUM(B2:B3)",
+      "Costs; a|1; b|2; t|=SUM(B2:B3); More; x|8; y|9; u|=SUM(B6:B7)",
+    ),
+  ) == ""
+  expect warnings_in("a|1|2|=SUM(B1:C1)", "a|1|2|=SUM(B1:C1); x|8|9|=SUM(B2:C2)") == ""
+}

@@ -58,3 +58,18 @@ pub fn moved_beside(map: LineMap, before: Span, after: Span) -> List<Line> {
     if is_stranger and map.moved.has(neighbor.partner) { neighbor.line } else { none }
   })
 }
+
+// Returns the inserted lines that a range reaches over, beyond the lines that were its ends.
+// Somebody has extended it, or let the spreadsheet do so.
+pub fn stretched_over(map: LineMap, before: Span, after: Span) -> List<Span> {
+  var found = List<Span>()
+  if map.after.survivor_after(after.first - 1) is some(first) and first.partner == before.first {
+    if map.after.used_between(after.first - 1, first.line) is some(above) { found.push(above) }
+  }
+
+  if map.after.survivor_before(after.last + 1) is some(last) and last.partner == before.last {
+    if map.after.used_between(last.line, after.last + 1) is some(below) { found.push(below) }
+  }
+
+  found
+}

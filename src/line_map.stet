@@ -131,6 +131,12 @@ pub fn LineMap.moved_ends(self, before: Span) -> Span? {
   Span.between(try @pairing.new_of(before.first), try @pairing.new_of(before.last))
 }
 
+// Whether each survivor in a span is as far from the span's start as it was.
+pub fn LineMap.keeps_positions(self, before: Span, after: Span) -> Bool {
+  survivors = @before.survivors[@before.rank(before.first)..@before.rank(before.last + 1)]
+  survivors.all(each => each.line - before.first == each.partner - after.first)
+}
+
 // Whether two lines that have no partners could be the same line: both are blank, or it was filled
 // in, cleared or typed over where it stood.
 fn LineMap.stands_in(self, before: Line, after: Line) -> Bool {

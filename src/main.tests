@@ -70,6 +70,24 @@ test "a sum that leaves out a new row is flagged, and not called changed" with s
   })
 }
 
+test "a range that a move has changed is flagged, and not called changed" with scenarios {
+  before = listing_of("a|1; b|2; c|3; Total|=NPV(0.1,B1:B3); d|4; e|5; f|6")
+  with_listings(
+    before,
+    listing_of("a|1; f|6; x|7; c|3; y|8; Total|=NPV(0.1,B1:B5); d|4; e|5; b|2"),
+    () => {
+      expect run_command("old new").stdout.contains("""
+        Ranges to check
+          [1] B6 (Total): =NPV(0.1,B1:B5)
+              B1:B5 no longer covers old row 2 (b), after a move
+              B1:B5 now also covers row 2 (f), after a move
+              B1:B5 was extended over row 5 (y), inserted at its edge
+              B1:B5 is read by position, and its rows have changed places
+        """)
+    },
+  )
+}
+
 test "copies that only differ by a shift exit with 0" with scenarios {
   with_listings("A1 5\nA2 =A1*2", "B3 5\nB4 =B3*2", () => {
     expect run_command("old new")

@@ -2,6 +2,8 @@
 import ./address { Area, Axis, Line, Span }
 import ./workbook { Workbook }
 
+const max_named_spans = 5
+
 pub type Names {
   book: read Workbook,
   labels: Map<(Size, Axis, Line), Str>,  // each line's first text, by its sheet
@@ -56,6 +58,12 @@ pub fn Names.lines(self, sheet: Size, axis: Axis, span: Span) -> Text {
   ends: List<Line> = if span.is_single() { [span.first] } else { [span.first, span.last] }
   labels = ends.filter_map(line => @labels.get((sheet, axis, line)))
   with_labels(bare_lines(axis, span), labels, " to ")
+}
+
+// A sort can scatter thousands of lines, so this names only the first few spans.
+pub fn Names.some_lines(self, sheet: Size, axis: Axis, spans: [Span]) -> Text {
+  named = spans.first_items(max_named_spans).map(span => @lines(sheet, axis, span)).join(", ")
+  if spans.size > max_named_spans { "{named} and more" } else { named }
 }
 
 pub fn bare_lines(axis: Axis, span: Span) -> Text {

@@ -139,6 +139,16 @@ fn Writer.concern(self, warning: Warning) -> Text {
         :moved => "leaves out {lines}, moved to its edge"
       }
     }
+    :lost(axis, spans) => {
+      old_sheet =
+        @copies.alignment.sheets.old_of(sheet) else panic("only a paired sheet loses lines")
+      "no longer covers old {@old_names.some_lines(old_sheet, axis, spans)}, after a move"
+    }
+    :gained(axis, spans) =>
+      "now also covers {@new_names.some_lines(sheet, axis, spans)}, after a move"
+    :stretched(axis, span) =>
+      "was extended over {@new_names.lines(sheet, axis, span)}, inserted at its edge"
+    :miscounts(axis) => "is read by position, and its {axis.noun}s have changed places"
   }
 }
 

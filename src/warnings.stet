@@ -8,8 +8,13 @@ import ./workbook { Cell }
 
 pub type Arrival = inserted | blank | moved
 
-// Its lines are numbered as in the new copy.
-pub type Concern = left_out(Axis, Span, Arrival)
+// Lines are numbered as in the new copy, apart from those that were lost.
+pub type Concern =
+  | left_out(Axis, Span, Arrival)
+  | lost(Axis, List<Span>)    // old lines that a move took out of the range
+  | gained(Axis, List<Span>)  // old lines that a move brought into it
+  | stretched(Axis, Span)     // inserted lines that it was extended over
+  | miscounts(Axis)           // its function goes by position, and the positions have changed
 
 // `area` is the range, as the new formula has it.
 pub data Warning { area: Area, concern: Concern }
@@ -31,7 +36,7 @@ pub fn for_cell(copies: Copies, new_id: Size) -> List<Warning> {
     reading = Reading { cell, reference, origin, is_in_new_cell: old_id is none }
     for axis in Axis.all {
       map = copies.alignment.lines(reference.area.sheet, axis) else continue
-      for concern in reading.left_out(copies, map, axis) {
+      for concern in reading.left_out(copies, map, axis) + reading.drift(map, axis) {
         warnings.push_unique(Warning { area: reference.area, concern })
       }
     }
@@ -84,6 +89,39 @@ fn Reading.left_out(self, copies: Copies, map: LineMap, axis: Axis) -> List<Conc
   }
 
   concerns
+}
+
+// Following its cells can change what a range means, although its formula hasn't changed.
+fn Reading.drift(self, map: LineMap, axis: Axis) -> List<Concern> {
+  before = (@origin else return []).span(axis)
+  after = @reference.area.span(axis)
+  if before.is_single() { return [] }
+
+  var concerns = List<Concern>()
+  lost = map.before.overlap(before, after).strays
+  gained = map.after.overlap(after, before).strays
+  if not lost.is_empty() { concerns.push(:lost(axis, lost)) }
+  if not gained.is_empty() { concerns.push(:gained(axis, gained)) }
+  for lines in edges.stretched_over(map, before, after) { concerns.push(:stretched(axis, lines)) }
+  if @counts_along(axis) and not map.keeps_positions(before, after) {
+    concerns.push(:miscounts(axis))
+  }
+
+  concerns
+}
+
+// Whether a line's position in the range matters, as the third column's does to VLOOKUP(x, A:D, 3).
+fn Reading.counts_along(self, axis: Axis) -> Bool {
+  // MATCH works a position out afresh, so it keeps up with a move.
+  is_fixed =
+    not @cell.references().any(each => each.function() is "match" | "xmatch" | "_xlfn.xmatch")
+  match @reference.function() {
+    "vlookup" => axis is :columns and is_fixed
+    "hlookup" => axis is :rows and is_fixed
+    "index" => is_fixed
+    "npv" | "irr" | "mirr" => true
+    else => false
+  }
 }
 
 // Whether the reference is a list of lines on this axis. The total of one row is a list of columns,

@@ -16,6 +16,11 @@ fn warnings_in(before: Str, after: Str) -> Text {
 fn summary(concern: Concern) -> Text {
   match concern {
     :left_out(axis, lines, arrival) => "omits {arrival.name} {names.bare_lines(axis, lines)}"
+    :lost(axis, spans) => "lost {spans.map(lines => names.bare_lines(axis, lines)).join(" and ")}"
+    :gained(axis, spans) =>
+      "gained {spans.map(lines => names.bare_lines(axis, lines)).join(" and ")}"
+    :stretched(axis, lines) => "stretched over {names.bare_lines(axis, lines)}"
+    :miscounts(axis) => "miscounts {axis.name}"
   }
 }
 
@@ -74,4 +79,29 @@ test "nothing is flagged if nothing is left out" {
     ),
   ) == ""
   expect warnings_in("a|1|2|=SUM(B1:C1)", "a|1|2|=SUM(B1:C1); x|8|9|=SUM(B2:C2)") == ""
+}
+
+test "a move that takes a row out of a range, or into it, is flagged" {
+  before = "a|1; b|2; c|3; t|=SUM(B1:B3); d|4; e|5"
+  expect warnings_in(before, "a|1; c|3; t|=SUM(B1:B2); d|4; e|5; b|2") == "B3 lost row 2"
+  expect warnings_in(before, "a|1; e|5; b|2; c|3; t|=SUM(B1:B4); d|4") == "B5 gained row 2"
+  expect warnings_in(before, "c|3; a|1; b|2; t|=SUM(B1:B3); d|4; e|5") == ""
+}
+
+test "a range that was extended over a new row is pointed out" {
+  expect warnings_in(costs, "Costs; x|8; a|1; b|2; y|9; t|=SUM(B2:B5)")
+    == "B6 stretched over row 2, B6 stretched over row 5"
+}
+
+test "a lookup is flagged when a column is inserted among those that it counts" {
+  before = "a|1; b|2; ; =VLOOKUP(A1,A1:B2,2)"
+  expect warnings_in(before, "a|7|1; b|8|2; ; =VLOOKUP(A1,A1:C2,2)") == "A4 miscounts columns"
+  expect warnings_in(before, "a|1; x|9; b|2; ; =VLOOKUP(A1,A1:B3,2)") == ""
+}
+
+test "INDEX is only flagged if no MATCH finds its position" {
+  expect warnings_in("a|1; b|2; t|=INDEX(B1:B2,2)", "b|2; a|1; t|=INDEX(B1:B2,2)")
+    == "B3 miscounts rows"
+  total = `t|=INDEX(B1:B2,MATCH("b",A1:A2,0))`
+  expect warnings_in("a|1; b|2; {total}", "b|2; a|1; {total}") == ""
 }

@@ -1,4 +1,4 @@
-// sheetdiff OLD NEW
+// sheetdiff OLD NEW [--total NAME]...
 //
 // As with diff, the exit code is 0 if nothing was found, 1 if something was, and 2 for trouble.
 import cli
@@ -7,15 +7,19 @@ import system
 import ./edits { Copies }
 import ./listing
 import ./report
+import ./totals
 import ./workbook { Workbook }
 
 // Compares two listings of a spreadsheet, and tells real edits from references that only shifted.
 data Options {
-  before: cli.File,  // the listing of the earlier copy
-  after: cli.File,   // the listing of the later copy
+  before: cli.File,         // the listing of the earlier copy
+  after: cli.File,          // the listing of the later copy
+  total_names: List<Text>,  // show what can reach this cell, range or label of the later copy
 }
 
-Options is cli.Cli { before as "OLD", after as "NEW" }
+Options is cli.Cli {
+  before as "OLD", after as "NEW", total_names as "-t --total NAME"
+}
 
 type Trouble { message: Text }
 
@@ -29,7 +33,16 @@ fn read_workbook(file: cli.File) -> Workbook {
 // Returns whether anything was found.
 fn run(options: Options) -> Bool {
   copies = Copies(read_workbook(options.before), read_workbook(options.after))
-  written = report.write(copies)
+  named_totals = options.total_names.flat_map(name => {
+    found = totals.find(copies.after, name)
+    if found.is_empty() {
+      fail Trouble { message: "{options.after.text()} has no total at or labeled {name}" }
+    }
+
+    found
+  })
+
+  written = report.write(copies, named_totals)
   io.with_stdout(add => add(written.text)) catch e {
     fail Trouble { message: "the report is incomplete: {e}" }
   }

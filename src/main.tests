@@ -88,6 +88,40 @@ test "a range that a move has changed is flagged, and not called changed" with s
   )
 }
 
+test "each total shows the edits that can reach it" with scenarios {
+  before = listing_of(
+    "[In]; a|1; b|2; c|3; d|4; Sum|=SUM(B1:B3); [Out]; Net|=In!B5*2; Idle|=In!B2; Own|=In!B4"
+  )
+  after =
+    listing_of("[In]; a|9; b|2; d|5; Sum|=SUM(B1:B2); [Out]; Net|=In!B4*2; Idle|=In!B2; Own|4")
+  with_listings(before, after, () => {
+    expect run_command("old new --total net -t Out!B2 -t Own").stdout.contains("""
+      What can reach Out!B1 (Net)
+        [2] In!B1 (a): 1 -> 9
+            through In!B4, then Out!B1
+        [5] old In!B3 (c): 3
+            through In!B4, then Out!B1
+
+      What can reach Out!B2 (Idle)
+        none of the findings
+
+      What can reach Out!B3 (Own)
+        [1] Out!B3 (Own): =In!B4 -> 4
+            at the total itself
+
+      5 findings.
+      """)
+  })
+}
+
+test "a long way to a total is cut short" with scenarios {
+  chain = "; =A1; =A2; =A3; =A4; =A5; =A6; =A7"
+  with_listings(listing_of("1{chain}"), listing_of("2{chain}"), () => {
+    expect run_command("old new -t A8").stdout
+      .contains("through A2, then A3, then A4, then A5, then A6, then 2 more\n")
+  })
+}
+
 test "copies that only differ by a shift exit with 0" with scenarios {
   with_listings("A1 5\nA2 =A1*2", "B3 5\nB4 =B3*2", () => {
     expect run_command("old new")
@@ -115,6 +149,8 @@ test "trouble exits with 2, and prints no report" with scenarios {
       == CommandResult { exit_code: 2, stderr: "sheetdiff: new:2: A1 is listed twice\n" }
     expect run_command("old x")
       == CommandResult { exit_code: 2, stderr: "sheetdiff: \"x\": no such file or folder\n" }
+    expect run_command("old old -t Net")
+      == CommandResult { exit_code: 2, stderr: "sheetdiff: old has no total at or labeled Net\n" }
     expect run_command("old").exit_code == 2
   })
 }

@@ -4,8 +4,13 @@ import ./address { Area, Span }
 import ./edits { Copies, Edit }
 import ./layout
 import ./names { Names }
+import ./reach { Link, Trace }
+import ./totals { Total }
 import ./warnings { Warning }
 import ./workbook { Cell }
+
+// A longer way to a total is cut short.
+const max_named_steps = 5
 
 type Finding = edited(Edit) | warned(new_id: Size, List<Warning>)
 
@@ -34,7 +39,7 @@ pub data Report { text: Text, has_findings: Bool }
 
 type Writer { copies: read Copies, old_names: Names, new_names: Names, text: Text = "" }
 
-pub fn write(copies: Copies) -> Report {
+pub fn write(copies: Copies, named_totals: [Total]) -> Report {
   var writer = Writer { copies, old_names: Names(copies.before), new_names: Names(copies.after) }
   findings = find_all(copies).sorted_by(finding => writer.reading_order(finding))
 
@@ -49,10 +54,10 @@ pub fn write(copies: Copies) -> Report {
       writer.start_section(section.heading)
     }
 
-    number = "  [{index + 1}] "
-    writer.add_line(number + writer.headline(finding))
-    for detail in writer.details(finding) { writer.add_line(" ".repeat(number.size) + detail) }
+    writer.add_entry(index, finding, writer.details(finding))
   }
+
+  for total in named_totals { writer.add_total(total, findings) }
 
   shifted = count_shifted(copies).with_noun("formula", "formulas")
   writer.start_section(
@@ -96,6 +101,54 @@ fn Writer.add_line(edit self, line: Str) {
 fn Writer.start_section(edit self, heading: Str) {
   if not @text.is_empty() { @text.push('\n') }
   @add_line(heading)
+}
+
+fn Writer.add_entry(edit self, index: Size, finding: Finding, details: [Text]) {
+  number = "  [{index + 1}] "
+  @add_line(number + @headline(finding))
+  for detail in details { @add_line(" ".repeat(number.size) + detail) }
+}
+
+fn Writer.add_total(edit self, total: Total, findings: [Finding]) {
+  name = match (total.label, total.ids) {
+    (some(label), _) => "{@new_names.area(total.area)} ({label})"
+    (none, [only]) => @new_names.cell(only)
+    else => @new_names.area(total.area)
+  }
+
+  @start_section("What can reach {name}")
+  trace = reach.trace(@copies, total.ids)
+  var is_reached = false
+  for index, finding in findings {
+    link = link_of(finding, trace) else continue
+    @add_entry(index, finding, [@way_to_total(link, trace)])
+    is_reached = true
+  }
+
+  if not is_reached { @add_line("  none of the findings") }
+}
+
+// Returns none if the finding can't reach the total.
+fn link_of(finding: Finding, trace: Trace) -> Link? {
+  match finding {
+    :edited(:changed(_, _, id) | :added(id)) | :warned(id, _) => trace.links.get(id)
+    :edited(:removed(id)) => trace.old_links.get(id)
+  }
+}
+
+fn Writer.way_to_total(self, start: Link, trace: Trace) -> Text {
+  var steps = List<Text>(), link = start
+  while link is :read_by(reader, distance) {
+    if steps.size == max_named_steps {
+      steps.push("{distance} more")
+      break
+    }
+
+    steps.push(@new_names.address(reader))
+    link = trace.links.get(reader) else panic("a reader is traced before what it reads")
+  }
+
+  if steps.is_empty() { "at the total itself" } else { "through {steps.join(", then ")}" }
 }
 
 fn Writer.reading_order(self, finding: Finding) -> (Int, Int, Int, Int) {

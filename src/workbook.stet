@@ -77,6 +77,15 @@ pub fn Workbook.stretches_in(self, area: Area) -> List<Stretch> {
   stretches
 }
 
+pub fn Workbook.ids_in(self, area: Area) -> List<Size> {
+  var ids = List<Size>()
+  for stretch in @stretches_in(area) {
+    for id in stretch.start..stretch.end { ids.push(id) }
+  }
+
+  ids
+}
+
 pub fn Workbook.has_amounts_in(self, area: Area) -> Bool {
   @stretches_in(area).any(each => @cells[each.start..each.end].any(cell => not cell.is_text()))
 }

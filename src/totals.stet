@@ -1,0 +1,59 @@
+// Finds the cells that the user means by a total's name.
+import unicode
+import ./address { Area, Axis, Span }
+import ./formula
+import ./workbook { Cell, Workbook }
+
+// `ids` has the cells in the area, and isn't empty.
+pub data Total { area: Area, label: Text?, ids: List<Size> }
+
+// A name is an address, a range or a label, with or without a sheet in front. Returns every total
+// that fits it, since a guess could show that no edit reaches the wrong one.
+pub fn find(book: Workbook, name: Str) -> List<Total> {
+  (sheets, rest) = split_sheet(book, name)
+  by_address = sheets.filter_map(sheet => {
+    area = try address.parse_area(rest, sheet)
+    ids = book.ids_in(area)
+    if ids.is_empty() { none } else { Total { area, label: none, ids } }
+  })
+
+  if not by_address.is_empty() { return by_address }
+
+  key = label_key(rest)
+  labels = sheets.flat_map(sheet => book.cells_on(sheet)
+    .filter(cell => { cell.content is :text(text) and label_key(text) == key }))
+
+  // "Total" often heads a column as well as a row. The row's amounts take in the column's.
+  in_rows = labels.filter_map(label => amounts_after(book, label, :columns))
+  if in_rows.is_empty() {
+    labels.filter_map(label => amounts_after(book, label, :rows))
+  } else {
+    in_rows
+  }
+}
+
+fn label_key(label: Str) -> Text { unicode.lower(unicode.trim(label).trim_suffix(":")) }
+
+// Returns the sheet that the name begins with, or else all of them, and the rest of the name.
+fn split_sheet(book: Workbook, name: Str) -> (List<Size>, Str) {
+  if name.cut_last('!') is (written, some(rest)) {
+    key = formula.sheet_key(written.trim_prefix("'").trim_suffix("'").replace("''", "'"))
+    if book.sheet_names.find_where(each => formula.sheet_key(each) == key) is some(sheet) {
+      return ([sheet], rest)
+    }
+  }
+
+  (List.filled_by(book.sheet_names.size, sheet => Size(sheet)), name)
+}
+
+// Returns the numbers and formulas in the columns to the right of a label, or in the rows below it.
+fn amounts_after(book: Workbook, label: Cell, axis: Axis) -> Total? {
+  last = if axis is :rows { address.last_row } else { address.last_column }
+  onward = Area.of_place(label.place).with_span(axis, Span.between(label.place.line(axis), last))
+  ids = book.ids_in(onward).filter(id => not book.cells[id].is_text())
+  span = Span.between(
+    book.cells[try ids.first()].place.line(axis),
+    book.cells[try ids.last()].place.line(axis),
+  )
+  Total { area: onward.with_span(axis, span), label: label.source, ids }
+}

@@ -64,6 +64,7 @@ pub fn Area.with_span(self, axis: Axis, span: Span) -> Area {
   if axis is :rows { Area { ..self, rows: span } } else { Area { ..self, columns: span } }
 }
 
+pub fn Area.dimensions(self) -> (Int, Int) { (@rows.count(), @columns.count()) }
 pub fn Area.is_single(self) -> Bool { @rows.is_single() and @columns.is_single() }
 
 pub fn Area.top_left(self) -> Place {

@@ -11,6 +11,7 @@ pub data Reference {
   area: Area,
   is_written_as_range: Bool,  // true of B2:B2, and false of B2
   call: Call?,                // the innermost call that it's an argument of
+  argument: Int,              // which argument, from 0
 }
 
 pub fn Reference.function(self) -> Str {
@@ -24,6 +25,8 @@ pub data Formula {
   references: List<Reference> = [],
   // True if it's only arithmetic on typed numbers, such as =1200+50.
   is_constant: Bool = true,
+  // The first thing in it that may depend on more than its references show, such as INDIRECT.
+  blind_spot: Text? = none,
 }
 
 pub table FormulaError | message: Str {
@@ -42,11 +45,19 @@ const spaces = ascii_set(" \t")
 const word_marks = ascii_set("_.$\\")
 const error_letters = ascii_set_where(c => c is 'a'..='z' | 'A'..='Z' | '0'..='9' | '/' | '_')
 
+// These work out which cells to read, or depend on where cells are.
+const untraceable: List<Text> = [
+  "indirect", "offset", "row", "column", "cell", "getpivotdata", "_xlfn.anchorarray",
+]
+
+// The innermost call at a bracket, and the argument that has been reached.
+data Bracket { call: Call? = none, argument: Int = 0 }
+
 type Parser {
   input: scan.Scanner,
   home: Size,
   formula: Formula = Formula {},
-  open_calls: List<Call?> = [],  // the innermost call at each bracket that's open
+  brackets: List<Bracket> = [],  // the ones that are open
   next_call: Call? = none,       // a function whose bracket comes next
 }
 
@@ -67,9 +78,26 @@ pub fn parse(text: Str, home: Size, sheets: SheetIndex) -> Formula {
     }
   }
 
-  if not parser.open_calls.is_empty() { fail FormulaError.unbalanced }
+  if not parser.brackets.is_empty() { fail FormulaError.unbalanced }
   if parser.formula.shape.is_empty() { fail FormulaError.empty }
+  if has_uneven_sumif(parser.formula.references) {
+    parser.note_blind_spot("ranges of different sizes")
+  }
+
   take parser.formula
+}
+
+// SUMIF(A1:A9, "x", B1) adds up B1:B9, as the last range takes its size from the first.
+fn has_uneven_sumif(references: [Reference]) -> Bool {
+  conditional = references.filter(each => each.function() is "sumif" | "averageif")
+  conditional.group_by(each => each.call).any((_, call) => {
+    (first, last) = (call[0], call[call.size - 1])
+    last.argument == 2 and first.area.dimensions() != last.area.dimensions()
+  })
+}
+
+fn Parser.note_blind_spot(edit self, what: Str) {
+  if @formula.blind_spot is none { @formula.blind_spot = what }
 }
 
 fn is_word_byte(byte: u8) -> Bool {
@@ -87,14 +115,15 @@ fn Parser.add_name(edit self, name: Str) {
   @add_token(unicode.lower(name))
 }
 
-fn Parser.innermost_call(self) -> Call? { try @open_calls.last() }
+fn Parser.innermost(self) -> Bracket { @brackets.last() else Bracket {} }
 
 fn Parser.add_reference(edit self, area: Area, written: Str) {
   @formula.is_constant = false
   @formula.references.push(Reference {
     area,
     is_written_as_range: written.has(':'),
-    call: @innermost_call(),
+    call: @innermost().call,
+    argument: @innermost().argument,
   })
 
   @add_token("")
@@ -102,8 +131,16 @@ fn Parser.add_reference(edit self, area: Area, written: Str) {
 
 fn Parser.read_symbol(edit self, symbol: u8) {
   _ = @input.next()
-  if symbol == '(' { @open_calls.push(@next_call.take() else @innermost_call()) }
-  if symbol == ')' and @open_calls.pop() is none { fail FormulaError.unbalanced }
+  if symbol == '(' {
+    @brackets.push(if @next_call.take() is some(call) { Bracket { call } } else { @innermost() })
+  }
+
+  if (symbol == ',' or symbol == ';') and edit @brackets.last() is some(bracket) {
+    bracket.argument += 1
+  }
+
+  if symbol == ')' and @brackets.pop() is none { fail FormulaError.unbalanced }
+  if symbol == ':' { @note_blind_spot("a range that it works out") }
   @add_token("{Char(symbol)}")
 }
 
@@ -119,7 +156,9 @@ fn Parser.read_error_value(edit self) {
   _ = @input.eat("#")
   @input.skip_while(error_letters)
   if @input.eat("!") { _ = eat_area(edit @input, "", 0) } else { _ = @input.eat("?") }
-  @add_name(@input.text_since(start))
+  name = @input.text_since(start)
+  if name == "#" { @note_blind_spot("a spilled range") }
+  @add_name(name)
 }
 
 // Reads a reference, a function's name, a number or some other name.
@@ -136,11 +175,18 @@ fn Parser.read_operand(edit self, sheets: SheetIndex) {
     }
 
     whole = @input.text_since(start)
-    if number.canonical(whole) is some(value) { @add_token(value) } else { @add_name(whole) }
-    if @input.peek_byte() == '(' {
-      @next_call = Call { function: whole.lower_ascii(), offset: start }
-    }
+    if number.canonical(whole) is some(value) { @add_token(value) } else { @add_word(whole, start) }
   }
+}
+
+// A name that isn't a function's is a defined name or a table, which a listing doesn't have.
+fn Parser.add_word(edit self, word: Str, offset: Size) {
+  lower = word.lower_ascii()
+  is_call = @input.peek_byte() == '('
+  if is_call { @next_call = Call { function: lower, offset } }
+  is_traceable = if is_call { not untraceable.has(lower) } else { lower is "true" | "false" }
+  if not is_traceable { @note_blind_spot(word) }
+  @add_name(word)
 }
 
 fn is_cut_at_exponent(word: Str) -> Bool {
@@ -155,10 +201,16 @@ fn Parser.read_sheet_reference(edit self, name: Str, prefix: Str, sheets: SheetI
   // In a run of sheets, such as 'Week 1:Week 9'!B2, the reference goes by the last one.
   (first, last) = name.cut_last(':')
   if area is some(found) and sheets.get(sheet_key(last else first)) is some(sheet) {
-    if last is not none { @add_name("{first}:") }
+    if last is not none {
+      @note_blind_spot("a run of sheets")
+      @add_name("{first}:")
+    }
+
     @add_reference(Area { ..found, sheet }, @input.text_since(start))
   } else {
-    @add_name("{name}!{area.map(found => found.name()) else ""}")
+    written = "{name}!{area.map(found => found.name()) else ""}"
+    @note_blind_spot(written)
+    @add_name(written)
   }
 }
 

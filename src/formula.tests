@@ -55,3 +55,22 @@ test "a reference knows its function" {
   expect references.map(each => each.is_written_as_range) == [false, true, false, false]
   expect references[1].call == references[3].call
 }
+
+test "what can't be traced is noted" {
+  (text, expected) = each(
+    (`Indirect("A1")+OFFSET(A1,1,1)`, "Indirect"),
+    ("A1*Rate", "Rate"),
+    ("SUM(Costs[Net])", "Costs[Net]"),
+    ("Elsewhere!A1", "Elsewhere!A1"),
+    ("SUM(A1:INDEX(B1:B9,2))", "a range that it works out"),
+    ("SUM('Week 1:Dec'!B2)", "a run of sheets"),
+    ("SUM(A1#)", "a spilled range"),
+    ("SUMIF(A1:A9,C1,B1)", "ranges of different sizes"),
+  )
+  expect parsed(text).blind_spot == expected
+}
+
+test "an ordinary formula can be traced" {
+  text = each("IF(TRUE,#N/A,1E3)", "SUMIF(A1:A9,C1)", "SUMIF(A1:A9,C1,B1:B9)", `"OFFSET("`)
+  expect parsed(text).blind_spot is none
+}

@@ -114,6 +114,18 @@ test "each total shows the edits that can reach it" with scenarios {
   })
 }
 
+test "a total that can't be traced in full is never called safe" with scenarios {
+  rest = `; =INDIRECT("A1"); =Rate; =A2+A3`
+  with_listings(listing_of("1{rest}"), listing_of("2{rest}"), () => {
+    expect run_command("old new -t A4").stdout.contains("""
+      What can reach A4
+        Any edit may reach it: A2 uses INDIRECT, which can't be traced, and nor can 1 other formula.
+
+      1 finding.
+      """)
+  })
+}
+
 test "a long way to a total is cut short" with scenarios {
   chain = "; =A1; =A2; =A3; =A4; =A5; =A6; =A7"
   with_listings(listing_of("1{chain}"), listing_of("2{chain}"), () => {

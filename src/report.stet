@@ -125,7 +125,21 @@ fn Writer.add_total(edit self, total: Total, findings: [Finding]) {
     is_reached = true
   }
 
-  if not is_reached { @add_line("  none of the findings") }
+  blind = trace.links.keys().filter(id => @copies.after.cells[id].blind_spot() is not none)
+  if blind.first() is some(id) {
+    what = @copies.after.cells[id].blind_spot() else panic("only those with one were kept")
+    others = if blind.size > 1 {
+      ", and nor can {(blind.size - 1).with_noun("other formula", "other formulas")}"
+    } else {
+      ""
+    }
+
+    @add_line(
+      "  Any edit may reach it: {@new_names.address(id)} uses {what}, which can't be traced{others}."
+    )
+  } else if not is_reached {
+    @add_line("  none of the findings")
+  }
 }
 
 // Returns none if the finding can't reach the total.

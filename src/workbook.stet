@@ -12,6 +12,10 @@ pub fn Cell.references(self) -> [Reference] {
   if @content is :formula(formula) { formula.references } else { [] }
 }
 
+pub fn Cell.blind_spot(self) -> Str? {
+  if @content is :formula(formula) { try formula.blind_spot } else { none }
+}
+
 pub fn Cell.is_text(self) -> Bool { @content is :text(_) }
 
 // Whether the cell works its value out. A formula such as =1200+50 is only a way to type a number.

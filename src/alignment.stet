@@ -19,14 +19,32 @@ pub type Alignment {
 }
 
 pub fn Alignment.new(before: Workbook, after: Workbook) -> Alignment {
+  // Columns nearly always have headings, so they're the better start. Without any, a wrong first
+  // guess can confirm itself, which shows in how few cells agree.
+  usual = Alignment.starting_with(:columns, before, after)
+  agreeing = usual.count_agreeing(before, after)
+  if 10 * agreeing >= 9 * min(before.cells.size, after.cells.size) { return usual }
+  other = Alignment.starting_with(:rows, before, after)
+  if other.count_agreeing(before, after) > agreeing { other } else { usual }
+}
+
+fn Alignment.starting_with(first: Axis, before: Workbook, after: Workbook) -> Alignment {
   var alignment = Alignment { sheets: sheets.pair_sheets(before, after), maps: Map() }
   for _ in 0..max_rounds {
-    columns_changed = alignment.refine(before, after, :columns)
-    rows_changed = alignment.refine(before, after, :rows)
-    if not columns_changed and not rows_changed { break }
+    first_changed = alignment.refine(before, after, first)
+    second_changed = alignment.refine(before, after, first.other())
+    if not first_changed and not second_changed { break }
   }
 
   alignment
+}
+
+fn Alignment.count_agreeing(self, before: Workbook, after: Workbook) -> Int {
+  before.cells.count(cell => {
+    @new_place(cell.place) is some(place)
+      and after.cell_at(place) is some(partner)
+      and cell.looks_like(partner)
+  })
 }
 
 // Returns none for a sheet that's only in the new copy.
@@ -63,17 +81,31 @@ fn Alignment.refine(edit self, before: Workbook, after: Workbook, axis: Axis) ->
     seen = sightings[new_sheet][..]
     (old_lines, olds) = @profiles(before.cells_on(old_sheet), :before, axis, seen)
     (new_lines, news) = @profiles(after.cells_on(new_sheet), :after, axis, seen)
+    matched = matching.match_lines(olds, news)
     var pairs = Pairing<Line>()
-    for from, to in matching.match_lines(olds, news).forward {
-      pairs.link(old_lines[from], new_lines[to])
-    }
-
-    if @lines(new_sheet, axis) is some(map) and map.pairing.forward == pairs.forward { continue }
-    @maps[(new_sheet, axis)] = LineMap(old_lines, new_lines, pairs)
-    has_changed = true
+    for from, to in matched.forward { pairs.link(old_lines[from], new_lines[to]) }
+    is_settled = @lines(new_sheet, axis) is some(map) and map.pairing.forward == pairs.forward
+    if not is_settled { has_changed = true }
+    doubtful = Set.of(twins(news, matched).map(index => new_lines[index]))
+    @maps[(new_sheet, axis)] = LineMap(old_lines, new_lines, pairs, doubtful)
   }
 
   has_changed
+}
+
+// Returns the paired lines that nothing tells apart from an inserted neighbor. Any one of such
+// twins could be the new line.
+fn twins(news: [Profile], matched: Pairing<Size>) -> List<Size> {
+  var found = List<Size>(), start = 0
+  for alike in news.chunks_by(line => (line.content, line.readers)) {
+    paired = List
+      .filled_by(alike.size, nth => Size(start + nth))
+      .filter(index => matched.backward.has(index))
+    if paired.size < alike.size { found.extend(paired) }
+    start += alike.size
+  }
+
+  found
 }
 
 // The lines that one reference covers in each copy of a formula.
@@ -110,20 +142,24 @@ fn Alignment.sightings(
 
 // Returns the readers of each of the lines, which are in order.
 fn readers_of(lines: [Line], version: Version, sightings: [Sighting]) -> List<Readers> {
-  var steps = List.filled(lines.size + 1, Readers {})
+  // `steps` has the change in the sum of the ranges at each line.
+  var ends = Map<Line, u64>(), steps = List.filled(lines.size + 1, u64(0))
   for Sighting { hash, before, after } in sightings {
     span = if version is :before { before } else { after }
-    ranges = if before.is_single() { 0 } else { hash }
-    steps[lines.partition_point(line => line < span.first)].add(hash, ranges)
-    steps[lines.partition_point(line => line <= span.last)].add(0 -% hash, 0 -% ranges)
+    for end in [span.first, span.last] { add_hash(edit ends.get_or_insert(end, 0), hash) }
+    if before.is_single() { continue }
+    add_hash(edit steps[lines.partition_point(line => line < span.first)], hash)
+    add_hash(edit steps[lines.partition_point(line => line <= span.last)], 0 -% hash)
   }
 
-  var sum = Readers {}
-  steps[..lines.size].map(step => {
-    sum.add(step.all, step.ranges)
-    sum
+  var ranges: u64 = 0
+  List.filled_by(lines.size, index => {
+    add_hash(edit ranges, steps[index])
+    Readers { ends: ends.get(lines[index]) else 0, ranges }
   })
 }
+
+fn add_hash(edit sum: u64, hash: u64) { sum = sum +% hash }
 
 // Returns a sheet's lines that hold something, in order, and the profile of each.
 fn Alignment.profiles(
@@ -182,15 +218,20 @@ fn Alignment.targets_hash(self, cell: Cell, version: Version) -> u64 {
     area = reference.area
     hash = mix(hash, u64(@shared_sheet(version, area.sheet) else continue))
     for axis in Axis.all {
+      // The ends are added up, since a move can swap them.
+      var ends: u64 = 0
       for end in [area.span(axis).first, area.span(axis).last] {
         is_own_line = area.sheet == cell.place.sheet and end == cell.place.line(axis)
-        if is_own_line {
-          hash = mix(hash, u64.max_value())
-          continue
+        name = if is_own_line {
+          u64.max_value()
+        } else {
+          @shared_name(version, area.sheet, axis, end) else 0
         }
 
-        hash = mix(hash, @shared_name(version, area.sheet, axis, end) else 0)
+        add_hash(edit ends, mix(name, 0))
       }
+
+      hash = mix(hash, ends)
     }
   }
 

@@ -38,3 +38,13 @@ test "a renamed sheet is found, but an unrelated one isn't" {
   expect Alignment(before, after).sheets.forward
     == Map.of_pairs([(Size(0), Size(2)), (Size(1), Size(1))])
 }
+
+test "a bare grid is aligned even if its columns look alike" {
+  before = "4|2|2|2; 4|3|5|3; 9|2|1|4; 4|4|3|5; 4|0|2|1; 2|2|1|3; 5|0|1|1; 2|2|4|1"
+  after = "2|2|3|1; 4|2|2|2; 4|3|3|5; 9|2|4|1; 4|4|5|3; 4|0|1|2; 5|0|1|1; 2|2|1|4; 70|71|72|73"
+  expect destinations(before, after).ends_with("C2 C3 C4 C5 C6 C1 C7 C8")
+}
+
+test "a row that's only in a new column isn't taken for a deleted one" {
+  expect destinations("h|i; a|1; b|2", "h|i|j; a|1|5; ||6") == "A1 A2 - B1 B2 -"
+}

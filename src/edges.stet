@@ -20,6 +20,14 @@ pub fn inserted_beside(map: LineMap, span: Span, own: Line?) -> List<Span> {
   found
 }
 
+// Returns the neighbors of a span that have been duplicated, where either twin could be the new
+// line.
+pub fn twins_beside(map: LineMap, span: Span) -> List<Line> {
+  [map.after.survivor_before(span.first), map.after.survivor_after(span.last)]
+    .filter_map(neighbor => neighbor?.line)
+    .filter(line => map.twins.has(line))
+}
+
 // A blank line only shows as a wider gap between a range and its neighbor. Returns the lines by
 // which each gap has grown, if it's still all blank.
 pub fn blanks_beside(map: LineMap, before: Span, after: Span) -> List<Span> {

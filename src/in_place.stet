@@ -10,7 +10,8 @@ fn cost_of(feature: Feature) -> Int {
 
 const move_cost = 2
 const unpaired_cost = 1
-const other_readers_cost = 6
+const other_ends_cost = 5
+const other_ranges_cost = 1
 
 // Lines that could be paired by position: `count` of them, from these indexes on.
 data Gap { old_start: Int, new_start: Int, count: Int }
@@ -29,21 +30,64 @@ pub fn prefer_edits(before: [Profile], after: [Profile], edit pairs: Pairing<Siz
   }
 
   anchors.push((before.size, after.size))
+  var gaps = List<(Gap, Int)>()  // each with what it would save
   for index in 1..anchors.size {
     (old_start, new_start) = (anchors[index - 1].0 + 1, anchors[index - 1].1 + 1)
     gap = Gap { old_start, new_start, count: anchors[index].0 - old_start }
-    if anchors[index].1 - new_start != gap.count { continue }
+    if gap.count == 0 or anchors[index].1 - new_start != gap.count { continue }
     cost = cost_by_position(before, after, gap) else continue
-    if cost <= cost_as_paired(before, after, gap, pairs, moved) {
-      for offset in 0..gap.count { pairs.relink(old_start + offset, new_start + offset) }
-    }
+    gaps.push((gap, cost_as_paired(before, after, gap, pairs, moved) - cost))
+  }
+
+  drop_poor_bargains(before, after, pairs, edit gaps)
+  for (gap, _) in gaps {
+    for offset in 0..gap.count { pairs.relink(gap.old_start + offset, gap.new_start + offset) }
   }
 }
+
+// A gap has to save enough to pay for the lines elsewhere that it leaves without a partner.
+// Dropping one gap can strand the partners of another.
+fn drop_poor_bargains(
+  before: [Profile],
+  after: [Profile],
+  pairs: Pairing<Size>,
+  edit gaps: List<(Gap, Int)>,
+) {
+  loop {
+    var old_in_gap = List.filled(before.size, false), new_in_gap = List.filled(after.size, false)
+    for (gap, _) in gaps {
+      old_in_gap[gap.old_start..gap.old_start + gap.count].fill(true)
+      new_in_gap[gap.new_start..gap.new_start + gap.count].fill(true)
+    }
+
+    count = gaps.size
+    gaps.retain(((gap, saving)) => {
+      var cost = 0
+      for offset in 0..gap.count {
+        if pairs.new_of(gap.old_start + offset) is some(to) and not new_in_gap[to] {
+          cost += cost_alone(after[to])
+        }
+
+        if pairs.old_of(gap.new_start + offset) is some(from) and not old_in_gap[from] {
+          cost += cost_alone(before[from])
+        }
+      }
+
+      if cost == 0 { saving >= 0 } else { saving > cost }
+    })
+
+    if gaps.size == count { return }
+  }
+}
+
+fn cost_alone(line: Profile) -> Int { unpaired_cost + line.features.sum(cost_of) }
 
 fn edit_cost(before: Profile, after: Profile) -> Int {
   var cost = max(before.features.sum(cost_of), after.features.sum(cost_of))
   before.each_shared(after, feature => cost -= cost_of(feature))
-  if before.readers == after.readers { cost } else { cost + other_readers_cost }
+  if before.readers.ends != after.readers.ends { cost += other_ends_cost }
+  if before.readers.ranges != after.readers.ranges { cost += other_ranges_cost }
+  cost
 }
 
 // Returns none if the labels don't line up.
@@ -72,10 +116,10 @@ fn cost_as_paired(
       cost += edit_cost(before[from], after[partner])
       if moved.has(from) { cost += move_cost }
     } else {
-      cost += unpaired_cost + before[from].features.sum(cost_of)
+      cost += cost_alone(before[from])
     }
 
-    if pairs.old_of(to) is none { cost += unpaired_cost + after[to].features.sum(cost_of) }
+    if pairs.old_of(to) is none { cost += cost_alone(after[to]) }
   }
 
   cost

@@ -16,6 +16,8 @@ pub type LineMap {
   pub readonly after: Side,
   // The fewest old lines that must have been moved. The other survivors only shifted.
   pub readonly moved: Set<Line>,
+  // New lines that have a partner, but might have been inserted in place of a twin beside them.
+  pub readonly twins: Set<Line>,
 }
 
 // The lists have the lines that hold something in each copy, in order.
@@ -23,6 +25,7 @@ pub fn LineMap.new(
   take before: List<Line>,
   take after: List<Line>,
   take pairing: Pairing<Line>,
+  take twins: Set<Line> = Set(),
 ) -> LineMap {
   old_side = Side(before, pairing.forward)
   new_side = Side(after, pairing.backward)
@@ -31,7 +34,7 @@ pub fn LineMap.new(
     if not has_stayed { _ = moved.add(old_side.survivors[index].line) }
   }
 
-  LineMap { pairing, before: old_side, after: new_side, moved }
+  LineMap { pairing, before: old_side, after: new_side, moved, twins }
 }
 
 fn Side.new(take used: List<Line>, partners: Map<Line, Line>) -> Side {
@@ -119,11 +122,27 @@ pub fn LineMap.follows(self, before: Span, after: Span) -> Bool {
     return after.is_single() and @stands_in(before.first, after.first)
   }
 
-  // A range also survives the loss of an end, or a sort. A move takes whole runs in or out of it,
-  // whereas a hand that drags its edge cuts through one.
   outgoing = @before.overlap(before, after)
+  if outgoing.kept > 0
+      and @explains_end(before.first, after)
+      and @explains_end(before.last, after) {
+    return true
+  }
+
+  // A range also survives a sort, or the departure of an end. A move takes whole runs in or out of
+  // it, whereas a hand that drags its edge cuts through one.
   if outgoing.splits_run or @after.overlap(after, before).splits_run { return false }
   outgoing.kept > 0 or @stands_in(before.first, after.first) or @stands_in(before.last, after.last)
+}
+
+// Whether one old end of a range fits the new range. There's no telling where a deleted line went
+// first, or whether a blank one went along with some move, so those fit any range.
+fn LineMap.explains_end(self, end: Line, after: Span) -> Bool {
+  if @pairing.new_of(end) is some(partner) {
+    return partner == after.first or partner == after.last
+  }
+
+  not @before.is_blank(end) or not @moved.is_empty()
 }
 
 // Where a span's ends are now, if both survived.

@@ -63,6 +63,18 @@ test "a range follows insertions, deletions, sorts and moves" {
   )
 }
 
+test "a range follows an end that was moved and then deleted, or the other way around" {
+  expect follows("h[abc]tu", each("h[abt]u", "h[btc]u"))
+  expect not follows("h[abc]tu", "ha[bt]u")
+
+  // Moves could explain this too, but with nothing left of the range, a repair is far likelier.
+  expect not follows("h[ab]tu", "h[t]u")
+}
+
+test "a blank end doesn't excuse a dragged edge, if nothing was moved" {
+  expect not follows("h[abc.]tu", "h[ab]c.tu")
+}
+
 test "a range whose edge was dragged hasn't followed" {
   expect not follows(
     "h[abc]tu",

@@ -79,8 +79,8 @@ test "a range that a move has changed is flagged, and not called changed" with s
       expect run_command("old new").stdout.contains("""
         Ranges to check
           [1] B6 (Total): =NPV(0.1,B1:B5)
-              B1:B5 no longer covers old row 2 (b), after a move
-              B1:B5 now also covers row 2 (f), after a move
+              B1:B5 no longer covers old row 2 (b)
+              B1:B5 now also covers row 2 (f)
               B1:B5 was extended over row 5 (y), inserted at its edge
               B1:B5 is read by position, and its rows have changed places
         """)

@@ -18,6 +18,7 @@ pub fn match_lines(before: [Profile], after: [Profile]) -> Pairing<Size> {
   var matcher = Matcher { before, after, pairs: Pairing() }
   matcher.pair_unique(line => line.content)
   matcher.pair_unique(identity)
+  matcher.pair_unique(line => profile.mix(line.content, line.readers.ends))
   matcher.pair_the_rest()
   in_place.prefer_edits(before, after, edit matcher.pairs)
 
@@ -39,7 +40,7 @@ fn Matcher.pair_the_rest(edit self) {
 }
 
 // Tells apart lines that hold the same things by the formulas that read them.
-fn identity(line: Profile) -> u64 { profile.mix(line.content, line.readers.all) }
+fn identity(line: Profile) -> u64 { profile.mix(line.content, line.readers.all()) }
 
 fn Matcher.is_done(self) -> Bool { @pairs.forward.size == min(@before.size, @after.size) }
 
@@ -104,15 +105,15 @@ fn Matcher.pair_mutual_favorites(edit self, census: Census) {
     }
   }
 
-  old_readers = free_lines_by(@before, @pairs.forward, line => line.readers.all)
-  new_readers = free_lines_by(@after, @pairs.backward, line => line.readers.all)
+  old_readers = free_lines_by(@before, @pairs.forward, line => line.readers.all())
+  new_readers = free_lines_by(@after, @pairs.backward, line => line.readers.all())
   var old_favorites = List.filled(@before.size, Favorite {})
   var new_favorites = List.filled(@after.size, Favorite {})
   for index, line in @before {
     if @pairs.forward.has(index) { continue }
 
     // If some formulas read just this line, and now read just one other, that's a candidate too.
-    readers = line.readers.all
+    readers = line.readers.all()
     followed: Size? = if readers != 0
         and old_readers.get(readers) is some([_])
         and new_readers.get(readers) is some([only]) {
@@ -159,7 +160,10 @@ fn likeliest(line: Profile, holders: Map<u64, List<Size>>) -> List<Size> {
 // Readers only break ties. If they could outweigh content, a formula that was pointed at another
 // row would pass for one that followed a move.
 fn score(before: Profile, after: Profile, likeness: Likeness) -> Int {
-  1 + 2 * likeness.weight + if before.readers == after.readers { 1 } else { 0 }
+  var total = 1 + 4 * likeness.weight
+  if before.readers.ends == after.readers.ends { total += 2 }
+  if before.readers.ranges == after.readers.ranges { total += 1 }
+  total
 }
 
 fn is_mostly_same(census: Census, before: Profile, after: Profile, likeness: Likeness) -> Bool {
@@ -171,6 +175,8 @@ fn could_be_edit(census: Census, before: Profile, after: Profile, likeness: Like
   if before.content == after.content or is_mostly_same(census, before, after, likeness) {
     return true
   }
+
+  if before.features.is_empty() or after.features.is_empty() { return false }
 
   // A sum's last row may have been deleted, and another inserted just outside its range.
   if before.readers.ranges != after.readers.ranges { return false }

@@ -8,7 +8,7 @@ fn profiles(lines: Str) -> List<Profile> {
     for word in line.words() {
       hash = xxh.xxh64(word)
       if word.starts_with("@") {
-        readers = Readers { all: hash, ranges: if word == "@sum" { hash } else { 0 } }
+        readers = if word == "@sum" { Readers { ranges: hash } } else { Readers { ends: hash } }
       } else {
         features.push(Feature { kind: if word[0].is_digit() { :number } else { :text }, hash })
       }
@@ -68,7 +68,16 @@ test "a number that turns up in another line isn't a move" {
   expect matched("1, 2, 3, 4", each("1, 3, 9, 4", "1, 3, 2, 4", "7, 2, 3, 1")) == "0 1 2 3"
 }
 
+test "a move isn't undone at the price of a deleted and an inserted line" {
+  expect matched("1 1, 2 2, 3 5, 4 4, 5 5, 3 2, 7 7, 8 8", "1 1, 2 2, 3 2, 4 4, 5 5, 7 7, 8 8, 3 5")
+    == "0 1 7 3 4 2 5 6"
+}
+
 test "it is a move if the readers or many numbers went along" {
   expect matched("1, 2 @r, 3, 4", "1, 3, 2 @r, 4") == "0 2 1 3"
   expect matched("1 2 3, 4 5 6", "4 5 6, 1 2 3") == "1 0"
+}
+
+test "a line that moved isn't taken for the new one that stands in its place" {
+  expect matched("a, b, r 2 3, c, d", "r 2 3, a, b, r 8 9, c, d") == "1 2 0 4 5"
 }

@@ -15,12 +15,12 @@ pub fn mix(hash: u64, more: u64) -> u64 { splitmix.mix(splitmix.mix(hash) +% mor
 
 // Sums of hashes of the references that cover a line. Lines that the same formulas read have the
 // same sums, and a line that none reads has zeros.
-pub data Readers { all: u64 = 0, ranges: u64 = 0 }
-
-pub fn Readers.add(edit self, all: u64, ranges: u64) {
-  @all = @all +% all
-  @ranges = @ranges +% ranges
+pub data Readers {
+  ends: u64 = 0,    // those that start or end at it
+  ranges: u64 = 0,  // those that cover several lines
 }
+
+pub fn Readers.all(self) -> u64 { @ends +% @ranges }
 
 pub data Profile {
   features: List<Feature>,  // sorted by hash

@@ -202,6 +202,7 @@ fn Writer.concern(self, warning: Warning) -> Text {
       lines = @new_names.lines(sheet, axis, span)
       match arrival {
         :inserted => "leaves out {lines}, inserted at its edge"
+        :duplicated => "leaves out {lines}, which has been duplicated at its edge"
         :blank => "leaves out {lines}, inserted at its edge and still blank"
         :moved => "leaves out {lines}, moved to its edge"
       }
@@ -209,10 +210,9 @@ fn Writer.concern(self, warning: Warning) -> Text {
     :lost(axis, spans) => {
       old_sheet =
         @copies.alignment.sheets.old_of(sheet) else panic("only a paired sheet loses lines")
-      "no longer covers old {@old_names.some_lines(old_sheet, axis, spans)}, after a move"
+      "no longer covers old {@old_names.some_lines(old_sheet, axis, spans)}"
     }
-    :gained(axis, spans) =>
-      "now also covers {@new_names.some_lines(sheet, axis, spans)}, after a move"
+    :gained(axis, spans) => "now also covers {@new_names.some_lines(sheet, axis, spans)}"
     :stretched(axis, span) =>
       "was extended over {@new_names.lines(sheet, axis, span)}, inserted at its edge"
     :miscounts(axis) => "is read by position, and its {axis.noun}s have changed places"

@@ -6,7 +6,7 @@ import ./formula { Reference }
 import ./line_map { LineMap }
 import ./workbook { Cell }
 
-pub type Arrival = inserted | blank | moved
+pub type Arrival = inserted | duplicated | blank | moved
 
 // Lines are numbered as in the new copy, apart from those that were lost.
 pub type Concern =
@@ -64,14 +64,19 @@ fn Reading.left_out(self, copies: Copies, map: LineMap, axis: Axis) -> List<Conc
 
   own = @own_line(axis)
   var concerns = List<Concern>()
-  for lines in edges.inserted_beside(map, span, own) {
+  var arrivals = edges.inserted_beside(map, span, own).map(lines => (lines, Arrival.inserted))
+  for line in edges.twins_beside(map, span) {
+    if own != line { arrivals.push((Span.of_line(line), :duplicated)) }
+  }
+
+  for (lines, arrival) in arrivals {
     // A column of notes beside the months isn't a missing month, but any new row may be an item.
     if axis is :columns and not copies.after.has_amounts_in(area.with_span(axis, lines)) {
       continue
     }
 
     if not @also_sums(area.with_span(axis, lines)) {
-      concerns.push(:left_out(axis, lines, :inserted))
+      concerns.push(:left_out(axis, lines, arrival))
     }
   }
 

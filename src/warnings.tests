@@ -32,6 +32,11 @@ test "a row inserted at either edge is flagged, whatever it holds" {
   expect warnings_in(costs, "Costs; {row}; a|1; b|2; t|=SUM(B3:B4)") == "B5 omits inserted row 2"
 }
 
+test "a row is flagged even if it's a twin of the row beyond it" {
+  expect warnings_in("a|1; b|2; c|3; t|=SUM(B1:B2)", "a|1; b|2; c|3; c|3; t|=SUM(B1:B2)")
+    == "B5 omits duplicated row 3"
+}
+
 test "a blank row inserted at an edge is flagged" {
   expect warnings_in(costs, "Costs; ; a|1; b|2; ; ; t|=SUM(B3:B4)")
     == "B7 omits blank row 2, B7 omits blank rows 5 to 6"

@@ -73,7 +73,7 @@ fn drop_poor_bargains(
         }
       }
 
-      if cost == 0 { saving >= 0 } else { saving > cost }
+      if cost == 0 { saving >= 0 } else { saving > cost + other_ranges_cost }
     })
 
     if gaps.size == count { return }

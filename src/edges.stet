@@ -56,11 +56,7 @@ pub fn blanks_beside(map: LineMap, before: Span, after: Span) -> List<Span> {
 // Returns the lines that were cut from somewhere else and inserted next to a range. One that moved
 // together with the range isn't among them, and nor is one that was in it.
 pub fn moved_beside(map: LineMap, before: Span, after: Span) -> List<Line> {
-  edges = [
-    (map.after.survivor_before(after.first), map.after.survivor_after(after.first - 1)),
-    (map.after.survivor_after(after.last), map.after.survivor_before(after.last + 1)),
-  ]
-  edges.filter_map(((outside, inside)) => {
+  map.after.edges(after).filter_map(((outside, inside)) => {
     neighbor = try outside
     is_stranger = inside?.run_end != neighbor.run_end and not before.has(neighbor.partner)
     if is_stranger and map.moved.has(neighbor.partner) { neighbor.line } else { none }

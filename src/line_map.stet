@@ -7,8 +7,14 @@ import ./pairing { Pairing, stayed_put }
 // blank, inserted and deleted lines are ignored. So only a move breaks a run.
 pub data Survivor { line: Line, partner: Line, run_end: Size = 0 }
 
+const block_size = 256
+
 // The lines of one copy, in order.
-pub type Side { pub readonly used: List<Line>, survivors: List<Survivor> }
+pub type Side {
+  pub readonly used: List<Line>,
+  survivors: List<Survivor>,
+  blocks: List<Span>,  // the span of the partners of each `block_size` survivors
+}
 
 pub type LineMap {
   pub readonly pairing: Pairing<Line>,
@@ -50,7 +56,16 @@ fn Side.new(take used: List<Line>, partners: Map<Line, Line>) -> Side {
     }
   }
 
-  Side { used, survivors }
+  blocks = survivors.chunks(block_size).map(block => {
+    var span = Span.of_line(block[0].partner)
+    for each in block {
+      span = Span { first: min(span.first, each.partner), last: max(span.last, each.partner) }
+    }
+
+    span
+  })
+
+  Side { used, survivors, blocks }
 }
 
 pub fn Side.is_blank(self, line: Line) -> Bool {
@@ -72,35 +87,55 @@ pub fn Side.used_between(self, low: Int, high: Int) -> Span? {
   Span.between(first, @used[@used.partition_point(line => line < high) - 1])
 }
 
-// How the survivors in a span relate to a span in the other copy.
-pub data Overlap {
-  kept: Int = 0,             // how many have their partner in the other span
-  strays: List<Span> = [],   // the rest
-  splits_run: Bool = false,  // whether some run has both kinds
+fn Side.survivors_in(self, span: Span) -> [Survivor] {
+  @survivors[@rank(span.first)..@rank(span.last + 1)]
 }
 
-// This goes a run at a time, so that a long column of running totals doesn't take quadratic time.
-pub fn Side.overlap(self, span: Span, other: Span) -> Overlap {
-  var overlap = Overlap {}, start = @rank(span.first)
+// Returns the nearest survivors outside and inside each edge of a span. The second is only inside
+// the span if that has any.
+pub fn Side.edges(self, span: Span) -> [(Survivor?, Survivor?); 2] {
+  [
+    (@survivor_before(span.first), @survivor_after(span.first - 1)),
+    (@survivor_after(span.last), @survivor_before(span.last + 1)),
+  ]
+}
+
+// Whether an edge of a span parts two lines of one run, which a span of the other copy both has.
+fn Side.cuts_run(self, span: Span, other: Span) -> Bool {
+  @edges(span).any(edge => {
+    edge is (some(outside), some(inside))
+      and span.has(inside.line)
+      and outside.run_end == inside.run_end
+      and other.has(outside.partner)
+      and other.has(inside.partner)
+  })
+}
+
+// Returns the first `limit` stretches of survivors in a span whose partners aren't in `other`. This
+// skips whole runs and blocks, so that a long column of running totals doesn't take quadratic time.
+pub fn Side.strays(self, span: Span, other: Span, limit: Size) -> List<Span> {
+  var strays = List<Span>(), start = @rank(span.first)
   end = @rank(span.last + 1)
-  while start < end {
+  while start < end and strays.size < limit {
+    block = @blocks[start / block_size]
+    if other.has(block.first) and other.has(block.last) {
+      start = (start / block_size + 1) * block_size
+      continue
+    }
+
     run = @survivors[start..min(@survivors[start].run_end, end)]
     low = run.partition_point(each => each.partner < other.first)
     high = run.partition_point(each => each.partner <= other.last)
-    if low > 0 {
-      overlap.strays.push(Span.between(run[0].line, run[low - 1].line))
-    }
-
+    if low > 0 { strays.push(Span.between(run[0].line, run[low - 1].line)) }
     if high < run.size {
-      overlap.strays.push(Span.between(run[high].line, run[run.size - 1].line))
+      strays.push(Span.between(run[high].line, run[run.size - 1].line))
     }
 
-    if 0 < high - low < run.size { overlap.splits_run = true }
-    overlap.kept += high - low
     start += run.size
   }
 
-  overlap
+  strays.truncate(limit)
+  strays
 }
 
 // Whether moving, inserting and deleting lines explains why a reference that spanned `before` now
@@ -122,17 +157,15 @@ pub fn LineMap.follows(self, before: Span, after: Span) -> Bool {
     return after.is_single() and @stands_in(before.first, after.first)
   }
 
-  outgoing = @before.overlap(before, after)
-  if outgoing.kept > 0
-      and @explains_end(before.first, after)
-      and @explains_end(before.last, after) {
-    return true
+  if not @before.survivors_in(before).any(each => after.has(each.partner)) {
+    return @stands_in(before.first, after.first) or @stands_in(before.last, after.last)
   }
+
+  if @explains_end(before.first, after) and @explains_end(before.last, after) { return true }
 
   // A range also survives a sort, or the departure of an end. A move takes whole runs in or out of
   // it, whereas a hand that drags its edge cuts through one.
-  if outgoing.splits_run or @after.overlap(after, before).splits_run { return false }
-  outgoing.kept > 0 or @stands_in(before.first, after.first) or @stands_in(before.last, after.last)
+  not @before.cuts_run(before, after) and not @after.cuts_run(after, before)
 }
 
 // Whether one old end of a range fits the new range. There's no telling where a deleted line went
@@ -152,8 +185,7 @@ pub fn LineMap.moved_ends(self, before: Span) -> Span? {
 
 // Whether each survivor in a span is as far from the span's start as it was.
 pub fn LineMap.keeps_positions(self, before: Span, after: Span) -> Bool {
-  survivors = @before.survivors[@before.rank(before.first)..@before.rank(before.last + 1)]
-  survivors.all(each => each.line - before.first == each.partner - after.first)
+  @before.survivors_in(before).all(each => each.line - before.first == each.partner - after.first)
 }
 
 // Whether two lines that have no partners could be the same line: both are blank, or it was filled

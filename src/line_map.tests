@@ -82,16 +82,26 @@ test "a range whose edge was dragged hasn't followed" {
   )
 }
 
-test "an overlap agrees with a look at each line" (seed: u32, ends: [u8; 4]) {
+test "the strays agree with a look at each line" (seed: u32, ends: [u8; 4]) {
   var rng = random.new(seed), letters = copy "abcdefg..x".bytes
   for _ in 0..rng.below(4) { letters.insert(rng.below(10), letters.remove(rng.below(10))) }
   map = sketch("ab.cdyefg.", letters.utf8_lossy())
   before = Span.between(1 + ends[0] % 11, 1 + ends[1] % 11)
   after = Span.between(1 + ends[2] % 11, 1 + ends[3] % 11)
 
-  overlap = map.before.overlap(before, after)
-  expect overlap.kept == map.pairing.forward.count((from, to) => before.has(from) and after.has(to))
+  strays = map.before.strays(before, after, 99)
   for from, to in map.pairing.forward {
-    expect overlap.strays.any(span => span.has(from)) == (before.has(from) and not after.has(to))
+    expect strays.any(span => span.has(from)) == (before.has(from) and not after.has(to))
   }
+}
+
+test "a stray is found on either side of a block's edge" {
+  stray = each(1, 256, 257, 512, 513, 600)
+  var pairing = Pairing<Line>()
+  for line in 1..=600 {
+    pairing.link(line, if line == stray { 700 } else { 601 - line })
+  }
+
+  map = LineMap(pairing.forward.keys(), pairing.backward.keys().sorted(), pairing)
+  expect map.before.strays(Span.between(1, 600), Span.between(1, 600), 9) == [Span.of_line(stray)]
 }

@@ -10,7 +10,7 @@ import ./profile { Census, Likeness, Profile }
 const max_candidates = 8
 
 // How many lines of each copy are weighed against each other at once, in a stretch that changed.
-const window = 128
+const window = 64
 
 type Matcher { before: [Profile], after: [Profile], pairs: Pairing<Size> }
 

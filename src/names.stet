@@ -2,7 +2,7 @@
 import ./address { Area, Axis, Line, Span }
 import ./workbook { Workbook }
 
-const max_named_spans = 5
+pub const max_named_spans = 5
 
 pub type Names {
   book: read Workbook,

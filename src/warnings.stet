@@ -4,6 +4,7 @@ import ./edges
 import ./edits { Copies }
 import ./formula { Reference }
 import ./line_map { LineMap }
+import ./names
 import ./workbook { Cell }
 
 pub type Arrival = inserted | duplicated | blank | moved
@@ -103,8 +104,10 @@ fn Reading.drift(self, map: LineMap, axis: Axis) -> List<Concern> {
   if before.is_single() { return [] }
 
   var concerns = List<Concern>()
-  lost = map.before.overlap(before, after).strays
-  gained = map.after.overlap(after, before).strays
+
+  // One more than the report names shows that there are more.
+  lost = map.before.strays(before, after, names.max_named_spans + 1)
+  gained = map.after.strays(after, before, names.max_named_spans + 1)
   if not lost.is_empty() { concerns.push(:lost(axis, lost)) }
   if not gained.is_empty() { concerns.push(:gained(axis, gained)) }
   for lines in edges.stretched_over(map, before, after) { concerns.push(:stretched(axis, lines)) }

@@ -1,0 +1,43 @@
+#!/bin/sh
+# Compares ledgers of 50,000 rows with running totals, which a slow step would make quadratic.
+set -eu
+
+# Prints a ledger of the items whose numbers are on standard input.
+ledger() {
+  awk '{
+    printf "A%d item %d\nB%d %d\nC%d 2\n", NR, $1, NR, $1 * 7, NR
+    printf "D%d =B%d*C%d\nE%d =SUM($D$1:D%d)\n", NR, NR, NR, NR, NR
+  }
+  END { printf "A%d Total\nD%d =SUM(D1:D%d)\n", NR + 1, NR + 1, NR }'
+}
+
+compare() {
+  code=0
+  "$PROGRAM" old "$1" --total Total > out || code=$?
+  [ "$code" = 1 ] || { echo "$1: expected exit code 1, but got $code"; exit 1; }
+}
+
+expect_line() {
+  grep -qxF -- "$1" out || { echo "expected '$1', but got:"; tail -n 20 out; exit 1; }
+}
+
+seq 1 50000 | ledger > old
+
+{ seq 1 9; echo 99999; seq 10 50000; } | ledger > inserted
+compare inserted
+expect_line '  row 10 (item 99999) inserted'
+expect_line '      D1:D9 leaves out row 10 (item 99999), inserted at its edge'
+expect_line '6 findings. 99,983 formulas only followed moved cells.'
+
+seq 1 50000 | awk '{ print $1 * 7919 % 50000 + 1 }' | ledger > shuffled
+compare shuffled
+if grep -qE '^(Changed inputs|Added cells|Removed cells)' out; then
+  echo "a shuffled row wasn't recognized"
+  exit 1
+fi
+
+# The far corner of a sheet costs no more than the near one.
+printf 'A1 Total\nB1 =SUM(C:XFD)\nXFD1048576 1\n' > old
+printf 'A1 Total\nB1 =SUM(C:XFD)\nXFD1048576 2\n' > corner
+compare corner
+expect_line '      through B1'

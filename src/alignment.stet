@@ -16,6 +16,10 @@ pub type Version = before | after
 pub type Alignment {
   pub readonly sheets: Pairing<Size>,
   maps: Map<(Size, Axis), LineMap>,  // by the sheet's index in the new copy
+
+  // Cells that went their own way. These take precedence over the rows and columns.
+  pub readonly pasted: Pairing<Place> = Pairing.new(),
+  pub readonly pasted_areas: Set<(Area, Area)> = Set(),
 }
 
 pub fn Alignment.new(before: Workbook, after: Workbook) -> Alignment {
@@ -52,13 +56,31 @@ pub fn Alignment.lines(self, new_sheet: Size, axis: Axis) -> read LineMap? {
   @maps.get((new_sheet, axis))
 }
 
+// Records that an area was cut and pasted, and where each of its cells went.
+pub fn Alignment.add_paste(edit self, from: Area, to: Area, moves: [(Place, Place)]) {
+  _ = @pasted_areas.add((from, to))
+  for (source, target) in moves { @pasted.relink(source, target) }
+}
+
 pub fn Alignment.new_place(self, place: Place) -> Place? {
+  if @pasted.new_of(place) is some(target) { return target }
+  by_lines = try @new_place_by_lines(place)
+  if @pasted.backward.has(by_lines) { none } else { by_lines }
+}
+
+pub fn Alignment.old_place(self, place: Place) -> Place? {
+  if @pasted.old_of(place) is some(source) { return source }
+  by_lines = try @old_place_by_lines(place)
+  if @pasted.forward.has(by_lines) { none } else { by_lines }
+}
+
+fn Alignment.new_place_by_lines(self, place: Place) -> Place? {
   sheet = try @sheets.new_of(place.sheet)
   row = try (try @lines(sheet, :rows)).pairing.new_of(place.row)
   Place { sheet, row, column: try (try @lines(sheet, :columns)).pairing.new_of(place.column) }
 }
 
-pub fn Alignment.old_place(self, place: Place) -> Place? {
+fn Alignment.old_place_by_lines(self, place: Place) -> Place? {
   row = try (try @lines(place.sheet, :rows)).pairing.old_of(place.row)
   column = try (try @lines(place.sheet, :columns)).pairing.old_of(place.column)
   Place { sheet: try @sheets.old_of(place.sheet), row, column }
@@ -66,6 +88,13 @@ pub fn Alignment.old_place(self, place: Place) -> Place? {
 
 // Whether a reference to `before` became one to `after` only by following its cells.
 pub fn Alignment.follows(self, before: Area, after: Area) -> Bool {
+  if @pasted_areas.has((before, after)) { return true }
+  if before.is_single()
+      and after.is_single()
+      and not @pasted.are_free(before.top_left(), after.top_left()) {
+    return @pasted.new_of(before.top_left()) == after.top_left()
+  }
+
   @sheets.new_of(before.sheet) == after.sheet
     and @lines(after.sheet, :rows) is some(rows)
     and rows.follows(before.rows, after.rows)

@@ -106,6 +106,20 @@ fn Sheet.delete_row(edit self, id: Int) {
   @rows.retain(row => row != id)
 }
 
+// Pastes a cell into a new last column. References to it follow, and larger ranges stay as they
+// are.
+fn Sheet.cut_and_paste(edit self, from: Spot, to: Spot) {
+  @cells[to] = @cells.swap_remove(from) else return
+  @columns.push(@next_id)
+  @next_id += 1
+  for spot, value in copy @cells {
+    if value == :sum(from, from) { @cells[spot] = :sum(to, to) }
+    :difference(one, other) = value else continue
+    @cells[spot] =
+      :difference(if one == from { to } else { one }, if other == from { to } else { other })
+  }
+}
+
 fn move_one(edit rng: Rng, edit lines: List<Int>) {
   moved = lines.remove(1 + rng.below(lines.size - 1))
   lines.insert(1 + rng.below(lines.size), moved)
@@ -119,6 +133,7 @@ pub type Step =
   | delete_row
   | move_row
   | move_column
+  | cut_and_paste
   | retype
   | overwrite
   | rewrite
@@ -143,6 +158,7 @@ pub fn Sheet.apply(edit self, edit rng: Rng, step: Step) {
     :delete_row => if @rows.size > 3 { @delete_row(pick(edit rng, @rows)) }
     :move_row => move_one(edit rng, edit @rows)
     :move_column => move_one(edit rng, edit @columns)
+    :cut_and_paste => @cut_and_paste(@any_spot(edit rng), (pick(edit rng, @rows), @next_id))
     :retype => @cells[@any_spot(edit rng)] = :number(rng.below(6))
     :overwrite | :rewrite => {
       spot = rng.choice(@cells.keys().filter(each => @has_formula_at(each))) else return

@@ -1,11 +1,13 @@
 // Compares each cell with its partner.
 import ./alignment { Alignment }
+import ./pastes
 import ./workbook { Cell, Workbook }
 
 pub data Copies { before: Workbook, after: Workbook, alignment: Alignment }
 
 pub fn Copies.new(take before: Workbook, take after: Workbook) -> Copies {
-  alignment = Alignment(before, after)
+  var alignment = Alignment(before, after)
+  pastes.add_pastes(before, after, edit alignment)
   Copies { before, after, alignment }
 }
 

@@ -58,3 +58,20 @@ test "a reference to a blank cell still follows once it's filled in" {
   expect edits_in("a|1; ; t|=B1+B2+C1", "; a|1|4; b|2; t|=B2+B3+C2")
     == "added A3, added B3, added C2"
 }
+
+test "a reference follows a cell that was cut and pasted" {
+  expect edits_in("rate|5; a|1|=B2*B1; b|2|=B3*B1", "rate; a|1|=B2*E3; b|2|=B3*E3||5") == ""
+  expect edits_in("[A]; r|5; t|=B1; [B]; x|1", "[A]; r; t|=B!C1; [B]; x|1|5") == ""
+}
+
+test "references follow a pasted block, and the formulas in it" {
+  expect edits_in(
+    "a|1|x; b|2|y; t|=SUM(B1:B2)|z; u|=B3",
+    "a||x; b||y|1; t||z|2; u|=D4||=SUM(D2:D3)",
+  ) == ""
+}
+
+test "a copy isn't a cut, and a reference that stayed behind has changed" {
+  expect edits_in("r|5; a|1|=B1", "r|5|5; a|1|=C1") == "added C1, logic C2"
+  expect edits_in("r|5; a|1|=B1; b|2|=B1", "r||5; a|1|=C1; b|2|=B1") == "logic C3"
+}

@@ -1,4 +1,4 @@
-// Describes what happened to whole sheets, rows and columns.
+// Describes what happened to whole sheets, rows and columns, and to pasted cells.
 import ./address { Axis, Line, Span }
 import ./edits { Copies }
 import ./line_map { LineMap }
@@ -40,7 +40,10 @@ pub fn describe(copies: Copies, old_names: Names, new_names: Names) -> List<Text
     }
   }
 
-  lines
+  pastes = copies.alignment.pasted_areas.map(
+    ((from, to)) => "old {old_names.area(from)} pasted to {new_names.area(to)}"
+  )
+  lines + pastes.sorted()
 }
 
 // Joins lines, which are in order, wherever they touch.

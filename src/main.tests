@@ -88,6 +88,24 @@ test "a range that a move has changed is flagged, and not called changed" with s
   )
 }
 
+test "a cell that's pasted out of a range is flagged" with scenarios {
+  before = listing_of("a|1|x; b|2|=B2; c|3|y; Total|=SUM(B1:B3)")
+  with_listings(before, listing_of("a|1|x; b||=D1; c|3|y; Total|=SUM(B1:B3)") + "D1 2", () => {
+    expect run_command("old new").stdout == """
+      Layout
+        column D inserted
+        old B2 pasted to D1
+
+      Ranges to check
+        [1] B4 (Total): =SUM(B1:B3)
+            B1:B3 no longer covers old B2, which was pasted to D1
+
+      1 finding. 1 formula only followed moved cells.
+
+      """
+  })
+}
+
 test "each total shows the edits that can reach it" with scenarios {
   before = listing_of(
     "[In]; a|1; b|2; c|3; d|4; Sum|=SUM(B1:B3); [Out]; Net|=In!B5*2; Idle|=In!B2; Own|=In!B4"

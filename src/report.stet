@@ -215,6 +215,10 @@ fn Writer.concern(self, warning: Warning) -> Text {
     :gained(axis, spans) => "now also covers {@new_names.some_lines(sheet, axis, spans)}"
     :stretched(axis, span) =>
       "was extended over {@new_names.lines(sheet, axis, span)}, inserted at its edge"
+    :pasted(from, to) => {
+      paste = "old {@old_names.area(Area.of_place(from))}, which was pasted to {@new_names.area(Area.of_place(to))}"
+      if warning.area.has(to) { "now also covers {paste}" } else { "no longer covers {paste}" }
+    }
     :miscounts(axis) => "is read by position, and its {axis.noun}s have changed places"
   }
 }

@@ -10,11 +10,11 @@ const shifts: List<Step> = insertions + [:move_row, :move_column]
 
 data Trial { before: Sheet, after: Sheet, copies: Copies }
 
-fn Trial.new(seed: Int, labels: Labels, steps: [Step]) -> Trial {
+fn Trial.new(seed: Int, labels: Labels, steps: [Step], max_steps: Int = 6) -> Trial {
   var rng = random.new(seed)
   before = Sheet(edit rng, labels)
   var after = before
-  for _ in 0..rng.between(1, 6) { after.apply(edit rng, steps[rng.below(steps.size)]) }
+  for _ in 0..rng.between(1, max_steps) { after.apply(edit rng, steps[rng.below(steps.size)]) }
   Trial {
     before,
     after,
@@ -43,6 +43,10 @@ test "no formula is called changed after insertions and moves, even with no labe
 
 test "nothing is called changed after rows are copied" {
   expect Trial(each(0..trials), each(Labels.all), [:copy_row]).changes().is_empty()
+}
+
+test "nothing is called changed after a cell is cut and pasted" {
+  expect Trial(each(0..trials), :unique, [:cut_and_paste], max_steps: 1).changes().is_empty()
 }
 
 test "only a broken reference is called changed after labeled rows are deleted too" {

@@ -1,5 +1,5 @@
 // Finds ranges that may be wrong now, whether or not anybody touched their formulas.
-import ./address { Area, Axis, Line, Span }
+import ./address { Area, Axis, Line, Place, Span }
 import ./edges
 import ./edits { Copies }
 import ./formula { Reference }
@@ -12,10 +12,11 @@ pub type Arrival = inserted | duplicated | blank | moved
 // Lines are numbered as in the new copy, apart from those that were lost.
 pub type Concern =
   | left_out(Axis, Span, Arrival)
-  | lost(Axis, List<Span>)    // old lines that a move took out of the range
-  | gained(Axis, List<Span>)  // old lines that a move brought into it
-  | stretched(Axis, Span)     // inserted lines that it was extended over
-  | miscounts(Axis)           // its function goes by position, and the positions have changed
+  | lost(Axis, List<Span>)          // old lines that a move took out of the range
+  | gained(Axis, List<Span>)        // old lines that a move brought into it
+  | stretched(Axis, Span)           // inserted lines that it was extended over
+  | miscounts(Axis)                 // its function goes by position, and the positions have changed
+  | pasted(from: Place, to: Place)  // a cell was cut and pasted into the range, or out of it
 
 // `area` is the range, as the new formula has it.
 pub data Warning { area: Area, concern: Concern }
@@ -35,6 +36,10 @@ pub fn for_cell(copies: Copies, new_id: Size) -> List<Warning> {
     }
 
     reading = Reading { cell, reference, origin, is_in_new_cell: old_id is none }
+    if reading.crossing_paste(copies) is some(concern) {
+      warnings.push_unique(Warning { area: reference.area, concern })
+    }
+
     for axis in Axis.all {
       map = copies.alignment.lines(reference.area.sheet, axis) else continue
       for concern in reading.left_out(copies, map, axis) + reading.drift(map, axis) {
@@ -46,12 +51,23 @@ pub fn for_cell(copies: Copies, new_id: Size) -> List<Warning> {
   warnings
 }
 
-// Returns the old area that a formula's nth reference has followed.
+// Returns the old area whose rows and columns a formula's nth reference has followed.
 fn origin_of(copies: Copies, was: Cell, now: Cell, nth: Size) -> Area? {
   candidates = if was.looks_like(now) { was.references()[nth..nth + 1] } else { was.references() }
-  candidates.first_where(
-    each => copies.alignment.follows(each.area, now.references()[nth].area)
-  )?.area
+  area = now.references()[nth].area
+  origin = (try candidates.first_where(each => copies.alignment.follows(each.area, area))).area
+  if copies.alignment.pasted_areas.has((origin, area)) { none } else { origin }
+}
+
+// Returns the first cell that was pasted across the range's border.
+fn Reading.crossing_paste(self, copies: Copies) -> Concern? {
+  (before, after) = (try @origin, @reference.area)
+  if before.is_single() and after.is_single() { return none }
+  for from, to in copies.alignment.pasted.forward {
+    if before.has(from) != after.has(to) { return :pasted(from, to) }
+  }
+
+  none
 }
 
 fn Reading.left_out(self, copies: Copies, map: LineMap, axis: Axis) -> List<Concern> {

@@ -20,6 +20,7 @@ fn summary(concern: Concern) -> Text {
     :gained(axis, spans) =>
       "gained {spans.map(lines => names.bare_lines(axis, lines)).join(" and ")}"
     :stretched(axis, lines) => "stretched over {names.bare_lines(axis, lines)}"
+    :pasted(from, _) => "pasted {from.name()}"
     :miscounts(axis) => "miscounts {axis.name}"
   }
 }

@@ -1,0 +1,69 @@
+// Finds cells that were cut and pasted apart from their rows and columns. The evidence is a formula
+// that followed them: what it read has left one place, and turned up in the blank that it reads
+// now.
+import ./address { Area, Place }
+import ./alignment { Alignment }
+import ./workbook { Workbook }
+
+pub fn add_pastes(before: Workbook, after: Workbook, edit alignment: Alignment) {
+  // A formula that turns out to have been pasted has a new partner, so it's looked at again.
+  var pending = List.filled_by(before.cells.size, id => Size(id))
+  while pending.pop() is some(id) {
+    was = before.cells[id]
+    if was.references().is_empty() { continue }
+    now = after.cell_at(alignment.new_place(was.place) else continue) else continue
+    if not was.looks_like(now) { continue }
+    for nth, reference in was.references() {
+      (from, to) = (reference.area, now.references()[nth].area)
+      if alignment.follows(from, to) { continue }
+      moves = pasted_cells(before, after, alignment, from, to) else continue
+      for (source, _) in moves {
+        if not alignment.pasted.forward.has(source) {
+          pending.push(before.id_at(source) else panic("only cells are pasted"))
+        }
+      }
+
+      alignment.add_paste(from, to, moves)
+    }
+  }
+}
+
+// Returns where each cell went, if one area's cells are now in the other.
+fn pasted_cells(
+  before: Workbook,
+  after: Workbook,
+  alignment: Alignment,
+  from: Area,
+  to: Area,
+) -> List<(Place, Place)>? {
+  if from.dimensions() != to.dimensions() { return none }
+  var moves = List<(Place, Place)>()
+  for stretch in before.stretches_in(from) {
+    for cell in before.cells[stretch.start..stretch.end] {
+      row = cell.place.row - from.rows.first + to.rows.first
+      column = cell.place.column - from.columns.first + to.columns.first
+      target = Place { sheet: to.sheet, row, column }
+      if not cell.looks_like(try after.cell_at(target)) { return none }
+      if alignment.pasted.new_of(cell.place) != target {
+        if not alignment.pasted.are_free(cell.place, target) { return none }
+
+        // The two areas may overlap, and otherwise both places have to have been blank.
+        if alignment.new_place(cell.place) is some(left)
+            and not to.has(left)
+            and after.id_at(left) is not none {
+          return none
+        }
+
+        if alignment.old_place(target) is some(hit)
+            and not from.has(hit)
+            and before.id_at(hit) is not none {
+          return none
+        }
+      }
+
+      moves.push((cell.place, target))
+    }
+  }
+
+  if moves.is_empty() or moves.size != after.ids_in(to).size { none } else { moves }
+}

@@ -122,16 +122,24 @@ fn Alignment.refine(edit self, before: Workbook, after: Workbook, axis: Axis) ->
   has_changed
 }
 
-// Returns the paired lines that nothing tells apart from an inserted neighbor. Any one of such
-// twins could be the new line.
+// Returns the paired lines that nothing tells apart from a line that was inserted near them, with
+// no other old line in between. Any one of such twins could be the new line.
 fn twins(news: [Profile], matched: Pairing<Size>) -> List<Size> {
-  var found = List<Size>(), start = 0
-  for alike in news.chunks_by(line => (line.content, line.readers)) {
-    paired = List
-      .filled_by(alike.size, nth => Size(start + nth))
-      .filter(index => matched.backward.has(index))
-    if paired.size < alike.size { found.extend(paired) }
-    start += alike.size
+  var found = List<Size>(), indexes = List.filled_by(news.size, index => Size(index))
+  for _ in 0..2 {
+    var inserted = Set<(u64, Readers)>()
+    for index in indexes {
+      key = (news[index].content, news[index].readers)
+      if not matched.backward.has(index) {
+        _ = inserted.add(key)
+      } else if inserted.has(key) {
+        found.push(index)
+      } else if not inserted.is_empty() {
+        inserted = Set()
+      }
+    }
+
+    indexes.reverse()
   }
 
   found

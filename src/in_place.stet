@@ -14,7 +14,7 @@ const other_ends_cost = 5
 const other_ranges_cost = 1
 
 // Lines that could be paired by position: `count` of them, from these indexes on.
-data Gap { old_start: Int, new_start: Int, count: Int }
+data Gap { old_start: Size, new_start: Size, count: Size }
 
 // Pairs lines by position wherever their labels allow it, and that explains them at least as
 // simply.

@@ -36,6 +36,8 @@ test "a row inserted at either edge is flagged, whatever it holds" {
 test "a row is flagged even if it's a twin of the row beyond it" {
   expect warnings_in("a|1; b|2; c|3; t|=SUM(B1:B2)", "a|1; b|2; c|3; c|3; t|=SUM(B1:B2)")
     == "B5 omits duplicated row 3"
+  expect warnings_in("a|1; b|2; c|3; t|=SUM(B1:B2)", "a|1; b|2; c|3; x|9; c|3; t|=SUM(B1:B2)")
+    == "B6 omits duplicated row 3"
 }
 
 test "a blank row inserted at an edge is flagged" {

@@ -88,6 +88,24 @@ fn Alignment.old_place_by_lines(self, place: Place) -> Place? {
 
 // Whether a reference to `before` became one to `after` only by following its cells.
 pub fn Alignment.follows(self, before: Area, after: Area) -> Bool {
+  // If nothing was pasted, a reference whose corners went where their cells went has followed them.
+  claim if @pasted.forward.is_empty()
+      and @pasted.backward.is_empty()
+      and @new_place(before.top_left()) is some(one)
+      and @new_place(before.bottom_right()) is some(other) {
+    rows = Span.between(one.row, other.row)
+    if after == Area { sheet: one.sheet, rows, columns: Span.between(one.column, other.column) } {
+      result
+    }
+  }
+
+  // So has a reference to one cell that points at that cell's new place, however it got there.
+  claim if before.is_single()
+      and after.is_single()
+      and @new_place(before.top_left()) == after.top_left() {
+    result
+  }
+
   if @pasted_areas.has((before, after)) { return true }
   if before.is_single()
       and after.is_single()

@@ -7,6 +7,17 @@ import ./line_map { LineMap }
 // If the formula is in line with its range, `own` is its line: what's there or beyond it is no part
 // of the list that it adds up.
 pub fn inserted_beside(map: LineMap, span: Span, own: Line?) -> List<Span> {
+  // A new line that touches either edge is always found, unless the formula itself is in it.
+  claim every line in map.after.used {
+    touches = line == span.first - 1 or line == span.last + 1
+    if touches and map.pairing.old_of(line) is none and own != line {
+      any lines in result { lines.first <= line <= lines.last }
+    }
+  }
+
+  // The harm: a range is never accused of leaving out a line that it covers.
+  claim every lines in result { lines.last < span.first or span.last < lines.first }
+
   var low: Int = map.after.survivor_before(span.first)?.line else 0
   var high: Int = map.after.survivor_after(span.last)?.line else (address.last_row + 1)
   if own is some(line) {

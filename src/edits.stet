@@ -61,7 +61,32 @@ fn references_follow(before: Cell, after: Cell, alignment: Alignment) -> Bool {
   true
 }
 
+spec fn is_reported(copies: Copies, new_id: Size, edits: [Edit]) -> Bool {
+  old_id = copies.old_id(new_id) else return edits.has(:added(new_id))
+  was = copies.before.cells.get(old_id) else return false
+  change = change_between(was, copies.after.cells[new_id], copies.alignment) else return true
+  edits.has(:changed(change, old_id, new_id))
+}
+
+spec fn is_true(copies: Copies, found: Edit) -> Bool {
+  :changed(change, old_id, new_id) = found else return true
+  was = copies.before.cells.get(old_id) else return false
+  now = copies.after.cells.get(new_id) else return false
+  change_between(was, now, copies.alignment) == change
+}
+
 pub fn find_edits(copies: Copies) -> List<Edit> {
+  // No cell of the new copy is passed over, if it differs from its partner or has none.
+  claim every new_id in 0..copies.after.cells.size { is_reported(copies, new_id, result) }
+
+  // Nor is an old cell that has gone.
+  claim every old_id in 0..copies.before.cells.size {
+    if copies.new_id(old_id) is none { result.has(:removed(old_id)) }
+  }
+
+  // And a cell is only called changed if it has.
+  claim every found in result { is_true(copies, found) }
+
   var edits = List<Edit>()
   for new_id, cell in copies.after.cells {
     if copies.old_id(new_id) is some(old_id) {

@@ -64,11 +64,11 @@ fn drop_poor_bargains(
     gaps.retain(((gap, saving)) => {
       var cost = 0
       for offset in 0..gap.count {
-        if pairs.new_of(gap.old_start + offset) is some(to) and not new_in_gap[to] {
+        if pairs.new_of(Size(gap.old_start + offset)) is some(to) and not new_in_gap[to] {
           cost += cost_alone(after[to])
         }
 
-        if pairs.old_of(gap.new_start + offset) is some(from) and not old_in_gap[from] {
+        if pairs.old_of(Size(gap.new_start + offset)) is some(from) and not old_in_gap[from] {
           cost += cost_alone(before[from])
         }
       }
@@ -111,7 +111,7 @@ fn cost_as_paired(
 ) -> Int {
   var cost = 0
   for offset in 0..gap.count {
-    (from, to) = (gap.old_start + offset, gap.new_start + offset)
+    (from, to) = (Size(gap.old_start + offset), Size(gap.new_start + offset))
     if pairs.new_of(from) is some(partner) {
       cost += edit_cost(before[from], after[partner])
       if moved.has(from) { cost += move_cost }

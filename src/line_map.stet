@@ -15,6 +15,7 @@ pub type Side {
   survivors: List<Survivor>,
   blocks: List<Span>,  // the span of the partners of each `block_size` survivors
 }
+  claim @used.is_sorted()
 
 pub type LineMap {
   pub readonly pairing: Pairing<Line>,
@@ -25,6 +26,7 @@ pub type LineMap {
   // New lines that have a partner, but might have been inserted in place of a twin beside them.
   pub readonly twins: Set<Line>,
 }
+  claim every survivor in @after.survivors { @pairing.backward.has(survivor.line) }
 
 // The lists have the lines that hold something in each copy, in order.
 pub fn LineMap.new(
@@ -44,9 +46,14 @@ pub fn LineMap.new(
 }
 
 fn Side.new(take used: List<Line>, partners: Map<Line, Line>) -> Side {
+  require used.is_sorted()
+  claim every survivor in result.survivors { partners.has(survivor.line) }
+
   var survivors = used.filter_map(line => Survivor { line, partner: try partners.get(line) })
   ordered = survivors.map(survivor => survivor.partner).sorted()
   for index in reverse 0..survivors.size {
+    invariant every survivor in survivors { partners.has(survivor.line) }
+
     following = ordered.get(ordered.partition_point(line => line <= survivors[index].partner))
     survivors[index].run_end = if survivors.get(index + 1) is some(next)
         and next.partner == following {
@@ -82,6 +89,12 @@ pub fn Side.survivor_after(self, line: Int) -> Survivor? { @survivors.get(@rank(
 // Returns the span from the first to the last line that holds something, strictly between two
 // lines.
 pub fn Side.used_between(self, low: Int, high: Int) -> Span? {
+  claim every line in @used {
+    if low < line < high { result is some(span) and span.has(line) }
+  }
+
+  claim if result is some(span) { low < span.first and span.last < high }
+
   first = try @used.get(@used.partition_point(line => line <= low))
   if first >= high { return none }
   Span.between(first, @used[@used.partition_point(line => line < high) - 1])

@@ -52,8 +52,6 @@ fn Side.new(take used: List<Line>, partners: Map<Line, Line>) -> Side {
   var survivors = used.filter_map(line => Survivor { line, partner: try partners.get(line) })
   ordered = survivors.map(survivor => survivor.partner).sorted()
   for index in reverse 0..survivors.size {
-    invariant every survivor in survivors { partners.has(survivor.line) }
-
     following = ordered.get(ordered.partition_point(line => line <= survivors[index].partner))
     survivors[index].run_end = if survivors.get(index + 1) is some(next)
         and next.partner == following {

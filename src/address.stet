@@ -7,9 +7,9 @@ pub const last_column = 16_384
 // A line is a row or a column. Both are numbered from 1.
 pub type Line = Int where 1 <= it <= last_row
 
-pub table Axis | noun: Str {
-  rows         | "row"
-  columns      | "column"
+pub table Axis | noun: Str | last_line: Line {
+  rows         | "row"     | last_row
+  columns      | "column"  | last_column
 }
 
 pub fn Axis.other(self) -> Axis {

@@ -48,8 +48,8 @@ fn split_sheet(book: Workbook, name: Str) -> (List<Size>, Str) {
 
 // Returns the numbers and formulas in the columns to the right of a label, or in the rows below it.
 fn amounts_after(book: Workbook, label: Cell, axis: Axis) -> Total? {
-  last = if axis is :rows { address.last_row } else { address.last_column }
-  onward = Area.of_place(label.place).with_span(axis, Span.between(label.place.line(axis), last))
+  onward =
+    Area.of_place(label.place).with_span(axis, Span.between(label.place.line(axis), axis.last_line))
   ids = book.ids_in(onward).filter(id => not book.cells[id].is_text())
   span = Span.between(
     book.cells[try ids.first()].place.line(axis),

@@ -126,7 +126,12 @@ fn Reading.drift(self, map: LineMap, axis: Axis) -> List<Concern> {
   gained = map.after.strays(after, before, names.max_named_spans + 1)
   if not lost.is_empty() { concerns.push(:lost(axis, lost)) }
   if not gained.is_empty() { concerns.push(:gained(axis, gained)) }
-  for lines in edges.stretched_over(map, before, after) { concerns.push(:stretched(axis, lines)) }
+
+  // A range such as A:A takes in every new row by itself.
+  if after.count() < axis.last_line {
+    for lines in edges.stretched_over(map, before, after) { concerns.push(:stretched(axis, lines)) }
+  }
+
   if @counts_along(axis) and not map.keeps_positions(before, after) {
     concerns.push(:miscounts(axis))
   }

@@ -113,3 +113,7 @@ test "INDEX is only flagged if no MATCH finds its position" {
   total = `t|=INDEX(B1:B2,MATCH("b",A1:A2,0))`
   expect warnings_in("a|1; b|2; {total}", "b|2; a|1; {total}") == ""
 }
+
+test "a whole column needs no extending" {
+  expect warnings_in("a|1; b|2|=SUM(B:B)", "x|9; a|1; b|2|=SUM(B:B); y|8") == ""
+}

@@ -160,9 +160,12 @@ fn likeliest(line: Profile, holders: Map<u64, List<Size>>) -> List<Size> {
 // Readers only break ties. If they could outweigh content, a formula that was pointed at another
 // row would pass for one that followed a move.
 fn score(before: Profile, after: Profile, likeness: Likeness) -> Int {
-  var total = 1 + 4 * likeness.weight
-  if before.readers.ends == after.readers.ends { total += 2 }
-  if before.readers.ranges == after.readers.ranges { total += 1 }
+  var total = 1 + 8 * likeness.weight
+  if before.readers.ends == after.readers.ends { total += 4 }
+  if before.readers.ranges == after.readers.ranges { total += 2 }
+
+  // Failing all else, a line with formulas is likelier to have become another with formulas.
+  if before.formulas == after.formulas { total += 1 }
   total
 }
 

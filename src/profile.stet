@@ -26,6 +26,7 @@ pub data Profile {
   features: List<Feature>,  // sorted by hash
   content: u64,             // a hash of all the features
   wording: u64,             // a hash of the text alone, which is 0 if there's none
+  formulas: Int,
   readers: Readers,
 }
 
@@ -37,7 +38,8 @@ pub fn Profile.new(take features: List<Feature>, readers: Readers = Readers {}) 
     if feature.kind is :text { wording = wording +% feature.hash }
   }
 
-  Profile { features, content, wording, readers }
+  formulas = features.count(feature => feature.kind is :shape)
+  Profile { features, content, wording, formulas, readers }
 }
 
 pub fn Profile.count(self, kind: Kind) -> Int { @features.count(feature => feature.kind == kind) }

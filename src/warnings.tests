@@ -117,3 +117,7 @@ test "INDEX is only flagged if no MATCH finds its position" {
 test "a whole column needs no extending" {
   expect warnings_in("a|1; b|2|=SUM(B:B)", "x|9; a|1; b|2|=SUM(B:B); y|8") == ""
 }
+
+test "a sum with no label is flagged even if it was rewritten too" {
+  expect warnings_in("1; 2; =SUM(A1:A2)", "1; 2; 9; =SUM(A1:A2)*2") == "A4 omits inserted row 3"
+}

@@ -144,6 +144,19 @@ test "a total that can't be traced in full is never called safe" with scenarios 
   })
 }
 
+test "nor is a total that may depend on the order of its cells" with scenarios {
+  rest = "; [B]; x|3; y|4; Weighted|=SUMPRODUCT(A!B1:B2,B1:B2); Plain|=SUM(A!B1:B2)"
+  with_listings(listing_of("[A]; a|1; b|2{rest}"), listing_of("[A]; b|2; a|1{rest}"), () => {
+    expect run_command("old new -t Weighted -t Plain").stdout.contains("""
+      What can reach B!B3 (Weighted)
+        The new layout may reach it: B!B3 reads cells that changed places.
+
+      What can reach B!B4 (Plain)
+        none of the findings
+      """)
+  })
+}
+
 test "a long way to a total is cut short" with scenarios {
   chain = "; =A1; =A2; =A3; =A4; =A5; =A6; =A7"
   with_listings(listing_of("1{chain}"), listing_of("2{chain}"), () => {

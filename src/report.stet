@@ -138,7 +138,14 @@ fn Writer.add_total(edit self, total: Total, findings: [Finding]) {
       "  Any edit may reach it: {@new_names.address(id)} uses {what}, which can't be traced{others}."
     )
   } else if not is_reached {
-    @add_line("  none of the findings")
+    reshuffled = trace.links.keys().first_where(id => warnings.reads_reshuffled_range(@copies, id))
+    if reshuffled is some(id) {
+      @add_line(
+        "  The new layout may reach it: {@new_names.address(id)} reads cells that changed places."
+      )
+    } else {
+      @add_line("  none of the findings")
+    }
   }
 }
 

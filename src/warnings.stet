@@ -51,6 +51,31 @@ pub fn for_cell(copies: Copies, new_id: Size) -> List<Warning> {
   warnings
 }
 
+// These come to the same however their cells are arranged.
+const order_blind: List<Text> = [
+  "sum", "average", "min", "max", "count", "counta", "countif", "median", "product", "subtotal",
+]
+
+// Whether a formula reads a range whose cells have changed places, in a way that might matter, as
+// to SUMPRODUCT or a lookup. That's too common for a warning, but it's no ground to call a total
+// safe.
+pub fn reads_reshuffled_range(copies: Copies, new_id: Size) -> Bool {
+  was = copies.before.cells[copies.old_id(new_id) else return false]
+  cell = copies.after.cells[new_id]
+  for nth, reference in cell.references() {
+    if order_blind.has(reference.function()) or reference.area.is_single() { continue }
+    origin = origin_of(copies, was, cell, nth) else continue
+    if origin.dimensions() != reference.area.dimensions() { return true }
+    if copies.alignment.pasted.forward.any((from, _) => origin.has(from)) { return true }
+    for axis in Axis.all {
+      map = copies.alignment.lines(reference.area.sheet, axis) else continue
+      if not map.keeps_positions(origin.span(axis), reference.area.span(axis)) { return true }
+    }
+  }
+
+  false
+}
+
 // Returns the old area whose rows and columns a formula's nth reference has followed.
 fn origin_of(copies: Copies, was: Cell, now: Cell, nth: Size) -> Area? {
   candidates = if was.looks_like(now) { was.references()[nth..nth + 1] } else { was.references() }

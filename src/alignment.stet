@@ -106,6 +106,11 @@ pub fn Alignment.follows(self, before: Area, after: Area) -> Bool {
     result
   }
 
+  // The harm: one that points anywhere but at its cell's new place hasn't.
+  claim if @pasted.forward.is_empty() and @pasted_areas.is_empty() and before.is_single() {
+    if result and @new_place(before.top_left()) is some(place) { after == Area.of_place(place) }
+  }
+
   if @pasted_areas.has((before, after)) { return true }
   if before.is_single()
       and after.is_single()

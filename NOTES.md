@@ -1,12 +1,48 @@
 # Notes
 
 ## Open questions
-- SPEC.md doesn't say what a listing looks like. README.md defines one: an address and its content on each line.
+- SPEC.md doesn't say what a listing looks like. README.md defines one, with no defined names or tables.
+- Different histories can leave the same two listings, so "never" and "always" in rules 1 and 2 go by the simplest one:
+  - A row that's deleted, with another inserted in its place that has the same numbers (or, like it, none), is taken to have been renamed. So it isn't flagged as inserted.
+  - A move that leaves no trace looks like an edit of the range that followed it. That's so if only a blank row was moved, or if all of the range's old rows were then deleted.
+- Is extending a sum over a row that was inserted at its edge a change of logic? It's usually the right thing to do, so it's listed under "Ranges to check" instead.
+- Is `=B2+B3+B4` a sum? It has no range, so a row that's inserted beside it isn't flagged.
 
 ## Rules that must always hold
 1. A formula whose references only followed moved cells is never called changed.
 2. A sum that leaves out a row inserted at the edge of its range is always flagged.
 3. Each old row pairs with at most one new row, and each new row with at most one old row. So do columns and sheets.
 4. No edit is hidden: every cell that differs from its partner, or has none, is in the report.
-5. If I'm told that no edit reaches my total, then it comes to the same in both copies.
+5. If I'm told that none of the findings can reach my total, then it comes to the same in both copies.
 6. A listing that can't be read is refused, with its line number. No cell is skipped.
+
+## Other rules
+Listings
+- A cell that's listed twice is refused. An address with no content is a blank cell, and spaces around content are ignored.
+- Cells before any heading are on Sheet1. A heading that comes again continues its sheet. The case of a sheet's name doesn't matter.
+
+Alignment
+- Sheets pair by name, and then by content if they were renamed. If each copy has one sheet, those pair.
+- Blank rows and columns aren't paired or listed. One that's filled in counts as inserted, and one that's cleared as deleted.
+- A reference that goes from one blank row or column to another isn't a change.
+- Cells that were cut and pasted apart from their rows are recognized if they landed on blank cells and a formula followed them. Otherwise they're reported as removed, added or changed.
+- Changes of layout alone aren't findings, and exit with 0.
+
+Edits
+- Spacing, `$` signs, the case of names and the spelling of numbers don't change a formula. The case of text does count.
+- Arithmetic on typed numbers, such as `=1200+50`, is a typed value. Text is an input too.
+- A value that becomes a formula is changed logic. So is a reference that broke because its cell was deleted.
+- A reference to a sheet that isn't listed is compared as it's written.
+
+Ranges to check
+- Every range of several rows has its top and bottom edges checked, whatever its function, even across blank rows. So has a list of one cell, as in `SUM(B2)`, unless its formula is beside it in the same row.
+- It's flagged for a row that's inserted or duplicated there, and for one with amounts that's moved there. A blank row is flagged if it widened the gap to the range's old neighbor.
+- A column that's inserted at a range's edge is flagged only if it has amounts in the range's rows.
+- It isn't flagged if the same SUM takes the row in by another argument, or if both the formula and all the range's rows are new.
+- A range that gained or lost old cells as it followed a move is flagged. So is one that VLOOKUP, HLOOKUP, INDEX, NPV, IRR or MIRR reads by position, if the positions changed (for the first three, unless the formula has a MATCH).
+
+Totals
+- An edit reaches a total through the new copy's formulas, so none gets through a formula that was typed over. A removed cell reaches it through a formula that used to read it.
+- If a total depends on INDIRECT, OFFSET, a defined name, an unlisted sheet or the like, the report says that any edit may reach it.
+- If no finding reaches a total, but cells changed places in a range whose order may matter to it, the report says that the new layout may reach it.
+- A label with no amounts to its right stands for those below it. A name that fits nothing is refused.

@@ -38,6 +38,7 @@ pub fn Span.between(one: Line, other: Line) -> Span {
 pub fn Span.of_line(line: Line) -> Span { Span { first: line, last: line } }
 pub fn Span.has(self, line: Int) -> Bool { @first <= line <= @last }
 pub fn Span.count(self) -> Int { @last - @first + 1 }
+pub fn Span.is_whole(self, axis: Axis) -> Bool { @first == 1 and @last == axis.last_line }
 pub fn Span.is_single(self) -> Bool { @first == @last }
 
 // One cell's position. `sheet` is an index into its workbook's sheets.

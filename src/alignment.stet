@@ -21,6 +21,7 @@ pub type Alignment {
   pub readonly pasted: Pairing<Place> = Pairing.new(),
   pub readonly pasted_areas: Set<(Area, Area)> = Set(),
 }
+  claim every key, map in @maps { map.axis == key.1 }
 
 pub fn Alignment.new(before: Workbook, after: Workbook) -> Alignment {
   // Columns nearly always have headings, so they're the better start. Without any, a wrong first
@@ -89,8 +90,11 @@ fn Alignment.old_place_by_lines(self, place: Place) -> Place? {
 // Whether a reference to `before` became one to `after` only by following its cells.
 pub fn Alignment.follows(self, before: Area, after: Area) -> Bool {
   // If nothing was pasted, a reference whose corners went where their cells went has followed them.
+  // Whole rows and columns have no corners.
   claim if @pasted.forward.is_empty()
       and @pasted.backward.is_empty()
+      and not before.rows.is_whole(:rows)
+      and not before.columns.is_whole(:columns)
       and @new_place(before.top_left()) is some(one)
       and @new_place(before.bottom_right()) is some(other) {
     rows = Span.between(one.row, other.row)
@@ -139,7 +143,7 @@ fn Alignment.refine(edit self, before: Workbook, after: Workbook, axis: Axis) ->
     is_settled = @lines(new_sheet, axis) is some(map) and map.pairing.forward == pairs.forward
     if not is_settled { has_changed = true }
     doubtful = Set.of(twins(news, matched).map(index => new_lines[index]))
-    @maps[(new_sheet, axis)] = LineMap(old_lines, new_lines, pairs, doubtful)
+    @maps[(new_sheet, axis)] = LineMap(axis, old_lines, new_lines, pairs, doubtful)
   }
 
   has_changed

@@ -75,3 +75,19 @@ test "a copy isn't a cut, and a reference that stayed behind has changed" {
   expect edits_in("r|5; a|1|=B1", "r|5|5; a|1|=C1") == "added C1, logic C2"
   expect edits_in("r|5; a|1|=B1; b|2|=B1", "r||5; a|1|=C1; b|2|=B1") == "logic C3"
 }
+
+test "a whole row or column follows only by staying whole" {
+  (was, now, expected) = each(
+    ("B:B", "B1:B3", "logic D1"),
+    ("B1:B3", "B:B", "logic D1"),
+    ("B:B", "B2:B1048576", "logic D1"),
+    ("2:2", "A2:B2", "logic D1"),
+    ("A2:B2", "2:2", "logic D1"),
+    ("B:B", "$B1:B1048576", ""),
+  )
+  expect edits_in("a|900||=SUM({was}); b|80; c|140", "a|900||=SUM({now}); b|80; c|140") == expected
+}
+
+test "a range that reaches the last row becomes whole when the row above it is deleted" {
+  expect edits_in("h; a|1||=SUM(B2:B1048576); b|2", "a|1||=SUM(B:B); b|2") == "removed A1"
+}

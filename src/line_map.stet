@@ -1,6 +1,6 @@
 // How one sheet's rows, or its columns, correspond between the copies, and what that does to a
 // reference. Only lines that hold something are paired, since blank ones can't be told apart.
-import ./address { Line, Span }
+import ./address { Axis, Line, Span }
 import ./pairing { Pairing, stayed_put }
 
 // A line that's in both copies. A run is a longest series of these that are neighbors in both, if
@@ -18,6 +18,7 @@ pub type Side {
   claim @used.is_sorted()
 
 pub type LineMap {
+  pub readonly axis: Axis,
   pub readonly pairing: Pairing<Line>,
   pub readonly before: Side,
   pub readonly after: Side,
@@ -30,6 +31,7 @@ pub type LineMap {
 
 // The lists have the lines that hold something in each copy, in order.
 pub fn LineMap.new(
+  axis: Axis,
   take before: List<Line>,
   take after: List<Line>,
   take pairing: Pairing<Line>,
@@ -42,7 +44,7 @@ pub fn LineMap.new(
     if not has_stayed { _ = moved.add(old_side.survivors[index].line) }
   }
 
-  LineMap { pairing, before: old_side, after: new_side, moved, twins }
+  LineMap { axis, pairing, before: old_side, after: new_side, moved, twins }
 }
 
 fn Side.new(take used: List<Line>, partners: Map<Line, Line>) -> Side {
@@ -152,8 +154,12 @@ pub fn Side.strays(self, span: Span, other: Span, limit: Size) -> List<Span> {
 // Whether moving, inserting and deleting lines explains why a reference that spanned `before` now
 // spans `after`. If not, somebody pointed it somewhere else.
 pub fn LineMap.follows(self, before: Span, after: Span) -> Bool {
-  // A reference whose ends went where their lines went has followed them.
-  claim if @pairing.new_of(before.first) is some(first)
+  // A range such as B:B has no ends that could move, so it follows only by staying whole.
+  claim if before.first == 1 and before.last == @axis.last_line { result == (after == before) }
+
+  // Any other reference whose ends went where their lines went has followed them.
+  claim if not before.is_whole(@axis)
+      and @pairing.new_of(before.first) is some(first)
       and @pairing.new_of(before.last) is some(last) {
     if after.first == min(first, last) and after.last == max(first, last) { result }
   }
@@ -163,7 +169,17 @@ pub fn LineMap.follows(self, before: Span, after: Span) -> Bool {
     if after.first != partner or after.last != partner { not result }
   }
 
+  // Nor does a range that stopped short of the sheet's end become whole, unless its ends went
+  // there.
+  claim if after.first == 1 and after.last == @axis.last_line and before.last != after.last {
+    result == (@moved_ends(before) == after)
+  }
+
+  if before.is_whole(@axis) { return after == before }
   if @moved_ends(before) == after { return true }
+
+  // B2:B1048576 can become whole, since an end on the sheet's last line may stick there.
+  if after.is_whole(@axis) and before.last != after.last { return false }
   if before.is_single() {
     return after.is_single() and @stands_in(before.first, after.first)
   }

@@ -7,7 +7,7 @@ pub fn sketch(before: Str, after: Str) -> LineMap {
     if after.find(before[line - 1]) is some(index) { pairing.link(line, index + 1) }
   }
 
-  LineMap(used_in(before), used_in(after), pairing)
+  LineMap(:rows, used_in(before), used_in(after), pairing)
 }
 
 fn used_in(lines: Str) -> List<Line> {
@@ -102,6 +102,6 @@ test "a stray is found on either side of a block's edge" {
     pairing.link(line, if line == stray { 700 } else { 601 - line })
   }
 
-  map = LineMap(pairing.forward.keys(), pairing.backward.keys().sorted(), pairing)
+  map = LineMap(:rows, pairing.forward.keys(), pairing.backward.keys().sorted(), pairing)
   expect map.before.strays(Span.between(1, 600), Span.between(1, 600), 9) == [Span.of_line(stray)]
 }

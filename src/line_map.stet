@@ -86,6 +86,10 @@ fn Side.rank(self, line: Int) -> Size { @survivors.partition_point(each => each.
 pub fn Side.survivor_before(self, line: Int) -> Survivor? { @survivors.get(@rank(line) - 1) }
 pub fn Side.survivor_after(self, line: Int) -> Survivor? { @survivors.get(@rank(line + 1)) }
 
+// Return how far a line is from the nearest survivor. Above the first, that's the top of the sheet.
+fn Side.gap_before(self, line: Line) -> Int { line - (@survivor_before(line)?.line else 0) }
+fn Side.gap_after(self, line: Line) -> Int? { (try @survivor_after(line)).line - line }
+
 // Returns the span from the first to the last line that holds something, strictly between two
 // lines.
 pub fn Side.used_between(self, low: Int, high: Int) -> Span? {
@@ -184,6 +188,7 @@ pub fn LineMap.follows(self, before: Span, after: Span) -> Bool {
     return after.is_single() and @stands_in(before.first, after.first)
   }
 
+  if @was_dragged(before, after) { return false }
   if not @before.survivors_in(before).any(each => after.has(each.partner)) {
     return @stands_in(before.first, after.first) or @stands_in(before.last, after.last)
   }
@@ -195,6 +200,35 @@ pub fn LineMap.follows(self, before: Span, after: Span) -> Bool {
   not @before.cuts_run(before, after) and not @after.cuts_run(after, before)
 }
 
+// Whether a range takes in or gives up lines in a way that nothing else accounts for.
+fn LineMap.was_dragged(self, before: Span, after: Span) -> Bool {
+  if @moved.is_empty() and not @is_deleted(before.first) and not @is_deleted(before.last) {
+    if not @before.strays(before, after, 1).is_empty() { return true }
+    if not @after.strays(after, before, 1).is_empty() { return true }
+  }
+
+  // A sort sends a range's blank lines to its edge, which brings its old ends closer together.
+  ends = @moved_ends(before) else return false
+  if ends.count() < before.count() { return false }
+
+  // Blank lines can only have been inserted where the gap to the next survivor has grown.
+  took_blanks_above = after.first < ends.first
+    and @after.used_between(after.first - 1, ends.first) is none
+    and @after.gap_before(ends.first) <= @before.gap_before(before.first)
+  took_blanks_below = ends.last < after.last
+    and @after.used_between(ends.last, after.last + 1) is none
+    and not has_grown(@before.gap_after(before.last), @after.gap_after(ends.last))
+  took_blanks_above or took_blanks_below
+}
+
+fn has_grown(before: Int?, after: Int?) -> Bool {
+  before is some(was) and after is some(now) and now > was
+}
+
+fn LineMap.is_deleted(self, line: Line) -> Bool {
+  not @pairing.forward.has(line) and not @before.is_blank(line)
+}
+
 // Whether one old end of a range fits the new range. There's no telling where a deleted line went
 // first, or whether a blank one went along with some move, so those fit any range.
 fn LineMap.explains_end(self, end: Line, after: Span) -> Bool {
@@ -202,7 +236,7 @@ fn LineMap.explains_end(self, end: Line, after: Span) -> Bool {
     return partner == after.first or partner == after.last
   }
 
-  not @before.is_blank(end) or not @moved.is_empty()
+  @is_deleted(end) or not @moved.is_empty()
 }
 
 // Where a span's ends are now, if both survived.

@@ -82,6 +82,17 @@ test "a range whose edge was dragged hasn't followed" {
   )
 }
 
+test "nor has one that was dragged over blank lines, or onto them" {
+  expect not follows("h.[abc]..t", each("h.[abc.].t", "h[.abc]..t", "h.[abc..]", "xh.[aybc..]t"))
+  expect not follows("h[.ab.]t..", each("h.ab.t[..]", "h.ab[.]t.."))
+  expect not follows("h[..]t.ab.", "h..t[.ab.]")
+}
+
+test "blank lines can be inserted at a range's edge and taken in, or sorted to its end" {
+  expect follows("h.[abc].t", each("h.[.abc].t", "h.[abc.].t", "h.[abcx.]t"))
+  expect follows("h[a.bc]", "h[abc.]")
+}
+
 test "the strays agree with a look at each line" (seed: u32, ends: [u8; 4]) {
   var rng = random.new(seed), letters = copy "abcdefg..x".bytes
   for _ in 0..rng.below(4) { letters.insert(rng.below(10), letters.remove(rng.below(10))) }

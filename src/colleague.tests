@@ -1,202 +1,301 @@
 // A model of a spreadsheet program, and of a colleague who edits in it. Every line has an id that
 // it keeps for life, and references hold ids, so the model knows what really happened. It shares no
-// code with the comparison.
+// logic with the comparison.
 import random { Rng }
+import ./address { Axis }
 
-// A row's id and a column's id.
-pub type Spot = (Int, Int)
+// A row's id and a column's id. No two sheets share an id.
+pub data Spot { row: Int, column: Int }
 
-pub type Value =
-  | text(Text)
-  | number(Int)
-  | sum(Spot, Spot)  // of the range with these corners
-  | difference(Spot, Spot)
-  | broken  // a cell that it read has been deleted
+pub fn Spot.line(self, axis: Axis) -> Int {
+  if axis is :rows { @row } else { @column }
+}
+
+pub fn Spot.with_line(self, axis: Axis, id: Int) -> Spot {
+  if axis is :rows { Spot { ..self, row: id } } else { Spot { ..self, column: id } }
+}
+
+// What a formula reads.
+pub type Term =
+  | cell(Spot)
+  | range(Spot, Spot)  // by two opposite corners
+  | broken             // its cells have been deleted
+
+// The terms are written between `start` and `end`.
+pub table Function | start: Str | separator: Str | end: Str {
+  sum              | "SUM("     | ","            | ")"
+  difference       | ""         | "-"            | ""
+}
+
+pub type Value = text(Text) | number(Int) | formula(Function, List<Term>)
 
 // How much there is to recognize lines by.
 pub type Labels = unique | repeated | missing
 
-pub data Sheet {
-  labels: Labels,
-  rows: List<Int>,
-  columns: List<Int>,
-  cells: Map<Spot, Value>,
-  next_id: Int,
+// The first row and column hold the labels, and are never moved or deleted.
+pub data Sheet { name: Text, rows: List<Int>, columns: List<Int> }
+
+pub fn Sheet.lines(self, axis: Axis) -> [Int] {
+  if axis is :rows { @rows } else { @columns }
 }
 
-// Line 0 holds the labels of the other axis.
-pub fn Sheet.new(edit rng: Rng, labels: Labels) -> Sheet {
-  var sheet = Sheet { labels, rows: [0], columns: [0], cells: Map(), next_id: 1 }
-  for _ in 0..rng.between(2, 5) { sheet.insert_column(edit rng, sheet.columns.size) }
-  for _ in 0..rng.between(4, 12) { sheet.insert_row(edit rng, sheet.rows.size) }
+pub data Book {
+  labels: Labels,
+  sheets: List<Sheet> = [],
+  cells: Map<Spot, Value> = Map(),
+  next_id: Int = 0,
+}
+
+// One sheet of numbers, with a few formulas that point anywhere.
+pub fn Book.scattered(edit rng: Rng, labels: Labels) -> Book {
+  var book = Book { labels }
+  book.add_sheet("Data")
+  for at in 1..=rng.between(2, 5) { book.insert_numbers(edit rng, 0, :columns, at) }
+  for at in 1..=rng.between(4, 12) { book.insert_numbers(edit rng, 0, :rows, at) }
   for _ in 0..rng.between(1, 8) {
-    sheet.cells[sheet.any_spot(edit rng)] = sheet.any_formula(edit rng)
+    book.cells[book.any_spot(edit rng, 0)] = book.any_formula(edit rng)
   }
 
-  sheet
+  book
+}
+
+pub fn Book.add_sheet(edit self, name: Str) {
+  @sheets.push(Sheet { name, rows: [@next_id], columns: [@next_id] })
+  @next_id += 1
+}
+
+pub fn Book.sheet_of(self, axis: Axis, id: Int) -> Int? {
+  @sheets.find_where(sheet => sheet.lines(axis).has(id))
+}
+
+// All the rows, or all the columns, of the sheet that has this one.
+pub fn Book.lines_with(self, axis: Axis, id: Int) -> [Int] {
+  @sheets[@sheet_of(axis, id) else panic("the line was deleted")].lines(axis)
+}
+
+pub fn Book.position(self, axis: Axis, id: Int) -> Int {
+  @lines_with(axis, id).find(id) else panic("its sheet has it")
+}
+
+// The ids of the lines from one corner of a range to the other.
+pub fn Book.between(self, axis: Axis, one: Spot, other: Spot) -> [Int] {
+  (a, b) = (@position(axis, one.line(axis)), @position(axis, other.line(axis)))
+  @lines_with(axis, one.line(axis))[min(a, b)..max(a, b) + 1]
+}
+
+pub fn Book.is_used(self, axis: Axis, id: Int) -> Bool {
+  @cells.any((spot, _) => spot.line(axis) == id)
+}
+
+pub fn Book.terms_at(self, spot: Spot) -> [Term] {
+  if @cells.get(spot) is some(:formula(_, terms)) { terms } else { [] }
 }
 
 fn pick(edit rng: Rng, lines: [Int]) -> Int { lines[1 + rng.below(lines.size - 1)] }
 
-pub fn Sheet.any_spot(self, edit rng: Rng) -> Spot {
-  (pick(edit rng, @rows), pick(edit rng, @columns))
+fn Book.any_sheet(self, edit rng: Rng) -> Int {
+  if @sheets.size == 1 { 0 } else { rng.below(@sheets.size) }
 }
 
-pub fn Sheet.any_formula(self, edit rng: Rng) -> Value {
-  (one, other) = (@any_spot(edit rng), @any_spot(edit rng))
+fn Book.any_spot(self, edit rng: Rng, sheet: Int) -> Spot {
+  Spot { row: pick(edit rng, @sheets[sheet].rows), column: pick(edit rng, @sheets[sheet].columns) }
+}
+
+fn Book.any_formula(self, edit rng: Rng) -> Value {
+  sheet = @any_sheet(edit rng)
+  (one, other) = (@any_spot(edit rng, sheet), @any_spot(edit rng, sheet))
   match rng.below(3) {
-    0 => :difference(one, other)
-    1 => :sum(one, (other.0, one.1))
-    else => :sum(one, other)
+    0 => :formula(:difference, [:cell(one), :cell(other)])
+    1 => :formula(:sum, [:range(one, Spot { ..one, row: other.row })])
+    else => :formula(:sum, [:range(one, other)])
   }
 }
 
-// Numbers are often equal, to invite coincidences. But a new line with a label has numbers of its
-// own, since it could otherwise be just the same as renaming a deleted one.
-fn Sheet.add_line(edit self, edit rng: Rng, spots: [Spot], is_late: Bool) {
+fn Book.edit_lines(edit self, sheet: Int, axis: Axis, change: fn(edit List<Int>)) {
+  if axis is :rows { change(edit @sheets[sheet].rows) } else { change(edit @sheets[sheet].columns) }
+}
+
+fn Book.edit_terms(edit self, change: fn(Term) -> Term) {
+  for spot, value in copy @cells {
+    if value is :formula(function, terms) { @cells[spot] = :formula(function, terms.map(change)) }
+  }
+}
+
+// Returns the new line's id.
+pub fn Book.insert_blank(edit self, sheet: Int, axis: Axis, at: Int) -> Int {
+  id = @next_id
+  @edit_lines(sheet, axis, (edit lines) => lines.insert(at, id))
+  @next_id += 1
+  id
+}
+
+fn Book.spots_in(self, axis: Axis, id: Int) -> List<Spot> {
+  sheet = @sheets[@sheet_of(axis, id) else panic("the line was deleted")]
+  sheet.lines(axis.other()).map(across => Spot { row: across, column: across }.with_line(axis, id))
+}
+
+fn Book.add_label(edit self, edit rng: Rng, spot: Spot, id: Int) {
   match @labels {
-    :unique => @cells[spots[0]] = :text("line {@next_id}")
-    :repeated => @cells[spots[0]] = :text("line {rng.below(3)}")
+    :unique => @cells[spot] = :text("line {id}")
+    :repeated => @cells[spot] = :text("line {rng.below(3)}")
     :missing => {}
   }
-
-  for spot in spots[1..] {
-    @cells[spot] = :number(if is_late { 1000 + rng.below(1_000_000) } else { rng.below(6) })
-  }
-
-  @next_id += 1
 }
 
-fn Sheet.insert_row(edit self, edit rng: Rng, at: Int, is_late: Bool = false) {
-  @rows.insert(at, @next_id)
-  @add_line(edit rng, @columns.map(column => (@next_id, column)), is_late)
+// Numbers are often equal, to invite coincidences. But a line that the colleague adds has numbers
+// of its own, since it could otherwise be just the same as renaming a deleted one.
+fn any_number(edit rng: Rng, is_late: Bool = false) -> Value {
+  :number(if is_late { 1000 + rng.below(1_000_000) } else { rng.below(6) })
 }
 
-fn Sheet.insert_column(edit self, edit rng: Rng, at: Int, is_late: Bool = false) {
-  @columns.insert(at, @next_id)
-  @add_line(edit rng, @rows.map(row => (row, @next_id)), is_late)
+fn Book.insert_numbers(
+  edit self,
+  edit rng: Rng,
+  sheet: Int,
+  axis: Axis,
+  at: Int,
+  is_late: Bool = false,
+) {
+  id = @insert_blank(sheet, axis, at)
+  spots = @spots_in(axis, id)
+  @add_label(edit rng, spots[0], id)
+  for spot in spots[1..] { @cells[spot] = any_number(edit rng, is_late) }
 }
 
-pub fn position(lines: [Int], id: Int) -> Int { lines.find(id) else panic("the line was deleted") }
-
-// The ids of the lines from one end of a range to the other.
-pub fn between(lines: [Int], one: Int, other: Int) -> [Int] {
-  (a, b) = (position(lines, one), position(lines, other))
-  lines[min(a, b)..max(a, b) + 1]
-}
-
-// A range that loses an end shrinks. Any other reference to the row breaks.
-fn Sheet.delete_row(edit self, id: Int) {
-  @cells.retain((spot, _) => spot.0 != id)
-  for spot, value in copy @cells {
-    if value is :difference(one, other) and (one.0 == id or other.0 == id) {
-      @cells[spot] = :broken
+// A range that loses an end shrinks. Any other reference to the line breaks.
+pub fn Book.delete(edit self, axis: Axis, id: Int) {
+  before = self
+  @cells.retain((spot, _) => spot.line(axis) != id)
+  @edit_terms(term => match term {
+    :cell(spot) if spot.line(axis) == id => :broken
+    :range(one, other) => {
+      left = before.between(axis, one, other).filter(line => line != id)
+      if left.is_empty() { return :broken }
+      :range(one.with_line(axis, left[0]), other.with_line(axis, left[left.size - 1]))
     }
+    else => term
+  })
 
-    if value is :sum(one, other) {
-      left = between(@rows, one.0, other.0).filter(row => row != id)
-      @cells[spot] = if left.is_empty() {
-        :broken
-      } else {
-        :sum((left[0], one.1), (left[left.size - 1], other.1))
-      }
-    }
-  }
-
-  @rows.retain(row => row != id)
+  sheet = @sheet_of(axis, id) else panic("the line was deleted")
+  @edit_lines(sheet, axis, (edit lines) => lines.retain(line => line != id))
 }
 
 // Pastes a cell into a new last column. References to it follow, and larger ranges stay as they
 // are.
-fn Sheet.cut_and_paste(edit self, from: Spot, to: Spot) {
-  @cells[to] = @cells.swap_remove(from) else return
-  @columns.push(@next_id)
-  @next_id += 1
-  for spot, value in copy @cells {
-    if value == :sum(from, from) { @cells[spot] = :sum(to, to) }
-    :difference(one, other) = value else continue
-    @cells[spot] =
-      :difference(if one == from { to } else { one }, if other == from { to } else { other })
-  }
-}
-
-fn move_one(edit rng: Rng, edit lines: List<Int>) {
-  moved = lines.remove(1 + rng.below(lines.size - 1))
-  lines.insert(1 + rng.below(lines.size), moved)
+fn Book.cut_and_paste(edit self, from: Spot, sheet: Int, row: Int) {
+  value = @cells.swap_remove(from) else return
+  to = Spot { row, column: @insert_blank(sheet, :columns, @sheets[sheet].columns.size) }
+  @cells[to] = value
+  @edit_terms(term => {
+    if term == :cell(from) {
+      :cell(to)
+    } else if term == :range(from, from) {
+      :range(to, to)
+    } else {
+      term
+    }
+  })
 }
 
 pub type Step =
-  | insert_row
+  | insert(Axis)
   | insert_blank_row
   | copy_row
-  | insert_column
-  | delete_row
-  | move_row
-  | move_column
+  | delete(Axis)
+  | move(Axis)
   | cut_and_paste
   | retype
   | overwrite
   | rewrite
 
-pub fn Sheet.apply(edit self, edit rng: Rng, step: Step) {
+pub fn Book.apply(edit self, edit rng: Rng, step: Step) {
+  sheet = @any_sheet(edit rng)
   match step {
-    :insert_row => @insert_row(edit rng, 1 + rng.below(@rows.size), is_late: true)
-    :insert_column => @insert_column(edit rng, 1 + rng.below(@columns.size), is_late: true)
+    :insert(axis) => {
+      at = 1 + rng.below(@sheets[sheet].lines(axis).size)
+      @insert_numbers(edit rng, sheet, axis, at, is_late: true)
+    }
+    :insert_blank_row => _ = @insert_blank(sheet, :rows, 1 + rng.below(@sheets[sheet].rows.size))
     :copy_row => {
-      (original, twin) = (pick(edit rng, @rows), @next_id)
-      @rows.insert(position(@rows, original) + rng.below(2), twin)
-      @next_id += 1
-      for column in copy @columns {
-        if @has_formula_at((original, column)) { continue }
-        @cells[(twin, column)] = @cells.get((original, column)) else continue
+      original = pick(edit rng, @sheets[sheet].rows)
+      twin = @insert_blank(sheet, :rows, @position(:rows, original) + rng.below(2))
+      for spot in @spots_in(:rows, original) {
+        if not @terms_at(spot).is_empty() { continue }
+        @cells[Spot { ..spot, row: twin }] = @cells.get(spot) else continue
       }
     }
-    :insert_blank_row => {
-      @rows.insert(1 + rng.below(@rows.size), @next_id)
-      @next_id += 1
+    :delete(axis) => if @sheets[sheet].lines(axis).size > 3 {
+      @delete(axis, pick(edit rng, @sheets[sheet].lines(axis)))
     }
-    :delete_row => if @rows.size > 3 { @delete_row(pick(edit rng, @rows)) }
-    :move_row => move_one(edit rng, edit @rows)
-    :move_column => move_one(edit rng, edit @columns)
-    :cut_and_paste => @cut_and_paste(@any_spot(edit rng), (pick(edit rng, @rows), @next_id))
-    :retype => @cells[@any_spot(edit rng)] = :number(rng.below(6))
+    :move(axis) => @edit_lines(sheet, axis, (edit lines) => {
+      moved = lines.remove(1 + rng.below(lines.size - 1))
+      lines.insert(1 + rng.below(lines.size), moved)
+    })
+    :cut_and_paste =>
+      @cut_and_paste(@any_spot(edit rng, sheet), sheet, pick(edit rng, @sheets[sheet].rows))
+    :retype => @cells[@any_spot(edit rng, sheet)] = any_number(edit rng)
     :overwrite | :rewrite => {
-      spot = rng.choice(@cells.keys().filter(each => @has_formula_at(each))) else return
-      @cells[spot] = if step is :rewrite { @any_formula(edit rng) } else { :number(rng.below(6)) }
+      spot = rng.choice(@formula_spots()) else return
+      @cells[spot] = if step is :rewrite { @any_formula(edit rng) } else { any_number(edit rng) }
     }
   }
 }
 
-pub fn Sheet.has_formula_at(self, spot: Spot) -> Bool {
-  @cells.get(spot) is some(:sum(_, _) | :difference(_, _) | :broken)
+pub fn Book.formula_spots(self) -> List<Spot> {
+  @cells.keys().filter(spot => not @terms_at(spot).is_empty())
 }
 
-pub fn Sheet.address(self, spot: Spot) -> Text {
-  column = position(@columns, spot.1)
+fn Book.sheet_name(self, spot: Spot) -> Str {
+  @sheets[@sheet_of(:rows, spot.row) else panic("the row was deleted")].name
+}
+
+fn Book.address(self, spot: Spot) -> Text {
+  column = @position(:columns, spot.column)
   prefix = if column < 26 { "" } else { "{Char(u8('A' + column / 26 - 1))}" }
-  "{prefix}{Char(u8('A' + column % 26))}{position(@rows, spot.0) + 1}"
+  "{prefix}{Char(u8('A' + column % 26))}{@position(:rows, spot.row) + 1}"
 }
 
-pub fn Sheet.listing(self) -> Text {
-  @cells
-    .map((spot, value) => {
+// Such as Data!B2.
+pub fn Book.name(self, spot: Spot) -> Text { "{@sheet_name(spot)}!{@address(spot)}" }
+
+fn Book.prefix(self, spot: Spot, home: Spot) -> Text {
+  if @sheet_name(spot) == @sheet_name(home) { "" } else { "{@sheet_name(spot)}!" }
+}
+
+fn Book.written(self, term: Term, home: Spot) -> Text {
+  match term {
+    :cell(spot) => "{@prefix(spot, home)}{@address(spot)}"
+    :range(one, other) => "{@prefix(one, home)}{@address(one)}:{@address(other)}"
+    :broken => "#REF!"
+  }
+}
+
+pub fn Book.listing(self) -> Text {
+  var listing = ""
+  for sheet in @sheets {
+    listing.add("[{sheet.name}]\n")
+    for spot, value in @cells {
+      if not sheet.rows.has(spot.row) { continue }
       content = match value {
         :text(text) => text
         :number(number) => "{number}"
-        :sum(one, other) => "=SUM({@address(one)}:{@address(other)})"
-        :difference(one, other) => "={@address(one)}-{@address(other)}"
-        :broken => "=#REF!"
+        :formula(function, terms) => {
+          written = terms.map(term => @written(term, spot)).join(function.separator)
+          "={function.start}{written}{function.end}"
+        }
       }
 
-      "{@address(spot)} {content}"
-    })
-    .join("\n")
+      listing.add("{@address(spot)} {content}\n")
+    }
+  }
+
+  listing
 }
 
-// Calculates every cell, by address. One that's broken or on a cycle, or reads such a cell, is left
-// out.
-pub fn Sheet.calculate(self) -> Map<Text, i128> {
-  var known = Map<Spot, i128>()
+// Calculates every cell, by name. One that's broken or on a cycle, or reads such a cell, is left
+// out. Text counts as 0, and arithmetic wraps.
+pub fn Book.calculate(self) -> Map<Text, Int> {
+  var known = Map<Spot, Int>()
   loop {
     count = known.size
     for spot, value in @cells {
@@ -204,30 +303,42 @@ pub fn Sheet.calculate(self) -> Map<Text, i128> {
     }
 
     if known.size == count {
-      return Map.of_pairs(known.map((spot, amount) => (@address(spot), amount)))
+      return Map.of_pairs(known.map((spot, amount) => (@name(spot), amount)))
     }
   }
 }
 
-fn Sheet.amount_at(self, spot: Spot, known: Map<Spot, i128>) -> i128? {
-  if @cells.has(spot) { known.get(spot) } else { 0 }
+// Returns the amounts that a term reads, a row at a time.
+fn Book.amounts_in(self, term: Term, known: Map<Spot, Int>) -> List<Int>? {
+  (one, other) = match term {
+    :cell(spot) => (spot, spot)
+    :range(first, last) => (first, last)
+    :broken => return none
+  }
+
+  var amounts = List<Int>()
+  for row in @between(:rows, one, other) {
+    for column in @between(:columns, one, other) {
+      spot = Spot { row, column }
+      amounts.push(if @cells.has(spot) { try known.get(spot) } else { 0 })
+    }
+  }
+
+  amounts
 }
 
-fn Sheet.value_of(self, value: Value, known: Map<Spot, i128>) -> i128? {
-  match value {
-    :text(_) => 0
-    :number(number) => i128(number)
-    :broken => none
-    :difference(one, other) => (try @amount_at(one, known)) - (try @amount_at(other, known))
-    :sum(one, other) => {
-      var total: i128 = 0
-      for row in between(@rows, one.0, other.0) {
-        for column in between(@columns, one.1, other.1) {
-          total += try @amount_at((row, column), known)
-        }
-      }
+fn total(amounts: [Int]) -> Int {
+  var sum = 0
+  for amount in amounts { sum = sum +% amount }
+  sum
+}
 
-      total
-    }
+fn Book.value_of(self, value: Value, known: Map<Spot, Int>) -> Int? {
+  :formula(function, terms) = value else return if value is :number(number) { number } else { 0 }
+  var lists = List<List<Int>>()
+  for term in terms { lists.push(try @amounts_in(term, known)) }
+  match function {
+    :sum => total(lists.map(amounts => total(amounts)))
+    :difference => lists[0][0] -% total(lists[1..].map(amounts => amounts[0]))
   }
 }

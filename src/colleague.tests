@@ -19,12 +19,14 @@ pub fn Spot.with_line(self, axis: Axis, id: Int) -> Spot {
 pub type Term =
   | cell(Spot)
   | range(Spot, Spot)  // by two opposite corners
-  | broken             // its cells have been deleted
+  | whole_column(Int)
+  | broken  // its cells have been deleted
 
 // The terms are written between `start` and `end`.
 pub table Function | start: Str | separator: Str | end: Str {
   sum              | "SUM("     | ","            | ")"
   difference       | ""         | "-"            | ""
+  product          | ""         | "*"            | ""
 }
 
 pub type Value = text(Text) | number(Int) | formula(Function, List<Term>)
@@ -43,6 +45,7 @@ pub data Book {
   labels: Labels,
   sheets: List<Sheet> = [],
   cells: Map<Spot, Value> = Map(),
+  anchored: Set<Spot> = Set(),  // the cells that formulas name with $ signs
   next_id: Int = 0,
 }
 
@@ -134,7 +137,7 @@ fn Book.spots_in(self, axis: Axis, id: Int) -> List<Spot> {
   sheet.lines(axis.other()).map(across => Spot { row: across, column: across }.with_line(axis, id))
 }
 
-fn Book.add_label(edit self, edit rng: Rng, spot: Spot, id: Int) {
+pub fn Book.add_label(edit self, edit rng: Rng, spot: Spot, id: Int) {
   match @labels {
     :unique => @cells[spot] = :text("line {id}")
     :repeated => @cells[spot] = :text("line {rng.below(3)}")
@@ -144,7 +147,7 @@ fn Book.add_label(edit self, edit rng: Rng, spot: Spot, id: Int) {
 
 // Numbers are often equal, to invite coincidences. But a line that the colleague adds has numbers
 // of its own, since it could otherwise be just the same as renaming a deleted one.
-fn any_number(edit rng: Rng, is_late: Bool = false) -> Value {
+pub fn any_number(edit rng: Rng, is_late: Bool = false) -> Value {
   :number(if is_late { 1000 + rng.below(1_000_000) } else { rng.below(6) })
 }
 
@@ -162,12 +165,72 @@ fn Book.insert_numbers(
   for spot in spots[1..] { @cells[spot] = any_number(edit rng, is_late) }
 }
 
+// Inserts a line beside another, with a label and numbers of its own, and the other's formulas.
+fn Book.fill(edit self, edit rng: Rng, sheet: Int, axis: Axis) {
+  (source, offset) = (pick(edit rng, @sheets[sheet].lines(axis)), 2 * rng.below(2) - 1)
+  id = @insert_blank(sheet, axis, @position(axis, source) + max(offset, 0))
+  @add_label(edit rng, @spots_in(axis, id)[0], id)
+  for spot in @spots_in(axis, source)[1..] {
+    value = @cells.get(spot) else continue
+    @cells[spot.with_line(axis, id)] =
+      @filled(value, axis, offset) else any_number(edit rng, is_late: true)
+  }
+}
+
+// Returns none if it's no formula, or would read past the edge of the model.
+fn Book.filled(self, value: Value, axis: Axis, offset: Int) -> Value? {
+  :formula(function, terms) = value else return none
+  var filled = List<Term>()
+  for term in terms {
+    filled.push(match term {
+      :cell(spot) => :cell(try @shifted(spot, axis, offset))
+      :range(one, other) =>
+        :range(try @shifted(one, axis, offset), try @shifted(other, axis, offset))
+      :whole_column(id) if axis is :columns => :whole_column(try @neighbor(axis, id, offset))
+      else => term
+    })
+  }
+
+  :formula(function, filled)
+}
+
+pub fn Book.neighbor(self, axis: Axis, id: Int, offset: Int) -> Int? {
+  @lines_with(axis, id).get(@position(axis, id) + offset)
+}
+
+fn Book.shifted(self, spot: Spot, axis: Axis, offset: Int) -> Spot? {
+  if @anchored.has(spot) {
+    spot
+  } else {
+    spot.with_line(axis, try @neighbor(axis, spot.line(axis), offset))
+  }
+}
+
+// Drags one end of a range to another line, or changes a whole column to a part of it.
+fn Book.drag(edit self, edit rng: Rng) {
+  spot = rng.choice(@formula_spots()
+      .filter(each => { @terms_at(each)[0] is :range(_, _) | :whole_column(_) }))
+    else return
+  (one, other) = @corners(@terms_at(spot)[0]) else panic("only ranges were kept")
+  dragged: Term = match @terms_at(spot)[0] {
+    :range(_, _) => {
+      axis = Axis.all[rng.below(2)]
+      (kept, end) = if rng.below(2) == 0 { (one, other) } else { (other, one) }
+      :range(kept, end.with_line(axis, pick(edit rng, @lines_with(axis, end.line(axis)))))
+    }
+    else => :range(one, other)
+  }
+
+  if edit @cells.get(spot) is some(:formula(_, terms)) { terms[0] = dragged }
+}
+
 // A range that loses an end shrinks. Any other reference to the line breaks.
 pub fn Book.delete(edit self, axis: Axis, id: Int) {
   before = self
   @cells.retain((spot, _) => spot.line(axis) != id)
   @edit_terms(term => match term {
     :cell(spot) if spot.line(axis) == id => :broken
+    :whole_column(column) if axis is :columns and column == id => :broken
     :range(one, other) => {
       left = before.between(axis, one, other).filter(line => line != id)
       if left.is_empty() { return :broken }
@@ -199,6 +262,7 @@ fn Book.cut_and_paste(edit self, from: Spot, sheet: Int, row: Int) {
 
 pub type Step =
   | insert(Axis)
+  | fill(Axis)
   | insert_blank_row
   | copy_row
   | delete(Axis)
@@ -207,6 +271,8 @@ pub type Step =
   | retype
   | overwrite
   | rewrite
+  | drag
+  | clear
 
 pub fn Book.apply(edit self, edit rng: Rng, step: Step) {
   sheet = @any_sheet(edit rng)
@@ -215,6 +281,9 @@ pub fn Book.apply(edit self, edit rng: Rng, step: Step) {
       at = 1 + rng.below(@sheets[sheet].lines(axis).size)
       @insert_numbers(edit rng, sheet, axis, at, is_late: true)
     }
+    :fill(axis) => @fill(edit rng, sheet, axis)
+    :drag => @drag(edit rng)
+    :clear => _ = @cells.swap_remove(@any_spot(edit rng, sheet))
     :insert_blank_row => _ = @insert_blank(sheet, :rows, 1 + rng.below(@sheets[sheet].rows.size))
     :copy_row => {
       original = pick(edit rng, @sheets[sheet].rows)
@@ -245,27 +314,35 @@ pub fn Book.formula_spots(self) -> List<Spot> {
   @cells.keys().filter(spot => not @terms_at(spot).is_empty())
 }
 
-fn Book.sheet_name(self, spot: Spot) -> Str {
-  @sheets[@sheet_of(:rows, spot.row) else panic("the row was deleted")].name
+fn Book.sheet_name(self, column: Int) -> Str {
+  @sheets[@sheet_of(:columns, column) else panic("the column was deleted")].name
+}
+
+fn Book.column_name(self, id: Int) -> Text {
+  column = @position(:columns, id)
+  prefix = if column < 26 { "" } else { "{Char(u8('A' + column / 26 - 1))}" }
+  "{prefix}{Char(u8('A' + column % 26))}"
 }
 
 fn Book.address(self, spot: Spot) -> Text {
-  column = @position(:columns, spot.column)
-  prefix = if column < 26 { "" } else { "{Char(u8('A' + column / 26 - 1))}" }
-  "{prefix}{Char(u8('A' + column % 26))}{@position(:rows, spot.row) + 1}"
+  mark = if @anchored.has(spot) { "$" } else { "" }
+  "{mark}{@column_name(spot.column)}{mark}{@position(:rows, spot.row) + 1}"
 }
 
 // Such as Data!B2.
-pub fn Book.name(self, spot: Spot) -> Text { "{@sheet_name(spot)}!{@address(spot)}" }
+pub fn Book.name(self, spot: Spot) -> Text {
+  "{@sheet_name(spot.column)}!{@address(spot).replace("$", "")}"
+}
 
-fn Book.prefix(self, spot: Spot, home: Spot) -> Text {
-  if @sheet_name(spot) == @sheet_name(home) { "" } else { "{@sheet_name(spot)}!" }
+fn Book.prefix(self, column: Int, home: Spot) -> Text {
+  if @sheet_name(column) == @sheet_name(home.column) { "" } else { "{@sheet_name(column)}!" }
 }
 
 fn Book.written(self, term: Term, home: Spot) -> Text {
   match term {
-    :cell(spot) => "{@prefix(spot, home)}{@address(spot)}"
-    :range(one, other) => "{@prefix(one, home)}{@address(one)}:{@address(other)}"
+    :cell(spot) => "{@prefix(spot.column, home)}{@address(spot)}"
+    :range(one, other) => "{@prefix(one.column, home)}{@address(one)}:{@address(other)}"
+    :whole_column(id) => "{@prefix(id, home)}{@column_name(id)}:{@column_name(id)}"
     :broken => "#REF!"
   }
 }
@@ -308,14 +385,22 @@ pub fn Book.calculate(self) -> Map<Text, Int> {
   }
 }
 
+// Returns the opposite corners of what a term reads.
+pub fn Book.corners(self, term: Term) -> (Spot, Spot)? {
+  match term {
+    :cell(spot) => (spot, spot)
+    :range(one, other) => (one, other)
+    :whole_column(column) => {
+      rows = @sheets[try @sheet_of(:columns, column)].rows
+      (Spot { row: rows[0], column }, Spot { row: rows[rows.size - 1], column })
+    }
+    :broken => none
+  }
+}
+
 // Returns the amounts that a term reads, a row at a time.
 fn Book.amounts_in(self, term: Term, known: Map<Spot, Int>) -> List<Int>? {
-  (one, other) = match term {
-    :cell(spot) => (spot, spot)
-    :range(first, last) => (first, last)
-    :broken => return none
-  }
-
+  (one, other) = try @corners(term)
   var amounts = List<Int>()
   for row in @between(:rows, one, other) {
     for column in @between(:columns, one, other) {
@@ -339,6 +424,7 @@ fn Book.value_of(self, value: Value, known: Map<Spot, Int>) -> Int? {
   for term in terms { lists.push(try @amounts_in(term, known)) }
   match function {
     :sum => total(lists.map(amounts => total(amounts)))
+    :product => lists[0][0] *% lists[1][0]
     :difference => lists[0][0] -% total(lists[1..].map(amounts => amounts[0]))
   }
 }

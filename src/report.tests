@@ -1,5 +1,6 @@
 // Tries the rules in NOTES.md on workbooks that a simulated colleague has edited.
 import random
+import ./budgets
 import ./colleague { Book, Labels, Step }
 import ./listing
 import ./workbook { Workbook }
@@ -8,16 +9,26 @@ const trials = 300
 
 const insertions: List<Step> = [:insert(:rows), :insert_blank_row, :insert(:columns)]
 const shifts: List<Step> = insertions + [:move(:rows), :move(:columns)]
+const fills: List<Step> = [:fill(:rows), :fill(:columns)]
 const deletions: List<Step> = [:delete(:rows), :delete(:columns)]
 
-const every_step: List<Step> =
-  shifts + deletions + [:copy_row, :cut_and_paste, :retype, :overwrite, :rewrite]
+const every_step: List<Step> = shifts
+  + deletions
+  + fills
+  + [:copy_row, :cut_and_paste, :retype, :overwrite, :rewrite, :drag, :clear]
+
+type Style = scattered | budget
 
 data Trial { before: Book, after: Book, copies: Copies }
 
-fn Trial.new(seed: Int, labels: Labels, steps: [Step], max_steps: Int = 6) -> Trial {
+fn Trial.new(seed: Int, style: Style, labels: Labels, steps: [Step], max_steps: Int = 6) -> Trial {
   var rng = random.new(seed)
-  before = Book.scattered(edit rng, labels)
+  before = if style is :budget {
+    budgets.draw(edit rng, labels)
+  } else {
+    Book.scattered(edit rng, labels)
+  }
+
   var after = before
   for _ in 0..rng.between(1, max_steps) { after.apply(edit rng, steps[rng.below(steps.size)]) }
   Trial {
@@ -50,26 +61,28 @@ fn Trial.warnings_at(self, name: Str) -> List<Warning> {
 test "no formula is called changed after insertions and moves, even with no labels to go by" {
   // Two swapped rows with no labels and no readers may as well have had their numbers retyped.
   labels = each(Labels.all)
-  changes = Trial(each(0..trials), labels, shifts).changes()
+  changes = Trial(each(0..trials), :scattered, labels, shifts).changes()
   expect changes.all((_, change) => change is :input and labels is not :unique)
 }
 
 test "nothing is called changed after rows are copied" {
-  expect Trial(each(0..trials), each(Labels.all), [:copy_row]).changes().is_empty()
+  expect Trial(each(0..trials), :scattered, each(Labels.all), [:copy_row]).changes().is_empty()
 }
 
 test "nothing is called changed after a cell is cut and pasted" {
-  expect Trial(each(0..trials), :unique, [:cut_and_paste], max_steps: 1).changes().is_empty()
+  expect Trial(each(0..trials), :scattered, :unique, [:cut_and_paste], max_steps: 1)
+    .changes()
+    .is_empty()
 }
 
 test "only a broken reference is called changed after labeled rows are deleted too" {
-  trial = Trial(each(0..trials), :unique, shifts + [:delete(:rows)])
+  trial = Trial(each(0..trials), :scattered, :unique, shifts + [:delete(:rows)])
   broken = trial.after.formula_spots().filter(spot => trial.after.terms_at(spot).has(:broken))
   expect trial.changes() == Map.of(broken, spot => (trial.after.name(spot), edits.Change.logic))
 }
 
 test "each retyped number and overwritten formula is reported as that" {
-  trial = Trial(each(0..trials), :unique, [
+  trial = Trial(each(0..trials), :scattered, :unique, [
     :insert(:rows),
     :move(:rows),
     :move(:columns),
@@ -93,7 +106,7 @@ test "a sum with a new row just outside its range is flagged" {
     else => (each(Labels.all), insertions + [:copy_row])
   }
 
-  trial = Trial(each(0..trials), labels, steps)
+  trial = Trial(each(0..trials), :scattered, labels, steps)
   book = trial.after
   for spot in book.formula_spots() {
     [:range(one, other)] = book.terms_at(spot) else continue
@@ -111,7 +124,8 @@ test "a sum with a new row just outside its range is flagged" {
 }
 
 test "a total that no finding reaches comes to the same, whatever was done" {
-  Trial { before, after, copies } = Trial(each(0..trials), each(Labels.all), every_step)
+  Trial { before, after, copies } =
+    Trial(each(0..trials), each(Style.all), each(Labels.all), every_step)
   (old_values, new_values) = (before.calculate(), after.calculate())
   findings = find_all(copies)
   for id in 0..copies.after.cells.size {
@@ -124,7 +138,7 @@ test "a total that no finding reaches comes to the same, whatever was done" {
 }
 
 test "a copy has no findings against itself, however alike its lines are" {
-  trial = Trial(each(0..trials), each(Labels.all), every_step)
+  trial = Trial(each(0..trials), each(Style.all), each(Labels.all), every_step)
   book = trial.copies.after
   expect write(Copies(book, book), []).text == "0 findings. 0 formulas only followed moved cells.\n"
 }

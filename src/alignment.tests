@@ -1,4 +1,7 @@
+import ./colleague { Book, Labels }
+import ./edits { Copies }
 import ./grids { book }
+import ./trials { Style, Trial, deletions, fills, seeds, shifts }
 
 // Where each old cell went, a column at a time.
 fn destinations(before: Str, after: Str) -> Text {
@@ -47,4 +50,38 @@ test "a bare grid is aligned even if its columns look alike" {
 
 test "a row that's only in a new column isn't taken for a deleted one" {
   expect destinations("h|i; a|1; b|2", "h|i|j; a|1|5; ||6") == "A1 A2 - B1 B2 -"
+}
+
+// The lines of a sheet that hold something, by id.
+fn used_lines(model: Book, sheet: Size, axis: Axis) -> Map<Int, Line> {
+  ids = model.sheets[sheet].lines(axis).filter(id => model.is_used(axis, id))
+  Map.of(ids, id => (id, Line(model.position(axis, id) + 1)))
+}
+
+// Aligns the copies by what really happened, in place of the guess.
+fn with_true_alignment(trial: Trial) -> Trial {
+  var alignment = Alignment { sheets: Pairing(), maps: Map() }
+  for sheet in 0..trial.after.sheets.size {
+    alignment.sheets.link(sheet, sheet)
+    for axis in Axis.all {
+      (olds, news) = (used_lines(trial.before, sheet, axis), used_lines(trial.after, sheet, axis))
+      var pairs = Pairing<Line>()
+      for id, line in olds { pairs.link(line, news.get(id) else continue) }
+      alignment.maps[(sheet, axis)] = LineMap(axis, olds.values(), news.values(), pairs)
+    }
+  }
+
+  Trial { ..trial, copies: Copies { ..trial.copies, alignment } }
+}
+
+const history: List<colleague.Step> = shifts + fills + deletions + [:copy_row, :retype, :overwrite]
+
+test "given the true alignment, just what was changed is called changed" {
+  trial = with_true_alignment(Trial(each(0..seeds), each(Style.all), each(Labels.all), history))
+  expect trial.changes() == trial.real_changes()
+}
+
+test "given the true alignment, a sum with a new row just outside its range is flagged" {
+  trial = with_true_alignment(Trial(each(0..seeds), each(Style.all), each(Labels.all), history))
+  expect trial.missed_edges() == []
 }

@@ -91,3 +91,9 @@ test "a whole row or column follows only by staying whole" {
 test "a range that reaches the last row becomes whole when the row above it is deleted" {
   expect edits_in("h; a|1||=SUM(B2:B1048576); b|2", "a|1||=SUM(B:B); b|2") == "removed A1"
 }
+
+// Seed 1383 once drew the first history. Nothing tells it from the second.
+test "a range with none of its old rows is changed, whether it got there by a move or a repair" {
+  // Either b was moved below c, and a and b were then deleted, or the #REF! was pointed at c.
+  expect edits_in("t|=SUM(B2:B3); a|1; b|2; c|3", "t|=SUM(B2:B2); c|3").starts_with("logic B1,")
+}

@@ -193,7 +193,9 @@ pub fn LineMap.follows(self, before: Span, after: Span) -> Bool {
     return @stands_in(before.first, after.first) or @stands_in(before.last, after.last)
   }
 
-  if @explains_end(before.first, after) and @explains_end(before.last, after) { return true }
+  if @may_have_moved(before) and @fits_end(before.first, after) and @fits_end(before.last, after) {
+    return true
+  }
 
   // A range also survives a sort, or the departure of an end. A move takes whole runs in or out of
   // it, whereas a hand that drags its edge cuts through one.
@@ -202,7 +204,7 @@ pub fn LineMap.follows(self, before: Span, after: Span) -> Bool {
 
 // Whether a range takes in or gives up lines in a way that nothing else accounts for.
 fn LineMap.was_dragged(self, before: Span, after: Span) -> Bool {
-  if @moved.is_empty() and not @is_deleted(before.first) and not @is_deleted(before.last) {
+  if not @may_have_moved(before) {
     if not @before.strays(before, after, 1).is_empty() { return true }
     if not @after.strays(after, before, 1).is_empty() { return true }
   }
@@ -225,18 +227,20 @@ fn has_grown(before: Int?, after: Int?) -> Bool {
   before is some(was) and after is some(now) and now > was
 }
 
+// Whether a move might have taken an end of the range somewhere. One that's gone leaves no trace.
+fn LineMap.may_have_moved(self, before: Span) -> Bool {
+  not @moved.is_empty() or @is_deleted(before.first) or @is_deleted(before.last)
+}
+
 fn LineMap.is_deleted(self, line: Line) -> Bool {
   not @pairing.forward.has(line) and not @before.is_blank(line)
 }
 
 // Whether one old end of a range fits the new range. There's no telling where a deleted line went
 // first, or whether a blank one went along with some move, so those fit any range.
-fn LineMap.explains_end(self, end: Line, after: Span) -> Bool {
-  if @pairing.new_of(end) is some(partner) {
-    return partner == after.first or partner == after.last
-  }
-
-  @is_deleted(end) or not @moved.is_empty()
+fn LineMap.fits_end(self, end: Line, after: Span) -> Bool {
+  partner = @pairing.new_of(end) else return true
+  partner == after.first or partner == after.last
 }
 
 // Where a span's ends are now, if both survived.

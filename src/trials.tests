@@ -1,0 +1,186 @@
+// Compares a workbook with what the simulated colleague made of it, and knows the right answers.
+import random
+import ./address { Axis }
+import ./budgets
+import ./colleague { Book, Labels, Spot, Step, Term }
+import ./edits { Change, Copies }
+import ./listing
+import ./warnings { Warning }
+import ./workbook { Workbook }
+
+// slow/seeds.sh tries many more.
+pub const seeds = 300
+
+pub const insertions: List<Step> = [:insert(:rows), :insert_blank_row, :insert(:columns)]
+pub const shifts: List<Step> = insertions + [:move(:rows), :move(:columns)]
+pub const fills: List<Step> = [:fill(:rows), :fill(:columns)]
+pub const deletions: List<Step> = [:delete(:rows), :delete(:columns)]
+
+pub const every_step: List<Step> = shifts
+  + deletions
+  + fills
+  + [:copy_row, :cut_and_paste, :retype, :overwrite, :rewrite, :drag, :clear]
+
+pub type Style = scattered | budget
+
+pub data Trial { before: Book, after: Book, copies: Copies }
+
+pub fn Trial.new(
+  seed: Int,
+  style: Style,
+  labels: Labels,
+  steps: [Step],
+  max_steps: Int = 6,
+) -> Trial {
+  var rng = random.new(seed)
+  before = if style is :budget {
+    budgets.draw(edit rng, labels)
+  } else {
+    Book.scattered(edit rng, labels)
+  }
+
+  var after = before
+  for _ in 0..rng.between(1, max_steps) { after.apply(edit rng, steps[rng.below(steps.size)]) }
+  Trial {
+    before,
+    after,
+    copies: Copies(listing.read(before.listing()), listing.read(after.listing())),
+  }
+}
+
+pub fn name_of(book: Workbook, id: Size) -> Text {
+  place = book.cells[id].place
+  "{book.sheet_names[place.sheet]}!{place.name()}"
+}
+
+pub fn Trial.changes(self) -> Map<Text, Change> {
+  Map.of_pairs(edits.find_edits(@copies).filter_map(each => {
+    :changed(change, _, id) = each else return none
+    (name_of(@copies.after, id), change)
+  }))
+}
+
+fn Trial.warnings_at(self, name: Str) -> List<Warning> {
+  for id in 0..@copies.after.cells.size {
+    if name_of(@copies.after, id) == name { return warnings.for_cell(@copies, id) }
+  }
+
+  panic("no such cell")
+}
+
+// What should be called changed, unless formulas were rewritten, dragged or pasted.
+pub fn Trial.real_changes(self) -> Map<Text, Change> {
+  var changes = Map<Text, Change>()
+  for spot, was in @before.cells {
+    now = @after.cells.get(spot) else continue
+    if was is not :formula(_, terms) {
+      if now != was { changes[@after.name(spot)] = :input }
+    } else if now is not :formula(_, _) {
+      changes[@after.name(spot)] = :overwritten
+    } else {
+      for nth, term in terms {
+        if @seems_edited(term, @after.terms_at(spot)[nth]) { changes[@after.name(spot)] = :logic }
+      }
+    }
+  }
+
+  changes
+}
+
+fn Trial.seems_edited(self, was: Term, now: Term) -> Bool {
+  (old_one, old_other) = @before.corners(was) else panic("a first copy has nothing broken")
+  (one, other) = @after.corners(now) else return true
+  Axis.all.any(axis => {
+    not (axis is :rows and was is :whole_column(_))
+      and @left_no_trace(
+        axis,
+        @before.between(axis, old_one, old_other),
+        @after.between(axis, one, other),
+      )
+  })
+}
+
+// Whether the lines that a range spanned became these by a history that looks just like an edit of
+// the range. NOTES.md has the two kinds, which are called changed since an edit is likelier.
+fn Trial.left_no_trace(self, axis: Axis, was: [Int], now: [Int]) -> Bool {
+  ends = [was[0], was[was.size - 1]]
+  if ends.all(end => @survives(axis, end)) { return false }
+
+  // A blank end was moved, or a line was moved past it, and no line passed any other.
+  (old_lines, new_lines) = (@survivors(axis, was), @survivors(axis, now))
+  has_lost_an_end = ends.any(end => @before.is_used(axis, end) and not @survives(axis, end))
+  is_in_order = @survivors(axis, @before.lines_with(axis, was[0]))
+    == @survivors(axis, @after.lines_with(axis, now[0]))
+  if is_in_order and not has_lost_an_end and old_lines != new_lines { return true }
+
+  // None of its old lines is left in it, and other lines didn't just take their place.
+  not old_lines.any(line => new_lines.has(line))
+    and not @took_place_of(axis, ends[0], now[0])
+    and not @took_place_of(axis, ends[1], now[now.size - 1])
+}
+
+pub fn Trial.survives(self, axis: Axis, id: Int) -> Bool {
+  @before.is_used(axis, id) and @after.is_used(axis, id)
+}
+
+pub fn Trial.survivors(self, axis: Axis, lines: [Int]) -> List<Int> {
+  lines.filter(id => @survives(axis, id))
+}
+
+fn Trial.took_place_of(self, axis: Axis, was: Int, now: Int) -> Bool {
+  if @survives(axis, was) or @survives(axis, now) { return false }
+  if not @before.is_used(axis, was) and not @after.is_used(axis, now) { return true }
+  (old_lines, new_lines) = (@before.lines_with(axis, was), @after.lines_with(axis, now))
+  (from, to) = (@before.position(axis, was), @after.position(axis, now))
+  @survivors(axis, old_lines[..from]).last() == @survivors(axis, new_lines[..to]).last()
+    or @survivors(axis, old_lines[from..]).first() == @survivors(axis, new_lines[to..]).first()
+}
+
+// Returns the sums of several rows that aren't flagged, though a new row touches their range.
+pub fn Trial.missed_edges(self) -> List<Text> {
+  var missed = List<Text>()
+  for spot in @after.formula_spots() {
+    [:range(one, other)] = @after.terms_at(spot) else continue
+    rows = @after.between(:rows, one, other)
+    is_new_table = not @before.cells.has(spot) and @survivors(:rows, rows).is_empty()
+    if rows.size == 1 or is_new_table { continue }
+    for (end, offset) in [(rows[0], -1), (rows[rows.size - 1], 1)] {
+      row = @after.neighbor(:rows, end, offset) else continue
+      is_own = row == spot.row and @after.between(:columns, one, other).has(spot.column)
+      if is_own or @before.is_used(:rows, row) or not @after.is_used(:rows, row) { continue }
+      is_flagged = @warnings_at(@after.name(spot)).any(warning => {
+        warning.concern is :left_out(:rows, lines, :inserted | :duplicated)
+          and lines.has(@after.position(:rows, row) + 1)
+      })
+
+      if not is_flagged { missed.push(@after.name(spot)) }
+    }
+  }
+
+  missed
+}
+
+// Whether a line was deleted, and another inserted that has the same lack of numbers. NOTES.md lets
+// the second be taken for the first, renamed.
+pub fn Trial.may_seem_renamed(self) -> Bool {
+  for sheet in 0..@after.sheets.size {
+    for axis in Axis.all {
+      if @has_bare_line(@before, sheet, axis) and @has_bare_line(@after, sheet, axis) {
+        return true
+      }
+    }
+  }
+
+  false
+}
+
+// Whether a line that's only in this copy has no numbers in the lines that cross it in both.
+fn Trial.has_bare_line(self, book: Book, sheet: Size, axis: Axis) -> Bool {
+  book.sheets[sheet].lines(axis).any(id => {
+    book.is_used(axis, id) and not @survives(axis, id) and not book.cells.any((spot, value) => {
+      spot.line(axis) == id
+        and value is :number(_)
+        and @survives(axis.other(), spot.line(axis.other()))
+    })
+  })
+}

@@ -1,5 +1,7 @@
 // Aligns the rows and columns of two copies. Rows are easier to recognize once columns are paired,
 // and the other way around, so this goes back and forth until neither changes.
+part ties
+
 import ./address { Area, Axis, Line, Place, Span }
 import ./line_map { LineMap }
 import ./matching
@@ -24,6 +26,12 @@ pub type Alignment {
   claim every key, map in @maps { map.axis == key.1 }
 
 pub fn Alignment.new(before: Workbook, after: Workbook) -> Alignment {
+  var alignment = Alignment.first_guess(before, after)
+  alignment.break_ties(before, after)
+  alignment
+}
+
+fn Alignment.first_guess(before: Workbook, after: Workbook) -> Alignment {
   // Columns nearly always have headings, so they're the better start. Without any, a wrong first
   // guess can confirm itself, which shows in how few cells agree.
   usual = Alignment.starting_with(:columns, before, after)
@@ -129,24 +137,58 @@ pub fn Alignment.follows(self, before: Area, after: Area) -> Bool {
     and columns.follows(before.columns, after.columns)
 }
 
+// Whether each reference of a formula followed its cells. The two have to look alike.
+pub fn Alignment.references_follow(self, before: Cell, after: Cell) -> Bool {
+  for nth, reference in before.references() {
+    if not @follows(reference.area, after.references()[nth].area) { return false }
+  }
+
+  true
+}
+
 // Pairs every sheet's lines along one axis afresh, and returns whether any pair changed.
 fn Alignment.refine(edit self, before: Workbook, after: Workbook, axis: Axis) -> Bool {
   sightings = @sightings(before, after, axis)
   var has_changed = false
   for old_sheet, new_sheet in copy @sheets.forward {
-    seen = sightings[new_sheet][..]
-    (old_lines, olds) = @profiles(before.cells_on(old_sheet), :before, axis, seen)
-    (new_lines, news) = @profiles(after.cells_on(new_sheet), :after, axis, seen)
-    matched = matching.match_lines(olds, news)
-    var pairs = Pairing<Line>()
-    for from, to in matched.forward { pairs.link(old_lines[from], new_lines[to]) }
-    is_settled = @lines(new_sheet, axis) is some(map) and map.pairing.forward == pairs.forward
+    lines = @lines_to_pair(before, after, old_sheet, new_sheet, axis, sightings[new_sheet])
+    map = lines.map_of(axis, matching.match_lines(lines.olds, lines.news))
+    is_settled = @lines(new_sheet, axis) is some(was) and was.pairing.forward == map.pairing.forward
     if not is_settled { has_changed = true }
-    doubtful = Set.of(twins(news, matched).map(index => new_lines[index]))
-    @maps[(new_sheet, axis)] = LineMap(axis, old_lines, new_lines, pairs, doubtful)
+    @maps[(new_sheet, axis)] = map
   }
 
   has_changed
+}
+
+// A sheet's rows, or its columns, that hold something in each copy, with the profile of each.
+data Lines {
+  old_lines: List<Line>,
+  olds: List<Profile>,
+  new_lines: List<Line>,
+  news: List<Profile>,
+}
+
+fn Alignment.lines_to_pair(
+  self,
+  before: Workbook,
+  after: Workbook,
+  old_sheet: Size,
+  new_sheet: Size,
+  axis: Axis,
+  sightings: [Sighting],
+) -> Lines {
+  (old_lines, olds) = @profiles(before.cells_on(old_sheet), :before, axis, sightings)
+  (new_lines, news) = @profiles(after.cells_on(new_sheet), :after, axis, sightings)
+  Lines { old_lines, olds, new_lines, news }
+}
+
+// `matched` pairs the lines by their indexes.
+fn Lines.map_of(self, axis: Axis, matched: Pairing<Size>) -> LineMap {
+  var pairs = Pairing<Line>()
+  for from, to in matched.forward { pairs.link(@old_lines[from], @new_lines[to]) }
+  doubtful = Set.of(twins(@news, matched).map(index => @new_lines[index]))
+  LineMap(axis, @old_lines, @new_lines, pairs, doubtful)
 }
 
 // Returns the paired lines that nothing tells apart from a line that was inserted near them, with

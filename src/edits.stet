@@ -49,16 +49,8 @@ pub fn change_between(before: Cell, after: Cell, alignment: Alignment) -> Change
     result == :overwritten
   }
 
-  if before.looks_like(after) and references_follow(before, after, alignment) { return none }
+  if before.looks_like(after) and alignment.references_follow(before, after) { return none }
   if after.has_logic() { :logic } else if before.has_logic() { :overwritten } else { :input }
-}
-
-fn references_follow(before: Cell, after: Cell, alignment: Alignment) -> Bool {
-  for nth, reference in before.references() {
-    if not alignment.follows(reference.area, after.references()[nth].area) { return false }
-  }
-
-  true
 }
 
 spec fn is_reported(copies: Copies, new_id: Size, edits: [Edit]) -> Bool {

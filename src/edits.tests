@@ -97,3 +97,19 @@ test "a range with none of its old rows is changed, whether it got there by a mo
   // Either b was moved below c, and a and b were then deleted, or the #REF! was pointed at c.
   expect edits_in("t|=SUM(B2:B3); a|1; b|2; c|3", "t|=SUM(B2:B2); c|3").starts_with("logic B1,")
 }
+
+// The simulated colleague found these, about once in 30,000 seeds.
+test "rows that hold the same things are paired so that no formula has changed" {
+  (before, after) = each(
+    (
+      "|a|b; a|1|5; a|=SUM(C4:C6)|1; a|=SUM(C3:C5)|1; b|0|3; c|3|=C4-C7; a|=SUM(C5:C6)|3",
+      "|a|b; a|1|5; a|=SUM(C4:C7)|1; b|0|3; c|3|=C3-C6; a|=SUM(C4:C5)|3; a|=SUM(C3:C5)|1",
+    ),
+    (
+      "; |5|=SUM(C3:C6); |2|=SUM(B2:C4); |4|=SUM(B2:B6); |2|=SUM(B3:B4); |=SUM(B6:B7)|=SUM(B2:C5); |5|0",
+      "; |5|=SUM(C3:C6); |2|=SUM(B2:C5); |2|=SUM(B3:B5); |4|=SUM(B2:B6); |=SUM(B6:B7)|=SUM(B2:C4); |5|0",
+    ),
+    ("1; =A1*2; =A2*2; =A3*2; t|=SUM(A1:A4)", "1; =A1*2; =A4*2; =A2*2; t|=SUM(A1:A3)"),
+  )
+  expect edits_in(before, after) == ""
+}

@@ -42,6 +42,16 @@ pub fn Profile.new(take features: List<Feature>, readers: Readers = Readers {}) 
   Profile { features, content, wording, formulas, readers }
 }
 
+// A hash of what the line holds, wherever its references point.
+pub fn Profile.looks(self) -> u64 {
+  var hash: u64 = 0
+  for feature in @features {
+    if feature.kind is not :targets { hash = hash +% feature.hash }
+  }
+
+  hash
+}
+
 pub fn Profile.count(self, kind: Kind) -> Int { @features.count(feature => feature.kind == kind) }
 
 // Calls `visit` with each feature that both lines have.

@@ -4,14 +4,17 @@ import ./trials { Style, Trial, deletions, every_step, fills, insertions, name_o
 
 test "no formula is called changed after insertions and moves, even with no labels to go by" {
   labels = each(Labels.all)
-  trial = Trial(each(0..seeds), each(Style.all), labels, shifts)
-
-  // Two swapped rows with no labels and no readers may as well have had their numbers retyped.
-  var changes = trial.changes()
-  changes.retain((_, change) => change is not :input or labels is :unique)
+  trial = Trial(each(0..seeds), each(Style.all), labels, each(shifts, shifts + fills))
 
   // This is empty, unless a range ends on a blank row whose move left no trace.
-  expect changes == trial.real_changes()
+  real = trial.real_changes()
+  if labels is :unique {
+    expect trial.changes() == real
+  } else {
+    // Two swapped rows with no labels and no readers may as well have had their numbers retyped.
+    // And a move that left no trace can look like one of two identical rows.
+    expect trial.changes().count((_, change) => change is not :input) <= real.size
+  }
 }
 
 test "nothing is called changed after rows are copied" {

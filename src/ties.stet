@@ -1,0 +1,126 @@
+// Takes a second look at lines that hold just the same things, where the first guess can be wrong.
+// If pairing them another way leaves fewer formulas changed, that's the simpler history.
+part of alignment
+
+// Each try compares every cell, so a large workbook gets few tries or none.
+const max_tie_work = 1_000_000
+
+fn Alignment.break_ties(edit self, before: Workbook, after: Workbook) {
+  var tries = max_tie_work / (1 + before.cells.size + after.cells.size)
+  while tries > 1 {
+    tries -= 1
+    changed = @count_changed_formulas(before, after)
+    if changed == 0 { return }
+
+    // It can take two exchanges in a chain of formulas that each read the one before.
+    if not @improve(before, after, changed, 1, edit tries)
+        and not @improve(before, after, changed, 2, edit tries) {
+      return
+    }
+  }
+}
+
+// Looks for at most `steps` exchanges that leave fewer than `changed` formulas changed, and returns
+// whether it made them.
+fn Alignment.improve(
+  edit self,
+  before: Workbook,
+  after: Workbook,
+  changed: Int,
+  steps: Int,
+  edit tries: Int,
+) -> Bool {
+  if tries <= 0 { return false }
+  tries -= 1
+  doubted = @doubted_lines(before, after)
+  for axis in Axis.all {
+    tries -= 1
+    sightings = @sightings(before, after, axis)
+    for old_sheet, new_sheet in copy @sheets.forward {
+      lines = @lines_to_pair(before, after, old_sheet, new_sheet, axis, sightings[new_sheet])
+      guess = copy (@lines(new_sheet, axis) else continue)
+      current = lines.indexes_of(guess.pairing)
+      for (from, to) in lines.ties(current, line => doubted.has((old_sheet, axis, line)), tries) {
+        if tries <= 0 { return false }
+        tries -= 1
+        @maps[(new_sheet, axis)] = lines.map_of(axis, exchanged(copy current, from, to))
+        if @count_changed_formulas(before, after) < changed { return true }
+        if steps > 1 and @improve(before, after, changed, steps - 1, edit tries) { return true }
+        @maps[(new_sheet, axis)] = guess
+      }
+    }
+  }
+
+  false
+}
+
+// Links two lines, and gives their earlier partners to each other.
+fn exchanged(take pairs: Pairing<Size>, from: Size, to: Size) -> Pairing<Size> {
+  (other_from, other_to) = (pairs.old_of(to), pairs.new_of(from))
+  pairs.relink(from, to)
+  if other_from is some(one) and other_to is some(another) { pairs.link(one, another) }
+  pairs
+}
+
+fn Alignment.is_unchanged(self, cell: Cell, after: Workbook) -> Bool {
+  partner = after.cell_at(@new_place(cell.place) else return false) else return false
+  cell.looks_like(partner) and @references_follow(cell, partner)
+}
+
+// One that has lost its partner counts too, or it would pay to leave a changed formula unpaired.
+fn Alignment.count_changed_formulas(self, before: Workbook, after: Workbook) -> Int {
+  before.cells.count(cell => cell.has_logic() and not @is_unchanged(cell, after))
+}
+
+// Returns the old lines of the cells that seem to have changed, and those that they read at an end.
+fn Alignment.doubted_lines(self, before: Workbook, after: Workbook) -> Set<(Size, Axis, Line)> {
+  var doubted = Set<(Size, Axis, Line)>()
+  for cell in before.cells {
+    if @is_unchanged(cell, after) { continue }
+    for area in [Area.of_place(cell.place)] + cell.references().map(reference => reference.area) {
+      for axis in Axis.all {
+        span = area.span(axis)
+        doubted.extend([(area.sheet, axis, span.first), (area.sheet, axis, span.last)])
+      }
+    }
+  }
+
+  doubted
+}
+
+// Returns up to `limit` other pairs, of an old line that's in doubt and a new one that looks like
+// it.
+fn Lines.ties(
+  self,
+  current: Pairing<Size>,
+  is_doubted: fn(Line) -> Bool,
+  limit: Int,
+) -> List<(Size, Size)> {
+  var by_looks = Map<u64, List<Size>>(), ties = List<(Size, Size)>()
+  for index, line in @news {
+    if not line.features.is_empty() { by_looks.get_or_insert(line.looks(), []).push(index) }
+  }
+
+  for from, line in @olds {
+    if not is_doubted(@old_lines[from]) { continue }
+    alike = by_looks.get(line.looks()) else continue
+    for to in alike {
+      if ties.size >= limit { return ties }
+      if current.new_of(from) != to { ties.push((from, to)) }
+    }
+  }
+
+  ties
+}
+
+fn Lines.indexes_of(self, pairs: Pairing<Line>) -> Pairing<Size> {
+  var indexes = Pairing<Size>()
+  for from, to in pairs.forward {
+    indexes.link(
+      @old_lines.partition_point(line => line < from),
+      @new_lines.partition_point(line => line < to),
+    )
+  }
+
+  indexes
+}

@@ -248,6 +248,13 @@ pub fn LineMap.moved_ends(self, before: Span) -> Span? {
   Span.between(try @pairing.new_of(before.first), try @pairing.new_of(before.last))
 }
 
+// Whether an old line is in a span of the new copy. One that's gone goes by its neighbors.
+pub fn LineMap.would_be_in(self, line: Line, after: Span) -> Bool {
+  if @pairing.new_of(line) is some(partner) { return after.has(partner) }
+  (@before.survivor_before(line) is some(above) and after.first <= above.partner < after.last)
+    or (@before.survivor_after(line) is some(below) and after.first < below.partner <= after.last)
+}
+
 // Whether each survivor in a span is as far from the span's start as it was.
 pub fn LineMap.keeps_positions(self, before: Span, after: Span) -> Bool {
   @before.survivors_in(before).all(each => each.line - before.first == each.partner - after.first)

@@ -132,6 +132,27 @@ test "each total shows the edits that can reach it" with scenarios {
   })
 }
 
+test "a total of several cells is reached if one of them is gone" with scenarios {
+  (row, finding) = each(
+    ("Total|=B1|n/a|=D1", "[1] C2 (Total): =C1 -> n/a"),
+    ("Total|=B1|=C1|n/a", "[1] D2 (Total): =D1 -> n/a"),
+    ("Total|=B1||=D1", "[1] old C2 (Total): =C1"),
+    ("Total|=B1|=C1", "[1] old D2 (Total): =D1"),
+  )
+  with_listings(listing_of("a|1|2|3; Total|=B1|=C1|=D1"), listing_of("a|1|2|3; {row}"), () => {
+    expect run_command("old new -t {each("Total", "B2:D2")}").stdout
+      .contains("{finding}\n      at the total itself\n")
+    expect run_command("old new -t B2").stdout.contains("none of the findings")
+  })
+}
+
+test "a range of totals is reached by a row deleted inside it, but not beside it" with scenarios {
+  with_listings(listing_of("a|1; b|2; c|3; d|4"), listing_of("a|1; b|2; d|4"), () => {
+    expect run_command("old new -t B2:B3").stdout.contains("(c): 3\n      at the total itself")
+    expect run_command("old new -t B1:B2").stdout.contains("none of the findings")
+  })
+}
+
 test "a total that can't be traced in full is never called safe" with scenarios {
   rest = `; =INDIRECT("A1"); =Rate; =A2+A3`
   with_listings(listing_of("1{rest}"), listing_of("2{rest}"), () => {

@@ -1,7 +1,8 @@
 // Writes the comparison out for a reader.
 import printf
 import ./address { Area, Span }
-import ./edits { Copies, Edit }
+import ./edits { Copies }
+import ./findings { Finding, find_all, link_of, verdict }
 import ./layout
 import ./names { Names }
 import ./reach { Link, Trace }
@@ -11,8 +12,6 @@ import ./workbook { Cell }
 
 // A longer way to a total is cut short.
 const max_named_steps = 5
-
-type Finding = edited(Edit) | warned(new_id: Size, List<Warning>)
 
 // The most worrying come first.
 table Section | heading: Str {
@@ -41,39 +40,29 @@ type Writer { copies: read Copies, old_names: Names, new_names: Names, text: Tex
 
 pub fn write(copies: Copies, named_totals: [Total]) -> Report {
   var writer = Writer { copies, old_names: Names(copies.before), new_names: Names(copies.after) }
-  findings = find_all(copies).sorted_by(finding => writer.reading_order(finding))
+  found = find_all(copies).sorted_by(finding => writer.reading_order(finding))
 
   for index, line in layout.describe(copies, writer.old_names, writer.new_names) {
     if index == 0 { writer.start_section("Layout") }
     writer.add_line("  {line}")
   }
 
-  for index, finding in findings {
+  for index, finding in found {
     section = section_of(finding)
-    if index == 0 or section_of(findings[index - 1]) != section {
+    if index == 0 or section_of(found[index - 1]) != section {
       writer.start_section(section.heading)
     }
 
     writer.add_entry(index, finding, writer.details(finding))
   }
 
-  for total in named_totals { writer.add_total(total, findings) }
+  for total in named_totals { writer.add_total(total, found) }
 
   shifted = count_shifted(copies).with_noun("formula", "formulas")
   writer.start_section(
-    "{findings.size.with_noun("finding", "findings")}. {shifted} only followed moved cells."
+    "{found.size.with_noun("finding", "findings")}. {shifted} only followed moved cells."
   )
-  Report { text: take writer.text, has_findings: not findings.is_empty() }
-}
-
-fn find_all(copies: Copies) -> List<Finding> {
-  var findings = edits.find_edits(copies).map(each => Finding.edited(each))
-  for new_id in 0..copies.after.cells.size {
-    found = warnings.for_cell(copies, new_id)
-    if not found.is_empty() { findings.push(:warned(new_id, found)) }
-  }
-
-  findings
+  Report { text: take writer.text, has_findings: not found.is_empty() }
 }
 
 // Counts the formulas that point at other addresses now, and yet haven't changed.
@@ -109,7 +98,7 @@ fn Writer.add_entry(edit self, index: Size, finding: Finding, details: [Text]) {
   for detail in details { @add_line(" ".repeat(number.size) + detail) }
 }
 
-fn Writer.add_total(edit self, total: Total, findings: [Finding]) {
+fn Writer.add_total(edit self, total: Total, found: [Finding]) {
   name = match (total.label, total.ids) {
     (some(label), _) => "{@new_names.area(total.area)} ({label})"
     (none, [only]) => @new_names.cell(only)
@@ -118,43 +107,26 @@ fn Writer.add_total(edit self, total: Total, findings: [Finding]) {
 
   @start_section("What can reach {name}")
   trace = reach.trace(@copies, total.ids)
-  var is_reached = false
-  for index, finding in findings {
-    link = link_of(finding, trace) else continue
+  for index, finding in found {
+    link = link_of(@copies, finding, total, trace) else continue
     @add_entry(index, finding, [@way_to_total(link, trace)])
-    is_reached = true
   }
 
-  blind = trace.links.keys().filter(id => @copies.after.cells[id].blind_spot() is not none)
-  if blind.first() is some(id) {
-    what = @copies.after.cells[id].blind_spot() else panic("only those with one were kept")
-    others = if blind.size > 1 {
-      ", and nor can {(blind.size - 1).with_noun("other formula", "other formulas")}"
-    } else {
-      ""
-    }
-
-    @add_line(
-      "  Any edit may reach it: {@new_names.address(id)} uses {what}, which can't be traced{others}."
+  match verdict(@copies, found, total, trace) {
+    :untraceable(ids) => @add_line("  Any edit may reach it: {@why_untraceable(ids)}.")
+    :reached => {}
+    :reshuffled(id) => @add_line(
+      "  The new layout may reach it: {@new_names.address(id)} reads cells that changed places."
     )
-  } else if not is_reached {
-    reshuffled = trace.links.keys().first_where(id => warnings.reads_reshuffled_range(@copies, id))
-    if reshuffled is some(id) {
-      @add_line(
-        "  The new layout may reach it: {@new_names.address(id)} reads cells that changed places."
-      )
-    } else {
-      @add_line("  none of the findings")
-    }
+    :safe => @add_line("  none of the findings")
   }
 }
 
-// Returns none if the finding can't reach the total.
-fn link_of(finding: Finding, trace: Trace) -> Link? {
-  match finding {
-    :edited(:changed(_, _, id) | :added(id)) | :warned(id, _) => trace.links.get(id)
-    :edited(:removed(id)) => trace.old_links.get(id)
-  }
+fn Writer.why_untraceable(self, ids: [Size]) -> Text {
+  what = @copies.after.cells[ids[0]].blind_spot() else panic("each of them has one")
+  first = "{@new_names.address(ids[0])} uses {what}, which can't be traced"
+  if ids.size == 1 { return first }
+  "{first}, and nor can {(ids.size - 1).with_noun("other formula", "other formulas")}"
 }
 
 fn Writer.way_to_total(self, start: Link, trace: Trace) -> Text {

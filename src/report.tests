@@ -55,10 +55,11 @@ test "a total that no finding reaches comes to the same, whatever was done" {
   Trial { before, after, copies } =
     Trial(each(0..seeds), each(Style.all), each(Labels.all), every_step)
   (old_values, new_values) = (before.calculate(), after.calculate())
-  findings = find_all(copies)
-  for id in 0..copies.after.cells.size {
-    trace = reach.trace(copies, [id])
-    if findings.any(finding => link_of(finding, trace) is not none) { continue }
+  found = find_all(copies)
+  for id, cell in copies.after.cells {
+    area = Area.of_place(cell.place)
+    total = Total { area, label: none, ids: [id], scope: area }
+    if verdict(copies, found, total, reach.trace(copies, [id])) is not :safe { continue }
     old_id = copies.old_id(id) else panic("an added cell is a finding")
     expect new_values.get(name_of(copies.after, id))
       == old_values.get(name_of(copies.before, old_id))

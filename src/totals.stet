@@ -1,11 +1,28 @@
 // Finds the cells that the user means by a total's name.
 import unicode
 import ./address { Area, Axis, Span }
+import ./edits { Copies }
 import ./formula
 import ./workbook { Cell, Workbook }
 
-// `ids` has the cells in the area, and isn't empty.
-pub data Total { area: Area, label: Text?, ids: List<Size> }
+pub data Total {
+  area: Area,
+  label: Text?,
+  ids: List<Size>,  // the cells in the area, of which there's at least one
+  scope: Area,      // where its amounts could be, which for a label is all the rest of its line
+}
+
+// Whether an old cell was one of the total's amounts. One that has been cleared or typed over with
+// text is no longer among its cells, and yet the total has changed.
+pub fn Total.used_to_have(self, copies: Copies, old_id: Size) -> Bool {
+  cell = copies.before.cells[old_id]
+  not cell.is_text()
+    and copies.alignment.sheets.new_of(cell.place.sheet) == @scope.sheet
+    and Axis.all.all(axis => {
+      copies.alignment.lines(@scope.sheet, axis) is some(map)
+        and map.would_be_in(cell.place.line(axis), @scope.span(axis))
+    })
+}
 
 // A name is an address, a range or a label, with or without a sheet in front. Returns every total
 // that fits it, since a guess could show that no edit reaches the wrong one.
@@ -14,7 +31,7 @@ pub fn find(book: Workbook, name: Str) -> List<Total> {
   by_address = sheets.filter_map(sheet => {
     area = try address.parse_area(rest, sheet)
     ids = book.ids_in(area)
-    if ids.is_empty() { none } else { Total { area, label: none, ids } }
+    if ids.is_empty() { none } else { Total { area, label: none, ids, scope: area } }
   })
 
   if not by_address.is_empty() { return by_address }
@@ -55,5 +72,5 @@ fn amounts_after(book: Workbook, label: Cell, axis: Axis) -> Total? {
     book.cells[try ids.first()].place.line(axis),
     book.cells[try ids.last()].place.line(axis),
   )
-  Total { area: onward.with_span(axis, span), label: label.source, ids }
+  Total { area: onward.with_span(axis, span), label: label.source, ids, scope: onward }
 }

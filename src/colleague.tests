@@ -23,10 +23,16 @@ pub type Term =
   | broken  // its cells have been deleted
 
 // The terms are written between `start` and `end`.
-pub table Function | start: Str | separator: Str | end: Str {
-  sum              | "SUM("     | ","            | ")"
-  difference       | ""         | "-"            | ""
-  product          | ""         | "*"            | ""
+pub table Function | start: Str    | separator: Str | end: Str {
+  sum              | "SUM("        | ","            | ")"
+  difference       | ""            | "-"            | ""
+  product          | ""            | "*"            | ""
+  weighted         | "SUMPRODUCT(" | ","            | ")"
+  array_sum        | "SUM("        | "*"            | ")"
+  plus_one         | "SUM("        | ""             | "+1)"
+  not_one          | "COUNTIF("    | ""             | ",\"<>1\")"
+  first            | "INDEX("      | ""             | ",1,1)"
+  height           | "ROWS("       | ""             | ")"
 }
 
 pub type Value = text(Text) | number(Int) | formula(Function, List<Term>)
@@ -112,6 +118,21 @@ fn Book.any_formula(self, edit rng: Rng) -> Value {
     1 => :formula(:sum, [:range(one, Spot { ..one, row: other.row })])
     else => :formula(:sum, [:range(one, other)])
   }
+}
+
+// Types a formula whose value depends on where its cells are, or on how many of them are blank.
+pub fn Book.add_positional_formula(edit self, edit rng: Rng) {
+  function = Function.all[rng.between(Int(Function.weighted), Int(Function.height))]
+  sheet = @any_sheet(edit rng)
+  (one, other) = (@any_spot(edit rng, sheet), @any_spot(edit rng, sheet))
+  var terms: List<Term> = [:range(one, Spot { ..one, row: other.row })]
+  if function is :weighted | :array_sum {
+    top = @any_spot(edit rng, @any_sheet(edit rng))
+    row = @neighbor(:rows, top.row, @between(:rows, one, other).size - 1) else return
+    terms.push(:range(top, Spot { ..top, row }))
+  }
+
+  @cells[@any_spot(edit rng, @any_sheet(edit rng))] = :formula(function, terms)
 }
 
 fn Book.edit_lines(edit self, sheet: Int, axis: Axis, change: fn(edit List<Int>)) {
@@ -424,6 +445,17 @@ fn Book.value_of(self, value: Value, known: Map<Spot, Int>) -> Int? {
   for term in terms { lists.push(try @amounts_in(term, known)) }
   match function {
     :sum => total(lists.map(amounts => total(amounts)))
+    :weighted | :array_sum => {
+      if lists[0].size != lists[1].size { return none }
+      total(List.filled_by(lists[0].size, nth => lists[0][nth] *% lists[1][nth]))
+    }
+    :plus_one => total(lists[0]) +% lists[0].size
+    :not_one => lists[0].count(amount => amount != 1)
+    :first => lists[0][0]
+    :height => {
+      (one, other) = try @corners(terms[0])
+      @between(:rows, one, other).size
+    }
     :product => lists[0][0] *% lists[1][0]
     :difference => lists[0][0] -% total(lists[1..].map(amounts => amounts[0]))
   }

@@ -12,6 +12,7 @@ pub data Reference {
   is_written_as_range: Bool,  // true of B2:B2, and false of B2
   call: Call?,                // the innermost call that it's an argument of
   argument: Int,              // which argument, from 0
+  is_whole_argument: Bool,    // true in SUM(B2:B8), and false in SUM(B2:B8*2)
 }
 
 pub fn Reference.function(self) -> Str {
@@ -45,13 +46,20 @@ const spaces = ascii_set(" \t")
 const word_marks = ascii_set("_.$\\")
 const error_letters = ascii_set_where(c => c is 'a'..='z' | 'A'..='Z' | '0'..='9' | '/' | '_')
 
-// These work out which cells to read, or depend on where cells are.
+// These work out which cells to read, depend on where cells are, or never come to the same twice.
 const untraceable: List<Text> = [
-  "indirect", "offset", "row", "column", "cell", "getpivotdata", "_xlfn.anchorarray",
+  "indirect", "offset", "row", "column", "cell", "getpivotdata", "anchorarray", "single", "sheet",
+  "sheets", "formulatext", "rand", "randbetween", "randarray",
 ]
 
+const argument_ends = ascii_set(",;)")
+
 // The innermost call at a bracket, and the argument that has been reached.
-data Bracket { call: Call? = none, argument: Int = 0 }
+data Bracket {
+  call: Call? = none,
+  argument: Int = 0,
+  is_call: Bool = false,  // false of one that only groups
+}
 
 type Parser {
   input: scan.Scanner,
@@ -59,6 +67,7 @@ type Parser {
   formula: Formula = Formula {},
   brackets: List<Bracket> = [],  // the ones that are open
   next_call: Call? = none,       // a function whose bracket comes next
+  is_at_argument: Bool = false,  // whether the next token is the first of an argument
 }
 
 // Parses the text after the equals sign of a formula on the sheet `home`.
@@ -108,6 +117,7 @@ fn is_word_byte(byte: u8) -> Bool {
 fn Parser.add_token(edit self, token: Str) {
   @formula.shape.add(token)
   @formula.shape.push('\n')
+  @is_at_argument = false
 }
 
 fn Parser.add_name(edit self, name: Str) {
@@ -119,11 +129,22 @@ fn Parser.innermost(self) -> Bracket { @brackets.last() else Bracket {} }
 
 fn Parser.add_reference(edit self, area: Area, written: Str) {
   @formula.is_constant = false
+  is_written_as_range = written.has(':')
+
+  // =B:B*2 reads the cell in its own row, or else spills into cells that aren't listed.
+  if @innermost().call is none and not area.is_single() {
+    @note_blind_spot("a range outside a function")
+  }
+
+  @input.skip_while(spaces)
   @formula.references.push(Reference {
     area,
-    is_written_as_range: written.has(':'),
+    is_written_as_range,
     call: @innermost().call,
     argument: @innermost().argument,
+    is_whole_argument: @is_at_argument
+      and @input.peek_byte() is some(next)
+      and argument_ends.has(next),
   })
 
   @add_token("")
@@ -132,7 +153,13 @@ fn Parser.add_reference(edit self, area: Area, written: Str) {
 fn Parser.read_symbol(edit self, symbol: u8) {
   _ = @input.next()
   if symbol == '(' {
-    @brackets.push(if @next_call.take() is some(call) { Bracket { call } } else { @innermost() })
+    @brackets.push(
+      if @next_call.take() is some(call) {
+        Bracket { call, is_call: true }
+      } else {
+        Bracket { ..@innermost(), is_call: false }
+      }
+    )
   }
 
   if (symbol == ',' or symbol == ';') and edit @brackets.last() is some(bracket) {
@@ -141,7 +168,9 @@ fn Parser.read_symbol(edit self, symbol: u8) {
 
   if symbol == ')' and @brackets.pop() is none { fail FormulaError.unbalanced }
   if symbol == ':' { @note_blind_spot("a range that it works out") }
+  if symbol == '@' { @note_blind_spot("the @ operator") }
   @add_token("{Char(symbol)}")
+  @is_at_argument = symbol is '(' | ',' | ';' and @innermost().is_call
 }
 
 fn Parser.read_string(edit self) {
@@ -184,7 +213,12 @@ fn Parser.add_word(edit self, word: Str, offset: Size) {
   lower = word.lower_ascii()
   is_call = @input.peek_byte() == '('
   if is_call { @next_call = Call { function: lower, offset } }
-  is_traceable = if is_call { not untraceable.has(lower) } else { lower is "true" | "false" }
+  is_traceable = if is_call {
+    not untraceable.has(lower.trim_prefix("_xlfn."))
+  } else {
+    lower is "true" | "false"
+  }
+
   if not is_traceable { @note_blind_spot(word) }
   @add_name(word)
 }

@@ -56,6 +56,12 @@ test "a reference knows its function" {
   expect references[1].call == references[3].call
 }
 
+test "a reference knows whether it's all of its argument" {
+  references = parsed("SUM( A1:A2 ,-B1,C1*2,(D1)*2,(2,E1);F1)+G1").references
+  expect references.map(each => each.is_whole_argument)
+    == [true, false, false, false, false, true, false]
+}
+
 test "what can't be traced is noted" {
   (text, expected) = each(
     (`Indirect("A1")+OFFSET(A1,1,1)`, "Indirect"),
@@ -64,6 +70,10 @@ test "what can't be traced is noted" {
     ("Elsewhere!A1", "Elsewhere!A1"),
     ("SUM(A1:INDEX(B1:B9,2))", "a range that it works out"),
     ("SUM('Week 1:Dec'!B2)", "a run of sheets"),
+    ("Dec!B:B*2", "a range outside a function"),
+    ("ROUND(@B1:B9,0)", "the @ operator"),
+    ("_xlfn.SHEET()", "_xlfn.SHEET"),
+    ("A1*RAND()", "RAND"),
     ("SUM(A1#)", "a spilled range"),
     ("SUMIF(A1:A9,C1,B1)", "ranges of different sizes"),
   )

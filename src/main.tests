@@ -178,6 +178,20 @@ test "nor is a total that may depend on the order of its cells" with scenarios {
   })
 }
 
+test "nor is one that multiplies ranges in a SUM, or counts blank cells" with scenarios {
+  (before, after) = each(
+    (
+      "a|1; b|2; [B]; x|3; y|4; t|=SUM(A!B1:B2*B1:B2)",
+      "b|2; a|1; [B]; x|3; y|4; t|=SUM(A!B1:B2*B1:B2)",
+    ),
+    (`a|1; b|2; t|=COUNTIF(B1:B2,"<>1")`, `a|1; ; b|2; t|=COUNTIF(B1:B3,"<>1")`),
+    ("; a|1; t|=ROWS(B1:B2)", "a|1; t|=ROWS(B1:B1)"),
+  )
+  with_listings(listing_of("[A]; {before}"), listing_of("[A]; {after}"), () => {
+    expect run_command("old new -t t").stdout.contains("The new layout may reach it")
+  })
+}
+
 test "a long way to a total is cut short" with scenarios {
   chain = "; =A1; =A2; =A3; =A4; =A5; =A6; =A7"
   with_listings(listing_of("1{chain}"), listing_of("2{chain}"), () => {

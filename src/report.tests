@@ -1,4 +1,5 @@
 // Tries the rules in NOTES.md on workbooks that a simulated colleague has edited.
+import random
 import ./colleague { Labels, Step }
 import ./trials { Style, Trial, deletions, every_step, fills, insertions, name_of, seeds, shifts }
 
@@ -52,8 +53,10 @@ test "a sum with a new row just outside its range is flagged" {
 }
 
 test "a total that no finding reaches comes to the same, whatever was done" {
-  Trial { before, after, copies } =
-    Trial(each(0..seeds), each(Style.all), each(Labels.all), every_step)
+  var rng = random.new(each(0..seeds))
+  var book = trials.draw(edit rng, each(Style.all), each(Labels.all))
+  for _ in 0..rng.below(4) { book.add_positional_formula(edit rng) }
+  Trial { before, after, copies } = Trial.editing(edit rng, book, every_step)
   (old_values, new_values) = (before.calculate(), after.calculate())
   found = find_all(copies)
   for id, cell in copies.after.cells {

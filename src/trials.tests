@@ -1,5 +1,5 @@
 // Compares a workbook with what the simulated colleague made of it, and knows the right answers.
-import random
+import random { Rng }
 import ./address { Axis }
 import ./budgets
 import ./colleague { Book, Labels, Spot, Step, Term }
@@ -25,6 +25,10 @@ pub type Style = scattered | budget
 
 pub data Trial { before: Book, after: Book, copies: Copies }
 
+pub fn draw(edit rng: Rng, style: Style, labels: Labels) -> Book {
+  if style is :budget { budgets.draw(edit rng, labels) } else { Book.scattered(edit rng, labels) }
+}
+
 pub fn Trial.new(
   seed: Int,
   style: Style,
@@ -33,12 +37,11 @@ pub fn Trial.new(
   max_steps: Int = 6,
 ) -> Trial {
   var rng = random.new(seed)
-  before = if style is :budget {
-    budgets.draw(edit rng, labels)
-  } else {
-    Book.scattered(edit rng, labels)
-  }
+  before = draw(edit rng, style, labels)
+  Trial.editing(edit rng, before, steps, max_steps)
+}
 
+pub fn Trial.editing(edit rng: Rng, take before: Book, steps: [Step], max_steps: Int = 6) -> Trial {
   var after = before
   for _ in 0..rng.between(1, max_steps) { after.apply(edit rng, steps[rng.below(steps.size)]) }
   Trial {

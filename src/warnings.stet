@@ -51,10 +51,15 @@ pub fn for_cell(copies: Copies, new_id: Size) -> List<Warning> {
   warnings
 }
 
-// These come to the same however their cells are arranged.
+// These come to the same however their cells are arranged. COUNTIF doesn't, as it can count blanks.
 const order_blind: List<Text> = [
-  "sum", "average", "min", "max", "count", "counta", "countif", "median", "product", "subtotal",
+  "sum", "average", "min", "max", "count", "counta", "median", "product", "subtotal",
 ]
+
+// In SUM(B2:B8*Rates!B2:B8), the cells are matched by position before they're added up.
+fn is_order_blind(reference: Reference) -> Bool {
+  reference.is_whole_argument and order_blind.has(reference.function())
+}
 
 // Whether a formula reads a range whose cells have changed places, in a way that might matter, as
 // to SUMPRODUCT or a lookup. That's too common for a warning, but it's no ground to call a total
@@ -63,9 +68,10 @@ pub fn reads_reshuffled_range(copies: Copies, new_id: Size) -> Bool {
   was = copies.before.cells[copies.old_id(new_id) else return false]
   cell = copies.after.cells[new_id]
   for nth, reference in cell.references() {
-    if order_blind.has(reference.function()) or reference.area.is_single() { continue }
+    if is_order_blind(reference) { continue }
     origin = origin_of(copies, was, cell, nth) else continue
     if origin.dimensions() != reference.area.dimensions() { return true }
+    if origin.is_single() { continue }
     if copies.alignment.pasted.forward.any((from, _) => origin.has(from)) { return true }
     for axis in Axis.all {
       map = copies.alignment.lines(reference.area.sheet, axis) else continue
@@ -203,5 +209,7 @@ fn Reading.own_line(self, axis: Axis) -> Line? {
 // Whether the same SUM takes the cells in by another argument, as in SUM(B2:B8, B9).
 fn Reading.also_sums(self, cells: Area) -> Bool {
   @reference.function() == "sum"
-    and @cell.references().any(each => each.call == @reference.call and each.area.covers(cells))
+    and @cell.references().any(
+      each => each.call == @reference.call and each.is_whole_argument and each.area.covers(cells)
+    )
 }

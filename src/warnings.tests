@@ -75,6 +75,11 @@ test "a column of amounts inserted at an edge is flagged, and one of notes isn't
   expect warnings_in(before, "Jan|Feb|Note|All; 1|2|late|=SUM(A2:B2)") == ""
 }
 
+test "a sum that only uses the new row in some other way still leaves it out" {
+  sum = each("SUM(B2:B3/B4)", "SUM(B2:B3,0*B4)", "SUM(B2:B3)+SUM(B4,0)")
+  expect warnings_in(costs, "Costs; a|1; b|2; x|9; t|={sum}") == "B5 omits inserted row 4"
+}
+
 test "nothing is flagged if nothing is left out" {
   expect warnings_in(
     costs,

@@ -44,7 +44,7 @@ pub fn sheet_key(name: Str) -> Text { unicode.lower(name) }
 
 const spaces = ascii_set(" \t")
 const word_marks = ascii_set("_.$\\")
-const error_letters = ascii_set_where(c => c is 'a'..='z' | 'A'..='Z' | '0'..='9' | '/' | '_')
+const error_letters = ascii_set_where(c => c is 'a'..='z' | 'A'..='Z' | '0'..='9' | '_')
 
 // These work out which cells to read, depend on where cells are, or never come to the same twice.
 const untraceable: List<Text> = [
@@ -184,6 +184,12 @@ fn Parser.read_error_value(edit self) {
   start = @input.offset()
   _ = @input.eat("#")
   @input.skip_while(error_letters)
+
+  // Any other slash is a division, which a reference may follow.
+  if @input.text_since(start).lower_ascii() is "#n" | "#div" and @input.eat("/") {
+    @input.skip_while(error_letters)
+  }
+
   if @input.eat("!") { _ = eat_area(edit @input, "", 0) } else { _ = @input.eat("?") }
   name = @input.text_since(start)
   if name == "#" { @note_blind_spot("a spilled range") }

@@ -11,6 +11,7 @@ test "references are found" {
   expect areas_in("'Ann''s costs'!A1+BUDGET!B:C+2:3") == "1/A1 0/B:C 0/2:3"
   expect areas_in("SUM(Dec!A1:Dec!B2)") == "2/A1:B2"
   expect areas_in(each("SUM(Jan:Dec!B2)", "SUM('Week 1:Dec'!B2)")) == "2/B2"
+  expect areas_in("#N/A/B2+#DIV/0!/B3") == "0/B2 0/B3"
   expect areas_in("A1:INDEX(B1:B9,2)") == "0/A1 0/B1:B9"
 }
 

@@ -95,6 +95,10 @@ fn Alignment.old_place_by_lines(self, place: Place) -> Place? {
   Place { sheet: try @sheets.old_of(place.sheet), row, column }
 }
 
+pub spec fn Alignment.has_no_pastes(self) -> Bool {
+  @pasted.forward.is_empty() and @pasted.backward.is_empty() and @pasted_areas.is_empty()
+}
+
 // Whether a reference to `before` became one to `after` only by following its cells.
 pub fn Alignment.follows(self, before: Area, after: Area) -> Bool {
   // If nothing was pasted, a reference whose corners went where their cells went has followed them.
@@ -121,6 +125,16 @@ pub fn Alignment.follows(self, before: Area, after: Area) -> Bool {
   // The harm: one that points anywhere but at its cell's new place hasn't.
   claim if @pasted.forward.is_empty() and @pasted_areas.is_empty() and before.is_single() {
     if result and @new_place(before.top_left()) is some(place) { after == Area.of_place(place) }
+  }
+
+  // Any other has followed just if its sheet, its rows and its columns all have.
+  claim if @has_no_pastes() {
+    result
+      == (@sheets.new_of(before.sheet) == after.sheet
+        and @lines(after.sheet, :rows) is some(rows)
+        and @lines(after.sheet, :columns) is some(columns)
+        and rows.follows(before.rows, after.rows)
+        and columns.follows(before.columns, after.columns))
   }
 
   if @pasted_areas.has((before, after)) { return true }

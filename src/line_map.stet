@@ -16,6 +16,33 @@ pub type Side {
   blocks: List<Span>,  // the span of the partners of each `block_size` survivors
 }
   claim @used.is_sorted()
+  claim is_in_order(@survivors)
+  claim every index in 0..@survivors.size { starts_run(@survivors, index) }
+  claim every index, survivor in @survivors {
+    @blocks.get(index / block_size) is some(block) and block.has(survivor.partner)
+  }
+
+spec fn is_in_order(survivors: [Survivor]) -> Bool {
+  every later in 0..survivors.size {
+    every index in 0..later { survivors[index].line <= survivors[later].line }
+  }
+}
+
+// From this survivor to the end of its run, the partners are in order too.
+spec fn starts_run(survivors: [Survivor], start: Int) -> Bool {
+  first = survivors.get(start) else return false
+  start < first.run_end <= survivors.size and every later in start..first.run_end {
+    every index in start..later { survivors[index].partner <= survivors[later].partner }
+  }
+}
+
+// Whether the survivors are just these pairs.
+spec fn are_pairs(survivors: [Survivor], partners: Map<Line, Line>) -> Bool {
+  (every survivor in survivors { partners.get(survivor.line) == survivor.partner })
+    and every line, _ in partners {
+      any survivor in survivors { survivor.line == line }
+    }
+}
 
 pub type LineMap {
   pub readonly axis: Axis,
@@ -27,7 +54,8 @@ pub type LineMap {
   // New lines that have a partner, but might have been inserted in place of a twin beside them.
   pub readonly twins: Set<Line>,
 }
-  claim every survivor in @after.survivors { @pairing.backward.has(survivor.line) }
+  claim are_pairs(@before.survivors, @pairing.forward)
+  claim are_pairs(@after.survivors, @pairing.backward)
 
 // The lists have the lines that hold something in each copy, in order.
 pub fn LineMap.new(
@@ -37,6 +65,8 @@ pub fn LineMap.new(
   take pairing: Pairing<Line>,
   take twins: Set<Line> = Set(),
 ) -> LineMap {
+  claim result.axis == axis and result.after.used == old after
+
   old_side = Side(before, pairing.forward)
   new_side = Side(after, pairing.backward)
   var moved = Set<Line>()
@@ -49,11 +79,35 @@ pub fn LineMap.new(
 
 fn Side.new(take used: List<Line>, partners: Map<Line, Line>) -> Side {
   require used.is_sorted()
-  claim every survivor in result.survivors { partners.has(survivor.line) }
+  claim are_pairs(result.survivors, partners) and result.used == old used
 
-  var survivors = used.filter_map(line => Survivor { line, partner: try partners.get(line) })
+  var survivors = partners.map((line, partner) => Survivor { line, partner })
+  survivors.sort_by_int(survivor => survivor.line)
+  mark_runs(edit survivors)
+  blocks = List.filled_by(survivors.size.ceil_div(block_size), block => {
+    span_of_partners(survivors[block * block_size..min((block + 1) * block_size, survivors.size)])
+  })
+
+  Side { used, survivors, blocks }
+}
+
+fn mark_runs(edit survivors: List<Survivor>) {
+  claim survivors.size == (old survivors).size
+  claim every index, was in old survivors {
+    survivors[index].line == was.line and survivors[index].partner == was.partner
+  }
+
+  claim every index in 0..survivors.size { starts_run(survivors, index) }
+
   ordered = survivors.map(survivor => survivor.partner).sorted()
   for index in reverse 0..survivors.size {
+    invariant survivors.size == (old survivors).size
+    invariant every other, was in old survivors {
+      survivors[other].line == was.line and survivors[other].partner == was.partner
+    }
+
+    invariant every done in index..survivors.size { starts_run(survivors, done) }
+
     following = ordered.get(ordered.partition_point(line => line <= survivors[index].partner))
     survivors[index].run_end = if survivors.get(index + 1) is some(next)
         and next.partner == following {
@@ -62,29 +116,51 @@ fn Side.new(take used: List<Line>, partners: Map<Line, Line>) -> Side {
       index + 1
     }
   }
+}
 
-  blocks = survivors.chunks(block_size).map(block => {
-    var span = Span.of_line(block[0].partner)
-    for each in block {
-      span = Span { first: min(span.first, each.partner), last: max(span.last, each.partner) }
-    }
+fn span_of_partners(block: [Survivor]) -> Span {
+  claim every each in block { result.has(each.partner) }
 
-    span
-  })
+  var span = Span.of_line(block[0].partner)
+  for each in block {
+    span = Span { first: min(span.first, each.partner), last: max(span.last, each.partner) }
+  }
 
-  Side { used, survivors, blocks }
+  span
 }
 
 pub fn Side.is_blank(self, line: Line) -> Bool {
+  claim result == not @used.has(line)
+
   @used.get(@used.partition_point(each => each < line)) != line
 }
 
 // Counts the survivors that come before a line.
-fn Side.rank(self, line: Int) -> Size { @survivors.partition_point(each => each.line < line) }
+fn Side.rank(self, line: Int) -> Size {
+  claim result <= @survivors.size
+  claim every index, survivor in @survivors { (index < result) == (survivor.line < line) }
+
+  @survivors.partition_point(each => each.line < line)
+}
 
 // Return the nearest survivor on either side of a line, apart from the line itself.
-pub fn Side.survivor_before(self, line: Int) -> Survivor? { @survivors.get(@rank(line) - 1) }
-pub fn Side.survivor_after(self, line: Int) -> Survivor? { @survivors.get(@rank(line + 1)) }
+pub fn Side.survivor_before(self, line: Int) -> Survivor? {
+  claim if result is some(found) { @survivors.has(found) and found.line < line }
+  claim every each in @survivors {
+    if each.line < line { result is some(found) and each.line <= found.line }
+  }
+
+  @survivors.get(@rank(line) - 1)
+}
+
+pub fn Side.survivor_after(self, line: Int) -> Survivor? {
+  claim if result is some(found) { @survivors.has(found) and found.line > line }
+  claim every each in @survivors {
+    if each.line > line { result is some(found) and each.line >= found.line }
+  }
+
+  @survivors.get(@rank(line + 1))
+}
 
 // Return how far a line is from the nearest survivor. Above the first, that's the top of the sheet.
 fn Side.gap_before(self, line: Line) -> Int { line - (@survivor_before(line)?.line else 0) }
@@ -97,7 +173,9 @@ pub fn Side.used_between(self, low: Int, high: Int) -> Span? {
     if low < line < high { result is some(span) and span.has(line) }
   }
 
-  claim if result is some(span) { low < span.first and span.last < high }
+  claim if result is some(span) {
+    low < span.first and span.last < high and @used.has(span.first)
+  }
 
   first = try @used.get(@used.partition_point(line => line <= low))
   if first >= high { return none }
@@ -130,10 +208,23 @@ fn Side.cuts_run(self, span: Span, other: Span) -> Bool {
 
 // Returns the first `limit` stretches of survivors in a span whose partners aren't in `other`. This
 // skips whole runs and blocks, so that a long column of running totals doesn't take quadratic time.
-pub fn Side.strays(self, span: Span, other: Span, limit: Size) -> List<Span> {
+fn Side.strays(self, span: Span, other: Span, limit: Size) -> List<Span> {
+  claim if limit > 0 {
+    result.is_empty() == every each in @survivors {
+      if span.has(each.line) { other.has(each.partner) }
+    }
+  }
+
   var strays = List<Span>(), start = @rank(span.first)
   end = @rank(span.last + 1)
   while start < end and strays.size < limit {
+    invariant start >= @rank(span.first)
+    invariant if strays.is_empty() {
+      every index in @rank(span.first)..min(start, end) { other.has(@survivors[index].partner) }
+    } else {
+      any index in @rank(span.first)..end { not other.has(@survivors[index].partner) }
+    }
+
     block = @blocks[start / block_size]
     if other.has(block.first) and other.has(block.last) {
       start = (start / block_size + 1) * block_size
@@ -153,6 +244,41 @@ pub fn Side.strays(self, span: Span, other: Span, limit: Size) -> List<Span> {
 
   strays.truncate(limit)
   strays
+}
+
+// Returns the first `limit` stretches of old lines that were in a range, and are outside it now.
+pub fn LineMap.lost(self, before: Span, after: Span, limit: Size) -> List<Span> {
+  claim if limit > 0 {
+    result.is_empty() == every line, partner in @pairing.forward {
+      if before.has(line) { after.has(partner) }
+    }
+  }
+
+  @before.strays(before, after, limit)
+}
+
+// The same for those that were outside it, and are in it now. They're numbered as in the new copy.
+pub fn LineMap.gained(self, before: Span, after: Span, limit: Size) -> List<Span> {
+  claim if limit > 0 {
+    result.is_empty() == every line, partner in @pairing.backward {
+      if after.has(line) { before.has(partner) }
+    }
+  }
+
+  @after.strays(after, before, limit)
+}
+
+// Whether two spans have just the same lines, of those that are in both copies.
+pub spec fn LineMap.has_same_lines(self, before: Span, after: Span) -> Bool {
+  every line, partner in @pairing.forward { before.has(line) == after.has(partner) }
+}
+
+// Whether no line was inserted, deleted or moved, not even a blank one.
+pub spec fn LineMap.is_unchanged(self) -> Bool {
+  @moved.is_empty()
+    and (every line, partner in @pairing.forward { line == partner })
+    and (every line in @before.used { @pairing.forward.has(line) })
+    and every line in @after.used { @pairing.backward.has(line) }
 }
 
 // Whether moving, inserting and deleting lines explains why a reference that spanned `before` now
@@ -179,6 +305,24 @@ pub fn LineMap.follows(self, before: Span, after: Span) -> Bool {
     result == (@moved_ends(before) == after)
   }
 
+  // Only a move can bring an old line into a range, or take one out. So where there was none, a
+  // range that has done so was edited, unless its ends took it there, or it has lost one of them.
+  claim if @moved.is_empty()
+      and not before.is_whole(@axis)
+      and @moved_ends(before) != after
+      and every end in [before.first, before.last] {
+        @pairing.forward.has(end) or not @before.used.has(end)
+      } {
+    if not @has_same_lines(before, after) { not result }
+  }
+
+  // The harm: where the lines are as they were, no edit of a range between two of them passes.
+  claim if @is_unchanged() and @before.used.has(before.first) and @before.used.has(before.last) {
+    result == (after == before)
+  }
+
+  claim if result and before.is_single() { after.is_single() and @has_same_lines(before, after) }
+
   if before.is_whole(@axis) { return after == before }
   if @moved_ends(before) == after { return true }
 
@@ -204,9 +348,14 @@ pub fn LineMap.follows(self, before: Span, after: Span) -> Bool {
 
 // Whether a range takes in or gives up lines in a way that nothing else accounts for.
 fn LineMap.was_dragged(self, before: Span, after: Span) -> Bool {
+  claim if not @may_have_moved(before) and not @has_same_lines(before, after) { result }
+  claim if @is_unchanged() and @before.used.has(before.first) and @before.used.has(before.last) {
+    if after != before { result }
+  }
+
   if not @may_have_moved(before) {
-    if not @before.strays(before, after, 1).is_empty() { return true }
-    if not @after.strays(after, before, 1).is_empty() { return true }
+    if not @lost(before, after, 1).is_empty() { return true }
+    if not @gained(before, after, 1).is_empty() { return true }
   }
 
   // A sort sends a range's blank lines to its edge, which brings its old ends closer together.
@@ -214,6 +363,15 @@ fn LineMap.was_dragged(self, before: Span, after: Span) -> Bool {
   if ends.count() < before.count() { return false }
 
   // Blank lines can only have been inserted where the gap to the next survivor has grown.
+  prove if @is_unchanged() { ends == before }
+  prove if @is_unchanged() {
+    @after.survivor_before(ends.first)?.line == @before.survivor_before(ends.first)?.line
+  }
+
+  prove if @is_unchanged() {
+    @after.survivor_after(ends.last)?.line == @before.survivor_after(ends.last)?.line
+  }
+
   took_blanks_above = after.first < ends.first
     and @after.used_between(after.first - 1, ends.first) is none
     and @after.gap_before(ends.first) <= @before.gap_before(before.first)
@@ -257,6 +415,10 @@ pub fn LineMap.would_be_in(self, line: Line, after: Span) -> Bool {
 
 // Whether each survivor in a span is as far from the span's start as it was.
 pub fn LineMap.keeps_positions(self, before: Span, after: Span) -> Bool {
+  claim result == every line, partner in @pairing.forward {
+    if before.has(line) { line - before.first == partner - after.first }
+  }
+
   @before.survivors_in(before).all(each => each.line - before.first == each.partner - after.first)
 }
 

@@ -153,8 +153,8 @@ fn Reading.drift(self, map: LineMap, axis: Axis) -> List<Concern> {
   var concerns = List<Concern>()
 
   // One more than the report names shows that there are more.
-  lost = map.before.strays(before, after, names.max_named_spans + 1)
-  gained = map.after.strays(after, before, names.max_named_spans + 1)
+  lost = map.lost(before, after, names.max_named_spans + 1)
+  gained = map.gained(before, after, names.max_named_spans + 1)
   if not lost.is_empty() { concerns.push(:lost(axis, lost)) }
   if not gained.is_empty() { concerns.push(:gained(axis, gained)) }
 

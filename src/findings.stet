@@ -1,4 +1,5 @@
 // Decides all that the report says: what was found, and what that means for a total.
+import ./address { Area, Line }
 import ./edits { Copies, Edit }
 import ./reach { Link, Trace }
 import ./totals { Total }
@@ -6,7 +7,26 @@ import ./warnings { Warning }
 
 pub type Finding = edited(Edit) | warned(new_id: Size, List<Warning>)
 
+spec fn flags_row(finding: Finding, new_id: Size, range: Area, row: Line) -> Bool {
+  finding is :warned(id, found) and id == new_id and any warning in found {
+    warning.area == range and warnings.names_row(warning.concern, row)
+  }
+}
+
 pub fn find_all(copies: Copies) -> List<Finding> {
+  claim every each in edits.find_edits(copies) { result.has(:edited(each)) }
+
+  // A sum that leaves out a row inserted at the edge of its range is always flagged.
+  claim every new_id, cell in copies.after.cells {
+    every reference in cell.references() {
+      every row: Line {
+        if warnings.omits_row(copies, new_id, reference, row) {
+          any finding in result { flags_row(finding, new_id, reference.area, row) }
+        }
+      }
+    }
+  }
+
   var findings = edits.find_edits(copies).map(each => Finding.edited(each))
   for new_id in 0..copies.after.cells.size {
     found = warnings.for_cell(copies, new_id)

@@ -406,6 +406,13 @@ pub fn LineMap.moved_ends(self, before: Span) -> Span? {
   Span.between(try @pairing.new_of(before.first), try @pairing.new_of(before.last))
 }
 
+// Whether a span of the new copy has any line that's in the old one too.
+pub fn LineMap.has_old_lines(self, after: Span) -> Bool {
+  claim result == any line, _ in @pairing.backward { after.has(line) }
+
+  @after.survivor_after(after.first - 1) is some(next) and next.line <= after.last
+}
+
 // Whether an old line is in a span of the new copy. One that's gone goes by its neighbors.
 pub fn LineMap.would_be_in(self, line: Line, after: Span) -> Bool {
   if @pairing.new_of(line) is some(partner) { return after.has(partner) }

@@ -39,6 +39,9 @@ pub data Report { text: Text, has_findings: Bool }
 type Writer { copies: read Copies, old_names: Names, new_names: Names, text: Text = "" }
 
 pub fn write(copies: Copies, named_totals: [Total]) -> Report {
+  // The exit code goes by this.
+  claim result.has_findings == not find_all(copies).is_empty()
+
   var writer = Writer { copies, old_names: Names(copies.before), new_names: Names(copies.after) }
   found = find_all(copies).sorted_by(finding => writer.reading_order(finding))
 

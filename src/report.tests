@@ -69,6 +69,29 @@ test "a total that no finding reaches comes to the same, whatever was done" {
   }
 }
 
+test "the report prints every finding, and every concern about a range" {
+  copies = Trial(each(0..seeds), each(Style.all), :repeated, every_step).copies
+  (found, lines) = (find_all(copies), write(copies, []).text.lines())
+  expect lines.count(line => line.starts_with("  [")) == found.size
+  for finding in found {
+    (address, source) = match finding {
+      :edited(:changed(_, _, id) | :added(id)) | :warned(id, _) =>
+        (copies.after.cells[id].place.name(), copies.after.cells[id].source)
+      :edited(:removed(id)) =>
+        (copies.before.cells[id].place.name(), copies.before.cells[id].source)
+    }
+
+    expect lines.any(line => line.contains(address) and line.ends_with(" {source}"))
+  }
+
+  left_out = found.sum(finding => {
+    :warned(_, concerns) = finding else return 0
+    concerns.count(warning => warning.concern is :left_out(_, _, _))
+  })
+
+  expect lines.count(line => line.contains(" leaves out ")) == left_out
+}
+
 test "a copy has no findings against itself, however alike its lines are" {
   trial = Trial(each(0..seeds), each(Style.all), each(Labels.all), every_step)
   book = trial.copies.after

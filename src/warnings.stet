@@ -24,31 +24,112 @@ pub data Warning { area: Area, concern: Concern }
 // One reference of a formula in the new copy, and what it covered before, if it has followed that.
 data Reading { cell: read Cell, reference: read Reference, origin: Area?, is_in_new_cell: Bool }
 
+// Whether a reference leaves out a row that was inserted at its edge, and holds something. This
+// has all that can excuse it.
+pub spec fn omits_row(copies: Copies, new_id: Size, reference: Reference, row: Line) -> Bool {
+  opaque
+  cell = copies.after.cells.get(new_id) else return false
+  area = reference.area
+  map = copies.alignment.lines(area.sheet, :rows) else return false
+  is_on_sheet = cell.place.sheet == area.sheet
+  is_summed = reference.call is some(call) and call.function == "sum"
+
+  // B2:B2 and SUM(B2) are lists of one row, unless the formula is beside them.
+  is_one_item = area.columns.first == area.columns.last
+    and not (is_on_sheet and cell.place.row == area.rows.first)
+    and (reference.is_written_as_range
+      or (is_summed and cell.references().count(each => each.call == reference.call) == 1))
+  is_list = area.rows.first < area.rows.last or is_one_item
+  is_at_edge = row == area.rows.first - 1 or row == area.rows.last + 1
+  is_inserted = map.after.used.has(row) and not map.pairing.backward.has(row)
+
+  is_the_sum_itself = is_on_sheet and cell.place.row == row and area.columns.has(cell.place.column)
+  is_added_anyway = is_summed and any other in cell.references() {
+    other.call == reference.call
+      and other.is_whole_argument
+      and other.area.sheet == area.sheet
+      and other.area.rows.has(row)
+      and other.area.columns.first <= area.columns.first
+      and other.area.columns.last >= area.columns.last
+  }
+
+  is_new_table = copies.old_id(new_id) is none
+    and every line, _ in map.pairing.backward { not area.rows.has(line) }
+  is_list
+    and is_at_edge
+    and is_inserted
+    and not (is_the_sum_itself or is_added_anyway or is_new_table)
+}
+
+pub spec fn names_row(concern: Concern, row: Line) -> Bool {
+  concern is :left_out(:rows, lines, :inserted) and lines.first <= row <= lines.last
+}
+
 pub fn for_cell(copies: Copies, new_id: Size) -> List<Warning> {
-  cell = copies.after.cells[new_id]
-  var warnings = List<Warning>()
-  for nth, reference in cell.references() {
-    old_id = copies.old_id(new_id)
-    origin = if old_id is some(id) {
-      origin_of(copies, copies.before.cells[id], cell, nth)
-    } else {
-      none
-    }
-
-    reading = Reading { cell, reference, origin, is_in_new_cell: old_id is none }
-    if reading.crossing_paste(copies) is some(concern) {
-      warnings.push_unique(Warning { area: reference.area, concern })
-    }
-
-    for axis in Axis.all {
-      map = copies.alignment.lines(reference.area.sheet, axis) else continue
-      for concern in reading.left_out(copies, map, axis) + reading.drift(map, axis) {
-        warnings.push_unique(Warning { area: reference.area, concern })
+  claim every reference in copies.after.cells[new_id].references() {
+    every row: Line {
+      if omits_row(copies, new_id, reference, row) {
+        any warning in result {
+          warning.area == reference.area and names_row(warning.concern, row)
+        }
       }
     }
   }
 
+  references = copies.after.cells[new_id].references()
+  var warnings = List<Warning>()
+  for nth, reference in references {
+    invariant every done in 0..nth {
+      every concern in concerns_about(copies, new_id, done) {
+        warnings.has(Warning { area: references[done].area, concern })
+      }
+    }
+
+    add_new(edit warnings, reference.area, concerns_about(copies, new_id, nth))
+  }
+
   warnings
+}
+
+// A formula can read the same range twice.
+fn add_new(edit warnings: List<Warning>, area: Area, concerns: [Concern]) {
+  claim every warning in old warnings { warnings.has(warning) }
+  claim every concern in concerns { warnings.has(Warning { area, concern }) }
+
+  for concern in concerns { warnings.push_unique(Warning { area, concern }) }
+}
+
+// Returns what may be wrong with a formula's nth reference.
+fn concerns_about(copies: Copies, new_id: Size, nth: Size) -> List<Concern> {
+  claim every row: Line {
+    if omits_row(copies, new_id, copies.after.cells[new_id].references()[nth], row) {
+      any concern in result { names_row(concern, row) }
+    }
+  }
+
+  cell = copies.after.cells[new_id]
+  reference = cell.references()[nth]
+  old_id = copies.old_id(new_id)
+  origin = if old_id is some(id) {
+    origin_of(copies, copies.before.cells[id], cell, nth)
+  } else {
+    none
+  }
+
+  reading = Reading { cell, reference, origin, is_in_new_cell: old_id is none }
+  var concerns = List<Concern>()
+  if reading.crossing_paste(copies) is some(concern) { concerns.push(concern) }
+  if copies.alignment.lines(reference.area.sheet, :rows) is some(rows) {
+    concerns += reading.inserted(copies, rows, :rows)
+      + reading.arrived(copies, rows)
+      + reading.drift(rows, :rows)
+  }
+
+  if copies.alignment.lines(reference.area.sheet, :columns) is some(columns) {
+    concerns += reading.inserted(copies, columns, :columns) + reading.drift(columns, :columns)
+  }
+
+  concerns
 }
 
 // These come to the same however their cells are arranged. COUNTIF doesn't, as it can count blanks.
@@ -101,43 +182,65 @@ fn Reading.crossing_paste(self, copies: Copies) -> Concern? {
   none
 }
 
-fn Reading.left_out(self, copies: Copies, map: LineMap, axis: Axis) -> List<Concern> {
-  if not @runs_along(axis) { return [] }
-  area = @reference.area
-  span = area.span(axis)
-
-  // A new formula over new lines is a new table, and the lines around it are its own headings.
-  has_old_lines = map.after.survivor_after(span.first - 1) is some(next) and next.line <= span.last
-  if @is_in_new_cell and not has_old_lines { return [] }
-
-  own = @own_line(axis)
-  var concerns = List<Concern>()
-  var arrivals = edges.inserted_beside(map, span, own).map(lines => (lines, Arrival.inserted))
-  for line in edges.twins_beside(map, span) {
-    if own != line { arrivals.push((Span.of_line(line), :duplicated)) }
-  }
-
-  for (lines, arrival) in arrivals {
-    // A column of notes beside the months isn't a missing month, but any new row may be an item.
-    if axis is :columns and not copies.after.has_amounts_in(area.with_span(axis, lines)) {
-      continue
-    }
-
-    if not @also_sums(area.with_span(axis, lines)) {
-      concerns.push(:left_out(axis, lines, arrival))
-    }
-  }
-
-  if axis is :rows and @origin is some(origin) {
-    for lines in edges.blanks_beside(map, origin.rows, span) {
-      concerns.push(:left_out(axis, lines, :blank))
-    }
-
-    for line in edges.moved_beside(map, origin.rows, span) {
-      beside = Area { ..area, rows: Span.of_line(line) }
-      if own != line and copies.after.has_amounts_in(beside) and not @also_sums(beside) {
-        concerns.push(:left_out(axis, beside.rows, :moved))
+// Returns the new lines that the range leaves out.
+fn Reading.inserted(self, copies: Copies, map: LineMap, axis: Axis) -> List<Concern> {
+  claim if axis is :rows and @runs_along(axis) and not @is_new_table(map, axis) {
+    every row in map.after.used {
+      is_at_edge = row == @reference.area.rows.first - 1 or row == @reference.area.rows.last + 1
+      if is_at_edge
+          and not map.pairing.backward.has(row)
+          and @own_line(axis) != row
+          and not @also_sums(Area { ..@reference.area, rows: Span.of_line(row) }) {
+        any concern in result { names_row(concern, row) }
       }
+    }
+  }
+
+  if not @runs_along(axis) or @is_new_table(map, axis) { return [] }
+  (span, own) = (@reference.area.span(axis), @own_line(axis))
+  var concerns = List<Concern>()
+  inserted = edges.inserted_beside(map, span, own)
+  for nth, lines in inserted {
+    invariant every done in inserted[..nth] {
+      if axis is :rows and not @also_sums(Area { ..@reference.area, rows: done }) {
+        concerns.has(:left_out(axis, done, :inserted))
+      }
+    }
+
+    if @should_have(copies, axis, lines) { concerns.push(:left_out(axis, lines, :inserted)) }
+  }
+
+  for line in edges.twins_beside(map, span) {
+    if own != line and @should_have(copies, axis, Span.of_line(line)) {
+      concerns.push(:left_out(axis, Span.of_line(line), :duplicated))
+    }
+  }
+
+  concerns
+}
+
+// A new formula over new lines is a new table, and the lines around it are its own headings.
+fn Reading.is_new_table(self, map: LineMap, axis: Axis) -> Bool {
+  @is_in_new_cell and not map.has_old_lines(@reference.area.span(axis))
+}
+
+fn Reading.should_have(self, copies: Copies, axis: Axis, lines: Span) -> Bool {
+  cells = @reference.area.with_span(axis, lines)
+
+  // A column of notes beside the months isn't a missing month, but any new row may be an item.
+  (axis is :rows or copies.after.has_amounts_in(cells)) and not @also_sums(cells)
+}
+
+// Returns the blank rows and the moved ones that have turned up at the range's edges.
+fn Reading.arrived(self, copies: Copies, map: LineMap) -> List<Concern> {
+  (origin, area) = (@origin else return [], @reference.area)
+  if not @runs_along(:rows) { return [] }
+  var concerns = edges.blanks_beside(map, origin.rows, area.rows)
+    .map(lines => Concern.left_out(:rows, lines, :blank))
+  for line in edges.moved_beside(map, origin.rows, area.rows) {
+    beside = Area { ..area, rows: Span.of_line(line) }
+    if @own_line(:rows) != line and copies.after.has_amounts_in(beside) and not @also_sums(beside) {
+      concerns.push(:left_out(:rows, beside.rows, :moved))
     }
   }
 

@@ -28,7 +28,7 @@ pub data Formula {
   is_constant: Bool = true,
   // The first thing in it that may depend on more than its references show, such as INDIRECT.
   blind_spot: Text? = none,
-}
+} where not is_constant or references.is_empty()
 
 pub table FormulaError | message: Str {
   empty                | "the formula is empty"

@@ -1,7 +1,8 @@
 // Follows references back from a total, to find the cells that its value can depend on.
 import ./address { Area }
 import ./edits { Copies }
-import ./workbook { Workbook }
+import ./formula { Reference }
+import ./workbook { Stretch, Workbook }
 
 // How a cell feeds the total, by a shortest way.
 pub type Link = is_total | read_by(new_id: Size, distance: Int)
@@ -13,34 +14,113 @@ pub data Trace {
   old_links: Map<Size, Link>,
 }
 
+// Whether all the cells that a formula reads have links.
+pub spec fn are_linked(book: Workbook, references: [Reference], links: Map<Size, Link>) -> Bool {
+  every reference in references {
+    every id, cell in book.cells {
+      if reference.area.has(cell.place) { links.has(id) }
+    }
+  }
+}
+
+pub spec fn has_traced(
+  copies: Copies,
+  reader: Size,
+  links: Map<Size, Link>,
+  old_links: Map<Size, Link>,
+) -> Bool {
+  cell = copies.after.cells.get(reader) else return false
+  if not cell.has_logic() { return true }
+  if not are_linked(copies.after, cell.references(), links) { return false }
+  old_id = copies.old_id(reader) else return true
+  was = copies.before.cells.get(old_id) else return false
+  are_linked(copies.before, was.references(), old_links)
+}
+
 // This goes by the new copy's formulas. So an edit behind a formula that has been typed over no
 // longer reaches the total, though the typing does.
 pub fn trace(copies: Copies, total: [Size]) -> Trace {
-  var links = Map<Size, Link>(), old_links = Map<Size, Link>(), queue = Deque<(Size, Int)>()
-  var unread = Unread(copies.after), old_unread = Unread(copies.before)
-  for id in total {
-    links[id] = :is_total
-    queue.push_back((id, 0))
+  claim every id in total { result.links.has(id) }
+
+  // Nothing that a traced formula reads is missed, and nor is anything that it used to read.
+  claim every reader, _ in result.links {
+    has_traced(copies, reader, result.links, result.old_links)
   }
 
-  while queue.pop_front() is some((reader, distance)) {
+  var now = Search(copies.after, total), before = Search(copies.before, [])
+  var queue = copy total, done = 0
+  while queue.get(done) is some(reader) {
+    invariant 0 <= done <= queue.size
+    invariant identical(now.unread.book, copies.after)
+      and identical(before.unread.book, copies.before)
+    invariant every id in total { now.links.has(id) }
+    invariant every id, _ in now.links { queue.has(id) }
+    invariant every index in 0..done { has_traced(copies, queue[index], now.links, before.links) }
+
+    done += 1
     cell = copies.after.cells[reader]
     if not cell.has_logic() { continue }
+    distance = if now.links.get(reader) is some(:read_by(_, steps)) { steps } else { 0 }
     link = Link.read_by(reader, distance + 1)
-    for reference in cell.references() {
-      for id in unread.take_area(reference.area) {
-        if links.has(id) { continue }
-        links[id] = link
-        queue.push_back((id, distance + 1))
-      }
-    }
-
-    for reference in copies.before.cells[copies.old_id(reader) else continue].references() {
-      for id in old_unread.take_area(reference.area) { old_links[id] = link }
+    queue += now.add_reads(cell.references(), link)
+    if copies.old_id(reader) is some(old_id) {
+      _ = before.add_reads(copies.before.cells[old_id].references(), link)
     }
   }
 
-  Trace { links, old_links }
+  Trace { links: take now.links, old_links: take before.links }
+}
+
+// The cells of one copy that have been reached so far.
+type Search { unread: Unread, links: Map<Size, Link> }
+  claim every id: Size {
+    if @unread.is_read(id) { @links.has(id) }
+  }
+
+fn Search.new(book: Workbook, total: [Size]) -> Search {
+  claim identical(result.unread.book, book)
+  claim every id: Size { result.links.has(id) == total.has(id) }
+
+  var links = Map<Size, Link>()
+  _ = add_links(edit links, total, :is_total)
+  Search { unread: Unread(book), links }
+}
+
+// Links the cells that a formula reads, and returns those that had no link yet.
+fn Search.add_reads(edit self, references: [Reference], link: Link) -> List<Size> {
+  claim identical(@unread.book, old @unread.book)
+  claim are_linked(@unread.book, references, @links)
+  claim every id: Size { @links.has(id) == ((old @links).has(id) or result.has(id)) }
+
+  var reached = List<Size>()
+  for nth, reference in references {
+    invariant identical(@unread.book, old @unread.book)
+    invariant every id: Size {
+      if @unread.is_read(id) { @links.has(id) }
+    }
+
+    invariant are_linked(@unread.book, references[..nth], @links)
+    invariant every id: Size { @links.has(id) == ((old @links).has(id) or reached.has(id)) }
+
+    reached += add_links(edit @links, @unread.take_area(reference.area), link)
+  }
+
+  reached
+}
+
+// Returns the ids that had no link yet. The others keep theirs, which is no longer.
+fn add_links(edit links: Map<Size, Link>, ids: [Size], link: Link) -> List<Size> {
+  claim every id in ids { links.has(id) }
+  claim every id: Size { links.has(id) == ((old links).has(id) or result.has(id)) }
+
+  var added = List<Size>()
+  for id in ids {
+    if links.has(id) { continue }
+    links[id] = link
+    added.push(id)
+  }
+
+  added
 }
 
 // The cells that no range has covered yet. Skipping the others keeps overlapping ranges cheap.
@@ -48,12 +128,25 @@ type Unread {
   book: read Workbook,
   next: List<Size>,  // leads from each id toward the first unread one at or after it
 }
+  claim @next.size == @book.cells.size + 1
+  claim every id, next in @next {
+    id <= next < @next.size and every between in id..next { @next[between] != between }
+  }
+
+spec fn Unread.is_read(self, id: Int) -> Bool { @next.get(id) is some(next) and next != id }
 
 fn Unread.new(book: Workbook) -> Unread {
+  claim identical(result.book, book) and every id: Size { not result.is_read(id) }
+
   Unread { book, next: List.filled_by(book.cells.size + 1, id => Size(id)) }
 }
 
 fn Unread.first_from(edit self, start: Size) -> Size {
+  claim identical(@book, old @book)
+  claim every id: Size { @is_read(id) == (old self).is_read(id) }
+  claim start <= result < @next.size and not @is_read(result)
+  claim every id in start..result { @is_read(id) }
+
   var id = start
   while @next[id] != id {
     @next[id] = @next[@next[id]]
@@ -65,15 +158,57 @@ fn Unread.first_from(edit self, start: Size) -> Size {
 
 // Returns the area's unread cells, and marks them as read.
 fn Unread.take_area(edit self, area: Area) -> List<Size> {
+  claim identical(@book, old @book)
+  claim every id, cell in @book.cells {
+    if area.has(cell.place) { @is_read(id) }
+  }
+
+  claim every id: Size { @is_read(id) == ((old self).is_read(id) or result.has(id)) }
+
   var ids = List<Size>()
-  for stretch in @book.stretches_in(area) {
-    var id = @first_from(stretch.start)
-    while id < stretch.end {
-      ids.push(id)
-      @next[id] = id + 1
-      id = @first_from(id)
+  stretches = @book.stretches_in(area)
+  for nth, stretch in stretches {
+    invariant identical(@book, old @book)
+    invariant every done in stretches[..nth] {
+      every id in done.start..done.end { @is_read(id) }
     }
+
+    invariant every id: Size { @is_read(id) == ((old self).is_read(id) or ids.has(id)) }
+
+    @take_stretch(stretch, edit ids)
   }
 
   ids
+}
+
+fn Unread.take_stretch(edit self, stretch: Stretch, edit ids: List<Size>) {
+  require stretch.end <= @book.cells.size
+  claim identical(@book, old @book)
+  claim every id in stretch.start..stretch.end { @is_read(id) }
+  claim every id: Size {
+    @is_read(id) == ((old self).is_read(id) or stretch.start <= id < stretch.end)
+  }
+
+  claim every id: Size {
+    ids.has(id) == ((old ids).has(id) or (@is_read(id) and not (old self).is_read(id)))
+  }
+
+  var id = @first_from(stretch.start)
+  while id < stretch.end {
+    invariant identical(@book, old @book) and id >= stretch.start and not @is_read(id)
+    invariant every other: Size {
+      @is_read(other)
+        == ((old self).is_read(other) or stretch.start <= other < min(id, stretch.end))
+    }
+
+    invariant every other in stretch.start..id { @is_read(other) }
+    invariant every other: Size {
+      ids.has(other)
+        == ((old ids).has(other) or (@is_read(other) and not (old self).is_read(other)))
+    }
+
+    ids.push(id)
+    @next[id] = id + 1
+    id = @first_from(id)
+  }
 }

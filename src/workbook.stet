@@ -36,21 +36,42 @@ pub type Workbook {
   pub readonly cells: List<Cell>,
   ids: Map<Place, Size>,
 }
+  claim every cell in @cells { cell.place.sheet < max_sheets }
+  claim every later in 0..@cells.size {
+    every id in 0..later { @cells[id].sort_key() <= @cells[later].sort_key() }
+  }
+  claim every id, cell in @cells { @ids.get(cell.place) == id }
+  claim every place, id in @ids { @cells.get(id) is some(cell) and cell.place == place }
 
 // The ids from `start` up to, but not including, `end`.
 pub data Stretch { start: Size, end: Size }
 
-fn sort_key(sheet: Int, column: Int, row: Int) -> Int {
-  (sheet * (address.last_column + 2) + column) * (address.last_row + 2) + row
+// These keep a sort key within an Int. No row or column gets to `stride`, even one past a range.
+const stride = address.last_row + 2
+const max_sheets = 1 << 22
+
+spec fn is_before(place: Place, sheet: Int, column: Int, row: Int) -> Bool {
+  place.sheet < sheet
+    or (place.sheet == sheet
+      and (place.column < column or (place.column == column and place.row < row)))
 }
+
+fn sort_key(sheet: Int, column: Int, row: Int) -> Int { (sheet * stride + column) * stride + row }
 
 fn Cell.sort_key(self) -> Int { sort_key(@place.sheet, @place.column, @place.row) }
 
 // No two of the cells may be in the same place.
 pub fn Workbook.new(take sheet_names: List<Text>, take cells: List<Cell>) -> Workbook {
+  require cells.all(cell => cell.place.sheet < max_sheets)
+  claim is_permutation(result.cells, old cells)
+
   cells.sort_by_int(cell => cell.sort_key())
   var ids = Map<Place, Size>()
-  for id, cell in cells { ids[cell.place] = id }
+  for id, cell in cells {
+    if ids.has(cell.place) { panic("two cells are in the same place") }
+    ids[cell.place] = id
+  }
+
   Workbook { sheet_names, cells, ids }
 }
 
@@ -58,6 +79,10 @@ pub fn Workbook.id_at(self, place: Place) -> Size? { @ids.get(place) }
 pub fn Workbook.cell_at(self, place: Place) -> read Cell? { @cells[try @ids.get(place)] }
 
 fn Workbook.first_id_from(self, sheet: Int, column: Int, row: Int) -> Size {
+  require 0 <= column < stride, 0 <= row < stride
+  claim result <= @cells.size
+  claim every id, cell in @cells { (id < result) == is_before(cell.place, sheet, column, row) }
+
   key = sort_key(sheet, column, row)
   @cells.partition_point(cell => cell.sort_key() < key)
 }
@@ -68,8 +93,28 @@ pub fn Workbook.cells_on(self, sheet: Size) -> [Cell] {
 
 // Returns the cells in an area, a column at a time. Blank columns cost nothing.
 pub fn Workbook.stretches_in(self, area: Area) -> List<Stretch> {
+  claim every stretch in result { stretch.end <= @cells.size }
+  claim every id, cell in @cells {
+    area.has(cell.place) == any stretch in result { stretch.start <= id < stretch.end }
+  }
+
   var stretches = List<Stretch>(), id = @first_id_from(area.sheet, area.columns.first, 0)
   while @cells.get(id) is some(cell) and cell.place.sheet == area.sheet {
+    invariant every stretch in stretches { stretch.end <= @cells.size }
+    invariant every other in id..@cells.size {
+      not is_before(@cells[other].place, area.sheet, area.columns.first, 0)
+    }
+
+    invariant every stretch in stretches {
+      every other in stretch.start..stretch.end { area.has(@cells[other].place) }
+    }
+
+    invariant every other, each in @cells {
+      if other < id and area.has(each.place) {
+        any stretch in stretches { stretch.start <= other < stretch.end }
+      }
+    }
+
     column = cell.place.column
     if column > area.columns.last { break }
     start = @first_id_from(area.sheet, column, area.rows.first)
@@ -78,6 +123,7 @@ pub fn Workbook.stretches_in(self, area: Area) -> List<Stretch> {
     id = @first_id_from(area.sheet, column + 1, 0)
   }
 
+  prove every other in id..@cells.size { not area.has(@cells[other].place) }
   stretches
 }
 

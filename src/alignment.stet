@@ -151,6 +151,23 @@ pub fn Alignment.follows(self, before: Area, after: Area) -> Bool {
     and columns.follows(before.columns, after.columns)
 }
 
+// Whether two areas have the same rows and columns, of those that are in both copies.
+pub spec fn Alignment.has_same_lines(self, before: Area, after: Area) -> Bool {
+  @sheets.new_of(before.sheet) == after.sheet
+    and @lines(after.sheet, :rows) is some(rows)
+    and @lines(after.sheet, :columns) is some(columns)
+    and rows.has_same_lines(before.rows, after.rows)
+    and columns.has_same_lines(before.columns, after.columns)
+}
+
+// Whether they're also the same size, with each of those lines as far from the corner as it was.
+pub spec fn Alignment.has_same_layout(self, before: Area, after: Area) -> Bool {
+  @lines(after.sheet, :rows) is some(rows)
+    and @lines(after.sheet, :columns) is some(columns)
+    and rows.has_same_layout(before.rows, after.rows)
+    and columns.has_same_layout(before.columns, after.columns)
+}
+
 // Whether each reference of a formula followed its cells. The two have to look alike.
 pub fn Alignment.references_follow(self, before: Cell, after: Cell) -> Bool {
   for nth, reference in before.references() {

@@ -53,7 +53,7 @@ pub fn change_between(before: Cell, after: Cell, alignment: Alignment) -> Change
   if after.has_logic() { :logic } else if before.has_logic() { :overwritten } else { :input }
 }
 
-spec fn is_reported(copies: Copies, new_id: Size, edits: [Edit]) -> Bool {
+pub spec fn is_reported(copies: Copies, new_id: Size, edits: [Edit]) -> Bool {
   old_id = copies.old_id(new_id) else return edits.has(:added(new_id))
   was = copies.before.cells.get(old_id) else return false
   change = change_between(was, copies.after.cells[new_id], copies.alignment) else return true

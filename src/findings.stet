@@ -13,8 +13,38 @@ spec fn flags_row(finding: Finding, new_id: Size, range: Area, row: Line) -> Boo
   }
 }
 
+// Whether a cell holds what its partner did, and each of its references has the same lines.
+spec fn is_as_it_was(copies: Copies, new_id: Size) -> Bool {
+  now = copies.after.cells.get(new_id) else return false
+  old_id = copies.old_id(new_id) else return false
+  was = copies.before.cells.get(old_id) else return false
+  was.looks_like(now) and every nth, reference in now.references() {
+    was.references().get(nth) is some(origin)
+      and copies.alignment.has_same_lines(origin.area, reference.area)
+  }
+}
+
+spec fn is_about(finding: Finding, new_id: Size) -> Bool {
+  match finding {
+    :edited(:changed(_, _, id) | :added(id)) | :warned(id, _) => id == new_id
+    :edited(:removed(_)) => false
+  }
+}
+
+pub spec fn accounts_for_all(copies: Copies, findings: [Finding]) -> Bool {
+  not copies.alignment.has_no_pastes()
+    or ((every new_id in 0..copies.after.cells.size {
+      is_as_it_was(copies, new_id) or any finding in findings { is_about(finding, new_id) }
+    })
+      and every old_id in 0..copies.before.cells.size {
+        copies.new_id(old_id) is not none or findings.has(:edited(:removed(old_id)))
+      })
+}
+
 pub fn find_all(copies: Copies) -> List<Finding> {
   claim every each in edits.find_edits(copies) { result.has(:edited(each)) }
+
+  claim accounts_for_all(copies, result)
 
   // A sum that leaves out a row inserted at the edge of its range is always flagged.
   claim every new_id, cell in copies.after.cells {
@@ -27,13 +57,48 @@ pub fn find_all(copies: Copies) -> List<Finding> {
     }
   }
 
-  var findings = edits.find_edits(copies).map(each => Finding.edited(each))
+  edited = edits.find_edits(copies)
+  var findings = edited.map(each => Finding.edited(each))
   for new_id in 0..copies.after.cells.size {
+    invariant every each in edited { findings.has(:edited(each)) }
+    invariant every done in 0..new_id {
+      if copies.alignment.has_no_pastes() and not is_as_it_was(copies, done) {
+        any finding in findings { is_about(finding, done) }
+      }
+    }
+
     found = warnings.for_cell(copies, new_id)
-    if not found.is_empty() { findings.push(:warned(new_id, found)) }
+    if found.is_empty() {
+      proof if copies.alignment.has_no_pastes() { edited_or_as_it_was(copies, edited, new_id) }
+    } else {
+      findings.push(:warned(new_id, found))
+    }
   }
 
   findings
+}
+
+proof fn edited_or_as_it_was(copies: Copies, edited: [Edit], new_id: Size) {
+  require copies.alignment.has_no_pastes(), new_id < copies.after.cells.size
+  require edits.is_reported(copies, new_id, edited)
+  require every nth, reference in copies.after.cells[new_id].references() {
+    if warnings.followed_from(copies, new_id, nth) is some(origin) {
+      copies.alignment.has_same_lines(origin, reference.area)
+    }
+  }
+
+  claim is_as_it_was(copies, new_id)
+    or any each in edited { each is :changed(_, _, id) | :added(id) and id == new_id }
+
+  now = copies.after.cells[new_id]
+  if copies.old_id(new_id) is some(old_id) and copies.before.cells.get(old_id) is some(was) {
+    if edits.change_between(was, now, copies.alignment) is none {
+      prove was.looks_like(now)
+      prove every nth in 0..now.references().size {
+        warnings.followed_from(copies, new_id, nth) == was.references()[nth].area
+      }
+    }
+  }
 }
 
 // Returns none if the finding can't reach the total.
@@ -51,14 +116,151 @@ pub fn link_of(copies: Copies, finding: Finding, total: Total, trace: Trace) -> 
 // The ids are of formulas that the total depends on.
 pub type Verdict = untraceable(new_ids: List<Size>) | reached | reshuffled(new_id: Size) | safe
 
+// Whether each cell in either area has a partner in the other, and the new ones are all `traced`.
+spec fn has_same_cells(copies: Copies, before: Area, after: Area, traced: Map<Size, Link>) -> Bool {
+  (every id, cell in copies.after.cells {
+    if after.has(cell.place) {
+      traced.has(id)
+        and copies.old_id(id) is some(old_id)
+        and copies.before.cells.get(old_id) is some(was)
+        and before.has(was.place)
+    }
+  })
+    and every id, cell in copies.before.cells {
+      if before.has(cell.place) {
+        copies.new_id(id) is some(new_id)
+          and copies.after.cells.get(new_id) is some(now)
+          and after.has(now.place)
+      }
+    }
+}
+
+// Whether a cell comes to the same as its partner, so long as the `traced` cells that it reads do.
+spec fn is_worked_out_alike(copies: Copies, new_id: Size, traced: Map<Size, Link>) -> Bool {
+  now = copies.after.cells.get(new_id) else return false
+  old_id = copies.old_id(new_id) else return false
+  was = copies.before.cells.get(old_id) else return false
+  :formula(formula) = now.content else return was.content == now.content
+  :formula(old_formula) = was.content else return false
+  formula.shape == old_formula.shape
+    and formula.blind_spot is none
+    and every nth, reference in formula.references {
+      old_formula.references.get(nth) is some(origin)
+        and has_same_cells(copies, origin.area, reference.area, traced)
+        and (warnings.is_order_blind(reference)
+          or copies.alignment.has_same_layout(origin.area, reference.area))
+    }
+}
+
 pub fn verdict(copies: Copies, findings: [Finding], total: Total, trace: Trace) -> Verdict {
+  proved require accounts_for_all(copies, findings) and reach.is_complete(copies, total.ids, trace)
+
+  // The harm: "none of the findings" is only said of a total that's the same calculation, all the
+  // way down to the same typed values.
+  claim if result is :safe and copies.alignment.has_no_pastes() {
+    (every id in total.ids { trace.links.has(id) })
+      and every id, _ in trace.links { is_worked_out_alike(copies, id, trace.links) }
+  }
+
   traced = trace.links.keys()
   blind = traced.filter(id => copies.after.cells[id].blind_spot() is not none)
   if not blind.is_empty() { return :untraceable(blind) }
-  if findings.any(finding => link_of(copies, finding, total, trace) is not none) { return :reached }
-  if traced.first_where(id => warnings.reads_reshuffled_range(copies, id)) is some(id) {
-    return :reshuffled(id)
+  if is_reached(copies, findings, total, trace) { return :reached }
+  if first_reshuffled(copies, traced) is some(id) { return :reshuffled(id) }
+  prove every id, _ in trace.links {
+    if copies.alignment.has_no_pastes() { is_worked_out_alike(copies, id, trace.links) }
+  } by {
+    untouched_is_alike(copies, findings, trace, id)
   }
 
   :safe
+}
+
+spec fn can_reach(finding: Finding, trace: Trace) -> Bool {
+  match finding {
+    :edited(:changed(_, _, id) | :added(id)) | :warned(id, _) => trace.links.has(id)
+    :edited(:removed(id)) => trace.old_links.has(id)
+  }
+}
+
+fn is_reached(copies: Copies, findings: [Finding], total: Total, trace: Trace) -> Bool {
+  claim every finding in findings {
+    if can_reach(finding, trace) { result }
+  }
+
+  for finding in findings {
+    if link_of(copies, finding, total, trace) is not none { return true }
+  }
+
+  false
+}
+
+spec fn keeps_layout(copies: Copies, new_id: Size) -> Bool {
+  now = copies.after.cells.get(new_id) else return false
+  old_id = copies.old_id(new_id) else return false
+  was = copies.before.cells.get(old_id) else return false
+  every nth, reference in now.references() {
+    was.references().get(nth) is some(origin)
+      and (warnings.is_order_blind(reference)
+        or not copies.alignment.has_same_lines(origin.area, reference.area)
+        or copies.alignment.has_same_layout(origin.area, reference.area))
+  }
+}
+
+// No finding may be about any of the cells.
+fn first_reshuffled(copies: Copies, new_ids: [Size]) -> Size? {
+  claim if result is none and copies.alignment.has_no_pastes() {
+    every id in new_ids { keeps_layout(copies, id) }
+  }
+
+  for id in new_ids {
+    was = copies.before.cells[copies.old_id(id) else panic("an added cell is a finding")]
+    if warnings.reads_reshuffled_range(copies.alignment, was, copies.after.cells[id]) { return id }
+  }
+
+  none
+}
+
+proof fn untouched_is_alike(copies: Copies, findings: [Finding], trace: Trace, id: Size) {
+  require copies.alignment.has_no_pastes(), accounts_for_all(copies, findings)
+  require every finding in findings { not can_reach(finding, trace) }
+  require trace.links.has(id), reach.has_traced(copies, id, trace.links, trace.old_links)
+  require keeps_layout(copies, id)
+  require id < copies.after.cells.size, copies.after.cells[id].blind_spot() is none
+  claim is_worked_out_alike(copies, id, trace.links)
+
+  prove is_as_it_was(copies, id)
+
+  now = copies.after.cells[id]
+  if copies.old_id(id) is some(old_id) {
+    was = copies.before.cells[old_id]
+    prove every nth, reference in now.references() {
+      has_same_cells(copies, was.references()[nth].area, reference.area, trace.links)
+    } by {
+      same_cells(copies, findings, trace, was.references()[nth].area, reference.area)
+    }
+  }
+}
+
+proof fn same_cells(copies: Copies, findings: [Finding], trace: Trace, before: Area, after: Area) {
+  require copies.alignment.has_no_pastes(), accounts_for_all(copies, findings)
+  require every finding in findings { not can_reach(finding, trace) }
+  require copies.alignment.has_same_lines(before, after)
+  require every id, cell in copies.after.cells {
+    if after.has(cell.place) { trace.links.has(id) }
+  }
+
+  require every id, cell in copies.before.cells {
+    if before.has(cell.place) { trace.old_links.has(id) }
+  }
+
+  claim has_same_cells(copies, before, after, trace.links)
+
+  prove every id, cell in copies.after.cells {
+    if after.has(cell.place) { is_as_it_was(copies, id) }
+  }
+
+  prove every id, cell in copies.before.cells {
+    if before.has(cell.place) { copies.new_id(id) is not none }
+  }
 }

@@ -273,6 +273,13 @@ pub spec fn LineMap.has_same_lines(self, before: Span, after: Span) -> Bool {
   every line, partner in @pairing.forward { before.has(line) == after.has(partner) }
 }
 
+pub spec fn LineMap.has_same_layout(self, before: Span, after: Span) -> Bool {
+  before.last - before.first == after.last - after.first
+    and every line, partner in @pairing.forward {
+      if before.has(line) { line - before.first == partner - after.first }
+    }
+}
+
 // Whether no line was inserted, deleted or moved, not even a blank one.
 pub spec fn LineMap.is_unchanged(self) -> Bool {
   @moved.is_empty()

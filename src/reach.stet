@@ -37,15 +37,16 @@ pub spec fn has_traced(
   are_linked(copies.before, was.references(), old_links)
 }
 
+// Whether it has the total, all that a traced formula reads, and all that one used to read.
+pub spec fn is_complete(copies: Copies, total: [Size], trace: Trace) -> Bool {
+  (every id in total { trace.links.has(id) })
+    and every reader, _ in trace.links { has_traced(copies, reader, trace.links, trace.old_links) }
+}
+
 // This goes by the new copy's formulas. So an edit behind a formula that has been typed over no
 // longer reaches the total, though the typing does.
 pub fn trace(copies: Copies, total: [Size]) -> Trace {
-  claim every id in total { result.links.has(id) }
-
-  // Nothing that a traced formula reads is missed, and nor is anything that it used to read.
-  claim every reader, _ in result.links {
-    has_traced(copies, reader, result.links, result.old_links)
-  }
+  claim is_complete(copies, total, result)
 
   var now = Search(copies.after, total), before = Search(copies.before, [])
   var queue = copy total, done = 0

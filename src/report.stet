@@ -102,6 +102,9 @@ fn Writer.add_entry(edit self, index: Size, finding: Finding, details: [Text]) {
 }
 
 fn Writer.add_total(edit self, total: Total, found: [Finding]) {
+  proved require findings.accounts_for_all(@copies, found)
+  claim identical(@copies, old @copies)
+
   name = match (total.label, total.ids) {
     (some(label), _) => "{@new_names.area(total.area)} ({label})"
     (none, [only]) => @new_names.cell(only)

@@ -1,5 +1,6 @@
 // Finds ranges that may be wrong now, whether or not anybody touched their formulas.
 import ./address { Area, Axis, Line, Place, Span }
+import ./alignment { Alignment }
 import ./edges
 import ./edits { Copies }
 import ./formula { Reference }
@@ -65,6 +66,19 @@ pub spec fn names_row(concern: Concern, row: Line) -> Bool {
   concern is :left_out(:rows, lines, :inserted) and lines.first <= row <= lines.last
 }
 
+// The area that a formula's nth reference had, if its logic is the same and it followed its lines.
+pub spec fn followed_from(copies: Copies, new_id: Size, nth: Int) -> Area? {
+  now = copies.after.cells.get(new_id) else return none
+  old_id = copies.old_id(new_id) else return none
+  was = copies.before.cells.get(old_id) else return none
+  from = was.references().get(nth) else return none
+  to = now.references().get(nth) else return none
+  has_followed = copies.alignment.has_no_pastes()
+    and was.looks_like(now)
+    and copies.alignment.follows(from.area, to.area)
+  if has_followed { from.area } else { none }
+}
+
 pub fn for_cell(copies: Copies, new_id: Size) -> List<Warning> {
   claim every reference in copies.after.cells[new_id].references() {
     every row: Line {
@@ -72,6 +86,15 @@ pub fn for_cell(copies: Copies, new_id: Size) -> List<Warning> {
         any warning in result {
           warning.area == reference.area and names_row(warning.concern, row)
         }
+      }
+    }
+  }
+
+  // The harm: a range never takes in an old line, or loses one, without a word.
+  claim if result.is_empty() {
+    every nth, reference in copies.after.cells[new_id].references() {
+      if followed_from(copies, new_id, nth) is some(origin) {
+        copies.alignment.has_same_lines(origin, reference.area)
       }
     }
   }
@@ -107,6 +130,10 @@ fn concerns_about(copies: Copies, new_id: Size, nth: Size) -> List<Concern> {
     }
   }
 
+  claim if result.is_empty() and followed_from(copies, new_id, nth) is some(origin) {
+    copies.alignment.has_same_lines(origin, copies.after.cells[new_id].references()[nth].area)
+  }
+
   cell = copies.after.cells[new_id]
   reference = cell.references()[nth]
   old_id = copies.old_id(new_id)
@@ -138,29 +165,47 @@ const order_blind: List<Text> = [
 ]
 
 // In SUM(B2:B8*Rates!B2:B8), the cells are matched by position before they're added up.
-fn is_order_blind(reference: Reference) -> Bool {
+pub fn is_order_blind(reference: Reference) -> Bool {
   reference.is_whole_argument and order_blind.has(reference.function())
 }
 
 // Whether a formula reads a range whose cells have changed places, in a way that might matter, as
 // to SUMPRODUCT or a lookup. That's too common for a warning, but it's no ground to call a total
 // safe.
-pub fn reads_reshuffled_range(copies: Copies, new_id: Size) -> Bool {
-  was = copies.before.cells[copies.old_id(new_id) else return false]
-  cell = copies.after.cells[new_id]
-  for nth, reference in cell.references() {
-    if is_order_blind(reference) { continue }
-    origin = origin_of(copies, was, cell, nth) else continue
-    if origin.dimensions() != reference.area.dimensions() { return true }
-    if origin.is_single() { continue }
-    if copies.alignment.pasted.forward.any((from, _) => origin.has(from)) { return true }
-    for axis in Axis.all {
-      map = copies.alignment.lines(reference.area.sheet, axis) else continue
-      if not map.keeps_positions(origin.span(axis), reference.area.span(axis)) { return true }
+pub fn reads_reshuffled_range(alignment: Alignment, was: Cell, now: Cell) -> Bool {
+  require was.looks_like(now)
+  claim if not result and alignment.has_no_pastes() {
+    every nth, reference in now.references() {
+      origin = was.references()[nth].area
+      if alignment.has_same_lines(origin, reference.area) and not is_order_blind(reference) {
+        alignment.has_same_layout(origin, reference.area)
+      }
+    }
+  }
+
+  for nth, reference in now.references() {
+    if not is_order_blind(reference)
+        and is_reshuffled(alignment, was.references()[nth].area, reference.area) {
+      return true
     }
   }
 
   false
+}
+
+fn is_reshuffled(alignment: Alignment, before: Area, after: Area) -> Bool {
+  claim if not result and alignment.has_no_pastes() and alignment.has_same_lines(before, after) {
+    alignment.has_same_layout(before, after)
+  }
+
+  if alignment.pasted_areas.has((before, after)) { return false }
+  if before.dimensions() != after.dimensions() { return true }
+  if before.is_single() { return false }
+  if alignment.pasted.forward.any((from, _) => before.has(from)) { return true }
+  (alignment.lines(after.sheet, :rows) is some(rows)
+      and not rows.keeps_positions(before.rows, after.rows))
+    or (alignment.lines(after.sheet, :columns) is some(columns)
+      and not columns.keeps_positions(before.columns, after.columns))
 }
 
 // Returns the old area whose rows and columns a formula's nth reference has followed.
@@ -249,6 +294,10 @@ fn Reading.arrived(self, copies: Copies, map: LineMap) -> List<Concern> {
 
 // Following its cells can change what a range means, although its formula hasn't changed.
 fn Reading.drift(self, map: LineMap, axis: Axis) -> List<Concern> {
+  claim if result.is_empty() and @origin is some(origin) and not origin.span(axis).is_single() {
+    map.has_same_lines(origin.span(axis), @reference.area.span(axis))
+  }
+
   before = (@origin else return []).span(axis)
   after = @reference.area.span(axis)
   if before.is_single() { return [] }

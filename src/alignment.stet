@@ -25,13 +25,30 @@ pub type Alignment {
 }
   claim every key, map in @maps { map.axis == key.1 }
 
+spec fn has_all_lines(lines: [Line], book: Workbook, sheet: Size, axis: Axis) -> Bool {
+  every cell in book.cells {
+    if cell.place.sheet == sheet { lines.has(cell.place.line(axis)) }
+  }
+}
+
+// Whether every paired sheet is aligned along an axis, and no line with a cell in it was left out.
+pub spec fn Alignment.covers(self, after: Workbook, axis: Axis) -> Bool {
+  every _, sheet in @sheets.forward {
+    @maps.get((sheet, axis)) is some(map) and has_all_lines(map.after.used, after, sheet, axis)
+  }
+}
+
 pub fn Alignment.new(before: Workbook, after: Workbook) -> Alignment {
+  claim result.covers(after, :rows)
+
   var alignment = Alignment.first_guess(before, after)
   alignment.break_ties(before, after)
   alignment
 }
 
 fn Alignment.first_guess(before: Workbook, after: Workbook) -> Alignment {
+  claim result.covers(after, :rows)
+
   // Columns nearly always have headings, so they're the better start. Without any, a wrong first
   // guess can confirm itself, which shows in how few cells agree.
   usual = Alignment.starting_with(:columns, before, after)
@@ -42,8 +59,12 @@ fn Alignment.first_guess(before: Workbook, after: Workbook) -> Alignment {
 }
 
 fn Alignment.starting_with(first: Axis, before: Workbook, after: Workbook) -> Alignment {
+  claim result.covers(after, :rows)
+
   var alignment = Alignment { sheets: sheets.pair_sheets(before, after), maps: Map() }
-  for _ in 0..max_rounds {
+  for round in 0..max_rounds {
+    invariant round == 0 or alignment.covers(after, :rows)
+
     first_changed = alignment.refine(before, after, first)
     second_changed = alignment.refine(before, after, first.other())
     if not first_changed and not second_changed { break }
@@ -179,6 +200,8 @@ pub fn Alignment.references_follow(self, before: Cell, after: Cell) -> Bool {
 
 // Pairs every sheet's lines along one axis afresh, and returns whether any pair changed.
 fn Alignment.refine(edit self, before: Workbook, after: Workbook, axis: Axis) -> Bool {
+  claim if axis is :rows or (old self).covers(after, :rows) { @covers(after, :rows) }
+
   sightings = @sightings(before, after, axis)
   var has_changed = false
   for old_sheet, new_sheet in copy @sheets.forward {
@@ -209,6 +232,8 @@ fn Alignment.lines_to_pair(
   axis: Axis,
   sightings: [Sighting],
 ) -> Lines {
+  claim has_all_lines(result.new_lines, after, new_sheet, axis)
+
   (old_lines, olds) = @profiles(before.cells_on(old_sheet), :before, axis, sightings)
   (new_lines, news) = @profiles(after.cells_on(new_sheet), :after, axis, sightings)
   Lines { old_lines, olds, new_lines, news }
@@ -216,6 +241,8 @@ fn Alignment.lines_to_pair(
 
 // `matched` pairs the lines by their indexes.
 fn Lines.map_of(self, axis: Axis, matched: Pairing<Size>) -> LineMap {
+  claim result.axis == axis and result.after.used == @new_lines
+
   var pairs = Pairing<Line>()
   for from, to in matched.forward { pairs.link(@old_lines[from], @new_lines[to]) }
   doubtful = Set.of(twins(@news, matched).map(index => @new_lines[index]))
@@ -306,6 +333,8 @@ fn Alignment.profiles(
   axis: Axis,
   sightings: [Sighting],
 ) -> (List<Line>, List<Profile>) {
+  claim every cell in cells { result.0.has(cell.place.line(axis)) }
+
   var features = Map<Line, List<Feature>>()
   for cell in cells {
     edit line = features.get_or_insert(cell.place.line(axis), [])

@@ -6,6 +6,9 @@ import ./workbook { Cell, Workbook }
 pub data Copies { before: Workbook, after: Workbook, alignment: Alignment }
 
 pub fn Copies.new(take before: Workbook, take after: Workbook) -> Copies {
+  // The edge rule goes by the rows that the alignment knows of, so it has to know of them all.
+  claim result.alignment.covers(result.after, :rows)
+
   var alignment = Alignment(before, after)
   pastes.add_pastes(before, after, edit alignment)
   Copies { before, after, alignment }

@@ -6,6 +6,8 @@ import ./alignment { Alignment }
 import ./workbook { Workbook }
 
 pub fn add_pastes(before: Workbook, after: Workbook, edit alignment: Alignment) {
+  claim if (old alignment).covers(after, :rows) { alignment.covers(after, :rows) }
+
   // A formula that turns out to have been pasted has a new partner, so it's looked at again.
   var pending = List.filled_by(before.cells.size, id => Size(id))
   while pending.pop() is some(id) {

@@ -6,6 +6,8 @@ part of alignment
 const max_tie_work = 1_000_000
 
 fn Alignment.break_ties(edit self, before: Workbook, after: Workbook) {
+  claim if (old self).covers(after, :rows) { @covers(after, :rows) }
+
   var tries = max_tie_work / (1 + before.cells.size + after.cells.size)
   while tries > 1 {
     tries -= 1
@@ -30,6 +32,9 @@ fn Alignment.improve(
   steps: Int,
   edit tries: Int,
 ) -> Bool {
+  claim identical(@sheets, old @sheets)
+  claim if (old self).covers(after, :rows) { @covers(after, :rows) }
+
   if tries <= 0 { return false }
   tries -= 1
   doubted = @doubted_lines(before, after)

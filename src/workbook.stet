@@ -88,6 +88,12 @@ fn Workbook.first_id_from(self, sheet: Int, column: Int, row: Int) -> Size {
 }
 
 pub fn Workbook.cells_on(self, sheet: Size) -> [Cell] {
+  claim every cell in @cells {
+    if cell.place.sheet == sheet {
+      any each in result { each.place == cell.place }
+    }
+  }
+
   @cells[@first_id_from(sheet, 0, 0)..@first_id_from(sheet + 1, 0, 0)]
 }
 

@@ -92,6 +92,12 @@ test "a range that reaches the last row becomes whole when the row above it is d
   expect edits_in("h; a|1||=SUM(B2:B1048576); b|2", "a|1||=SUM(B:B); b|2") == "removed A1"
 }
 
+// Seed 11280 filled a column across and deleted the original, which leaves the same listings.
+test "a column that's replaced by one with mostly the same formulas was renamed and retyped" {
+  formulas = "b|2|=B3; c|3|=B4; d|4|=B5; e|5|=B6; f|6|=B7"
+  expect edits_in("|x|y; a|1|5; {formulas}", "|x|z; a|1|9; {formulas}") == "input C1, input C2"
+}
+
 // Seed 1383 once drew the first history. Nothing tells it from the second.
 test "a range with none of its old rows is changed, whether it got there by a move or a repair" {
   // Either b was moved below c, and a and b were then deleted, or the #REF! was pointed at c.

@@ -40,6 +40,17 @@ test "each retyped number and overwritten formula is reported as that" {
   expect trial.changes() == trial.real_changes()
 }
 
+test "a range that was dragged over old lines is called changed, and no other formula is" {
+  trial = Trial(each(0..seeds), each(Style.all), :unique, insertions + [:drag, :drag])
+  changes = trial.changes()
+  for spot in trial.before.formula_spots() {
+    (was, now) = (trial.before.terms_at(spot)[0], trial.after.terms_at(spot)[0])
+    change = changes.get(trial.after.name(spot))
+    if was == now { expect change is none }
+    if trial.reads_other_lines(was, now) { expect change == :logic }
+  }
+}
+
 test "a sum with a new row just outside its range is flagged" {
   (labels, steps) = match each(0..4) {
     0 => (Labels.unique, shifts + deletions + [:insert(:rows), :insert(:rows), :fill(:rows)])

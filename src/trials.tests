@@ -2,7 +2,7 @@
 import random { Rng }
 import ./address { Axis }
 import ./budgets
-import ./colleague { Book, Labels, Spot, Step, Term }
+import ./colleague { Book, Labels, Spot, Step, Term, Value }
 import ./edits { Change, Copies }
 import ./listing
 import ./warnings { Warning }
@@ -163,27 +163,42 @@ pub fn Trial.missed_edges(self) -> List<Text> {
   missed
 }
 
-// Whether a line was deleted, and another inserted that has the same lack of numbers. NOTES.md lets
-// the second be taken for the first, renamed.
+// Whether a line was deleted, and another inserted that's like it: neither has numbers, or both
+// have formulas. NOTES.md lets the second be taken for the first, renamed.
 pub fn Trial.may_seem_renamed(self) -> Bool {
   for sheet in 0..@after.sheets.size {
     for axis in Axis.all {
-      if @has_bare_line(@before, sheet, axis) and @has_bare_line(@after, sheet, axis) {
-        return true
-      }
+      (deleted, inserted) = (@unpaired(@before, sheet, axis), @unpaired(@after, sheet, axis))
+      if deleted.any(has_no_numbers) and inserted.any(has_no_numbers) { return true }
+      if deleted.any(has_formulas) and inserted.any(has_formulas) { return true }
     }
   }
 
   false
 }
 
-// Whether a line that's only in this copy has no numbers in the lines that cross it in both.
-fn Trial.has_bare_line(self, book: Book, sheet: Size, axis: Axis) -> Bool {
-  book.sheets[sheet].lines(axis).any(id => {
-    book.is_used(axis, id) and not @survives(axis, id) and not book.cells.any((spot, value) => {
-      spot.line(axis) == id
-        and value is :number(_)
-        and @survives(axis.other(), spot.line(axis.other()))
+fn has_no_numbers(line: List<Value>) -> Bool { not line.any(value => value is :number(_)) }
+fn has_formulas(line: List<Value>) -> Bool { line.any(value => value is :formula(_, _)) }
+
+// Returns what each line that's only in this copy holds, where it crosses lines that are in both.
+fn Trial.unpaired(self, book: Book, sheet: Size, axis: Axis) -> List<List<Value>> {
+  across = @survivors(axis.other(), book.sheets[sheet].lines(axis.other()))
+  book.sheets[sheet].lines(axis)
+    .filter(id => book.is_used(axis, id) and not @survives(axis, id))
+    .map(id => {
+      across.filter_map(
+        line => copy book.cells.get(Spot { row: line, column: line }.with_line(axis, id))
+      )
     })
+}
+
+// Whether a reference covers other old lines than it did, or is no longer a whole column.
+pub fn Trial.reads_other_lines(self, was: Term, now: Term) -> Bool {
+  if was is :whole_column(_) { return now != was }
+  (old_one, old_other) = @before.corners(was) else panic("a first copy has nothing broken")
+  (one, other) = @after.corners(now) else return true
+  Axis.all.any(axis => {
+    @survivors(axis, @before.between(axis, old_one, old_other))
+      != @survivors(axis, @after.between(axis, one, other))
   })
 }

@@ -1,4 +1,6 @@
 // Decides all that the report says: what was found, and what that means for a total.
+part findings_lemmas
+
 import ./address { Area, Line }
 import ./edits { Copies, Edit }
 import ./reach { Link, Trace }
@@ -76,29 +78,6 @@ pub fn find_all(copies: Copies) -> List<Finding> {
   }
 
   findings
-}
-
-proof fn edited_or_as_it_was(copies: Copies, edited: [Edit], new_id: Size) {
-  require copies.alignment.has_no_pastes(), new_id < copies.after.cells.size
-  require edits.is_reported(copies, new_id, edited)
-  require every nth, reference in copies.after.cells[new_id].references() {
-    if warnings.followed_from(copies, new_id, nth) is some(origin) {
-      copies.alignment.has_same_lines(origin, reference.area)
-    }
-  }
-
-  claim is_as_it_was(copies, new_id)
-    or any each in edited { each is :changed(_, _, id) | :added(id) and id == new_id }
-
-  now = copies.after.cells[new_id]
-  if copies.old_id(new_id) is some(old_id) and copies.before.cells.get(old_id) is some(was) {
-    if edits.change_between(was, now, copies.alignment) is none {
-      prove was.looks_like(now)
-      prove every nth in 0..now.references().size {
-        warnings.followed_from(copies, new_id, nth) == was.references()[nth].area
-      }
-    }
-  }
 }
 
 // Returns none if the finding can't reach the total.
@@ -219,48 +198,4 @@ fn first_reshuffled(copies: Copies, new_ids: [Size]) -> Size? {
   }
 
   none
-}
-
-proof fn untouched_is_alike(copies: Copies, findings: [Finding], trace: Trace, id: Size) {
-  require copies.alignment.has_no_pastes(), accounts_for_all(copies, findings)
-  require every finding in findings { not can_reach(finding, trace) }
-  require trace.links.has(id), reach.has_traced(copies, id, trace.links, trace.old_links)
-  require keeps_layout(copies, id)
-  require id < copies.after.cells.size, copies.after.cells[id].blind_spot() is none
-  claim is_worked_out_alike(copies, id, trace.links)
-
-  prove is_as_it_was(copies, id)
-
-  now = copies.after.cells[id]
-  if copies.old_id(id) is some(old_id) {
-    was = copies.before.cells[old_id]
-    prove every nth, reference in now.references() {
-      has_same_cells(copies, was.references()[nth].area, reference.area, trace.links)
-    } by {
-      same_cells(copies, findings, trace, was.references()[nth].area, reference.area)
-    }
-  }
-}
-
-proof fn same_cells(copies: Copies, findings: [Finding], trace: Trace, before: Area, after: Area) {
-  require copies.alignment.has_no_pastes(), accounts_for_all(copies, findings)
-  require every finding in findings { not can_reach(finding, trace) }
-  require copies.alignment.has_same_lines(before, after)
-  require every id, cell in copies.after.cells {
-    if after.has(cell.place) { trace.links.has(id) }
-  }
-
-  require every id, cell in copies.before.cells {
-    if before.has(cell.place) { trace.old_links.has(id) }
-  }
-
-  claim has_same_cells(copies, before, after, trace.links)
-
-  prove every id, cell in copies.after.cells {
-    if after.has(cell.place) { is_as_it_was(copies, id) }
-  }
-
-  prove every id, cell in copies.before.cells {
-    if before.has(cell.place) { copies.new_id(id) is not none }
-  }
 }

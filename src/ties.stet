@@ -5,11 +5,14 @@ part of alignment
 // Each try compares every cell, so a large workbook gets few tries or none.
 const max_tie_work = 1_000_000
 
+// It takes about this many just to find the ties.
+const min_tries = 4
+
 fn Alignment.break_ties(edit self, before: Workbook, after: Workbook) {
   claim if (old self).covers(after, :rows) { @covers(after, :rows) }
 
   var tries = max_tie_work / (1 + before.cells.size + after.cells.size)
-  while tries > 1 {
+  while tries > min_tries {
     tries -= 1
     changed = @count_changed_formulas(before, after)
     if changed == 0 { return }

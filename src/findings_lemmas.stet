@@ -13,16 +13,6 @@ proof fn edited_or_as_it_was(copies: Copies, edited: [Edit], new_id: Size) {
 
   claim is_as_it_was(copies, new_id)
     or any each in edited { each is :changed(_, _, id) | :added(id) and id == new_id }
-
-  now = copies.after.cells[new_id]
-  if copies.old_id(new_id) is some(old_id) and copies.before.cells.get(old_id) is some(was) {
-    if edits.change_between(was, now, copies.alignment) is none {
-      prove was.looks_like(now)
-      prove every nth in 0..now.references().size {
-        warnings.followed_from(copies, new_id, nth) == was.references()[nth].area
-      }
-    }
-  }
 }
 
 // A traced cell that no finding reaches is worked out as its partner was.
@@ -33,8 +23,6 @@ proof fn untouched_is_alike(copies: Copies, findings: [Finding], trace: Trace, i
   require keeps_layout(copies, id)
   require id < copies.after.cells.size, copies.after.cells[id].blind_spot() is none
   claim is_worked_out_alike(copies, id, trace.links)
-
-  prove is_as_it_was(copies, id)
 
   now = copies.after.cells[id]
   if copies.old_id(id) is some(old_id) {

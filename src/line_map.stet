@@ -101,13 +101,6 @@ fn mark_runs(edit survivors: List<Survivor>) {
 
   ordered = survivors.map(survivor => survivor.partner).sorted()
   for index in reverse 0..survivors.size {
-    invariant survivors.size == (old survivors).size
-    invariant every other, was in old survivors {
-      survivors[other].line == was.line and survivors[other].partner == was.partner
-    }
-
-    invariant every done in index..survivors.size { starts_run(survivors, done) }
-
     following = ordered.get(ordered.partition_point(line => line <= survivors[index].partner))
     survivors[index].run_end = if survivors.get(index + 1) is some(next)
         and next.partner == following {

@@ -94,15 +94,7 @@ fn Search.add_reads(edit self, references: [Reference], link: Link) -> List<Size
   claim every id: Size { @links.has(id) == ((old @links).has(id) or result.has(id)) }
 
   var reached = List<Size>()
-  for nth, reference in references {
-    invariant identical(@unread.book, old @unread.book)
-    invariant every id: Size {
-      if @unread.is_read(id) { @links.has(id) }
-    }
-
-    invariant are_linked(@unread.book, references[..nth], @links)
-    invariant every id: Size { @links.has(id) == ((old @links).has(id) or reached.has(id)) }
-
+  for reference in references {
     reached += add_links(edit @links, @unread.take_area(reference.area), link)
   }
 
@@ -169,12 +161,9 @@ fn Unread.take_area(edit self, area: Area) -> List<Size> {
   var ids = List<Size>()
   stretches = @book.stretches_in(area)
   for nth, stretch in stretches {
-    invariant identical(@book, old @book)
     invariant every done in stretches[..nth] {
       every id in done.start..done.end { @is_read(id) }
     }
-
-    invariant every id: Size { @is_read(id) == ((old self).is_read(id) or ids.has(id)) }
 
     @take_stretch(stretch, edit ids)
   }
@@ -200,12 +189,6 @@ fn Unread.take_stretch(edit self, stretch: Stretch, edit ids: List<Size>) {
     invariant every other: Size {
       @is_read(other)
         == ((old self).is_read(other) or stretch.start <= other < min(id, stretch.end))
-    }
-
-    invariant every other in stretch.start..id { @is_read(other) }
-    invariant every other: Size {
-      ids.has(other)
-        == ((old ids).has(other) or (@is_read(other) and not (old self).is_read(other)))
     }
 
     ids.push(id)

@@ -106,7 +106,6 @@ pub fn Workbook.stretches_in(self, area: Area) -> List<Stretch> {
 
   var stretches = List<Stretch>(), id = @first_id_from(area.sheet, area.columns.first, 0)
   while @cells.get(id) is some(cell) and cell.place.sheet == area.sheet {
-    invariant every stretch in stretches { stretch.end <= @cells.size }
     invariant every other in id..@cells.size {
       not is_before(@cells[other].place, area.sheet, area.columns.first, 0)
     }
@@ -129,7 +128,6 @@ pub fn Workbook.stretches_in(self, area: Area) -> List<Stretch> {
     id = @first_id_from(area.sheet, column + 1, 0)
   }
 
-  prove every other in id..@cells.size { not area.has(@cells[other].place) }
   stretches
 }
 

@@ -85,3 +85,9 @@ test "given the true alignment, a sum with a new row just outside its range is f
   trial = with_true_alignment(Trial(each(0..seeds), each(Style.all), each(Labels.all), history))
   expect trial.missed_edges() == []
 }
+
+// This seed moved a row so that one section's range reaches over the other's subtotal.
+test "a subtotal is found by the total that reads it, though little else about it is the same" {
+  trial = Trial(15299, :budget, :unique, shifts + deletions + fills)
+  expect trial.changes() == trial.real_changes()
+}

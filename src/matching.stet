@@ -181,6 +181,10 @@ fn could_be_edit(census: Census, before: Profile, after: Profile, likeness: Like
 
   if before.features.is_empty() or after.features.is_empty() { return false }
 
+  // The same formulas point right at it, and it has the same label, as a subtotal would.
+  is_still_read = before.readers.ends != 0 and before.readers.ends == after.readers.ends
+  if is_still_read and likeness.texts > 0 { return true }
+
   // A sum's last row may have been deleted, and another inserted just outside its range.
   if before.readers.ranges != after.readers.ranges { return false }
   is_relabeled = before.wording != 0 and after.wording != 0 and likeness.texts == 0

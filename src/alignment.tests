@@ -86,8 +86,14 @@ test "given the true alignment, a sum with a new row just outside its range is f
   expect trial.missed_edges() == []
 }
 
-// This seed moved a row so that one section's range reaches over the other's subtotal.
+// These seeds move a subtotal into another section's range, or that range over the subtotal.
 test "a subtotal is found by the total that reads it, though little else about it is the same" {
-  trial = Trial(15299, :budget, :unique, shifts + deletions + fills)
+  (seed, steps) = each(
+    (15299, shifts + deletions + fills),
+    (55242, shifts + deletions + fills),
+    (4328, shifts + fills + deletions),
+    (82404, shifts + [:retype, :overwrite]),
+  )
+  trial = Trial(seed, :budget, :unique, steps)
   expect trial.changes() == trial.real_changes()
 }

@@ -105,30 +105,28 @@ fn Matcher.pair_mutual_favorites(edit self, census: Census) {
     }
   }
 
-  old_readers = free_lines_by(@before, @pairs.forward, line => line.readers.all())
-  new_readers = free_lines_by(@after, @pairs.backward, line => line.readers.all())
+  same_readers = @sole_matches(line => line.readers.all())
+  same_ends = @sole_matches(line => line.readers.ends)
   var old_favorites = List.filled(@before.size, Favorite {})
   var new_favorites = List.filled(@after.size, Favorite {})
   for index, line in @before {
     if @pairs.forward.has(index) { continue }
 
     // If some formulas read just this line, and now read just one other, that's a candidate too.
-    readers = line.readers.all()
-    followed: Size? = if readers != 0
-        and old_readers.get(readers) is some([_])
-        and new_readers.get(readers) is some([only]) {
-      only
-    } else {
-      none
-    }
+    followed = same_readers.get(index)
+
+    // So is one that they point right at, if it has the same label, as a subtotal that moved does.
+    pointed_at = same_ends.get(index)
 
     var candidates = likeliest(line, holders)
     if followed is some(only) { candidates.push_unique(only) }
+    if pointed_at is some(only) { candidates.push_unique(only) }
 
     for candidate in candidates {
       other = @after[candidate]
       likeness = census.likeness(line, other)
-      is_followed = followed == candidate and likeness.texts + likeness.numbers > 0
+      is_followed = (followed == candidate and likeness.texts + likeness.numbers > 0)
+        or (pointed_at == candidate and likeness.texts > 0)
       if is_followed or likeness.has_unique_text or is_mostly_same(census, line, other, likeness) {
         old_favorites[index].consider(candidate, score(line, other, likeness))
         new_favorites[candidate].consider(index, score(line, other, likeness))
@@ -141,6 +139,20 @@ fn Matcher.pair_mutual_favorites(edit self, census: Census) {
       @pairs.link(index, partner)
     }
   }
+}
+
+// Returns the unpaired old lines that share a key with just one unpaired new line and no other old
+// one, with that line. A key of 0 matches nothing.
+fn Matcher.sole_matches(self, key: fn(Profile) -> u64) -> Map<Size, Size> {
+  new_groups = free_lines_by(@after, @pairs.backward, key)
+  var matches = Map<Size, Size>()
+  for shared, olds in free_lines_by(@before, @pairs.forward, key) {
+    if shared != 0 and olds is [from] and new_groups.get(shared) is some([to]) {
+      matches[from] = to
+    }
+  }
+
+  matches
 }
 
 // Returns the few lines that share the most rare features with this one.
@@ -180,10 +192,6 @@ fn could_be_edit(census: Census, before: Profile, after: Profile, likeness: Like
   }
 
   if before.features.is_empty() or after.features.is_empty() { return false }
-
-  // The same formulas point right at it, and it has the same label, as a subtotal would.
-  is_still_read = before.readers.ends != 0 and before.readers.ends == after.readers.ends
-  if is_still_read and likeness.texts > 0 { return true }
 
   // A sum's last row may have been deleted, and another inserted just outside its range.
   if before.readers.ranges != after.readers.ranges { return false }

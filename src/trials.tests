@@ -90,6 +90,25 @@ pub fn Trial.real_changes(self) -> Map<Text, Change> {
   changes
 }
 
+// Whether a range that didn't break seems to have been edited, though it only followed its cells.
+pub fn Trial.has_traceless_move(self) -> Bool {
+  @before.formula_spots().any(spot => {
+    @before.terms_at(spot) is [was]
+      and @after.terms_at(spot) is [now]
+      and now is not :broken
+      and @seems_edited(was, now)
+  })
+}
+
+// Whether a label has been deleted, and another like it is left.
+pub fn Trial.has_deleted_a_namesake(self) -> Bool {
+  @before.cells.any((spot, label) => {
+    label is :text(_)
+      and not @after.cells.has(spot)
+      and @after.cells.any((_, other) => other == label)
+  })
+}
+
 fn Trial.seems_edited(self, was: Term, now: Term) -> Bool {
   (old_one, old_other) = @before.corners(was) else panic("a first copy has nothing broken")
   (one, other) = @after.corners(now) else return true

@@ -3,9 +3,10 @@
 ## Open questions
 - SPEC.md doesn't say what a listing looks like. README.md defines one, with no defined names or tables.
 - Different histories can leave the same two listings, so "never" and "always" in rules 1 and 2 go by the simplest one:
-  - A row that's deleted, with another inserted in its place that has the same numbers (or, like it, none), is taken to have been renamed. So it isn't flagged as inserted.
-  - A move that leaves no trace looks like an edit of the range that followed it. That's so if only a blank row was moved, or if all of the range's old rows were then deleted.
+  - A row that's deleted, with another inserted in its place that has the same numbers (or, like it, none) or mostly the same formulas, is taken to have been renamed. So it isn't flagged as inserted.
+  - A move that leaves no trace looks like an edit of the range that followed it, and is called one. That's so if the range ends on a blank row and no row passed any but blank ones, or if none of the range's old rows is left in it.
 - Is extending a sum over a row that was inserted at its edge a change of logic? It's usually the right thing to do, so it's listed under "Ranges to check" instead.
+- Is `SUM(B2:D2)` a list of rows? It's taken for the total of one row, so a row that's inserted beside it isn't flagged.
 - Is `=B2+B3+B4` a sum? It has no range, so a row that's inserted beside it isn't flagged.
 
 ## Rules that must always hold
@@ -14,7 +15,8 @@
 3. Each old row pairs with at most one new row, and each new row with at most one old row. So do columns and sheets.
 4. No edit is hidden: every cell that differs from its partner, or has none, is in the report.
 5. If I'm told that none of the findings can reach my total, then it comes to the same in both copies.
-6. A listing that can't be read is refused, with its line number. No cell is skipped.
+6. A listing that can't be read is refused, with its line number. No cell is skipped, and no reference in a formula.
+7. A range that takes in an old row or column, or loses one that's still there, is always a finding, unless it followed cells that were pasted there.
 
 ## Other rules
 Listings
@@ -24,7 +26,8 @@ Listings
 Alignment
 - Sheets pair by name, and then by content if they were renamed. If each copy has one sheet, those pair.
 - Blank rows and columns aren't paired or listed. One that's filled in counts as inserted, and one that's cleared as deleted.
-- A reference that goes from one blank row or column to another isn't a change.
+- A reference that goes from one blank row or column to another isn't a change. A range whose end is dragged from a row that holds something onto blank rows has changed, unless they may have been inserted or sorted there.
+- Where rows or columns hold just the same things, a pairing that leaves fewer formulas changed is preferred. That search is limited, and is skipped above about 100,000 cells a copy.
 - Cells that were cut and pasted apart from their rows are recognized if they landed on blank cells and a formula followed them. Otherwise they're reported as removed, added or changed.
 - Changes of layout alone aren't findings, and exit with 0.
 
@@ -38,11 +41,12 @@ Ranges to check
 - Every range of several rows has its top and bottom edges checked, whatever its function, even across blank rows. So has a list of one cell, as in `SUM(B2)`, unless its formula is beside it in the same row.
 - It's flagged for a row that's inserted or duplicated there, and for one with amounts that's moved there. A blank row is flagged if it widened the gap to the range's old neighbor.
 - A column that's inserted at a range's edge is flagged only if it has amounts in the range's rows.
-- It isn't flagged if the same SUM takes the row in by another argument, or if both the formula and all the range's rows are new.
+- It isn't flagged if the same SUM takes the row in by another argument that's just a reference, or if both the formula and all the range's rows are new.
 - A range that gained or lost old cells as it followed a move is flagged. So is one that VLOOKUP, HLOOKUP, INDEX, NPV, IRR or MIRR reads by position, if the positions changed (for the first three, unless the formula has a MATCH).
 
 Totals
 - An edit reaches a total through the new copy's formulas, so none gets through a formula that was typed over. A removed cell reaches it through a formula that used to read it.
-- If a total depends on INDIRECT, OFFSET, a defined name, an unlisted sheet or the like, the report says that any edit may reach it.
-- If no finding reaches a total, but cells changed places in a range whose order may matter to it, the report says that the new layout may reach it.
+- A total of several cells is also reached by an amount of its own that was cleared, deleted or typed over with text.
+- If a total depends on INDIRECT, OFFSET, RAND, a defined name, an unlisted sheet, a range outside any function or the like, the report says that any edit may reach it.
+- If no finding reaches a total, but a range whose order or size may matter to it has changed in either, the report says that the new layout may reach it.
 - A label with no amounts to its right stands for those below it. A name that fits nothing is refused.

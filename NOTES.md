@@ -21,7 +21,7 @@
 ## Other rules
 Listings
 - A cell that's listed twice is refused. An address with no content is a blank cell, and spaces around content are ignored.
-- Cells before any heading are on Sheet1. A heading that comes again continues its sheet. The case of a sheet's name doesn't matter.
+- Cells before any heading are on Sheet1. A heading that comes again continues its sheet. The case of a sheet's name doesn't matter. More than 4,194,304 sheets are refused.
 
 Alignment
 - Sheets pair by name, and then by content if they were renamed. If each copy has one sheet, those pair.

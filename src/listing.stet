@@ -26,6 +26,9 @@ pub fn read(bytes: [u8]) -> Workbook {
 
     if text.starts_with("[") {
       sheet = add_sheet(edit names, edit sheets, read_heading(text, line_number))
+      if names.size > workbook.max_sheets {
+        fail ListingError { line_number, message: "there are too many sheets" }
+      }
     } else {
       home = sheet else add_sheet(edit names, edit sheets, default_sheet)
       entries.push(Entry { line_number, sheet: home, text })

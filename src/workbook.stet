@@ -48,7 +48,7 @@ pub data Stretch { start: Size, end: Size }
 
 // These keep a sort key within an Int. No row or column gets to `stride`, even one past a range.
 const stride = address.last_row + 2
-const max_sheets = 1 << 22
+pub const max_sheets = 1 << 22
 
 spec fn is_before(place: Place, sheet: Int, column: Int, row: Int) -> Bool {
   place.sheet < sheet

@@ -41,3 +41,10 @@ printf 'A1 Total\nB1 =SUM(C:XFD)\nXFD1048576 1\n' > old
 printf 'A1 Total\nB1 =SUM(C:XFD)\nXFD1048576 2\n' > corner
 compare corner
 expect_line '      through B1'
+
+# One sheet more than a cell's sort key has room for is refused.
+{ seq 1 4194305 | sed 's/.*/[&]/'; echo 'A1 1'; } > sheets
+code=0
+"$PROGRAM" sheets old 2> out || code=$?
+[ "$code" = 2 ] || { echo "sheets: expected exit code 2, but got $code"; exit 1; }
+expect_line 'sheetdiff: sheets:4194305: there are too many sheets'

@@ -135,7 +135,7 @@ pub fn Book.add_positional_formula(edit self, edit rng: Rng) {
   @cells[@any_spot(edit rng, @any_sheet(edit rng))] = :formula(function, terms)
 }
 
-fn Book.edit_lines(edit self, sheet: Int, axis: Axis, change: fn(edit List<Int>)) {
+pub fn Book.edit_lines(edit self, sheet: Int, axis: Axis, change: fn(edit List<Int>)) {
   if axis is :rows { change(edit @sheets[sheet].rows) } else { change(edit @sheets[sheet].columns) }
 }
 

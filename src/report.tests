@@ -1,6 +1,7 @@
 // Tries the rules in NOTES.md on workbooks that a simulated colleague has edited.
 import random
 import ./colleague { Labels, Step }
+import ./departments { Event }
 import ./trials { Style, Trial, deletions, every_step, fills, insertions, name_of, seeds, shifts }
 
 test "no formula is called changed after insertions and moves, even with no labels to go by" {
@@ -119,4 +120,20 @@ test "a copy has no findings against itself, however alike its lines are" {
   trial = Trial(each(0..seeds), each(Style.all), each(Labels.all), every_step)
   book = trial.copies.after
   expect write(Copies(book, book), []).text == "0 findings. 0 formulas only followed moved cells.\n"
+}
+
+test "identical lines neither explain an edit away nor make one up" {
+  set_time_limit(120s)
+  seed = each(0..seeds)
+  event = Event.all[seed % Event.all.size]
+  (trial, real) = departments.draw(seed, each(departments.Edit.all), event)
+  expect trial.changes() == real
+
+  // Every formula that's edited counts toward this total.
+  report = write(trial.copies, totals.find(trial.copies.after, "All")).text
+  (findings, some(reach)) = report.cut_text("What can reach") else panic("there's a total")
+  expect findings.contains(" moved to ") == event.is_move
+  for name, change in real {
+    if change is :logic { expect reach.contains("] {name.trim_prefix("Budget!")} (") }
+  }
 }

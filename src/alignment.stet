@@ -7,7 +7,9 @@ import ./line_map { LineMap }
 import ./matching
 import ./pairing { Pairing }
 import ./profile { Feature, Profile, Readers, mix }
+import ./repeats
 import ./sheets
+import ./signatures
 import ./workbook { Cell, Workbook }
 
 // Two or three rounds usually settle it, but lines that are all alike can go on trading partners.
@@ -206,7 +208,7 @@ fn Alignment.refine(edit self, before: Workbook, after: Workbook, axis: Axis) ->
   var has_changed = false
   for old_sheet, new_sheet in copy @sheets.forward {
     lines = @lines_to_pair(before, after, old_sheet, new_sheet, axis, sightings[new_sheet])
-    map = lines.map_of(axis, matching.match_lines(lines.olds, lines.news))
+    map = lines.map_of(axis, lines.guess(axis))
     is_settled = @lines(new_sheet, axis) is some(was) and was.pairing.forward == map.pairing.forward
     if not is_settled { has_changed = true }
     @maps[(new_sheet, axis)] = map
@@ -217,8 +219,10 @@ fn Alignment.refine(edit self, before: Workbook, after: Workbook, axis: Axis) ->
 
 // A sheet's rows, or its columns, that hold something in each copy, with the profile of each.
 data Lines {
+  old_cells: [Cell],
   old_lines: List<Line>,
   olds: List<Profile>,
+  new_cells: [Cell],
   new_lines: List<Line>,
   news: List<Profile>,
 }
@@ -232,11 +236,46 @@ fn Alignment.lines_to_pair(
   axis: Axis,
   sightings: [Sighting],
 ) -> Lines {
+  from before, after
+
   claim has_all_lines(result.new_lines, after, new_sheet, axis)
 
-  (old_lines, olds) = @profiles(before.cells_on(old_sheet), :before, axis, sightings)
-  (new_lines, news) = @profiles(after.cells_on(new_sheet), :after, axis, sightings)
-  Lines { old_lines, olds, new_lines, news }
+  (old_cells, new_cells) = (before.cells_on(old_sheet), after.cells_on(new_sheet))
+  (old_lines, olds) = @profiles(old_cells, :before, axis, sightings)
+  (new_lines, news) = @profiles(new_cells, :after, axis, sightings)
+  Lines { old_cells, old_lines, olds, new_cells, new_lines, news }
+}
+
+// Pairs the lines by their indexes.
+fn Lines.guess(self, axis: Axis) -> Pairing<Size> {
+  first = matching.match_lines(@olds, @news)
+  var put_back = Pairing<Size>()
+  for from, to in @with_repeats_in_place(axis, first).forward {
+    if first.new_of(from) != to { put_back.link(from, to) }
+  }
+
+  if put_back.forward.is_empty() { return first }
+
+  // A line that was taken for its double may have led its neighbors astray.
+  @with_repeats_in_place(axis, matching.match_lines(@olds, @news, put_back))
+}
+
+fn Lines.with_repeats_in_place(self, axis: Axis, take guess: Pairing<Size>) -> Pairing<Size> {
+  // Signatures take another pass over the cells, which most sheets can do without.
+  partners = List.filled_by(@olds.size, from => guess.new_of(from)).filter_map(to => to)
+  if partners.is_sorted() or (all_look_different(@olds) and all_look_different(@news)) {
+    return guess
+  }
+
+  repeats.keep_in_place(
+    repeats.Side { profiles: @olds, signatures: signatures.of_lines(@old_cells, axis, @old_lines) },
+    repeats.Side { profiles: @news, signatures: signatures.of_lines(@new_cells, axis, @new_lines) },
+    guess,
+  )
+}
+
+fn all_look_different(lines: [Profile]) -> Bool {
+  Set.of(lines.map(line => line.looks())).size == lines.size
 }
 
 // `matched` pairs the lines by their indexes.

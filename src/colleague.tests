@@ -158,6 +158,31 @@ fn Book.spots_in(self, axis: Axis, id: Int) -> List<Spot> {
   sheet.lines(axis.other()).map(across => Spot { row: across, column: across }.with_line(axis, id))
 }
 
+// Whether two lines have the same labels and numbers, and the same formulas over their own line or
+// over the same other cells.
+pub fn Book.are_identical(self, axis: Axis, one: Int, other: Int) -> Bool {
+  @spots_in(axis, one).all(spot => {
+    (mine, theirs) = (@cells.get(spot), @cells.get(spot.with_line(axis, other)))
+    some(:formula(function, terms)) = mine else return mine == theirs
+    some(:formula(its_function, its_terms)) = theirs else return false
+    if function != its_function or terms.size != its_terms.size { return false }
+    for nth, term in terms {
+      if not @reads_alike(axis, (one, term), (other, its_terms[nth])) { return false }
+    }
+
+    true
+  })
+}
+
+// Each term comes with the line that it's in.
+fn Book.reads_alike(self, axis: Axis, one: (Int, Term), other: (Int, Term)) -> Bool {
+  (a, b) = @corners(one.1) else return false
+  (c, d) = @corners(other.1) else return false
+  (mine, theirs) = (@between(axis, a, b), @between(axis, c, d))
+  @between(axis.other(), a, b) == @between(axis.other(), c, d)
+    and (mine == theirs or (mine == [one.0] and theirs == [other.0]))
+}
+
 pub fn Book.add_label(edit self, edit rng: Rng, spot: Spot, id: Int) {
   match @labels {
     :unique => @cells[spot] = :text("line {id}")

@@ -14,8 +14,13 @@ const window = 64
 
 type Matcher { before: [Profile], after: [Profile], pairs: Pairing<Size> }
 
-pub fn match_lines(before: [Profile], after: [Profile]) -> Pairing<Size> {
-  var matcher = Matcher { before, after, pairs: Pairing() }
+// Starts from the pairs that are `known`.
+pub fn match_lines(
+  before: [Profile],
+  after: [Profile],
+  take known: Pairing<Size> = Pairing.new(),
+) -> Pairing<Size> {
+  var matcher = Matcher { before, after, pairs: known }
   matcher.pair_unique(line => line.content)
   matcher.pair_unique(identity)
   matcher.pair_unique(line => profile.mix(line.content, line.readers.ends))

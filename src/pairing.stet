@@ -34,6 +34,16 @@ pub fn Pairing.relink(edit self, before: K, after: K) {
   @link(before, after)
 }
 
+// Links the two, and gives their earlier partners to each other.
+pub fn Pairing.exchange(edit self, before: K, after: K) {
+  if @new_of(before) == after { return }
+  (other_before, other_after) = (@old_of(after), @new_of(before))
+  @relink(before, after)
+  if other_before is some(one) and other_after is some(another) { @link(one, another) }
+}
+
+pub fn Pairing.inverse(self) -> Pairing<K> { Pairing { forward: @backward, backward: @forward } }
+
 // The harm that the type rules out: two old rows are never taken for the same new row.
 pub proof fn no_partner_is_shared(pairing: Pairing<Int>, one: Int, other: Int, after: Int) {
   require pairing.new_of(one) == after, pairing.new_of(other) == after

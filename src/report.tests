@@ -15,7 +15,10 @@ test "no formula is called changed after insertions and moves, even with no labe
   } else {
     // Two swapped rows with no labels and no readers may as well have had their numbers retyped.
     // And a move that left no trace can look like one of two identical rows.
-    expect trial.changes().count((_, change) => change is not :input) <= real.size
+    // A formula that followed an exchange of identical lines may be called changed.
+    excused = trial.touched_by_exchange()
+    expect trial.changes().count((name, change) => change is not :input and not excused.has(name))
+      <= real.size
   }
 }
 

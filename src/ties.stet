@@ -48,10 +48,13 @@ fn Alignment.improve(
       lines = @lines_to_pair(before, after, old_sheet, new_sheet, axis, sightings[new_sheet])
       guess = copy (@lines(new_sheet, axis) else continue)
       current = lines.indexes_of(guess.pairing)
-      for (from, to) in lines.ties(current, line => doubted.has((old_sheet, axis, line)), tries) {
+      ties = lines.ties(axis, current, line => doubted.has((old_sheet, axis, line)), tries)
+      for (from, to) in ties {
         if tries <= 0 { return false }
         tries -= 1
-        @maps[(new_sheet, axis)] = lines.map_of(axis, exchanged(copy current, from, to))
+        var exchanged = copy current
+        exchanged.exchange(from, to)
+        @maps[(new_sheet, axis)] = lines.map_of(axis, lines.with_repeats_in_place(axis, exchanged))
         if @count_changed_formulas(before, after) < changed { return true }
         if steps > 1 and @improve(before, after, changed, steps - 1, edit tries) { return true }
         @maps[(new_sheet, axis)] = guess
@@ -60,14 +63,6 @@ fn Alignment.improve(
   }
 
   false
-}
-
-// Links two lines, and gives their earlier partners to each other.
-fn exchanged(take pairs: Pairing<Size>, from: Size, to: Size) -> Pairing<Size> {
-  (other_from, other_to) = (pairs.old_of(to), pairs.new_of(from))
-  pairs.relink(from, to)
-  if other_from is some(one) and other_to is some(another) { pairs.link(one, another) }
-  pairs
 }
 
 fn Alignment.is_unchanged(self, cell: Cell, after: Workbook) -> Bool {
@@ -100,6 +95,7 @@ fn Alignment.doubted_lines(self, before: Workbook, after: Workbook) -> Set<(Size
 // it.
 fn Lines.ties(
   self,
+  axis: Axis,
   current: Pairing<Size>,
   is_doubted: fn(Line) -> Bool,
   limit: Int,
@@ -109,12 +105,19 @@ fn Lines.ties(
     if not line.features.is_empty() { by_looks.get_or_insert(line.looks(), []).push(index) }
   }
 
+  old_signatures = signatures.of_lines(@old_cells, axis, @old_lines)
   for from, line in @olds {
     if not is_doubted(@old_lines[from]) { continue }
     alike = by_looks.get(line.looks()) else continue
     for to in alike {
       if ties.size >= limit { return ties }
-      if current.new_of(from) != to { ties.push((from, to)) }
+
+      // Identical lines are never put out of order, not even along with the lines that read them.
+      is_trade = current.old_of(to) is some(other)
+        and old_signatures[other] == old_signatures[from]
+        and current.new_of(from) is some(partner)
+        and (from < other) == (partner < to)
+      if current.new_of(from) != to and not is_trade { ties.push((from, to)) }
     }
   }
 

@@ -100,6 +100,30 @@ pub fn Trial.has_traceless_move(self) -> Bool {
   })
 }
 
+// Returns the formulas that are in, or point right at, a line that has passed an identical one.
+pub fn Trial.touched_by_exchange(self) -> Set<Text> {
+  Set.of(
+    @before.formula_spots()
+      .filter(spot => {
+        corners = @before.terms_at(spot).filter_map(term => @before.corners(term))
+        @is_exchanged(spot)
+          or corners.any(((one, other)) => @is_exchanged(one) or @is_exchanged(other))
+      })
+      .map(spot => @after.name(spot))
+  )
+}
+
+fn Trial.is_exchanged(self, spot: Spot) -> Bool {
+  Axis.all.any(axis => {
+    id = spot.line(axis)
+    @before.is_used(axis, id) and @before.lines_with(axis, id).any(other => {
+      was_above = @before.position(axis, id) < @before.position(axis, other)
+      is_above = @after.position(axis, id) < @after.position(axis, other)
+      was_above != is_above and @before.are_identical(axis, id, other)
+    })
+  })
+}
+
 // Whether a label has been deleted, and another like it is left.
 pub fn Trial.has_deleted_a_namesake(self) -> Bool {
   @before.cells.any((spot, label) => {

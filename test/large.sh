@@ -36,6 +36,18 @@ if grep -qE '^(Changed inputs|Added cells|Removed cells)' out; then
   exit 1
 fi
 
+# Every second row is the same. One sum is cut short, and the first row is moved to the end.
+repeats() {
+  awk -v range="$1" '{ printf "A%d item %d\nB%d 7\n", NR, $1 % 2 ? $1 : 0, NR }
+  END { printf "A%d Total\nB%d =SUM(%s)\n", NR + 1, NR + 1, range }'
+}
+
+seq 1 50000 | repeats B3:B40000 > old
+{ seq 2 50000; echo 1; } | repeats B2:B19999 > repeated
+compare repeated
+expect_line '  old row 1 (item 1) moved to row 50000'
+expect_line '  [1] B50001 (Total): =SUM(B3:B40000) -> =SUM(B2:B19999)'
+
 # The far corner of a sheet costs no more than the near one.
 printf 'A1 Total\nB1 =SUM(C:XFD)\nXFD1048576 1\n' > old
 printf 'A1 Total\nB1 =SUM(C:XFD)\nXFD1048576 2\n' > corner

@@ -1,7 +1,9 @@
+import random
 import ./edits { Copies }
 import ./grids { book }
 import ./layout
 import ./names { Names }
+import ./trials
 
 // The changes of layout, and then the cells that changed.
 fn compared(before: Str, after: Str) -> Text {
@@ -67,4 +69,42 @@ test "a row is followed into the place that an identical one has visibly left" {
 test "rows whose formulas read different cells aren't identical, so they can trade places" {
   expect compared("a|1; b|2; r|=B1; r|=B2; t|=B3", "a|1; b|2; r|=B2; r|=B1; t|=B4")
     == "old row 3 (r) moved to row 4"
+}
+
+test "an item that moves to another department doesn't take its neighbors along" {
+  expect compared(
+    "a|1; p|7; r|5; Sum|=SUM(B1:B3); b|2; p|7; r|5; Sum|=SUM(B5:B7); t|=B7",
+    "a|1; b|2; p|7; r|5; Sum|=SUM(B1:B4); p|7; r|5; Sum|=SUM(B2:B7); t|=B7",
+  ) == "old row 5 (b) moved to row 2"
+}
+
+test "rows that only look alike don't trade places to excuse a sum that was cut short" {
+  rows = "a|5; b|6; Sum|=SUM(B1:B2); Sum|=SUM(B1:B3)"
+  expect compared("{rows}; t|=SUM(B2:B4)", "{rows}; t|=SUM(B2:B3)") == "logic B5"
+}
+
+test "if just one formula was pointed elsewhere, that's all, however alike the rows are" {
+  var rng = random.new(each(0..trials.seeds)), rows = ""
+  count = rng.between(4, 9)
+  for above in 0..count {
+    (one, other) = (1 + rng.below(max(above, 1)), 1 + rng.below(max(above, 1)))
+    contents: List<Text> = [
+      "5",
+      "5",
+      "6",
+      "=B{one}*2",
+      "=SUM(B{one}:B{other})",
+      "=SUM(B1:B{above})",
+    ]
+    rows.add("r|{contents[if above == 0 { 0 } else { rng.below(contents.size) }]}; ")
+  }
+
+  middle = rng.between(2, count - 1)
+  (first, last) = (rng.between(1, middle - 1), rng.between(middle + 1, count))
+  (was, now) = each(
+    ("B{first}", "B{last}"),
+    ("B{first}:B{last}", "B{first}:B{middle}"),
+    ("B{first}:B{last}", "B{middle}:B{last}"),
+  )
+  expect compared("{rows}t|=MAX({was})", "{rows}t|=MAX({now})") == "logic B{count + 1}"
 }

@@ -396,7 +396,7 @@ fn LineMap.is_deleted(self, line: Line) -> Bool {
 
 // Whether one old end of a range fits the new range. There's no telling where a deleted line went
 // first, or whether a blank one went along with some move, so those fit any range.
-fn LineMap.fits_end(self, end: Line, after: Span) -> Bool {
+pub fn LineMap.fits_end(self, end: Line, after: Span) -> Bool {
   partner = @pairing.new_of(end) else return true
   partner == after.first or partner == after.last
 }

@@ -15,7 +15,7 @@ fn Alignment.break_ties(edit self, before: Workbook, after: Workbook) {
   while tries > min_tries {
     tries -= 1
     changed = @count_changed_formulas(before, after)
-    if changed == 0 { return }
+    if changed.formulas == 0 { return }
 
     // It can take two exchanges in a chain of formulas that each read the one before.
     if not @improve(before, after, changed, 1, edit tries)
@@ -31,7 +31,7 @@ fn Alignment.improve(
   edit self,
   before: Workbook,
   after: Workbook,
-  changed: Int,
+  changed: Changes,
   steps: Int,
   edit tries: Int,
 ) -> Bool {
@@ -55,7 +55,7 @@ fn Alignment.improve(
         var exchanged = copy current
         exchanged.exchange(from, to)
         @maps[(new_sheet, axis)] = lines.map_of(axis, lines.with_repeats_in_place(axis, exchanged))
-        if @count_changed_formulas(before, after) < changed { return true }
+        if @count_changed_formulas(before, after).are_fewer_than(changed) { return true }
         if steps > 1 and @improve(before, after, changed, steps - 1, edit tries) { return true }
         @maps[(new_sheet, axis)] = guess
       }
@@ -65,21 +65,54 @@ fn Alignment.improve(
   false
 }
 
-fn Alignment.is_unchanged(self, cell: Cell, after: Workbook) -> Bool {
-  partner = after.cell_at(@new_place(cell.place) else return false) else return false
-  cell.looks_like(partner) and @references_follow(cell, partner)
+// Returns a cell's partner, unless it has changed.
+fn Alignment.unchanged_partner(self, cell: Cell, after: Workbook) -> read Cell? {
+  partner = try after.cell_at(try @new_place(cell.place))
+  if cell.looks_like(partner) and @references_follow(cell, partner) { partner } else { none }
+}
+
+data Changes {
+  formulas: Int = 0,
+  // Those, and the ones that only pass because a range may lose an end to a move.
+  inexact: Int = 0,
+}
+
+// If fewer changed formulas were enough, a made-up move could excuse a sum that was cut short.
+fn Changes.are_fewer_than(self, other: Changes) -> Bool {
+  @formulas < other.formulas and @inexact < other.inexact
 }
 
 // One that has lost its partner counts too, or it would pay to leave a changed formula unpaired.
-fn Alignment.count_changed_formulas(self, before: Workbook, after: Workbook) -> Int {
-  before.cells.count(cell => cell.has_logic() and not @is_unchanged(cell, after))
+fn Alignment.count_changed_formulas(self, before: Workbook, after: Workbook) -> Changes {
+  var changes = Changes {}
+  for cell in before.cells {
+    if not cell.has_logic() { continue }
+    partner = @unchanged_partner(cell, after)
+    if partner is none { changes.formulas += 1 }
+    if not (partner is some(now) and @has_kept_ends(cell, now)) { changes.inexact += 1 }
+  }
+
+  changes
+}
+
+// Whether each reference of an unchanged formula ends on the lines that it did, if they're left.
+fn Alignment.has_kept_ends(self, was: Cell, now: Cell) -> Bool {
+  for nth, reference in now.references() {
+    for axis in Axis.all {
+      map = @lines(reference.area.sheet, axis) else panic("the reference has followed its sheet")
+      (from, to) = (was.references()[nth].area.span(axis), reference.area.span(axis))
+      if not map.fits_end(from.first, to) or not map.fits_end(from.last, to) { return false }
+    }
+  }
+
+  true
 }
 
 // Returns the old lines of the cells that seem to have changed, and those that they read at an end.
 fn Alignment.doubted_lines(self, before: Workbook, after: Workbook) -> Set<(Size, Axis, Line)> {
   var doubted = Set<(Size, Axis, Line)>()
   for cell in before.cells {
-    if @is_unchanged(cell, after) { continue }
+    if @unchanged_partner(cell, after) is not none { continue }
     for area in [Area.of_place(cell.place)] + cell.references().map(reference => reference.area) {
       for axis in Axis.all {
         span = area.span(axis)

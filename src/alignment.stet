@@ -243,7 +243,13 @@ fn Alignment.lines_to_pair(
   (old_cells, new_cells) = (before.cells_on(old_sheet), after.cells_on(new_sheet))
   (old_lines, olds) = @profiles(old_cells, :before, axis, sightings)
   (new_lines, news) = @profiles(new_cells, :after, axis, sightings)
-  Lines { old_cells, old_lines, olds, new_cells, new_lines, news }
+  var lines = Lines { old_cells, old_lines, olds, new_cells, new_lines, news }
+  if @lines(new_sheet, axis) is none {
+    note_sources(old_cells, axis, lines.old_lines, edit lines.olds)
+    note_sources(new_cells, axis, lines.new_lines, edit lines.news)
+  }
+
+  lines
 }
 
 // Pairs the lines by their indexes.
@@ -396,6 +402,23 @@ fn Alignment.profiles(
   })
 
   (lines, profiles)
+}
+
+// Until lines are paired, what a formula reads can only be named by its labels.
+fn note_sources(cells: [Cell], axis: Axis, lines: [Line], edit profiles: [Profile]) {
+  indexes = Map.of_pairs(List.filled_by(lines.size, index => (lines[index], index)))
+  for cell in cells {
+    own = cell.place.line(axis)
+    for reference in cell.references() {
+      span = reference.area.span(axis)
+      if reference.area.sheet != cell.place.sheet or span.has(own) { continue }
+      reader = indexes.get(own) else panic("the line holds this cell")
+      for end in [span.first, span.last] {
+        wording = profiles[indexes.get(end) else continue].wording
+        add_hash(edit profiles[reader].sources, wording)
+      }
+    }
+  }
 }
 
 fn Alignment.shared_sheet(self, version: Version, sheet: Size) -> Size? {

@@ -24,6 +24,9 @@ pub fn match_lines(
   matcher.pair_unique(line => line.content)
   matcher.pair_unique(identity)
   matcher.pair_unique(line => profile.mix(line.content, line.readers.ends))
+
+  // Subtotals all look alike until the lines that they add up have been paired.
+  matcher.pair_unique(line => profile.mix(line.content, line.sources))
   matcher.pair_the_rest()
   in_place.prefer_edits(before, after, edit matcher.pairs)
 

@@ -28,6 +28,7 @@ pub data Profile {
   wording: u64,             // a hash of the text alone, which is 0 if there's none
   formulas: Int,
   readers: Readers,
+  sources: u64 = 0,  // a hash of the wording of the other lines that its formulas point at
 }
 
 pub fn Profile.new(take features: List<Feature>, readers: Readers = Readers {}) -> Profile {

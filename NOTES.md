@@ -1,13 +1,8 @@
 # Notes
 
 ## Open questions
-- SPEC.md doesn't say what a listing looks like. README.md defines one, with no defined names or tables.
-- Different histories can leave the same two listings, so "never" and "always" in rules 1 and 2 go by the simplest one:
-  - A row that's deleted, with another inserted in its place that has the same numbers (or, like it, none) or mostly the same formulas, is taken to have been renamed. So it isn't flagged as inserted.
-  - A move that leaves no trace looks like an edit of the range that followed it, and is called one. That's so if the range ends on a blank row and no row passed any but blank ones, or if none of the range's old rows is left in it.
-- Is extending a sum over a row that was inserted at its edge a change of logic? It's usually the right thing to do, so it's listed under "Ranges to check" instead.
-- Is `SUM(B2:D2)` a list of rows? It's taken for the total of one row, so a row that's inserted beside it isn't flagged.
-- Is `=B2+B3+B4` a sum? It has no range, so a row that's inserted beside it isn't flagged.
+- One of two identical rows has visibly moved, and a formula that read it now reads the one that seems to have stayed, or the reverse. Was it edited, or did both rows move, one into the other's place? They can't be paired so that neither has moved, so it's taken to have followed.
+- Two departments have visibly changed places, and their identical rows land where each other's were. Is that a traceless exchange? A row whose neighbors on both sides moved together is taken to have gone with them. One at the very edge of a block stays in its place.
 
 ## Rules that must always hold
 1. A formula whose references only followed moved cells is never called changed.
@@ -17,9 +12,17 @@
 5. If I'm told that none of the findings can reach my total, then it comes to the same in both copies.
 6. A listing that can't be read is refused, with its line number. No cell is skipped, and no reference in a formula.
 7. A range that takes in an old row or column, or loses one that's still there, is always a finding, unless it followed cells that were pasted there.
+8. Identical rows or columns are never reported as having only traded places. If they can be paired so that none of them has moved, they are, whatever points at them. Being pushed along by insertions or deletions isn't moving.
+9. A formula that's pointed from one such row to another, or a sum that's cut short of one, is changed logic, and reaches the totals that depend on it.
+
+Different histories can leave the same two listings, so these rules go by the simplest one:
+- A move that shows in the listings is followed. A formula that followed a traceless exchange of identical rows is called changed.
+- Any other move that leaves no trace looks like an edit of the range that followed it, and is called one. That's so if the range ends on a blank row and no row passed any but blank ones, or if none of the range's old rows is left in it.
+- A row that's deleted, with another inserted in its place that has the same numbers (or, like it, none) or mostly the same formulas, is taken to have been renamed. So it isn't flagged as inserted.
 
 ## Other rules
 Listings
+- A listing is as README.md defines it, with no defined names or tables.
 - A cell that's listed twice is refused. An address with no content is a blank cell, and spaces around content are ignored.
 - Cells before any heading are on Sheet1. A heading that comes again continues its sheet. The case of a sheet's name doesn't matter. More than 4,194,304 sheets are refused.
 
@@ -27,7 +30,9 @@ Alignment
 - Sheets pair by name, and then by content if they were renamed. If each copy has one sheet, those pair.
 - Blank rows and columns aren't paired or listed. One that's filled in counts as inserted, and one that's cleared as deleted.
 - A reference that goes from one blank row or column to another isn't a change. A range whose end is dragged from a row that holds something onto blank rows has changed, unless they may have been inserted or sorted there.
-- Where rows or columns hold just the same things, a pairing that leaves fewer formulas changed is preferred. That search is limited, and is skipped above about 100,000 cells a copy.
+- Rows are identical if they have the same labels and numbers, and the same formulas over their own row or over the same other cells. A running total from the same cell down to its own row counts, and it's enough to be identical in one copy. The same goes for columns.
+- If one of them has only changed places with its neighbor, it's paired as though the neighbor had moved.
+- Where rule 8 leaves a choice among rows or columns that look alike, a pairing that leaves fewer formulas changed is preferred, unless it only excuses a range that lost an end. That search is limited, and is skipped above about 100,000 cells a copy.
 - Cells that were cut and pasted apart from their rows are recognized if they landed on blank cells and a formula followed them. Otherwise they're reported as removed, added or changed.
 - Changes of layout alone aren't findings, and exit with 0.
 
@@ -40,6 +45,8 @@ Edits
 Ranges to check
 - Every range of several rows has its top and bottom edges checked, whatever its function, even across blank rows. So has a list of one cell, as in `SUM(B2)`, unless its formula is beside it in the same row.
 - It's flagged for a row that's inserted or duplicated there, and for one with amounts that's moved there. A blank row is flagged if it widened the gap to the range's old neighbor.
+- A sum that was extended over a row inserted at its edge is listed here, and isn't changed logic.
+- `SUM(B2:D2)` is the total of one row, and `=B2+B3+B4` has no range, so neither is flagged for a row that's inserted beside it.
 - A column that's inserted at a range's edge is flagged only if it has amounts in the range's rows.
 - It isn't flagged if the same SUM takes the row in by another argument that's just a reference, or if both the formula and all the range's rows are new.
 - A range that gained or lost old cells as it followed a move is flagged. So is one that VLOOKUP, HLOOKUP, INDEX, NPV, IRR or MIRR reads by position, if the positions changed (for the first three, unless the formula has a MATCH).

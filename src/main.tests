@@ -233,6 +233,13 @@ test "trouble exits with 2, and prints no report" with scenarios {
   })
 }
 
+test "a listing with CR line endings is refused, even if it begins with a comment" with scenarios {
+  with_listings("# Budget\rA1 5\rA2 =A1*2\r", "# Budget\rA1 5\rA2 7\r", () => {
+    expect run_command("old new")
+      == CommandResult { exit_code: 2, stderr: "sheetdiff: old:1: a line has to end with LF\n" }
+  })
+}
+
 test "a sum that's cut short of one of two identical rows has changed" with scenarios {
   before = listing_of(
     "Rent|900; Power|80; Phones|50; Sales total|=SUM(B1:B3); Travel|300; Phones|50; "

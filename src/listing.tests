@@ -130,6 +130,14 @@ test "a flaw is refused wherever it is" (lines: List<Drawn>, position: u8, flaw:
   expect outcome_of(texts.join("\n")) == :refused(index + 1)
 }
 
+test "no cell is skipped, however the lines end" (lines: List<(Drawn, Bool)>) {
+  text = lines.map(((line, is_cr)) => line.text() + if is_cr { "\r" } else { "\n" }).join("")
+  match outcome_of(text) {
+    :cells(cells) => expect Expected.cells(cells) == expected_of(lines.map(each => each.0))
+    :refused(_) => expect text.has('\r') or expected_of(lines.map(each => each.0)) is :refused(_)
+  }
+}
+
 // These make up lines that are right, wrong and nearly right.
 const scraps: List<Text> = [
   "\n",

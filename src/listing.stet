@@ -19,11 +19,11 @@ pub fn read(bytes: [u8]) -> Workbook {
   for raw in (bytes.strip_prefix("\u{feff}") else bytes).split('\n') {
     line_number += 1
     text = raw.trim().utf8() else fail ListingError { line_number, message: "the line isn't UTF-8" }
-    if text.is_empty() or text.starts_with("#") { continue }
     if text.has('\r') {
       fail ListingError { line_number, message: "a line has to end with LF" }
     }
 
+    if text.is_empty() or text.starts_with("#") { continue }
     if text.starts_with("[") {
       sheet = add_sheet(edit names, edit sheets, read_heading(text, line_number))
       if names.size > workbook.max_sheets {

@@ -132,6 +132,18 @@ test "each total shows the edits that can reach it" with scenarios {
   })
 }
 
+test "a total isn't passed over because its name fits something else too" with scenarios {
+  (grid, name, total) = each(
+    ("Item|Jan|Feb|||||Notes; Rent|900|2; H1|=B2+C2", "H1", "B3"),
+    ("Item|Total|2026|2027; Rent|=C2+D2|1|900", "Total", "B2"),
+    ("[A]; Item|Jan|Total; Rent|900|=B2*12; [B]; Pets|1; Total|=B1", "Total", "A!C2"),
+  )
+  with_listings(listing_of(grid), listing_of(grid.replace("900", "950")), () => {
+    expect run_command("old new -t {name}").stdout
+      .contains("What can reach {total} ({name})\n  [1] ")
+  })
+}
+
 test "a total of several cells is reached if one of them is gone" with scenarios {
   (row, finding) = each(
     ("Total|=B1|n/a|=D1", "[1] C2 (Total): =C1 -> n/a"),

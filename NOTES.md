@@ -56,4 +56,5 @@ Totals
 - A total of several cells is also reached by an amount of its own that was cleared, deleted or typed over with text.
 - If a total depends on INDIRECT, OFFSET, RAND, a defined name, an unlisted sheet, a range outside any function or the like, the report says that any edit may reach it.
 - If no finding reaches a total, but a range whose order or size may matter to it has changed in either, the report says that the new layout may reach it.
-- A label with no amounts to its right stands for those below it. A name that fits nothing is refused.
+- A label with no amounts to its right stands for those below it. One with amounts to its right, whose next cell down is an amount too, stands for both, as two totals.
+- A name such as H1 stands for that cell and for any such label. A name that fits nothing is refused.

@@ -34,19 +34,31 @@ pub fn find(book: Workbook, name: Str) -> List<Total> {
     if ids.is_empty() { none } else { Total { area, label: none, ids, scope: area } }
   })
 
-  if not by_address.is_empty() { return by_address }
-
   key = label_key(rest)
   labels = sheets.flat_map(sheet => book.cells_on(sheet)
     .filter(cell => { cell.content is :text(text) and label_key(text) == key }))
 
-  // "Total" often heads a column as well as a row. The row's amounts take in the column's.
-  in_rows = labels.filter_map(label => amounts_after(book, label, :columns))
-  if in_rows.is_empty() {
-    labels.filter_map(label => amounts_after(book, label, :rows))
-  } else {
-    in_rows
+  by_address + labels.flat_map(label => labeled_by(book, label))
+}
+
+// A label stands for the amounts to its right, or else for those below it. But a column's heading
+// can have years to its right, so a label whose next cell down is an amount stands for both.
+fn labeled_by(book: Workbook, label: Cell) -> List<Total> {
+  var found = List<Total>()
+  if amounts_after(book, label, :columns) is some(row) { found.push(row) }
+  if found.is_empty() or is_above_an_amount(book, label) {
+    if amounts_after(book, label, :rows) is some(column) { found.push(column) }
   }
+
+  found
+}
+
+// Cells are in order by column, so the next one down has the next id.
+fn is_above_an_amount(book: Workbook, label: Cell) -> Bool {
+  id = book.id_at(label.place) else panic("the label is one of the book's cells")
+  book.cells.get(id + 1) is some(next)
+    and (next.place.sheet, next.place.column) == (label.place.sheet, label.place.column)
+    and not next.is_text()
 }
 
 fn label_key(label: Str) -> Text { unicode.lower(unicode.trim(label).trim_suffix(":")) }

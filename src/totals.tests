@@ -9,7 +9,7 @@ expect found(each("Costs!B3", "costs!$b$3", "B3")) == "0/B3"
 expect found(each("'Ann''s'!B2", "Ann's!B2", "Ann's!total")) == "1/B2"
 expect found("B2") == "0/B2 1/B2"
 expect found("Costs!B3:C3") == "0/B3:C3"
-expect found("TOTAL") == "0/B3:D3 1/B2"
+expect found("TOTAL") == "0/B3:D3 0/D2:D3 1/B2"
 expect found("Net!") == "1/B1"
 expect found("Q1") == "0/B2:B3"
 expect found(each("Z9", "Nowhere!B2", "ok", "")) == ""

@@ -69,6 +69,12 @@ test "a sum is flagged even if it's new, edited, of one cell or on another sheet
     == "A1 omits inserted row 3"
 }
 
+test "a sum is flagged however its range is spelled" {
+  range = each("B1 : B2", "B1:Sheet1!B2", "sheet1!B1:Sheet1!B2", "Sheet1!B1:'Sheet1'!B2")
+  expect warnings_in("a|1; b|2; t|=SUM({range})", "a|1; b|2; x|9; t|=SUM({range})")
+    == "B4 omits inserted row 3"
+}
+
 test "a column of amounts inserted at an edge is flagged, and one of notes isn't" {
   before = "Jan|Feb|All; 1|2|=SUM(A2:B2)"
   expect warnings_in(before, "Jan|Feb|Mar|All; 1|2|3|=SUM(A2:B2)") == "D2 omits inserted column C"

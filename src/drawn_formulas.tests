@@ -105,11 +105,16 @@ fn written_area(edit rng: Rng, area: Area) -> Text {
   prefix = sheet_prefix(edit rng, area.sheet)
   (rows, columns) =
     (written_ends(edit rng, :rows, area.rows), written_ends(edit rng, :columns, area.columns))
-  if area.rows.count() == address.last_row { return "{prefix}{columns.join(":")}" }
-  if area.columns.count() == address.last_column { return "{prefix}{rows.join(":")}" }
+  colon = pick(edit rng, [":", ":", " :", ": ", " :\t"])
+  if area.rows.count() == address.last_row { return "{prefix}{columns.join(colon)}" }
+  if area.columns.count() == address.last_column { return "{prefix}{rows.join(colon)}" }
   start = "{prefix}{columns[0]}{rows[0]}"
   if area.is_single() and rng.below(4) > 0 { return start }
-  "{start}:{pick(edit rng, ["", "", prefix])}{columns[1]}{rows[1]}"
+
+  // Q1:Budget!B2 would be a run of sheets.
+  is_repeated = rng.below(2) == 0 and start.upper_ascii() != "Q1"
+  end_prefix = if is_repeated { sheet_prefix(edit rng, area.sheet) } else { "" }
+  "{start}{colon}{end_prefix}{columns[1]}{rows[1]}"
 }
 
 // With `is_moved`, each reference points somewhere else.

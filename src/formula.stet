@@ -190,7 +190,7 @@ fn Parser.read_error_value(edit self) {
     @input.skip_while(error_letters)
   }
 
-  if @input.eat("!") { _ = eat_area(edit @input, "", 0) } else { _ = @input.eat("?") }
+  if @input.eat("!") { _ = eat_area(edit @input, 0, (_, _) => false) } else { _ = @input.eat("?") }
   name = @input.text_since(start)
   if name == "#" { @note_blind_spot("a spilled range") }
   @add_name(name)
@@ -200,8 +200,8 @@ fn Parser.read_error_value(edit self) {
 fn Parser.read_operand(edit self, sheets: SheetIndex) {
   start = @input.offset()
   if eat_sheet_name(edit @input) is some(name) {
-    @read_sheet_reference(name, @input.text_since(start), sheets)
-  } else if eat_area(edit @input, "", @home) is some(area) {
+    @read_sheet_reference(name, sheets)
+  } else if @eat_home_area(sheets) is some(area) {
     @add_reference(area, @input.text_since(start))
   } else {
     word = eat_word(edit @input)
@@ -212,6 +212,16 @@ fn Parser.read_operand(edit self, sheets: SheetIndex) {
     whole = @input.text_since(start)
     if number.canonical(whole) is some(value) { @add_token(value) } else { @add_word(whole, start) }
   }
+}
+
+// B2:Budget!B9 is a range on the sheet Budget, but Jan:Budget!B:B is a run of sheets.
+fn Parser.eat_home_area(edit self, sheets: SheetIndex) -> Area? {
+  home = @home
+  eat_area(edit @input, home, (start, name) => {
+    sheets.get(sheet_key(name)) == home
+      and address.parse_place(start, home) is not none
+      and not sheets.has(sheet_key(start))
+  })
 }
 
 // A name that isn't a function's is a defined name or a table, which a listing doesn't have.
@@ -234,9 +244,9 @@ fn is_cut_at_exponent(word: Str) -> Bool {
 }
 
 // A sheet that isn't listed can't be aligned, so a reference to it is compared as it's written.
-fn Parser.read_sheet_reference(edit self, name: Str, prefix: Str, sheets: SheetIndex) {
+fn Parser.read_sheet_reference(edit self, name: Str, sheets: SheetIndex) {
   start = @input.offset()
-  area = eat_area(edit @input, prefix, 0)
+  area = eat_area(edit @input, 0, (_, again) => sheet_key(again) == sheet_key(name))
 
   // In a run of sheets, such as 'Week 1:Week 9'!B2, the reference goes by the last one.
   (first, last) = name.cut_last(':')
@@ -297,16 +307,19 @@ fn eat_sheet_name(edit input: scan.Scanner) -> Text? {
   name
 }
 
-// Reads a cell or a range, and otherwise leaves the input as it was. A range may repeat its sheet's
-// `prefix` after the colon.
-fn eat_area(edit input: scan.Scanner, prefix: Str, sheet: Size) -> Area? {
+// Reads a cell or a range, and otherwise leaves the input as it was. A range may name a sheet after
+// its colon, if `is_same_sheet` accepts its first end and that name.
+fn eat_area(edit input: scan.Scanner, sheet: Size, is_same_sheet: fn(Str, Str) -> Bool) -> Area? {
   var after_start = input
   start = eat_word(edit after_start)
   var after_end = after_start
+  after_end.skip_while(spaces)
   if after_end.eat(":") {
-    _ = after_end.eat(prefix)
+    after_end.skip_while(spaces)
+    is_elsewhere = eat_sheet_name(edit after_end) is some(name) and not is_same_sheet(start, name)
     end = eat_word(edit after_end)
-    if not is_at_call_or_sheet(after_end)
+    if not is_elsewhere
+        and not is_at_call_or_sheet(after_end)
         and address.parse_area("{start}:{end}", sheet) is some(area) {
       input = after_end
       return area

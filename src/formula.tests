@@ -15,6 +15,12 @@ test "references are found" {
   expect areas_in("A1:INDEX(B1:B9,2)") == "0/A1 0/B1:B9"
 }
 
+test "two ends on different sheets aren't one range" {
+  expect areas_in("SUM(A1:Dec!B2)") == "0/A1 2/B2"
+  expect areas_in("SUM(Dec!A1:Budget!B2)") == "2/A1 0/B2"
+  expect areas_in("SUM(Jan:Budget!B:B)") == "0/B:B"
+}
+
 test "what only looks like a reference isn't one" {
   expect areas_in(each(`"A1 ""B2"""`, "LOG10(1E+5)", "Costs[A1]", "Rate_A1", "#REF!A1")) == ""
   expect areas_in(each("Elsewhere!A1", "[Last year]Budget!A1", "Budget!#REF!")) == ""

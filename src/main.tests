@@ -177,6 +177,19 @@ test "a total that can't be traced in full is never called safe" with scenarios 
   })
 }
 
+test "nor is one whose function reads more cells than its last range names" with scenarios {
+  total = each(
+    `SUM(SUMIF(A1:A3,{"a","b"},B1))`,
+    `LOOKUP("b",A1:A3,B1)`,
+    `SUMIF(A1:A3,"b",INDEX(B1,1))`,
+    `SUMIF(INDEX(A1:A3,0),"b",B1)`,
+  )
+  rest = "c|3; t|={total}"
+  with_listings(listing_of("a|1; b|2; {rest}"), listing_of("a|1; b|7; {rest}"), () => {
+    expect run_command("old new -t t").stdout.contains("Any edit may reach it")
+  })
+}
+
 test "nor is a total that may depend on the order of its cells" with scenarios {
   rest = "; [B]; x|3; y|4; Weighted|=SUMPRODUCT(A!B1:B2,B1:B2); Plain|=SUM(A!B1:B2)"
   with_listings(listing_of("[A]; a|1; b|2{rest}"), listing_of("[A]; b|2; a|1{rest}"), () => {

@@ -91,3 +91,17 @@ test "an ordinary formula can be traced" {
   text = each("IF(TRUE,#N/A,1E3)", "SUMIF(A1:A9,C1)", "SUMIF(A1:A9,C1,B1:B9)", `"OFFSET("`)
   expect parsed(text).blind_spot is none
 }
+
+test "a function that sizes its last range by another is traced just if that names all it reads" {
+  wanted = each("C1", `"a,b"`, `{"a","b"}`, "\{1;2}", "MAX(C1,C2)", "(C1+C2)")
+  searched = each("A1:A9", "INDEX(A1:A9,0)", "1/(A1:A9=C1)", "1/(LEN(A1:A9)>C1)")
+  last =
+    each("B1:B9", "Dec!B2:B10", "B1", "B1:B8", "B1:J1", "(B1)", "INDEX(B1:B9,9)", "IF(C1,B1,D1)")
+  call = each(
+    "SUMIF({searched},{wanted},{last})",
+    "AverageIf({searched};{wanted};{last})",
+    "LOOKUP({wanted},{searched},{last})",
+  )
+  text = each(call, "E1+SUM(E2,{call},E3)")
+  expect (parsed(text).blind_spot is none) == (last is "B1:B9" | "Dec!B2:B10")
+}

@@ -54,7 +54,7 @@ Ranges to check
 Totals
 - An edit reaches a total through the new copy's formulas, so none gets through a formula that was typed over. A removed cell reaches it through a formula that used to read it.
 - A total of several cells is also reached by an amount of its own that was cleared, deleted or typed over with text.
-- If a total depends on INDIRECT, OFFSET, RAND, a defined name, an unlisted sheet, a range outside any function or the like, the report says that any edit may reach it.
+- If a total depends on INDIRECT, OFFSET, RAND, a defined name, an unlisted sheet, a range outside any function or the like, the report says that any edit may reach it. That includes a SUMIF, AVERAGEIF or LOOKUP whose third argument reads cells, and isn't just a range of the size that it searches.
 - If no finding reaches a total, but a range whose order or size may matter to it has changed in either, the report says that the new layout may reach it.
 - A label with no amounts to its right stands for those below it. One with amounts to its right, whose next cell down is an amount too, stands for both, as two totals.
 - A name such as H1 stands for that cell and for any such label. A name that fits nothing is refused.

@@ -11,7 +11,6 @@ pub data Reference {
   area: Area,
   is_written_as_range: Bool,  // true of B2:B2, and false of B2
   call: Call?,                // the innermost call that it's an argument of
-  argument: Int,              // which argument, from 0
   is_whole_argument: Bool,    // true in SUM(B2:B8), and false in SUM(B2:B8*2)
 }
 
@@ -54,11 +53,11 @@ const untraceable: List<Text> = [
 
 const argument_ends = ascii_set(",;)")
 
-// The innermost call at a bracket, and the argument that has been reached.
 data Bracket {
-  call: Call? = none,
-  argument: Int = 0,
-  is_call: Bool = false,  // false of one that only groups
+  call: Call?,    // the innermost one
+  is_call: Bool,  // false of one that only groups, or holds an array
+  // For each argument so far, how many of the formula's references come before it.
+  argument_starts: List<Size>,
 }
 
 type Parser {
@@ -89,20 +88,29 @@ pub fn parse(text: Str, home: Size, sheets: SheetIndex) -> Formula {
 
   if not parser.brackets.is_empty() { fail FormulaError.unbalanced }
   if parser.formula.shape.is_empty() { fail FormulaError.empty }
-  if has_uneven_sumif(parser.formula.references) {
-    parser.note_blind_spot("ranges of different sizes")
-  }
-
   take parser.formula
 }
 
-// SUMIF(A1:A9, "x", B1) adds up B1:B9, as the last range takes its size from the first.
-fn has_uneven_sumif(references: [Reference]) -> Bool {
-  conditional = references.filter(each => each.function() is "sumif" | "averageif")
-  conditional.group_by(each => each.call).any((_, call) => {
-    (first, last) = (call[0], call[call.size - 1])
-    last.argument == 2 and first.area.dimensions() != last.area.dimensions()
-  })
+// Whether a call that has just ended may read more than its third argument names. That takes its
+// size from the range that's searched, so SUMIF(A1:A9, "x", B1) adds up B1:B9.
+fn resizes_last_range(bracket: Bracket, references: [Reference]) -> Bool {
+  [first, second, third] = bracket.argument_starts else return false
+  call = bracket.call else return false
+  searched = match call.function {
+    "sumif" | "averageif" => references[first..second]
+    "lookup" => references[second..third]
+    else => return false
+  }
+
+  if third == references.size { return false }
+  [last] = references[third..] else return true
+  (height, width) = last.area.dimensions()
+  not (last.is_whole_argument
+    and last.call == call
+    and searched.any(each => each.area.dimensions() == (height, width))
+    and searched.all(
+      each => each.area.rows.count() <= height and each.area.columns.count() <= width
+    ))
 }
 
 fn Parser.note_blind_spot(edit self, what: Str) {
@@ -125,14 +133,14 @@ fn Parser.add_name(edit self, name: Str) {
   @add_token(unicode.lower(name))
 }
 
-fn Parser.innermost(self) -> Bracket { @brackets.last() else Bracket {} }
+fn Parser.innermost_call(self) -> Call? { (try @brackets.last()).call }
 
 fn Parser.add_reference(edit self, area: Area, written: Str) {
   @formula.is_constant = false
   is_written_as_range = written.has(':')
 
   // =B:B*2 reads the cell in its own row, or else spills into cells that aren't listed.
-  if @innermost().call is none and not area.is_single() {
+  if @innermost_call() is none and not area.is_single() {
     @note_blind_spot("a range outside a function")
   }
 
@@ -140,8 +148,7 @@ fn Parser.add_reference(edit self, area: Area, written: Str) {
   @formula.references.push(Reference {
     area,
     is_written_as_range,
-    call: @innermost().call,
-    argument: @innermost().argument,
+    call: @innermost_call(),
     is_whole_argument: @is_at_argument
       and @input.peek_byte() is some(next)
       and argument_ends.has(next),
@@ -152,25 +159,30 @@ fn Parser.add_reference(edit self, area: Area, written: Str) {
 
 fn Parser.read_symbol(edit self, symbol: u8) {
   _ = @input.next()
-  if symbol == '(' {
-    @brackets.push(
-      if @next_call.take() is some(call) {
-        Bracket { call, is_call: true }
-      } else {
-        Bracket { ..@innermost(), is_call: false }
-      }
-    )
+  if symbol is '(' | '{' {
+    call = @next_call.take()
+    @brackets.push(Bracket {
+      call: call else @innermost_call(),
+      is_call: call is not none,
+      argument_starts: [@formula.references.size],
+    })
   }
 
-  if (symbol == ',' or symbol == ';') and edit @brackets.last() is some(bracket) {
-    bracket.argument += 1
+  if symbol is ',' | ';' and edit @brackets.last() is some(bracket) {
+    bracket.argument_starts.push(@formula.references.size)
   }
 
-  if symbol == ')' and @brackets.pop() is none { fail FormulaError.unbalanced }
+  if symbol is ')' | '}' {
+    closed = @brackets.pop() else fail FormulaError.unbalanced
+    if closed.is_call and resizes_last_range(closed, @formula.references) {
+      @note_blind_spot("ranges of different sizes")
+    }
+  }
+
   if symbol == ':' { @note_blind_spot("a range that it works out") }
   if symbol == '@' { @note_blind_spot("the @ operator") }
   @add_token("{Char(symbol)}")
-  @is_at_argument = symbol is '(' | ',' | ';' and @innermost().is_call
+  @is_at_argument = symbol is '(' | ',' | ';' and @brackets.last()?.is_call == true
 }
 
 fn Parser.read_string(edit self) {

@@ -52,7 +52,7 @@ test "arithmetic on typed numbers is a constant" {
 test "a damaged formula is refused" {
   expect parsed(" ") fails FormulaError.empty
   expect parsed(each(`"a`, "'a!A1")) fails FormulaError.unclosed_quote
-  expect parsed(each("SUM(A1", ")(", "Costs[a")) fails FormulaError.unbalanced
+  expect parsed(each("SUM(A1", ")(", "Costs[a", "\{1,2")) fails FormulaError.unbalanced
   expect parsed("'a'A1") fails FormulaError.missing_bang
 }
 
@@ -88,7 +88,14 @@ test "what can't be traced is noted" {
 }
 
 test "an ordinary formula can be traced" {
-  text = each("IF(TRUE,#N/A,1E3)", "SUMIF(A1:A9,C1)", "SUMIF(A1:A9,C1,B1:B9)", `"OFFSET("`)
+  text = each(
+    "IF(TRUE,#N/A,1E3)",
+    "SUMIF(A1:A9,C1)",
+    "SUMIF(A1:A9,\{1,2})",
+    "LOOKUP(C1,\{0,5},\{1,2})",
+    "SUMIF(A1:A9,C1,B1:B9)",
+    `"OFFSET("`,
+  )
   expect parsed(text).blind_spot is none
 }
 

@@ -61,6 +61,11 @@ test "a row that's moved to an edge is flagged" {
   ) == "B4 omits moved row 3"
 }
 
+test "so is one that only had to pass the total to get there" {
+  expect warnings_in("a|1; b|2; t|=SUM(B1:B2); x|9", "a|1; b|2; x|9; t|=SUM(B1:B2)")
+    == "B4 omits moved row 3"
+}
+
 test "a sum is flagged even if it's new, edited, of one cell or on another sheet" {
   expect warnings_in("a|1; b|2", "a|1; b|2; x|9; t|=SUM(B1:B2)") == "B4 omits inserted row 3"
   expect warnings_in(costs, "Costs; a|1; b|2; x|9; t|=B4/SUM(B2:B3)") == "B5 omits inserted row 4"

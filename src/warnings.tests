@@ -66,6 +66,28 @@ test "so is one that only had to pass the total to get there" {
     == "B4 omits moved row 3"
 }
 
+// Each letter is a row of amounts, apart from t, which adds up the rows from a to b.
+fn summing_a_to_b(rows: Str) -> Text {
+  (first, last) = (rows.find('a') else panic("no a"), rows.find('b') else panic("no b"))
+  rows.char_list()
+    .map(row => if row == 't' { "t|=SUM(B{first + 1}:B{last + 1})" } else { "{row}|{Int(row)}" })
+    .join("; ")
+}
+
+test "any block that's cut and inserted at an edge is flagged, whatever it passed" {
+  rows = each("pqrsabtwxyz", "abtwxyz", "pqrsabt", "tpqabwxyz", "pabwtxyz")
+  (start, end) = (each(0..rows.size), each(1..=rows.size))
+  if start >= end or rows[start..end].find_in(ascii_set("abt")) is not none { return }
+  (block, rest) = (rows[start..end], rows[..start] + rows[end..])
+  (moved, neighbor) = each(
+    (rest.replace("a", "{block}a"), block[block.size - 1]),
+    (rest.replace("b", "b{block}"), block[0]),
+  )
+  if moved == rows { return }
+  row = 1 + (moved.find(neighbor) else panic("no row is lost"))
+  expect warnings_in(summing_a_to_b(rows), summing_a_to_b(moved)).contains("omits moved row {row}")
+}
+
 test "a sum is flagged even if it's new, edited, of one cell or on another sheet" {
   expect warnings_in("a|1; b|2", "a|1; b|2; x|9; t|=SUM(B1:B2)") == "B4 omits inserted row 3"
   expect warnings_in(costs, "Costs; a|1; b|2; x|9; t|=B4/SUM(B2:B3)") == "B5 omits inserted row 4"

@@ -44,7 +44,7 @@ Edits
 
 Ranges to check
 - Every range of several rows has its top and bottom edges checked, whatever its function, even across blank rows. So has a list of one cell, as in `SUM(B2)`, unless its formula is beside it in the same row.
-- It's flagged for a row that's inserted or duplicated there, and for one with amounts that's moved there. A blank row is flagged if it widened the gap to the range's old neighbor.
+- It's flagged for a row that's inserted or duplicated there, and for one with amounts that's moved there. That's any that has come between the range and its old neighbor, whichever of them the layout lists as moved. A blank row is flagged if it widened the gap to the range's old neighbor.
 - A sum that was extended over a row inserted at its edge is listed here, and isn't changed logic.
 - `SUM(B2:D2)` is the total of one row, and `=B2+B3+B4` has no range, so neither is flagged for a row that's inserted beside it.
 - A column that's inserted at a range's edge is flagged only if it has amounts in the range's rows.

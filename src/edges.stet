@@ -67,11 +67,24 @@ pub fn blanks_beside(map: LineMap, before: Span, after: Span) -> List<Span> {
 // Returns the lines that were cut from somewhere else and inserted next to a range. One that moved
 // together with the range isn't among them, and nor is one that was in it.
 pub fn moved_beside(map: LineMap, before: Span, after: Span) -> List<Line> {
-  map.after.edges(after).filter_map(((outside, inside)) => {
-    neighbor = try outside
-    is_stranger = inside?.run_end != neighbor.run_end and not before.has(neighbor.partner)
-    if is_stranger and map.moved.has(neighbor.partner) { neighbor.line } else { none }
-  })
+  if map.moved.is_empty() { return [] }
+  var found = List<Line>()
+  for side, (outside, inside) in map.after.edges(after) {
+    neighbor = outside else continue
+    if inside?.run_end == neighbor.run_end or before.has(neighbor.partner) { continue }
+
+    // Moving a line past others looks the same as moving them past it. So a line that has come
+    // between the range and its old neighbor counts, whichever of them is listed as moved.
+    has_come_between = match map.before.edges(before)[side].0 {
+      some(former) if side == 0 => former.partner < neighbor.line
+      some(former) => neighbor.line < former.partner
+      none => true
+    }
+
+    if has_come_between or map.moved.has(neighbor.partner) { found.push(neighbor.line) }
+  }
+
+  found
 }
 
 // Returns the inserted lines that a range reaches over, beyond the lines that were its ends.

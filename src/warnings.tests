@@ -66,6 +66,13 @@ test "so is one that only had to pass the total to get there" {
     == "B4 omits moved row 3"
 }
 
+test "a section that moves with its heading and its total isn't flagged" {
+  expect warnings_in(
+    "One; a|1; b|2; t|=SUM(B2:B3); Two; c|3; d|4; e|5; u|=SUM(B6:B8)",
+    "Two; c|3; d|4; e|5; u|=SUM(B2:B4); One; a|1; b|2; t|=SUM(B7:B8)",
+  ) == ""
+}
+
 // Each letter is a row of amounts, apart from t, which adds up the rows from a to b.
 fn summing_a_to_b(rows: Str) -> Text {
   (first, last) = (rows.find('a') else panic("no a"), rows.find('b') else panic("no b"))

@@ -71,6 +71,13 @@ test "references follow a pasted block, and the formulas in it" {
   ) == ""
 }
 
+test "a reference follows a blank cell of a pasted block" {
+  expect edits_in(
+    "a|1|x; b||y; c|3|z; t|=SUM(B1:B3); u|=B2",
+    "a||x|1; b||y; c||z|3; t|=SUM(D1:D3); u|=D2",
+  ) == ""
+}
+
 test "a copy isn't a cut, and a reference that stayed behind has changed" {
   expect edits_in("r|5; a|1|=B1", "r|5|5; a|1|=C1") == "added C1, logic C2"
   expect edits_in("r|5; a|1|=B1; b|2|=B1", "r||5; a|1|=C1; b|2|=B1") == "logic C3"

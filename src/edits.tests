@@ -1,4 +1,6 @@
+import ./address { Area, Place, Span }
 import ./grids { book }
+import ./listing
 
 fn edits_in(before: Str, after: Str) -> Text {
   copies = Copies(book(before), book(after))
@@ -76,6 +78,50 @@ test "a reference follows a blank cell of a pasted block" {
     "a|1|x; b||y; c|3|z; t|=SUM(B1:B3); u|=B2",
     "a||x|1; b||y; c||z|3; t|=SUM(D1:D3); u|=D2",
   ) == ""
+}
+
+// A sheet with a block of 3 by 3 cells, whose top left one is at `corner`. One formula reads all of
+// the block, and another reads `part`, which is counted from its corner.
+fn with_block(corner: Place, filled: [[Bool; 3]; 3], part: Area, is_part_first: Bool) -> Text {
+  var text = ""
+  for line in 2..=9 {
+    text.add("A{line} row {line}\n{Char('A' + u8(line - 1))}1 column {line}\n")
+  }
+
+  for down, row in filled {
+    for across, is_filled in row {
+      if is_filled {
+        text.add("{name_from(corner, down, across)} {3 * down + across}\n")
+      }
+    }
+  }
+
+  whole = "{name_from(corner, 0, 0)}:{name_from(corner, 2, 2)}"
+  start = name_from(corner, part.rows.first - 1, part.columns.first - 1)
+  end = name_from(corner, part.rows.last - 1, part.columns.last - 1)
+  (whole_row, part_row) = if is_part_first { (12, 11) } else { (11, 12) }
+  text + "A{whole_row} =SUM({whole})\nA{part_row} =MAX({start}:{end})\n"
+}
+
+fn name_from(corner: Place, down: Int, across: Int) -> Text {
+  Place { ..corner, row: corner.row + down, column: corner.column + across }.name()
+}
+
+test "a reference to any part of a pasted block follows it" (
+  filled: [[Bool; 3]; 3],
+  ends: [u8; 4],
+) {
+  if not filled.any(row => row.has(true)) { return }
+  rows = Span.between(1 + ends[0] % 3, 1 + ends[1] % 3)
+  part = Area { sheet: 0, rows, columns: Span.between(1 + ends[2] % 3, 1 + ends[3] % 3) }
+  is_part_first = each(true, false)
+  from = Place { sheet: 0, row: 3, column: 3 }
+  to = Place { sheet: 0, row: each(2, 3, 4, 7), column: each(2, 3, 7) }
+  copies = Copies(
+    listing.read(with_block(from, filled, part, is_part_first)),
+    listing.read(with_block(to, filled, part, is_part_first)),
+  )
+  expect find_edits(copies) == []
 }
 
 test "a copy isn't a cut, and a reference that stayed behind has changed" {

@@ -33,7 +33,7 @@ Alignment
 - Rows are identical if they have the same labels and numbers, and the same formulas over their own row or over the same other cells. A running total from the same cell down to its own row counts, and it's enough to be identical in one copy. The same goes for columns.
 - If one of them has only changed places with its neighbor, it's paired as though the neighbor had moved.
 - Where rule 8 leaves a choice among rows or columns that look alike, a pairing that leaves fewer formulas changed is preferred, unless it only excuses a range that lost an end. That search is limited, and is skipped above about 100,000 cells a copy.
-- Cells that were cut and pasted apart from their rows are recognized if they landed on blank cells and a formula followed them. Otherwise they're reported as removed, added or changed.
+- Cells that were cut and pasted apart from their rows are recognized if they landed on blank cells and a formula followed them. Otherwise they're reported as removed, added or changed. A reference can follow any part of a block that's recognized, even a blank part.
 - Changes of layout alone aren't findings, and exit with 0.
 
 Edits

@@ -80,6 +80,13 @@ test "a reference follows a blank cell of a pasted block" {
   ) == ""
 }
 
+test "but not if it's pointed at another blank cell there" {
+  expect edits_in(
+    "a|1|x; b||y; c||z; t|=SUM(B1:B3); u|=B2",
+    "a||x|1; b||y; c||z; t|=SUM(D1:D3); u|=D3",
+  ) == "logic B5"
+}
+
 // A sheet with a block of 3 by 3 cells, whose top left one is at `corner`. One formula reads all of
 // the block, and another reads `part`, which is counted from its corner.
 fn with_block(corner: Place, filled: [[Bool; 3]; 3], part: Area, is_part_first: Bool) -> Text {

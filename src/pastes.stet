@@ -10,6 +10,7 @@ pub fn add_pastes(before: Workbook, after: Workbook, edit alignment: Alignment) 
 
   // A formula that turns out to have been pasted has a new partner, so it's looked at again.
   var pending = List.filled_by(before.cells.size, id => Size(id))
+  var unexplained = Set<(Area, Area)>()
   while pending.pop() is some(id) {
     was = before.cells[id]
     if was.references().is_empty() { continue }
@@ -18,7 +19,11 @@ pub fn add_pastes(before: Workbook, after: Workbook, edit alignment: Alignment) 
     for nth, reference in was.references() {
       (from, to) = (reference.area, now.references()[nth].area)
       if alignment.follows(from, to) { continue }
-      moves = pasted_cells(before, after, alignment, from, to) else continue
+      moves = pasted_cells(before, after, alignment, from, to) else {
+        _ = unexplained.add((from, to))
+        continue
+      }
+
       for (source, _) in moves {
         if not alignment.pasted.forward.has(source) {
           pending.push(before.id_at(source) else panic("only cells are pasted"))
@@ -28,6 +33,22 @@ pub fn add_pastes(before: Workbook, after: Workbook, edit alignment: Alignment) 
       alignment.add_paste(from, to, moves)
     }
   }
+
+  // A part of a block may show no paste by itself, as when it's blank.
+  blocks = alignment.pasted_areas.keys().filter(((from, _)) => not from.is_single())
+  for (from, to) in unexplained {
+    if blocks.any(block => is_same_part(block, from, to)) { alignment.add_paste(from, to, []) }
+  }
+}
+
+// Whether two areas are the same part of a block, before and after it was pasted.
+fn is_same_part(block: (Area, Area), from: Area, to: Area) -> Bool {
+  (source, target) = block
+  source.covers(from)
+    and target.covers(to)
+    and from.dimensions() == to.dimensions()
+    and from.rows.first - source.rows.first == to.rows.first - target.rows.first
+    and from.columns.first - source.columns.first == to.columns.first - target.columns.first
 }
 
 // Returns where each cell went, if one area's cells are now in the other.

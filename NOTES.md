@@ -32,7 +32,9 @@ Alignment
 - A reference that goes from one blank row or column to another isn't a change. A range whose end is dragged from a row that holds something onto blank rows has changed, unless they may have been inserted or sorted there.
 - Rows are identical if they have the same labels and numbers, and the same formulas over their own row or over the same other cells. A running total from the same cell down to its own row counts, and it's enough to be identical in one copy. The same goes for columns.
 - If one of them has only changed places with its neighbor, it's paired as though the neighbor had moved.
-- Where rule 8 leaves a choice among rows or columns that look alike, a pairing that leaves fewer formulas changed is preferred, unless it only excuses a range that lost an end. That search is limited, and is skipped above about 100,000 cells a copy.
+- Where rule 8 leaves a choice among rows or columns that look alike, a pairing that leaves fewer formulas changed is preferred, unless it only excuses a range that lost an end.
+- Rows or columns with repeated labels are taken to have stayed in order and had their numbers retyped, if that leaves fewer formulas changed or flagged, and is simpler than the moves or renames that their numbers suggest.
+- The searches for those two pairings are limited, and are skipped above about 100,000 cells a copy.
 - Cells that were cut and pasted apart from their rows are recognized if they landed on blank cells and a formula followed them. Otherwise they're reported as removed, added or changed. A reference can follow any part of a block that's recognized, even a blank part.
 - Changes of layout alone aren't findings, and exit with 0.
 

@@ -1,6 +1,6 @@
 // Aligns the rows and columns of two copies. Rows are easier to recognize once columns are paired,
 // and the other way around, so this goes back and forth until neither changes.
-part ties
+part label_order, ties
 
 import ./address { Area, Axis, Line, Place, Span }
 import ./line_map { LineMap }
@@ -45,6 +45,7 @@ pub fn Alignment.new(before: Workbook, after: Workbook) -> Alignment {
 
   var alignment = Alignment.first_guess(before, after)
   alignment.break_ties(before, after)
+  alignment.try_label_order(before, after)
   alignment
 }
 

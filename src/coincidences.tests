@@ -43,7 +43,8 @@ fn budget(edit rng: Rng, sizes: [Int], columns: [Text], has_new_item: Bool) -> T
 }
 
 test "whatever numbers are retyped, no formula is called changed or flagged" {
-  var rng = random.new(each(0..seeds))
+  // In seed 16033, an item has both of its neighbor's old numbers.
+  var rng = random.new(if each(true, false) { each(0..seeds) } else { 16033 })
   sizes = List.filled_by(rng.between(2, 4), _ => rng.between(1, items.size))
   columns = months[..each(1, 2)]
   before = book(budget(edit rng, sizes, columns, has_new_item: false))

@@ -8,10 +8,14 @@ const max_tie_work = 1_000_000
 // It takes about this many just to find the ties.
 const min_tries = 4
 
+fn max_tries(before: Workbook, after: Workbook) -> Int {
+  max_tie_work / (1 + before.cells.size + after.cells.size)
+}
+
 fn Alignment.break_ties(edit self, before: Workbook, after: Workbook) {
   claim if (old self).covers(after, :rows) { @covers(after, :rows) }
 
-  var tries = max_tie_work / (1 + before.cells.size + after.cells.size)
+  var tries = max_tries(before, after)
   while tries > min_tries {
     tries -= 1
     changed = @count_changed_formulas(before, after)

@@ -3,6 +3,14 @@
 ## Open questions
 - One of two identical rows has visibly moved, and a formula that read it now reads the one that seems to have stayed, or the reverse. Was it edited, or did both rows move, one into the other's place? They can't be paired so that neither has moved, so it's taken to have followed.
 - Two departments have visibly changed places, and their identical rows land where each other's were. Is that a traceless exchange? A row whose neighbors on both sides moved together is taken to have gone with them. One at the very edge of a block stays in its place.
+- Does a listing have the cells that a formula spills into? If `=SORT(B1:B3)` fills cells that aren't listed, they're taken for blank, and a total that reads them can be called safe when it isn't. So can `=ROUND(Data!B:B,0)`, where it means the cell in its own row, and that row has moved. The alternative is to call such totals untraceable.
+- Should `SUM(Jan:Dec!B2:B9)` be checked on every sheet of its run? A listing needn't give the sheets' order, so only Dec is. A row inserted at the edge on Jan isn't flagged, and renaming Jan is changed logic.
+- Should Google Sheets' `B2:B` be read as a range? It's taken for B2 and a name, so it's changed logic when its column moves.
+- Should more kinds of cut and paste be followed? A formula is called changed if it followed a cell that was pasted over another, a range's end that was pasted further along, or cells that were shifted down in just one of two tables that stand side by side. A cell that's inserted that way isn't flagged at an edge.
+- Should more be flagged at an edge? A column that's moved there isn't, nor a moved block whose nearest row is only a heading, nor an old row that has a note or a formula and is then filled in.
+- Is a row new, if one with the same label was deleted? It may be taken for that row, retyped. At a range's edge, the sum is then changed logic, or is flagged only in the columns where the row has amounts.
+- Is it an edit to change only which blank rows a formula reads? Pointing it from one to another is no finding, though nothing else has changed. Cutting `SUM(B2:B20)` back to its last item is at most a warning that blank rows were inserted.
+- Should sheets that swapped names be paired by what they hold? They're paired by name, so nearly all of their cells are reported.
 
 ## Rules that must always hold
 1. A formula whose references only followed moved cells is never called changed.

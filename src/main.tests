@@ -425,3 +425,46 @@ test "rows that differ are followed when they trade places" with scenarios {
     }
   })
 }
+
+test "a total that reads a cell that a formula may spill into isn't called safe" with scenarios {
+  before = listing_of(
+    "Rent|900||=SORT(B1:B3); Power|75; Phones|40; ; Largest|=D3; "
+      + `Utilities|=ROUND(SUM(B2:B3),0)+VLOOKUP("Power",A2:B3,2,FALSE)`
+  )
+  with_listings(before, before.replace("900", "950"), () => {
+    expect run_command("old new --total Largest --total Utilities") == CommandResult {
+      exit_code: 1,
+      stdout: """
+        Changed inputs
+          [1] B1 (Rent): 900 -> 950
+
+        What can reach B5 (Largest)
+          Any edit may reach it: D1 may spill, which can't be traced.
+
+        What can reach B6 (Utilities)
+          none of the findings
+
+        1 finding. 0 formulas only followed moved cells.
+
+        """,
+    }
+  })
+}
+
+test "nor is one that may mean its own row of a column" with scenarios {
+  before =
+    listing_of("[Data]; Rent|900; Power|75; Phones|40; [Summary]; Title; Pick|=ROUND(Data!B:B,0)")
+  after =
+    listing_of("[Data]; Rent|900; Power|75; Phones|40; [Summary]; ; Title; Pick|=ROUND(Data!B:B,0)")
+  with_listings(before, after, () => {
+    expect run_command("old new --total Pick") == CommandResult {
+      stdout: """
+        What can reach Summary!B3 (Pick)
+          Any edit may reach it: Summary!B3 may spill, which can't be traced.
+
+        0 findings. 0 formulas only followed moved cells.
+
+        """,
+    }
+  })
+}

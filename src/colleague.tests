@@ -33,6 +33,8 @@ pub table Function | start: Str    | separator: Str | end: Str {
   not_one          | "COUNTIF("    | ""             | ",\"<>1\")"
   first            | "INDEX("      | ""             | ",1,1)"
   height           | "ROWS("       | ""             | ")"
+  spilled          | "ABS("        | ""             | ")"
+  own_row          | "ROUND("      | ""             | ",0)"
 }
 
 pub type Value = text(Text) | number(Int) | formula(Function, List<Term>)
@@ -133,6 +135,19 @@ pub fn Book.add_positional_formula(edit self, edit rng: Rng) {
   }
 
   @cells[@any_spot(edit rng, @any_sheet(edit rng))] = :formula(function, terms)
+}
+
+// Types a formula that copies a range into the blank cells from its own on, or one that takes a
+// whole column to mean its own row. Some cells are cleared to make room.
+pub fn Book.add_spilling_formula(edit self, edit rng: Rng) {
+  (sheet, home) = (@any_sheet(edit rng), @any_sheet(edit rng))
+  (one, other) = (@any_spot(edit rng, sheet), @any_spot(edit rng, sheet))
+  for _ in 0..rng.below(6) { _ = @cells.swap_remove(@any_spot(edit rng, home)) }
+  @cells[@any_spot(edit rng, home)] = if rng.below(3) == 0 {
+    :formula(:own_row, [:whole_column(one.column)])
+  } else {
+    :formula(:spilled, [:range(one, other)])
+  }
 }
 
 pub fn Book.edit_lines(edit self, sheet: Int, axis: Axis, change: fn(edit List<Int>)) {
@@ -418,17 +433,41 @@ pub fn Book.listing(self) -> Text {
 // Calculates every cell, by name. One that's broken or on a cycle, or reads such a cell, is left
 // out. Text counts as 0, and arithmetic wraps.
 pub fn Book.calculate(self) -> Map<Text, Int> {
+  book = @with_spills()
   var known = Map<Spot, Int>()
   loop {
     count = known.size
-    for spot, value in @cells {
-      if not known.has(spot) and @value_of(value, known) is some(amount) { known[spot] = amount }
+    for spot, value in book.cells {
+      if not known.has(spot) and book.value_of(spot, value, known) is some(amount) {
+        known[spot] = amount
+      }
     }
 
     if known.size == count {
       return Map.of_pairs(known.map((spot, amount) => (@name(spot), amount)))
     }
   }
+}
+
+// Fills in the blank cells that formulas spill into, which the listing leaves out.
+fn Book.with_spills(self) -> Book {
+  var book = self
+  for spot, value in @cells {
+    :formula(:spilled, [term]) = value else continue
+    (one, other) = @corners(term) else continue
+    for down, row in @between(:rows, one, other) {
+      for across, column in @between(:columns, one, other) {
+        target = Spot {
+          row: @neighbor(:rows, spot.row, down) else continue,
+          column: @neighbor(:columns, spot.column, across) else continue,
+        }
+
+        _ = book.cells.get_or_insert(target, :formula(:sum, [:cell(Spot { row, column })]))
+      }
+    }
+  }
+
+  book
 }
 
 // Returns the opposite corners of what a term reads.
@@ -464,7 +503,7 @@ fn total(amounts: [Int]) -> Int {
   sum
 }
 
-fn Book.value_of(self, value: Value, known: Map<Spot, Int>) -> Int? {
+fn Book.value_of(self, spot: Spot, value: Value, known: Map<Spot, Int>) -> Int? {
   :formula(function, terms) = value else return if value is :number(number) { number } else { 0 }
   var lists = List<List<Int>>()
   for term in terms { lists.push(try @amounts_in(term, known)) }
@@ -476,7 +515,8 @@ fn Book.value_of(self, value: Value, known: Map<Spot, Int>) -> Int? {
     }
     :plus_one => total(lists[0]) +% lists[0].size
     :not_one => lists[0].count(amount => amount != 1)
-    :first => lists[0][0]
+    :first | :spilled => lists[0][0]
+    :own_row => lists[0].get(@position(:rows, spot.row)) else 0
     :height => {
       (one, other) = try @corners(terms[0])
       @between(:rows, one, other).size

@@ -83,7 +83,18 @@ test "a total that no finding reaches comes to the same, whatever was done" {
   var rng = random.new(each(0..seeds))
   var book = trials.draw(edit rng, each(Style.all), each(Labels.all))
   for _ in 0..rng.below(4) { book.add_positional_formula(edit rng) }
-  Trial { before, after, copies } = Trial.editing(edit rng, book, every_step)
+  expect_safe_totals_to_agree(Trial.editing(edit rng, book, every_step))
+}
+
+test "it does so even where formulas spill into cells that aren't listed" {
+  var rng = random.new(each(0..seeds))
+  var book = trials.draw(edit rng, each(Style.all), :unique)
+  for _ in 0..rng.between(1, 2) { book.add_spilling_formula(edit rng) }
+  expect_safe_totals_to_agree(Trial.editing(edit rng, book, every_step))
+}
+
+fn expect_safe_totals_to_agree(trial: Trial) {
+  Trial { before, after, copies } = trial
   (old_values, new_values) = (before.calculate(), after.calculate())
   found = find_all(copies)
   for id, cell in copies.after.cells {

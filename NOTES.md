@@ -3,7 +3,6 @@
 ## Open questions
 - One of two identical rows has visibly moved, and a formula that read it now reads the one that seems to have stayed, or the reverse. Was it edited, or did both rows move, one into the other's place? They can't be paired so that neither has moved, so it's taken to have followed.
 - Two departments have visibly changed places, and their identical rows land where each other's were. Is that a traceless exchange? A row whose neighbors on both sides moved together is taken to have gone with them. One at the very edge of a block stays in its place.
-- Does a listing have the cells that a formula spills into? If `=SORT(B1:B3)` fills cells that aren't listed, they're taken for blank, and a total that reads them can be called safe when it isn't. So can `=ROUND(Data!B:B,0)`, where it means the cell in its own row, and that row has moved. The alternative is to call such totals untraceable.
 - Should `SUM(Jan:Dec!B2:B9)` be checked on every sheet of its run? A listing needn't give the sheets' order, so only Dec is. A row inserted at the edge on Jan isn't flagged, and renaming Jan is changed logic.
 - Should Google Sheets' `B2:B` be read as a range? It's taken for B2 and a name, so it's changed logic when its column moves.
 - Should more kinds of cut and paste be followed? A formula is called changed if it followed a cell that was pasted over another, a range's end that was pasted further along, or cells that were shifted down in just one of two tables that stand side by side. A cell that's inserted that way isn't flagged at an edge.
@@ -17,7 +16,7 @@
 2. A sum that leaves out a row inserted at the edge of its range is always flagged.
 3. Each old row pairs with at most one new row, and each new row with at most one old row. So do columns and sheets.
 4. No edit is hidden: every cell that differs from its partner, or has none, is in the report.
-5. If I'm told that none of the findings can reach my total, then it comes to the same in both copies.
+5. If I'm told that none of the findings can reach my total, then it comes to the same in both copies, even where spilled cells aren't listed.
 6. A listing that can't be read is refused, with its line number. No cell is skipped, and no reference in a formula.
 7. A range that takes in an old row or column, or loses one that's still there, is always a finding, unless it followed cells that were pasted there.
 8. Identical rows or columns are never reported as having only traded places. If they can be paired so that none of them has moved, they are, whatever points at them. Being pushed along by insertions or deletions isn't moving.
@@ -65,6 +64,9 @@ Totals
 - An edit reaches a total through the new copy's formulas, so none gets through a formula that was typed over. A removed cell reaches it through a formula that used to read it.
 - A total of several cells is also reached by an amount of its own that was cleared, deleted or typed over with text.
 - If a total depends on INDIRECT, OFFSET, RAND, a defined name, an unlisted sheet, a range outside any function or the like, the report says that any edit may reach it. That includes a SUMIF, AVERAGEIF or LOOKUP whose third argument reads cells, and isn't just a range of the size that it searches.
+- A formula may spill if it makes a list, as SEQUENCE or `{1,2}` does, or has a range, outside every function that's known to make one value of it. So may one with a defined name, INDIRECT or OFFSET there, which could be a range.
+- That goes by the argument, so a SUMIF with a range of criteria may spill. INDEX gives one value only if each position that it needs is a typed number above 0 or a MATCH, and XLOOKUP only if its two ranges are the same size.
+- A total is never safe if, in either copy, it depends on such a formula, or on a blank cell of that formula's sheet that's neither above it nor left of it. A blank cell in the total's own range counts. The report says that the formula may spill, and calls it "old" if that only matters in the old copy. Any other reason why a total can't be traced comes first.
 - If no finding reaches a total, but a range whose order or size may matter to it has changed in either, the report says that the new layout may reach it.
 - A label with no amounts to its right stands for those below it. One with amounts to its right, whose next cell down is an amount too, stands for both, as two totals.
 - A name such as H1 stands for that cell and for any such label. A name that fits nothing is refused.

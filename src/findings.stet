@@ -4,6 +4,7 @@ part findings_lemmas
 import ./address { Area, Line }
 import ./edits { Copies, Edit }
 import ./reach { Link, Trace }
+import ./spills
 import ./totals { Total }
 import ./warnings { Warning }
 
@@ -94,8 +95,42 @@ pub fn link_of(copies: Copies, finding: Finding, total: Total, trace: Trace) -> 
   if total.used_to_have(copies, old_id) { :is_total } else { none }
 }
 
-// The ids are of formulas that the total depends on.
-pub type Verdict = untraceable(new_ids: List<Size>) | reached | reshuffled(new_id: Size) | safe
+// A formula that a total can't be traced through.
+pub type Obstacle = blind_spot(new_id: Size) | spill(new_id: Size) | old_spill(old_id: Size)
+
+pub type Verdict = untraceable(List<Obstacle>) | reached | reshuffled(new_id: Size) | safe
+
+// Whether a cell and its partner don't spill, and read no blank cell that another may spill into.
+spec fn is_free_of_spills(copies: Copies, new_id: Size) -> Bool {
+  new_id < copies.after.cells.size
+    and spills.is_untouched(copies.after, new_id)
+    and if copies.old_id(new_id) is some(old_id) { spills.is_untouched(copies.before, old_id) }
+}
+
+// Each formula comes once, even if it's in both copies.
+fn obstacles(copies: Copies, total: Total, traced: [Size]) -> List<Obstacle> {
+  claim if result.is_empty() {
+    spills.is_clear(copies.after, total.area) and every id in traced {
+      copies.after.cells[id].blind_spot() is none and is_free_of_spills(copies, id)
+    }
+  }
+
+  blind = traced.filter(id => copies.after.cells[id].blind_spot() is not none)
+  var named = Set.of(blind)
+  spilling = spills.behind(copies.after, traced, total.area).filter(id => not named.has(id))
+  named.extend(spilling)
+  gone = old_spills(copies, total, traced)
+    .filter(id => not (copies.new_id(id) is some(partner) and named.has(partner)))
+  blind.map(id => Obstacle.blind_spot(id))
+    + spilling.map(id => Obstacle.spill(id))
+    + gone.map(id => Obstacle.old_spill(id))
+}
+
+fn old_spills(copies: Copies, total: Total, traced: [Size]) -> List<Size> {
+  if copies.before.spilling.is_empty() { return [] }
+  sources = reach.with_sources(copies.before, traced.filter_map(id => copies.old_id(id)))
+  spills.behind(copies.before, sources, total.old_area(copies))
+}
 
 // Whether each cell in either area has a partner in the other, and the new ones are all `traced`.
 spec fn has_same_cells(copies: Copies, before: Area, after: Area, traced: Map<Size, Link>) -> Bool {
@@ -143,9 +178,15 @@ pub fn verdict(copies: Copies, findings: [Finding], total: Total, trace: Trace) 
       and every id, _ in trace.links { is_worked_out_alike(copies, id, trace.links) }
   }
 
+  // That goes by the listed cells, so no others may come into it, in either copy.
+  claim if result is :safe {
+    spills.is_clear(copies.after, total.area)
+      and every id, _ in trace.links { is_free_of_spills(copies, id) }
+  }
+
   traced = trace.links.keys()
-  blind = traced.filter(id => copies.after.cells[id].blind_spot() is not none)
-  if not blind.is_empty() { return :untraceable(blind) }
+  found = obstacles(copies, total, traced)
+  if not found.is_empty() { return :untraceable(found) }
   if is_reached(copies, findings, total, trace) { return :reached }
   if first_reshuffled(copies, traced) is some(id) { return :reshuffled(id) }
   prove every id, _ in trace.links {

@@ -1,4 +1,6 @@
 // Splits a formula into its logic and the cells that it reads. Nothing is ever calculated.
+part lists
+
 import scan
 import unicode
 import ./address { Area }
@@ -27,6 +29,8 @@ pub data Formula {
   is_constant: Bool = true,
   // The first thing in it that may depend on more than its references show, such as INDIRECT.
   blind_spot: Text? = none,
+  // True if it may come to a list, and fill cells that the listing doesn't have.
+  may_spill: Bool = false,
 } where not is_constant or references.is_empty()
 
 pub table FormulaError | message: Str {
@@ -58,6 +62,8 @@ data Bracket {
   is_call: Bool,  // false of one that only groups, or holds an array
   // For each argument so far, how many of the formula's references come before it.
   argument_starts: List<Size>,
+  list_arguments: List<Size> = [],  // the ones that may be lists
+  positions: Int = 0,               // how many after the first are known to be at least 1
 }
 
 type Parser {
@@ -117,6 +123,12 @@ fn Parser.note_blind_spot(edit self, what: Str) {
   if @formula.blind_spot is none { @formula.blind_spot = what }
 }
 
+// Notes something that can't be traced, and may stand for several cells.
+fn Parser.note_blind_list(edit self, what: Str) {
+  @note_blind_spot(what)
+  @note_list()
+}
+
 fn is_word_byte(byte: u8) -> Bool {
   byte >= 128 or byte.is_letter() or byte.is_digit() or word_marks.has(byte)
 }
@@ -144,17 +156,21 @@ fn Parser.add_reference(edit self, area: Area, written: Str) {
     @note_blind_spot("a range outside a function")
   }
 
-  @input.skip_while(spaces)
+  if not area.is_single() { @note_list() }
+  is_whole_argument = @is_at_argument and @is_at_argument_end()
   @formula.references.push(Reference {
     area,
     is_written_as_range,
     call: @innermost_call(),
-    is_whole_argument: @is_at_argument
-      and @input.peek_byte() is some(next)
-      and argument_ends.has(next),
+    is_whole_argument,
   })
 
   @add_token("")
+}
+
+fn Parser.is_at_argument_end(edit self) -> Bool {
+  @input.skip_while(spaces)
+  @input.peek_byte() is some(next) and argument_ends.has(next)
 }
 
 fn Parser.read_symbol(edit self, symbol: u8) {
@@ -177,9 +193,11 @@ fn Parser.read_symbol(edit self, symbol: u8) {
     if closed.is_call and resizes_last_range(closed, @formula.references) {
       @note_blind_spot("ranges of different sizes")
     }
+
+    @note_result(closed)
   }
 
-  if symbol == ':' { @note_blind_spot("a range that it works out") }
+  if symbol == ':' { @note_blind_list("a range that it works out") }
   if symbol == '@' { @note_blind_spot("the @ operator") }
   @add_token("{Char(symbol)}")
   @is_at_argument = symbol is '(' | ',' | ';' and @brackets.last()?.is_call == true
@@ -204,7 +222,7 @@ fn Parser.read_error_value(edit self) {
 
   if @input.eat("!") { _ = eat_area(edit @input, 0, (_, _) => false) } else { _ = @input.eat("?") }
   name = @input.text_since(start)
-  if name == "#" { @note_blind_spot("a spilled range") }
+  if name == "#" { @note_blind_list("a spilled range") }
   @add_name(name)
 }
 
@@ -222,7 +240,9 @@ fn Parser.read_operand(edit self, sheets: SheetIndex) {
     }
 
     whole = @input.text_since(start)
-    if number.canonical(whole) is some(value) { @add_token(value) } else { @add_word(whole, start) }
+    value = number.canonical(whole) else return @add_word(whole, start)
+    if whole.to_int() is some(1..) { @note_position(start) }
+    @add_token(value)
   }
 }
 
@@ -239,15 +259,14 @@ fn Parser.eat_home_area(edit self, sheets: SheetIndex) -> Area? {
 // A name that isn't a function's is a defined name or a table, which a listing doesn't have.
 fn Parser.add_word(edit self, word: Str, offset: Size) {
   lower = word.lower_ascii()
-  is_call = @input.peek_byte() == '('
-  if is_call { @next_call = Call { function: lower, offset } }
-  is_traceable = if is_call {
-    not untraceable.has(lower.trim_prefix("_xlfn."))
-  } else {
-    lower is "true" | "false"
+  if @input.peek_byte() == '(' {
+    call = Call { function: lower, offset }
+    if untraceable.has(bare_name(call)) { @note_blind_spot(word) }
+    @next_call = call
+  } else if lower is not "true" | "false" {
+    @note_blind_list(word)
   }
 
-  if not is_traceable { @note_blind_spot(word) }
   @add_name(word)
 }
 
@@ -264,7 +283,7 @@ fn Parser.read_sheet_reference(edit self, name: Str, sheets: SheetIndex) {
   (first, last) = name.cut_last(':')
   if area is some(found) and sheets.get(sheet_key(last else first)) is some(sheet) {
     if last is not none {
-      @note_blind_spot("a run of sheets")
+      @note_blind_list("a run of sheets")
       @add_name("{first}:")
     }
 
@@ -272,6 +291,7 @@ fn Parser.read_sheet_reference(edit self, name: Str, sheets: SheetIndex) {
   } else {
     written = "{name}!{area.map(found => found.name()) else ""}"
     @note_blind_spot(written)
+    if area is some(found) and not found.is_single() { @note_list() }
     @add_name(written)
   }
 }

@@ -112,3 +112,54 @@ test "a function that sizes its last range by another is traced just if that nam
   text = each(call, "E1+SUM(E2,{call},E3)")
   expect (parsed(text).blind_spot is none) == (last is "B1:B9" | "Dec!B2:B10")
 }
+
+const lists: List<Text> = [
+  "B1:B3",
+  "SORT(B1:B3)",
+  "ROUND(Dec!B:B,0)",
+  "_xlfn.SEQUENCE(3)",
+  `TEXTSPLIT(A1,",")`,
+  "\{1,2}*A1",
+  "IF(SUM(A1:A2)>0,(B1:B3),0)",
+  "Elsewhere!A1:A3",
+  "OFFSET(A1,0,0,3)",
+  "Costs[Net]",
+  "A1#",
+  "A1:INDEX(B1:B9,2)",
+  "SUMIF(A1:A9,D1:D3,B1:B9)",
+  "SUMIFS(B1:B9,A1:A9,\{1;2})",
+  "VLOOKUP(D1:D3,A1:B9,2)",
+  "LARGE(B1:B9,\{1,2})",
+  "XLOOKUP(D1,A1:A9,B1:C9)",
+  "INDEX(B1:B9,0)",
+  "INDEX(B1:C9,2)",
+  "INDEX(B1:C9,2,)",
+  "INDEX(B1:B9,D1)",
+  "INDEX(B1:B9,MATCH(D1,A1:A9,0)-1)",
+  "INDEX(B1:B9,1-1)",
+]
+
+test "a formula may spill if it comes to a list" {
+  list = each(lists)
+  expect parsed(each(list, "SUM(A1:A2)+ABS({list})", "\{={list}}")).may_spill
+}
+
+test "it doesn't if a function makes one value of that list" {
+  list = each(lists)
+  text = each("SUM({list})", "ROUND(MAX(0,2*{list}),0)", "\{=SUM(IF({list}>0,1))}")
+  expect not parsed(text).may_spill
+}
+
+test "nor does an ordinary formula" {
+  text = each(
+    "ROUND(B2:B2,0)+Elsewhere!A1+Budget!#REF!",
+    "IF(TRUE,RAND(),\"a\")",
+    "SUMIF(A1:A9,D1,B1:B9)",
+    "SUMIFS(B1:B9,A1:A9,D1,C1:C9,D2)/COUNTIFS(A1:A9,D1,C1:C9,D2)",
+    "IFERROR(VLOOKUP(D1,A1:B9,2,FALSE),0)",
+    "_xlfn.XLOOKUP(D1,A1:A9,B1:B9,0)",
+    "INDEX(B1:B9, 2 )",
+    "INDEX(B1:C9;MATCH(D1;A1:A9;0);2)",
+  )
+  expect not parsed(text).may_spill
+}

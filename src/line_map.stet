@@ -420,6 +420,14 @@ pub fn LineMap.would_be_in(self, line: Line, after: Span) -> Bool {
     or (@before.survivor_after(line) is some(below) and after.first < below.partner <= after.last)
 }
 
+// Returns where a span of the new copy was: around its survivors, with as much room on each side.
+pub fn LineMap.old_extent(self, after: Span) -> Span? {
+  inside = @after.survivors_in(after)
+  (above, below) = ((try inside.first()).line - after.first, after.last - (try inside.last()).line)
+  partners = span_of_partners(inside)
+  Span.between(max(partners.first - above, 1), min(partners.last + below, @axis.last_line))
+}
+
 // Whether each survivor in a span is as far from the span's start as it was.
 pub fn LineMap.keeps_positions(self, before: Span, after: Span) -> Bool {
   claim result == every line, partner in @pairing.forward {

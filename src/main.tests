@@ -468,3 +468,20 @@ test "nor is one that may mean its own row of a column" with scenarios {
     }
   })
 }
+
+test "a spill counts in either copy, and in the total's own range" with scenarios {
+  (was, now, total, reason) = each(
+    ("=SORT(B1:B2)", "7", "t", "old C1 may spill"),
+    ("=SORT(B1:B2)", "", "t", "old C1 may spill"),
+    ("7", "=SORT(B1:B2)", "t", "C1 may spill"),
+    ("=SORT(B1:B2)", "=SORT(B1:B2)", "B2:C2", "C1 may spill"),
+    ("=SORT(B1:B2)", "7", "B2:C2", "old C1 may spill"),
+    ("=B1:B2*2", "=B1:B2*2", "t", "C1 may spill"),
+    ("=B1:B2*2", "=B1:B2*2", "C1", "C1 uses a range outside a function"),
+  )
+  rest = "; b|2; c|=C2; t|=B3"
+  with_listings(listing_of("a|1|{was}{rest}"), listing_of("a|1|{now}{rest}"), () => {
+    expect run_command("old new -t {total}").stdout
+      .contains("  Any edit may reach it: {reason}, which can't be traced.\n")
+  })
+}

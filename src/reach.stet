@@ -72,6 +72,19 @@ pub fn trace(copies: Copies, total: [Size]) -> Trace {
   Trace { links: take now.links, old_links: take before.links }
 }
 
+// Returns some cells of one copy, and all that they depend on.
+pub fn with_sources(book: Workbook, ids: [Size]) -> List<Size> {
+  claim every id in ids { result.has(id) }
+
+  var search = Search(book, ids), found = copy ids, done = 0
+  while found.get(done) is some(reader) {
+    done += 1
+    found += search.add_reads(book.cells[reader].references(), :is_total)
+  }
+
+  found
+}
+
 // The cells of one copy that have been reached so far.
 type Search { unread: Unread, links: Map<Size, Link> }
   claim every id: Size {

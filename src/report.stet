@@ -2,7 +2,7 @@
 import printf
 import ./address { Area, Span }
 import ./edits { Copies }
-import ./findings { Finding, find_all, link_of, verdict }
+import ./findings { Finding, Obstacle, find_all, link_of, verdict }
 import ./layout
 import ./names { Names }
 import ./reach { Link, Trace }
@@ -119,7 +119,7 @@ fn Writer.add_total(edit self, total: Total, found: [Finding]) {
   }
 
   match verdict(@copies, found, total, trace) {
-    :untraceable(ids) => @add_line("  Any edit may reach it: {@why_untraceable(ids)}.")
+    :untraceable(causes) => @add_line("  Any edit may reach it: {@why_untraceable(causes)}.")
     :reached => {}
     :reshuffled(id) => @add_line(
       "  The new layout may reach it: {@new_names.address(id)} reads cells that changed places."
@@ -128,11 +128,19 @@ fn Writer.add_total(edit self, total: Total, found: [Finding]) {
   }
 }
 
-fn Writer.why_untraceable(self, ids: [Size]) -> Text {
-  what = @copies.after.cells[ids[0]].blind_spot() else panic("each of them has one")
-  first = "{@new_names.address(ids[0])} uses {what}, which can't be traced"
-  if ids.size == 1 { return first }
-  "{first}, and nor can {(ids.size - 1).with_noun("other formula", "other formulas")}"
+fn Writer.why_untraceable(self, causes: [Obstacle]) -> Text {
+  cause = match causes[0] {
+    :blind_spot(id) => {
+      what = @copies.after.cells[id].blind_spot() else panic("it has one")
+      "{@new_names.address(id)} uses {what}"
+    }
+    :spill(id) => "{@new_names.address(id)} may spill"
+    :old_spill(id) => "old {@old_names.address(id)} may spill"
+  }
+
+  first = "{cause}, which can't be traced"
+  if causes.size == 1 { return first }
+  "{first}, and nor can {(causes.size - 1).with_noun("other formula", "other formulas")}"
 }
 
 fn Writer.way_to_total(self, start: Link, trace: Trace) -> Text {

@@ -24,6 +24,15 @@ pub fn Total.used_to_have(self, copies: Copies, old_id: Size) -> Bool {
     })
 }
 
+// Returns where the total was, or none if it has no old row or no old column.
+pub fn Total.old_area(self, copies: Copies) -> Area? {
+  Area {
+    sheet: try copies.alignment.sheets.old_of(@area.sheet),
+    rows: try (try copies.alignment.lines(@area.sheet, :rows)).old_extent(@area.rows),
+    columns: try (try copies.alignment.lines(@area.sheet, :columns)).old_extent(@area.columns),
+  }
+}
+
 // A name is an address, a range or a label, with or without a sheet in front. Returns every total
 // that fits it, since a guess could show that no edit reaches the wrong one.
 pub fn find(book: Workbook, name: Str) -> List<Total> {

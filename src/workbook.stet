@@ -1,5 +1,5 @@
 // One copy of the spreadsheet: its sheets, and the cells that aren't blank.
-import ./address { Area, Place }
+import ./address { Area, Line, Place }
 import ./formula { Formula, Reference }
 
 // A number is held in its canonical spelling.
@@ -15,6 +15,8 @@ pub fn Cell.references(self) -> [Reference] {
 pub fn Cell.blind_spot(self) -> Str? {
   if @content is :formula(formula) { try formula.blind_spot } else { none }
 }
+
+pub fn Cell.may_spill(self) -> Bool { @content is :formula(formula) and formula.may_spill }
 
 pub fn Cell.is_text(self) -> Bool { @content is :text(_) }
 
@@ -34,7 +36,9 @@ pub type Workbook {
   pub readonly sheet_names: List<Text>,
   // These are sorted by sheet, column and row. A cell's index here is its id.
   pub readonly cells: List<Cell>,
+  pub readonly spilling: List<Size>,  // the ids of the formulas that may spill
   ids: Map<Place, Size>,
+  tops: List<Line>,  // for each cell, the row where its column last began after a blank
 }
   claim every cell in @cells { cell.place.sheet < max_sheets }
   claim every later in 0..@cells.size {
@@ -42,6 +46,18 @@ pub type Workbook {
   }
   claim every id, cell in @cells { @ids.get(cell.place) == id }
   claim every place, id in @ids { @cells.get(id) is some(cell) and cell.place == place }
+  claim every id, cell in @cells {
+    if cell.may_spill() { @spilling.has(id) }
+  }
+  claim are_filled_from(@cells, @tops, @ids)
+
+spec fn are_filled_from(cells: [Cell], tops: [Line], ids: Map<Place, Size>) -> Bool {
+  tops.size == cells.size and every id, cell in cells {
+    every row: Line {
+      if tops[id] <= row <= cell.place.row { ids.has(Place { ..cell.place, row }) }
+    }
+  }
+}
 
 // The ids from `start` up to, but not including, `end`.
 pub data Stretch { start: Size, end: Size }
@@ -72,11 +88,34 @@ pub fn Workbook.new(take sheet_names: List<Text>, take cells: List<Cell>) -> Wor
     ids[cell.place] = id
   }
 
-  Workbook { sheet_names, cells, ids }
+  spilling = List.filled_by(cells.size, id => Size(id)).filter(id => cells[id].may_spill())
+  tops = find_tops(cells)
+  Workbook { sheet_names, cells, spilling, ids, tops }
+}
+
+fn find_tops(cells: [Cell]) -> List<Line> {
+  var tops = List<Line>()
+  for id, cell in cells {
+    is_below_last = cells.get(id - 1) is some(above)
+      and above.place.row + 1 == cell.place.row
+      and (above.place.sheet, above.place.column) == (cell.place.sheet, cell.place.column)
+    tops.push(if is_below_last { tops[id - 1] } else { cell.place.row })
+  }
+
+  tops
 }
 
 pub fn Workbook.id_at(self, place: Place) -> Size? { @ids.get(place) }
 pub fn Workbook.cell_at(self, place: Place) -> read Cell? { @cells[try @ids.get(place)] }
+
+// Returns the row of the nearest blank cell at or above a place, or 0 if there's none.
+pub fn Workbook.blank_row_up_from(self, place: Place) -> Int {
+  claim every row: Line {
+    if result < row <= place.row { @id_at(Place { ..place, row }) is not none }
+  }
+
+  if @id_at(place) is some(id) { @tops[id] - 1 } else { place.row }
+}
 
 fn Workbook.first_id_from(self, sheet: Int, column: Int, row: Int) -> Size {
   require 0 <= column < stride, 0 <= row < stride

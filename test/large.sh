@@ -48,6 +48,13 @@ compare repeated
 expect_line '  old row 1 (item 1) moved to row 50000'
 expect_line '  [1] B50001 (Total): =SUM(B3:B40000) -> =SUM(B2:B19999)'
 
+# Every row may spill, and the total reads 50,000 running totals and one blank cell.
+{ seq 1 50000 | ledger; seq 1 50000 | sed 's/.*/F& =ROUND(B:B,0)/'; } \
+  | sed 's/^D50001 .*/D50001 =SUM(E1:E50000,G9)/' > old
+sed 's/^C7 2$/C7 3/' old > spills
+compare spills
+expect_line "  Any edit may reach it: F1 may spill, which can't be traced, and nor can 8 other formulas."
+
 # The far corner of a sheet costs no more than the near one.
 printf 'A1 Total\nB1 =SUM(C:XFD)\nXFD1048576 1\n' > old
 printf 'A1 Total\nB1 =SUM(C:XFD)\nXFD1048576 2\n' > corner

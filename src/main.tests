@@ -485,3 +485,77 @@ test "a spill counts in either copy, and in the total's own range" with scenario
       .contains("  Any edit may reach it: {reason}, which can't be traced.\n")
   })
 }
+
+const quarter = "[Jan]; Item; Rent|900; Power|75; [Feb]; Item; Rent|910; Power|70; "
+  + "[Mar]; Item; Rent|920; Power|65"
+
+test "a run of sheets is flagged and traced on each of them" with scenarios {
+  before = "[Summary]; Quarter|=SUM(Jan:Mar!B2:B3); {quarter}; [Apr]; Item; Rent|930; Power|60"
+  after = before.replace("|75", "|85").replace("|70", "|70; Travel|50") + "; Legal|20"
+  with_listings(listing_of(before), listing_of(after), () => {
+    expect run_command("old new --total Quarter") == CommandResult {
+      exit_code: 1,
+      stdout: """
+        Layout
+          Feb: row 4 (Travel) inserted
+          Apr: row 4 (Legal) inserted
+
+        Ranges to check
+          [1] Summary!B1 (Quarter): =SUM(Jan:Mar!B2:B3)
+              Feb!B2:B3 leaves out row 4 (Travel), inserted at its edge
+
+        Changed inputs
+          [2] Jan!B3 (Power): 75 -> 85
+
+        Added cells
+          [3] Feb!A4: Travel
+          [4] Feb!B4 (Travel): 50
+          [5] Apr!A4: Legal
+          [6] Apr!B4 (Legal): 20
+
+        What can reach Summary!B1 (Quarter)
+          [1] Summary!B1 (Quarter): =SUM(Jan:Mar!B2:B3)
+              at the total itself
+          [2] Jan!B3 (Power): 75 -> 85
+              through Summary!B1
+          Any edit may reach it: Summary!B1 uses a run of sheets, which can't be traced.
+
+        6 findings. 0 formulas only followed moved cells.
+
+        """,
+    }
+  })
+}
+
+test "a run follows its rows, and an end that's renamed" with scenarios {
+  before = "[Summary]; Quarter|=SUM(Jan:Mar!B2:B3); {quarter}"
+  after = before.replace("Jan", "January").replace("Item", "; Item").replace("B2:B3", "B3:B4")
+  with_listings(listing_of(before), listing_of(after), () => {
+    expect run_command("old new") == CommandResult {
+      stdout: """
+        Layout
+          sheet Jan renamed to January
+
+        0 findings. 1 formula only followed moved cells.
+
+        """,
+    }
+  })
+}
+
+test "a run that failed to follow on one of its sheets has changed" with scenarios {
+  before = "[Summary]; Power|=SUM(Jan:Mar!B3); {quarter}"
+  with_listings(listing_of(before), listing_of(before.replace("[Feb]", "[Feb];")), () => {
+    expect run_command("old new") == CommandResult {
+      exit_code: 1,
+      stdout: """
+        Changed logic
+          [1] Summary!B1 (Power): =SUM(Jan:Mar!B3) -> =SUM(Jan:Mar!B3)
+              old Feb!B3 is now Feb!B4
+
+        1 finding. 0 formulas only followed moved cells.
+
+        """,
+    }
+  })
+}

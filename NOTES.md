@@ -3,7 +3,6 @@
 ## Open questions
 - One of two identical rows has visibly moved, and a formula that read it now reads the one that seems to have stayed, or the reverse. Was it edited, or did both rows move, one into the other's place? They can't be paired so that neither has moved, so it's taken to have followed.
 - Two departments have visibly changed places, and their identical rows land where each other's were. Is that a traceless exchange? A row whose neighbors on both sides moved together is taken to have gone with them. One at the very edge of a block stays in its place.
-- Should `SUM(Jan:Dec!B2:B9)` be checked on every sheet of its run? A listing needn't give the sheets' order, so only Dec is. A row inserted at the edge on Jan isn't flagged, and renaming Jan is changed logic.
 - Should Google Sheets' `B2:B` be read as a range? It's taken for B2 and a name, so it's changed logic when its column moves.
 - Should more kinds of cut and paste be followed? A formula is called changed if it followed a cell that was pasted over another, a range's end that was pasted further along, or cells that were shifted down in just one of two tables that stand side by side. A cell that's inserted that way isn't flagged at an edge.
 - Should more be flagged at an edge? A column that's moved there isn't, nor a moved block whose nearest row is only a heading, nor an old row that has a note or a formula and is then filled in.
@@ -13,7 +12,7 @@
 
 ## Rules that must always hold
 1. A formula whose references only followed moved cells is never called changed.
-2. A sum that leaves out a row inserted at the edge of its range is always flagged.
+2. A sum that leaves out a row inserted at the edge of its range is always flagged, on whichever of its sheets that happens.
 3. Each old row pairs with at most one new row, and each new row with at most one old row. So do columns and sheets.
 4. No edit is hidden: every cell that differs from its partner, or has none, is in the report.
 5. If I'm told that none of the findings can reach my total, then it comes to the same in both copies, even where spilled cells aren't listed.
@@ -50,6 +49,12 @@ Edits
 - Arithmetic on typed numbers, such as `=1200+50`, is a typed value. Text is an input too.
 - A value that becomes a formula is changed logic. So is a reference that broke because its cell was deleted.
 - A reference to a sheet that isn't listed is compared as it's written.
+
+Runs of sheets
+- A run, as in `SUM(Jan:Mar!B2:B3)`, is its two ends and the sheets listed between them, and is treated as that range on each. An end that isn't listed is compared as it's written, and the run is then just its other end.
+- It's changed logic if it failed to follow on a sheet that it has kept, or if all its sheets are gone. So is a reference to one sheet that's made into a run.
+- It's a range to check if it takes in an old sheet, loses one that's still there, or was extended to a new one. A new sheet between its ends, or beside them, isn't flagged.
+- A total that depends on one is never safe, and the reason is "a run of sheets".
 
 Ranges to check
 - Every range of several rows has its top and bottom edges checked, whatever its function, even across blank rows. So has a list of one cell, as in `SUM(B2)`, unless its formula is beside it in the same row.

@@ -3,6 +3,7 @@
 part label_order, ties
 
 import ./address { Area, Axis, Line, Place, Span }
+import ./formula { Reference }
 import ./line_map { LineMap }
 import ./matching
 import ./pairing { Pairing }
@@ -192,10 +193,54 @@ pub spec fn Alignment.has_same_layout(self, before: Area, after: Area) -> Bool {
     and columns.has_same_layout(before.columns, after.columns)
 }
 
+// Returns what a run was and is on each sheet that it has kept. If it has kept none, that's on the
+// ones that it has left.
+fn Alignment.parts_of_run(self, was: Reference, now: Reference) -> List<(Area, Area)> {
+  parts =
+    was.areas().filter_map(area => @sheets.new_of(area.sheet).map(sheet => (area, now.on(sheet))))
+  kept = parts.filter(((_, area)) => now.has_sheet(area.sheet))
+  if kept.is_empty() { parts } else { kept }
+}
+
+// Returns each area that a formula read, with what it reads in its place. The two have to look
+// alike.
+pub fn Alignment.counterparts(self, was: Cell, now: Cell) -> List<(Area, Area)> {
+  var pairs = List<(Area, Area)>()
+  for nth, reference in was.references() {
+    successor = now.references()[nth]
+    if reference.is_run() {
+      pairs += @parts_of_run(reference, successor)
+    } else {
+      pairs.push((reference.area, successor.on_or_first(@sheets.new_of(reference.area.sheet))))
+    }
+  }
+
+  pairs
+}
+
+// Whether a reference is no edit. A run that has other sheets now only gets a warning.
+pub fn Alignment.passes(self, was: Reference, now: Reference) -> Bool {
+  claim if not was.is_run() {
+    result == (not now.is_run() and @follows(was.area, now.area))
+  }
+
+  // A run that has kept a sheet passes just if it has followed on each one that it has kept.
+  claim if was.is_run()
+      and any before, after in @sheets.forward { was.has_sheet(before) and now.has_sheet(after) } {
+    result == every before, after in @sheets.forward {
+      if was.has_sheet(before) and now.has_sheet(after) { @follows(was.on(before), now.on(after)) }
+    }
+  }
+
+  if not was.is_run() { return not now.is_run() and @follows(was.area, now.area) }
+  parts = @parts_of_run(was, now)
+  not parts.is_empty() and parts.all(((from, to)) => @follows(from, to))
+}
+
 // Whether each reference of a formula followed its cells. The two have to look alike.
 pub fn Alignment.references_follow(self, before: Cell, after: Cell) -> Bool {
   for nth, reference in before.references() {
-    if not @follows(reference.area, after.references()[nth].area) { return false }
+    if not @passes(reference, after.references()[nth]) { return false }
   }
 
   true
@@ -333,8 +378,7 @@ fn Alignment.sightings(
     if cell.references().is_empty() { continue }
     partner = after.cell_at(@new_place(cell.place) else continue) else continue
     if not cell.looks_like(partner) { continue }
-    for nth, reference in cell.references() {
-      (from, to) = (reference.area, partner.references()[nth].area)
+    for nth, (from, to) in @counterparts(cell, partner) {
       if @sheets.new_of(from.sheet) != to.sheet { continue }
 
       // A formula that reads its own line would only confirm the last round's guess.
@@ -410,9 +454,9 @@ fn note_sources(cells: [Cell], axis: Axis, lines: [Line], edit profiles: [Profil
   indexes = Map.of_pairs(List.filled_by(lines.size, index => (lines[index], index)))
   for cell in cells {
     own = cell.place.line(axis)
-    for reference in cell.references() {
-      span = reference.area.span(axis)
-      if reference.area.sheet != cell.place.sheet or span.has(own) { continue }
+    for area in cell.areas() {
+      span = area.span(axis)
+      if area.sheet != cell.place.sheet or span.has(own) { continue }
       reader = indexes.get(own) else panic("the line holds this cell")
       for end in [span.first, span.last] {
         wording = profiles[indexes.get(end) else continue].wording
@@ -443,8 +487,7 @@ fn Alignment.shared_name(self, version: Version, sheet: Size, axis: Axis, line: 
 // A hash of the cells that a formula reads, which is the same in both copies if it followed them.
 fn Alignment.targets_hash(self, cell: Cell, version: Version) -> u64 {
   var hash: u64 = 0
-  for reference in cell.references() {
-    area = reference.area
+  for area in cell.areas() {
     hash = mix(hash, u64(@shared_sheet(version, area.sheet) else continue))
     for axis in Axis.all {
       // The ends are added up, since a move can swap them.

@@ -38,7 +38,7 @@ pub fn change_between(before: Cell, after: Cell, alignment: Alignment) -> Change
       == (was.shape == now.shape
         and was.references.size == now.references.size
         and every nth in 0..was.references.size {
-          alignment.follows(was.references[nth].area, now.references[nth].area)
+          alignment.passes(was.references[nth], now.references[nth])
         })
   }
 

@@ -179,3 +179,11 @@ test "rows that hold the same things are paired so that no formula has changed" 
   )
   expect edits_in(before, after) == ""
 }
+
+test "a run follows the loss of an end, but not of all its sheets" {
+  (jan, feb) = ("[Jan]; a|1", "[Feb]; b|2")
+  before = "[All]; t|=SUM(Jan:Feb!B1); {jan}; {feb}"
+  expect edits_in(before, "[All]; t|=SUM(Feb!B1); {feb}") == "removed A1, removed B1"
+  expect edits_in(before, "[All]; t|=SUM(X:Y!B1); [X]; x|8; [Y]; y|9").starts_with("logic B1,")
+  expect edits_in("[All]; t|=SUM(Feb!B1); {jan}; {feb}", before) == "logic B1"
+}

@@ -3,6 +3,7 @@ part findings_lemmas
 
 import ./address { Area, Line }
 import ./edits { Copies, Edit }
+import ./formula { run_of_sheets }
 import ./reach { Link, Trace }
 import ./spills
 import ./totals { Total }
@@ -16,14 +17,17 @@ spec fn flags_row(finding: Finding, new_id: Size, range: Area, row: Line) -> Boo
   }
 }
 
-// Whether a cell holds what its partner did, and each of its references has the same lines.
+// Whether a cell holds what its partner did, and each of its references has the same lines. This
+// says nothing of runs, since no total that depends on one is safe.
 spec fn is_as_it_was(copies: Copies, new_id: Size) -> Bool {
   now = copies.after.cells.get(new_id) else return false
   old_id = copies.old_id(new_id) else return false
   was = copies.before.cells.get(old_id) else return false
   was.looks_like(now) and every nth, reference in now.references() {
     was.references().get(nth) is some(origin)
-      and copies.alignment.has_same_lines(origin.area, reference.area)
+      and (origin.is_run()
+        or reference.is_run()
+        or copies.alignment.has_same_lines(origin.area, reference.area))
   }
 }
 
@@ -52,9 +56,9 @@ pub fn find_all(copies: Copies) -> List<Finding> {
   // A sum that leaves out a row inserted at the edge of its range is always flagged.
   claim every new_id, cell in copies.after.cells {
     every reference in cell.references() {
-      every row: Line {
-        if warnings.omits_row(copies, new_id, reference, row) {
-          any finding in result { flags_row(finding, new_id, reference.area, row) }
+      every sheet: Size, row: Line {
+        if warnings.omits_row(copies, new_id, reference, sheet, row) {
+          any finding in result { flags_row(finding, new_id, reference.on(sheet), row) }
         }
       }
     }
@@ -107,15 +111,25 @@ spec fn is_free_of_spills(copies: Copies, new_id: Size) -> Bool {
     and if copies.old_id(new_id) is some(old_id) { spills.is_untouched(copies.before, old_id) }
 }
 
+// A run that's down to one sheet is written as a plain reference, and still counts as a run.
+pub fn blind_spot(copies: Copies, new_id: Size) -> Str? {
+  now = copies.after.cells[new_id]
+  if now.blind_spot() is some(what) { return what }
+  was_run = copies.old_id(new_id) is some(old_id)
+    and copies.before.cells[old_id].has_run()
+    and copies.before.cells[old_id].looks_like(now)
+  if was_run or now.has_run() { run_of_sheets } else { none }
+}
+
 // Each formula comes once, even if it's in both copies.
 fn obstacles(copies: Copies, total: Total, traced: [Size]) -> List<Obstacle> {
   claim if result.is_empty() {
     spills.is_clear(copies.after, total.area) and every id in traced {
-      copies.after.cells[id].blind_spot() is none and is_free_of_spills(copies, id)
+      blind_spot(copies, id) is none and is_free_of_spills(copies, id)
     }
   }
 
-  blind = traced.filter(id => copies.after.cells[id].blind_spot() is not none)
+  blind = traced.filter(id => blind_spot(copies, id) is not none)
   var named = Set.of(blind)
   spilling = spills.behind(copies.after, traced, total.area).filter(id => not named.has(id))
   named.extend(spilling)
@@ -162,6 +176,7 @@ spec fn is_worked_out_alike(copies: Copies, new_id: Size, traced: Map<Size, Link
     and formula.blind_spot is none
     and every nth, reference in formula.references {
       old_formula.references.get(nth) is some(origin)
+        and not (origin.is_run() or reference.is_run())
         and has_same_cells(copies, origin.area, reference.area, traced)
         and (warnings.is_order_blind(reference)
           or copies.alignment.has_same_layout(origin.area, reference.area))

@@ -6,7 +6,7 @@ proof fn edited_or_as_it_was(copies: Copies, edited: [Edit], new_id: Size) {
   require copies.alignment.has_no_pastes(), new_id < copies.after.cells.size
   require edits.is_reported(copies, new_id, edited)
   require every nth, reference in copies.after.cells[new_id].references() {
-    if warnings.followed_from(copies, new_id, nth) is some(origin) {
+    if warnings.followed_from(copies, new_id, nth, reference.area.sheet) is some(origin) {
       copies.alignment.has_same_lines(origin, reference.area)
     }
   }
@@ -21,7 +21,7 @@ proof fn untouched_is_alike(copies: Copies, findings: [Finding], trace: Trace, i
   require every finding in findings { not can_reach(finding, trace) }
   require trace.links.has(id), reach.has_traced(copies, id, trace.links, trace.old_links)
   require keeps_layout(copies, id)
-  require id < copies.after.cells.size, copies.after.cells[id].blind_spot() is none
+  require id < copies.after.cells.size, blind_spot(copies, id) is none
   claim is_worked_out_alike(copies, id, trace.links)
 
   now = copies.after.cells[id]

@@ -10,7 +10,8 @@ import ./number
 pub data Call { function: Text, offset: Size }
 
 pub data Reference {
-  area: Area,
+  area: Area,                 // on its first sheet
+  run_end: Size?,             // the last sheet of a run, as in Jan:Mar!B2
   is_written_as_range: Bool,  // true of B2:B2, and false of B2
   call: Call?,                // the innermost call that it's an argument of
   is_whole_argument: Bool,    // true in SUM(B2:B8), and false in SUM(B2:B8*2)
@@ -19,6 +20,24 @@ pub data Reference {
 pub fn Reference.function(self) -> Str {
   if @call is some(call) { call.function } else { "" }
 }
+
+pub fn Reference.is_run(self) -> Bool { @run_end is not none }
+pub fn Reference.last_sheet(self) -> Size { @run_end else @area.sheet }
+pub fn Reference.has_sheet(self, sheet: Size) -> Bool { @area.sheet <= sheet <= @last_sheet() }
+pub fn Reference.on(self, sheet: Size) -> Area { Area { ..@area, sheet } }
+
+// Returns what it reads on a sheet. If it doesn't read that one, this is what it reads on its
+// first.
+pub fn Reference.on_or_first(self, sheet: Size?) -> Area {
+  if sheet is some(wanted) and @has_sheet(wanted) { @on(wanted) } else { @area }
+}
+
+// Returns what it reads on each of its sheets.
+pub fn Reference.areas(self) -> List<Area> {
+  List.filled_by(@last_sheet() - @area.sheet + 1, nth => @on(@area.sheet + nth))
+}
+
+pub const run_of_sheets = "a run of sheets"
 
 pub data Formula {
   // The formula's tokens, with a placeholder for each reference. Spacing, the case of names and the
@@ -147,7 +166,7 @@ fn Parser.add_name(edit self, name: Str) {
 
 fn Parser.innermost_call(self) -> Call? { (try @brackets.last()).call }
 
-fn Parser.add_reference(edit self, area: Area, written: Str) {
+fn Parser.add_reference(edit self, area: Area, written: Str, run_end: Size? = none) {
   @formula.is_constant = false
   is_written_as_range = written.has(':')
 
@@ -160,6 +179,7 @@ fn Parser.add_reference(edit self, area: Area, written: Str) {
   is_whole_argument = @is_at_argument and @is_at_argument_end()
   @formula.references.push(Reference {
     area,
+    run_end,
     is_written_as_range,
     call: @innermost_call(),
     is_whole_argument,
@@ -220,7 +240,7 @@ fn Parser.read_error_value(edit self) {
     @input.skip_while(error_letters)
   }
 
-  if @input.eat("!") { _ = eat_area(edit @input, 0, (_, _) => false) } else { _ = @input.eat("?") }
+  if @input.eat("!") { _ = eat_area(edit @input, 0, _ => false) } else { _ = @input.eat("?") }
   name = @input.text_since(start)
   if name == "#" { @note_blind_list("a spilled range") }
   @add_name(name)
@@ -229,7 +249,7 @@ fn Parser.read_error_value(edit self) {
 // Reads a reference, a function's name, a number or some other name.
 fn Parser.read_operand(edit self, sheets: SheetIndex) {
   start = @input.offset()
-  if eat_sheet_name(edit @input) is some(name) {
+  if (eat_sheet_name(edit @input) else eat_run_name(edit @input, sheets)) is some(name) {
     @read_sheet_reference(name, sheets)
   } else if @eat_home_area(sheets) is some(area) {
     @add_reference(area, @input.text_since(start))
@@ -246,14 +266,10 @@ fn Parser.read_operand(edit self, sheets: SheetIndex) {
   }
 }
 
-// B2:Budget!B9 is a range on the sheet Budget, but Jan:Budget!B:B is a run of sheets.
+// B2:Budget!B9 is one range, if the formula is on the sheet Budget.
 fn Parser.eat_home_area(edit self, sheets: SheetIndex) -> Area? {
   home = @home
-  eat_area(edit @input, home, (start, name) => {
-    sheets.get(sheet_key(name)) == home
-      and address.parse_place(start, home) is not none
-      and not sheets.has(sheet_key(start))
-  })
+  eat_area(edit @input, home, name => sheets.get(sheet_key(name)) == home)
 }
 
 // A name that isn't a function's is a defined name or a table, which a listing doesn't have.
@@ -277,23 +293,43 @@ fn is_cut_at_exponent(word: Str) -> Bool {
 // A sheet that isn't listed can't be aligned, so a reference to it is compared as it's written.
 fn Parser.read_sheet_reference(edit self, name: Str, sheets: SheetIndex) {
   start = @input.offset()
-  area = eat_area(edit @input, 0, (_, again) => sheet_key(again) == sheet_key(name))
+  area = eat_area(edit @input, 0, again => sheet_key(again) == sheet_key(name))
 
-  // In a run of sheets, such as 'Week 1:Week 9'!B2, the reference goes by the last one.
-  (first, last) = name.cut_last(':')
-  if area is some(found) and sheets.get(sheet_key(last else first)) is some(sheet) {
-    if last is not none {
-      @note_blind_list("a run of sheets")
-      @add_name("{first}:")
-    }
+  if area is some(found) and name.cut_last(':') is (first, some(last)) {
+    if @read_run(first, last, found, @input.text_since(start), sheets) { return }
+  }
 
+  if area is some(found) and sheets.get(sheet_key(name)) is some(sheet) {
     @add_reference(Area { ..found, sheet }, @input.text_since(start))
   } else {
     written = "{name}!{area.map(found => found.name()) else ""}"
     @note_blind_spot(written)
-    if area is some(found) and not found.is_single() { @note_list() }
+    if area is some(found) and (name.has(':') or not found.is_single()) { @note_list() }
     @add_name(written)
   }
+}
+
+// A run is its two ends and the sheets listed between them. An end that isn't listed is compared as
+// it's written. Returns false if neither is listed, or if it's in another workbook.
+fn Parser.read_run(
+  edit self,
+  first: Str,
+  last: Str,
+  area: Area,
+  written: Str,
+  sheets: SheetIndex,
+) -> Bool {
+  (one, other) = (sheets.get(sheet_key(first)), sheets.get(sheet_key(last)))
+  start = one else other else return false
+  if one is none or other is none {
+    if first.has('[') or last.has('[') { return false }
+    @add_name(if one is none { "{first}:" } else { ":{last}" })
+  }
+
+  end = other else start
+  @note_blind_list(run_of_sheets)
+  @add_reference(Area { ..area, sheet: min(start, end) }, written, run_end: max(start, end))
+  true
 }
 
 // Returns what's between two quotes. Inside them, a doubled quote stands for one.
@@ -339,16 +375,30 @@ fn eat_sheet_name(edit input: scan.Scanner) -> Text? {
   name
 }
 
+// Reads Jan:Mar!, and otherwise leaves the input as it was. In B2:Budget!B9, B2 is a cell, unless
+// there's a sheet of that name.
+fn eat_run_name(edit input: scan.Scanner, sheets: SheetIndex) -> Text? {
+  var ahead = input
+  first = eat_word(edit ahead)
+  ahead.skip_while(spaces)
+  if not ahead.eat(":") { return none }
+  ahead.skip_while(spaces)
+  last = try eat_sheet_name(edit ahead)
+  if address.parse_place(first, 0) is not none and not sheets.has(sheet_key(first)) { return none }
+  input = ahead
+  "{first}:{last}"
+}
+
 // Reads a cell or a range, and otherwise leaves the input as it was. A range may name a sheet after
-// its colon, if `is_same_sheet` accepts its first end and that name.
-fn eat_area(edit input: scan.Scanner, sheet: Size, is_same_sheet: fn(Str, Str) -> Bool) -> Area? {
+// its colon, if `is_same_sheet` accepts that name.
+fn eat_area(edit input: scan.Scanner, sheet: Size, is_same_sheet: fn(Str) -> Bool) -> Area? {
   var after_start = input
   start = eat_word(edit after_start)
   var after_end = after_start
   after_end.skip_while(spaces)
   if after_end.eat(":") {
     after_end.skip_while(spaces)
-    is_elsewhere = eat_sheet_name(edit after_end) is some(name) and not is_same_sheet(start, name)
+    is_elsewhere = eat_sheet_name(edit after_end) is some(name) and not is_same_sheet(name)
     end = eat_word(edit after_end)
     if not is_elsewhere
         and not is_at_call_or_sheet(after_end)

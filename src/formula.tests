@@ -3,7 +3,8 @@ fn parsed(text: Str) -> Formula {
 }
 
 fn areas_in(text: Str) -> Text {
-  parsed(text).references.map(each => "{each.area.sheet}/{each.area.name()}").join(" ")
+  areas = parsed(text).references.flat_map(each => each.areas())
+  areas.map(area => "{area.sheet}/{area.name()}").join(" ")
 }
 
 test "references are found" {
@@ -13,6 +14,18 @@ test "references are found" {
   expect areas_in(each("SUM(Jan:Dec!B2)", "SUM('Week 1:Dec'!B2)")) == "2/B2"
   expect areas_in("#N/A/B2+#DIV/0!/B3") == "0/B2 0/B3"
   expect areas_in("A1:INDEX(B1:B9,2)") == "0/A1 0/B1:B9"
+}
+
+test "a run is its ends and the sheets between them, however it's spelled" {
+  run = each("Budget:Dec", "'budget:DEC'", "Dec:Budget", "Budget : 'Dec'")
+  expect areas_in("SUM({run}!B2:B3)") == "0/B2:B3 1/B2:B3 2/B2:B3"
+  expect parsed("SUM({run}!B2:B3)").blind_spot == "a run of sheets"
+}
+
+test "an end that isn't listed is compared as it's written" {
+  expect areas_in("SUM(Dec:Jan!B2)") == "2/B2"
+  expect parsed("SUM(Jan:Dec!B2)").shape != parsed(each("SUM(Feb:Dec!B2)", "SUM(Dec:Jan!B2)")).shape
+  expect areas_in(each("SUM(Jan:Feb!B2)", "SUM([Last year]Jan:Dec!B2)")) == ""
 }
 
 test "two ends on different sheets aren't one range" {
@@ -125,6 +138,8 @@ const lists: List<Text> = [
   "OFFSET(A1,0,0,3)",
   "Costs[Net]",
   "A1#",
+  "Budget:Dec!B2",
+  "Jan:Feb!B2",
   "A1:INDEX(B1:B9,2)",
   "SUMIF(A1:A9,D1:D3,B1:B9)",
   "SUMIFS(B1:B9,A1:A9,\{1;2})",

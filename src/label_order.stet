@@ -86,10 +86,10 @@ fn Alignment.account(self, before: Workbook, after: Workbook) -> Account {
 // Whether each reference of an unchanged formula has the old lines that it had, and wasn't
 // extended.
 fn Alignment.has_kept_lines(self, was: Cell, now: Cell) -> Bool {
-  for nth, reference in now.references() {
+  for (before, after) in @counterparts(was, now) {
     for axis in Axis.all {
-      map = @lines(reference.area.sheet, axis) else panic("the reference has followed its sheet")
-      (from, to) = (was.references()[nth].area.span(axis), reference.area.span(axis))
+      map = @lines(after.sheet, axis) else panic("the reference has followed its sheet")
+      (from, to) = (before.span(axis), after.span(axis))
       drift = map.lost(from, to, 1) + map.gained(from, to, 1) + edges.stretched_over(map, from, to)
       if not drift.is_empty() { return false }
     }

@@ -559,3 +559,21 @@ test "a run that failed to follow on one of its sheets has changed" with scenari
     }
   })
 }
+
+test "a run that has lost a sheet is a range to check, and its total is never safe" with scenarios {
+  before = "[Summary]; t|=SUM(Jan:Mar!B9); {quarter}"
+  with_listings(listing_of(before), listing_of(before.replace("Jan:", "Feb:")), () => {
+    expect run_command("old new").stdout.starts_with("""
+      Ranges to check
+        [1] Summary!B1 (t): =SUM(Feb:Mar!B9)
+            Feb:Mar!B9 no longer covers old sheet Jan
+      """)
+  })
+}
+
+test "nor is one whose run is down to one sheet" with scenarios {
+  before = listing_of("[Summary]; t|=SUM(Start:Jan!B1); [Start]; [Jan]; a|1")
+  with_listings(before, listing_of("[Summary]; t|=SUM(Jan!B1); [Jan]; a|1"), () => {
+    expect run_command("old new -t t").stdout.contains("uses a run of sheets")
+  })
+}

@@ -28,15 +28,20 @@ pub fn Names.new(book: Workbook) -> Names {
 }
 
 // A sheet's name, quoted as a formula would need it.
-pub fn Names.sheet(self, sheet: Size) -> Text {
-  name = @book.sheet_names[sheet]
-  is_plain = name.bytes.all(byte => byte.is_letter() or byte.is_digit() or byte == '_')
-  if is_plain { name } else { "'{name.replace("'", "''")}'" }
+pub fn Names.sheet(self, sheet: Size) -> Text { quoted([@book.sheet_names[sheet]]) }
+
+// The two ends of a run share their quotes.
+fn quoted(sheets: [Str]) -> Text {
+  is_plain =
+    sheets.all(name => name.bytes.all(byte => byte.is_letter() or byte.is_digit() or byte == '_'))
+  if is_plain { sheets.join(":") } else { "'{sheets.join(":").replace("'", "''")}'" }
 }
 
 // The sheet is left out if there's only one.
-pub fn Names.area(self, area: Area) -> Text {
-  if @book.sheet_names.size == 1 { area.name() } else { "{@sheet(area.sheet)}!{area.name()}" }
+pub fn Names.area(self, area: Area, run_end: Size? = none) -> Text {
+  if @book.sheet_names.size == 1 { return area.name() }
+  last = run_end else return "{@sheet(area.sheet)}!{area.name()}"
+  "{quoted([@book.sheet_names[area.sheet], @book.sheet_names[last]])}!{area.name()}"
 }
 
 pub fn Names.address(self, id: Size) -> Text { @area(Area.of_place(@book.cells[id].place)) }

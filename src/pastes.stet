@@ -16,8 +16,7 @@ pub fn add_pastes(before: Workbook, after: Workbook, edit alignment: Alignment) 
     if was.references().is_empty() { continue }
     now = after.cell_at(alignment.new_place(was.place) else continue) else continue
     if not was.looks_like(now) { continue }
-    for nth, reference in was.references() {
-      (from, to) = (reference.area, now.references()[nth].area)
+    for (from, to) in alignment.counterparts(was, now) {
       if alignment.follows(from, to) { continue }
       moves = pasted_cells(before, after, alignment, from, to) else {
         _ = unexplained.add((from, to))

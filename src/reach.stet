@@ -18,7 +18,9 @@ pub data Trace {
 pub spec fn are_linked(book: Workbook, references: [Reference], links: Map<Size, Link>) -> Bool {
   every reference in references {
     every id, cell in book.cells {
-      if reference.area.has(cell.place) { links.has(id) }
+      if reference.has_sheet(cell.place.sheet) and reference.on(cell.place.sheet).has(cell.place) {
+        links.has(id)
+      }
     }
   }
 }
@@ -108,7 +110,9 @@ fn Search.add_reads(edit self, references: [Reference], link: Link) -> List<Size
 
   var reached = List<Size>()
   for reference in references {
-    reached += add_links(edit @links, @unread.take_area(reference.area), link)
+    for area in reference.areas() {
+      reached += add_links(edit @links, @unread.take_area(area), link)
+    }
   }
 
   reached

@@ -131,7 +131,7 @@ fn Writer.add_total(edit self, total: Total, found: [Finding]) {
 fn Writer.why_untraceable(self, causes: [Obstacle]) -> Text {
   cause = match causes[0] {
     :blind_spot(id) => {
-      what = @copies.after.cells[id].blind_spot() else panic("it has one")
+      what = findings.blind_spot(@copies, id) else panic("it has one")
       "{@new_names.address(id)} uses {what}"
     }
     :spill(id) => "{@new_names.address(id)} may spill"
@@ -184,7 +184,8 @@ fn Writer.details(self, finding: Finding) -> List<Text> {
   match finding {
     :edited(:changed(:logic, old_id, new_id)) => @lost_references(old_id, new_id)
     :edited(_) => []
-    :warned(_, found) => found.map(warning => "{@new_names.area(warning.area)} {@concern(warning)}")
+    :warned(_, found) =>
+      found.map(warning => "{@new_names.area(warning.area, warning.run_end)} {@concern(warning)}")
   }
 }
 
@@ -213,6 +214,9 @@ fn Writer.concern(self, warning: Warning) -> Text {
       if warning.area.has(to) { "now also covers {paste}" } else { "no longer covers {paste}" }
     }
     :miscounts(axis) => "is read by position, and its {axis.noun}s have changed places"
+    :lost_sheet(old_sheet) => "no longer covers old sheet {@old_names.sheet(old_sheet)}"
+    :gained_sheet(other) => "now also covers sheet {@new_names.sheet(other)}"
+    :stretched_to_sheet(other) => "was extended to sheet {@new_names.sheet(other)}, which is new"
   }
 }
 
@@ -223,8 +227,14 @@ fn Writer.lost_references(self, old_id: Size, new_id: Size) -> List<Text> {
   var details = List<Text>()
   for nth, reference in was.references() {
     successors = if was.looks_like(now) { now.references()[nth..nth + 1] } else { now.references() }
-    if successors.any(each => @copies.alignment.follows(reference.area, each.area)) { continue }
-    if @fate(reference.area) is some(fate) { details.push_unique(fate) }
+    for area in reference.areas() {
+      sheet = @copies.alignment.sheets.new_of(area.sheet)
+      if successors.any(each => @copies.alignment.follows(area, each.on_or_first(sheet))) {
+        continue
+      }
+
+      if @fate(area) is some(fate) { details.push_unique(fate) }
+    }
   }
 
   details

@@ -11,9 +11,9 @@ pub fn of_lines(cells: [Cell], axis: Axis, lines: [Line]) -> List<u64> {
   // ends on. A running total's isn't.
   var readers = Map<(u64, Area), Int>()
   for cell in cells {
-    for nth, reference in cell.references() {
-      if reference.area.span(axis).is_single() { continue }
-      readers.increment((mix(looks_of(cell, axis), u64(nth)), reference.area))
+    for nth, area in cell.areas() {
+      if area.span(axis).is_single() { continue }
+      readers.increment((mix(looks_of(cell, axis), u64(nth)), area))
     }
   }
 
@@ -21,8 +21,7 @@ pub fn of_lines(cells: [Cell], axis: Axis, lines: [Line]) -> List<u64> {
   for cell in cells {
     (looks, line) = (looks_of(cell, axis), cell.place.line(axis))
     var hash = looks
-    for nth, reference in cell.references() {
-      area = reference.area
+    for nth, area in cell.areas() {
       is_fixed = area.sheet != cell.place.sheet
         or (readers.get((mix(looks, u64(nth)), area)) is some(count) and count > 1)
       hash = mix(hash, hash_of(area, axis, if is_fixed { none } else { line }))

@@ -38,7 +38,7 @@ pub fn behind(book: Workbook, ids: [Size], own: Area?) -> List<Size> {
   var blanks = Blanks {}
   if own is some(area) { blanks.add(book, area) }
   for id in ids {
-    for reference in book.cells[id].references() { blanks.add(book, reference.area) }
+    for area in book.cells[id].areas() { blanks.add(book, area) }
   }
 
   var found = Set.of(ids.filter(id => book.cells[id].may_spill()))

@@ -101,10 +101,10 @@ fn Alignment.count_changed_formulas(self, before: Workbook, after: Workbook) -> 
 
 // Whether each reference of an unchanged formula ends on the lines that it did, if they're left.
 fn Alignment.has_kept_ends(self, was: Cell, now: Cell) -> Bool {
-  for nth, reference in now.references() {
+  for (before, after) in @counterparts(was, now) {
     for axis in Axis.all {
-      map = @lines(reference.area.sheet, axis) else panic("the reference has followed its sheet")
-      (from, to) = (was.references()[nth].area.span(axis), reference.area.span(axis))
+      map = @lines(after.sheet, axis) else panic("the reference has followed its sheet")
+      (from, to) = (before.span(axis), after.span(axis))
       if not map.fits_end(from.first, to) or not map.fits_end(from.last, to) { return false }
     }
   }
@@ -117,7 +117,7 @@ fn Alignment.doubted_lines(self, before: Workbook, after: Workbook) -> Set<(Size
   var doubted = Set<(Size, Axis, Line)>()
   for cell in before.cells {
     if @unchanged_partner(cell, after) is not none { continue }
-    for area in [Area.of_place(cell.place)] + cell.references().map(reference => reference.area) {
+    for area in [Area.of_place(cell.place)] + cell.areas() {
       for axis in Axis.all {
         span = area.span(axis)
         doubted.extend([(area.sheet, axis, span.first), (area.sheet, axis, span.last)])

@@ -18,19 +18,36 @@ pub type Concern =
   | stretched(Axis, Span)           // inserted lines that it was extended over
   | miscounts(Axis)                 // its function goes by position, and the positions have changed
   | pasted(from: Place, to: Place)  // a cell was cut and pasted into the range, or out of it
+  | lost_sheet(old_sheet: Size)
+  | gained_sheet(Size)
+  | stretched_to_sheet(Size)  // a new sheet that the run was extended to
 
-// `area` is the range, as the new formula has it.
-pub data Warning { area: Area, concern: Concern }
+// `area` is the range, as the new formula has it. That's on one sheet, unless the concern is about
+// the sheets of a run, which then goes on to `run_end`.
+pub data Warning { area: Area, concern: Concern, run_end: Size? = none }
 
-// One reference of a formula in the new copy, and what it covered before, if it has followed that.
-data Reading { cell: read Cell, reference: read Reference, origin: Area?, is_in_new_cell: Bool }
+// One reference of a formula in the new copy, on one of its sheets.
+data Reading {
+  cell: read Cell,
+  reference: read Reference,
+  area: Area,
+  origin: Area?,  // what it covered before, if it has followed that
+  is_in_new_cell: Bool,
+}
 
-// Whether a reference leaves out a row that was inserted at its edge, and holds something. This
-// has all that can excuse it.
-pub spec fn omits_row(copies: Copies, new_id: Size, reference: Reference, row: Line) -> Bool {
+// Whether a reference leaves out a row that was inserted at its edge on one of its sheets, and
+// holds something. This has all that can excuse it.
+pub spec fn omits_row(
+  copies: Copies,
+  new_id: Size,
+  reference: Reference,
+  sheet: Size,
+  row: Line,
+) -> Bool {
   opaque
   cell = copies.after.cells.get(new_id) else return false
-  area = reference.area
+  if not reference.has_sheet(sheet) { return false }
+  area = reference.on(sheet)
   map = copies.alignment.lines(area.sheet, :rows) else return false
   is_on_sheet = cell.place.sheet == area.sheet
   is_summed = reference.call is some(call) and call.function == "sum"
@@ -48,7 +65,7 @@ pub spec fn omits_row(copies: Copies, new_id: Size, reference: Reference, row: L
   is_added_anyway = is_summed and any other in cell.references() {
     other.call == reference.call
       and other.is_whole_argument
-      and other.area.sheet == area.sheet
+      and other.has_sheet(sheet)
       and other.area.rows.has(row)
       and other.area.columns.first <= area.columns.first
       and other.area.columns.last >= area.columns.last
@@ -66,25 +83,29 @@ pub spec fn names_row(concern: Concern, row: Line) -> Bool {
   concern is :left_out(:rows, lines, :inserted) and lines.first <= row <= lines.last
 }
 
-// The area that a formula's nth reference had, if its logic is the same and it followed its lines.
-pub spec fn followed_from(copies: Copies, new_id: Size, nth: Int) -> Area? {
+// The area that a formula's nth reference had on a sheet that it still reads, if its logic is the
+// same and it followed its lines.
+pub spec fn followed_from(copies: Copies, new_id: Size, nth: Int, sheet: Size) -> Area? {
   now = copies.after.cells.get(new_id) else return none
   old_id = copies.old_id(new_id) else return none
   was = copies.before.cells.get(old_id) else return none
+  old_sheet = copies.alignment.sheets.old_of(sheet) else return none
   from = was.references().get(nth) else return none
   to = now.references().get(nth) else return none
   has_followed = copies.alignment.has_no_pastes()
     and was.looks_like(now)
-    and copies.alignment.follows(from.area, to.area)
-  if has_followed { from.area } else { none }
+    and from.has_sheet(old_sheet)
+    and to.has_sheet(sheet)
+    and copies.alignment.follows(from.on(old_sheet), to.on(sheet))
+  if has_followed { from.on(old_sheet) } else { none }
 }
 
 pub fn for_cell(copies: Copies, new_id: Size) -> List<Warning> {
   claim every reference in copies.after.cells[new_id].references() {
-    every row: Line {
-      if omits_row(copies, new_id, reference, row) {
+    every sheet: Size, row: Line {
+      if omits_row(copies, new_id, reference, sheet, row) {
         any warning in result {
-          warning.area == reference.area and names_row(warning.concern, row)
+          warning.area == reference.on(sheet) and names_row(warning.concern, row)
         }
       }
     }
@@ -93,22 +114,23 @@ pub fn for_cell(copies: Copies, new_id: Size) -> List<Warning> {
   // The harm: a range never takes in an old line, or loses one, without a word.
   claim if result.is_empty() {
     every nth, reference in copies.after.cells[new_id].references() {
-      if followed_from(copies, new_id, nth) is some(origin) {
-        copies.alignment.has_same_lines(origin, reference.area)
+      every sheet: Size {
+        if followed_from(copies, new_id, nth, sheet) is some(origin) {
+          copies.alignment.has_same_lines(origin, reference.on(sheet))
+        }
       }
     }
   }
 
-  references = copies.after.cells[new_id].references()
   var warnings = List<Warning>()
-  for nth, reference in references {
-    invariant every done in 0..nth {
-      every concern in concerns_about(copies, new_id, done) {
-        warnings.has(Warning { area: references[done].area, concern })
-      }
+  for nth, reference in copies.after.cells[new_id].references() {
+    for concern in sheet_concerns(copies, new_id, nth) {
+      warnings.push_unique(Warning { area: reference.area, concern, run_end: reference.run_end })
     }
 
-    add_new(edit warnings, reference.area, concerns_about(copies, new_id, nth))
+    for sheet in reference.area.sheet..reference.last_sheet() + 1 {
+      add_new(edit warnings, reference.on(sheet), concerns_about(copies, new_id, nth, sheet))
+    }
   }
 
   warnings
@@ -122,37 +144,67 @@ fn add_new(edit warnings: List<Warning>, area: Area, concerns: [Concern]) {
   for concern in concerns { warnings.push_unique(Warning { area, concern }) }
 }
 
-// Returns what may be wrong with a formula's nth reference.
-fn concerns_about(copies: Copies, new_id: Size, nth: Size) -> List<Concern> {
+// Returns how the sheets of a formula's nth reference have changed, if it was a run.
+fn sheet_concerns(copies: Copies, new_id: Size, nth: Size) -> List<Concern> {
+  cell = copies.after.cells[new_id]
+  partner = copies.before.cells[copies.old_id(new_id) else return []]
+  if not partner.looks_like(cell) or not partner.references()[nth].is_run() { return [] }
+  (was, now, sheets) = (partner.references()[nth], cell.references()[nth], copies.alignment.sheets)
+  var concerns = List<Concern>()
+  for area in was.areas() {
+    if sheets.new_of(area.sheet) is some(sheet) and not now.has_sheet(sheet) {
+      concerns.push(:lost_sheet(area.sheet))
+    }
+  }
+
+  for area in now.areas() {
+    if sheets.old_of(area.sheet) is some(sheet) and not was.has_sheet(sheet) {
+      concerns.push(:gained_sheet(area.sheet))
+    }
+  }
+
+  // A run only leaves an end that's still there if somebody points it elsewhere.
+  for (from, to) in [(was.area.sheet, now.area.sheet), (was.last_sheet(), now.last_sheet())] {
+    if sheets.forward.has(from) and not sheets.backward.has(to) {
+      concerns.push(:stretched_to_sheet(to))
+    }
+  }
+
+  concerns
+}
+
+// Returns what may be wrong with a formula's nth reference, on one of its sheets.
+fn concerns_about(copies: Copies, new_id: Size, nth: Size, sheet: Size) -> List<Concern> {
   claim every row: Line {
-    if omits_row(copies, new_id, copies.after.cells[new_id].references()[nth], row) {
+    if omits_row(copies, new_id, copies.after.cells[new_id].references()[nth], sheet, row) {
       any concern in result { names_row(concern, row) }
     }
   }
 
-  claim if result.is_empty() and followed_from(copies, new_id, nth) is some(origin) {
-    copies.alignment.has_same_lines(origin, copies.after.cells[new_id].references()[nth].area)
+  claim if result.is_empty() and followed_from(copies, new_id, nth, sheet) is some(origin) {
+    copies.alignment.has_same_lines(origin, copies.after.cells[new_id].references()[nth].on(sheet))
   }
 
   cell = copies.after.cells[new_id]
   reference = cell.references()[nth]
+  area = reference.on(sheet)
   old_id = copies.old_id(new_id)
   origin = if old_id is some(id) {
-    origin_of(copies, copies.before.cells[id], cell, nth)
+    origin_of(copies, copies.before.cells[id], cell, nth, area)
   } else {
     none
   }
 
-  reading = Reading { cell, reference, origin, is_in_new_cell: old_id is none }
+  reading = Reading { cell, reference, area, origin, is_in_new_cell: old_id is none }
   var concerns = List<Concern>()
   if reading.crossing_paste(copies) is some(concern) { concerns.push(concern) }
-  if copies.alignment.lines(reference.area.sheet, :rows) is some(rows) {
+  if copies.alignment.lines(sheet, :rows) is some(rows) {
     concerns += reading.inserted(copies, rows, :rows)
       + reading.arrived(copies, rows)
       + reading.drift(rows, :rows)
   }
 
-  if copies.alignment.lines(reference.area.sheet, :columns) is some(columns) {
+  if copies.alignment.lines(sheet, :columns) is some(columns) {
     concerns += reading.inserted(copies, columns, :columns) + reading.drift(columns, :columns)
   }
 
@@ -208,17 +260,19 @@ fn is_reshuffled(alignment: Alignment, before: Area, after: Area) -> Bool {
       and not columns.keeps_positions(before.columns, after.columns))
 }
 
-// Returns the old area whose rows and columns a formula's nth reference has followed.
-fn origin_of(copies: Copies, was: Cell, now: Cell, nth: Size) -> Area? {
+// Returns the old area whose rows and columns a formula's nth reference has followed to `area`.
+fn origin_of(copies: Copies, was: Cell, now: Cell, nth: Size, area: Area) -> Area? {
   candidates = if was.looks_like(now) { was.references()[nth..nth + 1] } else { was.references() }
-  area = now.references()[nth].area
-  origin = (try candidates.first_where(each => copies.alignment.follows(each.area, area))).area
+  sheet = copies.alignment.sheets.old_of(area.sheet)
+  found =
+    try candidates.first_where(each => copies.alignment.follows(each.on_or_first(sheet), area))
+  origin = found.on_or_first(sheet)
   if copies.alignment.pasted_areas.has((origin, area)) { none } else { origin }
 }
 
 // Returns the first cell that was pasted across the range's border.
 fn Reading.crossing_paste(self, copies: Copies) -> Concern? {
-  (before, after) = (try @origin, @reference.area)
+  (before, after) = (try @origin, @area)
   if before.is_single() and after.is_single() { return none }
   for from, to in copies.alignment.pasted.forward {
     if before.has(from) != after.has(to) { return :pasted(from, to) }
@@ -231,23 +285,23 @@ fn Reading.crossing_paste(self, copies: Copies) -> Concern? {
 fn Reading.inserted(self, copies: Copies, map: LineMap, axis: Axis) -> List<Concern> {
   claim if axis is :rows and @runs_along(axis) and not @is_new_table(map, axis) {
     every row in map.after.used {
-      is_at_edge = row == @reference.area.rows.first - 1 or row == @reference.area.rows.last + 1
+      is_at_edge = row == @area.rows.first - 1 or row == @area.rows.last + 1
       if is_at_edge
           and not map.pairing.backward.has(row)
           and @own_line(axis) != row
-          and not @also_sums(Area { ..@reference.area, rows: Span.of_line(row) }) {
+          and not @also_sums(Area { ..@area, rows: Span.of_line(row) }) {
         any concern in result { names_row(concern, row) }
       }
     }
   }
 
   if not @runs_along(axis) or @is_new_table(map, axis) { return [] }
-  (span, own) = (@reference.area.span(axis), @own_line(axis))
+  (span, own) = (@area.span(axis), @own_line(axis))
   var concerns = List<Concern>()
   inserted = edges.inserted_beside(map, span, own)
   for nth, lines in inserted {
     invariant every done in inserted[..nth] {
-      if axis is :rows and not @also_sums(Area { ..@reference.area, rows: done }) {
+      if axis is :rows and not @also_sums(Area { ..@area, rows: done }) {
         concerns.has(:left_out(axis, done, :inserted))
       }
     }
@@ -266,11 +320,11 @@ fn Reading.inserted(self, copies: Copies, map: LineMap, axis: Axis) -> List<Conc
 
 // A new formula over new lines is a new table, and the lines around it are its own headings.
 fn Reading.is_new_table(self, map: LineMap, axis: Axis) -> Bool {
-  @is_in_new_cell and not map.has_old_lines(@reference.area.span(axis))
+  @is_in_new_cell and not map.has_old_lines(@area.span(axis))
 }
 
 fn Reading.should_have(self, copies: Copies, axis: Axis, lines: Span) -> Bool {
-  cells = @reference.area.with_span(axis, lines)
+  cells = @area.with_span(axis, lines)
 
   // A column of notes beside the months isn't a missing month, but any new row may be an item.
   (axis is :rows or copies.after.has_amounts_in(cells)) and not @also_sums(cells)
@@ -278,7 +332,7 @@ fn Reading.should_have(self, copies: Copies, axis: Axis, lines: Span) -> Bool {
 
 // Returns the blank rows and the moved ones that have turned up at the range's edges.
 fn Reading.arrived(self, copies: Copies, map: LineMap) -> List<Concern> {
-  (origin, area) = (@origin else return [], @reference.area)
+  (origin, area) = (@origin else return [], @area)
   if not @runs_along(:rows) { return [] }
   var concerns = edges.blanks_beside(map, origin.rows, area.rows)
     .map(lines => Concern.left_out(:rows, lines, :blank))
@@ -295,11 +349,11 @@ fn Reading.arrived(self, copies: Copies, map: LineMap) -> List<Concern> {
 // Following its cells can change what a range means, although its formula hasn't changed.
 fn Reading.drift(self, map: LineMap, axis: Axis) -> List<Concern> {
   claim if result.is_empty() and @origin is some(origin) and not origin.span(axis).is_single() {
-    map.has_same_lines(origin.span(axis), @reference.area.span(axis))
+    map.has_same_lines(origin.span(axis), @area.span(axis))
   }
 
   before = (@origin else return []).span(axis)
-  after = @reference.area.span(axis)
+  after = @area.span(axis)
   if before.is_single() { return [] }
 
   var concerns = List<Concern>()
@@ -339,7 +393,7 @@ fn Reading.counts_along(self, axis: Axis) -> Bool {
 // Whether the reference is a list of lines on this axis. The total of one row is a list of columns,
 // so it doesn't leave out the next row.
 fn Reading.runs_along(self, axis: Axis) -> Bool {
-  area = @reference.area
+  area = @area
   if not area.span(axis).is_single() { return true }
   if @origin is some(origin) and not origin.span(axis).is_single() { return true }
 
@@ -353,7 +407,7 @@ fn Reading.runs_along(self, axis: Axis) -> Bool {
 
 // Returns the formula's line, if its range would take it in by growing along the axis.
 fn Reading.own_line(self, axis: Axis) -> Line? {
-  (place, area) = (@cell.place, @reference.area)
+  (place, area) = (@cell.place, @area)
   is_in_line = place.sheet == area.sheet and area.span(axis.other()).has(place.line(axis.other()))
   if is_in_line { place.line(axis) } else { none }
 }
@@ -362,6 +416,8 @@ fn Reading.own_line(self, axis: Axis) -> Line? {
 fn Reading.also_sums(self, cells: Area) -> Bool {
   @reference.function() == "sum"
     and @cell.references().any(
-      each => each.call == @reference.call and each.is_whole_argument and each.area.covers(cells)
+      each => each.call == @reference.call
+        and each.is_whole_argument
+        and each.on_or_first(cells.sheet).covers(cells)
     )
 }

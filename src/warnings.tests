@@ -22,6 +22,9 @@ fn summary(concern: Concern) -> Text {
     :stretched(axis, lines) => "stretched over {names.bare_lines(axis, lines)}"
     :pasted(from, _) => "pasted {from.name()}"
     :miscounts(axis) => "miscounts {axis.name}"
+    :lost_sheet(sheet) => "lost sheet {sheet}"
+    :gained_sheet(sheet) => "gained sheet {sheet}"
+    :stretched_to_sheet(sheet) => "stretched to sheet {sheet}"
   }
 }
 
@@ -165,4 +168,28 @@ test "a whole column needs no extending" {
 
 test "a sum with no label is flagged even if it was rewritten too" {
   expect warnings_in("1; 2; =SUM(A1:A2)", "1; 2; 9; =SUM(A1:A2)*2") == "A4 omits inserted row 3"
+}
+
+const months = "[Jan]; a|1; b|2; [Feb]; c|3; d|4; [Mar]; e|5; f|6"
+
+test "a run that's pointed at other sheets is flagged" {
+  (was, now, expected) = each(
+    ("Jan:Feb", "Jan:Mar", "A1 gained sheet 3"),
+    ("Jan:Jan", "Jan:Feb", "A1 gained sheet 2"),
+    ("Jan:Feb", "Feb", "A1 lost sheet 1"),
+    ("Jan:Feb", "Mar:Mar", "A1 lost sheet 1, A1 lost sheet 2, A1 gained sheet 3"),
+    ("Jan:Mar", "Jan:Apr", "A1 stretched to sheet 4"),
+    ("Jan:Mar", "Mar:Jan", ""),
+  )
+  expect warnings_in(
+    "[All]; =SUM({was}!B1:B2); {months}",
+    "[All]; =SUM({now}!B1:B2); {months}; [Apr]; g|7",
+  ) == expected
+}
+
+test "a row at a run's edge is only excused on the sheets where it's added anyway" {
+  after = months.replace("|2", "|2; x|8").replace("|4", "|4; y|9")
+  (rest, expected) = each(("Jan:Feb!B3", ""), ("Jan!B3", "B1 omits inserted row 3"))
+  expect warnings_in("[All]; t|0; {months}", "[All]; t|=SUM(Jan:Mar!B1:B2,{rest}); {after}")
+    == expected
 }

@@ -12,6 +12,20 @@ pub fn Cell.references(self) -> [Reference] {
   if @content is :formula(formula) { formula.references } else { [] }
 }
 
+// Returns what its references read, on each of their sheets.
+pub fn Cell.areas(self) -> List<Area> {
+  var areas = List<Area>()
+  for reference in @references() {
+    for sheet in reference.area.sheet..reference.last_sheet() + 1 {
+      areas.push(reference.on(sheet))
+    }
+  }
+
+  areas
+}
+
+pub fn Cell.has_run(self) -> Bool { @references().any(reference => reference.is_run()) }
+
 pub fn Cell.blind_spot(self) -> Str? {
   if @content is :formula(formula) { try formula.blind_spot } else { none }
 }

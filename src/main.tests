@@ -577,3 +577,40 @@ test "nor is one whose run is down to one sheet" with scenarios {
     expect run_command("old new -t t").stdout.contains("uses a run of sheets")
   })
 }
+
+test "an open range is followed, flagged and traced" with scenarios {
+  before = listing_of("[Data]; Item|Cost; Rent|900; Power|75; [Summary]; Costs|=SUM(Data!B2:B)")
+  after = listing_of(
+    "[Data]; Item||Cost; Travel||50; Rent||900; Power||75; Legal||20; "
+      + "[Summary]; Costs|=SUM(Data!C3:C)"
+  )
+  with_listings(before, after, () => {
+    expect run_command("old new --total Costs") == CommandResult {
+      exit_code: 1,
+      stdout: """
+        Layout
+          Data: row 2 (Travel) inserted
+          Data: row 5 (Legal) inserted
+
+        Ranges to check
+          [1] Summary!B1 (Costs): =SUM(Data!C3:C)
+              Data!C3:C leaves out row 2 (Travel), inserted at its edge
+
+        Added cells
+          [2] Data!A2: Travel
+          [3] Data!C2 (Travel, Cost): 50
+          [4] Data!A5: Legal
+          [5] Data!C5 (Legal, Cost): 20
+
+        What can reach Summary!B1 (Costs)
+          [1] Summary!B1 (Costs): =SUM(Data!C3:C)
+              at the total itself
+          [5] Data!C5 (Legal, Cost): 20
+              through Summary!B1
+
+        5 findings. 1 formula only followed moved cells.
+
+        """,
+    }
+  })
+}

@@ -3,7 +3,6 @@
 ## Open questions
 - One of two identical rows has visibly moved, and a formula that read it now reads the one that seems to have stayed, or the reverse. Was it edited, or did both rows move, one into the other's place? They can't be paired so that neither has moved, so it's taken to have followed.
 - Two departments have visibly changed places, and their identical rows land where each other's were. Is that a traceless exchange? A row whose neighbors on both sides moved together is taken to have gone with them. One at the very edge of a block stays in its place.
-- Should Google Sheets' `B2:B` be read as a range? It's taken for B2 and a name, so it's changed logic when its column moves.
 - Should more kinds of cut and paste be followed? A formula is called changed if it followed a cell that was pasted over another, a range's end that was pasted further along, or cells that were shifted down in just one of two tables that stand side by side. A cell that's inserted that way isn't flagged at an edge.
 - Should more be flagged at an edge? A column that's moved there isn't, nor a moved block whose nearest row is only a heading, nor an old row that has a note or a formula and is then filled in.
 - Is a row new, if one with the same label was deleted? It may be taken for that row, retyped. At a range's edge, the sum is then changed logic, or is flagged only in the columns where the row has amounts.
@@ -48,6 +47,7 @@ Edits
 - Spacing, `$` signs, the case of names and the spelling of numbers don't change a formula. The case of text does count.
 - Arithmetic on typed numbers, such as `=1200+50`, is a typed value. Text is an input too.
 - A value that becomes a formula is changed logic. So is a reference that broke because its cell was deleted.
+- `B2:B`, `B2:D` and `B2:2` are ranges that run to the sheet's end, and are shown in that form. `B1:B` follows its first row, unlike `B:B`. One that no longer runs to the end hasn't followed, and nor has a shorter range that's made open.
 - A reference to a sheet that isn't listed is compared as it's written.
 
 Runs of sheets

@@ -51,7 +51,13 @@ pub fn Place.line(self, axis: Axis) -> Line {
 pub fn Place.name(self) -> Text { "{Axis.columns.line_name(@column)}{@row}" }
 
 // A rectangle of cells on one sheet.
-pub data Area { sheet: Size, rows: Span, columns: Span }
+pub data Area {
+  sheet: Size,
+  rows: Span,
+  columns: Span,
+  // the way that it runs to the sheet's end, if it's written as B2:B or B2:2
+  open_axis: Axis? = none,
+}
 
 pub fn Area.of_place(place: Place) -> Area {
   Area { sheet: place.sheet, rows: Span.of_line(place.row), columns: Span.of_line(place.column) }
@@ -62,8 +68,12 @@ pub fn Area.span(self, axis: Axis) -> Span {
 }
 
 pub fn Area.with_span(self, axis: Axis, span: Span) -> Area {
-  if axis is :rows { Area { ..self, rows: span } } else { Area { ..self, columns: span } }
+  area = Area { ..self, open_axis: if @open_axis == axis { none } else { @open_axis } }
+  if axis is :rows { Area { ..area, rows: span } } else { Area { ..area, columns: span } }
 }
+
+// B1:B has the cells of B:B, but it has a start too, which can move.
+pub fn Area.is_whole(self, axis: Axis) -> Bool { @span(axis).is_whole(axis) and @open_axis != axis }
 
 pub fn Area.dimensions(self) -> (Int, Int) { (@rows.count(), @columns.count()) }
 pub fn Area.is_single(self) -> Bool { @rows.is_single() and @columns.is_single() }
@@ -87,6 +97,8 @@ pub fn Area.covers(self, other: Area) -> Bool {
 pub fn Area.name(self) -> Text {
   left = Axis.columns.line_name(@columns.first)
   right = Axis.columns.line_name(@columns.last)
+  if @open_axis == Axis.rows { return "{left}{@rows.first}:{right}" }
+  if @open_axis == Axis.columns { return "{left}{@rows.first}:{@rows.last}" }
   if @rows.count() == last_row { return "{left}:{right}" }
   if @columns.count() == last_column { return "{@rows.first}:{@rows.last}" }
   if @is_single() { "{left}{@rows.first}" } else { "{left}{@rows.first}:{right}{@rows.last}" }
@@ -112,12 +124,21 @@ pub fn parse_place(text: Str, sheet: Size) -> Place? {
   Place { sheet, row: try parse_row(text[row_start..]), column }
 }
 
-// Reads B7, B2:D7, whole columns such as B:D, or whole rows such as 2:7.
+// Reads the row and column after a range's colon, and the axis of the one that's left out, if any.
+fn parse_end(text: Str) -> (Line, Line, Axis?)? {
+  if parse_place(text, 0) is some(place) { return (place.row, place.column, none) }
+  if parse_column(text) is some(column) { return (last_row, column, Axis.rows) }
+  (try parse_row(text), last_column, Axis.columns)
+}
+
+// Reads B7, B2:D7, open ranges such as B2:D and B2:7, whole columns such as B:D, or whole rows such
+// as 2:7.
 pub fn parse_area(text: Str, sheet: Size) -> Area? {
   (start, some(end)) = text.cut(':') else return Area.of_place(try parse_place(text, sheet))
-  if parse_place(start, sheet) is some(one) and parse_place(end, sheet) is some(other) {
-    rows = Span.between(one.row, other.row)
-    return Area { sheet, rows, columns: Span.between(one.column, other.column) }
+  if parse_place(start, sheet) is some(corner) {
+    (row, column, open_axis) = try parse_end(end)
+    rows = Span.between(corner.row, row)
+    return Area { sheet, rows, columns: Span.between(corner.column, column), open_axis }
   }
 
   if parse_column(start) is some(one) and parse_column(end) is some(other) {

@@ -127,9 +127,10 @@ pub spec fn Alignment.has_no_pastes(self) -> Bool {
 // Whether a reference to `before` became one to `after` only by following its cells.
 pub fn Alignment.follows(self, before: Area, after: Area) -> Bool {
   // If nothing was pasted, a reference whose corners went where their cells went has followed them.
-  // Whole rows and columns have no corners.
+  // Whole rows and columns have no corners, and open ranges have only one.
   claim if @pasted.forward.is_empty()
       and @pasted.backward.is_empty()
+      and before.open_axis is none
       and not before.rows.is_whole(:rows)
       and not before.columns.is_whole(:columns)
       and @new_place(before.top_left()) is some(one)
@@ -158,8 +159,8 @@ pub fn Alignment.follows(self, before: Area, after: Area) -> Bool {
       == (@sheets.new_of(before.sheet) == after.sheet
         and @lines(after.sheet, :rows) is some(rows)
         and @lines(after.sheet, :columns) is some(columns)
-        and rows.follows(before.rows, after.rows)
-        and columns.follows(before.columns, after.columns))
+        and rows.follows_area(before, after)
+        and columns.follows_area(before, after))
   }
 
   if @pasted_areas.has((before, after)) { return true }
@@ -171,9 +172,9 @@ pub fn Alignment.follows(self, before: Area, after: Area) -> Bool {
 
   @sheets.new_of(before.sheet) == after.sheet
     and @lines(after.sheet, :rows) is some(rows)
-    and rows.follows(before.rows, after.rows)
+    and rows.follows_area(before, after)
     and @lines(after.sheet, :columns) is some(columns)
-    and columns.follows(before.columns, after.columns)
+    and columns.follows_area(before, after)
 }
 
 // Whether two areas have the same rows and columns, of those that are in both copies.

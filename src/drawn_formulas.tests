@@ -50,7 +50,14 @@ fn any_area(edit rng: Rng) -> Area {
   sheet = if rng.below(2) == 0 { 0 } else { rng.below(sheet_names.size) }
   area = Area { sheet, rows: any_span(edit rng, :rows), columns: any_span(edit rng, :columns) }
   axis = Axis.all[rng.below(2)]
-  if rng.below(4) == 0 { area.with_span(axis, Span.between(1, axis.last_line)) } else { area }
+  match rng.below(6) {
+    0 => area.with_span(axis, Span.between(1, axis.last_line))
+    1 => Area {
+      ..area.with_span(axis, Span.between(area.span(axis).first, axis.last_line)),
+      open_axis: axis,
+    }
+    else => area
+  }
 }
 
 fn any_tree(edit rng: Rng, depth: Int) -> Tree {
@@ -106,6 +113,12 @@ fn written_area(edit rng: Rng, area: Area) -> Text {
   (rows, columns) =
     (written_ends(edit rng, :rows, area.rows), written_ends(edit rng, :columns, area.columns))
   colon = pick(edit rng, [":", ":", " :", ": ", " :\t"])
+  if area.open_axis is some(axis) {
+    start = axis.line_name(area.span(axis).first)
+    if axis is :rows { return "{prefix}{columns[0]}{start}{colon}{columns[1]}" }
+    return "{prefix}{start}{rows[0]}{colon}{rows[1]}"
+  }
+
   if area.rows.count() == address.last_row { return "{prefix}{columns.join(colon)}" }
   if area.columns.count() == address.last_column { return "{prefix}{rows.join(colon)}" }
   start = "{prefix}{columns[0]}{rows[0]}"

@@ -187,3 +187,13 @@ test "a run follows the loss of an end, but not of all its sheets" {
   expect edits_in(before, "[All]; t|=SUM(X:Y!B1); [X]; x|8; [Y]; y|9").starts_with("logic B1,")
   expect edits_in("[All]; t|=SUM(Feb!B1); {jan}; {feb}", before) == "logic B1"
 }
+
+test "an open range follows only by still running to the sheet's end" {
+  (was, now, expected) = each(
+    ("B2:B", "B2:B9", "added A3, logic D1"),
+    ("B2:B9", "B2:B", "added A3, logic D1"),
+    ("B2:B", "B2:B1048576", "added A3"),
+    ("B:B", "B1:B", "added A3"),
+  )
+  expect edits_in("h|||=SUM({was}); a|1; b|2", "h|||=SUM({now}); a|1; x; b|2") == expected
+}

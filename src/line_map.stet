@@ -1,6 +1,6 @@
 // How one sheet's rows, or its columns, correspond between the copies, and what that does to a
 // reference. Only lines that hold something are paired, since blank ones can't be told apart.
-import ./address { Axis, Line, Span }
+import ./address { Area, Axis, Line, Span }
 import ./pairing { Pairing, stayed_put }
 
 // A line that's in both copies. A run is a longest series of these that are neighbors in both, if
@@ -323,7 +323,18 @@ pub fn LineMap.follows(self, before: Span, after: Span) -> Bool {
 
   claim if result and before.is_single() { after.is_single() and @has_same_lines(before, after) }
 
-  if before.is_whole(@axis) { return after == before }
+  if before.is_whole(@axis) { after == before } else { @follows_ends(before, after) }
+}
+
+// The same for an area's lines. No move makes an open range stop short of the sheet's end, or takes
+// any other range there.
+pub fn LineMap.follows_area(self, before: Area, after: Area) -> Bool {
+  (from, to) = (before.span(@axis), after.span(@axis))
+  if before.open_axis == @axis { return to.last == from.last and @follows_ends(from, to) }
+  (after.open_axis != @axis or to.last == from.last) and @follows(from, to)
+}
+
+fn LineMap.follows_ends(self, before: Span, after: Span) -> Bool {
   if @moved_ends(before) == after { return true }
 
   // B2:B1048576 can become whole, since an end on the sheet's last line may stick there.

@@ -365,7 +365,7 @@ fn Reading.drift(self, map: LineMap, axis: Axis) -> List<Concern> {
   if not gained.is_empty() { concerns.push(:gained(axis, gained)) }
 
   // A range such as A:A takes in every new row by itself.
-  if not after.is_whole(axis) {
+  if not @area.is_whole(axis) {
     for lines in edges.stretched_over(map, before, after) { concerns.push(:stretched(axis, lines)) }
   }
 

@@ -149,6 +149,11 @@ test "a range that was extended over a new row is pointed out" {
     == "B6 stretched over row 2, B6 stretched over row 5"
 }
 
+test "so is an open one, even if it now starts in the first row" {
+  expect warnings_in("a|1|=SUM(B1:B); b|2", "x|9; a|1|=SUM(B1:B); b|2; y|8")
+    == "C2 stretched over row 1"
+}
+
 test "a lookup is flagged when a column is inserted among those that it counts" {
   before = "a|1; b|2; ; =VLOOKUP(A1,A1:B2,2)"
   expect warnings_in(before, "a|7|1; b|8|2; ; =VLOOKUP(A1,A1:C2,2)") == "A4 miscounts columns"

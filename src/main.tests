@@ -614,3 +614,29 @@ test "an open range is followed, flagged and traced" with scenarios {
     }
   })
 }
+
+test "a sum that's cut back to its last item is a range to check" with scenarios {
+  before = listing_of(
+    "[Budget]; Rent|900; Power|75; Phones|40; ; ; ; Costs|=SUM(B1:B6); Income|=SUM(Sales!B1:B500); "
+      + "[Sales]; North|2000; South|1500"
+  )
+  with_listings(before, before.replace("B1:B6", "B1:B3").replace("B1:B500", "B1:B2"), () => {
+    expect run_command("old new --total Income") == CommandResult {
+      exit_code: 1,
+      stdout: """
+        Ranges to check
+          [1] Budget!B7 (Costs): =SUM(B1:B3)
+              Budget!B1:B3 was Budget!B1:B6, though no row has moved
+          [2] Budget!B8 (Income): =SUM(Sales!B1:B2)
+              Sales!B1:B2 was Sales!B1:B500, though no row has moved
+
+        What can reach Budget!B8 (Income)
+          [2] Budget!B8 (Income): =SUM(Sales!B1:B2)
+              at the total itself
+
+        2 findings. 0 formulas only followed moved cells.
+
+        """,
+    }
+  })
+}

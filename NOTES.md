@@ -6,7 +6,6 @@
 - Should more kinds of cut and paste be followed? A formula is called changed if it followed a cell that was pasted over another, a range's end that was pasted further along, or cells that were shifted down in just one of two tables that stand side by side. A cell that's inserted that way isn't flagged at an edge.
 - Should more be flagged at an edge? A column that's moved there isn't, nor a moved block whose nearest row is only a heading, nor an old row that has a note or a formula and is then filled in.
 - Is a row new, if one with the same label was deleted? It may be taken for that row, retyped. At a range's edge, the sum is then changed logic, or is flagged only in the columns where the row has amounts.
-- Is it an edit to change only which blank rows a formula reads? Pointing it from one to another is no finding, though nothing else has changed. Cutting `SUM(B2:B20)` back to its last item is at most a warning that blank rows were inserted.
 - Should sheets that swapped names be paired by what they hold? They're paired by name, so nearly all of their cells are reported.
 
 ## Rules that must always hold
@@ -34,7 +33,7 @@ Listings
 Alignment
 - Sheets pair by name, and then by content if they were renamed. If each copy has one sheet, those pair.
 - Blank rows and columns aren't paired or listed. One that's filled in counts as inserted, and one that's cleared as deleted.
-- A reference that goes from one blank row or column to another isn't a change. A range whose end is dragged from a row that holds something onto blank rows has changed, unless they may have been inserted or sorted there.
+- On a sheet where some row was inserted, deleted or moved, a reference that goes from one blank row to another isn't a change. There, a range whose end is dragged from a row that holds something onto blank rows has changed, unless they may have been inserted or sorted there. Columns go likewise.
 - Rows are identical if they have the same labels and numbers, and the same formulas over their own row or over the same other cells. A running total from the same cell down to its own row counts, and it's enough to be identical in one copy. The same goes for columns.
 - If one of them has only changed places with its neighbor, it's paired as though the neighbor had moved.
 - Where rule 8 leaves a choice among rows or columns that look alike, a pairing that leaves fewer formulas changed is preferred, unless it only excuses a range that lost an end.
@@ -60,6 +59,7 @@ Ranges to check
 - Every range of several rows has its top and bottom edges checked, whatever its function, even across blank rows. So has a list of one cell, as in `SUM(B2)`, unless its formula is beside it in the same row.
 - It's flagged for a row that's inserted or duplicated there, and for one with amounts that's moved there. That's any that has come between the range and its old neighbor, whichever of them the layout lists as moved. A blank row is flagged if it widened the gap to the range's old neighbor.
 - A sum that was extended over a row inserted at its edge is listed here, and isn't changed logic.
+- Where a sheet uses just the same rows in both copies, each at its old number, a reference that changed only in which blank rows it reads is listed here, whether it was cut back, extended or pointed elsewhere. Its one warning about rows is "B1:B3 was B1:B6, though no row has moved", and it isn't counted as having followed moved cells. Columns go likewise.
 - `SUM(B2:D2)` is the total of one row, and `=B2+B3+B4` has no range, so neither is flagged for a row that's inserted beside it.
 - A column that's inserted at a range's edge is flagged only if it has amounts in the range's rows.
 - It isn't flagged if the same SUM takes the row in by another argument that's just a reference, or if both the formula and all the range's rows are new.

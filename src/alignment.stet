@@ -177,6 +177,32 @@ pub fn Alignment.follows(self, before: Area, after: Area) -> Bool {
     and columns.follows_area(before, after)
 }
 
+// Returns the axis on which a reference has changed only in which blank lines it reads, though none
+// has moved. On the other, it has followed its lines or done the same.
+pub fn Alignment.blank_change(self, before: Area, after: Area) -> Axis? {
+  // The harm: an edit that takes in an old line, or leaves one out, never passes for this, unless
+  // it's on an axis where the reference followed its lines.
+  claim if result is some(axis) {
+    @sheets.new_of(before.sheet) == after.sheet
+      and @lines(after.sheet, axis) is some(map)
+      and map.is_unchanged()
+      and map.has_same_lines(before.span(axis), after.span(axis))
+  }
+
+  if @sheets.new_of(before.sheet) != after.sheet { return none }
+  (rows, columns) = (try @lines(after.sheet, :rows), try @lines(after.sheet, :columns))
+  in_rows = rows.differs_in_blanks(before.rows, after.rows)
+  in_columns = columns.differs_in_blanks(before.columns, after.columns)
+  if not (in_rows or in_columns) or @pasted_areas.has((before, after)) { return none }
+  if in_rows and (in_columns or columns.follows_area(before, after)) { return :rows }
+  if in_columns and rows.follows_area(before, after) { :columns } else { none }
+}
+
+// Whether a reference to `before` can become one to `after` with no change of logic.
+pub fn Alignment.allows(self, before: Area, after: Area) -> Bool {
+  @follows(before, after) or @blank_change(before, after) is not none
+}
+
 // Whether two areas have the same rows and columns, of those that are in both copies.
 pub spec fn Alignment.has_same_lines(self, before: Area, after: Area) -> Bool {
   @sheets.new_of(before.sheet) == after.sheet
@@ -219,27 +245,25 @@ pub fn Alignment.counterparts(self, was: Cell, now: Cell) -> List<(Area, Area)> 
   pairs
 }
 
-// Whether a reference is no edit. A run that has other sheets now only gets a warning.
+// Whether a reference isn't changed logic. A run that has other sheets now only gets a warning.
 pub fn Alignment.passes(self, was: Reference, now: Reference) -> Bool {
-  claim if not was.is_run() {
-    result == (not now.is_run() and @follows(was.area, now.area))
-  }
+  claim if not was.is_run() { result == (not now.is_run() and @allows(was.area, now.area)) }
 
-  // A run that has kept a sheet passes just if it has followed on each one that it has kept.
+  // A run that has kept a sheet passes just if it's allowed on each one that it has kept.
   claim if was.is_run()
       and any before, after in @sheets.forward { was.has_sheet(before) and now.has_sheet(after) } {
     result == every before, after in @sheets.forward {
-      if was.has_sheet(before) and now.has_sheet(after) { @follows(was.on(before), now.on(after)) }
+      if was.has_sheet(before) and now.has_sheet(after) { @allows(was.on(before), now.on(after)) }
     }
   }
 
-  if not was.is_run() { return not now.is_run() and @follows(was.area, now.area) }
+  if not was.is_run() { return not now.is_run() and @allows(was.area, now.area) }
   parts = @parts_of_run(was, now)
-  not parts.is_empty() and parts.all(((from, to)) => @follows(from, to))
+  not parts.is_empty() and parts.all(((from, to)) => @allows(from, to))
 }
 
-// Whether each reference of a formula followed its cells. The two have to look alike.
-pub fn Alignment.references_follow(self, before: Cell, after: Cell) -> Bool {
+// Whether each reference of a formula passes. The two have to look alike.
+pub fn Alignment.references_pass(self, before: Cell, after: Cell) -> Bool {
   for nth, reference in before.references() {
     if not @passes(reference, after.references()[nth]) { return false }
   }

@@ -32,7 +32,7 @@ pub type Edit =
 
 // Returns none if the cell is as it was.
 pub fn change_between(before: Cell, after: Cell, alignment: Alignment) -> Change? {
-  // A formula is unchanged exactly when its logic is the same and all its references followed.
+  // A formula is unchanged exactly when its logic is the same and all its references pass.
   claim if before.content is :formula(was) and after.content is :formula(now) {
     (result is none)
       == (was.shape == now.shape
@@ -52,7 +52,7 @@ pub fn change_between(before: Cell, after: Cell, alignment: Alignment) -> Change
     result == :overwritten
   }
 
-  if before.looks_like(after) and alignment.references_follow(before, after) { return none }
+  if before.looks_like(after) and alignment.references_pass(before, after) { return none }
   if after.has_logic() { :logic } else if before.has_logic() { :overwritten } else { :input }
 }
 

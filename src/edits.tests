@@ -145,7 +145,12 @@ test "a whole row or column follows only by staying whole" {
     ("A2:B2", "2:2", "logic D1"),
     ("B:B", "$B1:B1048576", ""),
   )
-  expect edits_in("a|900||=SUM({was}); b|80; c|140", "a|900||=SUM({now}); b|80; c|140") == expected
+
+  // The last cell goes down and across. If no line had moved, blank ones would only get a warning.
+  expect edits_in(
+    "a|900||=SUM({was}); b|80; c|140; ; ||||z",
+    "a|900||=SUM({now}); b|80; c|140; ; ; |||||z",
+  ) == expected
 }
 
 test "a range that reaches the last row becomes whole when the row above it is deleted" {

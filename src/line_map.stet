@@ -53,7 +53,9 @@ pub type LineMap {
   pub readonly moved: Set<Line>,
   // New lines that have a partner, but might have been inserted in place of a twin beside them.
   pub readonly twins: Set<Line>,
+  is_still: Bool,
 }
+  claim @is_still == @is_unchanged()
   claim are_pairs(@before.survivors, @pairing.forward)
   claim are_pairs(@after.survivors, @pairing.backward)
 
@@ -74,7 +76,11 @@ pub fn LineMap.new(
     if not has_stayed { _ = moved.add(old_side.survivors[index].line) }
   }
 
-  LineMap { axis, pairing, before: old_side, after: new_side, moved, twins }
+  is_still = moved.is_empty()
+    and pairing.forward.all((line, partner) => line == partner)
+    and old_side.used.all(line => pairing.forward.has(line))
+    and new_side.used.all(line => pairing.backward.has(line))
+  LineMap { axis, pairing, before: old_side, after: new_side, moved, twins, is_still }
 }
 
 fn Side.new(take used: List<Line>, partners: Map<Line, Line>) -> Side {
@@ -273,12 +279,22 @@ pub spec fn LineMap.has_same_layout(self, before: Span, after: Span) -> Bool {
     }
 }
 
-// Whether no line was inserted, deleted or moved, not even a blank one.
+// Whether both copies use just the same lines, each at its old number.
 pub spec fn LineMap.is_unchanged(self) -> Bool {
   @moved.is_empty()
     and (every line, partner in @pairing.forward { line == partner })
     and (every line in @before.used { @pairing.forward.has(line) })
     and every line in @after.used { @pairing.backward.has(line) }
+}
+
+// Whether a reference has changed only in which blank lines it reads, though no line has moved.
+pub fn LineMap.differs_in_blanks(self, before: Span, after: Span) -> Bool {
+  claim result == (@is_unchanged() and before != after and @has_same_lines(before, after))
+
+  @is_still
+    and before != after
+    and @lost(before, after, 1).is_empty()
+    and @gained(before, after, 1).is_empty()
 }
 
 // Whether moving, inserting and deleting lines explains why a reference that spanned `before` now
@@ -316,10 +332,8 @@ pub fn LineMap.follows(self, before: Span, after: Span) -> Bool {
     if not @has_same_lines(before, after) { not result }
   }
 
-  // The harm: where the lines are as they were, no edit of a range between two of them passes.
-  claim if @is_unchanged() and @before.used.has(before.first) and @before.used.has(before.last) {
-    result == (after == before)
-  }
+  // The harm: where the lines are as they were, no edit of a reference passes for a move.
+  claim if @is_unchanged() { result == (after == before) }
 
   claim if result and before.is_single() { after.is_single() and @has_same_lines(before, after) }
 
@@ -335,6 +349,7 @@ pub fn LineMap.follows_area(self, before: Area, after: Area) -> Bool {
 }
 
 fn LineMap.follows_ends(self, before: Span, after: Span) -> Bool {
+  if @is_still { return after == before }
   if @moved_ends(before) == after { return true }
 
   // B2:B1048576 can become whole, since an end on the sheet's last line may stick there.
@@ -360,9 +375,6 @@ fn LineMap.follows_ends(self, before: Span, after: Span) -> Bool {
 // Whether a range takes in or gives up lines in a way that nothing else accounts for.
 fn LineMap.was_dragged(self, before: Span, after: Span) -> Bool {
   claim if not @may_have_moved(before) and not @has_same_lines(before, after) { result }
-  claim if @is_unchanged() and @before.used.has(before.first) and @before.used.has(before.last) {
-    if after != before { result }
-  }
 
   if not @may_have_moved(before) {
     if not @lost(before, after, 1).is_empty() { return true }
@@ -374,15 +386,6 @@ fn LineMap.was_dragged(self, before: Span, after: Span) -> Bool {
   if ends.count() < before.count() { return false }
 
   // Blank lines can only have been inserted where the gap to the next survivor has grown.
-  prove if @is_unchanged() { ends == before }
-  prove if @is_unchanged() {
-    @after.survivor_before(ends.first)?.line == @before.survivor_before(ends.first)?.line
-  }
-
-  prove if @is_unchanged() {
-    @after.survivor_after(ends.last)?.line == @before.survivor_after(ends.last)?.line
-  }
-
   took_blanks_above = after.first < ends.first
     and @after.used_between(after.first - 1, ends.first) is none
     and @after.gap_before(ends.first) <= @before.gap_before(before.first)

@@ -68,13 +68,17 @@ pub fn write(copies: Copies, named_totals: [Total]) -> Report {
   Report { text: take writer.text, has_findings: not found.is_empty() }
 }
 
-// Counts the formulas that point at other addresses now, and yet haven't changed.
+// Counts the formulas that point at other addresses now, only because they followed their cells.
 fn count_shifted(copies: Copies) -> Int {
   var count = 0
   for new_id, cell in copies.after.cells {
     was = copies.before.cells[copies.old_id(new_id) else continue]
-    has_shifted = spans_read_by(was) != spans_read_by(cell)
-    if has_shifted and edits.change_between(was, cell, copies.alignment) is none { count += 1 }
+    if spans_read_by(was) != spans_read_by(cell)
+        and edits.change_between(was, cell, copies.alignment) is none
+        and copies.alignment.counterparts(was, cell)
+          .all(((from, to)) => copies.alignment.follows(from, to)) {
+      count += 1
+    }
   }
 
   count
@@ -214,6 +218,7 @@ fn Writer.concern(self, warning: Warning) -> Text {
       if warning.area.has(to) { "now also covers {paste}" } else { "no longer covers {paste}" }
     }
     :miscounts(axis) => "is read by position, and its {axis.noun}s have changed places"
+    :repointed(axis, from) => "was {@old_names.area(from)}, though no {axis.noun} has moved"
     :lost_sheet(old_sheet) => "no longer covers old sheet {@old_names.sheet(old_sheet)}"
     :gained_sheet(other) => "now also covers sheet {@new_names.sheet(other)}"
     :stretched_to_sheet(other) => "was extended to sheet {@new_names.sheet(other)}, which is new"
@@ -229,7 +234,7 @@ fn Writer.lost_references(self, old_id: Size, new_id: Size) -> List<Text> {
     successors = if was.looks_like(now) { now.references()[nth..nth + 1] } else { now.references() }
     for area in reference.areas() {
       sheet = @copies.alignment.sheets.new_of(area.sheet)
-      if successors.any(each => @copies.alignment.follows(area, each.on_or_first(sheet))) {
+      if successors.any(each => @copies.alignment.allows(area, each.on_or_first(sheet))) {
         continue
       }
 

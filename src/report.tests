@@ -63,7 +63,11 @@ test "a range that was dragged over old lines is called changed, and no other fo
     (was, now) = (trial.before.terms_at(spot)[0], trial.after.terms_at(spot)[0])
     change = changes.get(trial.after.name(spot))
     if was == now { expect change is none }
-    if trial.reads_other_lines(was, now) { expect change == :logic }
+    if trial.cuts_only_blanks_from_column(was, now) {
+      expect change is none and trial.is_repointed(spot)
+    } else if trial.reads_other_lines(was, now) {
+      expect change == :logic
+    }
   }
 }
 

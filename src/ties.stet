@@ -72,7 +72,7 @@ fn Alignment.improve(
 // Returns a cell's partner, unless it has changed.
 fn Alignment.unchanged_partner(self, cell: Cell, after: Workbook) -> read Cell? {
   partner = try after.cell_at(try @new_place(cell.place))
-  if cell.looks_like(partner) and @references_follow(cell, partner) { partner } else { none }
+  if cell.looks_like(partner) and @references_pass(cell, partner) { partner } else { none }
 }
 
 data Changes {

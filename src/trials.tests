@@ -245,3 +245,18 @@ pub fn Trial.reads_other_lines(self, was: Term, now: Term) -> Bool {
       != @survivors(axis, @after.between(axis, one, other))
   })
 }
+
+// Whether a whole column became a range of all its used rows, and no row of its sheet has moved.
+pub fn Trial.cuts_only_blanks_from_column(self, was: Term, now: Term) -> Bool {
+  (:whole_column(_), :range(one, other)) = (was, now) else return false
+  (old_one, old_other) = @before.corners(was) else panic("a first copy has nothing broken")
+  rows = @after.lines_with(:rows, one.row).filter(row => @after.is_used(:rows, row))
+  rows == @before.between(:rows, old_one, old_other).filter(row => @before.is_used(:rows, row))
+    and rows.all(row => @before.position(:rows, row) == @after.position(:rows, row))
+    and rows == @survivors(:rows, @after.between(:rows, one, other))
+    and @survivors(:columns, @after.between(:columns, one, other)) == [old_one.column]
+}
+
+pub fn Trial.is_repointed(self, spot: Spot) -> Bool {
+  @warnings_at(@after.name(spot)).any(warning => warning.concern is :repointed(:rows, _))
+}

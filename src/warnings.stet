@@ -18,6 +18,7 @@ pub type Concern =
   | stretched(Axis, Span)           // inserted lines that it was extended over
   | miscounts(Axis)                 // its function goes by position, and the positions have changed
   | pasted(from: Place, to: Place)  // a cell was cut and pasted into the range, or out of it
+  | repointed(Axis, from: Area)     // it reads other blank lines, though no line has moved
   | lost_sheet(old_sheet: Size)
   | gained_sheet(Size)
   | stretched_to_sheet(Size)  // a new sheet that the run was extended to
@@ -31,7 +32,7 @@ data Reading {
   cell: read Cell,
   reference: read Reference,
   area: Area,
-  origin: Area?,  // what it covered before, if it has followed that
+  origin: Area?,  // what it covered before, unless that makes it changed logic
   is_in_new_cell: Bool,
 }
 
@@ -197,6 +198,10 @@ fn concerns_about(copies: Copies, new_id: Size, nth: Size, sheet: Size) -> List<
 
   reading = Reading { cell, reference, area, origin, is_in_new_cell: old_id is none }
   var concerns = List<Concern>()
+  if origin is some(from) and copies.alignment.blank_change(from, area) is some(axis) {
+    concerns.push(:repointed(axis, from))
+  }
+
   if reading.crossing_paste(copies) is some(concern) { concerns.push(concern) }
   if copies.alignment.lines(sheet, :rows) is some(rows) {
     concerns += reading.inserted(copies, rows, :rows)
@@ -260,14 +265,28 @@ fn is_reshuffled(alignment: Alignment, before: Area, after: Area) -> Bool {
       and not columns.keeps_positions(before.columns, after.columns))
 }
 
-// Returns the old area whose rows and columns a formula's nth reference has followed to `area`.
+// Returns the old area whose rows and columns a formula's nth reference has followed to `area`, or
+// from which it differs only in blank ones.
 fn origin_of(copies: Copies, was: Cell, now: Cell, nth: Size, area: Area) -> Area? {
-  candidates = if was.looks_like(now) { was.references()[nth..nth + 1] } else { was.references() }
-  sheet = copies.alignment.sheets.old_of(area.sheet)
-  found =
-    try candidates.first_where(each => copies.alignment.follows(each.on_or_first(sheet), area))
-  origin = found.on_or_first(sheet)
+  origin = if was.looks_like(now) {
+    from = was.references()[nth].on_or_first(copies.alignment.sheets.old_of(area.sheet))
+    if not copies.alignment.allows(from, area) { return none }
+    from
+  } else {
+    try origin_in_rewrite(copies.alignment, was, now, area)
+  }
+
   if copies.alignment.pasted_areas.has((origin, area)) { none } else { origin }
+}
+
+// An area that the formula still reads wasn't pointed at other blank lines.
+fn origin_in_rewrite(alignment: Alignment, was: Cell, now: Cell, area: Area) -> Area? {
+  candidates = was.references().map(each => each.on_or_first(alignment.sheets.old_of(area.sheet)))
+  if candidates.first_where(from => alignment.follows(from, area)) is some(from) { return from }
+  copy candidates.first_where(from => {
+    alignment.blank_change(from, area) is not none
+      and not now.references().any(each => alignment.follows(from, each.on_or_first(area.sheet)))
+  })
 }
 
 // Returns the first cell that was pasted across the range's border.
@@ -333,7 +352,7 @@ fn Reading.should_have(self, copies: Copies, axis: Axis, lines: Span) -> Bool {
 // Returns the blank rows and the moved ones that have turned up at the range's edges.
 fn Reading.arrived(self, copies: Copies, map: LineMap) -> List<Concern> {
   (origin, area) = (@origin else return [], @area)
-  if not @runs_along(:rows) { return [] }
+  if not @runs_along(:rows) or map.differs_in_blanks(origin.rows, area.rows) { return [] }
   var concerns = edges.blanks_beside(map, origin.rows, area.rows)
     .map(lines => Concern.left_out(:rows, lines, :blank))
   for line in edges.moved_beside(map, origin.rows, area.rows) {
@@ -354,7 +373,7 @@ fn Reading.drift(self, map: LineMap, axis: Axis) -> List<Concern> {
 
   before = (@origin else return []).span(axis)
   after = @area.span(axis)
-  if before.is_single() { return [] }
+  if before.is_single() or map.differs_in_blanks(before, after) { return [] }
 
   var concerns = List<Concern>()
 

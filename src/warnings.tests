@@ -22,6 +22,7 @@ fn summary(concern: Concern) -> Text {
     :stretched(axis, lines) => "stretched over {names.bare_lines(axis, lines)}"
     :pasted(from, _) => "pasted {from.name()}"
     :miscounts(axis) => "miscounts {axis.name}"
+    :repointed(axis, from) => "was {from.name()} in {axis.name}"
     :lost_sheet(sheet) => "lost sheet {sheet}"
     :gained_sheet(sheet) => "gained sheet {sheet}"
     :stretched_to_sheet(sheet) => "stretched to sheet {sheet}"
@@ -197,4 +198,25 @@ test "a row at a run's edge is only excused on the sheets where it's added anywa
   (rest, expected) = each(("Jan:Feb!B3", ""), ("Jan!B3", "B1 omits inserted row 3"))
   expect warnings_in("[All]; t|0; {months}", "[All]; t|=SUM(Jan:Mar!B1:B2,{rest}); {after}")
     == expected
+}
+
+test "a reference to other blank lines is flagged once, whatever it followed the other way" {
+  (after, expected) = each(
+    ("a||1; b||2; ; ; t||=SUM(C1:C2)", "C5 was B1:C4 in rows"),
+    ("a|1; b|2; ; ; t|=SUM(B1:B2)", "B5 was B1:C4 in rows"),
+    ("a|1; b|2; x|9; ; ; t|=SUM(B1:B2)", "B6 was B1:C4 in columns, B6 omits inserted row 3"),
+  )
+  expect warnings_in("a|1; b|2; ; ; t|=SUM(B1:C4)", after) == expected
+}
+
+test "so is one in a rewritten formula, unless that still reads the old ones" {
+  (now, expected) = each(("SUM(B1:B2)*2", "B4 was B1:B3 in rows"), ("SUM(B1:B3)-SUM(B1:B2)", ""))
+  expect warnings_in("a|1; b|2; ; t|=SUM(B1:B3)", "a|1; b|2; ; t|={now}") == expected
+}
+
+test "but not one that followed a blank row of a pasted block" {
+  expect warnings_in(
+    "a|1; ; b|2; ; c; ; d; t|=SUM(B1:B3)|=B2",
+    "a; ; b; ; c|1; ; d|2; t|=SUM(B5:B7)|=B6",
+  ) == ""
 }

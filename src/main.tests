@@ -640,3 +640,30 @@ test "a sum that's cut back to its last item is a range to check" with scenarios
     }
   })
 }
+
+test "a moved row that has its old number has kept its place" with scenarios {
+  before = listing_of(
+    "[Budget]; Rent|900; Phones|50; Power|75; Travel|300; Phones|50; Legal|200; Audit|120; "
+      + "VAT|=B2*0.2; [Quotes]; Rent|880; Power|70; Phones|45"
+  )
+  after = listing_of(
+    "[Budget]; Rent|900; Power|75; Travel|300; Phones|50; Legal|200; Phones|50; Audit|120; "
+      + "VAT|=B6*0.2; [Quotes]; Phones|45; Power|70; Rent|880"
+  )
+  with_listings(before, after, () => {
+    expect run_command("old new --total VAT") == CommandResult {
+      stdout: """
+        Layout
+          Budget: old row 2 (Phones) moved to row 6
+          Quotes: old row 1 (Rent) moved to row 3
+          Quotes: row 2 (Power) kept its place while others moved past it
+
+        What can reach Budget!B8 (VAT)
+          none of the findings
+
+        0 findings. 1 formula only followed moved cells.
+
+        """,
+    }
+  })
+}

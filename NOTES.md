@@ -40,6 +40,7 @@ Alignment
 - Rows or columns with repeated labels are taken to have stayed in order and had their numbers retyped, if that leaves fewer formulas changed or flagged, and is simpler than the moves or renames that their numbers suggest.
 - The searches for those two pairings are limited, and are skipped above about 100,000 cells a copy.
 - Cells that were cut and pasted apart from their rows are recognized if they landed on blank cells and a formula followed them. Otherwise they're reported as removed, added or changed. A reference can follow any part of a block that's recognized, even a blank part.
+- A moved row that has its old number is listed as "row 2 (Power) kept its place while others moved past it", and a block as having "kept their places while others moved past them". Columns go likewise.
 - Changes of layout alone aren't findings, and exit with 0.
 
 Edits

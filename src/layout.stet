@@ -30,7 +30,14 @@ pub fn describe(copies: Copies, old_names: Names, new_names: Names) -> List<Text
 
       for (from, to) in moves(map) {
         lines.push(
-          "{prefix}old {old_names.lines(old_sheet, axis, from)} moved to {names.bare_lines(axis, to)}"
+          prefix
+            + if from != to {
+              "old {old_names.lines(old_sheet, axis, from)} moved to {names.bare_lines(axis, to)}"
+            } else if to.is_single() {
+              "{new_names.lines(sheet, axis, to)} kept its place while others moved past it"
+            } else {
+              "{new_names.lines(sheet, axis, to)} kept their places while others moved past them"
+            }
         )
       }
 

@@ -226,6 +226,21 @@ fn Book.insert_numbers(
   for spot in spots[1..] { @cells[spot] = any_number(edit rng, is_late) }
 }
 
+// Inserts two identical lines of numbers, and a last line that reads one. Returns that one's id.
+pub fn Book.add_doubles(edit self, edit rng: Rng, axis: Axis) -> Int {
+  ids = List.filled_by(2, _ => @insert_blank(0, axis, rng.between(1, @sheets[0].lines(axis).size)))
+  for id in ids {
+    for nth, spot in @spots_in(axis, id) {
+      @cells[spot] = if nth == 0 { :text("double") } else { :number(50) }
+    }
+  }
+
+  reader = @spots_in(axis, @insert_blank(0, axis, @sheets[0].lines(axis).size))
+  @cells[reader[0]] = :text("reader")
+  @cells[reader[1]] = :formula(:difference, [:cell(reader[1].with_line(axis, ids[0]))])
+  ids[0]
+}
+
 // Inserts a line beside another, with a label and numbers of its own, and the other's formulas.
 fn Book.fill(edit self, edit rng: Rng, sheet: Int, axis: Axis) {
   (source, offset) = (pick(edit rng, @sheets[sheet].lines(axis)), 2 * rng.below(2) - 1)

@@ -1,12 +1,21 @@
 // Tries the rules in NOTES.md on workbooks that a simulated colleague has edited.
 import random
+import ./address { Axis }
 import ./colleague { Labels, Step }
 import ./departments { Event }
 import ./trials { Style, Trial, deletions, every_step, fills, insertions, name_of, seeds, shifts }
 
 test "no formula is called changed after insertions and moves, even with no labels to go by" {
-  labels = each(Labels.all)
-  trial = Trial(each(0..seeds), each(Style.all), labels, each(shifts, shifts + fills))
+  // Few of the usual draws move a line past an identical one, so some are made to.
+  // In seed 3701, one passes its double and a range's blank end, and nothing else.
+  seed = if each(true, false) { each(0..seeds) } else { 3701 }
+  (style, has_doubles) = (each(Style.all), each(false, true))
+  labels = if has_doubles { Labels.repeated } else { each(Labels.all) }
+  trial = if has_doubles {
+    Trial.moving_a_double(seed, style, each(Axis.all))
+  } else {
+    Trial(seed, style, labels, each(shifts, shifts + fills))
+  }
 
   // This is empty, unless a range ends on a blank row whose move left no trace.
   real = trial.real_changes()
@@ -15,7 +24,7 @@ test "no formula is called changed after insertions and moves, even with no labe
   } else {
     // Two swapped rows with no labels and no readers may as well have had their numbers retyped.
     // And a move that left no trace can look like one of two identical rows.
-    // A formula that followed an exchange of identical lines may be called changed.
+    // A formula that followed a traceless exchange of identical lines may be called changed.
     excused = trial.touched_by_exchange()
     expect trial.changes().count((name, change) => change is not :input and not excused.has(name))
       <= real.size

@@ -51,6 +51,24 @@ pub fn Trial.editing(edit rng: Rng, take before: Book, steps: [Step], max_steps:
   }
 }
 
+// Moves one of two identical lines, which a formula reads, to anywhere on its sheet.
+pub fn Trial.moving_a_double(seed: Int, style: Style, axis: Axis) -> Trial {
+  var rng = random.new(seed)
+  var before = draw(edit rng, style, :unique)
+  id = before.add_doubles(edit rng, axis)
+  var after = before
+  after.edit_lines(0, axis, (edit lines) => {
+    lines.retain(line => line != id)
+    lines.insert(rng.between(1, lines.size), id)
+  })
+
+  Trial {
+    before,
+    after,
+    copies: Copies(listing.read(before.listing()), listing.read(after.listing())),
+  }
+}
+
 pub fn name_of(book: Workbook, id: Size) -> Text {
   place = book.cells[id].place
   "{book.sheet_names[place.sheet]}!{place.name()}"
@@ -100,28 +118,66 @@ pub fn Trial.has_traceless_move(self) -> Bool {
   })
 }
 
-// Returns the formulas that are in, or point right at, a line that has passed an identical one.
+// Returns the formulas that followed an exchange of identical lines that left no trace. They're in
+// such a line, point right at one, or have a range whose blank end it has crossed.
 pub fn Trial.touched_by_exchange(self) -> Set<Text> {
   Set.of(
     @before.formula_spots()
-      .filter(spot => {
-        corners = @before.terms_at(spot).filter_map(term => @before.corners(term))
-        @is_exchanged(spot)
-          or corners.any(((one, other)) => @is_exchanged(one) or @is_exchanged(other))
-      })
+      .filter(
+        spot => Axis.all.any(axis => @lines_touching(spot, axis).any(id => @is_exchanged(axis, id)))
+      )
       .map(spot => @after.name(spot))
   )
 }
 
-fn Trial.is_exchanged(self, spot: Spot) -> Bool {
-  Axis.all.any(axis => {
-    id = spot.line(axis)
-    @before.is_used(axis, id) and @before.lines_with(axis, id).any(other => {
-      was_above = @before.position(axis, id) < @before.position(axis, other)
-      is_above = @after.position(axis, id) < @after.position(axis, other)
-      was_above != is_above and @before.are_identical(axis, id, other)
-    })
-  })
+fn Trial.lines_touching(self, spot: Spot, axis: Axis) -> List<Int> {
+  var lines: List<Int> = [spot.line(axis)]
+  for term in @before.terms_at(spot) {
+    (one, other) = @before.corners(term) else continue
+    ends = [one.line(axis), other.line(axis)]
+    lines.extend(ends)
+    if ends.all(end => @before.is_used(axis, end)) { continue }
+    (was, now) = (@before.between(axis, one, other), @after.between(axis, one, other))
+    lines += was.filter(id => not now.has(id)) + now.filter(id => not was.has(id))
+  }
+
+  lines
+}
+
+fn Trial.is_exchanged(self, axis: Axis, id: Int) -> Bool {
+  if not @survives(axis, id) { return false }
+  doubles = @survivors(axis, @before.lines_with(axis, id))
+    .filter(other => @before.are_identical(axis, id, other))
+  doubles.any(other => @has_passed(axis, id, other)) and @can_all_have_stayed(axis, doubles)
+}
+
+fn Trial.has_passed(self, axis: Axis, id: Int, other: Int) -> Bool {
+  (@before.position(axis, id) < @before.position(axis, other))
+    != (@after.position(axis, id) < @after.position(axis, other))
+}
+
+// Whether some identical lines can be paired so that none of them has moved, in a history that has
+// as few moves as any.
+fn Trial.can_all_have_stayed(self, axis: Axis, doubles: [Int]) -> Bool {
+  olds = @survivors(axis, @before.lines_with(axis, doubles[0]))
+  news = @survivors(axis, @after.lines_with(axis, doubles[0]))
+
+  // The most lines that can have stayed, of the first few in each copy, and how many are doubles.
+  var most = List.filled(olds.size + 1, List.filled(news.size + 1, (0, 0)))
+  for from, was in olds {
+    for to, now in news {
+      (stayed, of_doubles) = most[from][to]
+      paired = if was == now or @before.are_identical(axis, was, now) {
+        (stayed + 1, of_doubles + if doubles.has(was) { 1 } else { 0 })
+      } else {
+        (0, 0)
+      }
+
+      most[from + 1][to + 1] = max(paired, max(most[from][to + 1], most[from + 1][to]))
+    }
+  }
+
+  most[olds.size][news.size].1 == doubles.size
 }
 
 // Whether a label has been deleted, and another like it is left.

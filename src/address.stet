@@ -58,6 +58,8 @@ pub data Area {
   // the way that it runs to the sheet's end, if it's written as B2:B or B2:2
   open_axis: Axis? = none,
 }
+  where (open_axis != Axis.rows or not rows.is_single())
+    and (open_axis != Axis.columns or not columns.is_single())
 
 pub fn Area.of_place(place: Place) -> Area {
   Area { sheet: place.sheet, rows: Span.of_line(place.row), columns: Span.of_line(place.column) }
@@ -137,8 +139,15 @@ pub fn parse_area(text: Str, sheet: Size) -> Area? {
   (start, some(end)) = text.cut(':') else return Area.of_place(try parse_place(text, sheet))
   if parse_place(start, sheet) is some(corner) {
     (row, column, open_axis) = try parse_end(end)
-    rows = Span.between(corner.row, row)
-    return Area { sheet, rows, columns: Span.between(corner.column, column), open_axis }
+    area = Area {
+      sheet,
+      rows: Span.between(corner.row, row),
+      columns: Span.between(corner.column, column),
+    }
+
+    // B1048576:B is just one cell.
+    is_open = open_axis is some(axis) and not area.span(axis).is_single()
+    return if is_open { Area { ..area, open_axis } } else { area }
   }
 
   if parse_column(start) is some(one) and parse_column(end) is some(other) {

@@ -10,8 +10,13 @@ test "an area has one spelling" {
 }
 
 test "an open range keeps its form" {
-  (text, expected) =
-    each(("$b$2:$b", "B2:B"), ("D1:B", "B1:D"), ("B2:2", "B2:2"), ("A7:$2", "A2:7"))
+  (text, expected) = each(
+    ("$b$2:$b", "B2:B"),
+    ("D1:B", "B1:D"),
+    ("B2:2", "B2:2"),
+    ("A7:$2", "A2:7"),
+    ("B1048576:B", "B1048576"),
+  )
   expect respelled(text) == expected
   expect parse_area("B2:D", 0)?.rows == Span.between(2, last_row)
   expect parse_area("B2:2", 0)?.columns == Span.between(2, last_column)

@@ -200,6 +200,8 @@ pub fn Alignment.blank_change(self, before: Area, after: Area) -> Axis? {
 
 // Whether a reference to `before` can become one to `after` with no change of logic.
 pub fn Alignment.allows(self, before: Area, after: Area) -> Bool {
+  claim if result and @has_no_pastes() { @sheets.old_of(after.sheet) == before.sheet }
+
   @follows(before, after) or @blank_change(before, after) is not none
 }
 
@@ -220,25 +222,15 @@ pub spec fn Alignment.has_same_layout(self, before: Area, after: Area) -> Bool {
     and columns.has_same_layout(before.columns, after.columns)
 }
 
-// Returns what a run was and is on each sheet that it has kept. If it has kept none, that's on the
-// ones that it has left.
-fn Alignment.parts_of_run(self, was: Reference, now: Reference) -> List<(Area, Area)> {
-  parts =
-    was.areas().filter_map(area => @sheets.new_of(area.sheet).map(sheet => (area, now.on(sheet))))
-  kept = parts.filter(((_, area)) => now.has_sheet(area.sheet))
-  if kept.is_empty() { parts } else { kept }
-}
-
-// Returns each area that a formula read, with what it reads in its place. The two have to look
-// alike.
+// Returns each area that a formula read, with what it reads in its place. A run has one for each
+// sheet that it has kept. The two formulas have to look alike.
 pub fn Alignment.counterparts(self, was: Cell, now: Cell) -> List<(Area, Area)> {
   var pairs = List<(Area, Area)>()
   for nth, reference in was.references() {
-    successor = now.references()[nth]
-    if reference.is_run() {
-      pairs += @parts_of_run(reference, successor)
-    } else {
-      pairs.push((reference.area, successor.on_or_first(@sheets.new_of(reference.area.sheet))))
+    for sheet in reference.area.sheet..reference.last_sheet() + 1 {
+      partner = @sheets.new_of(sheet)
+      area = now.references()[nth].on_or_first(partner)
+      if not reference.is_run() or area.sheet == partner { pairs.push((reference.on(sheet), area)) }
     }
   }
 
@@ -258,8 +250,30 @@ pub fn Alignment.passes(self, was: Reference, now: Reference) -> Bool {
   }
 
   if not was.is_run() { return not now.is_run() and @allows(was.area, now.area) }
-  parts = @parts_of_run(was, now)
-  not parts.is_empty() and parts.all(((from, to)) => @allows(from, to))
+
+  // If it has kept none of its sheets, it goes by the ones that it has left.
+  var on_kept: Bool? = none, on_left: Bool? = none
+  for before in was.area.sheet..was.last_sheet() + 1 {
+    invariant (on_kept is not none) == any from, to in @sheets.forward {
+      was.has_sheet(from) and from < before and now.has_sheet(to)
+    }
+
+    invariant (on_kept else true) == every from, to in @sheets.forward {
+      if was.has_sheet(from) and from < before and now.has_sheet(to) {
+        @allows(was.on(from), now.on(to))
+      }
+    }
+
+    after = @sheets.new_of(before) else continue
+    is_allowed = @allows(was.on(before), now.on(after))
+    if now.has_sheet(after) {
+      on_kept = is_allowed and (on_kept else true)
+    } else {
+      on_left = is_allowed and (on_left else true)
+    }
+  }
+
+  on_kept else on_left else false
 }
 
 // Whether each reference of a formula passes. The two have to look alike.

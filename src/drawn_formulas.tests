@@ -52,7 +52,7 @@ fn any_area(edit rng: Rng) -> Area {
   axis = Axis.all[rng.below(2)]
   match rng.below(6) {
     0 => area.with_span(axis, Span.between(1, axis.last_line))
-    1 => Area {
+    1 if area.span(axis).first < axis.last_line => Area {
       ..area.with_span(axis, Span.between(area.span(axis).first, axis.last_line)),
       open_axis: axis,
     }

@@ -13,6 +13,41 @@ proof fn edited_or_as_it_was(copies: Copies, edited: [Edit], new_id: Size) {
 
   claim is_as_it_was(copies, new_id)
     or any each in edited { each is :changed(_, _, id) | :added(id) and id == new_id }
+
+  now = copies.after.cells[new_id]
+  if copies.old_id(new_id) is some(old_id)
+      and copies.before.cells.get(old_id) is some(was)
+      and edits.change_between(was, now, copies.alignment) is none {
+    prove every nth, reference in now.references() {
+      origin = was.references()[nth]
+      if not origin.is_run() { copies.alignment.has_same_lines(origin.area, reference.area) }
+    } by {
+      if not was.references()[nth].is_run() { passed_from(copies, new_id, old_id, nth) }
+    }
+  }
+}
+
+// A reference to one sheet that passes has followed from its old area.
+proof fn passed_from(copies: Copies, new_id: Size, old_id: Size, nth: Size) {
+  require copies.alignment.has_no_pastes()
+  require new_id < copies.after.cells.size, old_id < copies.before.cells.size
+  require copies.old_id(new_id) == old_id
+
+  spec was = copies.before.cells[old_id]
+  spec now = copies.after.cells[new_id]
+
+  require was.looks_like(now), nth < now.references().size
+
+  spec from = was.references()[nth].area
+  spec to = now.references()[nth].area
+
+  require copies.alignment.allows(from, to)
+
+  claim warnings.followed_from(copies, new_id, nth, to.sheet) == from
+
+  prove copies.alignment.sheets.old_of(to.sheet) == from.sheet
+  prove identical(was.references()[nth].on(from.sheet), from)
+  prove identical(now.references()[nth].on(to.sheet), to)
 }
 
 // A traced cell that no finding reaches is worked out as its partner was.

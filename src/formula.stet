@@ -3,7 +3,7 @@ part lists
 
 import scan
 import unicode
-import ./address { Area }
+import ./address { Area, Place }
 import ./number
 
 // A call of a function, whose name is in lower case. Calls are told apart by where they start.
@@ -15,7 +15,7 @@ pub data Reference {
   is_written_as_range: Bool,  // true of B2:B2, and false of B2
   call: Call?,                // the innermost call that it's an argument of
   is_whole_argument: Bool,    // true in SUM(B2:B8), and false in SUM(B2:B8*2)
-}
+} where (run_end else area.sheet) >= area.sheet
 
 pub fn Reference.function(self) -> Str {
   if @call is some(call) { call.function } else { "" }
@@ -25,6 +25,10 @@ pub fn Reference.is_run(self) -> Bool { @run_end is not none }
 pub fn Reference.last_sheet(self) -> Size { @run_end else @area.sheet }
 pub fn Reference.has_sheet(self, sheet: Size) -> Bool { @area.sheet <= sheet <= @last_sheet() }
 pub fn Reference.on(self, sheet: Size) -> Area { Area { ..@area, sheet } }
+
+pub spec fn Reference.reads(self, place: Place) -> Bool {
+  @has_sheet(place.sheet) and @area.rows.has(place.row) and @area.columns.has(place.column)
+}
 
 // Returns what it reads on a sheet. If it doesn't read that one, this is what it reads on its
 // first.

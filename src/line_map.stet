@@ -343,6 +343,10 @@ pub fn LineMap.follows(self, before: Span, after: Span) -> Bool {
 // The same for an area's lines. No move makes an open range stop short of the sheet's end, or takes
 // any other range there.
 pub fn LineMap.follows_area(self, before: Area, after: Area) -> Bool {
+  claim if result and before.span(@axis).is_single() {
+    @has_same_lines(before.span(@axis), after.span(@axis))
+  }
+
   (from, to) = (before.span(@axis), after.span(@axis))
   if before.open_axis == @axis { return to.last == from.last and @follows_ends(from, to) }
   (after.open_axis != @axis or to.last == from.last) and @follows(from, to)

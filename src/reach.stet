@@ -18,9 +18,7 @@ pub data Trace {
 pub spec fn are_linked(book: Workbook, references: [Reference], links: Map<Size, Link>) -> Bool {
   every reference in references {
     every id, cell in book.cells {
-      if reference.has_sheet(cell.place.sheet) and reference.on(cell.place.sheet).has(cell.place) {
-        links.has(id)
-      }
+      if reference.reads(cell.place) { links.has(id) }
     }
   }
 }
@@ -109,10 +107,25 @@ fn Search.add_reads(edit self, references: [Reference], link: Link) -> List<Size
   claim every id: Size { @links.has(id) == ((old @links).has(id) or result.has(id)) }
 
   var reached = List<Size>()
-  for reference in references {
-    for area in reference.areas() {
-      reached += add_links(edit @links, @unread.take_area(area), link)
+  for reference in references { reached += @add_read(reference, link) }
+  reached
+}
+
+fn Search.add_read(edit self, reference: Reference, link: Link) -> List<Size> {
+  claim identical(@unread.book, old @unread.book)
+  claim every id, cell in @unread.book.cells {
+    if reference.reads(cell.place) { @links.has(id) }
+  }
+
+  claim every id: Size { @links.has(id) == ((old @links).has(id) or result.has(id)) }
+
+  var reached = List<Size>()
+  for sheet in reference.area.sheet..reference.last_sheet() + 1 {
+    invariant every id, cell in @unread.book.cells {
+      if cell.place.sheet < sheet and reference.reads(cell.place) { @links.has(id) }
     }
+
+    reached += add_links(edit @links, @unread.take_area(reference.on(sheet)), link)
   }
 
   reached

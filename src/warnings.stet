@@ -85,7 +85,7 @@ pub spec fn names_row(concern: Concern, row: Line) -> Bool {
 }
 
 // The area that a formula's nth reference had on a sheet that it still reads, if its logic is the
-// same and it followed its lines.
+// same and it followed its lines, or differs only in blank ones.
 pub spec fn followed_from(copies: Copies, new_id: Size, nth: Int, sheet: Size) -> Area? {
   now = copies.after.cells.get(new_id) else return none
   old_id = copies.old_id(new_id) else return none
@@ -97,7 +97,7 @@ pub spec fn followed_from(copies: Copies, new_id: Size, nth: Int, sheet: Size) -
     and was.looks_like(now)
     and from.has_sheet(old_sheet)
     and to.has_sheet(sheet)
-    and copies.alignment.follows(from.on(old_sheet), to.on(sheet))
+    and copies.alignment.allows(from.on(old_sheet), to.on(sheet))
   if has_followed { from.on(old_sheet) } else { none }
 }
 
@@ -123,26 +123,68 @@ pub fn for_cell(copies: Copies, new_id: Size) -> List<Warning> {
     }
   }
 
+  references = copies.after.cells[new_id].references()
   var warnings = List<Warning>()
-  for nth, reference in copies.after.cells[new_id].references() {
-    for concern in sheet_concerns(copies, new_id, nth) {
-      warnings.push_unique(Warning { area: reference.area, concern, run_end: reference.run_end })
+  for nth, reference in references {
+    invariant every done in 0..nth {
+      every sheet: Size {
+        if references[done].has_sheet(sheet) { says_enough(warnings, copies, new_id, done, sheet) }
+      }
     }
 
-    for sheet in reference.area.sheet..reference.last_sheet() + 1 {
-      add_new(edit warnings, reference.on(sheet), concerns_about(copies, new_id, nth, sheet))
-    }
+    add_new(edit warnings, reference.area, sheet_concerns(copies, new_id, nth), reference.run_end)
+    add_for_each_sheet(edit warnings, copies, new_id, nth)
   }
 
   warnings
 }
 
-// A formula can read the same range twice.
-fn add_new(edit warnings: List<Warning>, area: Area, concerns: [Concern]) {
-  claim every warning in old warnings { warnings.has(warning) }
-  claim every concern in concerns { warnings.has(Warning { area, concern }) }
+// Whether some warnings have what's due about a formula's nth reference, on one of its sheets.
+spec fn says_enough(
+  warnings: [Warning],
+  copies: Copies,
+  new_id: Size,
+  nth: Int,
+  sheet: Size,
+) -> Bool {
+  cell = copies.after.cells.get(new_id) else return false
+  reference = cell.references().get(nth) else return false
+  (every row: Line {
+    if omits_row(copies, new_id, reference, sheet, row) {
+      any warning in warnings {
+        warning.area == reference.on(sheet) and names_row(warning.concern, row)
+      }
+    }
+  })
+    and if warnings.is_empty() and followed_from(copies, new_id, nth, sheet) is some(origin) {
+      copies.alignment.has_same_lines(origin, reference.on(sheet))
+    }
+}
 
-  for concern in concerns { warnings.push_unique(Warning { area, concern }) }
+fn add_for_each_sheet(edit warnings: List<Warning>, copies: Copies, new_id: Size, nth: Size) {
+  claim every warning in old warnings { warnings.has(warning) }
+  claim every sheet: Size {
+    if copies.after.cells[new_id].references()[nth].has_sheet(sheet) {
+      says_enough(warnings, copies, new_id, nth, sheet)
+    }
+  }
+
+  reference = copies.after.cells[new_id].references()[nth]
+  for sheet in reference.area.sheet..reference.last_sheet() + 1 {
+    invariant every done: Size {
+      if reference.area.sheet <= done < sheet { says_enough(warnings, copies, new_id, nth, done) }
+    }
+
+    add_new(edit warnings, reference.on(sheet), concerns_about(copies, new_id, nth, sheet))
+  }
+}
+
+// A formula can read the same range twice.
+fn add_new(edit warnings: List<Warning>, area: Area, concerns: [Concern], run_end: Size? = none) {
+  claim every warning in old warnings { warnings.has(warning) }
+  claim every concern in concerns { warnings.has(Warning { area, concern, run_end }) }
+
+  for concern in concerns { warnings.push_unique(Warning { area, concern, run_end }) }
 }
 
 // Returns how the sheets of a formula's nth reference have changed, if it was a run.
@@ -268,6 +310,11 @@ fn is_reshuffled(alignment: Alignment, before: Area, after: Area) -> Bool {
 // Returns the old area whose rows and columns a formula's nth reference has followed to `area`, or
 // from which it differs only in blank ones.
 fn origin_of(copies: Copies, was: Cell, now: Cell, nth: Size, area: Area) -> Area? {
+  claim if was.looks_like(now) and copies.alignment.has_no_pastes() {
+    from = was.references()[nth].on_or_first(copies.alignment.sheets.old_of(area.sheet))
+    if copies.alignment.allows(from, area) { result == from }
+  }
+
   origin = if was.looks_like(now) {
     from = was.references()[nth].on_or_first(copies.alignment.sheets.old_of(area.sheet))
     if not copies.alignment.allows(from, area) { return none }
@@ -308,7 +355,7 @@ fn Reading.inserted(self, copies: Copies, map: LineMap, axis: Axis) -> List<Conc
       if is_at_edge
           and not map.pairing.backward.has(row)
           and @own_line(axis) != row
-          and not @also_sums(Area { ..@area, rows: Span.of_line(row) }) {
+          and not @also_sums(@area.with_span(:rows, Span.of_line(row))) {
         any concern in result { names_row(concern, row) }
       }
     }
@@ -320,7 +367,7 @@ fn Reading.inserted(self, copies: Copies, map: LineMap, axis: Axis) -> List<Conc
   inserted = edges.inserted_beside(map, span, own)
   for nth, lines in inserted {
     invariant every done in inserted[..nth] {
-      if axis is :rows and not @also_sums(Area { ..@area, rows: done }) {
+      if axis is :rows and not @also_sums(@area.with_span(:rows, done)) {
         concerns.has(:left_out(axis, done, :inserted))
       }
     }
@@ -356,7 +403,7 @@ fn Reading.arrived(self, copies: Copies, map: LineMap) -> List<Concern> {
   var concerns = edges.blanks_beside(map, origin.rows, area.rows)
     .map(lines => Concern.left_out(:rows, lines, :blank))
   for line in edges.moved_beside(map, origin.rows, area.rows) {
-    beside = Area { ..area, rows: Span.of_line(line) }
+    beside = area.with_span(:rows, Span.of_line(line))
     if @own_line(:rows) != line and copies.after.has_amounts_in(beside) and not @also_sums(beside) {
       concerns.push(:left_out(:rows, beside.rows, :moved))
     }

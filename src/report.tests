@@ -25,9 +25,11 @@ test "no formula is called changed after insertions and moves, even with no labe
     // Two swapped rows with no labels and no readers may as well have had their numbers retyped.
     // And a move that left no trace can look like one of two identical rows.
     // A formula that followed a traceless exchange of identical lines may be called changed.
+    changed =
+      trial.changes().filter_map((name, change) => if change is :input { none } else { name })
+    if changed.size <= real.size { return }
     excused = trial.touched_by_exchange()
-    expect trial.changes().count((name, change) => change is not :input and not excused.has(name))
-      <= real.size
+    expect changed.count(name => not excused.has(name)) <= real.size
   }
 }
 

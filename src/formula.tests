@@ -145,6 +145,7 @@ const lists: List<Text> = [
   "SUMIFS(B1:B9,A1:A9,\{1;2})",
   "VLOOKUP(D1:D3,A1:B9,2)",
   "LARGE(B1:B9,\{1,2})",
+  "SUBTOTAL(\{1,9},B1:B9)",
   "XLOOKUP(D1,A1:A9,B1:C9)",
   "INDEX(B1:B9,0)",
   "INDEX(B1:C9,2)",
@@ -173,6 +174,7 @@ test "nor does an ordinary formula" {
     "SUMIFS(B1:B9,A1:A9,D1,C1:C9,D2)/COUNTIFS(A1:A9,D1,C1:C9,D2)",
     "IFERROR(VLOOKUP(D1,A1:B9,2,FALSE),0)",
     "_xlfn.XLOOKUP(D1,A1:A9,B1:B9,0)",
+    "SUBTOTAL(9,B1:B9)*NETWORKDAYS(A1,A2,C1:C9)",
     "INDEX(B1:B9, 2 )",
     "INDEX(B1:C9;MATCH(D1;A1:A9;0);2)",
   )

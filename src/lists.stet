@@ -12,7 +12,7 @@ const list_makers: List<Text> = [
 
 // These give one value, whichever of their arguments are lists.
 const summaries: List<Text> = [
-  "sum", "sumproduct", "sumsq", "product", "subtotal", "average", "averagea", "geomean", "harmean",
+  "sum", "sumproduct", "sumsq", "product", "average", "averagea", "geomean", "harmean",
   "median", "mode", "mode.sngl", "min", "mina", "max", "maxa", "count", "counta", "countblank",
   "countunique", "stdev", "stdevp", "stdev.s", "stdev.p", "var", "varp", "var.s", "var.p", "correl",
   "slope", "intercept", "and", "or", "xor", "concat", "textjoin", "rows", "columns",
@@ -27,7 +27,8 @@ fn Bracket.sums_up(self, function: Str, nth: Size, references: [Reference]) -> B
     "countif" | "large" | "small" | "irr" | "mirr" => nth == 0
     "percentile" | "percentile.inc" | "quartile" | "quartile.inc" => nth == 0
     "vlookup" | "hlookup" | "match" | "xmatch" | "rank" | "rank.eq" => nth == 1
-    "lookup" | "npv" | "xnpv" => nth > 0
+    "lookup" | "subtotal" | "npv" | "xnpv" | "forecast" => nth > 0
+    "workday" | "networkdays" => nth == 2
     "xirr" => nth < 2
     "sumif" | "averageif" | "countifs" => nth % 2 == 0
     "sumifs" | "averageifs" | "minifs" | "maxifs" => nth == 0 or nth % 2 == 1

@@ -343,6 +343,7 @@ pub fn LineMap.follows(self, before: Span, after: Span) -> Bool {
 // The same for an area's lines. No move makes an open range stop short of the sheet's end, or takes
 // any other range there.
 pub fn LineMap.follows_area(self, before: Area, after: Area) -> Bool {
+  claim if @is_unchanged() { result == (after.span(@axis) == before.span(@axis)) }
   claim if result and before.span(@axis).is_single() {
     @has_same_lines(before.span(@axis), after.span(@axis))
   }

@@ -76,7 +76,7 @@ fn count_shifted(copies: Copies) -> Int {
     if spans_read_by(was) != spans_read_by(cell)
         and edits.change_between(was, cell, copies.alignment) is none
         and copies.alignment.counterparts(was, cell)
-          .all(((from, to)) => copies.alignment.follows(from, to)) {
+          .all(((from, to)) => copies.alignment.blank_change(from, to) is none) {
       count += 1
     }
   }

@@ -112,12 +112,14 @@ pub fn for_cell(copies: Copies, new_id: Size) -> List<Warning> {
     }
   }
 
-  // The harm: a range never takes in an old line, or loses one, without a word.
+  // The harm: a range never takes in an old line, loses one, or is pointed at other blank ones,
+  // without a word.
   claim if result.is_empty() {
     every nth, reference in copies.after.cells[new_id].references() {
       every sheet: Size {
         if followed_from(copies, new_id, nth, sheet) is some(origin) {
           copies.alignment.has_same_lines(origin, reference.on(sheet))
+            and copies.alignment.follows(origin, reference.on(sheet))
         }
       }
     }
@@ -158,6 +160,7 @@ spec fn says_enough(
   })
     and if warnings.is_empty() and followed_from(copies, new_id, nth, sheet) is some(origin) {
       copies.alignment.has_same_lines(origin, reference.on(sheet))
+        and copies.alignment.follows(origin, reference.on(sheet))
     }
 }
 
@@ -225,7 +228,8 @@ fn concerns_about(copies: Copies, new_id: Size, nth: Size, sheet: Size) -> List<
   }
 
   claim if result.is_empty() and followed_from(copies, new_id, nth, sheet) is some(origin) {
-    copies.alignment.has_same_lines(origin, copies.after.cells[new_id].references()[nth].on(sheet))
+    now = copies.after.cells[new_id].references()[nth].on(sheet)
+    copies.alignment.has_same_lines(origin, now) and copies.alignment.follows(origin, now)
   }
 
   cell = copies.after.cells[new_id]

@@ -67,8 +67,6 @@ pub fn find_all(copies: Copies) -> List<Finding> {
   edited = edits.find_edits(copies)
   var findings = edited.map(each => Finding.edited(each))
   for new_id in 0..copies.after.cells.size {
-    invariant every each in edited { findings.has(:edited(each)) }
-
     // A cell that isn't as it was has an edit, or else it gets a warning here.
     invariant every done in 0..new_id {
       if copies.alignment.has_no_pastes() and not is_as_it_was(copies, done) {

@@ -94,10 +94,6 @@ fn Blanks.add(edit self, book: Workbook, area: Area) {
 
   for column in reverse area.columns.first..area.columns.last + 1 {
     invariant every place: Place {
-      if (old self).has_beyond(place) { @has_beyond(place) }
-    }
-
-    invariant every place: Place {
       if area.has(place) and place.column >= column and book.id_at(place) is none {
         @has_beyond(place)
       }

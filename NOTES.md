@@ -1,12 +1,8 @@
 # Notes
 
 ## Open questions
-- One of two identical rows has visibly moved, and a formula that read it now reads the one that seems to have stayed, or the reverse. Was it edited, or did both rows move, one into the other's place? They can't be paired so that neither has moved, so it's taken to have followed.
-- Two departments have visibly changed places, and their identical rows land where each other's were. Is that a traceless exchange? A row whose neighbors on both sides moved together is taken to have gone with them. One at the very edge of a block stays in its place.
-- Should more kinds of cut and paste be followed? A formula is called changed if it followed a cell that was pasted over another, a range's end that was pasted further along, or cells that were shifted down in just one of two tables that stand side by side. A cell that's inserted that way isn't flagged at an edge.
-- Should more be flagged at an edge? A column that's moved there isn't, nor a moved block whose nearest row is only a heading, nor an old row that has a note or a formula and is then filled in.
-- Is a row new, if one with the same label was deleted? It may be taken for that row, retyped. At a range's edge, the sum is then changed logic, or is flagged only in the columns where the row has amounts.
-- Should sheets that swapped names be paired by what they hold? They're paired by name, so nearly all of their cells are reported.
+- Where no row has moved, is every change to a reference's blank rows only a range to check? The rule is taken at its word, so it covers extending `B1:B3` to `B1:B6`, and cutting `B:B` to `B1:B3`. Once a row has been inserted, deleted or moved, the second is changed logic, and so may the first be.
+- Should an empty sheet at the end of a run count as one where no row has moved? It does, so `SUM(Start:End!B2:B3)` gets that warning for Start and End when it follows a row that was inserted on every sheet between them.
 
 ## Rules that must always hold
 1. A formula whose references only followed moved cells is never called changed.
@@ -15,7 +11,7 @@
 4. No edit is hidden: every cell that differs from its partner, or has none, is in the report.
 5. If I'm told that none of the findings can reach my total, then it comes to the same in both copies, even where spilled cells aren't listed.
 6. A listing that can't be read is refused, with its line number. No cell is skipped, and no reference in a formula.
-7. A range that takes in an old row or column, or loses one that's still there, is always a finding, unless it followed cells that were pasted there.
+7. A range that takes in an old row, column or sheet, or loses one that's still there, is always a finding, unless it followed cells that were pasted there.
 8. Identical rows or columns are never reported as having only traded places. If they can be paired so that none of them has moved, they are, whatever points at them. Being pushed along by insertions or deletions isn't moving.
 9. A formula that's pointed from one such row to another, or a sum that's cut short of one, is changed logic, and reaches the totals that depend on it.
 
@@ -47,14 +43,14 @@ Edits
 - Spacing, `$` signs, the case of names and the spelling of numbers don't change a formula. The case of text does count.
 - Arithmetic on typed numbers, such as `=1200+50`, is a typed value. Text is an input too.
 - A value that becomes a formula is changed logic. So is a reference that broke because its cell was deleted.
-- `B2:B`, `B2:D` and `B2:2` are ranges that run to the sheet's end, and are shown in that form. `B1:B` follows its first row, unlike `B:B`. One that no longer runs to the end hasn't followed, and nor has a shorter range that's made open.
+- An open range such as `B2:B` is shown in that form. `B1:B` follows its first row, unlike `B:B`. One that no longer runs to the end hasn't followed, and nor has a shorter range that's made open.
 - A reference to a sheet that isn't listed is compared as it's written.
 
 Runs of sheets
-- A run, as in `SUM(Jan:Mar!B2:B3)`, is its two ends and the sheets listed between them, and is treated as that range on each. An end that isn't listed is compared as it's written, and the run is then just its other end.
-- It's changed logic if it failed to follow on a sheet that it has kept, or if all its sheets are gone. So is a reference to one sheet that's made into a run.
+- If an end of a run isn't listed, it's compared as it's written, and the run is just its other end.
+- A run is changed logic if it failed to follow on a sheet that it has kept, or if all its sheets are gone. So is a reference to one sheet that's made into a run.
 - It's a range to check if it takes in an old sheet, loses one that's still there, or was extended to a new one. A new sheet between its ends, or beside them, isn't flagged.
-- A total that depends on one is never safe, and the reason is "a run of sheets".
+- The reason why its totals aren't safe is "a run of sheets".
 
 Ranges to check
 - Every range of several rows has its top and bottom edges checked, whatever its function, even across blank rows. So has a list of one cell, as in `SUM(B2)`, unless its formula is beside it in the same row.
@@ -70,9 +66,9 @@ Totals
 - An edit reaches a total through the new copy's formulas, so none gets through a formula that was typed over. A removed cell reaches it through a formula that used to read it.
 - A total of several cells is also reached by an amount of its own that was cleared, deleted or typed over with text.
 - If a total depends on INDIRECT, OFFSET, RAND, a defined name, an unlisted sheet, a range outside any function or the like, the report says that any edit may reach it. That includes a SUMIF, AVERAGEIF or LOOKUP whose third argument reads cells, and isn't just a range of the size that it searches.
-- A formula may spill if it makes a list, as SEQUENCE or `{1,2}` does, or has a range, outside every function that's known to make one value of it. So may one with a defined name, INDIRECT or OFFSET there, which could be a range.
+- An array such as `{1,2}` is a list that may spill. So are a defined name, INDIRECT and OFFSET, which could be ranges. None of them spills from inside a function that's known to make one value of it, as in `SUM(SEQUENCE(3))`.
 - That goes by the argument, so a SUMIF with a range of criteria may spill. INDEX gives one value only if each position that it needs is a typed number above 0 or a MATCH, and XLOOKUP only if its two ranges are the same size.
-- A total is never safe if, in either copy, it depends on such a formula, or on a blank cell of that formula's sheet that's neither above it nor left of it. A blank cell in the total's own range counts. The report says that the formula may spill, and calls it "old" if that only matters in the old copy. Any other reason why a total can't be traced comes first.
+- A total depends on the blank cells in its own range too. The report says "D1 may spill, which can't be traced", or "old D1" if that only matters in the old copy. Any other reason why a total can't be traced comes first.
 - If no finding reaches a total, but a range whose order or size may matter to it has changed in either, the report says that the new layout may reach it.
 - A label with no amounts to its right stands for those below it. One with amounts to its right, whose next cell down is an amount too, stands for both, as two totals.
 - A name such as H1 stands for that cell and for any such label. A name that fits nothing is refused.

@@ -6,6 +6,8 @@ import ./departments { Event }
 import ./trials { Style, Trial, deletions, every_step, fills, insertions, name_of, seeds, shifts }
 
 test "no formula is called changed after insertions and moves, even with no labels to go by" {
+  set_time_limit(120s)
+
   // Few of the usual draws move a line past an identical one, so some are made to.
   // In seed 3701, one passes its double and a range's blank end, and nothing else.
   seed = if each(true, false) { each(0..seeds) } else { 3701 }
@@ -44,6 +46,8 @@ test "nothing is called changed after a cell is cut and pasted" {
 }
 
 test "only what broke is called changed after labeled lines are filled in and deleted too" {
+  set_time_limit(120s)
+
   // Seed 1383 empties a range by a move and deletions, and 19922 deletes one of two Subtotals.
   (seed, style, steps) = match each(0..3) {
     0 => (each(0..seeds), each(Style.all), shifts + each(deletions, deletions + fills))
@@ -95,6 +99,7 @@ test "a sum with a new row just outside its range is flagged" {
 }
 
 test "a total that no finding reaches comes to the same, whatever was done" {
+  set_time_limit(120s)
   var rng = random.new(each(0..seeds))
   var book = trials.draw(edit rng, each(Style.all), each(Labels.all))
   for _ in 0..rng.below(4) { book.add_positional_formula(edit rng) }

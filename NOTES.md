@@ -1,8 +1,8 @@
 # Notes
 
 ## Open questions
-- Where no row has moved, is every change to a reference's blank rows only a range to check? The rule is taken at its word, so it covers extending `B1:B3` to `B1:B6`, and cutting `B:B` to `B1:B3`. Once a row has been inserted, deleted or moved, the second is changed logic, and so may the first be.
-- Should an empty sheet at the end of a run count as one where no row has moved? It does, so `SUM(Start:End!B2:B3)` gets that warning for Start and End when it follows a row that was inserted on every sheet between them.
+- Should "What can reach" list a removed cell that only another removed formula read? It doesn't, but a share does, as the ticket's second case has `[8-10]` for D6. So with `-t D6` alone, that share names [8] and [9], and the section above it has only [10].
+- What was a total that was text, such as "tbc", in the old copy? It isn't taken for 0.00, which would be a guess, so its amount can't be calculated.
 
 ## Rules that must always hold
 1. A formula whose references only followed moved cells is never called changed.
@@ -14,6 +14,9 @@
 7. A range that takes in an old row, column or sheet, or loses one that's still there, is always a finding, unless it followed cells that were pasted there.
 8. Identical rows or columns are never reported as having only traded places. If they can be paired so that none of them has moved, they are, whatever points at them. Being pushed along by insertions or deletions isn't moving.
 9. A formula that's pointed from one such row to another, or a sum that's cut short of one, is changed logic, and reaches the totals that depend on it.
+10. A total's shares add up exactly to its new amount less its old one, as printed.
+11. An old or new amount is what that copy calculates to by itself, and never a guess.
+12. A total that none of the findings can reach has no shares, and its two amounts are the same.
 
 Different histories can leave the same two listings, so these rules go by the simplest one:
 - A move that shows in the listings is followed. A formula that followed a traceless exchange of identical rows is called changed.
@@ -56,7 +59,7 @@ Ranges to check
 - Every range of several rows has its top and bottom edges checked, whatever its function, even across blank rows. So has a list of one cell, as in `SUM(B2)`, unless its formula is beside it in the same row.
 - It's flagged for a row that's inserted or duplicated there, and for one with amounts that's moved there. That's any that has come between the range and its old neighbor, whichever of them the layout lists as moved. A blank row is flagged if it widened the gap to the range's old neighbor.
 - A sum that was extended over a row inserted at its edge is listed here, and isn't changed logic.
-- Where a sheet uses just the same rows in both copies, each at its old number, a reference that changed only in which blank rows it reads is listed here, whether it was cut back, extended or pointed elsewhere. Its one warning about rows is "B1:B3 was B1:B6, though no row has moved", and it isn't counted as having followed moved cells. Columns go likewise.
+- Where a sheet uses just the same rows in both copies, each at its old number, a reference that changed only in which blank rows it reads is listed here, whether it was cut back, extended or pointed elsewhere. Its one warning about rows is "B1:B3 was B1:B6, though no row has moved", and it isn't counted as having followed moved cells. That covers extending `B1:B3` to `B1:B6`, and cutting `B:B` to `B1:B3`. An empty sheet of a run gets no such warning if another of its sheets has cells in the new copy. Columns go likewise.
 - `SUM(B2:D2)` is the total of one row, and `=B2+B3+B4` has no range, so neither is flagged for a row that's inserted beside it.
 - A column that's inserted at a range's edge is flagged only if it has amounts in the range's rows.
 - It isn't flagged if the same SUM takes the row in by another argument that's just a reference, or if both the formula and all the range's rows are new.
@@ -72,3 +75,21 @@ Totals
 - If no finding reaches a total, but a range whose order or size may matter to it has changed in either, the report says that the new layout may reach it.
 - A label with no amounts to its right stands for those below it. One with amounts to its right, whose next cell down is an amount too, stands for both, as two totals.
 - A name such as H1 stands for that cell and for any such label. A name that fits nothing is refused.
+
+Amounts
+- `--explain` without a `--total` is refused with exit 2.
+- Each of a total's cells that isn't text gets a block, in reading order. An added total was 0.00, unless a formula may have spilled into its place.
+- Arithmetic is decimal, to 40 digits, so the order of a range's cells never matters. As in Excel, a number is cut to 15 digits before it's compared, rounded or printed, and one above about 1.8E308 is an error.
+- Only what's needed counts: an IF's unused branch may hold an error, another function, a circle or a spill. COUNT skips an error, but not a cell that can't be calculated for another reason.
+- Text that's a plain number, such as `'007`, is that number in arithmetic, and is skipped in a range. Other text in arithmetic can't be calculated, and nor can the order of two texts that have more than ASCII letters, digits and spaces.
+- A range where one value is needed can't be calculated. Nor can a run with an end that isn't listed, a formula that's nested deeper than Excel's 8,192 characters allow, or a total that comes to text, TRUE or FALSE.
+- The reason that's given is the new copy's, if it has one. Within a copy it's the first that's met, but an error gives way to anything that can't be calculated.
+
+Shares
+- The findings that can reach the cell are carried out on the old copy: added cells first, then the rest in the report's order. Those of one section in one row are one step. A removed cell also reaches it through a removed formula that does.
+- A formula with changed logic, or one that's typed over, reads its old cells until its step, and then has its new content.
+- Any other old formula reads both the added cells that it now covers and the removed ones that it did cover. Old cells that its range gained or lost count at its step under "Ranges to check". A reference to one cell that has both an added and a removed number reads their sum.
+- A share is the change in the total, rounded to two decimals with halves away from zero. Shares are listed largest first, ignoring sign, with ties in step order. Zeros are left out.
+- A step that leaves the total with no number is joined to those after it, until it has one again.
+- A removed cell's row is named as in the old copy, after the sheet's new name if it has one.
+- Each row, column or block that's flagged as left out gets a "not counted" line, in the order first flagged, with what the new amount would gain if every range that's flagged for it took it in. There's none if that's zero or no number. Two ranges of one SUM that are both flagged for it both take it in.

@@ -578,6 +578,30 @@ test "nor is one whose run is down to one sheet" with scenarios {
   })
 }
 
+test "a run's empty sheets get no warning if another of its sheets has cells" with scenarios {
+  (was, now) = each(("a|1; b|2", "a|1; ; b|2"), ("a|1; b|2", "|a|1; |b|2"))
+  range = if now.starts_with("a") { "B1:B3" } else { "C1:C2" }
+  before = listing_of("[Year]; t|=SUM(Start:End!B1:B2); [Start]; [Jan]; {was}; [End]")
+  after = listing_of("[Year]; t|=SUM(Start:End!{range}); [Start]; [Jan]; {now}; [End]")
+  with_listings(before, after, () => {
+    expect run_command("old new")
+      == CommandResult { stdout: "0 findings. 1 formula only followed moved cells.\n" }
+  })
+}
+
+test "a run that's pointed at other blank rows is still flagged" with scenarios {
+  (january, warned) = each(("a|1; b|2", "Jan"), ("", "Start Jan End"))
+  before =
+    listing_of("[Year]; t|=SUM(Start:End!B1:B2); [Start]; [Jan]; {january}; [End]; [Notes]; x")
+  details =
+    warned.words().map(sheet => "      {sheet}!B1:B9 was {sheet}!B1:B2, though no row has moved\n")
+  with_listings(before, before.replace("B1:B2", "B1:B9"), () => {
+    expect run_command("old new").stdout
+      == "Ranges to check\n  [1] Year!B1 (t): =SUM(Start:End!B1:B9)\n{details.join("")}\n"
+        + "1 finding. 0 formulas only followed moved cells.\n"
+  })
+}
+
 test "an open range is followed, flagged and traced" with scenarios {
   before = listing_of("[Data]; Item|Cost; Rent|900; Power|75; [Summary]; Costs|=SUM(Data!B2:B)")
   after = listing_of(

@@ -6,7 +6,7 @@ import ./edits { Copies }
 import ./formula { Reference }
 import ./line_map { LineMap }
 import ./names
-import ./workbook { Cell }
+import ./workbook { Cell, Workbook }
 
 pub type Arrival = inserted | duplicated | blank | moved
 
@@ -101,6 +101,17 @@ pub spec fn followed_from(copies: Copies, new_id: Size, nth: Int, sheet: Size) -
   if has_followed { from.on(old_sheet) } else { none }
 }
 
+// Whether a sheet is an empty one of a run that has cells on another, as Start often is in
+// SUM(Start:End!B2:B9). It can't show whether rows have moved, so the others speak for it.
+pub fn is_spacer(book: Workbook, reference: Reference, sheet: Size) -> Bool {
+  claim result
+    == ((every cell in book.cells { cell.place.sheet != sheet })
+      and any cell in book.cells { reference.has_sheet(cell.place.sheet) })
+
+  not book.has_cells_on(sheet, sheet)
+    and book.has_cells_on(reference.area.sheet, reference.last_sheet())
+}
+
 pub fn for_cell(copies: Copies, new_id: Size) -> List<Warning> {
   claim every reference in copies.after.cells[new_id].references() {
     every sheet: Size, row: Line {
@@ -113,13 +124,14 @@ pub fn for_cell(copies: Copies, new_id: Size) -> List<Warning> {
   }
 
   // The harm: a range never takes in an old line, loses one, or is pointed at other blank ones,
-  // without a word.
+  // without a word. Only a run's empty sheet is let off the last of those.
   claim if result.is_empty() {
     every nth, reference in copies.after.cells[new_id].references() {
       every sheet: Size {
         if followed_from(copies, new_id, nth, sheet) is some(origin) {
           copies.alignment.has_same_lines(origin, reference.on(sheet))
-            and copies.alignment.follows(origin, reference.on(sheet))
+            and (copies.alignment.follows(origin, reference.on(sheet))
+              or is_spacer(copies.after, reference, sheet))
         }
       }
     }
@@ -160,7 +172,8 @@ spec fn says_enough(
   })
     and if warnings.is_empty() and followed_from(copies, new_id, nth, sheet) is some(origin) {
       copies.alignment.has_same_lines(origin, reference.on(sheet))
-        and copies.alignment.follows(origin, reference.on(sheet))
+        and (copies.alignment.follows(origin, reference.on(sheet))
+          or is_spacer(copies.after, reference, sheet))
     }
 }
 
@@ -228,8 +241,9 @@ fn concerns_about(copies: Copies, new_id: Size, nth: Size, sheet: Size) -> List<
   }
 
   claim if result.is_empty() and followed_from(copies, new_id, nth, sheet) is some(origin) {
-    now = copies.after.cells[new_id].references()[nth].on(sheet)
-    copies.alignment.has_same_lines(origin, now) and copies.alignment.follows(origin, now)
+    now = copies.after.cells[new_id].references()[nth]
+    copies.alignment.has_same_lines(origin, now.on(sheet))
+      and (copies.alignment.follows(origin, now.on(sheet)) or is_spacer(copies.after, now, sheet))
   }
 
   cell = copies.after.cells[new_id]
@@ -244,7 +258,9 @@ fn concerns_about(copies: Copies, new_id: Size, nth: Size, sheet: Size) -> List<
 
   reading = Reading { cell, reference, area, origin, is_in_new_cell: old_id is none }
   var concerns = List<Concern>()
-  if origin is some(from) and copies.alignment.blank_change(from, area) is some(axis) {
+  if origin is some(from)
+      and copies.alignment.blank_change(from, area) is some(axis)
+      and not is_spacer(copies.after, reference, sheet) {
     concerns.push(:repointed(axis, from))
   }
 

@@ -150,6 +150,13 @@ pub fn Workbook.cells_on(self, sheet: Size) -> [Cell] {
   @cells[@first_id_from(sheet, 0, 0)..@first_id_from(sheet + 1, 0, 0)]
 }
 
+// Whether any of the sheets from `first` to `last` has a cell.
+pub fn Workbook.has_cells_on(self, first: Size, last: Size) -> Bool {
+  claim result == any cell in @cells { first <= cell.place.sheet <= last }
+
+  @cells.get(@first_id_from(first, 0, 0)) is some(cell) and cell.place.sheet <= last
+}
+
 // Returns the cells in an area, a column at a time. Blank columns cost nothing.
 pub fn Workbook.stretches_in(self, area: Area) -> List<Stretch> {
   claim every stretch in result { stretch.end <= @cells.size }

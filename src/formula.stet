@@ -1,4 +1,4 @@
-// Splits a formula into its logic and the cells that it reads. Nothing is ever calculated.
+// Splits a formula into its logic and the cells that it reads.
 part lists
 
 import scan
@@ -45,7 +45,7 @@ pub const run_of_sheets = "a run of sheets"
 
 pub data Formula {
   // The formula's tokens, with a placeholder for each reference. Spacing, the case of names and the
-  // spelling of numbers make no difference to it.
+  // spelling of numbers make no difference to it. Amounts are calculated from it too.
   shape: Text = "",
   references: List<Reference> = [],
   // True if it's only arithmetic on typed numbers, such as =1200+50.
@@ -163,8 +163,10 @@ fn Parser.add_token(edit self, token: Str) {
   @is_at_argument = false
 }
 
+// A sheet's name can begin with a double quote, and mustn't pass for a string.
 fn Parser.add_name(edit self, name: Str) {
   @formula.is_constant = false
+  if name.starts_with("\"") { @formula.shape.push('\'') }
   @add_token(unicode.lower(name))
 }
 

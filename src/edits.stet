@@ -1,5 +1,5 @@
 // Compares each cell with its partner.
-import ./alignment { Alignment }
+import ./alignment { Alignment, Version }
 import ./pastes
 import ./workbook { Cell, Workbook }
 
@@ -22,6 +22,9 @@ pub fn Copies.old_id(self, new_id: Size) -> Size? {
 pub fn Copies.new_id(self, old_id: Size) -> Size? {
   @after.id_at(try @alignment.new_place(@before.cells[old_id].place))
 }
+
+// A cell of either copy.
+pub data CellId { version: Version, id: Size }
 
 pub type Change = overwritten | logic | input
 

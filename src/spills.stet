@@ -52,6 +52,17 @@ pub fn behind(book: Workbook, ids: [Size], own: Area?) -> List<Size> {
   found.keys()
 }
 
+// Returns the first formula that may spill into a blank cell of an area.
+pub fn first_into(book: Workbook, area: Area) -> Size? {
+  claim if result is none { is_clear(book, area) }
+
+  if book.spilling.is_empty() { return none }
+  var blanks = Blanks {}
+  blanks.add(book, area)
+  if blanks.lowest.is_empty() { return none }
+  copy book.spilling.first_where(id => blanks.are_reached_from(book.cells[id].place))
+}
+
 // Some blank cells. Whatever may spill into one may spill into all that are below it or to its
 // right, so only the lowest in a column is kept.
 type Blanks { lowest: Map<(Size, Line), Int> = Map() }  // by sheet and column

@@ -22,4 +22,5 @@ test "the spills into an area agree with a look at each of its cells" (
   }
 
   expect Set.of(behind(drawn, [], Area { sheet: 1, rows, columns })) == expected
+  expect first_into(drawn, Area { sheet: 1, rows, columns }) == expected.keys().min()
 }

@@ -1,0 +1,52 @@
+// What there is to calculate: what each cell holds, and which cells its references read.
+import ./address { Area }
+import ./alignment { Version }
+import ./edits { CellId }
+import ./formula { Reference }
+import ./spills
+import ./workbook { Cell, Workbook }
+
+// Some of one copy's cells, from the id `start` up to, but not including, `end`.
+pub data Strip { version: Version, start: Size, end: Size }
+
+// What one reference reads.
+pub data Reading {
+  is_single: Bool,
+  strips: List<Strip> = [],
+  spill: CellId? = none,  // a formula that may spill into it
+}
+
+pub fn Reading.new(book: Workbook, version: Version, reference: Reference) -> Reading {
+  var reading = Reading { is_single: reference.area.is_single() and not reference.is_run() }
+  for area in reference.areas() { reading.add(book, version, area) }
+  reading
+}
+
+fn Reading.add(edit self, book: Workbook, version: Version, area: Area) {
+  @strips += book.stretches_in(area)
+    .map(each => Strip { version, start: each.start, end: each.end })
+  if @spill is none {
+    @spill = spills.first_into(book, area).map(id => CellId { version, id })
+  }
+}
+
+pub trait Scene {
+  // Returns none for a blank.
+  content(self, cell: CellId) -> read Cell?
+
+  // Returns one for each reference of that content.
+  readings(self, cell: CellId) -> List<Reading>
+}
+
+// One copy by itself.
+pub type Alone { book: read Workbook, version: Version }
+
+pub fn Alone.new(book: Workbook, version: Version) -> Alone { Alone { book, version } }
+
+pub Alone is Scene {
+  fn content(self, cell: CellId) -> read Cell? { @book.cells[cell.id] }
+
+  fn readings(self, cell: CellId) -> List<Reading> {
+    @book.cells[cell.id].references().map(reference => Reading(@book, @version, reference))
+  }
+}

@@ -26,6 +26,10 @@ pub fn Copies.new_id(self, old_id: Size) -> Size? {
 // A cell of either copy.
 pub data CellId { version: Version, id: Size }
 
+pub fn Copies.book(self, version: Version) -> read Workbook {
+  if version is :before { @before } else { @after }
+}
+
 pub type Change = overwritten | logic | input
 
 pub type Edit =

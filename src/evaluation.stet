@@ -1,4 +1,5 @@
 // Works out one formula as Excel does, given what its references read.
+import big { Integer }
 import unicode
 import ./edits { CellId }
 import ./instructions { Instruction, Operator, Summary }
@@ -27,6 +28,16 @@ fn Fault.is_error(self) -> Bool {
 }
 
 pub type Value = blank | number(Real) | text(Text) | truth(Bool) | fault(Fault)
+
+// Returns what a cell with this value amounts to, in hundredths.
+pub fn Value.cents(self, cell: CellId) -> Integer {
+  match self {
+    :number(number) => number.cents()
+    :blank => Integer.from_int(0)
+    :text(_) | :truth(_) => fail Fault { cell, cause: :not_a_number }
+    :fault(fault) => fail fault
+  }
+}
 
 // All that any function needs to know of some cells. None of it depends on their order, apart from
 // which fault is named.

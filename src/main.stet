@@ -1,4 +1,4 @@
-// sheetdiff OLD NEW [--total NAME]...
+// sheetdiff OLD NEW [--total NAME]... [--explain]
 //
 // As with diff, the exit code is 0 if nothing was found, 1 if something was, and 2 for trouble.
 import cli
@@ -15,10 +15,11 @@ data Options {
   before: cli.File,         // the listing of the earlier copy
   after: cli.File,          // the listing of the later copy
   total_names: List<Text>,  // show what can reach this cell, range or label of the later copy
-}
+  explain: Bool,            // calculate each total, and say how much each edit moved it
+} where not explain or not total_names.is_empty(), "--explain needs a --total"
 
 Options is cli.Cli {
-  before as "OLD", after as "NEW", total_names as "-t --total NAME"
+  before as "OLD", after as "NEW", total_names as "-t --total NAME", explain as "-e --explain"
 }
 
 type Trouble { message: Text }
@@ -42,7 +43,7 @@ fn run(options: Options) -> Bool {
     found
   })
 
-  written = report.write(copies, named_totals)
+  written = report.write(copies, named_totals, with_amounts: options.explain)
   io.with_stdout(add => add(written.text)) catch e {
     fail Trouble { message: "the report is incomplete: {e}" }
   }

@@ -225,6 +225,50 @@ test "a long way to a total is cut short" with scenarios {
   })
 }
 
+test "--explain is refused without a total" with scenarios {
+  with_listings("A1 5", "A1 6", () => {
+    result = run_command("old new {each("-e", "--explain")}")
+    expect result.exit_code == 2 and result.stdout == ""
+    expect result.stderr.contains("--explain needs a --total")
+  })
+}
+
+test "an amount that can't be calculated says why" with scenarios {
+  before = listing_of(
+    `Rent|900||=SORT(B1:B2); Staff|0; Each|=B1/B2; Found|=VLOOKUP("Rent",A1:B2,2,0); `
+      + "Yearly|=B4*12; Second|=D2"
+  )
+  with_listings(before, before.replace("B2 0", "B2 3"), () => {
+    expect run_command("old new -t B3 -t B5 -t B6 -e") == CommandResult {
+      exit_code: 1,
+      stdout: """
+        Changed inputs
+          [1] B2 (Staff): 0 -> 3
+
+        What can reach B3 (Each)
+          [1] B2 (Staff): 0 -> 3
+              through B3
+
+        Amount of B3 (Each): can't be calculated, as old B3 divides by zero
+
+        What can reach B5 (Yearly)
+          [1] B2 (Staff): 0 -> 3
+              through B4, then B5
+
+        Amount of B5 (Yearly): can't be calculated, as B4 uses VLOOKUP
+
+        What can reach B6 (Second)
+          Any edit may reach it: D1 may spill, which can't be traced.
+
+        Amount of B6 (Second): can't be calculated, as D1 may spill
+
+        1 finding. 0 formulas only followed moved cells.
+
+        """,
+    }
+  })
+}
+
 test "copies that only differ by a shift exit with 0" with scenarios {
   with_listings("A1 5\nA2 =A1*2", "B3 5\nB4 =B3*2", () => {
     expect run_command("old new")

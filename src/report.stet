@@ -1,11 +1,17 @@
 // Writes the comparison out for a reader.
+part report_amounts
+
 import printf
+import unicode
 import ./address { Area, Span }
-import ./edits { Copies }
+import ./amounts { Accountant }
+import ./edits { CellId, Copies }
+import ./evaluation { Fault }
 import ./findings { Finding, Obstacle, find_all, link_of, verdict }
 import ./layout
 import ./names { Names }
 import ./reach { Link, Trace }
+import ./real { cents_text }
 import ./totals { Total }
 import ./warnings { Warning }
 import ./workbook { Cell }
@@ -38,7 +44,7 @@ pub data Report { text: Text, has_findings: Bool }
 
 type Writer { copies: read Copies, old_names: Names, new_names: Names, text: Text = "" }
 
-pub fn write(copies: Copies, named_totals: [Total]) -> Report {
+pub fn write(copies: Copies, named_totals: [Total], with_amounts: Bool = false) -> Report {
   // The exit code goes by this.
   claim result.has_findings == not find_all(copies).is_empty()
 
@@ -59,7 +65,11 @@ pub fn write(copies: Copies, named_totals: [Total]) -> Report {
     writer.add_entry(index, finding, writer.details(finding))
   }
 
-  for total in named_totals { writer.add_total(total, found) }
+  var accountant: Accountant? = if with_amounts { Accountant(copies) } else { none }
+  for total in named_totals {
+    writer.add_total(total, found)
+    if edit accountant is some(each) { writer.add_amounts(total, edit each) }
+  }
 
   shifted = count_shifted(copies).with_noun("formula", "formulas")
   writer.start_section(

@@ -1,0 +1,49 @@
+// Writes the blocks that --explain adds.
+part of report
+
+fn Writer.add_amounts(edit self, total: Total, edit accountant: Accountant) {
+  claim identical(@copies, old @copies)
+
+  cells = @copies.after.cells
+  ids = total.ids
+    .filter(id => not cells[id].is_text())
+    .sorted_by(id => (cells[id].place.row, cells[id].place.column))
+  for id in ids {
+    heading = "Amount of {@new_names.cell(id)}"
+    account = accountant.account(id) catch fault {
+      @start_section("{heading}: can't be calculated, as {@why_unknown(fault)}")
+      continue
+    }
+
+    @start_section("{heading}: {cents_text(account.before)} -> {cents_text(account.after)}")
+  }
+}
+
+fn Writer.why_unknown(self, fault: Fault) -> Text {
+  CellId { version, id } = fault.cell
+  cell = @copies.book(version).cells[id]
+  name = if version is :before { "old {@old_names.address(id)}" } else { @new_names.address(id) }
+  reason: Text = match fault.cause {
+    :uses(what) | :error_value(what) => "uses {as_written(what, cell)}"
+    :math(:divides_by_zero) => "divides by zero"
+    :math(:too_large) => "is too large"
+    :math(:impossible_power) => "uses a power that has no value"
+    :text_as_number | :formatted_text => "uses text as a number"
+    :text_order => "depends on the order of texts"
+    :range_as_value if not cell.may_spill() => "uses a range as one value"
+    :range_as_value | :spill => "may spill"
+    :circle => "is in a circle"
+    :not_a_number => "isn't a number"
+  }
+
+  "{name} {reason}"
+}
+
+// A name that can't be traced is spelled as it is under "What can reach".
+fn as_written(name: Str, cell: Cell) -> Text {
+  if cell.blind_spot() is some(written) and unicode.lower(written) == unicode.lower(name) {
+    written
+  } else {
+    name
+  }
+}

@@ -1,4 +1,5 @@
 // Calculates the cells that are asked for, and those that they need, and remembers the results.
+// When a cell changes, only what depends on it is forgotten.
 import ./edits { CellId }
 import ./evaluation { Fault, Operand, Tally, Value }
 import ./instructions { Instruction }
@@ -27,6 +28,7 @@ type Node {
   plan: Frozen<Plan>? = none,
   result: Operand? = none,
   is_open: Bool = false,
+  readers: List<Size> = [],  // every node that has ever had this one in its plan
 }
 
 // Work has to go on from the last node that's open.
@@ -36,6 +38,7 @@ pub type Calculator<S: Scene> {
   scene: S,
   nodes: List<Node> = [],
   indexes: Map<Subject, Size> = Map(),
+  links: Set<(Size, Size)> = Set(),  // each node with each of its readers
   open: List<Size> = [],  // the nodes that have been begun, each of which needs the next
   compiled: Map<Text, Frozen<List<Instruction>>> = Map(),  // by shape
 }
@@ -48,6 +51,19 @@ pub fn Calculator.value(edit self, cell: CellId) -> Value {
     if @nodes[node].result is some(:cell(value)) { return value }
     if @open.is_empty() { @begin(node) }
     @finish(@open[@open.size - 1], 0) catch Restart {} {}
+  }
+}
+
+// `apply` may only change what that cell holds or reads.
+pub fn Calculator.change(edit self, cell: CellId, apply: fn(edit S)) {
+  apply(edit @scene)
+  changed = @indexes.get(:cell(cell)) else return
+  @nodes[changed].plan = none
+
+  // A node that has no result wasn't needed for any that there is.
+  var stale: List<Size> = [changed]
+  while stale.pop() is some(node) {
+    if @nodes[node].result.take() is not none { stale.extend(@nodes[node].readers) }
   }
 }
 
@@ -100,7 +116,7 @@ fn Calculator.close_circle(edit self, first: Size) {
 }
 
 fn Calculator.finish(edit self, node: Size, depth: Int) {
-  if @nodes[node].plan is none { @nodes[node].plan = Frozen.of(@plan_for(node)) }
+  if @nodes[node].plan is none { @make_plan(node) }
   plan = copy @nodes[node].plan else panic("it has just been made")
   @end_with(match plan {
     :typed(value) => :cell(value)
@@ -113,9 +129,12 @@ fn Calculator.finish(edit self, node: Size, depth: Int) {
 fn Calculator.read(edit self, source: Source, depth: Int) -> Operand {
   if source.spill is some(cell) { return :cell(:fault(Fault { cell, cause: :spill })) }
   if not source.is_single { return :range(@tally(source.parts, depth)) }
-  part = source.parts.first() else return :cell(:blank)
-  @settle(part, depth)
-  @nodes[part].result else panic("it's settled")
+  for part in source.parts { @settle(part, depth) }
+  match source.parts.filter(part => @nodes[part].result is not some(:cell(:blank))) {
+    [] => :cell(:blank)
+    [only] => @nodes[only].result else panic("it's settled")
+    else => :both(@tally(source.parts, depth))
+  }
 }
 
 fn Calculator.tally(edit self, parts: [Size], depth: Int) -> Tally {
@@ -124,18 +143,30 @@ fn Calculator.tally(edit self, parts: [Size], depth: Int) -> Tally {
   for part in parts {
     match @nodes[part].result else panic("it's settled") {
       :value(value) | :cell(value) => tally.add(value)
-      :range(block) => tally.merge(block)
+      :range(block) | :both(block) => tally.merge(block)
     }
   }
 
   tally
 }
 
-fn Calculator.plan_for(edit self, node: Size) -> Plan {
-  match copy @nodes[node].subject {
+fn Calculator.make_plan(edit self, node: Size) {
+  plan = match copy @nodes[node].subject {
     :cell(cell) => @plan_for_cell(cell)
     :block(strip) => :block(@parts_of(strip, (strip.end - strip.start) / block_width))
   }
+
+  parts: List<Size> = match plan {
+    :typed(_) => []
+    :formula(_, _, sources) => sources.flat_map(source => source.parts)
+    :block(own) => own
+  }
+
+  for part in parts {
+    if @links.add((part, node)) { @nodes[part].readers.push(node) }
+  }
+
+  @nodes[node].plan = Frozen.of(plan)
 }
 
 fn Calculator.plan_for_cell(edit self, cell: CellId) -> Plan {
@@ -171,7 +202,7 @@ fn Calculator.parts_of(edit self, strip: Strip, max_size: Int) -> List<Size> {
     parts.push(
       @node_for(
         if size == 1 {
-          :cell(CellId { version: strip.version, id: start })
+          :cell(@scene.cell_in(strip, start))
         } else {
           :block(Strip { ..strip, start, end: start + size })
         }

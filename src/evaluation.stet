@@ -72,6 +72,8 @@ pub fn Tally.merge(edit self, other: Tally) {
   @note_extremes(least, most)
 }
 
+fn Tally.sum(self) -> Real { @gains.plus(@losses) }
+
 fn Tally.note_extremes(edit self, least: Real, most: Real) {
   if not (@least is some(low) and low.compare(least) <= 0) { @least = least }
   if not (@most is some(high) and high.compare(most) >= 0) { @most = most }
@@ -83,7 +85,12 @@ fn Tally.note_fault(edit self, fault: Fault) {
 }
 
 // A function skips text that it's given by a reference, but not text that's worked out.
-pub type Operand = value(Value) | cell(Value) | range(Tally)
+pub type Operand =
+  | value(Value)
+  | cell(Value)
+  // a removed cell and the added one in its place, partway from one copy to the other
+  | both(Tally)
+  | range(Tally)
 
 // `read` gives the formula's nth reference. It isn't asked for those in an IF's unused branch.
 pub fn evaluate<E>(home: CellId, code: [Instruction], read: fn(Size) -> Operand fails E) -> Value {
@@ -107,7 +114,7 @@ pub fn evaluate<E>(home: CellId, code: [Instruction], read: fn(Size) -> Operand 
 fn Operand.fault(self) -> Fault? {
   match self {
     :value(:fault(fault)) | :cell(:fault(fault)) => fault
-    :range(tally) => tally.fault
+    :both(tally) | :range(tally) => tally.fault
     else => none
   }
 }
@@ -119,7 +126,10 @@ fn Machine.fault(self, take cause: Cause) -> Fault { Fault { cell: @home, cause 
 fn Machine.pop_value(edit self) -> Value {
   match take @stack.pop() else panic("each operand is pushed before it's used") {
     :value(value) | :cell(value) => value
-    :range(_) => :fault(@fault(:range_as_value))
+    :both(cells) if cells.count == 2 => Value.number(cells.sum()) catch error {
+      :fault(@fault(:math(error)))
+    }
+    :both(_) | :range(_) => :fault(@fault(:range_as_value))
   }
 }
 
@@ -256,7 +266,7 @@ fn Machine.summarize(edit self, summary: Summary, count: Size) -> Real {
   var tally = Tally {}
   for operand in take @stack.split_off(@stack.size - count) {
     match take operand {
-      :range(cells) => tally.merge(cells)
+      :both(cells) | :range(cells) => tally.merge(cells)
       :cell(value) => tally.add(value)
       :value(value) =>
         tally.add(Value.number(@to_number(value)) catch Fault(fault) { :fault(fault) })
@@ -266,8 +276,8 @@ fn Machine.summarize(edit self, summary: Summary, count: Size) -> Real {
   if tally.fault is some(fault) and not (summary is :count and fault.is_error()) { fail fault }
   match summary {
     :count => Real.of(tally.count)
-    :sum => tally.gains.plus(tally.losses)
-    :average => tally.gains.plus(tally.losses).divided_by(Real.of(tally.count))
+    :sum => tally.sum()
+    :average => tally.sum().divided_by(Real.of(tally.count))
     :min => tally.least else Real.of(0)
     :max => tally.most else Real.of(0)
   }

@@ -2,7 +2,7 @@
 part findings_lemmas
 
 import ./address { Area, Line }
-import ./edits { Copies, Edit }
+import ./edits { CellId, Copies, Edit }
 import ./formula { run_of_sheets }
 import ./reach { Link, Trace }
 import ./spills
@@ -10,6 +10,14 @@ import ./totals { Total }
 import ./warnings { Warning }
 
 pub type Finding = edited(Edit) | warned(new_id: Size, List<Warning>)
+
+// That's in the new copy, unless it was removed.
+pub fn Finding.cell(self) -> CellId {
+  match self {
+    :edited(:changed(_, _, id) | :added(id)) | :warned(id, _) => CellId { version: :after, id }
+    :edited(:removed(id)) => CellId { version: :before, id }
+  }
+}
 
 spec fn flags_row(finding: Finding, new_id: Size, range: Area, row: Line) -> Bool {
   finding is :warned(id, found) and id == new_id and any warning in found {

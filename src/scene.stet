@@ -6,8 +6,14 @@ import ./formula { Reference }
 import ./spills
 import ./workbook { Cell, Workbook }
 
-// Some of one copy's cells, from the id `start` up to, but not including, `end`.
-pub data Strip { version: Version, start: Size, end: Size }
+// Some of one copy's cells, in the order of their ids, from `start` up to, but not including,
+// `end`.
+pub data Strip {
+  version: Version,
+  is_unpaired: Bool = false,  // whether only the cells that have no partner are counted
+  start: Size,
+  end: Size,
+}
 
 // What one reference reads.
 pub data Reading {
@@ -31,6 +37,8 @@ fn Reading.add(edit self, book: Workbook, version: Version, area: Area) {
 }
 
 pub trait Scene {
+  cell_in(self, strip: Strip, index: Size) -> CellId
+
   // Returns none for a blank.
   content(self, cell: CellId) -> read Cell?
 
@@ -44,6 +52,8 @@ pub type Alone { book: read Workbook, version: Version }
 pub fn Alone.new(book: Workbook, version: Version) -> Alone { Alone { book, version } }
 
 pub Alone is Scene {
+  fn cell_in(self, _strip: Strip, index: Size) -> CellId { CellId { version: @version, id: index } }
+
   fn content(self, cell: CellId) -> read Cell? { @book.cells[cell.id] }
 
   fn readings(self, cell: CellId) -> List<Reading> {

@@ -1,31 +1,54 @@
-// Says what one cell of a total came to in each copy.
+// Says what one cell of a total came to in each copy, and how much each edit moved it.
 import big { Integer }
 import ./address { Area }
+import ./blend { Blend }
 import ./calculator { Calculator }
 import ./edits { CellId, Copies }
 import ./evaluation { Fault }
+import ./findings { Finding, section_of }
+import ./reach { Trace }
 import ./scene { Alone }
+import ./shares { Share, Step }
 import ./spills
 
 // Amounts are in hundredths, as they're printed.
-pub data Account { before: Integer, after: Integer }
+pub data Account { before: Integer, after: Integer, shares: List<Share> }
 
 // It's kept from one cell to the next, since they often need the same others.
-pub type Accountant { copies: read Copies, before: Calculator<Alone>, after: Calculator<Alone> }
+pub type Accountant {
+  copies: read Copies,
+  findings: [Finding],
+  about: Map<CellId, List<Size>>,  // the indexes of each cell's findings
+  before: Calculator<Alone>,
+  after: Calculator<Alone>,
+  blend: Calculator<Blend>,  // between accounts, no finding is carried out
+}
 
-pub fn Accountant.new(copies: Copies) -> Accountant {
+// The findings have to be in the report's order.
+pub fn Accountant.new(copies: Copies, found: [Finding]) -> Accountant {
+  var about = Map<CellId, List<Size>>()
+  for index, finding in found { about.get_or_insert(finding.cell(), []).push(index) }
   Accountant {
     copies,
+    findings: found,
+    about,
     before: Calculator(Alone(copies.before, :before)),
     after: Calculator(Alone(copies.after, :after)),
+    blend: Calculator(Blend(copies)),
   }
 }
 
 // Fails if either amount can't be calculated, with the new copy's fault if it has one.
 pub fn Accountant.account(edit self, new_id: Size) -> Account {
+  claim if succeeds {
+    result.shares.sum(share => share.amount.value()) == result.after.value() - result.before.value()
+  }
+
   cell = CellId { version: :after, id: new_id }
   after = @after.value(cell).cents(cell)
-  Account { before: @old_amount(new_id), after }
+  before = @old_amount(new_id)
+  reaching = @reaching(reach.trace(@copies, [new_id]))
+  Account { shares: shares.split(before, @carry_out(reaching, cell), after), before, after }
 }
 
 fn Accountant.old_amount(edit self, new_id: Size) -> Integer {
@@ -41,4 +64,45 @@ fn Accountant.old_amount(edit self, new_id: Size) -> Integer {
   }
 
   Integer.from_int(0)
+}
+
+// Returns the indexes of the findings that can reach a cell, in order.
+fn Accountant.reaching(self, trace: Trace) -> List<Size> {
+  cells = trace.links.map((id, _) => CellId { version: :after, id })
+    + reach.removed_behind(@copies, trace).map(id => CellId { version: :before, id })
+  var indexes = List<Size>()
+  for cell in cells { indexes.extend(@about.get(cell) else continue) }
+  indexes.sort_by_int(index => index)
+  indexes
+}
+
+// Added cells come first. The findings of one section in one row are one step.
+fn Accountant.steps_of(self, indexes: [Size]) -> List<List<Size>> {
+  ordered = indexes.filter(index => section_of(@findings[index]) is :added)
+    + indexes.filter(index => section_of(@findings[index]) is not :added)
+  ordered.chunks_by(index => @section_and_row(@findings[index])).map(step => copy step)
+}
+
+fn Accountant.section_and_row(self, finding: Finding) -> (Int, Size, Int) {
+  place = @copies.cell(finding.cell()).place
+  (Int(section_of(finding)), place.sheet, place.row)
+}
+
+fn Accountant.carry_out(edit self, indexes: [Size], cell: CellId) -> List<Step> {
+  var steps = List<Step>()
+  for step in take @steps_of(indexes) {
+    @set_done(step, true)
+    figure: Integer? = @blend.value(cell).cents(cell) catch _ { none }
+    steps.push(Step { findings: step, figure })
+  }
+
+  @set_done(indexes, false)
+  steps
+}
+
+fn Accountant.set_done(edit self, indexes: [Size], is_done: Bool) {
+  for index in indexes {
+    finding = @findings[index]
+    @blend.change(finding.cell(), (edit blend) => blend.set_done(finding, is_done))
+  }
 }

@@ -30,6 +30,8 @@ pub fn Copies.book(self, version: Version) -> read Workbook {
   if version is :before { @before } else { @after }
 }
 
+pub fn Copies.cell(self, cell: CellId) -> read Cell { @book(cell.version).cells[cell.id] }
+
 pub type Change = overwritten | logic | input
 
 pub type Edit =

@@ -19,6 +19,27 @@ pub fn Finding.cell(self) -> CellId {
   }
 }
 
+// The most worrying come first.
+pub table Section | heading: Str {
+  overwritten     | "Formulas replaced by typed values"
+  logic           | "Changed logic"
+  ranges          | "Ranges to check"
+  input           | "Changed inputs"
+  added           | "Added cells"
+  removed         | "Removed cells"
+}
+
+pub fn section_of(finding: Finding) -> Section {
+  match finding {
+    :edited(:changed(:overwritten, _, _)) => :overwritten
+    :edited(:changed(:logic, _, _)) => :logic
+    :edited(:changed(:input, _, _)) => :input
+    :edited(:added(_)) => :added
+    :edited(:removed(_)) => :removed
+    :warned(_, _) => :ranges
+  }
+}
+
 spec fn flags_row(finding: Finding, new_id: Size, range: Area, row: Line) -> Bool {
   finding is :warned(id, found) and id == new_id and any warning in found {
     warning.area == range and warnings.names_row(warning.concern, row)

@@ -21,7 +21,7 @@ pub fn describe(copies: Copies, old_names: Names, new_names: Names) -> List<Text
       lines.push("sheet {old_names.sheet(old_sheet)} renamed to {new_names.sheet(sheet)}")
     }
 
-    prefix = if copies.after.sheet_names.size == 1 { "" } else { "{new_names.sheet(sheet)}: " }
+    prefix = new_names.prefix(sheet)
     for axis in Axis.all {
       map = copies.alignment.lines(sheet, axis) else panic("every paired sheet is aligned")
       for span in spans_of(map.before.used.filter(line => map.pairing.new_of(line) is none)) {

@@ -30,6 +30,12 @@ pub fn Names.new(book: Workbook) -> Names {
 // A sheet's name, quoted as a formula would need it.
 pub fn Names.sheet(self, sheet: Size) -> Text { quoted([@book.sheet_names[sheet]]) }
 
+// What comes before the name of a sheet's row or column, which is nothing if there's only one
+// sheet.
+pub fn Names.prefix(self, sheet: Size) -> Text {
+  if @book.sheet_names.size == 1 { "" } else { "{@sheet(sheet)}: " }
+}
+
 // The two ends of a run share their quotes.
 fn quoted(sheets: [Str]) -> Text {
   is_plain =

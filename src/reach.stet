@@ -85,6 +85,20 @@ pub fn with_sources(book: Workbook, ids: [Size]) -> List<Size> {
   found
 }
 
+// Returns the removed cells that a trace has, and those that they read in turn.
+pub fn removed_behind(copies: Copies, trace: Trace) -> List<Size> {
+  var found = trace.old_links.keys().filter(id => copies.new_id(id) is none), done = 0
+  if not found.any(id => copies.before.cells[id].has_logic()) { return found }
+  var search = Search(copies.before, found)
+  while found.get(done) is some(reader) {
+    done += 1
+    found += search.add_reads(copies.before.cells[reader].references(), :is_total)
+      .filter(id => copies.new_id(id) is none)
+  }
+
+  found
+}
+
 // The cells of one copy that have been reached so far.
 type Search { unread: Unread, links: Map<Size, Link> }
   claim every id: Size {

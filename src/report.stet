@@ -1,13 +1,14 @@
 // Writes the comparison out for a reader.
 part report_amounts
 
+import big { Integer }
 import printf
 import unicode
 import ./address { Area, Span }
 import ./amounts { Accountant }
 import ./edits { CellId, Copies }
 import ./evaluation { Fault }
-import ./findings { Finding, Obstacle, find_all, link_of, verdict }
+import ./findings { Finding, Obstacle, find_all, link_of, section_of, verdict }
 import ./layout
 import ./names { Names }
 import ./reach { Link, Trace }
@@ -18,27 +19,6 @@ import ./workbook { Cell }
 
 // A longer way to a total is cut short.
 const max_named_steps = 5
-
-// The most worrying come first.
-table Section | heading: Str {
-  overwritten | "Formulas replaced by typed values"
-  logic       | "Changed logic"
-  ranges      | "Ranges to check"
-  input       | "Changed inputs"
-  added       | "Added cells"
-  removed     | "Removed cells"
-}
-
-fn section_of(finding: Finding) -> Section {
-  match finding {
-    :edited(:changed(:overwritten, _, _)) => :overwritten
-    :edited(:changed(:logic, _, _)) => :logic
-    :edited(:changed(:input, _, _)) => :input
-    :edited(:added(_)) => :added
-    :edited(:removed(_)) => :removed
-    :warned(_, _) => :ranges
-  }
-}
 
 pub data Report { text: Text, has_findings: Bool }
 
@@ -65,10 +45,10 @@ pub fn write(copies: Copies, named_totals: [Total], with_amounts: Bool = false) 
     writer.add_entry(index, finding, writer.details(finding))
   }
 
-  var accountant: Accountant? = if with_amounts { Accountant(copies) } else { none }
+  var accountant: Accountant? = if with_amounts { Accountant(copies, found) } else { none }
   for total in named_totals {
     writer.add_total(total, found)
-    if edit accountant is some(each) { writer.add_amounts(total, edit each) }
+    if edit accountant is some(each) { writer.add_amounts(total, found, edit each) }
   }
 
   shifted = count_shifted(copies).with_noun("formula", "formulas")

@@ -1,7 +1,7 @@
 // Writes the blocks that --explain adds.
 part of report
 
-fn Writer.add_amounts(edit self, total: Total, edit accountant: Accountant) {
+fn Writer.add_amounts(edit self, total: Total, found: [Finding], edit accountant: Accountant) {
   claim identical(@copies, old @copies)
 
   cells = @copies.after.cells
@@ -16,12 +16,53 @@ fn Writer.add_amounts(edit self, total: Total, edit accountant: Accountant) {
     }
 
     @start_section("{heading}: {cents_text(account.before)} -> {cents_text(account.after)}")
+    for share in account.shares {
+      step = if share.is_joint { "together" } else { @step_name(found[share.findings[0]]) }
+      @add_line("  {signed(share.amount)} [{numbers(share.findings)}] {step}")
+    }
   }
+}
+
+fn signed(cents: Integer) -> Text {
+  (if cents.negative { "" } else { "+" }) + cents_text(cents)
+}
+
+// Such as "4-6, 9", for indexes that are in order.
+fn numbers(indexes: [Size]) -> Text {
+  var runs = List<(Int, Int)>()
+  for index in indexes {
+    if edit runs.last() is some(run) and run.1 == index {
+      run.1 = index + 1
+    } else {
+      runs.push((index + 1, index + 1))
+    }
+  }
+
+  runs.map(((first, last)) => if first == last { "{first}" } else { "{first}-{last}" }).join(", ")
+}
+
+// Such as "Budget: row 2 (Rent), changed inputs".
+fn Writer.step_name(self, finding: Finding) -> Text {
+  place = @copies.cell(finding.cell()).place
+  row = Span.of_line(place.row)
+  name = if finding.cell().version is :before {
+    prefix = if @copies.alignment.sheets.new_of(place.sheet) is some(sheet) {
+      @new_names.prefix(sheet)
+    } else {
+      "{@old_names.sheet(place.sheet)}: "
+    }
+
+    "{prefix}old {@old_names.lines(place.sheet, :rows, row)}"
+  } else {
+    @new_names.prefix(place.sheet) + @new_names.lines(place.sheet, :rows, row)
+  }
+
+  "{name}, {section_of(finding).heading.lower_ascii()}"
 }
 
 fn Writer.why_unknown(self, fault: Fault) -> Text {
   CellId { version, id } = fault.cell
-  cell = @copies.book(version).cells[id]
+  cell = @copies.cell(fault.cell)
   name = if version is :before { "old {@old_names.address(id)}" } else { @new_names.address(id) }
   reason: Text = match fault.cause {
     :uses(what) | :error_value(what) => "uses {as_written(what, cell)}"

@@ -6,19 +6,26 @@ import ./calculator { Calculator }
 import ./edits { CellId, Copies }
 import ./evaluation { Fault }
 import ./findings { Finding, section_of }
+import ./omissions { Gap, Omissions, Omitted }
 import ./reach { Trace }
 import ./scene { Alone }
 import ./shares { Share, Step }
 import ./spills
 
 // Amounts are in hundredths, as they're printed.
-pub data Account { before: Integer, after: Integer, shares: List<Share> }
+pub data Account {
+  before: Integer,
+  after: Integer,
+  shares: List<Share>,
+  not_counted: List<(Omitted, Integer)>,  // what the new amount would gain by each
+}
 
 // It's kept from one cell to the next, since they often need the same others.
 pub type Accountant {
   copies: read Copies,
   findings: [Finding],
   about: Map<CellId, List<Size>>,  // the indexes of each cell's findings
+  omissions: Omissions,
   before: Calculator<Alone>,
   after: Calculator<Alone>,
   blend: Calculator<Blend>,  // between accounts, no finding is carried out
@@ -32,6 +39,7 @@ pub fn Accountant.new(copies: Copies, found: [Finding]) -> Accountant {
     copies,
     findings: found,
     about,
+    omissions: Omissions(copies, found),
     before: Calculator(Alone(copies.before, :before)),
     after: Calculator(Alone(copies.after, :after)),
     blend: Calculator(Blend(copies)),
@@ -47,8 +55,13 @@ pub fn Accountant.account(edit self, new_id: Size) -> Account {
   cell = CellId { version: :after, id: new_id }
   after = @after.value(cell).cents(cell)
   before = @old_amount(new_id)
-  reaching = @reaching(reach.trace(@copies, [new_id]))
-  Account { shares: shares.split(before, @carry_out(reaching, cell), after), before, after }
+  trace = reach.trace(@copies, [new_id])
+  Account {
+    shares: shares.split(before, @carry_out(@reaching(trace), cell), after),
+    not_counted: @not_counted(trace, cell, after),
+    before,
+    after,
+  }
 }
 
 fn Accountant.old_amount(edit self, new_id: Size) -> Integer {
@@ -105,4 +118,33 @@ fn Accountant.set_done(edit self, indexes: [Size], is_done: Bool) {
     finding = @findings[index]
     @blend.change(finding.cell(), (edit blend) => blend.set_done(finding, is_done))
   }
+}
+
+fn Accountant.not_counted(
+  edit self,
+  trace: Trace,
+  cell: CellId,
+  amount: Integer,
+) -> List<(Omitted, Integer)> {
+  var gains = List<(Omitted, Integer)>()
+  for omission in @omissions.flagged_for(trace.links.keys()) {
+    gain = amount_with(edit @after, omission.gaps, cell)?.sub(amount) else continue
+    if not gain.is_zero() { gains.push((omission.omitted, gain)) }
+  }
+
+  gains
+}
+
+// Returns what a cell of the new copy would amount to if some gaps were taken in.
+fn amount_with(edit after: Calculator<Alone>, gaps: Set<Gap>, cell: CellId) -> Integer? {
+  for Gap { new_id: id, nth, area } in gaps {
+    after.change(CellId { version: :after, id }, (edit alone) => alone.take_in(id, nth, area))
+  }
+
+  amount: Integer? = after.value(cell).cents(cell) catch _ { none }
+  for Gap { new_id: id, nth, .. } in gaps {
+    after.change(CellId { version: :after, id }, (edit alone) => alone.restore(id, nth))
+  }
+
+  amount
 }

@@ -148,3 +148,45 @@ test "a spill that the old amount didn't need doesn't keep the shares from addin
   expect explained(before, "a|1|7; b|6; t|=IF(B1,C2+B2,1)", "B3")
     == ["Amount of B3 (t): 1.00 -> 6.00", "+5.00 [2-3] together"]
 }
+
+fn not_counted(before: Str, after: Str, total: Str = "t") -> List<Text> {
+  explained(before, after, total).filter_map(line => copy line.strip_prefix("not counted: "))
+}
+
+test "rows, blocks and columns that aren't counted come in the order first flagged" {
+  before = "|Jan|Feb; a|1|2; b|3|4; t|=SUM(B2:C3)"
+  after = "|Jan|Feb|Mar; x|10|20; a|1|2|5000; b|3|4|6000; y|100; z|200|400; t|=SUM(B3:C4)"
+  expect not_counted(before, after)
+    == ["+30.00 row 2 (x)", "+700.00 rows 5 to 6 (y to z)", "+11000.00 column D (Mar)"]
+}
+
+test "every range that's flagged for a row takes it in, and no other does" {
+  (formula, gain) = each(
+    ("=SUM(B1:B2)/COUNT(B1:B2)", "+2.00"),
+    ("=SUM(B1:B2)+SUM(C1:C2)", "+108.00"),
+    ("=SUM(B1:B2,B3)+MAX(B1:B2)", "+5.00"),
+    ("=SUM(B2)+B2", "+8.00"),
+  )
+  expect not_counted("a|1|5; b|3|6; ; t|{formula}", "a|1|5; b|3|6; x|8|100; t|{formula}")
+    == ["{gain} row 3 (x)"]
+}
+
+test "a run takes a row in on the sheet where it's flagged" {
+  before = "[Y]; t|=SUM(A:B!B1:B2); [A]; a|1; b|2; [B]; a|3; b|4; c|500"
+  expect not_counted(before, before.replace("b|2", "b|2; x|70")) == ["+70.00 A: row 3 (x)"]
+}
+
+test "a row that would add nothing, or leave no number, isn't listed" {
+  row = each("x", "x|0.001", "x|=1/0", "x|=B4", "x|=NOW()", "")
+  expect explained("a|1; b|2; t|=SUM(B1:B2)", "a|1; b|2; {row}; t|=SUM(B1:B2)")
+    == ["Amount of B4 (t): 3.00 -> 3.00"]
+}
+
+test "a row that's taken in for one total isn't in the next one's amount" {
+  expect explained("a|1; b|2; t|=SUM(B1:B2)|=B3*2", "a|1; b|2; x|4; t|=SUM(B1:B2)|=B4*2") == [
+    "Amount of B4 (t): 3.00 -> 3.00",
+    "not counted: +4.00 row 3 (x)",
+    "Amount of C4 (t): 6.00 -> 6.00",
+    "not counted: +8.00 row 3 (x)",
+  ]
+}

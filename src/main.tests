@@ -225,6 +225,35 @@ test "a long way to a total is cut short" with scenarios {
   })
 }
 
+test "each total's amounts come after what can reach it" with scenarios {
+  summary = "[Summary]; Income|30000; Tax|=B1*0.2; Left over|=B1-B2-Budget!D5"
+  before = "[Budget]; Item|Months|Monthly|Yearly; Rent|12|900|=B2*C2; Power|12|80|=B3*C3; "
+    + "Heating|5|140|=B4*C4; Costs|||=SUM(D2:D4); {summary}"
+  after = "[Budget]; Item|Monthly|Months|Yearly; Rent|950|12|=C2*B2; Power|80|12|900; "
+    + "Heating|140|5|=C4*B4; Insurance|||420; Costs|||=SUM(D2:D4); "
+    + summary.replace("0.2", "0.25").replace("D5", "D6")
+  costs = """
+    Amount of Budget!D6 (Costs, Yearly): 12460.00 -> 13000.00
+      +600.00 [4] Budget: row 2 (Rent), changed inputs
+      -60.00 [1] Budget: row 3 (Power), formulas replaced by typed values
+      not counted: +420.00 Budget: row 5 (Insurance)
+    """
+  left_over = """
+    Amount of Summary!B3 (Left over): 11540.00 -> 9500.00
+      -1500.00 [2] Summary: row 2 (Tax), changed logic
+      -600.00 [4] Budget: row 2 (Rent), changed inputs
+      +60.00 [1] Budget: row 3 (Power), formulas replaced by typed values
+      not counted: -420.00 Budget: row 5 (Insurance)
+    """
+  with_listings(listing_of(before), listing_of(after), () => {
+    stdout = run_command("old new -t Costs -t Summary!A3:B3").stdout
+      .replace("What can reach Summary", "{costs}\n\nWhat can reach Summary")
+      .replace("6 findings.", "{left_over}\n\n6 findings.")
+    expect run_command("old new -t Costs -t Summary!A3:B3 --explain")
+      == CommandResult { exit_code: 1, stdout }
+  })
+}
+
 test "--explain is refused without a total" with scenarios {
   with_listings("A1 5", "A1 6", () => {
     result = run_command("old new {each("-e", "--explain")}")

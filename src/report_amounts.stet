@@ -20,6 +20,11 @@ fn Writer.add_amounts(edit self, total: Total, found: [Finding], edit accountant
       step = if share.is_joint { "together" } else { @step_name(found[share.findings[0]]) }
       @add_line("  {signed(share.amount)} [{numbers(share.findings)}] {step}")
     }
+
+    for (omitted, gain) in account.not_counted {
+      lines = @new_names.lines(omitted.sheet, omitted.axis, omitted.lines)
+      @add_line("  not counted: {signed(gain)} {@new_names.prefix(omitted.sheet)}{lines}")
+    }
   }
 }
 

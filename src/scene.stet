@@ -47,9 +47,20 @@ pub trait Scene {
 }
 
 // One copy by itself.
-pub type Alone { book: read Workbook, version: Version }
+pub type Alone {
+  book: read Workbook,
+  version: Version,
+  taken_in: Map<(Size, Size), List<Area>> = Map(),  // by a formula's id and its reference's index
+}
 
 pub fn Alone.new(book: Workbook, version: Version) -> Alone { Alone { book, version } }
+
+// Has a formula's nth reference read an area too, until it's restored.
+pub fn Alone.take_in(edit self, id: Size, nth: Size, area: Area) {
+  @taken_in.get_or_insert((id, nth), []).push(area)
+}
+
+pub fn Alone.restore(edit self, id: Size, nth: Size) { _ = @taken_in.swap_remove((id, nth)) }
 
 pub Alone is Scene {
   fn cell_in(self, _strip: Strip, index: Size) -> CellId { CellId { version: @version, id: index } }
@@ -57,6 +68,14 @@ pub Alone is Scene {
   fn content(self, cell: CellId) -> read Cell? { @book.cells[cell.id] }
 
   fn readings(self, cell: CellId) -> List<Reading> {
-    @book.cells[cell.id].references().map(reference => Reading(@book, @version, reference))
+    var readings = @book.cells[cell.id].references().map(each => Reading(@book, @version, each))
+    for nth in 0..readings.size {
+      for area in @taken_in.get((cell.id, nth)) else continue {
+        readings[nth].is_single = false
+        readings[nth].add(@book, @version, area)
+      }
+    }
+
+    readings
   }
 }

@@ -233,7 +233,7 @@ fn sheet_concerns(copies: Copies, new_id: Size, nth: Size) -> List<Concern> {
 }
 
 // Returns what may be wrong with a formula's nth reference, on one of its sheets.
-fn concerns_about(copies: Copies, new_id: Size, nth: Size, sheet: Size) -> List<Concern> {
+pub fn concerns_about(copies: Copies, new_id: Size, nth: Size, sheet: Size) -> List<Concern> {
   claim every row: Line {
     if omits_row(copies, new_id, copies.after.cells[new_id].references()[nth], sheet, row) {
       any concern in result { names_row(concern, row) }

@@ -53,6 +53,7 @@ Runs of sheets
 - If an end of a run isn't listed, it's compared as it's written, and the run is just its other end.
 - A run is changed logic if it failed to follow on a sheet that it has kept, or if all its sheets are gone. So is a reference to one sheet that's made into a run.
 - It's a range to check if it takes in an old sheet, loses one that's still there, or was extended to a new one. A new sheet between its ends, or beside them, isn't flagged.
+- It's one too if it takes in an old cell that was pasted onto a new sheet, or loses one that was pasted from a sheet that's gone.
 - The reason why its totals aren't safe is "a run of sheets".
 
 Ranges to check

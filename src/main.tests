@@ -651,6 +651,22 @@ test "nor is one whose run is down to one sheet" with scenarios {
   })
 }
 
+test "a run is flagged for a cell that's pasted to a new sheet, or from one that's gone"
+    with scenarios {
+  year = "[Y]; t|=SUM(Jan:Mar!B1:B2); u|=CELL; [Jan]; a|1"
+  apart = listing_of("{year.replace("CELL", "Notes!B3")}; [Mar]; a|2; [Notes]; n|5; ; m|70")
+  within = listing_of("{year.replace("CELL", "Feb!B1")}; [Feb]; |70; [Mar]; a|2; [Notes]; n|5; ; m")
+  with_listings(apart, within, () => {
+    gained = run_command("old new -t t -e").stdout
+    expect gained.contains("Jan:Mar!B1:B2 now also covers old Notes!B3, which was pasted to Feb!B1")
+    expect gained.contains(": 3.00 -> 73.00\n  +70.00 [1] Y: row 1 (t), ranges to check\n")
+
+    lost = run_command("new old -t t -e").stdout
+    expect lost.contains("Jan:Mar!B1:B2 no longer covers old Feb!B1, which was pasted to Notes!B3")
+    expect lost.contains(": 73.00 -> 3.00\n  -70.00 [1] Y: row 1 (t), ranges to check\n")
+  })
+}
+
 test "a run's empty sheets get no warning if another of its sheets has cells" with scenarios {
   (was, now) = each(("a|1; b|2", "a|1; ; b|2"), ("a|1; b|2", "|a|1; |b|2"))
   range = if now.starts_with("a") { "B1:B3" } else { "C1:C2" }

@@ -219,7 +219,7 @@ fn Writer.concern(self, warning: Warning) -> Text {
       "was extended over {@new_names.lines(sheet, axis, span)}, inserted at its edge"
     :pasted(from, to) => {
       paste = "old {@old_names.area(Area.of_place(from))}, which was pasted to {@new_names.area(Area.of_place(to))}"
-      if warning.area.has(to) { "now also covers {paste}" } else { "no longer covers {paste}" }
+      if warning.covers(to) { "now also covers {paste}" } else { "no longer covers {paste}" }
     }
     :miscounts(axis) => "is read by position, and its {axis.noun}s have changed places"
     :repointed(axis, from) => "was {@old_names.area(from)}, though no {axis.noun} has moved"

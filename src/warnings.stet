@@ -27,6 +27,11 @@ pub type Concern =
 // the sheets of a run, which then goes on to `run_end`.
 pub data Warning { area: Area, concern: Concern, run_end: Size? = none }
 
+pub fn Warning.covers(self, place: Place) -> Bool {
+  @area.sheet <= place.sheet <= (@run_end else @area.sheet)
+    and Area { ..@area, sheet: place.sheet }.has(place)
+}
+
 // One reference of a formula in the new copy, on one of its sheets.
 data Reading {
   cell: read Cell,
@@ -229,7 +234,21 @@ fn sheet_concerns(copies: Copies, new_id: Size, nth: Size) -> List<Concern> {
     }
   }
 
+  if paste_on_unpaired_sheet(copies.alignment, was, now) is some(concern) { concerns.push(concern) }
   concerns
+}
+
+// Returns the first old cell that a run gained on a new sheet, or lost on one that's gone. Those
+// sheets have no range that followed, so nothing else looks at them.
+fn paste_on_unpaired_sheet(alignment: Alignment, was: Reference, now: Reference) -> Concern? {
+  for from, to in alignment.pasted.forward {
+    (was_in, is_in) = (was.on_or_first(from.sheet).has(from), now.on_or_first(to.sheet).has(to))
+    is_lost = was_in and not is_in and not alignment.sheets.forward.has(from.sheet)
+    is_gained = is_in and not was_in and not alignment.sheets.backward.has(to.sheet)
+    if is_lost or is_gained { return :pasted(from, to) }
+  }
+
+  none
 }
 
 // Returns what may be wrong with a formula's nth reference, on one of its sheets.

@@ -18,6 +18,8 @@ pub fn split(before: Integer, steps: [Step], after: Integer) -> List<Share> {
 
   var shares = List<Share>(), figure = copy before, first = 0
   for index, step in steps {
+    invariant shares.sum(share => share.amount.value()) == figure.value() - before.value()
+
     // The new copy has an amount, even if a spill that only the old one has is still in the way.
     next = step.figure else if index == steps.size - 1 { after } else { continue }
     amount = next.sub(figure)

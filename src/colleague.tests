@@ -477,7 +477,7 @@ fn Book.with_spills(self) -> Book {
           column: @neighbor(:columns, spot.column, across) else continue,
         }
 
-        _ = book.cells.get_or_insert(target, :formula(:sum, [:cell(Spot { row, column })]))
+        _ = book.cells.get_or_insert(target, :formula(:spilled, [:cell(Spot { row, column })]))
       }
     }
   }
@@ -530,7 +530,8 @@ fn Book.value_of(self, spot: Spot, value: Value, known: Map<Spot, Int>) -> Int? 
     }
     :plus_one => total(lists[0]) +% lists[0].size
     :not_one => lists[0].count(amount => amount != 1)
-    :first | :spilled => lists[0][0]
+    :first => lists[0][0]
+    :spilled => if lists[0][0] < 0 { 0 -% lists[0][0] } else { lists[0][0] }
     :own_row => lists[0].get(@position(:rows, spot.row)) else 0
     :height => {
       (one, other) = try @corners(terms[0])

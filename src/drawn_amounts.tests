@@ -16,7 +16,8 @@ import ./trials { Style, Trial, every_step, name_of, seeds }
 import ./workbook { Workbook }
 
 fn any_trial() -> Trial {
-  (seed, style) = (each(0..seeds), each(Style.all))
+  // Seed 9035 has the ABS of one negative cell.
+  (seed, style) = (if each(true, false) { each(0..seeds) } else { 9035 }, each(Style.all))
   var rng = random.new(seed)
   var book = trials.draw(edit rng, style, Labels.all[seed % 3])
   if seed % 5 == 0 { book.add_spilling_formula(edit rng) }

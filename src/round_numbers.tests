@@ -1,0 +1,164 @@
+// Draws budgets of round numbers, and retypes so many that some match others by chance. The items
+// are rows or columns. Whatever matches, each cell has to be paired with the one that it really is.
+import random { Rng }
+import ./address { Axis, Place }
+import ./colleague { Book, Spot, Term, Value }
+import ./edits { Copies }
+import ./listing
+import ./trials { Trial, name_of, seeds }
+
+// These are ids. The items are lines along `axis`, and the months cross them.
+data Budget { book: Book, axis: Axis, months: List<Int> = [], items: List<Int> = [] }
+
+fn Budget.spot(self, line: Int, across: Int) -> Spot {
+  Spot { row: across, column: across }.with_line(@axis, line)
+}
+
+fn Budget.first(self, axis: Axis, sheet: Int = 0) -> Int { @book.sheets[sheet].lines(axis)[0] }
+fn Budget.label_of(self, line: Int) -> Spot { @spot(line, @first(@axis.other())) }
+
+fn Budget.add_line(edit self, axis: Axis, sheet: Int = 0) -> Int {
+  @book.insert_blank(sheet, axis, @book.sheets[sheet].lines(axis).size)
+}
+
+// An item has the same amount in every month.
+fn Budget.type_amounts(edit self, edit rng: Rng, item: Int) {
+  amount = 100 * rng.between(1, 20)
+  for month in @months { @book.cells[@spot(item, month)] = :number(amount) }
+}
+
+fn sum(one: Spot, other: Spot) -> Value { :formula(:sum, [:range(one, other)]) }
+
+// Every department has the same labels. Each item has a total for the year.
+fn Budget.new(edit rng: Rng, axis: Axis, departments: Int) -> Budget {
+  var budget = Budget { book: Book { labels: :unique }, axis }
+  budget.book.add_sheet("Budget")
+  budget.months = List.filled_by([4, 12][rng.below(2)], _ => budget.add_line(axis.other()))
+  year = budget.add_line(axis.other())
+  for across in budget.book.sheets[0].lines(axis.other()).map(id => id) {
+    budget.book.cells[budget.spot(budget.first(axis), across)] = :text("heading {across}")
+  }
+
+  for nth in 0..departments { budget.add_department(edit rng, nth, 20 / departments, year) }
+  budget
+}
+
+fn Budget.add_department(edit self, edit rng: Rng, number: Int, size: Int, year: Int) {
+  items = List.filled_by(size, _ => @add_line(@axis))
+  for nth, item in items {
+    @book.cells[@label_of(item)] = :text("item {nth}")
+    @type_amounts(edit rng, item)
+    @book.cells[@spot(item, year)] =
+      sum(@spot(item, @months[0]), @spot(item, @months[@months.size - 1]))
+  }
+
+  total = @add_line(@axis)
+  @book.cells[@label_of(total)] = :text("Total {number}")
+  for across in @months + [year] {
+    @book.cells[@spot(total, across)] = sum(@spot(items[0], across), @spot(items[size - 1], across))
+  }
+
+  @items += items
+}
+
+// Adds a sheet that has nothing but formulas, which repeat each item's label and its first month.
+fn Budget.add_mirror(edit self) {
+  @book.add_sheet("Mirror")
+  (labels, amounts) = (@first(@axis.other(), 1), @add_line(@axis.other(), 1))
+  for item in copy @items {
+    line = @add_line(@axis, 1)
+    for (across, source) in [(labels, @label_of(item)), (amounts, @spot(item, @months[0]))] {
+      @book.cells[@spot(line, across)] = :formula(:difference, [Term.cell(source)])
+    }
+  }
+}
+
+// What happens besides the retyping.
+type Event = nothing | insert | delete | move
+
+// Returns the item that it happened to.
+fn Budget.undergo(edit self, edit rng: Rng, event: Event) -> Int? {
+  item = @items[rng.below(@items.size)]
+  at = @book.position(@axis, @items[rng.below(@items.size)]) + rng.below(2)
+  match event {
+    :nothing => return none
+    :insert => {
+      line = @book.insert_blank(0, @axis, at)
+      @book.cells[@label_of(line)] = :text("new item")
+      @type_amounts(edit rng, line)
+      return line
+    }
+    :delete => @book.delete(@axis, item)
+    :move => @book.edit_lines(0, @axis, (edit lines) => {
+      lines.retain(line => line != item)
+      lines.insert(at, item)
+    })
+  }
+
+  item
+}
+
+fn trial_of(take before: Book, take after: Book) -> Trial {
+  copies = Copies(listing.read(before.listing()), listing.read(after.listing()))
+  Trial { before, after, copies }
+}
+
+// Retypes about half of the items, but not the one that the event happened to.
+fn retyped(seed: Int, departments: Int, event: Event, has_mirror: Bool = false) -> Trial {
+  var rng = random.new(seed)
+  var budget = Budget(edit rng, Axis.all[seed % 2], departments)
+  if has_mirror { budget.add_mirror() }
+  before = copy budget.book
+  spared = budget.undergo(edit rng, event)
+  for item in copy budget.items {
+    if item != spared and rng.below(2) == 0 { budget.type_amounts(edit rng, item) }
+  }
+
+  trial_of(before, budget.book)
+}
+
+// Returns the old cells that aren't paired with what they really became.
+fn mispaired(trial: Trial) -> List<Text> {
+  copies = trial.copies
+  var partners = Map<Text, Text>()
+  for id in 0..copies.before.cells.size {
+    partners[name_of(copies.before, id)] = name_of(copies.after, copies.new_id(id) else continue)
+  }
+
+  trial.before.cells.filter_map((spot, _) => {
+    name = trial.before.name(spot)
+    real: Text? = if trial.after.cells.has(spot) { trial.after.name(spot) } else { none }
+    if partners.get(name) == real { none } else { name }
+  })
+}
+
+// Returns the labels that are paired with anything else.
+fn changed_labels(trial: Trial) -> List<Text> {
+  edits.find_edits(trial.copies).filter_map(each => {
+    :changed(_, old_id, _) = each else return none
+    if trial.copies.before.cells[old_id].is_text() {
+      name_of(trial.copies.before, old_id)
+    } else {
+      none
+    }
+  })
+}
+
+test "whatever is retyped, an item with a label of its own is paired with itself" {
+  set_time_limit(120s)
+  trial = retyped(each(0..seeds), 1, each(Event.all))
+  expect mispaired(trial) == []
+}
+
+test "it is even if a sheet of formulas repeats the items, and could be shuffled to match" {
+  set_time_limit(120s)
+  trial = retyped(each(0..seeds), 1, each(Event.nothing, Event.insert), has_mirror: true)
+  expect mispaired(trial) == []
+}
+
+// An item that has all of another department's old amounts may have come from there.
+test "whatever is retyped, no item is renamed in departments that have the same labels" {
+  set_time_limit(120s)
+  trial = retyped(each(0..seeds), each(2, 4), each(Event.nothing, Event.insert))
+  expect changed_labels(trial) == []
+}

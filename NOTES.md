@@ -38,6 +38,9 @@ Alignment
 - Where rule 8 leaves a choice among rows or columns that look alike, a pairing that leaves fewer formulas changed is preferred, unless it only excuses a range that lost an end.
 - Rows or columns with repeated labels are taken to have stayed in order and had their numbers retyped, if that leaves fewer formulas changed or flagged, and is simpler than the moves or renames that their numbers suggest.
 - The searches for those two pairings are limited, and are skipped above about 100,000 cells a copy.
+- README.md's rule that labels outrank numbers adds up the rows inserted, deleted and moved, and counts a formula that's typed over as changed. It's applied apart to each set of rows that would have to change partners together.
+- It also keeps a row from being called deleted where another is renamed to its label, or where a namesake is moved in for it and a third inserted.
+- For that rule, a text in an inserted or deleted column isn't a row's label, and moving a column renames no row. Columns go likewise.
 - Cells that were cut and pasted apart from their rows are recognized if they landed on blank cells and a formula followed them. Otherwise they're reported as removed, added or changed. A reference can follow any part of a block that's recognized, even a blank part.
 - A moved row that has its old number is listed as "row 2 (Power) kept its place while others moved past it", and a block as having "kept their places while others moved past them". Columns go likewise.
 - Changes of layout alone aren't findings, and exit with 0.

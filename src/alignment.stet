@@ -1,6 +1,6 @@
 // Aligns the rows and columns of two copies. Rows are easier to recognize once columns are paired,
 // and the other way around, so this goes back and forth until neither changes.
-part label_order, ties
+part kept_labels, label_order, ties
 
 import ./address { Area, Axis, Line, Place, Span }
 import ./formula { Reference }
@@ -46,7 +46,15 @@ pub fn Alignment.new(before: Workbook, after: Workbook) -> Alignment {
 
   var alignment = Alignment.first_guess(before, after)
   alignment.break_ties(before, after)
-  alignment.try_label_order(before, after)
+
+  // Undoing one coincidence can show up another.
+  for _ in 0..max_rounds {
+    alignment.try_label_order(before, after)
+    has_new_rows = alignment.keep_labels(before, after, :rows)
+    has_new_columns = alignment.keep_labels(before, after, :columns)
+    if not has_new_rows and not has_new_columns { break }
+  }
+
   alignment
 }
 
@@ -88,6 +96,10 @@ fn Alignment.count_agreeing(self, before: Workbook, after: Workbook) -> Int {
 // Returns none for a sheet that's only in the new copy.
 pub fn Alignment.lines(self, new_sheet: Size, axis: Axis) -> read LineMap? {
   @maps.get((new_sheet, axis))
+}
+
+fn Alignment.paired_lines(self, new_sheet: Size, axis: Axis) -> read LineMap {
+  @lines(new_sheet, axis) else panic("every paired sheet is aligned")
 }
 
 // Records that an area was cut and pasted, and where each of its cells went.
@@ -300,6 +312,38 @@ fn Alignment.refine(edit self, before: Workbook, after: Workbook, axis: Axis) ->
   }
 
   has_changed
+}
+
+// Guesses again at the lines of some maps that have no partner, and at the old ones that are loose.
+fn Alignment.match_again(
+  edit self,
+  before: Workbook,
+  after: Workbook,
+  keys: Set<(Size, Axis)>,
+  is_loose: fn((Size, Axis), Line, Profile) -> Bool,
+) {
+  claim if (old self).covers(after, :rows) { @covers(after, :rows) }
+
+  for axis in Axis.all {
+    if not keys.any(key => key.1 == axis) { continue }
+    sightings = @sightings(before, after, axis)
+    for old_sheet, sheet in copy @sheets.forward {
+      if not keys.has((sheet, axis)) { continue }
+      lines = @lines_to_pair(before, after, old_sheet, sheet, axis, sightings[sheet])
+      var pairs = Pairing<Size>()
+      for from, to in lines.indexes_of(@paired_lines(sheet, axis).pairing).forward {
+        if not is_loose((sheet, axis), lines.old_lines[from], lines.olds[from]) {
+          pairs.link(from, to)
+        }
+      }
+
+      for from, to in matching.match_lines(lines.olds, lines.news, pairs).forward {
+        pairs.link_if_free(from, to)
+      }
+
+      @maps[(sheet, axis)] = lines.map_of(axis, lines.with_repeats_in_place(axis, pairs))
+    }
+  }
 }
 
 // A sheet's rows, or its columns, that hold something in each copy, with the profile of each.

@@ -83,6 +83,18 @@ pub fn LineMap.new(
   LineMap { axis, pairing, before: old_side, after: new_side, moved, twins, is_still }
 }
 
+// The same lines, paired another way. None of them is marked as a twin.
+pub fn LineMap.with_pairs(self, take pairs: Pairing<Line>) -> LineMap {
+  claim result.axis == @axis and result.after.used == @after.used
+
+  LineMap(@axis, @before.used, @after.used, pairs)
+}
+
+// Counts the lines that were inserted, deleted or moved.
+pub fn LineMap.count_changes(self) -> Int {
+  @before.used.size + @after.used.size - 2 * @pairing.forward.size + @moved.size
+}
+
 fn Side.new(take used: List<Line>, partners: Map<Line, Line>) -> Side {
   require used.is_sorted()
   claim are_pairs(result.survivors, partners) and result.used == old used

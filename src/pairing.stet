@@ -25,6 +25,14 @@ pub fn Pairing.link(edit self, before: K, after: K) {
   @backward[after] = before
 }
 
+pub fn Pairing.link_if_free(edit self, before: K, after: K) {
+  if @are_free(before, after) { @link(before, after) }
+}
+
+pub fn Pairing.unlink(edit self, before: K) {
+  if @forward.swap_remove(before) is some(partner) { _ = @backward.swap_remove(partner) }
+}
+
 // Links the two, and leaves any earlier partner of either one free.
 pub fn Pairing.relink(edit self, before: K, after: K) {
   claim @new_of(before) == after

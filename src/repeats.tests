@@ -1,20 +1,6 @@
 import random
-import ./edits { Copies }
-import ./grids { book }
-import ./layout
-import ./names { Names }
+import ./grids { compared }
 import ./trials
-
-// The changes of layout, and then the cells that changed.
-fn compared(before: Str, after: Str) -> Text {
-  copies = Copies(book(before), book(after))
-  changed = edits.find_edits(copies).filter_map(each => {
-    :changed(change, _, id) = each else return none
-    "{change.name} {copies.after.cells[id].place.name()}"
-  })
-
-  (layout.describe(copies, Names(copies.before), Names(copies.after)) + changed).join(", ")
-}
 
 test "identical rows don't trade places, however little is between them" {
   expect compared("r|5; r|5; t|=B1", "r|5; r|5; t|=B2") == "logic B3"

@@ -116,16 +116,19 @@ fn Alignment.has_kept_ends(self, was: Cell, now: Cell) -> Bool {
 fn Alignment.doubted_lines(self, before: Workbook, after: Workbook) -> Set<(Size, Axis, Line)> {
   var doubted = Set<(Size, Axis, Line)>()
   for cell in before.cells {
-    if @unchanged_partner(cell, after) is not none { continue }
-    for area in [Area.of_place(cell.place)] + cell.areas() {
-      for axis in Axis.all {
-        span = area.span(axis)
-        doubted.extend([(area.sheet, axis, span.first), (area.sheet, axis, span.last)])
-      }
-    }
+    if @unchanged_partner(cell, after) is none { add_lines_touched(cell, edit doubted) }
   }
 
   doubted
+}
+
+fn add_lines_touched(cell: Cell, edit lines: Set<(Size, Axis, Line)>) {
+  for area in [Area.of_place(cell.place)] + cell.areas() {
+    for axis in Axis.all {
+      span = area.span(axis)
+      lines.extend([(area.sheet, axis, span.first), (area.sheet, axis, span.last)])
+    }
+  }
 }
 
 // Returns up to `limit` other pairs, of an old line that's in doubt and a new one that looks like

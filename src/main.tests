@@ -965,3 +965,63 @@ test "rows keep labels that another department has too" with scenarios {
     }
   })
 }
+
+test "months with no text heading keep their places when every amount is raised" with scenarios {
+  form = "Month|46388|=EDATE(B1,1)|=EDATE(C1,1)|=EDATE(D1,1); ITEMS; "
+    + "Total|=SUM(B2:B4)|=SUM(C2:C4)|=SUM(D2:D4)|=SUM(E2:E4)"
+  before = form.replace("ITEMS", "Rent|840|880|830|900; Power|100|80|140|140; Water|20|20|30|40")
+  after = form.replace("ITEMS", "Rent|850|890|840|910; Power|110|90|150|150; Water|30|30|40|50")
+  with_listings(listing_of(before), listing_of(after), () => {
+    expect run_command("old new") == CommandResult {
+      exit_code: 1,
+      stdout: """
+        Changed inputs
+          [1] B2 (Rent): 840 -> 850
+          [2] C2 (Rent): 880 -> 890
+          [3] D2 (Rent): 830 -> 840
+          [4] E2 (Rent): 900 -> 910
+          [5] B3 (Power): 100 -> 110
+          [6] C3 (Power): 80 -> 90
+          [7] D3 (Power): 140 -> 150
+          [8] E3 (Power): 140 -> 150
+          [9] B4 (Water): 20 -> 30
+          [10] C4 (Water): 20 -> 30
+          [11] D4 (Water): 30 -> 40
+          [12] E4 (Water): 40 -> 50
+
+        12 findings. 0 formulas only followed moved cells.
+
+        """,
+    }
+  })
+}
+
+test "a forecast that's rolled on by a month has lost a column and gained one" with scenarios {
+  before = listing_of("Month|46388|46419|46447; Rent|900|910|920; Power|50|65|80; Water|7|8|9")
+  after = listing_of("Month|46419|46447|46478; Rent|910|920|930; Power|65|80|45; Water|8|9|6")
+  with_listings(before, after, () => {
+    expect run_command("old new") == CommandResult {
+      exit_code: 1,
+      stdout: """
+        Layout
+          old column B deleted
+          column D inserted
+
+        Added cells
+          [1] D1 (Month): 46478
+          [2] D2 (Rent): 930
+          [3] D3 (Power): 45
+          [4] D4 (Water): 6
+
+        Removed cells
+          [5] old B1 (Month): 46388
+          [6] old B2 (Rent): 900
+          [7] old B3 (Power): 50
+          [8] old B4 (Water): 7
+
+        8 findings. 0 formulas only followed moved cells.
+
+        """,
+    }
+  })
+}

@@ -1,6 +1,6 @@
 import ./colleague { Book, Labels }
 import ./edits { Copies }
-import ./grids { book }
+import ./grids { book, compared }
 import ./trials { Style, Trial, deletions, fills, seeds, shifts }
 
 // Where each old cell went, a column at a time.
@@ -96,4 +96,53 @@ test "a subtotal is found by the total that reads it, though little else about i
   )
   trial = Trial(seed, :budget, :unique, steps)
   expect trial.changes() == trial.real_changes()
+}
+
+test "half of a column's numbers in another column show no move, but more than half do" {
+  before = "a|1|5; b|2|6; c|3|7; d|4|8"
+  expect not compared(before, "a|5|1; b|6|2; c|10|11; d|12|13").contains("column")
+  expect compared(before, "a|5|1; b|6|2; c|7|3; d|12|13")
+    == "old column B moved to column C, input B4, input C4"
+}
+
+test "numbers in deleted rows don't count against a move" {
+  expect compared("a|1|5; b|2|6; c|3|7; d|4|8; e|9|0", "a|5|1; b|6|2")
+    == "old rows 3 to 5 (c to e) deleted, old column B moved to column C"
+}
+
+// Two of the five rows show that the first month was dropped, and another added.
+const months = "a|11|12|13; b|21|22|23; c|31|32|33; d|41|42|43; e|51|52|53"
+const rolled = "a|12|13|14; b|22|23|24; c|1|2|3; d|4|5|6; e|7|8|9"
+
+test "a few matches show a change of layout if a formula followed it, or broke" {
+  (was, now, shows) = each(
+    ("=S!C1", "=S!C1", false),
+    ("=S!C1", "=S!B1", true),
+    ("=S!B1", "=#REF!", true),
+    ("=S!C1", "=S!C2", false),
+  )
+  said = compared("[S]; {months}; [T]; t|{was}", "[S]; {rolled}; [T]; t|{now}")
+  expect said.starts_with("S: old column B deleted, S: column D inserted") == shows
+  expect said.contains("column") == shows
+}
+
+test "but not if as many formulas stayed behind" {
+  said = compared("[S]; {months}; [T]; t|=S!C1; u|=S!D1", "[S]; {rolled}; [T]; t|=S!B1; u|=S!D1")
+  expect said.contains("logic B1") and not said.contains("column")
+}
+
+test "nor if a formula was only edited where a column would have been inserted" {
+  sums = "t|=SUM(B1:B5)|=SUM(C1:C5)"
+  said = compared("{months}; {sums}|=SUM(D1:D5)", "{rolled}; {sums}|=2*SUM(D1:D5)")
+  expect said.ends_with("logic D6") and not said.contains("column")
+}
+
+test "a move shows in a row's other texts too" {
+  expect compared("r|x|1; r|y|2", "r|y|3; r|x|4")
+    == "old row 1 (r) moved to row 2, input C1, input C2"
+}
+
+test "texts that stayed outrank numbers that seem to have moved" {
+  expect not compared("r|x|1|1|1|1|1|1; r|y|2|2|2|2|2|2", "r|x|2|2|2|2|2|2; r|y|1|1|1|1|1|1")
+    .contains("row")
 }

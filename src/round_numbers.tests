@@ -4,6 +4,7 @@ import random { Rng }
 import ./address { Axis, Place }
 import ./colleague { Book, Spot, Term, Value }
 import ./edits { Copies }
+import ./grids { book }
 import ./listing
 import ./trials { Trial, name_of, seeds }
 
@@ -59,6 +60,36 @@ fn Budget.add_department(edit self, edit rng: Rng, number: Int, size: Int, year:
   }
 
   @items += items
+}
+
+// What the months have in place of a text heading. A date is typed in the first and counted on.
+type Heading = none_at_all | date
+
+// Takes the months' headings away, and gives each month amounts of its own, from a narrow range.
+fn Budget.vary_months(edit self, edit rng: Rng, heading: Heading) {
+  top = @first(@axis)
+  for nth, month in copy @months {
+    _ = @book.cells.swap_remove(@spot(top, month))
+    if heading is :date {
+      @book.cells[@spot(top, month)] = if @months.get(nth - 1) is some(last) {
+        :formula(:plus_one, [Term.cell(@spot(top, last))])
+      } else {
+        :number(46388)
+      }
+    }
+
+    for item in copy @items {
+      @book.cells[@spot(item, month)] = :number(10 * rng.between(1, 12))
+    }
+  }
+}
+
+fn Budget.raise(edit self, items: [Int]) {
+  for item in items {
+    for month in copy @months {
+      if edit @book.cells.get(@spot(item, month)) is some(:number(amount)) { amount += 10 }
+    }
+  }
 }
 
 // Adds a sheet that has nothing but formulas, which repeat each item's label and its first month.
@@ -161,4 +192,95 @@ test "whatever is retyped, no item is renamed in departments that have the same 
   set_time_limit(120s)
   trial = retyped(each(0..seeds), each(2, 4), each(Event.nothing, Event.insert))
   expect changed_labels(trial) == []
+}
+
+// Whether more than half of a line's numbers turn up in another line, and fewer in its own.
+fn shows_a_move(trial: Trial, axis: Axis) -> Bool {
+  lines = trial.before.sheets[0].lines(axis)
+  lines.any(line => {
+    numbers = trial.before.cells.keys().filter(spot => {
+      spot.line(axis) == line
+        and trial.before.cells.get(spot) is some(:number(_))
+        and trial.after.cells.has(spot)
+    })
+
+    found = Map.of(lines, other => {
+      (
+        other,
+        numbers.count(
+          spot => trial.after.cells.get(spot.with_line(axis, other)) == trial.before.cells.get(spot)
+        ),
+      )
+    })
+
+    found.any(
+      (_, count) => 2 * count > numbers.size
+        and count > (found.get(line) else panic("it's one of the lines"))
+    )
+  })
+}
+
+test "when every amount is raised, months with no text heading keep their places" {
+  set_time_limit(120s)
+  seed = each(0..seeds)
+  var rng = random.new(seed)
+  var budget = Budget(edit rng, Axis.all[seed % 2], 1)
+  budget.vary_months(edit rng, each(Heading.all))
+  if rng.below(2) == 0 { budget.add_mirror() }
+  before = copy budget.book
+  _ = budget.undergo(edit rng, [Event.nothing, Event.insert][rng.below(2)])
+  budget.raise(copy budget.items)
+  trial = trial_of(before, budget.book)
+  expect mispaired(trial) == [] or shows_a_move(trial, budget.axis.other())
+}
+
+test "a month with no heading is still followed if it's moved, and less than half retyped" {
+  set_time_limit(120s)
+  seed = each(0..seeds)
+  var rng = random.new(seed)
+  var budget = Budget(edit rng, Axis.all[seed % 2], 1)
+  budget.vary_months(edit rng, :none_at_all)
+  before = copy budget.book
+
+  // The first and last stay, so that no formula gives the move away.
+  inside = budget.months.size - 2
+  (from, to) = (2 + rng.below(inside), 2 + rng.below(inside))
+  budget.book.edit_lines(
+    0,
+    budget.axis.other(),
+    (edit lines) => lines.insert(to, lines.remove(from)),
+  )
+  budget.raise(rng.sample(budget.items, rng.below(7)))
+  expect mispaired(trial_of(before, budget.book)) == []
+}
+
+// Each cell of a small grid is blank, one of a few texts, a formula, or one of a few numbers.
+test "if two copies differ only in their numbers, no text is called changed" {
+  var rng = random.new(each(0..seeds)), grids: List<Text> = ["", ""]
+  (height, width) = (rng.between(2, 7), rng.between(4, 9))
+  has_one_amount = each(true, false)
+  for _ in 0..height {
+    amounts = [rng.below(3), rng.below(3)]
+    for column in 0..width {
+      kind = if column == 0 { rng.below(3) } else { rng.below(16) }
+      fixed = match kind {
+        0 | 1 => ["a", "b", "c"][rng.below(3)]
+        2 => ""
+        else => "={Char(u8('A' + rng.below(width)))}{rng.between(1, height)}"
+      }
+
+      for nth in 0..2 {
+        number = if has_one_amount { amounts[nth] } else { rng.below(3) }
+        grids[nth].add(if kind <= 3 { "{fixed}|" } else { "{number}|" })
+      }
+    }
+
+    for edit grid in grids { grid.add(";") }
+  }
+
+  copies = Copies(book(grids[0]), book(grids[1]))
+  for each in edits.find_edits(copies) {
+    :changed(_, old_id, new_id) = each else continue
+    expect not copies.before.cells[old_id].is_text() and not copies.after.cells[new_id].is_text()
+  }
 }

@@ -44,6 +44,15 @@ pub fn Span.is_single(self) -> Bool { @first == @last }
 // One cell's position. `sheet` is an index into its workbook's sheets.
 pub data Place { sheet: Size, row: Line, column: Line }
 
+// The place where a line along `axis` meets one that crosses it.
+pub fn Place.at(sheet: Size, axis: Axis, line: Line, crossing: Line) -> Place {
+  if axis is :rows {
+    Place { sheet, row: line, column: crossing }
+  } else {
+    Place { sheet, row: crossing, column: line }
+  }
+}
+
 pub fn Place.line(self, axis: Axis) -> Line {
   if axis is :rows { @row } else { @column }
 }

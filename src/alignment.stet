@@ -1,6 +1,6 @@
 // Aligns the rows and columns of two copies. Rows are easier to recognize once columns are paired,
 // and the other way around, so this goes back and forth until neither changes.
-part kept_labels, label_order, ties
+part kept_labels, kept_places, label_order, ties
 
 import ./address { Area, Axis, Line, Place, Span }
 import ./formula { Reference }
@@ -52,7 +52,8 @@ pub fn Alignment.new(before: Workbook, after: Workbook) -> Alignment {
     alignment.try_label_order(before, after)
     has_new_rows = alignment.keep_labels(before, after, :rows)
     has_new_columns = alignment.keep_labels(before, after, :columns)
-    if not has_new_rows and not has_new_columns { break }
+    has_new_places = alignment.keep_places(before, after)
+    if not (has_new_rows or has_new_columns or has_new_places) { break }
   }
 
   alignment

@@ -90,6 +90,17 @@ pub fn LineMap.with_pairs(self, take pairs: Pairing<Line>) -> LineMap {
   LineMap(@axis, @before.used, @after.used, pairs)
 }
 
+pub fn LineMap.uses_same_lines(self) -> Bool { @before.used == @after.used }
+
+// Pairs each line with the one that has its number. Both copies have to use the same lines.
+pub fn LineMap.in_place(self) -> LineMap {
+  claim result.axis == @axis and result.after.used == @after.used
+
+  var pairs = Pairing<Line>()
+  for line in @before.used { pairs.link(line, line) }
+  @with_pairs(pairs)
+}
+
 // Counts the lines that were inserted, deleted or moved.
 pub fn LineMap.count_changes(self) -> Int {
   @before.used.size + @after.used.size - 2 * @pairing.forward.size + @moved.size
@@ -421,7 +432,7 @@ fn LineMap.may_have_moved(self, before: Span) -> Bool {
   not @moved.is_empty() or @is_deleted(before.first) or @is_deleted(before.last)
 }
 
-fn LineMap.is_deleted(self, line: Line) -> Bool {
+pub fn LineMap.is_deleted(self, line: Line) -> Bool {
   not @pairing.forward.has(line) and not @before.is_blank(line)
 }
 

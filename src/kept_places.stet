@@ -1,0 +1,219 @@
+// A few matches are no evidence. Where a sheet uses the same lines in both copies, each with the
+// same label or none, they all keep their places unless a change of layout shows.
+part of alignment
+
+// Returns whether any pair changed.
+fn Alignment.keep_places(edit self, before: Workbook, after: Workbook) -> Bool {
+  claim if (old self).covers(after, :rows) { @covers(after, :rows) }
+
+  // A wrong guess at the rows can bear out a wrong one at the columns, so both are tried at once.
+  var placed = Set<(Size, Axis)>()
+  choices: List<List<Axis>> = [[:rows, :columns], [:columns], [:rows]]
+  for axes in choices { placed.add_all(@put_in_place(before, after, axes)) }
+  if placed.is_empty() { return false }
+
+  // The lines that cross them were guessed at from the wrong cells.
+  crossing = Set.of(
+    placed
+      .map(((sheet, axis)) => (sheet, axis.other()))
+      .filter(((sheet, axis)) => @paired_lines(sheet, axis).count_changes() > 0)
+  )
+  if crossing.is_empty() { return true }
+  var other = self
+  other.match_again(before, after, crossing, (_, _, profile) => profile.wording == 0)
+  changed = @count_changed_formulas(before, after)
+  if not changed.are_fewer_than(other.count_changed_formulas(before, after)) { self = other }
+  true
+}
+
+// Returns the maps that it changed. All the sheets are tried at once, since a formula seems to have
+// followed a false move if its own line was moved to match.
+fn Alignment.put_in_place(
+  edit self,
+  before: Workbook,
+  after: Workbook,
+  axes: [Axis],
+) -> Set<(Size, Axis)> {
+  claim if (old self).covers(after, :rows) { @covers(after, :rows) }
+
+  var placed = Set<(Size, Axis)>()
+  for old_sheet, sheet in @sheets.forward {
+    changed = axes.filter(axis => @paired_lines(sheet, axis).count_changes() > 0)
+    if changed.all(axis => @may_have_stayed(before, after, old_sheet, sheet, axis, changed)) {
+      placed.extend(changed.map(axis => (sheet, axis)))
+    }
+  }
+
+  while not placed.is_empty() {
+    var other = self
+    for (sheet, axis) in placed {
+      other.maps[(sheet, axis)] = @paired_lines(sheet, axis).in_place()
+    }
+
+    followed = @followed_maps(before, after, other).intersection(placed)
+    if followed.is_empty() {
+      self = other
+      break
+    }
+
+    placed = placed.difference(followed)
+  }
+
+  placed
+}
+
+// Whether a sheet's lines along `axis` are the same ones, and no number or text shows that any has
+// moved, if those along all of `axes` are taken to have stayed.
+fn Alignment.may_have_stayed(
+  self,
+  before: Workbook,
+  after: Workbook,
+  old_sheet: Size,
+  sheet: Size,
+  axis: Axis,
+  axes: [Axis],
+) -> Bool {
+  if not axes.all(each => @paired_lines(sheet, each).uses_same_lines()) { return false }
+  (guess, crossing) = (@paired_lines(sheet, axis), @paired_lines(sheet, axis.other()))
+  across = if axes.size > 1 { crossing.in_place() } else { crossing }
+  cells = before.cells_on(old_sheet)
+  labels = renames.Labels(cells, after.cells_on(sheet), axis, across.pairing)
+  if not guess.before.used.all(line => labels.agree(line, line)) { return false }
+
+  texts = turnouts(cells, after, sheet, guess, across, cell => cell.is_text())
+  if texts.any(each => each.shows_move()) { return false }
+
+  // Texts that are better off where they were outrank any numbers.
+  if texts.any(each => each.at_home > each.at_partner) { return true }
+  var numbers = turnouts(cells, after, sheet, guess, across, x => is_typed_number(x))
+
+  // If lines have moved both ways, that only shows with both as they were guessed.
+  if axes.size > 1 {
+    numbers += turnouts(cells, after, sheet, guess, crossing, x => is_typed_number(x))
+  }
+
+  not numbers.any(each => each.shows_move())
+}
+
+fn is_typed_number(cell: Cell) -> Bool { not cell.is_text() and not cell.has_logic() }
+
+// How many of an old line's cells turn up in the line that it's paired with, and in its own place.
+data Turnout { cells: Int = 0, at_partner: Int = 0, at_home: Int = 0 }
+
+fn Turnout.shows_move(self) -> Bool { 2 * @at_partner > @cells and @at_home < @at_partner }
+
+// Returns one for each line that the guess has put in another place.
+fn turnouts(
+  old_cells: [Cell],
+  after: Workbook,
+  sheet: Size,
+  guess: LineMap,
+  across: LineMap,
+  is_counted: fn(Cell) -> Bool,
+) -> List<Turnout> {
+  // A cell that was deleted can't turn up. But if as many lines are left, that's only a guess.
+  counts_deleted = across.after.used.size >= across.before.used.size
+  var turnouts = Map<Line, Turnout>()
+  for cell in old_cells {
+    if not is_counted(cell) { continue }
+    home = cell.place.line(guess.axis)
+    partner = guess.pairing.new_of(home) else continue
+    if partner == home { continue }
+    edit turnout = turnouts.get_or_insert(home, Turnout {})
+    crossing = across.pairing.new_of(cell.place.line(across.axis)) else {
+      if counts_deleted { turnout.cells += 1 }
+      continue
+    }
+
+    turnout.cells += 1
+    if has_like(after, Place.at(sheet, guess.axis, partner, crossing), cell) {
+      turnout.at_partner += 1
+    }
+
+    if has_like(after, Place.at(sheet, guess.axis, home, crossing), cell) { turnout.at_home += 1 }
+  }
+
+  turnouts.values()
+}
+
+fn has_like(book: Workbook, place: Place, cell: Cell) -> Bool {
+  book.cell_at(place) is some(other) and cell.looks_like(other)
+}
+
+// The formulas that speak for a change of layout, and those that speak against it.
+data Witnesses {
+  old_spared: Int = 0,  // old ones that are unchanged only if it happened
+  new_spared: Int = 0,  // new ones of which that's so
+  harmed: Int = 0,      // ones that are changed only if it happened
+}
+
+// It takes an old one and a new one, or a formula that was edited in a row of like ones would pass
+// for its neighbor, shifted along.
+fn Witnesses.have_followed(self) -> Bool { min(@old_spared, @new_spared) > @harmed }
+
+// Returns the maps whose changes a formula has followed, to judge by an alignment without them.
+fn Alignment.followed_maps(
+  self,
+  before: Workbook,
+  after: Workbook,
+  without: Alignment,
+) -> Set<(Size, Axis)> {
+  changed = @changed_formulas(before, after)
+  var witnesses = Map<(Size, Axis), Witnesses>(), followed = Set<(Size, Axis)>()
+  for id, cell in before.cells {
+    if not cell.has_logic() { continue }
+    if @has_broken(cell, after) {
+      followed.add_all(@maps_touched_by(cell, (map, line) => map.is_deleted(line)))
+    }
+
+    is_kept = without.unchanged_partner(cell, after) is not none
+    partner = @unchanged_partner(cell, after)
+    is_old_spared = partner is not none and not is_kept
+    is_new_spared = partner is some(now) and not without.is_unchanged(now, before, after)
+    is_harmed = is_kept and changed.has(id)
+    if not (is_old_spared or is_new_spared or is_harmed) { continue }
+    for key in @maps_touched_by(cell, (map, line) => map.pairing.new_of(line) != line) {
+      edit each = witnesses.get_or_insert(key, Witnesses {})
+      if is_old_spared { each.old_spared += 1 }
+      if is_new_spared { each.new_spared += 1 }
+      if is_harmed { each.harmed += 1 }
+    }
+  }
+
+  for key, each in witnesses {
+    if each.have_followed() { _ = followed.add(key) }
+  }
+
+  followed
+}
+
+// Whether an old formula has gained a #REF!, which is how it follows a deletion.
+fn Alignment.has_broken(self, was: Cell, after: Workbook) -> Bool {
+  @new_place(was.place) is some(place)
+    and after.cell_at(place) is some(now)
+    and (was.content, now.content) is (:formula(one), :formula(other))
+    and other.shape.count("#ref!") > one.shape.count("#ref!")
+}
+
+// Whether a cell of the new copy is an old one, unchanged.
+fn Alignment.is_unchanged(self, now: Cell, before: Workbook, after: Workbook) -> Bool {
+  @old_place(now.place) is some(place)
+    and before.cell_at(place) is some(was)
+    and @unchanged_partner(was, after) is not none
+}
+
+// Returns the maps in which an old formula's own line, or an end of what it reads, is chosen.
+fn Alignment.maps_touched_by(
+  self,
+  cell: Cell,
+  is_chosen: fn(LineMap, Line) -> Bool,
+) -> Set<(Size, Axis)> {
+  var lines = Set<(Size, Axis, Line)>(), keys = Set<(Size, Axis)>()
+  add_lines_touched(cell, edit lines)
+  for (old_sheet, axis, line) in lines {
+    sheet = @sheets.new_of(old_sheet) else continue
+    if is_chosen(@paired_lines(sheet, axis), line) { _ = keys.add((sheet, axis)) }
+  }
+
+  keys
+}

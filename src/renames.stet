@@ -78,8 +78,11 @@ pub fn find_repairs(guess: LineMap, labels: Labels) -> List<Repair> {
   if strays.is_empty() { return [] }
   var repairs = repairs_toward(by_label(guess, labels, keeps_pairs: true), guess, labels, strays)
 
-  // Numbers may also have paired a line with the wrong one of several that have its label.
-  afresh = repairs_toward(by_label(guess, labels, keeps_pairs: false), guess, labels, strays)
+  // Numbers may also have paired a line with the wrong one of several that have its label. But if
+  // some of those must have moved, their numbers are all that there is to go by.
+  in_order = by_label(guess, labels, keeps_pairs: false)
+  afresh = repairs_toward(in_order, guess, labels, strays)
+    .filter(repair => repair.relinks.all(each => not in_order.moved.has(each.line)))
   if apply(afresh, guess).count_changes() < apply(repairs, guess).count_changes() {
     repairs = afresh + repairs.map(repair => Repair { ..repair, is_cheap: false })
   }

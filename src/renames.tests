@@ -68,3 +68,10 @@ test "and beside rows with one label that visibly changed places" {
 test "a row isn't deleted to make way for a namesake" {
   expect outline("r#1; a; b; r#2; c", "r#3; a; b; r#1; c") == "input B1, input B4"
 }
+
+test "undoing a coincidence doesn't undo a sort of the rows that share its labels" {
+  before = "a#1; b#2; a#3; a#4; b#5; a#6; b#7; b#8"
+  after = "b#7; a#6; b#5; a#4; b#2; a#8; a#1; b#3"
+  expect outline(before, after).split_text(", ").filter(each => each.starts_with("input"))
+    == ["input B6", "input B8"]
+}

@@ -48,6 +48,10 @@ fn Labels.is_kept(self, from: Line, partner: Line?) -> Bool {
 // An old line's partner, before and after a repair.
 pub data Relink { line: Line, was: Line?, now: Line? }
 
+fn Relink.new(line: Line, guess: LineMap, target: LineMap) -> Relink {
+  Relink { line, was: guess.pairing.new_of(line), now: target.pairing.new_of(line) }
+}
+
 // Some lines that have to change partners together, since each takes the last one's.
 pub data Repair {
   relinks: List<Relink>,
@@ -87,7 +91,14 @@ pub fn find_repairs(guess: LineMap, labels: Labels) -> List<Repair> {
     repairs = afresh + repairs.map(repair => Repair { ..repair, is_cheap: false })
   }
 
-  repairs + repairs.filter_map(with_loose_ends_joined)
+  repairs += repairs.filter_map(with_loose_ends_joined)
+
+  // Amid many coincidences, it may be that no part can be put right without the rest.
+  if not afresh.is_empty() and in_order.moved.is_empty() {
+    repairs.push(Repair { relinks: guess.before.used.map(line => Relink(line, guess, in_order)) })
+  }
+
+  repairs
 }
 
 // Returns the old lines that have lost a label which a new line has to spare.
@@ -155,10 +166,10 @@ fn repairs_toward(target: LineMap, guess: LineMap, labels: Labels, strays: [Line
     var relinks = List<Relink>(), pending: List<Line> = [stray]
     while pending.pop() is some(line) {
       if not seen.add(line) { continue }
-      (was, now) = (guess.pairing.new_of(line), target.pairing.new_of(line))
-      relinks.push(Relink { line, was, now })
-      if was is some(left) and target.pairing.old_of(left) is some(heir) { pending.push(heir) }
-      if now is some(taken) and guess.pairing.old_of(taken) is some(owner) { pending.push(owner) }
+      relink = Relink(line, guess, target)
+      relinks.push(relink)
+      if relink.was is some(to) and target.pairing.old_of(to) is some(heir) { pending.push(heir) }
+      if relink.now is some(to) and guess.pairing.old_of(to) is some(owner) { pending.push(owner) }
     }
 
     if gives_labels_back(relinks, guess, labels) {

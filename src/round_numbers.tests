@@ -4,7 +4,7 @@ import random { Rng }
 import ./address { Axis, Place }
 import ./colleague { Book, Spot, Term, Value }
 import ./edits { Copies }
-import ./grids { book }
+import ./grids { book, compared }
 import ./listing
 import ./trials { Trial, name_of, seeds }
 
@@ -283,4 +283,17 @@ test "if two copies differ only in their numbers, no text is called changed" {
     :changed(_, old_id, new_id) = each else continue
     expect not copies.before.cells[old_id].is_text() and not copies.after.cells[new_id].is_text()
   }
+}
+
+test "no item is renamed even where most numbers match by chance, and no sum holds them in place" {
+  set_time_limit(120s)
+  var rng = random.new(each(0..seeds)), copies = List<Text>()
+  new_at = rng.below(24)
+  for is_new in [false, true] {
+    var labels = List.filled_by(24, nth => "item {nth % 6}")
+    if is_new { labels.insert(new_at, "new item") }
+    copies.push(labels.map(label => label + "|{rng.below(5)}".repeat(12)).join(";"))
+  }
+
+  expect not compared(copies[0], copies[1]).contains("input A")
 }

@@ -55,6 +55,43 @@ sed 's/^C7 2$/C7 3/' old > spills
 compare spills
 expect_line "  Any edit may reach it: F1 may spill, which can't be traced, and nor can 8 other formulas."
 
+expect_no_layout_but() {
+  layout=$(grep -E '^  (old )?(row|column)s? ' out || true)
+  [ "$layout" = "$1" ] || { echo "expected the layout '$1', but got:"; head -n 20 out; exit 1; }
+}
+
+# Every second item is given another's round number, and a new item is inserted.
+rounds() {
+  awk -v extra="$1" '{
+    printf "A%d item %d\n", NR, $1
+    for (column = 66; column <= 71; column++) printf "%c%d %d\n", column, NR, 100 * ($1 + $1 % 2 * extra)
+  }
+  END { printf "A%d Total\nB%d =SUM(B1:G%d)\n", NR + 1, NR + 1, NR }'
+}
+
+seq 1 30000 | rounds 0 > old
+{ seq 1 9; echo 99998; seq 10 30000; } | rounds 2 > rounded
+compare rounded
+expect_no_layout_but '  row 10 (item 99998) inserted'
+expect_line '90,007 findings. 1 formula only followed moved cells.'
+
+# Months have no headings. In one row of three, a raised amount is the next month's old one.
+months() {
+  seq 1 30000 | awk -v extra="$1" '{
+    printf "A%d item %d\n", NR, NR
+    for (month = 1; month <= 6; month++) {
+      printf "%c%d %d\n", 65 + month, NR, 1000 * NR + month * (NR % 3 ? 7 : 10) + extra
+    }
+  }
+  END { printf "A%d Total\nB%d =SUM(B1:G%d)\n", NR + 1, NR + 1, NR }'
+}
+
+months 0 > old
+months 10 > raised
+compare raised
+expect_no_layout_but ''
+expect_line '180,000 findings. 0 formulas only followed moved cells.'
+
 # The far corner of a sheet costs no more than the near one.
 printf 'A1 Total\nB1 =SUM(C:XFD)\nXFD1048576 1\n' > old
 printf 'A1 Total\nB1 =SUM(C:XFD)\nXFD1048576 2\n' > corner

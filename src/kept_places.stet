@@ -80,64 +80,68 @@ fn Alignment.may_have_stayed(
   labels = renames.Labels(cells, after.cells_on(sheet), axis, across.pairing)
   if not guess.before.used.all(line => labels.agree(line, line)) { return false }
 
-  texts = turnouts(cells, after, sheet, guess, across, cell => cell.is_text())
-  if texts.any(each => each.shows_move()) { return false }
+  displaced = Displaced(cells, after, sheet, guess)
+  if displaced.any(:texts, across, each => each.shows_move()) { return false }
 
   // Texts that are better off where they were outrank any numbers.
-  if texts.any(each => each.at_home > each.at_partner) { return true }
-  var numbers = turnouts(cells, after, sheet, guess, across, x => is_typed_number(x))
+  if displaced.any(:texts, across, each => each.at_home > each.at_partner) { return true }
+  if displaced.any(:numbers, across, each => each.shows_move()) { return false }
 
   // If lines have moved both ways, that only shows with both as they were guessed.
-  if axes.size > 1 {
-    numbers += turnouts(cells, after, sheet, guess, crossing, x => is_typed_number(x))
-  }
-
-  not numbers.any(each => each.shows_move())
+  axes.size == 1 or not displaced.any(:numbers, crossing, each => each.shows_move())
 }
 
-fn is_typed_number(cell: Cell) -> Bool { not cell.is_text() and not cell.has_logic() }
+type Inputs = texts | numbers
 
 // How many of an old line's cells turn up in the line that it's paired with, and in its own place.
 data Turnout { cells: Int = 0, at_partner: Int = 0, at_home: Int = 0 }
 
 fn Turnout.shows_move(self) -> Bool { 2 * @at_partner > @cells and @at_home < @at_partner }
 
-// Returns one for each line that the guess has put in another place.
-fn turnouts(
-  old_cells: [Cell],
-  after: Workbook,
+// The old lines of one sheet that a guess has put in other places.
+data Displaced {
+  cells: Map<(Inputs, Line, Line), List<read Cell>>,  // by their line and its partner
+  after: read Workbook,
   sheet: Size,
-  guess: LineMap,
-  across: LineMap,
-  is_counted: fn(Cell) -> Bool,
-) -> List<Turnout> {
-  // A cell that was deleted can't turn up. But if as many lines are left, that's only a guess.
-  counts_deleted = across.after.used.size >= across.before.used.size
-  var turnouts = Map<Line, Turnout>()
-  for cell in old_cells {
-    if not is_counted(cell) { continue }
-    home = cell.place.line(guess.axis)
-    partner = guess.pairing.new_of(home) else continue
-    if partner == home { continue }
-    edit turnout = turnouts.get_or_insert(home, Turnout {})
-    crossing = across.pairing.new_of(cell.place.line(across.axis)) else {
-      if counts_deleted { turnout.cells += 1 }
-      continue
-    }
-
-    turnout.cells += 1
-    if has_like(after, Place.at(sheet, guess.axis, partner, crossing), cell) {
-      turnout.at_partner += 1
-    }
-
-    if has_like(after, Place.at(sheet, guess.axis, home, crossing), cell) { turnout.at_home += 1 }
-  }
-
-  turnouts.values()
+  axis: Axis,
 }
 
-fn has_like(book: Workbook, place: Place, cell: Cell) -> Bool {
-  book.cell_at(place) is some(other) and cell.looks_like(other)
+fn Displaced.new(old_cells: [Cell], after: Workbook, sheet: Size, guess: LineMap) -> Displaced {
+  var cells = Map<(Inputs, Line, Line), List<read Cell>>()
+  for cell in old_cells {
+    home = cell.place.line(guess.axis)
+    partner = guess.pairing.new_of(home) else continue
+    if partner == home or cell.has_logic() { continue }
+    inputs = if cell.is_text() { Inputs.texts } else { Inputs.numbers }
+    cells.get_or_insert((inputs, home, partner), []).push(cell)
+  }
+
+  Displaced { cells, after, sheet, axis: guess.axis }
+}
+
+// Whether the turnout of any line's texts, or its numbers, passes a test.
+fn Displaced.any(self, inputs: Inputs, across: LineMap, passes: fn(Turnout) -> Bool) -> Bool {
+  // A cell that was deleted can't turn up. But if as many lines are left, that's only a guess.
+  counts_deleted = across.after.used.size >= across.before.used.size
+  for (kind, home, partner), cells in @cells {
+    if kind != inputs { continue }
+    var turnout = Turnout {}
+    for cell in cells {
+      crossing = across.pairing.new_of(cell.place.line(across.axis))
+      if counts_deleted or crossing is not none { turnout.cells += 1 }
+      at = crossing else continue
+      if @has_like(cell, partner, at) { turnout.at_partner += 1 }
+      if @has_like(cell, home, at) { turnout.at_home += 1 }
+    }
+
+    if passes(turnout) { return true }
+  }
+
+  false
+}
+
+fn Displaced.has_like(self, cell: Cell, line: Line, crossing: Line) -> Bool {
+  @after.cell_at(Place.at(@sheet, @axis, line, crossing)) is some(other) and cell.looks_like(other)
 }
 
 // The formulas that speak for a change of layout, and those that speak against it.

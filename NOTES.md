@@ -1,8 +1,7 @@
 # Notes
 
 ## Open questions
-- Should "What can reach" list a removed cell that only another removed formula read? It doesn't, but a share does, as the ticket's second case has `[8-10]` for D6. So with `-t D6` alone, that share names [8] and [9], and the section above it has only [10].
-- What was a total that was text, such as "tbc", in the old copy? It isn't taken for 0.00, which would be a guess, so its amount can't be calculated.
+- Should one round number in every month count as one match? If Sales' Rent is given Ops' old Rent, more than half of a row's numbers turn up in a row with the same label, so a move shows, and can be reported though nothing moved. Subtotals usually hold such rows in place, but a sheet may have none.
 
 ## Rules that must always hold
 1. A formula whose references only followed moved cells is never called changed.
@@ -17,9 +16,12 @@
 10. A total's shares add up exactly to its new amount less its old one, as printed.
 11. An old or new amount is what that copy calculates to by itself, and never a guess.
 12. A total that none of the findings can reach has no shares, and its two amounts are the same.
+13. If two copies differ only in their numbers, no label is reported as changed.
+14. A few numbers that match by chance never make a row or column move, appear or disappear on a sheet whose layout is as it was.
+15. A move that shows in the listings is still followed, and a formula that only followed it is never called changed.
 
 Different histories can leave the same two listings, so these rules go by the simplest one:
-- A move that shows in the listings is followed. A formula that followed a traceless exchange of identical rows is called changed.
+- A formula that followed a traceless exchange of identical rows is called changed.
 - Any other move that leaves no trace looks like an edit of the range that followed it, and is called one. That's so if the range ends on a blank row and no row passed any but blank ones, or if none of the range's old rows is left in it.
 - A row that's deleted, with another inserted in its place that has the same numbers (or, like it, none) or mostly the same formulas, is taken to have been renamed. So it isn't flagged as inserted.
 
@@ -38,7 +40,7 @@ Alignment
 - Where rule 8 leaves a choice among rows or columns that look alike, a pairing that leaves fewer formulas changed is preferred, unless it only excuses a range that lost an end.
 - Rows or columns with repeated labels are taken to have stayed in order and had their numbers retyped, if that leaves fewer formulas changed or flagged, and is simpler than the moves or renames that their numbers suggest.
 - The searches for those two pairings are limited, and are skipped above about 100,000 cells a copy.
-- README.md's rule that labels outrank numbers adds up the rows inserted, deleted and moved, and counts a formula that's typed over as changed. It's applied apart to each set of rows that would have to change partners together.
+- README.md's rule that labels outrank numbers adds up the rows inserted, deleted and moved, and counts a formula that's typed over as changed. Each set of rows that would have to change partners together is judged by itself. Sets that plainly meet the rule are put right at any size. The doubtful ones are tried one by one, and a large workbook gets as few as four tries at a time.
 - It also keeps a row from being called deleted where another is renamed to its label, or where a namesake is moved in for it and a third inserted.
 - For that rule, a text in an inserted or deleted column isn't a row's label, and moving a column renames no row. Columns go likewise.
 - For README.md's rule that a few matches are no evidence, a column's other texts show a move as its numbers do. Numbers don't show one that would change a text which is still in its place, and those in deleted rows aren't counted if fewer rows are left.
@@ -84,7 +86,7 @@ Totals
 
 Amounts
 - `--explain` without a `--total` is refused with exit 2.
-- Each of a total's cells that isn't text gets a block, in reading order. An added total was 0.00, unless a formula may have spilled into its place.
+- Each of a total's cells that isn't text gets a block, in reading order. An added total was 0.00, unless a formula may have spilled into its place. One that was text in the old copy, such as "tbc", can't be calculated.
 - Arithmetic is decimal, to 40 digits, so the order of a range's cells never matters. As in Excel, a number is cut to 15 digits before it's compared, rounded or printed, and one above about 1.8E308 is an error.
 - Only what's needed counts: an IF's unused branch may hold an error, another function, a circle or a spill. COUNT skips an error, but not a cell that can't be calculated for another reason.
 - Text that's a plain number, such as `'007`, is that number in arithmetic, and is skipped in a range. Other text in arithmetic can't be calculated, and nor can the order of two texts that have more than ASCII letters, digits and spaces.

@@ -43,7 +43,7 @@ Alignment
 - README.md's rule that labels outrank numbers adds up the rows inserted, deleted and moved, and counts a formula that's typed over as changed. Each set of rows that would have to change partners together is judged by itself. Sets that plainly meet the rule are put right at any size. The doubtful ones are tried one by one, and a large workbook gets as few as four tries at a time.
 - It also keeps a row from being called deleted where another is renamed to its label, or where a namesake is moved in for it and a third inserted.
 - For that rule, a text in an inserted or deleted column isn't a row's label, and moving a column renames no row. Columns go likewise.
-- For README.md's rule that a few matches are no evidence, a column's other texts show a move as its numbers do. Numbers don't show one that would change a text which is still in its place, and those in deleted rows aren't counted if fewer rows are left.
+- For README.md's rule that a few matches are no evidence, a column's other texts show a move as its numbers do. Numbers don't show one that would call more texts changed, and those in deleted rows aren't counted if fewer rows are left.
 - For that rule, a change of layout has been followed if a formula broke to `#REF!` by it, or if it leaves more formulas unchanged than it calls changed. Only those that fare differently without it count.
 - Cells that were cut and pasted apart from their rows are recognized if they landed on blank cells and a formula followed them. Otherwise they're reported as removed, added or changed. A reference can follow any part of a block that's recognized, even a blank part.
 - A moved row that has its old number is listed as "row 2 (Power) kept its place while others moved past it", and a block as having "kept their places while others moved past them". Columns go likewise.

@@ -37,19 +37,23 @@ fn Alignment.put_in_place(
   claim if (old self).covers(after, :rows) { @covers(after, :rows) }
 
   var placed = Set<(Size, Axis)>()
+  for _, sheet in @sheets.forward {
+    maps =
+      axes.map(axis => (sheet, axis)).filter(key => @paired_lines(sheet, key.1).count_changes() > 0)
+    if maps.all(key => @paired_lines(sheet, key.1).uses_same_lines()) { placed.extend(maps) }
+  }
+
+  if placed.is_empty() { return placed }
+  unmoved = @with_in_place(placed, after)
   for old_sheet, sheet in @sheets.forward {
-    changed = axes.filter(axis => @paired_lines(sheet, axis).count_changes() > 0)
-    if changed.all(axis => @may_have_stayed(before, after, old_sheet, sheet, axis, changed)) {
-      placed.extend(changed.map(axis => (sheet, axis)))
+    tried = axes.filter(axis => placed.has((sheet, axis)))
+    if not tried.is_empty() and @shows_in_inputs(before, after, old_sheet, unmoved, tried) {
+      for axis in tried { _ = placed.swap_remove((sheet, axis)) }
     }
   }
 
   while not placed.is_empty() {
-    var other = self
-    for (sheet, axis) in placed {
-      other.maps[(sheet, axis)] = @paired_lines(sheet, axis).in_place()
-    }
-
+    other = @with_in_place(placed, after)
     followed = @followed_maps(before, after, other).intersection(placed)
     if followed.is_empty() {
       self = other
@@ -62,41 +66,72 @@ fn Alignment.put_in_place(
   placed
 }
 
-// Whether a sheet's lines along `axis` are the same ones, and no number or text shows that any has
-// moved, if those along all of `axes` are taken to have stayed.
-fn Alignment.may_have_stayed(
+fn Alignment.with_in_place(self, keys: Set<(Size, Axis)>, after: Workbook) -> Alignment {
+  claim if @covers(after, :rows) { result.covers(after, :rows) }
+
+  var other = self
+  for (sheet, axis) in keys {
+    other.maps[(sheet, axis)] = @paired_lines(sheet, axis).in_place()
+  }
+
+  other
+}
+
+// Whether a sheet's labels, texts or numbers show a change of layout along any of some axes.
+// `unmoved` has the lines along those in their places.
+fn Alignment.shows_in_inputs(
   self,
   before: Workbook,
   after: Workbook,
   old_sheet: Size,
-  sheet: Size,
-  axis: Axis,
+  unmoved: Alignment,
   axes: [Axis],
 ) -> Bool {
-  if not axes.all(each => @paired_lines(sheet, each).uses_same_lines()) { return false }
-  (guess, crossing) = (@paired_lines(sheet, axis), @paired_lines(sheet, axis.other()))
-  across = if axes.size > 1 { crossing.in_place() } else { crossing }
-  cells = before.cells_on(old_sheet)
-  labels = renames.Labels(cells, after.cells_on(sheet), axis, across.pairing)
-  if not guess.before.used.all(line => labels.agree(line, line)) { return false }
-
-  displaced = Displaced(cells, after, sheet, guess)
-  if displaced.any(:texts, across, each => each.shows_move()) { return false }
+  sheet = @sheets.new_of(old_sheet) else panic("only paired sheets are tried")
+  (old_cells, new_cells) = (before.cells_on(old_sheet), after.cells_on(sheet))
 
   // Texts that are better off where they were outrank any numbers.
-  if displaced.any(:texts, across, each => each.at_home > each.at_partner) { return true }
-  if displaced.any(:numbers, across, each => each.shows_move()) { return false }
+  do_numbers_count = @count_changed_texts(before, after, old_cells, new_cells)
+    <= unmoved.count_changed_texts(before, after, old_cells, new_cells)
+  axes.any(axis => {
+    (guess, across) = (@paired_lines(sheet, axis), unmoved.paired_lines(sheet, axis.other()))
+    labels = renames.Labels(old_cells, new_cells, axis, across.pairing)
+    if not guess.before.used.all(line => labels.agree(line, line)) { return true }
+    displaced = Displaced(old_cells, after, sheet, guess)
+    if displaced.shows_move(:texts, across) { return true }
+    if not do_numbers_count { return false }
 
-  // If lines have moved both ways, that only shows with both as they were guessed.
-  axes.size == 1 or not displaced.any(:numbers, crossing, each => each.shows_move())
+    // If lines have moved both ways, that only shows with both as they were guessed.
+    displaced.shows_move(:numbers, across)
+      or (axes.size > 1 and displaced.shows_move(:numbers, @paired_lines(sheet, axis.other())))
+  })
+}
+
+// Counts the texts among some cells of each copy that are paired with anything else, or a blank.
+fn Alignment.count_changed_texts(
+  self,
+  before: Workbook,
+  after: Workbook,
+  old_cells: [Cell],
+  new_cells: [Cell],
+) -> Int {
+  old_cells.count(
+    cell => cell.is_text()
+      and @new_place(cell.place) is some(place)
+      and not has_like(after, place, cell)
+  )
+    + new_cells.count(
+      cell => cell.is_text()
+        and @old_place(cell.place) is some(place)
+        and not has_like(before, place, cell)
+    )
+}
+
+fn has_like(book: Workbook, place: Place, cell: Cell) -> Bool {
+  book.cell_at(place) is some(other) and cell.looks_like(other)
 }
 
 type Inputs = texts | numbers
-
-// How many of an old line's cells turn up in the line that it's paired with, and in its own place.
-data Turnout { cells: Int = 0, at_partner: Int = 0, at_home: Int = 0 }
-
-fn Turnout.shows_move(self) -> Bool { 2 * @at_partner > @cells and @at_home < @at_partner }
 
 // The old lines of one sheet that a guess has put in other places.
 data Displaced {
@@ -119,29 +154,26 @@ fn Displaced.new(old_cells: [Cell], after: Workbook, sheet: Size, guess: LineMap
   Displaced { cells, after, sheet, axis: guess.axis }
 }
 
-// Whether the turnout of any line's texts, or its numbers, passes a test.
-fn Displaced.any(self, inputs: Inputs, across: LineMap, passes: fn(Turnout) -> Bool) -> Bool {
+// Whether more than half of any line's texts, or its numbers, turn up in the line that it's paired
+// with, and fewer in its own place.
+fn Displaced.shows_move(self, inputs: Inputs, across: LineMap) -> Bool {
   // A cell that was deleted can't turn up. But if as many lines are left, that's only a guess.
   counts_deleted = across.after.used.size >= across.before.used.size
   for (kind, home, partner), cells in @cells {
     if kind != inputs { continue }
-    var turnout = Turnout {}
+    var count = 0, at_partner = 0, at_home = 0
     for cell in cells {
       crossing = across.pairing.new_of(cell.place.line(across.axis))
-      if counts_deleted or crossing is not none { turnout.cells += 1 }
+      if counts_deleted or crossing is not none { count += 1 }
       at = crossing else continue
-      if @has_like(cell, partner, at) { turnout.at_partner += 1 }
-      if @has_like(cell, home, at) { turnout.at_home += 1 }
+      if has_like(@after, Place.at(@sheet, @axis, partner, at), cell) { at_partner += 1 }
+      if has_like(@after, Place.at(@sheet, @axis, home, at), cell) { at_home += 1 }
     }
 
-    if passes(turnout) { return true }
+    if 2 * at_partner > count and at_home < at_partner { return true }
   }
 
   false
-}
-
-fn Displaced.has_like(self, cell: Cell, line: Line, crossing: Line) -> Bool {
-  @after.cell_at(Place.at(@sheet, @axis, line, crossing)) is some(other) and cell.looks_like(other)
 }
 
 // The formulas that speak for a change of layout, and those that speak against it.

@@ -256,7 +256,9 @@ test "a month with no heading is still followed if it's moved, and less than hal
 
 // Each cell of a small grid is blank, one of a few texts, a formula, or one of a few numbers.
 test "if two copies differ only in their numbers, no text is called changed" {
-  var rng = random.new(each(0..seeds)), grids: List<Text> = ["", ""]
+  // In seed 8317, a wrong guess at the rows bears out one at the columns.
+  var rng = random.new(if each(true, false) { each(0..seeds) } else { 8317 })
+  var grids: List<Text> = ["", ""]
   (height, width) = (rng.between(2, 7), rng.between(4, 9))
   has_one_amount = each(true, false)
   for _ in 0..height {

@@ -5,7 +5,6 @@ import ./address { Axis, Place }
 import ./colleague { Book, Spot, Term, Value }
 import ./edits { Copies }
 import ./grids { book, compared }
-import ./listing
 import ./trials { Trial, name_of, seeds }
 
 // These are ids. The items are lines along `axis`, and the months cross them.
@@ -129,11 +128,6 @@ fn Budget.undergo(edit self, edit rng: Rng, event: Event) -> Int? {
   item
 }
 
-fn trial_of(take before: Book, take after: Book) -> Trial {
-  copies = Copies(listing.read(before.listing()), listing.read(after.listing()))
-  Trial { before, after, copies }
-}
-
 // Retypes about half of the items, but not the one that the event happened to.
 fn retyped(seed: Int, departments: Int, event: Event, has_mirror: Bool = false) -> Trial {
   var rng = random.new(seed)
@@ -145,22 +139,7 @@ fn retyped(seed: Int, departments: Int, event: Event, has_mirror: Bool = false) 
     if item != spared and rng.below(2) == 0 { budget.type_amounts(edit rng, item) }
   }
 
-  trial_of(before, budget.book)
-}
-
-// Returns the old cells that aren't paired with what they really became.
-fn mispaired(trial: Trial) -> List<Text> {
-  copies = trial.copies
-  var partners = Map<Text, Text>()
-  for id in 0..copies.before.cells.size {
-    partners[name_of(copies.before, id)] = name_of(copies.after, copies.new_id(id) else continue)
-  }
-
-  trial.before.cells.filter_map((spot, _) => {
-    name = trial.before.name(spot)
-    real: Text? = if trial.after.cells.has(spot) { trial.after.name(spot) } else { none }
-    if partners.get(name) == real { none } else { name }
-  })
+  Trial.of(before, budget.book)
 }
 
 // Returns the labels that are paired with anything else.
@@ -178,13 +157,13 @@ fn changed_labels(trial: Trial) -> List<Text> {
 test "whatever is retyped, an item with a label of its own is paired with itself" {
   set_time_limit(120s)
   trial = retyped(each(0..seeds), 1, each(Event.all))
-  expect mispaired(trial) == []
+  expect trial.mispaired() == []
 }
 
 test "it is even if a sheet of formulas repeats the items, and could be shuffled to match" {
   set_time_limit(120s)
   trial = retyped(each(0..seeds), 1, each(Event.nothing, Event.insert), has_mirror: true)
-  expect mispaired(trial) == []
+  expect trial.mispaired() == []
 }
 
 // An item that has all of another department's old amounts may have come from there.
@@ -230,8 +209,8 @@ test "when every amount is raised, months with no text heading keep their places
   before = copy budget.book
   _ = budget.undergo(edit rng, [Event.nothing, Event.insert][rng.below(2)])
   budget.raise(copy budget.items)
-  trial = trial_of(before, budget.book)
-  expect mispaired(trial) == [] or shows_a_move(trial, budget.axis.other())
+  trial = Trial.of(before, budget.book)
+  expect trial.mispaired() == [] or shows_a_move(trial, budget.axis.other())
 }
 
 test "a month with no heading is still followed if it's moved, and less than half retyped" {
@@ -251,7 +230,7 @@ test "a month with no heading is still followed if it's moved, and less than hal
     (edit lines) => lines.insert(to, lines.remove(from)),
   )
   budget.raise(rng.sample(budget.items, rng.below(7)))
-  expect mispaired(trial_of(before, budget.book)) == []
+  expect Trial.of(before, budget.book).mispaired() == []
 }
 
 // Each cell of a small grid is blank, one of a few texts, a formula, or one of a few numbers.

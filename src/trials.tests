@@ -29,6 +29,11 @@ pub fn draw(edit rng: Rng, style: Style, labels: Labels) -> Book {
   if style is :budget { budgets.draw(edit rng, labels) } else { Book.scattered(edit rng, labels) }
 }
 
+pub fn Trial.of(take before: Book, take after: Book) -> Trial {
+  copies = Copies(listing.read(before.listing()), listing.read(after.listing()))
+  Trial { before, after, copies }
+}
+
 pub fn Trial.new(
   seed: Int,
   style: Style,
@@ -44,11 +49,7 @@ pub fn Trial.new(
 pub fn Trial.editing(edit rng: Rng, take before: Book, steps: [Step], max_steps: Int = 6) -> Trial {
   var after = before
   for _ in 0..rng.between(1, max_steps) { after.apply(edit rng, steps[rng.below(steps.size)]) }
-  Trial {
-    before,
-    after,
-    copies: Copies(listing.read(before.listing()), listing.read(after.listing())),
-  }
+  Trial.of(before, after)
 }
 
 // Moves one of two identical lines, which a formula reads, to anywhere on its sheet.
@@ -62,16 +63,26 @@ pub fn Trial.moving_a_double(seed: Int, style: Style, axis: Axis) -> Trial {
     lines.insert(rng.between(1, lines.size), id)
   })
 
-  Trial {
-    before,
-    after,
-    copies: Copies(listing.read(before.listing()), listing.read(after.listing())),
-  }
+  Trial.of(before, after)
 }
 
 pub fn name_of(book: Workbook, id: Size) -> Text {
   place = book.cells[id].place
   "{book.sheet_names[place.sheet]}!{place.name()}"
+}
+
+// Returns the old cells that aren't paired with what they really became.
+pub fn Trial.mispaired(self) -> List<Text> {
+  var partners = Map<Text, Text>()
+  for id in 0..@copies.before.cells.size {
+    partners[name_of(@copies.before, id)] = name_of(@copies.after, @copies.new_id(id) else continue)
+  }
+
+  @before.cells.filter_map((spot, _) => {
+    name = @before.name(spot)
+    real: Text? = if @after.cells.has(spot) { @after.name(spot) } else { none }
+    if partners.get(name) == real { none } else { name }
+  })
 }
 
 pub fn Trial.changes(self) -> Map<Text, Change> {

@@ -1,0 +1,140 @@
+// Draws budgets that come back with new headings over new amounts. Each cell has to be paired with
+// the one that it really is, unless a formula shows that its line was replaced.
+import random { Rng }
+import ./address { Axis }
+import ./colleague { Book, Spot, Step, Term, any_number }
+import ./trials { Trial, seeds }
+
+// These are ids on the first sheet. The second is a summary.
+data Budget { book: Book, months: List<Int> = [], items: List<Int> = [] }
+
+fn Budget.label_of(self, axis: Axis, line: Int, sheet: Int = 0) -> Spot {
+  Spot { row: @book.sheets[sheet].rows[0], column: @book.sheets[sheet].columns[0] }.with_line(
+    axis, line,
+  )
+}
+
+fn Budget.add_line(edit self, axis: Axis, sheet: Int = 0) -> Int {
+  line = @book.insert_blank(sheet, axis, @book.sheets[sheet].lines(axis).size)
+  @book.cells[@label_of(axis, line, sheet)] = :text("line {line}")
+  line
+}
+
+// Sections of items by month. Their subtotals may have no labels, and there may be a year's column.
+fn Budget.new(edit rng: Rng) -> Budget {
+  var budget = Budget { book: Book { labels: :unique } }
+  budget.book.add_sheet("Budget")
+  budget.book.add_sheet("Summary")
+  budget.months = List.filled_by(rng.between(1, 3), _ => budget.add_line(:columns))
+  has_labeled_sums = rng.below(2) == 0
+  for _ in 0..rng.between(1, 3) { budget.add_section(edit rng, has_labeled_sums) }
+  if budget.months is [first, .., last] and rng.below(2) == 0 {
+    column = budget.add_line(:columns)
+    for row in copy budget.items {
+      budget.book.cells[Spot { row, column }] =
+        :formula(:sum, [:range(Spot { row, column: first }, Spot { row, column: last })])
+    }
+  }
+
+  budget
+}
+
+fn Budget.add_section(edit self, edit rng: Rng, has_labeled_sum: Bool) {
+  items = List.filled_by(rng.between(4, 8), _ => @add_line(:rows))
+  total = @add_line(:rows)
+  if not has_labeled_sum { _ = @book.cells.swap_remove(@label_of(:rows, total)) }
+  for column in copy @months {
+    for row in items {
+      @book.cells[Spot { row, column }] = :number(100 * row + column)
+    }
+
+    range = Term.range(Spot { row: items[0], column }, Spot { row: items[items.size - 1], column })
+    @book.cells[Spot { row: total, column }] = :formula(:sum, [range])
+  }
+
+  @items += items
+}
+
+fn Budget.add_reader(edit self, term: Term) {
+  @book.cells[Spot { row: @add_line(:rows, 1), column: @add_line(:columns, 1) }] =
+    :formula(if term is :cell(_) { :difference } else { :sum }, [term])
+}
+
+// Gives a line a new label, and retypes about `percent` of its numbers.
+fn Budget.revise(edit self, edit rng: Rng, axis: Axis, line: Int, percent: Int) {
+  @book.cells[@label_of(axis, line)] = :text("revised {line}")
+  for spot, value in copy @book.cells {
+    if spot.line(axis) == line and value is :number(_) and rng.below(100) < percent {
+      @book.cells[spot] = any_number(edit rng, is_late: true)
+    }
+  }
+}
+
+// Deletes a line, and inserts another in its place with a label and numbers of its own.
+fn Budget.replace(edit self, edit rng: Rng, axis: Axis, line: Int) {
+  (at, cells) = (@book.position(axis, line), copy @book.cells)
+  @book.delete(axis, line)
+  other = @book.insert_blank(0, axis, at)
+  for spot, value in cells {
+    if spot.line(axis) == line {
+      @book.cells[spot.with_line(axis, other)] = any_number(edit rng)
+    }
+  }
+
+  @revise(edit rng, axis, other, 100)
+}
+
+fn any_of(edit rng: Rng, lines: [Int]) -> Int { lines[rng.below(lines.size)] }
+
+const row_events: List<Step> = [:insert(:rows), :insert_blank_row, :move(:rows), :overwrite]
+
+test "months that get new headings and any share of new amounts are paired with themselves" {
+  set_time_limit(120s)
+  var rng = random.new(each(0..seeds))
+  var budget = Budget(edit rng)
+  if rng.below(2) == 0 {
+    column = any_of(edit rng, budget.months)
+    budget.add_reader(:cell(Spot { row: any_of(edit rng, budget.items), column }))
+  }
+
+  before = copy budget.book
+  if each(false, true) {
+    budget.book.apply(edit rng, row_events[rng.below(row_events.size)])
+  }
+
+  percent = each(50, 80, 100)
+  for month in rng.sample(budget.months, rng.between(1, budget.months.size)) {
+    budget.revise(edit rng, :columns, month, percent)
+  }
+
+  trial = Trial.of(before, budget.book)
+  expect trial.mispaired() == []
+  expect trial.changes() == trial.real_changes()
+  expect trial.missed_edges() == []
+}
+
+test "a month that's replaced isn't renamed if a formula broke or shrank by it" {
+  var rng = random.new(each(0..seeds))
+  var budget = Budget(edit rng)
+  column = any_of(edit rng, budget.months)
+  spot = Spot { row: any_of(edit rng, budget.items), column }
+
+  // The last of these ranges has only headings, so it isn't flagged.
+  budget.add_reader(
+    each(
+      Term.cell(spot),
+      Term.whole_column(column),
+      Term.range(budget.label_of(:rows, spot.row), spot),
+      Term.range(
+        budget.label_of(:rows, budget.book.sheets[0].rows[0]),
+        budget.label_of(:columns, column),
+      ),
+    )
+  )
+
+  before = copy budget.book
+  budget.replace(edit rng, :columns, column)
+  trial = Trial.of(before, budget.book)
+  expect trial.mispaired() == []
+  expect trial.changes() == trial.real_changes()
+}

@@ -99,8 +99,21 @@ pub fn Alignment.lines(self, new_sheet: Size, axis: Axis) -> read LineMap? {
   @maps.get((new_sheet, axis))
 }
 
-fn Alignment.paired_lines(self, new_sheet: Size, axis: Axis) -> read LineMap {
+pub fn Alignment.paired_lines(self, new_sheet: Size, axis: Axis) -> read LineMap {
   @lines(new_sheet, axis) else panic("every paired sheet is aligned")
+}
+
+// Pairs of lines that have no partners yet, by their sheet's index in the new copy.
+pub type Renames = Map<Size, Pairing<Line>>
+
+pub fn Alignment.add_renames(edit self, axis: Axis, renames: Renames) {
+  claim every book: Workbook {
+    if (old self).covers(book, :rows) { @covers(book, :rows) }
+  }
+
+  for sheet, pairs in renames {
+    @maps[(sheet, axis)] = @paired_lines(sheet, axis).with_more_pairs(pairs)
+  }
 }
 
 // Records that an area was cut and pasted, and where each of its cells went.

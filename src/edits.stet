@@ -1,6 +1,7 @@
 // Compares each cell with its partner.
 import ./alignment { Alignment, Version }
 import ./pastes
+import ./replaced
 import ./workbook { Cell, Workbook }
 
 pub data Copies { before: Workbook, after: Workbook, alignment: Alignment }
@@ -11,7 +12,9 @@ pub fn Copies.new(take before: Workbook, take after: Workbook) -> Copies {
 
   var alignment = Alignment(before, after)
   pastes.add_pastes(before, after, edit alignment)
-  Copies { before, after, alignment }
+  var copies = Copies { before, after, alignment }
+  replaced.pair_renamed(edit copies)
+  copies
 }
 
 // Return the id of a cell's partner, or none if that place is blank or gone.

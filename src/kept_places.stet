@@ -224,7 +224,7 @@ fn Alignment.followed_maps(
 }
 
 // Whether an old formula has gained a #REF!, which is how it follows a deletion.
-fn Alignment.has_broken(self, was: Cell, after: Workbook) -> Bool {
+pub fn Alignment.has_broken(self, was: Cell, after: Workbook) -> Bool {
   @new_place(was.place) is some(place)
     and after.cell_at(place) is some(now)
     and (was.content, now.content) is (:formula(one), :formula(other))

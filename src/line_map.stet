@@ -90,6 +90,42 @@ pub fn LineMap.with_pairs(self, take pairs: Pairing<Line>) -> LineMap {
   LineMap(@axis, @before.used, @after.used, pairs)
 }
 
+// The same map, with more pairs of lines that had no partners.
+pub fn LineMap.with_more_pairs(self, more: Pairing<Line>) -> LineMap {
+  claim result.axis == @axis and result.after.used == @after.used
+
+  var pairs = copy @pairing
+  for from, to in more.forward { pairs.link(from, to) }
+  LineMap(@axis, @before.used, @after.used, pairs, @twins)
+}
+
+// Some deleted lines, and those that were inserted in their place. Both lists are in order.
+pub data Replacement { olds: List<Line>, news: List<Line> = [] }
+
+// Lines are in the same place if they're between the same two lines that haven't moved.
+pub fn LineMap.replacements(self) -> List<Replacement> {
+  // Each is filed under the nearest such line before it, as numbered in the old copy.
+  var places = Map<Line?, Replacement>(), anchor: Line? = none
+  for line in @before.used {
+    if not @pairing.forward.has(line) {
+      places.get_or_insert(anchor, Replacement { olds: [] }).olds.push(line)
+    } else if not @moved.has(line) {
+      anchor = line
+    }
+  }
+
+  anchor = none
+  for line in @after.used {
+    if @pairing.old_of(line) is some(partner) {
+      if not @moved.has(partner) { anchor = partner }
+    } else if edit places.get(anchor) is some(place) {
+      place.news.push(line)
+    }
+  }
+
+  places.values().filter(place => not place.news.is_empty())
+}
+
 pub fn LineMap.uses_same_lines(self) -> Bool { @before.used == @after.used }
 
 // Pairs each line with the one that has its number. Both copies have to use the same lines.
@@ -488,4 +524,10 @@ fn LineMap.stands_in(self, before: Line, after: Line) -> Bool {
   // It's enough that the neighbors on one side match.
   @before.survivor_before(before)?.partner == @after.survivor_before(after)?.line
     or @before.survivor_after(before)?.partner == @after.survivor_after(after)?.line
+}
+
+// Whether an old span had lines that held something, and they've all been deleted.
+pub fn LineMap.has_lost_all(self, before: Span) -> Bool {
+  @before.used_between(before.first - 1, before.last + 1) is not none
+    and @before.survivors_in(before).is_empty()
 }

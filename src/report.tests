@@ -57,11 +57,15 @@ test "only what broke is called changed after labeled lines are filled in and de
 
   trial = Trial(seed, style, :unique, steps)
   if trial.may_seem_renamed() { return }
+
+  // A column that really was replaced may be shown as renamed and retyped.
+  var changes = trial.changes()
+  for name in trial.cells_of_replacing_columns() { _ = changes.swap_remove(name) }
   if trial.has_traceless_move() and trial.has_deleted_a_namesake() {
     // The Subtotal that's left may fit the deleted one's range better than it fits its own.
-    expect trial.changes().size <= trial.real_changes().size
+    expect changes.size <= trial.real_changes().size
   } else {
-    expect trial.changes() == trial.real_changes()
+    expect changes == trial.real_changes()
   }
 }
 

@@ -21,12 +21,12 @@ fn Budget.add_line(edit self, axis: Axis, sheet: Int = 0) -> Int {
 }
 
 // Sections of items by month. Their subtotals may have no labels, and there may be a year's column.
-fn Budget.new(edit rng: Rng) -> Budget {
+fn Budget.new(edit rng: Rng, has_labeled_sums: Bool = true) -> Budget {
   var budget = Budget { book: Book { labels: :unique } }
   budget.book.add_sheet("Budget")
   budget.book.add_sheet("Summary")
+  _ = budget.add_line(:rows, 1)
   budget.months = List.filled_by(rng.between(1, 3), _ => budget.add_line(:columns))
-  has_labeled_sums = rng.below(2) == 0
   for _ in 0..rng.between(1, 3) { budget.add_section(edit rng, has_labeled_sums) }
   if budget.months is [first, .., last] and rng.below(2) == 0 {
     column = budget.add_line(:columns)
@@ -91,16 +91,16 @@ const row_events: List<Step> = [:insert(:rows), :insert_blank_row, :move(:rows),
 test "months that get new headings and any share of new amounts are paired with themselves" {
   set_time_limit(120s)
   var rng = random.new(each(0..seeds))
-  var budget = Budget(edit rng)
+  has_labeled_sums = rng.below(2) == 0
+  var budget = Budget(edit rng, has_labeled_sums)
   if rng.below(2) == 0 {
     column = any_of(edit rng, budget.months)
     budget.add_reader(:cell(Spot { row: any_of(edit rng, budget.items), column }))
   }
 
   before = copy budget.book
-  if each(false, true) {
-    budget.book.apply(edit rng, row_events[rng.below(row_events.size)])
-  }
+  event: Step? = if each(false, true) { row_events[rng.below(row_events.size)] } else { none }
+  if event is some(step) { budget.book.apply(edit rng, step) }
 
   percent = each(50, 80, 100)
   for month in rng.sample(budget.months, rng.between(1, budget.months.size)) {
@@ -108,7 +108,9 @@ test "months that get new headings and any share of new amounts are paired with 
   }
 
   trial = Trial.of(before, budget.book)
-  expect trial.mispaired() == []
+
+  // A row with no label that has also moved may be shown as deleted and inserted.
+  if has_labeled_sums or event != Step.move(:rows) { expect trial.mispaired() == [] }
   expect trial.changes() == trial.real_changes()
   expect trial.missed_edges() == []
 }

@@ -287,6 +287,16 @@ pub fn Trial.may_seem_renamed(self) -> Bool {
   false
 }
 
+// Returns the cells of the columns that were inserted on a sheet where another was deleted.
+pub fn Trial.cells_of_replacing_columns(self) -> List<Text> {
+  @after.cells.keys()
+    .filter(spot => {
+      sheet = @after.sheet_of(:columns, spot.column) else panic("the column has this cell")
+      not @survives(:columns, spot.column) and not @unpaired(@before, sheet, :columns).is_empty()
+    })
+    .map(spot => @after.name(spot))
+}
+
 fn has_no_numbers(line: List<Value>) -> Bool { not line.any(value => value is :number(_)) }
 fn has_formulas(line: List<Value>) -> Bool { line.any(value => value is :formula(_, _)) }
 

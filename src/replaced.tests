@@ -1,0 +1,87 @@
+import ./grids { compared }
+
+test "a column is renamed if more than half of its amounts have an amount in the same row" {
+  (cells, is_renamed) = each(
+    ("5; b|6; c|7; d|8", true),
+    ("5; b|=B2; c|7; d", true),
+    ("5; b|6; c; d", false),
+    ("5; b|6; c|tbc; d|tbc", false),
+    ("; b; c; d|8; e|9; f|10", false),
+  )
+  said = compared("h|Draft; a|1; b|2; c|3; d|4; e; f", "h|Final; a|{cells}")
+  expect said.contains("old column B (Draft) deleted") == not is_renamed
+}
+
+test "a column of notes has no amounts to go by" {
+  expect compared("h|x|Notes; a|1|late", "h|x|Cost; a|1|5")
+    == "old column C (Notes) deleted, column C (Cost) inserted"
+}
+
+test "as many columns have to be inserted as were deleted, and in just their place" {
+  after = each("h|Low|High|y; a|5|6|2", "h|y|Final; a|2|5")
+  expect compared("h|Draft|y; a|1|2", after).starts_with("old column B (Draft) deleted")
+}
+
+test "a column that's only pushed along, or passed by another, is in its place" {
+  before = "h|x|Draft|y|z|w; a|1|2|3|4|5"
+  expect compared(before, "h|new|x|Final|y|z|w; a|8|1|9|3|4|5")
+    == "column B (new) inserted, input D1, input D2"
+  expect compared(before, "h|x|w|Final|y|z; a|1|5|9|3|4")
+    == "old column F (w) moved to column C, input D1, input D2"
+}
+
+test "columns side by side are taken in order, and each is judged by itself" {
+  expect compared("h|Q1|Q2|Q3; a|1|2|3", "h|Winter|Notes|Summer; a|7|late|9")
+    == "old column C (Q2) deleted, column C (Notes) inserted, input B1, input B2, input D1, input D2"
+}
+
+test "a column was deleted if that broke or shrank a formula on another sheet" {
+  (was, now, is_deleted) = each(
+    ("=S!C2", "=#REF!", true),
+    ("=S!C2+SUM(S!A2:D2)", "=S!#REF!+SUM(S!A2:D2)", true),
+    ("=COUNTA(S!B1:C1)", "=COUNTA(S!B1:B1)", true),
+    ("=COUNTA(S!B1:C1)", "=2*COUNTA(S!B1:B1)", true),
+    ("=S!C2", "=S!C2", false),
+    ("=S!C2", "=S!B2", false),
+    ("=S!C2", "7", false),
+    ("=COUNTA(S!A1:C1)", "=COUNTA(S!A1:A1)", false),
+
+    // These broke because row 5 was deleted.
+    ("=S!C5", "=#REF!", false),
+    ("=S!C2+S!B5", "=S!C2+#REF!", false),
+  )
+  said = compared(
+    "[S]; h|x|Draft|y; a|1|2|3; b|4|5|6; c|7|8|9; d|10|11|12; [T]; t|{was}",
+    "[S]; h|x|Final|y; a|1|20|3; b|4|50|6; c|7|80|9; [T]; t|{now}",
+  )
+  expect said.contains("old column C (Draft) deleted") == is_deleted
+}
+
+test "a formula that broke in the column itself shows nothing" {
+  expect compared("h|Draft; a|1; b|2; c|3; t|=B2", "h|Final; a|4; b|5; c|6; t|=#REF!")
+    == "input B1, input B2, input B3, input B4, logic B5"
+}
+
+test "but one in a renamed column beside it does" {
+  expect compared("h|Q1|Q2; a|1|2; b|3|4; t|5|=B2", "h|x|y; a|6|7; b|8|9; t|10|=#REF!")
+    .starts_with("old column B (Q1) deleted, column B (x) inserted, input C1")
+}
+
+test "every column that a range is flagged for leaving out stays inserted" {
+  expect compared("h|Jan|x|y|All; a|1|2|3|=SUM(B2:B2)", "h|Jan|p|q|All; a|1|8|9|=SUM(B2:B2)")
+    == "old columns C to D (x to y) deleted, columns C to D (p to q) inserted"
+}
+
+test "a cell that was pasted out of a renamed column is still followed" {
+  expect compared(
+    "h|Draft|x; a|1|=B4; b|2|7; c|3|8; d||9",
+    "h|Final|x; a|4|=D5; b|5|7; c|6|8; d||9|3",
+  ) == "column D inserted, old B4 pasted to D5, input B1, input B2, input B3"
+}
+
+test "so is one that a formula in a renamed column followed" {
+  expect compared(
+    "h|Draft|x; a|1|7; b|2|8; c|3|9; t|=C2; u|4; v|5",
+    "h|Final|x; a|11; b|12|8; c|13|9; t|=C6; u|14|7; v|15",
+  ).starts_with("old C2 pasted to C6, input B1")
+}

@@ -1,6 +1,6 @@
 // Aligns the rows and columns of two copies. Rows are easier to recognize once columns are paired,
 // and the other way around, so this goes back and forth until neither changes.
-part kept_labels, kept_places, label_order, ties
+part kept_labels, kept_places, label_order, look_alikes, ties
 
 import ./address { Area, Axis, Line, Place, Span }
 import ./formula { Reference }
@@ -112,7 +112,10 @@ pub fn Alignment.add_renames(edit self, axis: Axis, renames: Renames) {
   }
 
   for sheet, pairs in renames {
-    @maps[(sheet, axis)] = @paired_lines(sheet, axis).with_more_pairs(pairs)
+    map = @paired_lines(sheet, axis)
+    var all = copy map.pairing
+    for from, to in pairs.forward { all.link(from, to) }
+    @maps[(sheet, axis)] = map.with_pairs(all, map.twins)
   }
 }
 

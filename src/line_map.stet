@@ -83,20 +83,15 @@ pub fn LineMap.new(
   LineMap { axis, pairing, before: old_side, after: new_side, moved, twins, is_still }
 }
 
-// The same lines, paired another way. None of them is marked as a twin.
-pub fn LineMap.with_pairs(self, take pairs: Pairing<Line>) -> LineMap {
+// The same lines, paired another way.
+pub fn LineMap.with_pairs(
+  self,
+  take pairs: Pairing<Line>,
+  take twins: Set<Line> = Set(),
+) -> LineMap {
   claim result.axis == @axis and result.after.used == @after.used
 
-  LineMap(@axis, @before.used, @after.used, pairs)
-}
-
-// The same map, with more pairs of lines that had no partners.
-pub fn LineMap.with_more_pairs(self, more: Pairing<Line>) -> LineMap {
-  claim result.axis == @axis and result.after.used == @after.used
-
-  var pairs = copy @pairing
-  for from, to in more.forward { pairs.link(from, to) }
-  LineMap(@axis, @before.used, @after.used, pairs, @twins)
+  LineMap(@axis, @before.used, @after.used, pairs, twins)
 }
 
 // Some deleted lines, and those that were inserted in their place. Both lists are in order.

@@ -17,7 +17,8 @@ pub fn pair_renamed(edit copies: Copies) {
 
   renames = renamed_columns(copies)
   if renames.is_empty() { return }
-  copies.alignment.add_renames(:columns, renames)
+  flagged = left_out(copies, :rows, renames)
+  copies.alignment.rename_columns(copies.before, copies.after, renames, flagged)
 
   // The formulas that have just been paired may have followed a paste.
   pastes.add_pastes(copies.before, copies.after, edit copies.alignment)
@@ -37,18 +38,19 @@ fn renamed_columns(copies: Copies) -> Renames {
   }
 
   if renames.is_empty() { return renames }
-  deleted = shown_deleted(copies, renames)
-  for cells in left_out(copies, :columns, renames) {
-    edit pairs = renames.get(cells.sheet) else panic("only these sheets were searched")
-    for to in cells.lines.first..=cells.lines.last { pairs.unlink(pairs.old_of(to) else continue) }
+  (deleted, flagged) = (shown_deleted(copies, renames), left_out(copies, :columns, renames))
+  without(renames, (sheet, from, to) => deleted.has((sheet, from)) or flagged.has((sheet, to)))
+}
+
+fn without(renames: Renames, is_refused: fn(Size, Line, Line) -> Bool) -> Renames {
+  var kept = Renames()
+  for sheet, pairs in renames {
+    for from, to in pairs.forward {
+      if not is_refused(sheet, from, to) { kept.get_or_insert(sheet, Pairing()).link(from, to) }
+    }
   }
 
-  for (sheet, from) in deleted {
-    if edit renames.get(sheet) is some(pairs) { pairs.unlink(from) }
-  }
-
-  renames.retain((_, pairs) => not pairs.forward.is_empty())
-  renames
+  kept
 }
 
 fn column_on(sheet: Size, column: Line) -> Area {
@@ -68,12 +70,9 @@ fn has_kept_amounts(copies: Copies, from: Area, to: Area) -> Bool {
   2 * kept > amounts.size
 }
 
-// Inserted lines that a range is flagged for leaving out.
-data LeftOut { sheet: Size, lines: Span }
-
-// Searches just the sheets that have renames.
-fn left_out(copies: Copies, axis: Axis, renames: Renames) -> Set<LeftOut> {
-  var found = Set<LeftOut>()
+// Returns the inserted lines that a range is flagged for leaving out, on the sheets with renames.
+fn left_out(copies: Copies, axis: Axis, renames: Renames) -> Set<(Size, Line)> {
+  var found = Set<(Size, Span)>()
   for id, cell in copies.after.cells {
     for nth, reference in cell.references() {
       for sheet in reference.area.sheet..reference.last_sheet() + 1 {
@@ -82,14 +81,19 @@ fn left_out(copies: Copies, axis: Axis, renames: Renames) -> Set<LeftOut> {
         if edges.inserted_beside(map, reference.area.span(axis), none).is_empty() { continue }
         for concern in warnings.concerns_about(copies, id, nth, sheet) {
           if concern is :left_out(along, lines, :inserted) and along == axis {
-            _ = found.add(LeftOut { sheet, lines })
+            _ = found.add((sheet, lines))
           }
         }
       }
     }
   }
 
-  found
+  var lines = Set<(Size, Line)>()
+  for (sheet, span) in found {
+    for line in span.first..=span.last { _ = lines.add((sheet, line)) }
+  }
+
+  lines
 }
 
 // Returns the old columns whose deletion broke or shrank a formula in another column, each with its

@@ -85,3 +85,23 @@ test "so is one that a formula in a renamed column followed" {
     "h|Final|x; a|11; b|12|8; c|13|9; t|=C6; u|14|7; v|15",
   ).starts_with("old C2 pasted to C6, input B1")
 }
+
+test "rows that only a renamed column tells apart are paired by what it holds" {
+  (before, after, inserted) = each(
+    ("Draft; 1; 2; =SUM(A2:A3)", "Final; 5; 6; 7; =SUM(A2:A3)", "row 4 inserted"),
+    ("Draft; 1; 2; =SUM(A2:A3)", "Final; 5; 6; 7; =SUM(A3:A4)", "row 2 inserted"),
+    ("h|Draft; a|1; b|2; |=SUM(B2:B3)", "h|Final; a|5; b|6; |7; |=SUM(B2:B3)", "row 4 inserted"),
+    (
+      "h|Draft; a|1; a|2; t|=SUM(B2:B3)",
+      "h|Final; a|5; a|6; a|7; t|=SUM(B3:B4)",
+      "row 2 (a) inserted",
+    ),
+  )
+  said = compared(before, after)
+  expect said.starts_with("{inserted}, input") and not said.contains("logic")
+}
+
+test "but no row is called deleted to excuse a sum that was cut short" {
+  expect compared("Draft; 1; 2; 3; =SUM(A2:A4)", "Final; 5; 6; 7; =SUM(A2:A3)")
+    == "input A1, input A2, input A3, input A4, logic A5"
+}

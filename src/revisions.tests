@@ -2,7 +2,7 @@
 // the one that it really is, unless a formula shows that its line was replaced.
 import random { Rng }
 import ./address { Axis }
-import ./colleague { Book, Spot, Step, Term, any_number }
+import ./colleague { Book, Labels, Spot, Step, Term, any_number }
 import ./trials { Trial, seeds }
 
 // These are ids on the first sheet. The second is a summary.
@@ -139,4 +139,22 @@ test "a month that's replaced isn't renamed if a formula broke or shrank by it" 
   trial = Trial.of(before, budget.book)
   expect trial.mispaired() == []
   expect trial.changes() == trial.real_changes()
+}
+
+test "a new row is flagged, and changes no formula, even if only the renamed month tells it apart" {
+  set_time_limit(120s)
+  var rng = random.new(each(0..seeds))
+  var budget = Budget(edit rng, has_labeled_sums: rng.below(2) == 0)
+  budget.book.labels = [Labels.repeated, Labels.missing][rng.below(2)]
+  for item in copy budget.items {
+    _ = budget.book.cells.swap_remove(budget.label_of(:rows, item))
+    budget.book.add_label(edit rng, budget.label_of(:rows, item), item)
+  }
+
+  before = copy budget.book
+  budget.book.apply(edit rng, :insert(:rows))
+  for month in copy budget.months { budget.revise(edit rng, :columns, month, 100) }
+  trial = Trial.of(before, budget.book)
+  expect trial.changes().all((_, change) => change is :input)
+  expect trial.missed_edges() == []
 }

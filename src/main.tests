@@ -1165,3 +1165,59 @@ test "a column that replaced the last one of a sum is flagged" with scenarios {
     }
   })
 }
+
+test "a row with a new label and a new amount is renamed if a formula still reads it"
+    with scenarios {
+  before = listing_of("Sales|1000; Rate|0.2; Tax|=B1*B2")
+  after = listing_of("Sales|1000; Tax rate|0.25; Tax|=B1*B2")
+  with_listings(before, after, () => {
+    expect run_command("old new --total Tax --explain") == CommandResult {
+      exit_code: 1,
+      stdout: """
+        Changed inputs
+          [1] A2: Rate -> Tax rate
+          [2] B2 (Tax rate): 0.2 -> 0.25
+
+        What can reach B3 (Tax)
+          [2] B2 (Tax rate): 0.2 -> 0.25
+              through B3
+
+        Amount of B3 (Tax): 200.00 -> 250.00
+          +50.00 [2] row 2 (Tax rate), changed inputs
+
+        2 findings. 0 formulas only followed moved cells.
+
+        """,
+    }
+  })
+}
+
+test "a row that replaced the last one of a sum is flagged" with scenarios {
+  before = listing_of("Rent|900; Power|80; Water|30; Costs|=SUM(B1:B3)")
+  after = listing_of("Rent|900; Power|80; Fuel|45; Costs|=SUM(B1:B2)")
+  with_listings(before, after, () => {
+    expect run_command("old new") == CommandResult {
+      exit_code: 1,
+      stdout: """
+        Layout
+          old row 3 (Water) deleted
+          row 3 (Fuel) inserted
+
+        Ranges to check
+          [1] B4 (Costs): =SUM(B1:B2)
+              B1:B2 leaves out row 3 (Fuel), inserted at its edge
+
+        Added cells
+          [2] A3: Fuel
+          [3] B3 (Fuel): 45
+
+        Removed cells
+          [4] old A3: Water
+          [5] old B3 (Water): 30
+
+        5 findings. 1 formula only followed moved cells.
+
+        """,
+    }
+  })
+}

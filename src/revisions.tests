@@ -3,7 +3,7 @@
 import random { Rng }
 import ./address { Axis }
 import ./colleague { Book, Labels, Spot, Step, Term, any_number }
-import ./trials { Trial, seeds }
+import ./trials { Trial, insertions, seeds }
 
 // These are ids on the first sheet. The second is a summary.
 data Budget { book: Book, months: List<Int> = [], items: List<Int> = [] }
@@ -156,5 +156,50 @@ test "a new row is flagged, and changes no formula, even if only the renamed mon
   for month in copy budget.months { budget.revise(edit rng, :columns, month, 100) }
   trial = Trial.of(before, budget.book)
   expect trial.changes().all((_, change) => change is :input)
+  expect trial.missed_edges() == []
+}
+
+// Has the summary read an item by one cell, or by a range within its row.
+fn Budget.read_alone(edit self, edit rng: Rng, row: Int) {
+  (one, other) = (any_of(edit rng, @months), any_of(edit rng, @months))
+  spot = Spot { row, column: one }
+  @add_reader(if one == other { :cell(spot) } else { :range(spot, Spot { row, column: other }) })
+}
+
+test "items that get new labels and new amounts are paired with themselves if they're read alone" {
+  set_time_limit(120s)
+  var rng = random.new(each(0..seeds))
+  var budget = Budget(edit rng)
+  revised = rng.sample(budget.items, rng.between(1, 4))
+  for item in revised { budget.read_alone(edit rng, item) }
+  before = copy budget.book
+  if each(false, true) {
+    budget.book.apply(edit rng, insertions[rng.below(insertions.size)])
+  }
+
+  for item in revised { budget.revise(edit rng, :rows, item, 100) }
+
+  trial = Trial.of(before, budget.book)
+  expect trial.mispaired() == []
+  expect trial.changes() == trial.real_changes()
+  expect trial.missed_edges() == []
+}
+
+test "an item that's replaced is still new, whatever is read or renamed beside it" {
+  set_time_limit(120s)
+  var rng = random.new(each(0..seeds))
+  var budget = Budget(edit rng)
+  nth = rng.below(budget.items.size - 1)
+  neighbors = copy budget.items[nth..nth + 2]
+  (replaced, revised) = (neighbors[nth % 2], neighbors[1 - nth % 2])
+  budget.read_alone(edit rng, revised)
+  if each(false, true) { budget.read_alone(edit rng, replaced) }
+  before = copy budget.book
+  budget.replace(edit rng, :rows, replaced)
+  budget.revise(edit rng, :rows, revised, 100)
+
+  trial = Trial.of(before, budget.book)
+  expect trial.mispaired() == []
+  expect trial.changes() == trial.real_changes()
   expect trial.missed_edges() == []
 }

@@ -14,7 +14,7 @@ import ./signatures
 import ./workbook { Cell, Workbook }
 
 // Two or three rounds usually settle it, but lines that are all alike can go on trading partners.
-const max_rounds = 5
+pub const max_rounds = 5
 
 pub type Version = before | after
 

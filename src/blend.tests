@@ -48,9 +48,11 @@ test "old cells that a range gained or lost count at its own step" {
 }
 
 test "a reference to one cell reads both the removed one and the added one" {
-  (before, after) = ("a|1|2; b|20|3; c|5|6; t||=F(B2)", "a|1|2; x|300|4; c|5|6; t||=F(B2)")
+  // Amid other new rows, x isn't in just the place of b, so it isn't taken for a rename.
+  before = "a|1|2; b|20|3; c|5|6; t||=F(B2)"
+  after = "a|1|2; w|7|7; x|300|4; y|8|8; c|5|6; t||=F(B3)"
   (function, expected) = each(("2*", "40 640 600"), ("MAX", "20 300 300"), ("COUNT", "1 2 1"))
-  expect amounts(before.replace("F", function), after.replace("F", function), "B2 -B2") == expected
+  expect amounts(before.replace("F", function), after.replace("F", function), "B3 -B2") == expected
 }
 
 test "a circle can come and go" {

@@ -5,6 +5,8 @@ import ./address { Area, Axis, Line, Place, Span }
 import ./alignment { Alignment, Renames }
 import ./edges
 import ./edits { Copies }
+import ./formula { Reference }
+import ./line_map { Replacement }
 import ./pairing { Pairing }
 import ./pastes
 import ./warnings
@@ -15,13 +17,117 @@ pub fn pair_renamed(edit copies: Copies) {
     copies.alignment.covers(copies.after, :rows)
   }
 
-  renames = renamed_columns(copies)
-  if renames.is_empty() { return }
-  flagged = left_out(copies, :rows, renames)
-  copies.alignment.rename_columns(copies.before, copies.after, renames, flagged)
+  // A renamed column may have the formula that shows a renamed row, and the other way around.
+  for _ in 0..alignment.max_rounds {
+    rows = renamed_rows(copies)
+    copies.alignment.add_renames(:rows, rows)
+    columns = renamed_columns(copies)
+    if rows.is_empty() and columns.is_empty() { return }
+    if not columns.is_empty() {
+      flagged = lines_of(left_out(copies, :rows, columns))
+      copies.alignment.rename_columns(copies.before, copies.after, columns, flagged)
+    }
 
-  // The formulas that have just been paired may have followed a paste.
-  pastes.add_pastes(copies.before, copies.after, edit copies.alignment)
+    // The formulas that have just been paired may have followed a paste.
+    pastes.add_pastes(copies.before, copies.after, edit copies.alignment)
+  }
+}
+
+// A new item often takes an old one's place, so a row is only renamed if a formula still reads it.
+fn renamed_rows(copies: Copies) -> Renames {
+  renames = rows_still_read(copies, rows_in_place(copies.alignment))
+  if renames.is_empty() { return renames }
+
+  // A renamed row is an old one, so a new row beyond it would no longer be at a range's edge.
+  var shielding = Set<(Size, Line)>()
+  for LeftOut { sheet, lines, is_past_end } in left_out(copies, :rows, renames) {
+    pairs = renames.get(sheet) else panic("only these sheets were searched")
+    map = copies.alignment.paired_lines(sheet, :rows)
+    var has_new_row_beyond = false
+    for nth in 0..lines.count() {
+      row = Line(if is_past_end { lines.last - nth } else { lines.first + nth })
+      if not pairs.backward.has(row) {
+        if not map.after.is_blank(row) { has_new_row_beyond = true }
+      } else if has_new_row_beyond {
+        _ = shielding.add((sheet, row))
+      }
+    }
+  }
+
+  without(renames, (sheet, _, to) => shielding.has((sheet, to)))
+}
+
+// An old row and a new one, on a sheet that has this index in the new copy.
+data RowPair { sheet: Size, from: Line, to: Line }
+
+// Returns each deleted row with the inserted one in its place, counting from above and from below.
+fn rows_in_place(guess: Alignment) -> Set<RowPair> {
+  var found = Set<RowPair>()
+  for _, sheet in guess.sheets.forward {
+    for Replacement { olds, news } in guess.paired_lines(sheet, :rows).replacements() {
+      for nth in 0..min(olds.size, news.size) {
+        _ = found.add(RowPair { sheet, from: olds[nth], to: news[nth] })
+        (from, to) = (olds[olds.size - 1 - nth], news[news.size - 1 - nth])
+        _ = found.add(RowPair { sheet, from, to })
+      }
+    }
+  }
+
+  found
+}
+
+// Returns the candidates whose old row a formula read alone, and whose new row it reads instead.
+fn rows_still_read(copies: Copies, candidates: Set<RowPair>) -> Renames {
+  var renames = Renames()
+  if candidates.is_empty() { return renames }
+  guess = copies.alignment
+
+  // A formula in a row with no partner waits, in case that row turns out to be renamed too.
+  var pending = List<Size>(), waiting = Map<(Size, Line), List<Size>>()
+  for id, cell in reverse copies.before.cells {
+    if not cell.references().is_empty() { pending.push(id) }
+  }
+
+  while pending.pop() is some(id) {
+    was = copies.before.cells[id]
+    place = guess.new_place(was.place) else place_in_renamed_row(guess, renames, was.place) else {
+      waiting.get_or_insert((was.place.sheet, was.place.row), []).push(id)
+      continue
+    }
+
+    now = copies.after.cell_at(place) else continue
+    if not was.looks_like(now) { continue }
+    for nth, reference in was.references() {
+      pair = row_read_alone(guess, reference, now.references()[nth]) else continue
+      if not candidates.has(pair) { continue }
+      renames.get_or_insert(pair.sheet, Pairing()).link_if_free(pair.from, pair.to)
+      if waiting.swap_remove((reference.area.sheet, pair.from)) is some(ids) { pending += ids }
+    }
+  }
+
+  renames
+}
+
+fn place_in_renamed_row(guess: Alignment, renames: Renames, place: Place) -> Place? {
+  sheet = try guess.sheets.new_of(place.sheet)
+  row = try (try renames.get(sheet)).new_of(place.row)
+  Place { sheet, row, column: try guess.paired_lines(sheet, :columns).pairing.new_of(place.column) }
+}
+
+// Returns the rows of a reference that's within one in each copy, and has kept its columns. A run
+// doesn't count, since deleting a row on one of its sheets wouldn't break it.
+fn row_read_alone(guess: Alignment, was: Reference, now: Reference) -> RowPair? {
+  (from, to) = (was.area, now.area)
+  is_alone = from.rows.is_single()
+    and to.rows.is_single()
+    and not (was.is_run() or now.is_run())
+    and guess.sheets.new_of(from.sheet) == to.sheet
+    and guess.paired_lines(to.sheet, :columns).follows_area(from, to)
+  if is_alone {
+    RowPair { sheet: to.sheet, from: from.rows.first, to: to.rows.first }
+  } else {
+    none
+  }
 }
 
 fn renamed_columns(copies: Copies) -> Renames {
@@ -38,7 +144,8 @@ fn renamed_columns(copies: Copies) -> Renames {
   }
 
   if renames.is_empty() { return renames }
-  (deleted, flagged) = (shown_deleted(copies, renames), left_out(copies, :columns, renames))
+  deleted = shown_deleted(copies, renames)
+  flagged = lines_of(left_out(copies, :columns, renames))
   without(renames, (sheet, from, to) => deleted.has((sheet, from)) or flagged.has((sheet, to)))
 }
 
@@ -70,30 +177,38 @@ fn has_kept_amounts(copies: Copies, from: Area, to: Area) -> Bool {
   2 * kept > amounts.size
 }
 
-// Returns the inserted lines that a range is flagged for leaving out, on the sheets with renames.
-fn left_out(copies: Copies, axis: Axis, renames: Renames) -> Set<(Size, Line)> {
-  var found = Set<(Size, Span)>()
+// Inserted lines that a range is flagged for leaving out, before its start or past its end.
+data LeftOut { sheet: Size, lines: Span, is_past_end: Bool }
+
+// Searches just the sheets that have renames.
+fn left_out(copies: Copies, axis: Axis, renames: Renames) -> Set<LeftOut> {
+  var found = Set<LeftOut>()
   for id, cell in copies.after.cells {
     for nth, reference in cell.references() {
+      span = reference.area.span(axis)
       for sheet in reference.area.sheet..reference.last_sheet() + 1 {
         if not renames.has(sheet) { continue }
         map = copies.alignment.paired_lines(sheet, axis)
-        if edges.inserted_beside(map, reference.area.span(axis), none).is_empty() { continue }
+        if edges.inserted_beside(map, span, none).is_empty() { continue }
         for concern in warnings.concerns_about(copies, id, nth, sheet) {
           if concern is :left_out(along, lines, :inserted) and along == axis {
-            _ = found.add((sheet, lines))
+            _ = found.add(LeftOut { sheet, lines, is_past_end: lines.first > span.last })
           }
         }
       }
     }
   }
 
-  var lines = Set<(Size, Line)>()
-  for (sheet, span) in found {
-    for line in span.first..=span.last { _ = lines.add((sheet, line)) }
+  found
+}
+
+fn lines_of(flags: Set<LeftOut>) -> Set<(Size, Line)> {
+  var found = Set<(Size, Line)>()
+  for LeftOut { sheet, lines, .. } in flags {
+    for line in lines.first..=lines.last { _ = found.add((sheet, line)) }
   }
 
-  lines
+  found
 }
 
 // Returns the old columns whose deletion broke or shrank a formula in another column, each with its

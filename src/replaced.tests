@@ -105,3 +105,69 @@ test "but no row is called deleted to excuse a sum that was cut short" {
   expect compared("Draft; 1; 2; 3; =SUM(A2:A4)", "Final; 5; 6; 7; =SUM(A2:A3)")
     == "input A1, input A2, input A3, input A4, logic A5"
 }
+
+test "a row is renamed just if a formula read it alone, and reads the new one in the same way" {
+  (was, now, is_renamed) = each(
+    ("=S!B2", "=S!B2", true),
+    ("=SUM(S!B2:C2)", "=SUM(S!B2:C2)", true),
+    ("=SUM(S!2:2)", "=SUM(S!2:2)", true),
+    ("=S!B1*S!B2", "=S!B3*S!B2", true),
+    ("=SUM(S!B1:B2)", "=SUM(S!B1:B2)", false),
+    ("=SUM(S!B2:B3)", "=SUM(S!B2:B2)", false),
+    ("=SUM(S:U!B2)", "=SUM(S:U!B2)", false),
+    ("=S!B2", "=#REF!", false),
+    ("=S!B2", "=S!B3", false),
+    ("=S!B2", "=S!C2", false),
+    ("=S!B2", "=U!B2", false),
+    ("=S!B2", "=2*S!B2", false),
+    ("=S!B1", "=S!B2", false),
+  )
+  said = compared(
+    "[S]; a|1|2; Rate|3|4; b|5|6; [U]; u|1; v|2; [T]; t|{was}",
+    "[S]; a|1|2; Tax rate|7|8; b|5|6; [U]; u|1; v|2; [T]; t|{now}",
+  )
+  expect said.contains("old row 2 (Rate) deleted") == not is_renamed
+}
+
+test "a formula in the row itself shows nothing" {
+  expect compared("h|x|y|z; a|1|2|3; Rate|3|4|=B3", "h|x|y|z; a|1|2|3; Fee|7|8|=B3")
+    == "old row 3 (Rate) deleted, row 3 (Fee) inserted"
+}
+
+test "but one in another renamed row does" {
+  expect compared("a|1|2|3; b|4|5|=B1; t|=B2", "x|6|7|8; y|9|10|=B1; t|=B2")
+    == "input A1, input A2, input B1, input B2, input C1, input C2, input D1"
+}
+
+test "and so does one in a renamed column" {
+  expect compared(
+    "h|Draft|x; a|1|2; b|3|4; Rate|5|6; t|=C4|7",
+    "h|Final|x; a|8|2; b|9|4; Fee|10|11; t|=C4|7",
+  ) == "input A4, input B1, input B2, input B3, input B4, input C4"
+}
+
+test "a renamed row may have a new one beside it" {
+  before = "a|1; Rate|2; t|=B1*B2"
+  expect compared(before, "a|1; Fee|3; x|4; t|=B1*B2") == "row 3 (x) inserted, input A2, input B2"
+  expect compared(before, "a|1; x|4; Fee|3; t|=B1*B3") == "row 2 (x) inserted, input A3, input B3"
+}
+
+test "a new row somewhere else isn't the old one, even if the formula reads it" {
+  expect compared("Rate|2; a|1; t|=B1*B2", "a|1; Fee|3; t|=B2*B1")
+    == "old row 1 (Rate) deleted, row 2 (Fee) inserted, logic B3"
+}
+
+test "a sum that leaves out a renamed row was cut short" {
+  expect compared("a|1; b|2; Rate|3; t|=SUM(B1:B3)|=B3", "a|1; b|2; Fee|4; t|=SUM(B1:B2)|=B3")
+    == "input A3, input B3, logic B4"
+}
+
+test "a row isn't renamed if a new one beyond it would then no longer be flagged" {
+  before = "a|1; b|2; Rate|3; t|=SUM(B1:B2)|=B3"
+  expect compared(before, "a|1; b|2; Fee|4; x|5; t|=SUM(B1:B2)|=B3")
+    == "old row 3 (Rate) deleted, rows 3 to 4 (Fee to x) inserted"
+  expect compared(before, "a|1; b|2; x|5; Fee|4; t|=SUM(B1:B2)|=B4")
+    == "row 3 (x) inserted, input A4, input B4"
+  expect compared("Rate|3; a|1; b|2; t|=SUM(B2:B3)|=B1", "x|5; Fee|4; a|1; b|2; t|=SUM(B3:B4)|=B2")
+    == "old row 1 (Rate) deleted, rows 1 to 2 (x to Fee) inserted"
+}

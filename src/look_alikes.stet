@@ -29,7 +29,7 @@ pub fn Alignment.rename_columns(
   }
 }
 
-// Only rows that looked the same in `blind` change partners, and as many are paired as before.
+// Only rows that looked the same in `blind` change partners.
 fn Alignment.match_look_alikes(
   edit self,
   before: Workbook,
@@ -61,10 +61,12 @@ fn Alignment.match_look_alikes(
     }
 
     for from, to in current.forward { pairs.link_if_free(from, to) }
-    rows = lines.map_of(:rows, lines.with_repeats_in_place(:rows, pairs)).pairing
-    hides_flag = rows.backward.any((to, _) => flagged.has((sheet, to)))
-    if rows.forward.size >= current.forward.size and not hides_flag {
-      @maps[(sheet, :rows)] = map.with_pairs(rows, map.twins)
+    rows = lines.map_of(:rows, lines.with_repeats_in_place(:rows, pairs))
+
+    // A made-up move or deletion could excuse a formula that was edited.
+    is_simple = rows.pairing.forward.size >= current.forward.size and rows.moved.size <= map.moved.size
+    if is_simple and not rows.pairing.backward.any((to, _) => flagged.has((sheet, to))) {
+      @maps[(sheet, :rows)] = map.with_pairs(rows.pairing, map.twins)
     }
   }
 }

@@ -1,6 +1,6 @@
 // Takes a last look at lines that seem to have been deleted, with others inserted in their place. A
 // line that got both a new label and new numbers has nothing left to be recognized by but its
-// place. This only adds pairs, so the renames, moves and pastes that were found before all stay.
+// place. This comes last, so that it can't undo a rename, a move or a paste that shows.
 import ./address { Area, Axis, Line, Place, Span }
 import ./alignment { Alignment, Renames }
 import ./edges

@@ -101,7 +101,12 @@ test "rows that only a renamed column tells apart are paired by what it holds" {
   expect said.starts_with("{inserted}, input") and not said.contains("logic")
 }
 
-test "but no row is called deleted to excuse a sum that was cut short" {
+test "but no row is called moved to excuse a reference that was pointed at another" {
+  expect compared("h|Draft; a|1; a|2; t|=B2", "h|Final; a|5; a|6; t|=B3")
+    == "input B1, input B2, input B3, logic B4"
+}
+
+test "nor is one called deleted to excuse a sum that was cut short" {
   expect compared("Draft; 1; 2; 3; =SUM(A2:A4)", "Final; 5; 6; 7; =SUM(A2:A3)")
     == "input A1, input A2, input A3, input A4, logic A5"
 }

@@ -14,13 +14,18 @@ pub fn Alignment.rename_columns(
 
   blind = copy self
   @add_renames(:columns, renames)
-  var changed = @changed_formulas(before, after).size
+
+  // Where no row has come, gone or moved, any other pairing would need one to.
+  doubted = Set.of(renames.keys().filter(sheet => @paired_lines(sheet, :rows).count_changes() > 0))
+  if doubted.is_empty() { return }
 
   // Rows of formulas are put right first, and then the rows that they read.
-  var other = copy self
+  var other = copy self, changed = @changed_formulas(before, after).size
   for _ in 0..2 {
-    if changed == 0 { return }
-    other.match_look_alikes(before, after, blind, renames, flagged)
+    if changed == 0 or not other.match_look_alikes(before, after, blind, doubted, flagged) {
+      return
+    }
+
     count = other.changed_formulas(before, after).size
     if count < changed {
       self = copy other
@@ -29,20 +34,21 @@ pub fn Alignment.rename_columns(
   }
 }
 
-// Only rows that looked the same in `blind` change partners.
+// Only rows that looked the same in `blind` change partners. Returns whether any did.
 fn Alignment.match_look_alikes(
   edit self,
   before: Workbook,
   after: Workbook,
   blind: Alignment,
-  renames: Renames,
+  doubted: Set<Size>,
   flagged: Set<(Size, Line)>,
-) {
+) -> Bool {
   claim if (old self).covers(after, :rows) { @covers(after, :rows) }
 
   sightings = @sightings(before, after, :rows)
+  var has_changed = false
   for old_sheet, sheet in copy @sheets.forward {
-    if not renames.has(sheet) { continue }
+    if not doubted.has(sheet) { continue }
     seen = blind.lines_to_pair(before, after, old_sheet, sheet, :rows, [])
     (olds, news) = (seen.olds.map(line => line.looks()), seen.news.map(line => line.looks()))
     repeated = repeated_in(olds).union(repeated_in(news))
@@ -64,11 +70,15 @@ fn Alignment.match_look_alikes(
     rows = lines.map_of(:rows, lines.with_repeats_in_place(:rows, pairs))
 
     // A made-up move or deletion could excuse a formula that was edited.
-    is_simple = rows.pairing.forward.size >= current.forward.size and rows.moved.size <= map.moved.size
+    is_simple =
+      rows.pairing.forward.size >= current.forward.size and rows.moved.size <= map.moved.size
     if is_simple and not rows.pairing.backward.any((to, _) => flagged.has((sheet, to))) {
+      if rows.pairing.forward != map.pairing.forward { has_changed = true }
       @maps[(sheet, :rows)] = map.with_pairs(rows.pairing, map.twins)
     }
   }
+
+  has_changed
 }
 
 fn repeated_in(hashes: [u64]) -> Set<u64> {

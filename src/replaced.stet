@@ -181,7 +181,7 @@ fn has_kept_amounts(copies: Copies, from: Area, to: Area) -> Bool {
 data LeftOut { sheet: Size, lines: Span, is_past_end: Bool }
 
 // Searches just the sheets that have renames.
-fn left_out(copies: Copies, axis: Axis, renames: Renames) -> Set<LeftOut> {
+fn left_out(copies: Copies, axis: Axis, renames: Renames) -> List<LeftOut> {
   var found = Set<LeftOut>()
   for id, cell in copies.after.cells {
     for nth, reference in cell.references() {
@@ -199,10 +199,26 @@ fn left_out(copies: Copies, axis: Axis, renames: Renames) -> Set<LeftOut> {
     }
   }
 
-  found
+  joined(found.keys())
 }
 
-fn lines_of(flags: Set<LeftOut>) -> Set<(Size, Line)> {
+// Running totals can each leave out the rest of one long block, so flags that overlap are joined.
+fn joined(flags: [LeftOut]) -> List<LeftOut> {
+  var blocks = List<LeftOut>()
+  for flag in flags.sorted_by(each => (each.sheet, each.is_past_end, each.lines.first)) {
+    if edit blocks.last() is some(block)
+        and (block.sheet, block.is_past_end) == (flag.sheet, flag.is_past_end)
+        and block.lines.has(flag.lines.first) {
+      block.lines.last = max(block.lines.last, flag.lines.last)
+    } else {
+      blocks.push(flag)
+    }
+  }
+
+  blocks
+}
+
+fn lines_of(flags: [LeftOut]) -> Set<(Size, Line)> {
   var found = Set<(Size, Line)>()
   for LeftOut { sheet, lines, .. } in flags {
     for line in lines.first..=lines.last { _ = found.add((sheet, line)) }

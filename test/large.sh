@@ -92,6 +92,38 @@ compare raised
 expect_no_layout_but ''
 expect_line '180,000 findings. 0 formulas only followed moved cells.'
 
+# The amounts are all retyped under a new heading. Then 30,000 rows are added, whose running totals
+# are each flagged for the rest.
+draft() {
+  seq 2 "$2" | awk -v heading="$1" -v extra="$3" 'BEGIN { printf "A1 Item\nB1 %s\nC1 So far\n", heading }
+  { printf "A%d item %d\nB%d %d\nC%d =SUM($B$2:B%d)\n", $1, $1, $1, $1 + extra, $1, $1 }
+  END { printf "A%d Total\nB%d =SUM(B2:B%d)\n", NR + 2, NR + 2, NR + 1 }'
+}
+
+draft Draft 30000 0 > old
+draft Final 30000 500000 > final
+compare final
+expect_no_layout_but ''
+expect_line '30,000 findings. 0 formulas only followed moved cells.'
+
+draft Final 60000 500000 > longer
+compare longer
+expect_no_layout_but '  rows 30001 to 60000 (item 30001 to item 60000) inserted'
+
+# Every row has a new label and new amounts. Each is read by the next, and the last by the total.
+chain() {
+  seq 1 10000 | awk -v label="$1" -v extra="$2" 'BEGIN { print "A1 Item\nB1 In\nC1 Out\nD1 Left" }
+  { printf "A%d %s %d\nB%d %d\nC%d %d\n", NR + 1, label, NR, NR + 1, NR + extra, NR + 1, extra - NR }
+  { printf "D%d =D%d+B%d-C%d\n", NR + 1, NR, NR + 1, NR + 1 }
+  END { printf "A%d Total\nD%d =D%d\n", NR + 2, NR + 2, NR + 1 }'
+}
+
+chain item 0 > old
+chain line 500000 > renamed
+compare renamed
+expect_no_layout_but ''
+expect_line '30,000 findings. 0 formulas only followed moved cells.'
+
 # The far corner of a sheet costs no more than the near one.
 printf 'A1 Total\nB1 =SUM(C:XFD)\nXFD1048576 1\n' > old
 printf 'A1 Total\nB1 =SUM(C:XFD)\nXFD1048576 2\n' > corner

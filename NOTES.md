@@ -2,6 +2,8 @@
 
 ## Open questions
 - Should one round number in every month count as one match? If Sales' Rent is given Ops' old Rent, more than half of a row's numbers turn up in a row with the same label, so a move shows, and can be reported though nothing moved. Subtotals usually hold such rows in place, but a sheet may have none.
+- Should a renamed and retyped column be recognized if a new one is inserted right beside it? The rule needs as many inserted as deleted, so Draft is still called deleted where Final and Notes take its place, though it stayed where it was.
+- Should a renamed and retyped column be recognized if it was already beside a range, and outside it? As a new column it's flagged there, so it stays deleted and inserted. That's so of a Budget column next to the months, and of a month that a running total stops short of.
 
 ## Rules that must always hold
 1. A formula whose references only followed moved cells is never called changed.
@@ -19,11 +21,15 @@
 13. If two copies differ only in their numbers, no label is reported as changed.
 14. A few numbers that match by chance never make a row or column move, appear or disappear on a sheet whose layout is as it was.
 15. A move that shows in the listings is still followed, and a formula that only followed it is never called changed.
+16. If a column stays in its place with amounts in the same rows, a new heading and new numbers don't make it deleted and inserted, unless a range beside it would then be flagged, or other columns came or went right beside it.
+17. In such a column, an edited formula is changed logic, and one that's typed over is reported as that.
+18. A row or column that would be flagged as left out of a range isn't taken for renamed because of its place, unless a formula that read the old row alone shows that it isn't new.
 
 Different histories can leave the same two listings, so these rules go by the simplest one:
 - A formula that followed a traceless exchange of identical rows is called changed.
 - Any other move that leaves no trace looks like an edit of the range that followed it, and is called one. That's so if the range ends on a blank row and no row passed any but blank ones, or if none of the range's old rows is left in it.
 - A row that's deleted, with another inserted in its place that has the same numbers (or, like it, none) or mostly the same formulas, is taken to have been renamed. So it isn't flagged as inserted.
+- So is a row that a formula reads as it read the old one, and a column that meets README.md's rule for a new heading.
 
 ## Other rules
 Listings
@@ -45,6 +51,12 @@ Alignment
 - For that rule, a text in an inserted or deleted column isn't a row's label, and moving a column renames no row. Columns go likewise.
 - For README.md's rule that a few matches are no evidence, a column's other texts show a move as its numbers do. Numbers don't show one that would call more texts changed, and those in deleted rows aren't counted if fewer rows are left.
 - For that rule, a change of layout has been followed if a formula broke to `#REF!` by it, or if it leaves more formulas unchanged than it calls changed. Only those that fare differently without it count.
+- For README.md's rules about a new heading or label, lines are in the same place if they're between the same two lines that aren't listed as moved. Blank lines don't count.
+- Of columns side by side, each is judged by itself, but all those that a range is flagged for stay inserted. A formula that broke because its rows were deleted shows nothing about a column, and nor does a range that was also cut short of other columns, or extended over them, where none has moved.
+- Once a column is renamed, rows that differ only in that column are paired again, if that calls fewer formulas changed, needs no more rows inserted, deleted or moved, and leaves every flagged row inserted.
+- Where several rows were deleted or inserted together, a new row is in an old one's place if it's as far from the top of its block, or from the bottom.
+- A formula reads the new row "in the same way" if its logic is the same, and that reference has the same columns. A run of sheets doesn't count, since deleting a row on one of them doesn't break it.
+- A row isn't renamed by that rule if a new row beyond it would then no longer be flagged at a range's edge.
 - Cells that were cut and pasted apart from their rows are recognized if they landed on blank cells and a formula followed them. Otherwise they're reported as removed, added or changed. A reference can follow any part of a block that's recognized, even a blank part.
 - A moved row that has its old number is listed as "row 2 (Power) kept its place while others moved past it", and a block as having "kept their places while others moved past them". Columns go likewise.
 - Changes of layout alone aren't findings, and exit with 0.

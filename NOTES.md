@@ -51,9 +51,9 @@ Alignment
 - For that rule, a text in an inserted or deleted column isn't a row's label, and moving a column renames no row. Columns go likewise.
 - For README.md's rule that a few matches are no evidence, a column's other texts show a move as its numbers do. Numbers don't show one that would call more texts changed, and those in deleted rows aren't counted if fewer rows are left.
 - For that rule, a change of layout has been followed if a formula broke to `#REF!` by it, or if it leaves more formulas unchanged than it calls changed. Only those that fare differently without it count.
-- For README.md's rules about a new heading or label, lines are in the same place if they're between the same two lines that aren't listed as moved. Blank lines don't count.
+- For README.md's rules about a new heading or label, lines are in the same place if they're between the same two lines that aren't listed as moved. Blank lines don't count. Neither rule applies to a sheet that differs only in its numbers.
 - Of columns side by side, each is judged by itself, but all those that a range is flagged for stay inserted. A formula that broke because its rows were deleted shows nothing about a column, and nor does a range that was also cut short of other columns, or extended over them, where none has moved.
-- Once a column is renamed, rows that differ only in that column are paired again, if that calls fewer formulas changed, needs no more rows inserted, deleted or moved, and leaves every flagged row inserted.
+- Once a column is renamed, rows that differ only in that column are paired again, if that calls fewer formulas changed, needs no more rows inserted, deleted or moved, and leaves every flagged row inserted, unless it holds just what an old one did.
 - Where several rows were deleted or inserted together, a new row is in an old one's place if it's as far from the top of its block, or from the bottom.
 - A formula reads the new row "in the same way" if its logic is the same, and that reference has the same columns. A run of sheets doesn't count, since deleting a row on one of them doesn't break it.
 - A row isn't renamed by that rule if a new row beyond it would then no longer be flagged at a range's edge.

@@ -2,7 +2,8 @@
 // blindly. So they get a second look once it turns out to have been renamed.
 part of alignment
 
-// The new rows that are `flagged` for being left out of a range stay inserted.
+// A new row that's `flagged` for being left out of a range stays inserted, unless it holds just
+// what an old one did.
 pub fn Alignment.rename_columns(
   edit self,
   before: Workbook,
@@ -67,12 +68,18 @@ fn Alignment.match_look_alikes(
     }
 
     for from, to in current.forward { pairs.link_if_free(from, to) }
-    rows = lines.map_of(:rows, lines.with_repeats_in_place(:rows, pairs))
+    pairs = lines.with_repeats_in_place(:rows, pairs)
+    rows = lines.map_of(:rows, pairs)
 
     // A made-up move or deletion could excuse a formula that was edited.
     is_simple =
-      rows.pairing.forward.size >= current.forward.size and rows.moved.size <= map.moved.size
-    if is_simple and not rows.pairing.backward.any((to, _) => flagged.has((sheet, to))) {
+      pairs.forward.size >= current.forward.size and rows.count_changes() <= map.count_changes()
+    hides_flag = pairs.forward.any((from, to) => {
+      flagged.has((sheet, lines.new_lines[to]))
+        and lines.olds[from].content != lines.news[to].content
+    })
+
+    if is_simple and not hides_flag {
       if rows.pairing.forward != map.pairing.forward { has_changed = true }
       @maps[(sheet, :rows)] = map.with_pairs(rows.pairing, map.twins)
     }

@@ -33,9 +33,35 @@ pub fn pair_renamed(edit copies: Copies) {
   }
 }
 
+// Nothing was renamed on a sheet that differs only in its numbers, whatever has been guessed of it.
+fn replacements_on(copies: Copies, old_sheet: Size, sheet: Size, axis: Axis) -> List<Replacement> {
+  map = copies.alignment.paired_lines(sheet, axis)
+  if map.pairing.forward.size == map.before.used.size { return [] }
+  if differ_only_in_numbers(copies.before.cells_on(old_sheet), copies.after.cells_on(sheet)) {
+    return []
+  }
+
+  map.replacements()
+}
+
+fn differ_only_in_numbers(olds: [Cell], news: [Cell]) -> Bool {
+  if olds.size != news.size { return false }
+  for nth, was in olds {
+    now = news[nth]
+    is_alike = was.looks_like(now) or (is_typed_number(was) and is_typed_number(now))
+    if not is_alike or (was.place.row, was.place.column) != (now.place.row, now.place.column) {
+      return false
+    }
+  }
+
+  true
+}
+
+fn is_typed_number(cell: Cell) -> Bool { not cell.is_text() and not cell.has_logic() }
+
 // A new item often takes an old one's place, so a row is only renamed if a formula still reads it.
 fn renamed_rows(copies: Copies) -> Renames {
-  renames = rows_still_read(copies, rows_in_place(copies.alignment))
+  renames = rows_still_read(copies, rows_in_place(copies))
   if renames.is_empty() { return renames }
 
   // A renamed row is an old one, so a new row beyond it would no longer be at a range's edge.
@@ -61,10 +87,10 @@ fn renamed_rows(copies: Copies) -> Renames {
 data RowPair { sheet: Size, from: Line, to: Line }
 
 // Returns each deleted row with the inserted one in its place, counting from above and from below.
-fn rows_in_place(guess: Alignment) -> Set<RowPair> {
+fn rows_in_place(copies: Copies) -> Set<RowPair> {
   var found = Set<RowPair>()
-  for _, sheet in guess.sheets.forward {
-    for Replacement { olds, news } in guess.paired_lines(sheet, :rows).replacements() {
+  for old_sheet, sheet in copies.alignment.sheets.forward {
+    for Replacement { olds, news } in replacements_on(copies, old_sheet, sheet, :rows) {
       for nth in 0..min(olds.size, news.size) {
         _ = found.add(RowPair { sheet, from: olds[nth], to: news[nth] })
         (from, to) = (olds[olds.size - 1 - nth], news[news.size - 1 - nth])
@@ -133,7 +159,7 @@ fn row_read_alone(guess: Alignment, was: Reference, now: Reference) -> RowPair? 
 fn renamed_columns(copies: Copies) -> Renames {
   var renames = Renames()
   for old_sheet, sheet in copies.alignment.sheets.forward {
-    for place in copies.alignment.paired_lines(sheet, :columns).replacements() {
+    for place in replacements_on(copies, old_sheet, sheet, :columns) {
       if place.olds.size != place.news.size { continue }
       for nth, from in place.olds {
         if has_kept_amounts(copies, column_on(old_sheet, from), column_on(sheet, place.news[nth])) {
@@ -273,7 +299,13 @@ fn cut_off(guess: Alignment, renamed: Alignment, from: Area, to: Area) -> List<A
   (before, after) = (from.columns, to.columns)
   guessed = guess.paired_lines(to.sheet, :columns)
   paired = renamed.paired_lines(to.sheet, :columns)
-  lost = paired.lost(before, after, address.last_column)
+  var lost = paired.lost(before, after, address.last_column)
+
+  // A move may since have brought the column that replaced an end back inside the range.
+  ends = [before.first, before.last].filter(
+    end => guessed.is_deleted(end) and not paired.fits_end(end, after)
+  )
+  if not ends.is_empty() and not renamed.follows(from, to) { lost += ends.map(Span.of_line) }
   if lost.is_empty() or not guess.follows(from, to) { return [] }
 
   // Unless a move did it, a range that has gained or lost other columns was edited.

@@ -176,3 +176,19 @@ test "a row isn't renamed if a new one beyond it would then no longer be flagged
   expect compared("Rate|3; a|1; b|2; t|=SUM(B2:B3)|=B1", "x|5; Fee|4; a|1; b|2; t|=SUM(B3:B4)|=B2")
     == "old row 1 (Rate) deleted, rows 1 to 2 (x to Fee) inserted"
 }
+
+// The drawn tests found these beyond the gate's seeds.
+test "a range that lost its end has shrunk, even if a move then brought the new column into it" {
+  expect compared(
+    "h|a|b|c|d|e; r|1|2|3|4|5; s|6|7|8|9|10; t|=SUM(C2:E3)",
+    "h|a|b|new|e|c; r|1|2|11|5|3; s|6|7|12|10|8; t|=SUM(C2:F3)",
+  ) == "old column E (d) deleted, old column D (c) moved to column F, column D (new) inserted"
+}
+
+test "a sum with no label isn't called changed because another was moved next to it" {
+  said = compared(
+    "h|Draft; a|1; b|2; |=SUM(B2:B3); c|3; d|4; |=SUM(B5:B6); e|5; f|6; |=SUM(B8:B9)",
+    "h|Final; a|11; b|12; c|13; d|14; |=SUM(B2:B3); |=SUM(B4:B5); e|15; f|16; |=SUM(B8:B9)",
+  )
+  expect said.starts_with("old row 4 moved to row 6, input") and not said.contains("logic")
+}

@@ -236,7 +236,8 @@ test "a month with no heading is still followed if it's moved, and less than hal
 // Each cell of a small grid is blank, one of a few texts, a formula, or one of a few numbers.
 test "if two copies differ only in their numbers, no text is called changed" {
   // In seed 8317, a wrong guess at the rows bears out one at the columns.
-  var rng = random.new(if each(true, false) { each(0..seeds) } else { 8317 })
+  // In seed 1308, one leaves a column deleted, and another inserted in its place.
+  var rng = random.new(if each(true, false) { each(0..seeds) } else { each(8317, 1308) })
   var grids: List<Text> = ["", ""]
   (height, width) = (rng.between(2, 7), rng.between(4, 9))
   has_one_amount = each(true, false)

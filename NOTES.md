@@ -29,7 +29,7 @@ Different histories can leave the same two listings, so these rules go by the si
 - A formula that followed a traceless exchange of identical rows is called changed.
 - Any other move that leaves no trace looks like an edit of the range that followed it, and is called one. That's so if the range ends on a blank row and no row passed any but blank ones, or if none of the range's old rows is left in it.
 - A row that's deleted, with another inserted in its place that has the same numbers (or, like it, none) or mostly the same formulas, is taken to have been renamed. So it isn't flagged as inserted.
-- So is a row that a formula reads as it read the old one, and a column that meets README.md's rule for a new heading.
+- So is a row that a formula reads as it read the old one, and a column that meets README.md's rule for a new heading. If that column was moved before it was replaced, a range that ended on it may be called changed.
 
 ## Other rules
 Listings

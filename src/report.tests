@@ -49,9 +49,11 @@ test "only what broke is called changed after labeled lines are filled in and de
   set_time_limit(120s)
 
   // Seed 1383 empties a range by a move and deletions, and 19922 deletes one of two Subtotals.
-  (seed, style, steps) = match each(0..3) {
+  // Seed 3225 moves a range's end, and then replaces it.
+  (seed, style, steps) = match each(0..4) {
     0 => (each(0..seeds), each(Style.all), shifts + each(deletions, deletions + fills))
     1 => (1383, Style.scattered, shifts + [:delete(:rows)])
+    2 => (3225, Style.scattered, shifts + deletions + fills)
     else => (19922, Style.budget, shifts + deletions)
   }
 
@@ -60,12 +62,16 @@ test "only what broke is called changed after labeled lines are filled in and de
 
   // A column that really was replaced may be shown as renamed and retyped.
   var changes = trial.changes()
-  for name in trial.cells_of_replacing_columns() { _ = changes.swap_remove(name) }
+  real = trial.real_changes()
+  for name in trial.cells_of_replacing_columns() + trial.ranges_with_replaced_ends() {
+    if not real.has(name) { _ = changes.swap_remove(name) }
+  }
+
   if trial.has_traceless_move() and trial.has_deleted_a_namesake() {
     // The Subtotal that's left may fit the deleted one's range better than it fits its own.
-    expect changes.size <= trial.real_changes().size
+    expect changes.size <= real.size
   } else {
-    expect changes == trial.real_changes()
+    expect changes == real
   }
 }
 

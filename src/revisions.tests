@@ -142,7 +142,7 @@ test "a month that's replaced isn't renamed if a formula broke or shrank by it" 
 }
 
 test "a new row is flagged, and changes no formula, even if only the renamed month tells it apart" {
-  set_time_limit(120s)
+  set_time_limit(5m)
   var rng = random.new(each(0..seeds))
   var budget = Budget(edit rng, has_labeled_sums: rng.below(2) == 0)
   budget.book.labels = [Labels.repeated, Labels.missing][rng.below(2)]

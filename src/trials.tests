@@ -297,6 +297,23 @@ pub fn Trial.cells_of_replacing_columns(self) -> List<Text> {
     .map(spot => @after.name(spot))
 }
 
+// Returns the formulas whose range took in or lost old columns as its end was moved, where that end
+// was then deleted and a column inserted. If that one is taken for the end, no move has left a
+// trace.
+pub fn Trial.ranges_with_replaced_ends(self) -> List<Text> {
+  @before.formula_spots()
+    .filter(spot => {
+      ([:range(a, b)], [:range(c, d)]) =
+        (@before.terms_at(spot), @after.terms_at(spot)) else return false
+      has_lost_an_end = not @survives(:columns, a.column) or not @survives(:columns, b.column)
+      has_lost_an_end
+        and @after.lines_with(:columns, c.column).any(id => not @survives(:columns, id))
+        and @survivors(:columns, @before.between(:columns, a, b))
+          != @survivors(:columns, @after.between(:columns, c, d))
+    })
+    .map(spot => @after.name(spot))
+}
+
 fn has_no_numbers(line: List<Value>) -> Bool { not line.any(value => value is :number(_)) }
 fn has_formulas(line: List<Value>) -> Bool { line.any(value => value is :formula(_, _)) }
 

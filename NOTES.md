@@ -1,15 +1,13 @@
 # Notes
 
 ## Open questions
-- Should one round number in every month count as one match? If Sales' Rent is given Ops' old Rent, more than half of a row's numbers turn up in a row with the same label, so a move shows, and can be reported though nothing moved. Subtotals usually hold such rows in place, but a sheet may have none.
-- Should a renamed and retyped column be recognized if a new one is inserted right beside it? The rule needs as many inserted as deleted, so Draft is still called deleted where Final and Notes take its place, though it stayed where it was.
-- Should a renamed and retyped column be recognized if it was already beside a range, and outside it? As a new column it's flagged there, so it stays deleted and inserted. That's so of a Budget column next to the months, and of a month that a running total stops short of.
+- Is this how a total should show the small changes that reach it? Leaving them out there would break rules 5, 10 and 12, since they can move it by any amount. So it isn't told "none of the findings", and `--explain` gives them one share between them. They still have no number, and don't affect the exit code. The other way is to keep them as findings wherever they reach a total that's named.
 
 ## Rules that must always hold
 1. A formula whose references only followed moved cells is never called changed.
 2. A sum that leaves out a row inserted at the edge of its range is always flagged, on whichever of its sheets that happens.
 3. Each old row pairs with at most one new row, and each new row with at most one old row. So do columns and sheets.
-4. No edit is hidden: every cell that differs from its partner, or has none, is in the report.
+4. No edit is hidden: every cell that differs from its partner, or has none, is in the report. A small change that I asked to ignore is only counted there.
 5. If I'm told that none of the findings can reach my total, then it comes to the same in both copies, even where spilled cells aren't listed.
 6. A listing that can't be read is refused, with its line number. No cell is skipped, and no reference in a formula.
 7. A range that takes in an old row, column or sheet, or loses one that's still there, is always a finding, unless it followed cells that were pasted there.
@@ -24,6 +22,10 @@
 16. If a column stays in its place with amounts in the same rows, a new heading and new numbers don't make it deleted and inserted, unless a range beside it would then be flagged, or other columns came or went right beside it.
 17. In such a column, an edited formula is changed logic, and one that's typed over is reported as that.
 18. A row or column that would be flagged as left out of a range isn't taken for renamed because of its place, unless a formula that read the old row alone shows that it isn't new.
+19. A change of `--ignore-below`'s AMOUNT or more is never ignored, and nor is anything but a change from one plain number to another.
+20. That option never changes how sheets, rows and columns are paired, and without it no change is small.
+
+For rules 5 and 12, a small change that's ignored still counts as a finding.
 
 Different histories can leave the same two listings, so these rules go by the simplest one:
 - A formula that followed a traceless exchange of identical rows is called changed.
@@ -67,6 +69,12 @@ Edits
 - A value that becomes a formula is changed logic. So is a reference that broke because its cell was deleted.
 - An open range such as `B2:B` is shown in that form. `B1:B` follows its first row, unlike `B:B`. One that no longer runs to the end hasn't followed, and nor has a shorter range that's made open.
 - A reference to a sheet that isn't listed is compared as it's written.
+
+Small changes
+- Numbers are compared with all their digits, however many there are and whatever their exponents.
+- AMOUNT may be spelled in any way that a listing's number may, such as `+.5`, `1E-2` or `-0`, but with no spaces around it. With 0, nothing is small.
+- Under "What can reach", small changes are only mentioned in place of "none of the findings".
+- The small changes that can reach a cell are one step, which comes after all the findings. If it's joined to those before it, their share is for "[1] and small changes together".
 
 Runs of sheets
 - If an end of a run isn't listed, it's compared as it's written, and the run is just its other end.

@@ -60,7 +60,7 @@ test "only what broke is called changed after labeled lines are filled in and de
   trial = Trial(seed, style, :unique, steps)
   if trial.may_seem_renamed() { return }
 
-  // A column that really was replaced may be shown as renamed and retyped.
+  // A new column that the listings show in a deleted one's place may be taken for it, retyped.
   var changes = trial.changes()
   real = trial.real_changes()
   for name in trial.cells_of_replacing_columns() + trial.ranges_with_replaced_ends() {

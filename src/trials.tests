@@ -287,31 +287,79 @@ pub fn Trial.may_seem_renamed(self) -> Bool {
   false
 }
 
-// Returns the cells of the columns that were inserted on a sheet where another was deleted.
+// Returns each deleted column with each new one that the listings show in its place. That's so if
+// taking the two for one column leaves more columns in order, so that it needs no move.
+fn Trial.replaced_columns(self) -> List<(Int, Int)> {
+  var pairs = List<(Int, Int)>()
+  for sheet in 0..@after.sheets.size {
+    olds = @before.sheets[sheet].columns.filter(id => @before.is_used(:columns, id))
+    news = @after.sheets[sheet].columns.filter(id => @after.is_used(:columns, id))
+    for was in olds.filter(id => not news.has(id)) {
+      for now in news.filter(id => not olds.has(id)) {
+        renamed = olds.map(id => if id == was { now } else { id })
+        if count_in_order(renamed, news) > count_in_order(olds, news) { pairs.push((was, now)) }
+      }
+    }
+  }
+
+  pairs
+}
+
+// The most lines that can have stayed in their places.
+fn count_in_order(olds: [Int], news: [Int]) -> Int {
+  var most = List.filled(olds.size + 1, List.filled(news.size + 1, 0))
+  for from, was in olds {
+    for to, now in news {
+      most[from + 1][to + 1] = if was == now {
+        most[from][to] + 1
+      } else {
+        max(most[from][to + 1], most[from + 1][to])
+      }
+    }
+  }
+
+  most[olds.size][news.size]
+}
+
+// Returns the cells of the new columns that the listings show in a deleted one's place.
 pub fn Trial.cells_of_replacing_columns(self) -> List<Text> {
-  @after.cells.keys()
-    .filter(spot => {
-      sheet = @after.sheet_of(:columns, spot.column) else panic("the column has this cell")
-      not @survives(:columns, spot.column) and not @unpaired(@before, sheet, :columns).is_empty()
-    })
-    .map(spot => @after.name(spot))
+  replacing = @replaced_columns().map(((_, now)) => now)
+  @after.cells.keys().filter(spot => replacing.has(spot.column)).map(spot => @after.name(spot))
 }
 
 // Returns the formulas whose range took in or lost old columns as its end was moved, where that end
-// was then deleted and a column inserted. If that one is taken for the end, no move has left a
-// trace.
+// was then deleted and the listings show a new column in its place. If that one is taken for the
+// end, no move has left a trace.
 pub fn Trial.ranges_with_replaced_ends(self) -> List<Text> {
+  replaced = @replaced_columns().map(((was, _)) => was)
   @before.formula_spots()
     .filter(spot => {
       ([:range(a, b)], [:range(c, d)]) =
         (@before.terms_at(spot), @after.terms_at(spot)) else return false
-      has_lost_an_end = not @survives(:columns, a.column) or not @survives(:columns, b.column)
-      has_lost_an_end
-        and @after.lines_with(:columns, c.column).any(id => not @survives(:columns, id))
+      (replaced.has(a.column) or replaced.has(b.column))
         and @survivors(:columns, @before.between(:columns, a, b))
           != @survivors(:columns, @after.between(:columns, c, d))
     })
     .map(spot => @after.name(spot))
+}
+
+test "only a column in a deleted one's place is let off" {
+  var rng = random.new(1)
+  var before = Book { labels: :unique }
+  before.add_sheet("Data")
+  for at in 1..=4 {
+    column = before.insert_blank(0, :columns, at)
+    before.add_label(edit rng, Spot { row: 0, column }, column)
+  }
+
+  // Column C is deleted.
+  var after = before
+  after.delete(:columns, before.sheets[0].columns[2])
+  at = each(1..=4)
+  column = after.insert_blank(0, :columns, at)
+  after.add_label(edit rng, Spot { row: 0, column }, column)
+  expect Trial.of(before, after).cells_of_replacing_columns().join(" ")
+    == if at == 2 { "Data!C1" } else { "" }
 }
 
 fn has_no_numbers(line: List<Value>) -> Bool { not line.any(value => value is :number(_)) }

@@ -129,7 +129,12 @@ pub fn link_of(copies: Copies, finding: Finding, total: Total, trace: Trace) -> 
 // A formula that a total can't be traced through.
 pub type Obstacle = blind_spot(new_id: Size) | spill(new_id: Size) | old_spill(old_id: Size)
 
-pub type Verdict = untraceable(List<Obstacle>) | reached | reshuffled(new_id: Size) | safe
+pub type Verdict =
+  | untraceable(List<Obstacle>)
+  | reached
+  | reshuffled(new_id: Size)
+  | reached_by_small_changes(count: Int)
+  | safe
 
 // Whether a cell and its partner don't spill, and read no blank cell that another may spill into.
 spec fn is_free_of_spills(copies: Copies, new_id: Size) -> Bool {
@@ -210,8 +215,16 @@ spec fn is_worked_out_alike(copies: Copies, new_id: Size, traced: Map<Size, Link
     }
 }
 
-pub fn verdict(copies: Copies, findings: [Finding], total: Total, trace: Trace) -> Verdict {
-  proved require accounts_for_all(copies, findings) and reach.is_complete(copies, total.ids, trace)
+// The `small` changes aren't findings, and yet they can move a total by any amount.
+pub fn verdict(
+  copies: Copies,
+  findings: [Finding],
+  small: [Finding],
+  total: Total,
+  trace: Trace,
+) -> Verdict {
+  proved require accounts_for_all(copies, findings + small)
+  proved require reach.is_complete(copies, total.ids, trace)
 
   // The harm: "none of the findings" is only said of a total that's the same calculation, all the
   // way down to the same typed values.
@@ -231,10 +244,16 @@ pub fn verdict(copies: Copies, findings: [Finding], total: Total, trace: Trace) 
   if not found.is_empty() { return :untraceable(found) }
   if is_reached(copies, findings, total, trace) { return :reached }
   if first_reshuffled(copies, traced) is some(id) { return :reshuffled(id) }
+  if is_reached(copies, small, total, trace) {
+    return :reached_by_small_changes(
+      small.count(each => link_of(copies, each, total, trace) is not none)
+    )
+  }
+
   prove every id, _ in trace.links {
     if copies.alignment.has_no_pastes() { is_worked_out_alike(copies, id, trace.links) }
   } by {
-    untouched_is_alike(copies, findings, trace, id)
+    untouched_is_alike(copies, findings + small, trace, id)
   }
 
   :safe
@@ -271,7 +290,7 @@ spec fn keeps_layout(copies: Copies, new_id: Size) -> Bool {
   }
 }
 
-// No finding may be about any of the cells.
+// No finding may be about any of the cells, though a number among them may have a small change.
 fn first_reshuffled(copies: Copies, new_ids: [Size]) -> Size? {
   claim if result is none and copies.alignment.has_no_pastes() {
     every id in new_ids { keeps_layout(copies, id) }
@@ -279,7 +298,9 @@ fn first_reshuffled(copies: Copies, new_ids: [Size]) -> Size? {
 
   for id in new_ids {
     was = copies.before.cells[copies.old_id(id) else panic("an added cell is a finding")]
-    if warnings.reads_reshuffled_range(copies.alignment, was, copies.after.cells[id]) { return id }
+    now = copies.after.cells[id]
+    if now.content is :number(_) { continue }
+    if warnings.reads_reshuffled_range(copies.alignment, was, now) { return id }
   }
 
   none

@@ -6,6 +6,7 @@ import printf
 import unicode
 import ./address { Area, Span }
 import ./amounts { Accountant }
+import ./decimals { Number }
 import ./edits { CellId, Copies }
 import ./evaluation { Fault }
 import ./findings { Finding, Obstacle, find_all, link_of, section_of, verdict }
@@ -13,6 +14,7 @@ import ./layout
 import ./names { Names }
 import ./reach { Link, Trace }
 import ./real { cents_text }
+import ./small_changes { Sifted, is_small, sift }
 import ./totals { Total }
 import ./warnings { Warning }
 import ./workbook { Cell }
@@ -24,12 +26,19 @@ pub data Report { text: Text, has_findings: Bool }
 
 type Writer { copies: read Copies, old_names: Names, new_names: Names, text: Text = "" }
 
-pub fn write(copies: Copies, named_totals: [Total], with_amounts: Bool = false) -> Report {
+pub fn write(
+  copies: Copies,
+  named_totals: [Total],
+  with_amounts: Bool = false,
+  ignore_below: Number? = none,
+) -> Report {
   // The exit code goes by this.
-  claim result.has_findings == not find_all(copies).is_empty()
+  claim result.has_findings
+    == any each in find_all(copies) { not is_small(copies, each, ignore_below) }
 
   var writer = Writer { copies, old_names: Names(copies.before), new_names: Names(copies.after) }
-  found = find_all(copies).sorted_by(finding => writer.reading_order(finding))
+  in_order = find_all(copies).sorted_by(finding => writer.reading_order(finding))
+  Sifted { findings: found, small } = sift(copies, in_order, ignore_below)
 
   for index, line in layout.describe(copies, writer.old_names, writer.new_names) {
     if index == 0 { writer.start_section("Layout") }
@@ -47,16 +56,19 @@ pub fn write(copies: Copies, named_totals: [Total], with_amounts: Bool = false) 
 
   var accountant: Accountant? = if with_amounts { Accountant(copies, found) } else { none }
   for total in named_totals {
-    writer.add_total(total, found)
+    writer.add_total(total, found, small)
     if edit accountant is some(each) { writer.add_amounts(total, found, edit each) }
   }
 
   shifted = count_shifted(copies).with_noun("formula", "formulas")
+  ignored = if small.is_empty() { "" } else { " {small_count(small.size)} ignored." }
   writer.start_section(
-    "{found.size.with_noun("finding", "findings")}. {shifted} only followed moved cells."
+    "{found.size.with_noun("finding", "findings")}. {shifted} only followed moved cells.{ignored}"
   )
   Report { text: take writer.text, has_findings: not found.is_empty() }
 }
+
+fn small_count(count: Int) -> Text { count.with_noun("small change", "small changes") }
 
 // Counts the formulas that point at other addresses now, only because they followed their cells.
 fn count_shifted(copies: Copies) -> Int {
@@ -109,8 +121,8 @@ fn Writer.add_entry(edit self, index: Size, finding: Finding, details: [Text]) {
   for detail in details { @add_line(" ".repeat(number.size) + detail) }
 }
 
-fn Writer.add_total(edit self, total: Total, found: [Finding]) {
-  proved require findings.accounts_for_all(@copies, found)
+fn Writer.add_total(edit self, total: Total, found: [Finding], small: [Finding]) {
+  proved require findings.accounts_for_all(@copies, found + small)
   claim identical(@copies, old @copies)
 
   name = match (total.label, total.ids) {
@@ -126,12 +138,14 @@ fn Writer.add_total(edit self, total: Total, found: [Finding]) {
     @add_entry(index, finding, [@way_to_total(link, trace)])
   }
 
-  match verdict(@copies, found, total, trace) {
+  match verdict(@copies, found, small, total, trace) {
     :untraceable(causes) => @add_line("  Any edit may reach it: {@why_untraceable(causes)}.")
     :reached => {}
     :reshuffled(id) => @add_line(
       "  The new layout may reach it: {@new_names.address(id)} reads cells that changed places."
     )
+    :reached_by_small_changes(count) =>
+      @add_line("  It may have changed: {small_count(count)} can reach it.")
     :safe => @add_line("  none of the findings")
   }
 }

@@ -130,7 +130,7 @@ fn expect_safe_totals_to_agree(trial: Trial) {
   for id, cell in copies.after.cells {
     area = Area.of_place(cell.place)
     total = Total { area, label: none, ids: [id], scope: area }
-    if verdict(copies, found, total, reach.trace(copies, [id])) is not :safe { continue }
+    if verdict(copies, found, [], total, reach.trace(copies, [id])) is not :safe { continue }
     old_id = copies.old_id(id) else panic("an added cell is a finding")
     expect new_values.get(name_of(copies.after, id))
       == old_values.get(name_of(copies.before, old_id))

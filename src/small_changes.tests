@@ -1,0 +1,75 @@
+import ./grids { book }
+import ./report
+import ./totals
+
+// Returns the lines of a report that ignores changes below 1.
+fn reported(before: Str, after: Str, total: Str? = none) -> List<Text> {
+  copies = Copies(book(before), book(after))
+  named = if total is some(name) { totals.find(copies.after, name) } else { [] }
+  report.write(copies, named, ignore_below: Number.parse("1e0")).text
+    .lines()
+    .filter(line => not line.is_empty())
+    .map(line => Text(line.trim()))
+}
+
+test "a small change is only counted" {
+  expect reported("a|1.5; b|2; c|3", "a|1; b|3; c|3.999") == [
+    "Changed inputs",
+    "[1] B2 (b): 2 -> 3",
+    "1 finding. 0 formulas only followed moved cells. 2 small changes ignored.",
+  ]
+}
+
+test "nothing is small but a change from one plain number to another" {
+  (was, now) = each(
+    ("5", "'5"),
+    ("'5", "'5.1"),
+    ("5%", "5.1%"),
+    ("5", "=5"),
+    ("=5", "5.1"),
+    ("=4+1", "=4+1.1"),
+    ("=B1", "5"),
+    ("5", "=B1"),
+    ("=B1*1", "=B1*1.01"),
+    ("", "0"),
+    ("0", ""),
+  )
+  expect reported("a|5; b|{was}", "a|5; b|{now}").last()
+    == "1 finding. 0 formulas only followed moved cells."
+}
+
+test "a number that's only spelled differently isn't counted" {
+  expect reported("a|5", "a|5.0") == ["0 findings. 0 formulas only followed moved cells."]
+}
+
+test "a total that only small changes reach isn't called safe" {
+  before = "rate|0.2; a|1000; b|7; tax|=B1*B2; t|=B4+B3; u|=B2; v|3"
+  after = "rate|0.9; a|1000; b|7.5; tax|=B1*B2; t|=B4+B3; u|=B2; v|3.5"
+  (total, verdict) = each(
+    ("t", "It may have changed: 2 small changes can reach it."),
+    ("tax", "It may have changed: 1 small change can reach it."),
+    ("v", "It may have changed: 1 small change can reach it."),
+    ("u", "none of the findings"),
+  )
+  expect reported(before, after, total)[1..]
+    == [verdict, "0 findings. 0 formulas only followed moved cells. 3 small changes ignored."]
+}
+
+test "a total that a finding reaches lists just the findings" {
+  expect reported("a|1; b|2; t|=B1+B2", "a|1.5; b|9; t|=B1+B2", "t")[2..] == [
+    "What can reach B3 (t)",
+    "[1] B2 (b): 2 -> 9",
+    "through B3",
+    "1 finding. 0 formulas only followed moved cells. 1 small change ignored.",
+  ]
+}
+
+test "a small change hides no other reason why a total isn't safe" {
+  before = "a|1; b|2; c|3; d|4; t|=F(B1:B4)"
+  after = "a|1.5; c|3; b|2; d|4; t|=F(B1:B4)"
+  (function, verdict) = each(
+    ("SUMPRODUCT", "The new layout may reach it: B5 reads cells that changed places."),
+    ("RAND()*SUM", "Any edit may reach it: B5 uses RAND, which can't be traced."),
+  )
+  expect reported(before.replace("F", function), after.replace("F", function), "t").has(verdict)
+}

@@ -25,6 +25,7 @@ pub type Accountant {
   copies: read Copies,
   findings: [Finding],
   about: Map<CellId, List<Size>>,  // the indexes of each cell's findings
+  small: Map<Size, Finding>,       // the small changes, by new id
   omissions: Omissions,
   before: Calculator<Alone>,
   after: Calculator<Alone>,
@@ -32,13 +33,14 @@ pub type Accountant {
 }
 
 // The findings have to be in the report's order.
-pub fn Accountant.new(copies: Copies, found: [Finding]) -> Accountant {
+pub fn Accountant.new(copies: Copies, found: [Finding], small: [Finding]) -> Accountant {
   var about = Map<CellId, List<Size>>()
   for index, finding in found { about.get_or_insert(finding.cell(), []).push(index) }
   Accountant {
     copies,
     findings: found,
     about,
+    small: Map.of(small, each => (each.cell().id, each)),
     omissions: Omissions(copies, found),
     before: Calculator(Alone(copies.before, :before)),
     after: Calculator(Alone(copies.after, :after)),
@@ -57,7 +59,7 @@ pub fn Accountant.account(edit self, new_id: Size) -> Account {
   before = @old_amount(new_id)
   trace = reach.trace(@copies, [new_id])
   Account {
-    shares: shares.split(before, @carry_out(@reaching(trace), cell), after),
+    shares: shares.split(before, @carry_out(trace, cell), after),
     not_counted: @not_counted(trace, cell, after),
     before,
     after,
@@ -101,23 +103,33 @@ fn Accountant.section_and_row(self, finding: Finding) -> (Int, Size, Int) {
   (Int(section_of(finding)), place.sheet, place.row)
 }
 
-fn Accountant.carry_out(edit self, indexes: [Size], cell: CellId) -> List<Step> {
+// The small changes are the last step, since the others needn't lead to the new amount without
+// them.
+fn Accountant.carry_out(edit self, trace: Trace, cell: CellId) -> List<Step> {
   var steps = List<Step>()
+  indexes = @reaching(trace)
   for step in take @steps_of(indexes) {
-    @set_done(step, true)
-    figure: Integer? = @blend.value(cell).cents(cell) catch _ { none }
-    steps.push(Step { findings: step, figure })
+    for index in step { set_done(edit @blend, @findings[index], true) }
+    steps.push(Step { findings: step, figure: figure_of(edit @blend, cell) })
   }
 
-  @set_done(indexes, false)
+  small = trace.links.filter_map((id, _) => copy @small.get(id))
+  if not small.is_empty() {
+    for each in small { set_done(edit @blend, each, true) }
+    steps.push(Step { findings: [], is_small: true, figure: figure_of(edit @blend, cell) })
+  }
+
+  for index in indexes { set_done(edit @blend, @findings[index], false) }
+  for each in small { set_done(edit @blend, each, false) }
   steps
 }
 
-fn Accountant.set_done(edit self, indexes: [Size], is_done: Bool) {
-  for index in indexes {
-    finding = @findings[index]
-    @blend.change(finding.cell(), (edit blend) => blend.set_done(finding, is_done))
-  }
+fn set_done(edit calculator: Calculator<Blend>, finding: Finding, is_done: Bool) {
+  calculator.change(finding.cell(), (edit blend) => blend.set_done(finding, is_done))
+}
+
+fn figure_of(edit calculator: Calculator<Blend>, cell: CellId) -> Integer? {
+  calculator.value(cell).cents(cell) catch _ { none }
 }
 
 fn Accountant.not_counted(

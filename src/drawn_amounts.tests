@@ -4,6 +4,7 @@ import random
 import ./address { Area }
 import ./amounts { Accountant }
 import ./colleague { Book, Labels }
+import ./decimals { Number }
 import ./edits { CellId, Copies }
 import ./evaluation { Fault, Operand, Tally, Value }
 import ./findings { Finding, find_all, section_of }
@@ -11,6 +12,7 @@ import ./formula { Reference }
 import ./instructions
 import ./real { Real }
 import ./report
+import ./small_changes { Sifted, sift }
 import ./totals { Total }
 import ./trials { Style, Trial, every_step, name_of, seeds }
 import ./workbook { Workbook }
@@ -22,6 +24,11 @@ fn any_trial() -> Trial {
   var book = trials.draw(edit rng, style, Labels.all[seed % 3])
   if seed % 5 == 0 { book.add_spilling_formula(edit rng) }
   Trial.editing(edit rng, book, every_step, max_steps: 10)
+}
+
+// The colleague's numbers are mostly from 0 to 5, so some changes are below 3 and some aren't.
+fn any_limit() -> Number? {
+  if each(false, true) { Number.parse("3e0") } else { none }
 }
 
 fn in_report_order(copies: Copies) -> List<Finding> {
@@ -43,7 +50,7 @@ test "each amount is what the colleague's own copy comes to" {
   Trial { before, after, copies } = any_trial()
   (olds, news) = (cents_by_name(before) else return, cents_by_name(after) else return)
   found = in_report_order(copies)
-  var accountant = Accountant(copies, found)
+  var accountant = Accountant(copies, found, [])
   for id, cell in copies.after.cells {
     if cell.is_text() { continue }
     account = accountant.account(id) catch fault {
@@ -71,7 +78,7 @@ fn cents_in(word: Str) -> Integer {
 
 test "the printed shares add up, and the rest of the report is as it was" {
   set_time_limit(120s)
-  copies = any_trial().copies
+  (copies, limit) = (any_trial().copies, any_limit())
   named = List
     .filled_by(copies.after.cells.size, id => Size(id))
     .filter(id => copies.after.cells[id].has_logic())
@@ -80,9 +87,11 @@ test "the printed shares add up, and the rest of the report is as it was" {
       Total { area, label: none, ids: [id], scope: area }
     })
 
-  sections = report.write(copies, named, with_amounts: true).text.split_text("\n\n").list()
+  sections = report.write(copies, named, with_amounts: true, ignore_below: limit).text
+    .split_text("\n\n")
+    .list()
   expect sections.filter(section => not section.starts_with("Amount of ")).join("\n\n")
-    == report.write(copies, named).text
+    == report.write(copies, named, ignore_below: limit).text
 
   for index, section in sections {
     lines = section.lines()
@@ -92,7 +101,11 @@ test "the printed shares add up, and the rest of the report is as it was" {
     var figure = cents_in(was)
     for share in shares { figure = figure.add(cents_in(share.trim().cut(' ').0)) }
     expect figure == cents_in(now)
-    if not sections[index - 1].contains("\n  [") { expect shares.is_empty() and was == now }
+    is_reached = sections[index - 1].contains("\n  [")
+    if limit is none and not is_reached { expect shares.is_empty() and was == now }
+    if sections[index - 1].contains("none of the findings") {
+      expect shares.is_empty() and was == now
+    }
   }
 }
 
@@ -139,7 +152,8 @@ fn Model.feeds(self, source: Slot, reader: Slot) -> Bool {
     and covers(before, before.cells[id].references(), source.old_id)
 }
 
-fn Model.steps(self, total: Slot) -> List<List<Size>> {
+// The small changes are those from `first_small` on.
+fn Model.steps(self, total: Slot, first_small: Size) -> List<List<Size>> {
   var reached: List<Slot> = [total], done = 0
   while reached.get(done) is some(reader) {
     reached += @slots.filter(slot => @feeds(slot, reader) and not reached.has(slot))
@@ -152,7 +166,11 @@ fn Model.steps(self, total: Slot) -> List<List<Size>> {
     .sorted_by(index => @found[index] is not :edited(:added(_)))
     .group_by(index => {
       place = @copies.cell(@found[index].cell()).place
-      (section_of(@found[index]), place.sheet, place.row)
+      if index < first_small {
+        some((section_of(@found[index]), place.sheet, place.row))
+      } else {
+        none
+      }
     })
     .values()
 }
@@ -215,26 +233,31 @@ test "the shares are those of a plain model" {
   set_time_limit(120s)
   copies = any_trial().copies
   if not (copies.before.spilling.is_empty() and copies.after.spilling.is_empty()) { return }
-  found = in_report_order(copies)
-  var accountant = Accountant(copies, found), model = Model(copies, found)
+  Sifted { findings: listed, small } = sift(copies, in_report_order(copies), any_limit())
+  found = listed + small
+  var accountant = Accountant(copies, listed, small), model = Model(copies, found)
   for id, cell in copies.after.cells {
     if not cell.has_logic() { continue }
     account = accountant.account(id) catch _ { continue }
     total = Slot { old_id: copies.old_id(id), new_id: id }
     model.done = []
-    var expected = List<(Integer, List<Size>)>(), joined = List<Size>()
+    var expected = List<(Integer, List<Size>, Bool)>(), joined = List<Size>()
     var last = model.figure(total) else panic("the old amount is a number")
     expect last == account.before
-    for step in take model.steps(total) {
+    for step in take model.steps(total, listed.size) {
       model.done += step.map(index => found[index])
       joined += step
       figure = model.figure(total) else continue
-      if figure != last { expected.push((figure.sub(last), joined.sorted())) }
+      numbered = joined.filter(index => index < listed.size).sorted()
+      if figure != last {
+        expected.push((figure.sub(last), numbered, numbered.size < joined.size))
+      }
+
       (last, joined) = (figure, [])
     }
 
     expect joined.is_empty() and last == account.after
-    expect account.shares.map(share => (share.amount, share.findings))
-      == expected.sorted_by(((amount, _)) => -(amount.abs().to_float() else 0.0))
+    expect account.shares.map(share => (share.amount, share.findings, share.ends_small))
+      == expected.sorted_by(((amount, _, _)) => -(amount.abs().to_float() else 0.0))
   }
 }

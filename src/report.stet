@@ -14,6 +14,7 @@ import ./layout
 import ./names { Names }
 import ./reach { Link, Trace }
 import ./real { cents_text }
+import ./shares { Share }
 import ./small_changes { Sifted, is_small, sift }
 import ./totals { Total }
 import ./warnings { Warning }
@@ -54,7 +55,7 @@ pub fn write(
     writer.add_entry(index, finding, writer.details(finding))
   }
 
-  var accountant: Accountant? = if with_amounts { Accountant(copies, found) } else { none }
+  var accountant: Accountant? = if with_amounts { Accountant(copies, found, small) } else { none }
   for total in named_totals {
     writer.add_total(total, found, small)
     if edit accountant is some(each) { writer.add_amounts(total, found, edit each) }

@@ -17,8 +17,7 @@ fn Writer.add_amounts(edit self, total: Total, found: [Finding], edit accountant
 
     @start_section("{heading}: {cents_text(account.before)} -> {cents_text(account.after)}")
     for share in account.shares {
-      step = if share.is_joint { "together" } else { @step_name(found[share.findings[0]]) }
-      @add_line("  {signed(share.amount)} [{numbers(share.findings)}] {step}")
+      @add_line("  {signed(share.amount)} {@share_name(share, found)}")
     }
 
     for (omitted, gain) in account.not_counted {
@@ -30,6 +29,16 @@ fn Writer.add_amounts(edit self, total: Total, found: [Finding], edit accountant
 
 fn signed(cents: Integer) -> Text {
   (if cents.negative { "" } else { "+" }) + cents_text(cents)
+}
+
+fn Writer.share_name(self, share: Share, found: [Finding]) -> Text {
+  listed = "[{numbers(share.findings)}]"
+  match (share.is_joint, share.ends_small) {
+    (false, false) => "{listed} {@step_name(found[share.findings[0]])}"
+    (false, true) => "small changes"
+    (true, false) => "{listed} together"
+    (true, true) => "{listed} and small changes together"
+  }
 }
 
 // Such as "4-6, 9", for indexes that are in order.

@@ -1,13 +1,17 @@
 // Splits the change in an amount among the steps that led to it. Amounts are in hundredths.
 import big { Integer }
 
-// `figure` is the amount after the step, if it has one.
-pub data Step { findings: List<Size>, figure: Integer? }
+pub data Step {
+  findings: List<Size>,
+  is_small: Bool = false,  // whether it's the small changes, which have no numbers
+  figure: Integer?,        // the amount after the step, if it has one
+}
 
 pub data Share {
   amount: Integer,
   findings: List<Size>,
-  is_joint: Bool,  // whether it's of several steps
+  is_joint: Bool,    // whether it's of several steps
+  ends_small: Bool,  // whether the last of its steps is the small changes
 }
 
 // The steps have to lead from `before` to `after`. Returns the largest share first.
@@ -25,7 +29,7 @@ pub fn split(before: Integer, steps: [Step], after: Integer) -> List<Share> {
     amount = next.sub(figure)
     if not amount.is_zero() {
       findings = steps[first..index + 1].flat_map(each => each.findings).sorted()
-      shares.push(Share { amount, findings, is_joint: first < index })
+      shares.push(Share { amount, findings, is_joint: first < index, ends_small: step.is_small })
     }
 
     (figure, first) = (next, index + 1)

@@ -3,10 +3,10 @@ import ./report
 import ./totals
 
 // Returns the lines of a report that ignores changes below 1.
-fn reported(before: Str, after: Str, total: Str? = none) -> List<Text> {
+fn reported(before: Str, after: Str, total: Str? = none, with_amounts: Bool = false) -> List<Text> {
   copies = Copies(book(before), book(after))
   named = if total is some(name) { totals.find(copies.after, name) } else { [] }
-  report.write(copies, named, ignore_below: Number.parse("1e0")).text
+  report.write(copies, named, with_amounts, Number.parse("1e0")).text
     .lines()
     .filter(line => not line.is_empty())
     .map(line => Text(line.trim()))
@@ -72,4 +72,37 @@ test "a small change hides no other reason why a total isn't safe" {
     ("RAND()*SUM", "Any edit may reach it: B5 uses RAND, which can't be traced."),
   )
   expect reported(before.replace("F", function), after.replace("F", function), "t").has(verdict)
+}
+
+// Returns the lines that --explain adds for the total t.
+fn explained(before: Str, after: Str) -> List<Text> {
+  lines = reported(before, after, "t", with_amounts: true)
+  start = lines.find_where(line => line.starts_with("Amount of ")) else panic("t has a block")
+  copy lines[start..lines.size - 1]
+}
+
+test "the small changes that reach a total have one share, after the findings have had theirs" {
+  before = "rate|0.2; a|1000; b|7; c|1; t|=B1*B2+B3"
+  expect explained(before, "rate|0.9; a|1100; b|7.5; c|1.5; t|=B1*B2+B3") == [
+    "Amount of B5 (t): 207.00 -> 997.50",
+    "+770.50 small changes",
+    "+20.00 [1] row 2 (a), changed inputs",
+  ]
+  expect explained(before, "rate|0.2; a|1000; b|6.5; c|1; t|=B1*B2+B3")
+    == ["Amount of B5 (t): 207.00 -> 206.50", "-0.50 small changes"]
+}
+
+test "they have none if they come to less than a hundredth" {
+  expect explained("a|900.004; t|=B1", "a|900; t|=B1") == ["Amount of B2 (t): 900.00 -> 900.00"]
+}
+
+test "a step that has no number without them is joined to them" {
+  expect explained("a|10; b|0; t|=B1*B2", "a|10; b|0.5; t|=B1/B2")
+    == ["Amount of B3 (t): 0.00 -> 20.00", "+20.00 [1] and small changes together"]
+}
+
+test "they're taken back before a total's next cell" {
+  shares: List<Text> = ["+4.00 small changes", "+2.00 [1] row 2 (b), changed inputs"]
+  lines = explained("a|0.2; b|10; t|=B1*B2|=B1*B2", "a|0.4; b|20; t|=B1*B2|=B1*B2")
+  expect lines.filter(line => line.starts_with("+")) == shares + shares
 }

@@ -28,7 +28,7 @@ fn any_trial() -> Trial {
 
 // The colleague's numbers are mostly from 0 to 5, so some changes are below 3 and some aren't.
 fn any_limit() -> Number? {
-  if each(false, true) { Number.parse("3e0") } else { none }
+  if each(false, true) { small_changes.parse_limit("3") } else { none }
 }
 
 fn in_report_order(copies: Copies) -> List<Finding> {

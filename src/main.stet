@@ -1,12 +1,14 @@
-// sheetdiff OLD NEW [--total NAME]... [--explain]
+// sheetdiff OLD NEW [--total NAME]... [--explain] [--ignore-below AMOUNT]
 //
 // As with diff, the exit code is 0 if nothing was found, 1 if something was, and 2 for trouble.
 import cli
 import io
 import system
+import ./decimals { Number }
 import ./edits { Copies }
 import ./listing
 import ./report
+import ./small_changes
 import ./totals
 import ./workbook { Workbook }
 
@@ -16,10 +18,15 @@ data Options {
   after: cli.File,          // the listing of the later copy
   total_names: List<Text>,  // show what can reach this cell, range or label of the later copy
   explain: Bool,            // calculate each total, and say how much each edit moved it
+  ignore_below: Text?,      // leave out numbers that changed by less than this
 } where not explain or not total_names.is_empty(), "--explain needs a --total"
 
 Options is cli.Cli {
-  before as "OLD", after as "NEW", total_names as "-t --total NAME", explain as "-e --explain"
+  before as "OLD",
+  after as "NEW",
+  total_names as "-t --total NAME",
+  explain as "-e --explain",
+  ignore_below as "--ignore-below AMOUNT"
 }
 
 type Trouble { message: Text }
@@ -31,8 +38,14 @@ fn read_workbook(file: cli.File) -> Workbook {
   }
 }
 
+fn read_limit(amount: Str) -> Number {
+  small_changes.parse_limit(amount)
+    else fail Trouble { message: "--ignore-below needs a plain number, zero or more, such as 0.01" }
+}
+
 // Returns whether anything was found.
 fn run(options: Options) -> Bool {
+  ignore_below = options.ignore_below.map(amount => read_limit(amount))
   copies = Copies(read_workbook(options.before), read_workbook(options.after))
   named_totals = options.total_names.flat_map(name => {
     found = totals.find(copies.after, name)
@@ -43,7 +56,8 @@ fn run(options: Options) -> Bool {
     found
   })
 
-  written = report.write(copies, named_totals, with_amounts: options.explain)
+  written =
+    report.write(copies, named_totals, with_amounts: options.explain, ignore_below: ignore_below)
   io.with_stdout(add => add(written.text)) catch e {
     fail Trouble { message: "the report is incomplete: {e}" }
   }

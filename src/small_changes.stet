@@ -2,6 +2,13 @@
 import ./decimals { Number }
 import ./edits { Copies }
 import ./findings { Finding }
+import ./number
+
+// Returns none unless the text is a number, as in a listing, and is zero or more.
+pub fn parse_limit(text: Str) -> Number? {
+  canonical = try number.canonical(text)
+  if canonical.starts_with("-") { none } else { Number.parse(canonical) }
+}
 
 // Each list keeps the order that they came in.
 pub data Sifted { findings: List<Finding>, small: List<Finding> }

@@ -6,7 +6,7 @@ import ./totals
 fn reported(before: Str, after: Str, total: Str? = none, with_amounts: Bool = false) -> List<Text> {
   copies = Copies(book(before), book(after))
   named = if total is some(name) { totals.find(copies.after, name) } else { [] }
-  report.write(copies, named, with_amounts, Number.parse("1e0")).text
+  report.write(copies, named, with_amounts, parse_limit("1")).text
     .lines()
     .filter(line => not line.is_empty())
     .map(line => Text(line.trim()))
@@ -106,3 +106,6 @@ test "they're taken back before a total's next cell" {
   lines = explained("a|0.2; b|10; t|=B1*B2|=B1*B2", "a|0.4; b|20; t|=B1*B2|=B1*B2")
   expect lines.filter(line => line.starts_with("+")) == shares + shares
 }
+
+expect parse_limit(each("0", "-0", "+.5", "5.", "1E-2", "1E999999999999")) is not none
+expect parse_limit(each("", "-1", "-1E-999", " 1", "5%", "1,000", "$1", "=1", "'1", "NaN")) is none

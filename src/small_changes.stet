@@ -27,20 +27,29 @@ pub fn sift(copies: Copies, take found: List<Finding>, limit: Number?) -> Sifted
 
   var sifted = Sifted { findings: [], small: [] }
   for each in take found {
-    if is_small(copies, each, limit) { sifted.small.push(each) } else { sifted.findings.push(each) }
+    if is_ignored(copies, each, limit) {
+      sifted.small.push(each)
+    } else {
+      sifted.findings.push(each)
+    }
   }
 
   sifted
 }
 
-pub fn is_small(copies: Copies, finding: Finding, limit: Number?) -> Bool {
-  // Just a change from one plain number to another is, if it's by less than the limit.
-  claim result
-    == (limit is some(amount)
-      and finding is :edited(:changed(:input, old_id, new_id))
-      and copies.before.cells[old_id].content is :number(was)
-      and copies.after.cells[new_id].content is :number(now)
-      and decimals.are_closer_than(Number.parse(was), Number.parse(now), amount))
+// Just a change from one plain number to another is, if it's by less than the limit.
+pub spec fn is_small(copies: Copies, finding: Finding, limit: Number?) -> Bool {
+  limit is some(amount)
+    and finding is :edited(:changed(:input, old_id, new_id))
+    and copies.before.cells.get(old_id) is some(was)
+    and copies.after.cells.get(new_id) is some(now)
+    and was.content is :number(from)
+    and now.content is :number(to)
+    and decimals.are_closer_than(Number.parse(from), Number.parse(to), amount)
+}
+
+fn is_ignored(copies: Copies, finding: Finding, limit: Number?) -> Bool {
+  claim result == is_small(copies, finding, limit)
 
   amount = limit else return false
   :edited(:changed(:input, old_id, new_id)) = finding else return false

@@ -1,6 +1,8 @@
+import ./colleague { Labels }
 import ./grids { book }
 import ./report
 import ./totals
+import ./trials { Style, Trial, every_step, seeds }
 
 // Returns the lines of a report that ignores changes below 1.
 fn reported(before: Str, after: Str, total: Str? = none, with_amounts: Bool = false) -> List<Text> {
@@ -109,3 +111,44 @@ test "they're taken back before a total's next cell" {
 
 expect parse_limit(each("0", "-0", "+.5", "5.", "1E-2", "1E999999999999")) is not none
 expect parse_limit(each("", "-1", "-1E-999", " 1", "5%", "1,000", "$1", "=1", "'1", "NaN")) is none
+
+// Returns a report's lines, without its findings' numbers or the heading that may go with them.
+fn unnumbered(text: Str) -> List<Text> {
+  text.lines()
+    .filter(line => not line.is_empty() and line != "Changed inputs")
+    .map(
+      line => Text(if line.starts_with("  [") { line.cut(']').1 else line } else { line.trim() })
+    )
+}
+
+// Goes by what's printed, as in "B2 (Rent): 4 -> 5". The colleague only types whole numbers.
+fn shows_change_below(line: Str, limit: Int) -> Bool {
+  line.words().list().last_items(3) is [was, "->", now]
+    and was.to_int() is some(from)
+    and now.to_int() is some(to)
+    and (to - from).abs() < limit
+}
+
+test "a report only loses its small changes, and counts each of them" {
+  set_time_limit(120s)
+  seed = each(0..seeds)
+  steps = every_step + [:retype, :retype, :retype, :retype, :retype, :retype]
+  copies = Trial(seed, each(Style.all), Labels.all[seed % 3], steps, max_steps: 10).copies
+  full = unnumbered(report.write(copies, []).text)
+  for limit in [0, 2, 1_000_000] {
+    written = report.write(copies, [], ignore_below: parse_limit("{limit}"))
+    lines = unnumbered(written.text)
+    expect lines[..lines.size - 1]
+      == full[..full.size - 1].filter(line => not shows_change_below(line, limit))
+    expect written.has_findings == written.text.contains("\n  [1] ")
+
+    count = full.size - lines.size
+    ending = if count == 0 {
+      "cells."
+    } else {
+      " {count.with_noun("small change", "small changes")} ignored."
+    }
+
+    expect lines[lines.size - 1].ends_with(ending)
+  }
+}

@@ -22,7 +22,7 @@ budget() {
 
 explain() {
   code=0
-  timeout 60 "$PROGRAM" old new --total "$1" --explain > out || code=$?
+  timeout 60 "$PROGRAM" old new --explain --total "$@" > out || code=$?
   [ "$code" = 1 ] || { echo "$1: expected exit code 1, but got $code"; exit 1; }
 }
 
@@ -41,6 +41,23 @@ expect_count 4000 '^  +3.00 \[[0-9]*-[0-9]*\] row .*, changed inputs$'
 
 explain Year
 expect_count 2001 '^Amount of N'
+
+# All but one of the changes are small.
+budget 0.25 | sed 's/^B2 .*/B2 300/' > new
+explain Total --ignore-below 0.26
+expect_count 3 '^  +99.00 \[1\] row 2 (item 2), changed inputs$'
+expect_count 2 '^  +5999.75 small changes$'
+expect_count 11 '^  +500.00 small changes$'
+expect_count 1 '^1 finding. 0 formulas only followed moved cells. 23,999 small changes ignored.$'
+
+# A number of a million digits is compared by its last one, and so is one with a huge exponent.
+long() { printf 'A1 Total\nB1 1.%01000000d\nB2 %sE999999999999\n' "$1" "$1"; }
+long 1 > old
+long 2 > new
+explain Total --ignore-below 1E-1000000
+expect_count 1 '^2 findings. 0 formulas only followed moved cells.$'
+explain Total --ignore-below 1.1E-1000000
+expect_count 1 '^1 finding. 0 formulas only followed moved cells. 1 small change ignored.$'
 
 # A chain of 100,000 formulas is far deeper than the stack.
 seq 1 100000 | awk '{ printf "A%d item %d\nB%d =B%d+1\n", $1, $1, $1, $1 + 1 }' > chain

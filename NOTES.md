@@ -72,7 +72,7 @@ Edits
 
 Small changes
 - Numbers are compared with all their digits, however many there are and whatever their exponents.
-- AMOUNT may be spelled in any way that a listing's number may, such as `+.5`, `1E-2` or `-0`, but with no spaces around it. With 0, nothing is small.
+- AMOUNT may be spelled in any way that a listing's number may, such as `+.5`, `1E-2` or `-0`, but with no spaces around it. With 0, nothing is small. If the option is given twice, only the last is read.
 - Under "What can reach", small changes are only mentioned in place of "none of the findings".
 - The small changes that can reach a cell are one step, which comes after all the findings. If it's joined to those before it, their share is for "[1] and small changes together".
 

@@ -1,7 +1,7 @@
 # Notes
 
 ## Open questions
-- Is this how a total should show the small changes that reach it? Leaving them out there would break rules 5, 10 and 12, since they can move it by any amount. So it isn't told "none of the findings", and `--explain` gives them one share between them. They still have no number, and don't affect the exit code. The other way is to keep them as findings wherever they reach a total that's named.
+None.
 
 ## Rules that must always hold
 1. A formula whose references only followed moved cells is never called changed.

@@ -1384,3 +1384,29 @@ test "an amount that isn't a plain number, zero or more, is refused" with scenar
     expect result.stderr.contains("--ignore-below")
   })
 }
+
+test "a total that reads a what-if table isn't called safe" with scenarios {
+  before = listing_of(
+    `Price|10; Units|100; Sales|=B1*B2; ; |=B3; 12|{=TABLE(,B1)}; 15|{=TABLE(,B1)}; ; `
+      + `Best|=MAX(B6:B7)`
+  )
+  after = listing_of(
+    `Price|10; Units|500; Sales|=B1*B2; ; |=B3; 12|{=TABLE(,B1)}; 15|{=TABLE(,B1)}; ; `
+      + `Best|=MAX(B6:B7)`
+  )
+  with_listings(before, after, () => {
+    expect run_command("old new --total Best") == CommandResult {
+      exit_code: 1,
+      stdout: """
+        Changed inputs
+          [1] B2 (Units): 100 -> 500
+
+        What can reach B9 (Best)
+          Any edit may reach it: B6 uses TABLE, which can't be traced, and nor can 1 other formula.
+
+        1 finding. 0 formulas only followed moved cells.
+
+        """,
+    }
+  })
+}

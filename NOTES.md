@@ -96,7 +96,7 @@ Ranges to check
 Totals
 - An edit reaches a total through the new copy's formulas, so none gets through a formula that was typed over. A removed cell reaches it through a formula that used to read it.
 - A total of several cells is also reached by an amount of its own that was cleared, deleted or typed over with text.
-- If a total depends on INDIRECT, OFFSET, RAND, a defined name, an unlisted sheet, a range outside any function or the like, the report says that any edit may reach it. That includes a SUMIF, AVERAGEIF or LOOKUP whose third argument reads cells, and isn't just a range of the size that it searches.
+- If a total depends on INDIRECT, OFFSET, RAND, a what-if table such as `{=TABLE(,B1)}`, a defined name, an unlisted sheet, a range outside any function or the like, the report says that any edit may reach it. That includes a SUMIF, AVERAGEIF or LOOKUP whose third argument reads cells, and isn't just a range of the size that it searches.
 - An array such as `{1,2}` is a list that may spill. So are a defined name, INDIRECT and OFFSET, which could be ranges. None of them spills from inside a function that's known to make one value of it, as in `SUM(SEQUENCE(3))`.
 - That goes by the argument, so a SUMIF with a range of criteria may spill. INDEX gives one value only if each position that it needs is a typed number above 0 or a MATCH, and XLOOKUP only if its two ranges are the same size.
 - A total depends on the blank cells in its own range too. The report says "D1 may spill, which can't be traced", or "old D1" if that only matters in the old copy. Any other reason why a total can't be traced comes first.

@@ -73,9 +73,10 @@ const word_marks = ascii_set("_.$\\")
 const error_letters = ascii_set_where(c => c is 'a'..='z' | 'A'..='Z' | '0'..='9' | '_')
 
 // These work out which cells to read, depend on where cells are, or never come to the same twice.
+// TABLE fills a what-if table from a formula and from values that it doesn't name.
 const untraceable: List<Text> = [
   "indirect", "offset", "row", "column", "cell", "getpivotdata", "anchorarray", "single", "sheet",
-  "sheets", "formulatext", "rand", "randbetween", "randarray",
+  "sheets", "formulatext", "rand", "randbetween", "randarray", "table",
 ]
 
 const argument_ends = ascii_set(",;)")

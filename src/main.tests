@@ -1410,3 +1410,59 @@ test "a total that reads a what-if table isn't called safe" with scenarios {
     }
   })
 }
+
+test "a total that's typed over with text is still what its label stands for" with scenarios {
+  before = listing_of("Code|Amount; 4010|900; Costs|=SUM(B2:B2); ; Income; 5010|70")
+  after = listing_of("Code|Amount; 4010|900; Costs|1,500; ; Income; 5010|70")
+  with_listings(before, after, () => {
+    expect run_command("old new --total Costs --explain") == CommandResult {
+      exit_code: 1,
+      stdout: """
+        Formulas replaced by typed values
+          [1] B3 (Costs): =SUM(B2:B2) -> 1,500
+
+        What can reach B3 (Costs)
+          [1] B3 (Costs): =SUM(B2:B2) -> 1,500
+              at the total itself
+
+        1 finding. 0 formulas only followed moved cells.
+
+        """,
+    }
+  })
+}
+
+test "a total that's cleared isn't left out for another with its label" with scenarios {
+  before = listing_of("Rent|900; Total|=B1; ; Fees|70; Total|=B4")
+  after = listing_of("Rent|900; Total; ; Fees|70; Total|=B4")
+  with_listings(before, after, () => {
+    expect run_command("old new --total Total") == CommandResult {
+      exit_code: 1,
+      stdout: """
+        Removed cells
+          [1] old B2 (Total): =B1
+
+        What can reach B2 (Total)
+          [1] old B2 (Total): =B1
+              at the total itself
+
+        What can reach B5 (Total)
+          none of the findings
+
+        1 finding. 0 formulas only followed moved cells.
+
+        """,
+    }
+  })
+}
+
+test "a name is refused if its total's cells have no new place" with scenarios {
+  rest = each("Income; 5010||70", "Fees||70; Costs||=C3")
+  before = listing_of("Rent|900|5; Costs|=B1; {rest}")
+  with_listings(before, listing_of("Rent||5; Costs; {rest}"), () => {
+    expect run_command("old new --total Costs") == CommandResult {
+      exit_code: 2,
+      stderr: "sheetdiff: new has no place for the total labeled Costs, which was at B2\n",
+    }
+  })
+}

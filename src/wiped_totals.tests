@@ -1,0 +1,103 @@
+// Draws sheets with several totals under one label, and clears some or types over them with text.
+import random { Rng }
+import ./address { Axis, Line, Place }
+import ./edits { Copies }
+import ./listing
+import ./report
+import ./totals
+import ./trials { seeds }
+
+// A total has the ids of the items that it adds up, and what's been typed in its cells, if
+// anything.
+type Entry = heading(Text) | item(id: Int) | total(first: Int, last: Int, typed: List<Text>?)
+
+// Each entry is a row, or a column if the sheet is drawn sideways. Its label comes first, and its
+// amounts begin at `start`.
+data Sheet { axis: Axis, has_codes: Bool, start: Int, width: Int, entries: List<Entry> = [] }
+
+fn Sheet.new(edit rng: Rng, axis: Axis) -> Sheet {
+  // A code to the right of a column's heading would be a second total.
+  has_codes = axis is :rows and rng.chance(0.5)
+  var sheet = Sheet { axis, has_codes, start: 2, width: rng.between(1, 3) }
+  for nth in 0..rng.between(1, 3) {
+    (first, last) = (10 * nth, 10 * nth + rng.below(3))
+    sheet.entries.push(:heading("Part {nth}"))
+    for id in first..=last { sheet.entries.push(:item(id)) }
+    sheet.entries.push(:total(first, last, none))
+  }
+
+  sheet.entries.extend([:heading("Notes"), :item(90)])
+  sheet
+}
+
+fn Sheet.address(self, index: Int, across: Int) -> Text {
+  Place.at(0, @axis, Line(index + 1), Line(across)).name()
+}
+
+fn Sheet.item_address(self, id: Int, across: Int) -> Text {
+  @address(@entries.find(:item(id)) else panic("no item is deleted"), across)
+}
+
+fn Sheet.listing(self) -> Text {
+  var text = ""
+  for index, entry in @entries {
+    label = match entry {
+      :heading(words) => words
+      :item(id) => if @has_codes { "{4000 + id}" } else { "item {id}" }
+      :total(_, _, _) => "Total"
+    }
+
+    text.add("{@address(index, 1)} {label}\n")
+    for nth in 0..@width {
+      across = @start + nth
+      content = match entry {
+        :heading(_) => ""
+        :item(id) => "{100 * id + nth}"
+        :total(_, _, some(typed)) => typed[nth]
+        :total(first, last, none) =>
+          "=SUM({@item_address(first, across)}:{@item_address(last, across)})"
+      }
+
+      text.add("{@address(index, across)} {content}\n")
+    }
+  }
+
+  text
+}
+
+fn Sheet.edited(self, edit rng: Rng) -> Sheet {
+  var sheet = Sheet { ..self, start: @start + rng.below(2) }
+  for edit entry in sheet.entries {
+    if entry is :total(first, last, _) and rng.chance(0.6) {
+      entry = :total(first, last, List.filled_by(@width, _ => texts[rng.below(texts.size)]))
+    }
+  }
+
+  if rng.chance(0.5) { sheet.entries.insert(0, :heading("Title")) }
+  sheet
+}
+
+const texts: List<Text> = ["", "", "1,500", "n/a"]
+
+test "a label stands for each of its totals and no more, whatever was typed over them" {
+  var rng = random.new(each(0..seeds))
+  before = Sheet(edit rng, each(Axis.all))
+  after = before.edited(edit rng)
+  copies = Copies(listing.read(before.listing()), listing.read(after.listing()))
+  text = report.write(copies, totals.find(copies.after, "Total"), with_amounts: true).text
+  sections = text.split_text("\n\n").filter(section => section.starts_with("What can reach "))
+  var count = 0
+  for index, entry in after.entries {
+    :total(_, _, typed) = entry else continue
+    cells = List.filled_by(after.width, nth => after.address(index, after.start + nth))
+    area = if after.width == 1 { cells[0] } else { "{cells[0]}:{cells[cells.size - 1]}" }
+    section = sections.first_where(each => each.starts_with("What can reach {area} (Total)\n"))
+    expect section is some(found)
+      and found.contains("none of the findings") == (typed is none)
+      and found.count("at the total itself") == if typed is none { 0 } else { after.width }
+    expect cells.all(cell => text.contains("Amount of {cell} ") == (typed is none))
+    count += 1
+  }
+
+  expect sections.size == count
+}

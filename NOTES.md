@@ -24,6 +24,7 @@ None.
 18. A row or column that would be flagged as left out of a range isn't taken for renamed because of its place, unless a formula that read the old row alone shows that it isn't new.
 19. A change of `--ignore-below`'s AMOUNT or more is never ignored, and nor is anything but a change from one plain number to another.
 20. That option never changes how sheets, rows and columns are paired, and without it no change is small.
+21. A total that was cleared or typed over is never left out, or called safe, while its label is there.
 
 For rules 5 and 12, a small change that's ignored still counts as a finding.
 
@@ -102,6 +103,9 @@ Totals
 - A total depends on the blank cells in its own range too. The report says "D1 may spill, which can't be traced", or "old D1" if that only matters in the old copy. Any other reason why a total can't be traced comes first.
 - If no finding reaches a total, but a range whose order or size may matter to it has changed in either, the report says that the new layout may reach it.
 - A label with no amounts to its right stands for those below it. One with amounts to its right, whose next cell down is an amount too, stands for both, as two totals.
+- Each of those two is judged by itself for README.md's rule on totals that were cleared or typed over, and one that has lost only some amounts stands for the rest. A name is refused if any total that it fits has no new place.
+- If a total's rows or columns were all deleted, and its label now has amounts there that are all in inserted ones, it stands for those, and isn't refused.
+- A label with no partner, as when it was cut and pasted, is still in both copies if an old one with its text has none either. It's the one whose amounts it has. If it has no amounts to its right or just below it, it's one that has lost them all.
 - A name such as H1 stands for that cell and for any such label. A name that fits nothing is refused.
 
 Amounts

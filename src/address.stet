@@ -105,6 +105,14 @@ pub fn Area.covers(self, other: Area) -> Bool {
   @has(other.top_left()) and @has(other.bottom_right())
 }
 
+pub fn Area.extended_to(self, place: Place) -> Area {
+  Area {
+    sheet: @sheet,
+    rows: Span.between(min(@rows.first, place.row), max(@rows.last, place.row)),
+    columns: Span.between(min(@columns.first, place.column), max(@columns.last, place.column)),
+  }
+}
+
 pub fn Area.name(self) -> Text {
   left = Axis.columns.line_name(@columns.first)
   right = Axis.columns.line_name(@columns.last)

@@ -5,7 +5,7 @@ import ./totals
 // Returns the lines that --explain adds for a total.
 fn explained(before: Str, after: Str, total: Str = "t") -> List<Text> {
   copies = Copies(book(before), book(after))
-  text = report.write(copies, totals.find(copies.after, total), with_amounts: true).text
+  text = report.write(copies, totals.find(copies, total), with_amounts: true).text
   text.split_text("\n\n")
     .filter(section => section.starts_with("Amount of "))
     .flat_map(section => section.lines().map(line => Text(line.trim())))

@@ -50,7 +50,7 @@ fn Year.with_total(self, total: Str) -> Text {
 
 fn compared(before: Str, after: Str) -> Text {
   copies = Copies(book(before), book(after))
-  report.write(copies, totals.find(copies.after, "Total")).text
+  report.write(copies, totals.find(copies, "Total")).text
 }
 
 fn Year.edit_rows(edit self, edit rng: Rng, step: Int) {

@@ -7,6 +7,7 @@ import system
 import ./decimals { Number }
 import ./edits { Copies }
 import ./listing
+import ./names { Names }
 import ./report
 import ./small_changes
 import ./totals
@@ -48,7 +49,13 @@ fn run(options: Options) -> Bool {
   ignore_below = options.ignore_below.map(amount => read_limit(amount))
   copies = Copies(read_workbook(options.before), read_workbook(options.after))
   named_totals = options.total_names.flat_map(name => {
-    found = totals.find(copies.after, name)
+    found = totals.find(copies, name) catch e {
+      was = Names(copies.before).area(e.old_area)
+      message =
+        "{options.after.text()} has no place for the total labeled {name}, which was at {was}"
+      fail Trouble { message }
+    }
+
     if found.is_empty() {
       fail Trouble { message: "{options.after.text()} has no total at or labeled {name}" }
     }

@@ -46,7 +46,7 @@ fn any_table() -> Table {
 
 fn compared(before: Table, after: Table) -> Text {
   copies = Copies(book(before.grid()), book(after.grid()))
-  report.write(copies, totals.find(copies.after, "Total")).text
+  report.write(copies, totals.find(copies, "Total")).text
 }
 
 test "a new line is flagged just before an open range, and reaches its total anywhere after" {

@@ -174,7 +174,7 @@ test "identical lines neither explain an edit away nor make one up" {
   expect trial.changes() == real
 
   // Every formula that's edited counts toward this total.
-  report = write(trial.copies, totals.find(trial.copies.after, "All")).text
+  report = write(trial.copies, totals.find(trial.copies, "All")).text
   (findings, some(reach)) = report.cut_text("What can reach") else panic("there's a total")
   expect findings.contains(" moved to ") == event.is_move
   for name, change in real {

@@ -7,7 +7,7 @@ import ./trials { Style, Trial, every_step, seeds }
 // Returns the lines of a report that ignores changes below 1.
 fn reported(before: Str, after: Str, total: Str? = none, with_amounts: Bool = false) -> List<Text> {
   copies = Copies(book(before), book(after))
-  named = if total is some(name) { totals.find(copies.after, name) } else { [] }
+  named = if total is some(name) { totals.find(copies, name) } else { [] }
   report.write(copies, named, with_amounts, parse_limit("1")).text
     .lines()
     .filter(line => not line.is_empty())

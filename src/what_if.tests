@@ -43,6 +43,6 @@ test "a total over a what-if table is only called safe if it comes to the same" 
   numbers[each(0..numbers.size)] += 1000
   (after, varied, function) = (Plan.of(numbers), each(Varied.all), each("TABLE", "table"))
   copies = Copies(book(before.grid(varied, function)), book(after.grid(varied, function)))
-  text = report.write(copies, totals.find(copies.after, "Best")).text
+  text = report.write(copies, totals.find(copies, "Best")).text
   expect after.best(varied) == before.best(varied) or not text.contains("none of the findings")
 }

@@ -84,7 +84,7 @@ test "a label stands for each of its totals and no more, whatever was typed over
   before = Sheet(edit rng, each(Axis.all))
   after = before.edited(edit rng)
   copies = Copies(listing.read(before.listing()), listing.read(after.listing()))
-  text = report.write(copies, totals.find(copies.after, "Total"), with_amounts: true).text
+  text = report.write(copies, totals.find(copies, "Total"), with_amounts: true).text
   sections = text.split_text("\n\n").filter(section => section.starts_with("What can reach "))
   var count = 0
   for index, entry in after.entries {

@@ -1,0 +1,64 @@
+// Renames a sheet that the simulated colleague has edited. Its findings have to be those that it
+// would get under its old name.
+import random { Rng }
+import ./colleague { Book, Labels, Value }
+import ./edits { Copies }
+import ./listing
+import ./report
+import ./trials { Style, every_step, seeds }
+
+// The report's lines, apart from those that say which sheets were renamed.
+fn report_of(before: Str, after: Str) -> List<Text> {
+  report.write(Copies(listing.read(before), listing.read(after)), []).text
+    .lines()
+    .filter(line => not (line.is_empty() or line == "Layout" or line.contains(" renamed to ")))
+    .map(line => line.replace("Final", "Draft"))
+}
+
+// A listing in which the first sheet has this name.
+fn listing_as(book: Book, name: Str) -> Text { book.listing().replace(book.sheets[0].name, name) }
+
+fn values_on_first_sheet(book: Book) -> List<Value> {
+  book.cells.filter_map((spot, value) => {
+    if value is :formula(_, _) or not book.sheets[0].rows.has(spot.row) { none } else { value }
+  })
+}
+
+fn has_kept_most(before: Book, after: Book) -> Bool {
+  olds = values_on_first_sheet(before)
+  var news = values_on_first_sheet(after), kept = 0
+  for value in olds {
+    _ = news.remove(news.find(value) else continue)
+    kept += 1
+  }
+
+  2 * kept > olds.size
+}
+
+fn edited(edit rng: Rng, take book: Book) -> Book {
+  for _ in 0..rng.below(7) { book.apply(edit rng, every_step[rng.below(every_step.size)]) }
+  book
+}
+
+// Adds rows of notes and numbers to a sheet, below the model's.
+fn growth(name: Str, rows: Int) -> Text {
+  "[{name}]\n"
+    + List.filled_by(rows, nth => "A{nth + 99} note {nth}\nB{nth + 99} {nth}.5\n").join("")
+}
+
+const notes = "[Notes]\nA1 Checked\n"
+
+test "a renamed sheet that has kept most of its texts and numbers gets the same findings" {
+  set_time_limit(120s)
+  var rng = random.new(each(0..seeds))
+  before = trials.draw(edit rng, each(Style.all), Labels.all[rng.below(3)])
+  (after, rows) = (edited(edit rng, before), rng.below(120))
+  if not has_kept_most(before, after) { return }
+
+  // Other sheets may have come and gone too.
+  gone = if rng.chance(0.5) { "[Gone]\nA1 note 0\nA2 old\nA3 older\n" } else { "" }
+  added = if rng.chance(0.5) { "[Added]\nA1 Total\nB1 0\n" } else { "" }
+  was = gone + listing_as(before, "Draft") + notes
+  expect report_of(was, added + listing_as(after, "Final") + growth("Final", rows) + notes)
+    == report_of(was, added + listing_as(after, "Draft") + growth("Draft", rows) + notes)
+}

@@ -25,6 +25,7 @@ None.
 19. A change of `--ignore-below`'s AMOUNT or more is never ignored, and nor is anything but a change from one plain number to another.
 20. That option never changes how sheets, rows and columns are paired, and without it no change is small.
 21. A total that was cleared or typed over is never left out, or called safe, while its label is there.
+22. A sheet that's renamed by README.md's rules gets the findings that it would under its old name.
 
 For rules 5 and 12, a small change that's ignored still counts as a finding.
 
@@ -42,6 +43,7 @@ Listings
 
 Alignment
 - Sheets pair by name, and then by content if they were renamed. If each copy has one sheet, those pair.
+- For README.md's rule on renamed sheets, a text or number counts wherever it is on the new sheet, but only as many times as it's there. Two sheets are much alike if they share half of the larger one's cells, or most of the texts of the one that has more.
 - Blank rows and columns aren't paired or listed. One that's filled in counts as inserted, and one that's cleared as deleted.
 - On a sheet where some row was inserted, deleted or moved, a reference that goes from one blank row to another isn't a change. There, a range whose end is dragged from a row that holds something onto blank rows has changed, unless they may have been inserted or sorted there. Columns go likewise.
 - Rows are identical if they have the same labels and numbers, and the same formulas over their own row or over the same other cells. A running total from the same cell down to its own row counts, and it's enough to be identical in one copy. The same goes for columns.

@@ -3,6 +3,7 @@
 import random { Rng }
 import ./colleague { Book, Labels, Value }
 import ./edits { Copies }
+import ./grids { book }
 import ./listing
 import ./report
 import ./trials { Style, every_step, seeds }
@@ -16,11 +17,13 @@ fn report_of(before: Str, after: Str) -> List<Text> {
 }
 
 // A listing in which the first sheet has this name.
-fn listing_as(book: Book, name: Str) -> Text { book.listing().replace(book.sheets[0].name, name) }
+fn listing_as(model: Book, name: Str) -> Text {
+  model.listing().replace(model.sheets[0].name, name)
+}
 
-fn values_on_first_sheet(book: Book) -> List<Value> {
-  book.cells.filter_map((spot, value) => {
-    if value is :formula(_, _) or not book.sheets[0].rows.has(spot.row) { none } else { value }
+fn values_on_first_sheet(model: Book) -> List<Value> {
+  model.cells.filter_map((spot, value) => {
+    if value is :formula(_, _) or not model.sheets[0].rows.has(spot.row) { none } else { value }
   })
 }
 
@@ -35,9 +38,12 @@ fn has_kept_most(before: Book, after: Book) -> Bool {
   2 * kept > olds.size
 }
 
-fn edited(edit rng: Rng, take book: Book) -> Book {
-  for _ in 0..rng.below(7) { book.apply(edit rng, every_step[rng.below(every_step.size)]) }
-  book
+fn edited(edit rng: Rng, take model: Book) -> Book {
+  for _ in 0..rng.below(7) {
+    model.apply(edit rng, every_step[rng.below(every_step.size)])
+  }
+
+  model
 }
 
 // Adds rows of notes and numbers to a sheet, below the model's.
@@ -61,4 +67,24 @@ test "a renamed sheet that has kept most of its texts and numbers gets the same 
   was = gone + listing_as(before, "Draft") + notes
   expect report_of(was, added + listing_as(after, "Final") + growth("Final", rows) + notes)
     == report_of(was, added + listing_as(after, "Draft") + growth("Draft", rows) + notes)
+}
+
+// Returns the name that the sheet Old has now, if any.
+fn new_name(before: Str, after: Str) -> Text? {
+  copies = Copies(book("[Old]; {before}; [Kept]"), book("{after}; [Kept]"))
+  copies.after.sheet_names[try copies.alignment.sheets.new_of(0)]
+}
+
+const padding = "p|q|r|s|t|u|v|w|x|y|z"
+
+test "it takes more than half of the texts and numbers, each as often as it came" {
+  expect new_name("a|1; b|2", "[New]; a|1; b|7; {padding}") == "New"
+  expect new_name("a|1; b|2", "[New]; a|1; c|7; {padding}") is none
+  expect new_name("a|0|0|0|0", "[New]; a|0; {padding}") is none
+  expect new_name("a|=C1|=D1|=E1", "[New]; a; {padding}") == "New"
+  expect new_name("a|=C1|=D1|=E1", "[New]; b|=C1|=D1|=E1; {padding}") is none
+}
+
+test "a sheet that holds most of the old one is found, though another has its labels" {
+  expect new_name("a|1|2|3; b|4|5|6", "[One]; a|b|{padding}; [Two]; 1|2|3|4|5|{padding}") == "Two"
 }

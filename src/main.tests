@@ -1556,3 +1556,46 @@ test "a sum is unchanged if its sheet was renamed and grew, and a number was ret
     expect not report.contains("Changed logic")
   })
 }
+
+test "a range that's pasted onto a new sheet is flagged at its edge" with scenarios {
+  before = listing_of("[Budget]; Rent|900; Power|80; Costs|=SUM(B1:B2); ; Tax|=B3*0.2")
+  after = listing_of(
+    "[Budget]; ; ; ; ; Tax|=Office!B4*0.2; [Office]; Rent|900; Power|80; Gas|50; "
+      + "Costs|=SUM(B1:B2)"
+  )
+  with_listings(before, after, () => {
+    expect run_command("old new --total Tax") == CommandResult {
+      exit_code: 1,
+      stdout: """
+        Layout
+          Budget: old rows 1 to 3 (Rent to Costs) deleted
+          sheet Office inserted
+          old B1:B2 pasted to Office!B1:B2
+          old B3 pasted to Office!B4
+
+        Ranges to check
+          [1] Office!B4 (Costs): =SUM(B1:B2)
+              Office!B1:B2 leaves out row 3 (Gas), inserted at its edge
+
+        Added cells
+          [2] Office!A1: Rent
+          [3] Office!A2: Power
+          [4] Office!A3: Gas
+          [5] Office!B3 (Gas): 50
+          [6] Office!A4: Costs
+
+        Removed cells
+          [7] old A1: Rent
+          [8] old A2: Power
+          [9] old A3: Costs
+
+        What can reach Budget!B5 (Tax)
+          [1] Office!B4 (Costs): =SUM(B1:B2)
+              through Budget!B5
+
+        9 findings. 1 formula only followed moved cells.
+
+        """,
+    }
+  })
+}

@@ -1,0 +1,102 @@
+// Draws tables that are cut and pasted, and then edited where they've landed.
+import random { Rng }
+import ./address { Line }
+import ./edits { Copies }
+import ./listing
+import ./report
+import ./totals
+import ./trials { seeds }
+
+// Each item has a label and an amount for each month. Its last row adds up the months' columns, and
+// its last column adds up the items' rows.
+data Table {
+  corner: Place,
+  amounts: List<List<Int>>,
+  has_headings: Bool,
+  // How many new lines are between the amounts and their sums.
+  extra_rows: Int = 0,
+  extra_columns: Int = 0,
+}
+
+fn Table.new(edit rng: Rng) -> Table {
+  (items, months) = (rng.between(2, 5), rng.between(1, 3))
+  Table {
+    corner: Place { sheet: 0, row: 1, column: 1 },
+    amounts: List.filled_by(items, _ => List.filled_by(months, _ => 10 * rng.between(1, 30))),
+    has_headings: rng.chance(0.5),
+  }
+}
+
+fn Table.sum_row(self) -> Int { @amounts.size + @extra_rows + 1 }
+fn Table.sum_column(self) -> Int { @amounts[0].size + @extra_columns + 1 }
+
+// Items and months are counted from 1.
+fn Table.address(self, down: Int, across: Int) -> Text {
+  Place { ..@corner, row: Line(@corner.row + down), column: Line(@corner.column + across) }.name()
+}
+
+fn Table.listing(self) -> Text {
+  (items, months) = (@amounts.size, @amounts[0].size)
+  var text = "{@address(@sum_row(), 0)} Costs\n"
+  for down in 1..@sum_row() {
+    text.add("{@address(down, 0)} item {down}\n")
+    for across in 1..@sum_column() {
+      amount = @amounts.get(down - 1)?.get(across - 1) else (7000 + 10 * down + across)
+      text.add("{@address(down, across)} {amount}\n")
+    }
+
+    if months > 1 and down <= items {
+      text.add(
+        "{@address(down, @sum_column())} =SUM({@address(down, 1)}:{@address(down, months)})\n"
+      )
+    }
+  }
+
+  for across in 1..=months {
+    if @has_headings { text.add("{@address(0, across)} month {across}\n") }
+    text.add(
+      "{@address(@sum_row(), across)} =SUM({@address(1, across)}:{@address(items, across)})\n"
+    )
+  }
+
+  text
+}
+
+// The sheet Summary has the total Tax, which reads each of the table's sums on the sheet `home`.
+fn Table.summary(self, home: Str) -> Text {
+  (items, months) = (@amounts.size, @amounts[0].size)
+  var sums = List.filled_by(months, nth => @address(@sum_row(), nth + 1))
+  if months > 1 {
+    sums += List.filled_by(items, nth => @address(nth + 1, @sum_column()))
+  }
+
+  "[Summary]\nA1 Tax\nB1 ={sums.map(sum => "{home}!{sum}").join("+")}\n"
+}
+
+fn any_corner(edit rng: Rng) -> Place {
+  Place { sheet: 0, row: Line(rng.between(1, 12)), column: Line(rng.between(1, 8)) }
+}
+
+// The report, from the section after its Layout.
+fn findings_of(before: Str, after: Str) -> Text {
+  copies = Copies(listing.read(before), listing.read(after))
+  report.write(copies, totals.find(copies, "Tax"), with_amounts: true).text.cut_text("\n\n").1
+    else panic("a paste is a change of layout")
+}
+
+test "a table's edges are checked on a new sheet just as on an old one that was empty" {
+  var rng = random.new(each(0..seeds))
+  was = Table(edit rng)
+  now = Table {
+    ..was,
+    corner: any_corner(edit rng),
+    extra_rows: rng.below(3),
+    extra_columns: rng.below(2),
+  }
+
+  before = "[Budget]\n{was.listing()}{was.summary("Budget")}"
+  after = "[Budget]\n{now.summary("Office")}[Office]\n{now.listing()}"
+  found = findings_of(before, after)
+  expect found == findings_of(before + "[Office]\n", after)
+  expect now.extra_rows == 0 or found.contains("not counted: +")
+}

@@ -89,6 +89,7 @@ Runs of sheets
 Ranges to check
 - Every range of several rows has its top and bottom edges checked, whatever its function, even across blank rows. So has a list of one cell, as in `SUM(B2)`, unless its formula is beside it in the same row.
 - It's flagged for a row that's inserted or duplicated there, and for one with amounts that's moved there. That's any that has come between the range and its old neighbor, whichever of them the layout lists as moved. A blank row is flagged if it widened the gap to the range's old neighbor.
+- A range that's pasted onto an inserted sheet has its edges checked as on an old sheet that was empty. Every row there is new, so a heading that was pasted just above it is flagged too. No other range on an inserted sheet is checked.
 - A sum that was extended over a row inserted at its edge is listed here, and isn't changed logic.
 - Where a sheet uses just the same rows in both copies, each at its old number, a reference that changed only in which blank rows it reads is listed here, whether it was cut back, extended or pointed elsewhere. Its one warning about rows is "B1:B3 was B1:B6, though no row has moved", and it isn't counted as having followed moved cells. That covers extending `B1:B3` to `B1:B6`, and cutting `B:B` to `B1:B3`. An empty sheet of a run gets no such warning if another of its sheets has cells in the new copy. Columns go likewise.
 - `SUM(B2:D2)` is the total of one row, and `=B2+B3+B4` has no range, so neither is flagged for a row that's inserted beside it.

@@ -25,8 +25,21 @@ pub type Alignment {
   // Cells that went their own way. These take precedence over the rows and columns.
   pub readonly pasted: Pairing<Place> = Pairing.new(),
   pub readonly pasted_areas: Set<(Area, Area)> = Set(),
+  pub readonly landings: Map<Size, Landing> = Map(),  // by the sheet's index in the new copy
 }
   claim every key, map in @maps { map.axis == key.1 }
+
+// An inserted sheet, and the areas that were pasted onto it. Its lines are all inserted, as those
+// of an old sheet would be if it had been empty.
+pub data Landing { rows: LineMap, columns: LineMap, areas: Set<Area> = Set() }
+
+fn Landing.new(cells: [Cell]) -> Landing {
+  Landing { rows: all_inserted(cells, :rows), columns: all_inserted(cells, :columns) }
+}
+
+fn all_inserted(cells: [Cell], axis: Axis) -> LineMap {
+  LineMap(axis, [], Set.of(cells.map(cell => cell.place.line(axis))).keys().sorted(), Pairing())
+}
 
 spec fn has_all_lines(lines: [Line], book: Workbook, sheet: Size, axis: Axis) -> Bool {
   every cell in book.cells {
@@ -120,9 +133,18 @@ pub fn Alignment.add_renames(edit self, axis: Axis, renames: Renames) {
 }
 
 // Records that an area was cut and pasted, and where each of its cells went.
-pub fn Alignment.add_paste(edit self, from: Area, to: Area, moves: [(Place, Place)]) {
+pub fn Alignment.add_paste(
+  edit self,
+  after: Workbook,
+  from: Area,
+  to: Area,
+  moves: [(Place, Place)],
+) {
   _ = @pasted_areas.add((from, to))
   for (source, target) in moves { @pasted.relink(source, target) }
+  if not @sheets.backward.has(to.sheet) {
+    _ = @landings.get_or_insert_by(to.sheet, () => Landing(after.cells_on(to.sheet))).areas.add(to)
+  }
 }
 
 pub fn Alignment.new_place(self, place: Place) -> Place? {

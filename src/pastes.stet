@@ -29,14 +29,16 @@ pub fn add_pastes(before: Workbook, after: Workbook, edit alignment: Alignment) 
         }
       }
 
-      alignment.add_paste(from, to, moves)
+      alignment.add_paste(after, from, to, moves)
     }
   }
 
   // A part of a block may show no paste by itself, as when it's blank.
   blocks = alignment.pasted_areas.keys().filter(((from, _)) => not from.is_single())
   for (from, to) in unexplained {
-    if blocks.any(block => is_same_part(block, from, to)) { alignment.add_paste(from, to, []) }
+    if blocks.any(block => is_same_part(block, from, to)) {
+      alignment.add_paste(after, from, to, [])
+    }
   }
 }
 

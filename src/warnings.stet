@@ -294,6 +294,11 @@ pub fn concerns_about(copies: Copies, new_id: Size, nth: Size, sheet: Size) -> L
     concerns += reading.inserted(copies, columns, :columns) + reading.drift(columns, :columns)
   }
 
+  if copies.alignment.landings.get(sheet) is some(landing) and landing.areas.has(area) {
+    concerns += reading.inserted(copies, landing.rows, :rows)
+      + reading.inserted(copies, landing.columns, :columns)
+  }
+
   concerns
 }
 

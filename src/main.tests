@@ -1599,3 +1599,43 @@ test "a range that's pasted onto a new sheet is flagged at its edge" with scenar
     }
   })
 }
+
+test "a backup isn't taken for the sheet that the formulas followed" with scenarios {
+  before = listing_of("[Draft]; Rent|900; Power|80; Costs|=SUM(B1:B2); [Summary]; Spend|=Draft!B3")
+  after = listing_of(
+    "[Final]; Rent|900; Power|80; Gas|50; Costs|=SUM(B1:B2); [Summary]; Spend|=Final!B4; "
+      + "[Backup]; Rent|900; Power|80; Costs|=SUM(B1:B2)"
+  )
+  with_listings(before, after, () => {
+    expect run_command("old new --total Spend") == CommandResult {
+      exit_code: 1,
+      stdout: """
+        Layout
+          sheet Draft renamed to Final
+          Final: row 3 (Gas) inserted
+          sheet Backup inserted
+
+        Ranges to check
+          [1] Final!B4 (Costs): =SUM(B1:B2)
+              Final!B1:B2 leaves out row 3 (Gas), inserted at its edge
+
+        Added cells
+          [2] Final!A3: Gas
+          [3] Final!B3 (Gas): 50
+          [4] Backup!A1: Rent
+          [5] Backup!B1 (Rent): 900
+          [6] Backup!A2: Power
+          [7] Backup!B2 (Power): 80
+          [8] Backup!A3: Costs
+          [9] Backup!B3 (Costs): =SUM(B1:B2)
+
+        What can reach Summary!B1 (Spend)
+          [1] Final!B4 (Costs): =SUM(B1:B2)
+              through Summary!B1
+
+        9 findings. 1 formula only followed moved cells.
+
+        """,
+    }
+  })
+}

@@ -88,3 +88,36 @@ test "it takes more than half of the texts and numbers, each as often as it came
 test "a sheet that holds most of the old one is found, though another has its labels" {
   expect new_name("a|1|2|3; b|4|5|6", "[One]; a|b|{padding}; [Two]; 1|2|3|4|5|{padding}") == "Two"
 }
+
+// The first sheet's part of a listing, under another name.
+fn copy_of_first_sheet(model: Book, name: Str) -> Text {
+  listing_as(model, name).cut_text("\n[").0 + "\n"
+}
+
+test "so does one that other sheets still read, whatever copies of it were kept" {
+  set_time_limit(120s)
+  var rng = random.new(each(0..seeds))
+  before = trials.draw(edit rng, :budget, Labels.all[rng.below(3)])
+  after = edited(edit rng, before)
+  if not has_kept_most(before, after) { return }
+
+  // A copy may be from before the edits or after them, and in either listing.
+  backup = copy_of_first_sheet(if rng.chance(0.7) { before } else { after }, "Backup")
+  (in_old, in_new) = each(("", backup), (backup, ""))
+  is_first = rng.chance(0.5)
+
+  // New formulas that read the copy show nothing about the old sheet.
+  checks = if in_new.is_empty() or rng.chance(0.5) {
+    ""
+  } else {
+    "[Summary]\n" + List.filled_by(20, nth => "Z{nth + 50} =Backup!B{nth + 2}\n").join("")
+  }
+
+  was = joined(listing_as(before, "Draft"), in_old, is_first)
+  expect report_of(was, joined(listing_as(after, "Final"), in_new, is_first) + checks)
+    == report_of(was, joined(listing_as(after, "Draft"), in_new, is_first) + checks)
+}
+
+fn joined(sheets: Str, backup: Str, is_backup_first: Bool) -> Text {
+  if is_backup_first { backup + sheets } else { sheets + backup }
+}

@@ -44,6 +44,8 @@ Listings
 Alignment
 - Sheets pair by name, and then by content if they were renamed. If each copy has one sheet, those pair.
 - For README.md's rule on renamed sheets, a text or number counts wherever it is on the new sheet, but only as many times as it's there. Two sheets are much alike if they share half of the larger one's cells, or most of the texts of the one that has more.
+- In choosing among several sheets, a formula counts once for each that it now reads, even if it was edited, and a run reads all of its sheets. New formulas don't count.
+- If two old sheets could each be the same new one, it goes to the one that more formulas followed there. But a sheet that it only holds most of doesn't take it from one that it's much like.
 - Blank rows and columns aren't paired or listed. One that's filled in counts as inserted, and one that's cleared as deleted.
 - On a sheet where some row was inserted, deleted or moved, a reference that goes from one blank row to another isn't a change. There, a range whose end is dragged from a row that holds something onto blank rows has changed, unless they may have been inserted or sorted there. Columns go likewise.
 - Rows are identical if they have the same labels and numbers, and the same formulas over their own row or over the same other cells. A running total from the same cell down to its own row counts, and it's enough to be identical in one copy. The same goes for columns.

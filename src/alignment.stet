@@ -1,6 +1,6 @@
 // Aligns the rows and columns of two copies. Rows are easier to recognize once columns are paired,
 // and the other way around, so this goes back and forth until neither changes.
-part kept_labels, kept_places, label_order, look_alikes, ties
+part followed_sheets, kept_labels, kept_places, label_order, look_alikes, ties
 
 import ./address { Area, Axis, Line, Place, Span }
 import ./formula { Reference }
@@ -9,7 +9,7 @@ import ./matching
 import ./pairing { Pairing }
 import ./profile { Feature, Profile, Readers, mix }
 import ./repeats
-import ./sheets
+import ./sheets { Ballot, Sheets }
 import ./signatures
 import ./workbook { Cell, Workbook }
 
@@ -75,19 +75,26 @@ pub fn Alignment.new(before: Workbook, after: Workbook) -> Alignment {
 fn Alignment.first_guess(before: Workbook, after: Workbook) -> Alignment {
   claim result.covers(after, :rows)
 
+  pairs = pair_sheets(before, after)
+
   // Columns nearly always have headings, so they're the better start. Without any, a wrong first
   // guess can confirm itself, which shows in how few cells agree.
-  usual = Alignment.starting_with(:columns, before, after)
+  usual = Alignment.starting_with(:columns, before, after, pairs)
   agreeing = usual.count_agreeing(before, after)
   if 10 * agreeing >= 9 * min(before.cells.size, after.cells.size) { return usual }
-  other = Alignment.starting_with(:rows, before, after)
+  other = Alignment.starting_with(:rows, before, after, pairs)
   if other.count_agreeing(before, after) > agreeing { other } else { usual }
 }
 
-fn Alignment.starting_with(first: Axis, before: Workbook, after: Workbook) -> Alignment {
+fn Alignment.starting_with(
+  first: Axis,
+  before: Workbook,
+  after: Workbook,
+  take sheet_pairs: Pairing<Size>,
+) -> Alignment {
   claim result.covers(after, :rows)
 
-  var alignment = Alignment { sheets: sheets.pair_sheets(before, after), maps: Map() }
+  var alignment = Alignment { sheets: sheet_pairs, maps: Map() }
   for round in 0..max_rounds {
     invariant round == 0 or alignment.covers(after, :rows)
 

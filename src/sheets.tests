@@ -94,12 +94,21 @@ fn copy_of_first_sheet(model: Book, name: Str) -> Text {
   listing_as(model, name).cut_text("\n[").0 + "\n"
 }
 
+// Whether a formula on the second sheet reads the first in both copies.
+fn is_still_read(before: Book, after: Book) -> Bool {
+  before.formula_spots().any(spot => {
+    before.sheet_of(:rows, spot.row) == 1 and after.terms_at(spot).any(term => {
+      after.corners(term) is some((corner, _)) and after.sheet_of(:rows, corner.row) == 0
+    })
+  })
+}
+
 test "so does one that other sheets still read, whatever copies of it were kept" {
   set_time_limit(120s)
   var rng = random.new(each(0..seeds))
   before = trials.draw(edit rng, :budget, Labels.all[rng.below(3)])
   after = edited(edit rng, before)
-  if not has_kept_most(before, after) { return }
+  if not has_kept_most(before, after) or not is_still_read(before, after) { return }
 
   // A copy may be from before the edits or after them, and in either listing.
   backup = copy_of_first_sheet(if rng.chance(0.7) { before } else { after }, "Backup")
@@ -120,4 +129,65 @@ test "so does one that other sheets still read, whatever copies of it were kept"
 
 fn joined(sheets: Str, backup: Str, is_backup_first: Bool) -> Text {
   if is_backup_first { backup + sheets } else { sheets + backup }
+}
+
+// Returns each old sheet's name, with its new one.
+fn names_in(before: Str, after: Str) -> Text {
+  copies = Copies(book(before), book(after))
+  copies.alignment.sheets.forward
+    .map((from, to) => "{copies.before.sheet_names[from]}>{copies.after.sheet_names[to]}")
+    .join(" ")
+}
+
+const draft = "a|1; b|2; c|3"
+const copies_of_draft = "[Final]; a|1; b|2; c|9; [Backup]; {draft}"
+
+test "the sheet that most formulas read is the renamed one, and on a tie the likest is" {
+  (formulas, expected) = each(
+    ("x|=Final!B1; y|=Final!B2; z|=Backup!B3", "Final"),
+    ("x|=Final!B1; y|=Backup!B2; z|=Backup!B3", "Backup"),
+    ("x|=Final!B1+Final!B2+Final!B3; y|=Backup!B2; z|7", "Backup"),
+    ("x|=Final!B1*2; y|=S!B1; z|7", "Final"),
+    ("x|=Final!B1|=Backup!B1; y|=Final!B2|=Backup!B2; z|=Final!B3|=Backup!B3", "Final"),
+    ("x|5; y|6; z|7", "Backup"),
+  )
+  expect names_in(
+    "[D]; {draft}; [S]; x|=D!B1; y|=D!B2; z|=D!B3",
+    "{copies_of_draft}; [S]; {formulas}",
+  ) == "D>{expected} S>S"
+}
+
+test "a sheet that's read instead has to be one that could be the renamed one" {
+  expect names_in(
+    "[D]; {draft}; [S]; x|=D!B1",
+    "[Agency]; p|7; [Backup]; {draft}; [S]; x|=Agency!B1",
+  ) == "D>Backup S>S"
+}
+
+test "a run reads the sheets between its ends" {
+  sum = "[S]; x|=SUM(Start:End!B1); [Start]"
+  expect names_in(
+    "{sum}; [D]; {draft}; [End]",
+    "{sum}; {copies_of_draft.replace("[B", "[End]; [B")}",
+  ).contains("D>Final")
+}
+
+test "the formulas may be on a sheet that was renamed and copied too" {
+  expect names_in(
+    "[D]; {draft}; [S]; x|=D!B1; y|5; [Top]; t|=S!B1",
+    "{copies_of_draft}; [Copy]; x|=Backup!B1; y|5; [Sum]; x|=Final!B1; y|6; [Top]; t|=Sum!B1",
+  ) == "D>Final S>Sum Top>Top"
+}
+
+test "two like sheets are each followed, though each is more like the other's old self" {
+  expect names_in(
+    "[A]; a|1; b|2; [B]; a|3; b|4; [S]; x|=A!B1; y|=B!B1",
+    "[P]; a|3; b|4; [Q]; a|1; b|2; [S]; x|=P!B1; y|=Q!B1",
+  ) == "A>P B>Q S>S"
+}
+
+test "a small sheet that's pasted onto a renamed one doesn't take its place" {
+  large = "{draft}; d|4; e|5; f|6"
+  expect names_in("[D]; {large}; [R]; r|7; [S]; x|=R!B1", "[Final]; {large}; r|7; [S]; x|=Final!B7")
+    == "D>Final S>S"
 }

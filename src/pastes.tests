@@ -1,7 +1,7 @@
 // Draws tables that are cut and pasted, and then edited where they've landed.
 import random { Rng }
 import ./address { Line }
-import ./edits { Copies }
+import ./edits { Change, Copies }
 import ./listing
 import ./report
 import ./totals
@@ -99,4 +99,69 @@ test "a table's edges are checked on a new sheet just as on an old one that was 
   found = findings_of(before, after)
   expect found == findings_of(before + "[Office]\n", after)
   expect now.extra_rows == 0 or found.contains("not counted: +")
+}
+
+// Retypes one amount, or some, or all. A new number is often another cell's old one.
+fn Table.retyped(self, edit rng: Rng) -> Table {
+  var edited = self
+  share = [0.0, 0.3, 0.7, 1.0][rng.below(4)]
+  for edit row in edited.amounts {
+    for edit amount in row {
+      if rng.chance(share) { amount = 10 * rng.between(1, 30) }
+    }
+  }
+
+  edited.amounts[rng.below(@amounts.size)][0] += 5
+  edited
+}
+
+// What else is on the table's sheet.
+type Company = nothing | rows_below | table_beside
+
+fn Company.listing(self) -> Text {
+  lines = List.filled_by(20, nth => match self {
+    :nothing => ""
+    :rows_below => "A{nth + 30} note {nth}\nB{nth + 30} {nth}.5\nC{nth + 30} {nth}.25\n"
+    :table_beside => "P{nth + 1} note {nth}\nQ{nth + 1} {nth}.5\nR{nth + 1} {nth}.25\n"
+  })
+
+  "[Budget]\n" + lines.join("")
+}
+
+// Returns the kind of each change, by its new cell's address.
+fn changes_between(before: Str, after: Str) -> Map<Text, Change> {
+  copies = Copies(listing.read(before), listing.read(after))
+  Map.of_pairs(edits.find_edits(copies).filter_map(each => {
+    :changed(change, _, id) = each else return none
+    (copies.after.cells[id].place.name(), change)
+  }))
+}
+
+test "the numbers that are retyped in a table on another sheet are its only changes" {
+  var rng = random.new(each(0..seeds))
+  (was, company) = (Table(edit rng), each(Company.all).listing())
+  now = Table { ..was.retyped(edit rng), corner: any_corner(edit rng) }
+  var retyped = Map<Text, Change>()
+  for down, row in was.amounts {
+    for across, amount in row {
+      if now.amounts[down][across] != amount { retyped[now.address(down + 1, across + 1)] = :input }
+    }
+  }
+
+  office = if rng.chance(0.5) { "[Office]\n" } else { "" }
+  expect changes_between(
+    "{company}{was.listing()}{was.summary("Budget")}{office}",
+    "{company}{now.summary("Office")}[Office]\n{now.listing()}",
+  ) == retyped
+}
+
+test "retyping numbers changes no formula of a table that's pasted within its sheet" {
+  var rng = random.new(each(0..seeds))
+  (was, company) = (Table(edit rng), each(Company.all).listing())
+  now = Table { ..was.retyped(edit rng), corner: any_corner(edit rng) }
+  changes = changes_between(
+    "{company}{was.listing()}{was.summary("Budget")}",
+    "{company}{now.listing()}{now.summary("Budget")}",
+  )
+  expect changes.filter_map((name, change) => if change is :input { none } else { name }) == []
 }

@@ -26,6 +26,7 @@ None.
 20. That option never changes how sheets, rows and columns are paired, and without it no change is small.
 21. A total that was cleared or typed over is never left out, or called safe, while its label is there.
 22. A sheet that's renamed by README.md's rules gets the findings that it would under its old name.
+23. Retyping numbers in a pasted table that kept its labels never makes its sum changed logic.
 
 For rules 5 and 12, a small change that's ignored still counts as a finding.
 
@@ -65,6 +66,8 @@ Alignment
 - A formula reads the new row "in the same way" if its logic is the same, and that reference has the same columns. A run of sheets doesn't count, since deleting a row on one of them doesn't break it.
 - A row isn't renamed by that rule if a new row beyond it would then no longer be flagged at a range's edge.
 - Cells that were cut and pasted apart from their rows are recognized if they landed on blank cells and a formula followed them. Otherwise they're reported as removed, added or changed. A reference can follow any part of a block that's recognized, even a blank part.
+- For README.md's rule on pasted ranges, blank cells aren't counted, and the new range has to hold something. A cell that's cleared there is removed, and one that's filled in is added. A renamed row or column, and a paste that wasn't edited, come first.
+- Within one sheet, a cell is gone even if the rows and columns pair it with another, so long as its label has left too. So a table may land on part of its old place, but a range that's rolled on by a month isn't a paste.
 - A moved row that has its old number is listed as "row 2 (Power) kept its place while others moved past it", and a block as having "kept their places while others moved past them". Columns go likewise.
 - Changes of layout alone aren't findings, and exit with 0.
 

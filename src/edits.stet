@@ -14,6 +14,12 @@ pub fn Copies.new(take before: Workbook, take after: Workbook) -> Copies {
   pastes.add_pastes(before, after, edit alignment)
   var copies = Copies { before, after, alignment }
   replaced.pair_renamed(edit copies)
+
+  // A paste that was edited is the weakest evidence, so it mustn't come before a rename.
+  if pastes.add_edited_pastes(copies.before, copies.after, edit copies.alignment) {
+    replaced.pair_renamed(edit copies)
+  }
+
   copies
 }
 

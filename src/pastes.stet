@@ -1,32 +1,85 @@
 // Finds cells that were cut and pasted apart from their rows and columns. The evidence is a formula
 // that followed them: what it read has left one place, and turned up in the blank that it reads
 // now.
-import ./address { Area, Place }
+part edited_pastes
+
+import ./address { Area, Line, Place }
 import ./alignment { Alignment }
-import ./workbook { Workbook }
+import ./workbook { Cell, Workbook }
 
 pub fn add_pastes(before: Workbook, after: Workbook, edit alignment: Alignment) {
   claim if (old alignment).covers(after, :rows) { alignment.covers(after, :rows) }
 
+  pending = List.filled_by(before.cells.size, id => Size(id))
+  follow(before, after, edit alignment, pending, none)
+}
+
+// Adds the pastes that were edited afterward, and returns whether there were any.
+pub fn add_edited_pastes(before: Workbook, after: Workbook, edit alignment: Alignment) -> Bool {
+  claim if (old alignment).covers(after, :rows) { alignment.covers(after, :rows) }
+
+  var pending = List.filled_by(before.cells.size, id => Size(id)).filter(id => {
+    counterparts_of(before.cells[id], after, alignment).any(((from, to)) => {
+      from.dimensions() == to.dimensions() and not alignment.follows(from, to)
+    })
+  })
+
+  if pending.is_empty() { return false }
+  edited = EditedRanges { before: Labels(before), after: Labels(after) }
+
+  // A formula that has lost its label may have the wrong partner, so the others are taken first.
+  pending.sort_by(id => {
+    cell = before.cells[id]
+    (not edited.has_label_left(alignment, cell.place), size_of_ranges(cell))
+  })
+
+  count = alignment.pasted_areas.size
+  follow(before, after, edit alignment, pending, edited)
+  alignment.pasted_areas.size > count
+}
+
+// Returns what an old formula read, with what its partner reads instead, if the two look alike.
+fn counterparts_of(was: Cell, after: Workbook, alignment: Alignment) -> List<(Area, Area)> {
+  if was.references().is_empty() { return [] }
+  now = after.cell_at(alignment.new_place(was.place) else return []) else return []
+  if was.looks_like(now) { alignment.counterparts(was, now) } else { [] }
+}
+
+// Adds the pastes that some old cells have followed, starting with the last of those.
+fn follow(
+  before: Workbook,
+  after: Workbook,
+  edit alignment: Alignment,
+  take pending: List<Size>,
+  take edited: EditedRanges?,
+) {
+  claim if (old alignment).covers(after, :rows) { alignment.covers(after, :rows) }
+
   // A formula that turns out to have been pasted has a new partner, so it's looked at again.
-  var pending = List.filled_by(before.cells.size, id => Size(id))
   var unexplained = Set<(Area, Area)>()
   while pending.pop() is some(id) {
-    was = before.cells[id]
-    if was.references().is_empty() { continue }
-    now = after.cell_at(alignment.new_place(was.place) else continue) else continue
-    if not was.looks_like(now) { continue }
-    for (from, to) in alignment.counterparts(was, now) {
+    for (from, to) in counterparts_of(before.cells[id], after, alignment) {
       if alignment.follows(from, to) { continue }
-      moves = pasted_cells(before, after, alignment, from, to) else {
+      with_edits = if not unexplained.has((from, to)) and edit edited is some(ranges) {
+        ranges.pasted_cells(alignment, from, to)
+      } else {
+        none
+      }
+
+      moves = with_edits else pasted_cells(before, after, alignment, from, to) else {
         _ = unexplained.add((from, to))
         continue
       }
 
+      start = pending.size
       for (source, _) in moves {
         if not alignment.pasted.forward.has(source) {
           pending.push(before.id_at(source) else panic("only cells are pasted"))
         }
+      }
+
+      if edited is not none {
+        pending[start..].sort_by_int(each => size_of_ranges(before.cells[each]))
       }
 
       alignment.add_paste(after, from, to, moves)
@@ -36,9 +89,13 @@ pub fn add_pastes(before: Workbook, after: Workbook, edit alignment: Alignment) 
   // A part of a block may show no paste by itself, as when it's blank.
   blocks = alignment.pasted_areas.keys().filter(((from, _)) => not from.is_single())
   for (from, to) in unexplained {
-    if blocks.any(block => is_same_part(block, from, to)) {
-      alignment.add_paste(after, from, to, [])
+    is_part = if from.is_single() and before.id_at(from.top_left()) is not none {
+      to.is_single() and alignment.pasted.new_of(from.top_left()) == to.top_left()
+    } else {
+      blocks.any(block => is_same_part(block, from, to))
     }
+
+    if is_part { alignment.add_paste(after, from, to, []) }
   }
 }
 
@@ -64,9 +121,7 @@ fn pasted_cells(
   var moves = List<(Place, Place)>()
   for stretch in before.stretches_in(from) {
     for cell in before.cells[stretch.start..stretch.end] {
-      row = cell.place.row - from.rows.first + to.rows.first
-      column = cell.place.column - from.columns.first + to.columns.first
-      target = Place { sheet: to.sheet, row, column }
+      target = same_part_of(to, from, cell.place)
       if not cell.looks_like(try after.cell_at(target)) { return none }
       if alignment.pasted.new_of(cell.place) != target {
         if not alignment.pasted.are_free(cell.place, target) { return none }
@@ -78,11 +133,7 @@ fn pasted_cells(
           return none
         }
 
-        if alignment.old_place(target) is some(hit)
-            and not from.has(hit)
-            and before.id_at(hit) is not none {
-          return none
-        }
+        if not was_blank(before, alignment, target, from) { return none }
       }
 
       moves.push((cell.place, target))
@@ -90,4 +141,16 @@ fn pasted_cells(
   }
 
   if moves.is_empty() or moves.size != after.ids_in(to).size { none } else { moves }
+}
+
+// Returns the place that's as far into `to` as another is into `from`.
+fn same_part_of(to: Area, from: Area, place: Place) -> Place {
+  row = place.row - from.rows.first + to.rows.first
+  Place { sheet: to.sheet, row, column: place.column - from.columns.first + to.columns.first }
+}
+
+// Whether a place of the new copy had no cell, unless that was in the area that was cut.
+fn was_blank(before: Workbook, alignment: Alignment, place: Place, cut: Area) -> Bool {
+  hit = alignment.old_place(place) else return true
+  cut.has(hit) or before.id_at(hit) is none
 }

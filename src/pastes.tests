@@ -2,10 +2,11 @@
 import random { Rng }
 import ./address { Line }
 import ./edits { Change, Copies }
+import ./grids { book, compared }
 import ./listing
 import ./report
 import ./totals
-import ./trials { seeds }
+import ./trials { name_of, seeds }
 
 // Each item has a label and an amount for each month. Its last row adds up the months' columns, and
 // its last column adds up the items' rows.
@@ -133,7 +134,7 @@ fn changes_between(before: Str, after: Str) -> Map<Text, Change> {
   copies = Copies(listing.read(before), listing.read(after))
   Map.of_pairs(edits.find_edits(copies).filter_map(each => {
     :changed(change, _, id) = each else return none
-    (copies.after.cells[id].place.name(), change)
+    (name_of(copies.after, id), change)
   }))
 }
 
@@ -144,7 +145,9 @@ test "the numbers that are retyped in a table on another sheet are its only chan
   var retyped = Map<Text, Change>()
   for down, row in was.amounts {
     for across, amount in row {
-      if now.amounts[down][across] != amount { retyped[now.address(down + 1, across + 1)] = :input }
+      if now.amounts[down][across] != amount {
+        retyped["Office!{now.address(down + 1, across + 1)}"] = :input
+      }
     }
   }
 
@@ -155,7 +158,7 @@ test "the numbers that are retyped in a table on another sheet are its only chan
   ) == retyped
 }
 
-test "retyping numbers changes no formula of a table that's pasted within its sheet" {
+test "retyping numbers changes no sum of a table that's pasted within its sheet" {
   var rng = random.new(each(0..seeds))
   (was, company) = (Table(edit rng), each(Company.all).listing())
   now = Table { ..was.retyped(edit rng), corner: any_corner(edit rng) }
@@ -163,5 +166,66 @@ test "retyping numbers changes no formula of a table that's pasted within its sh
     "{company}{was.listing()}{was.summary("Budget")}",
     "{company}{now.listing()}{now.summary("Budget")}",
   )
-  expect changes.filter_map((name, change) => if change is :input { none } else { name }) == []
+  expect changes.keys().filter(name => name.starts_with("Budget!") and changes.get(name) != :input)
+    == []
+}
+
+// The changes, when a sum over a|1 to d|4 is pointed at the same cells of another sheet.
+fn moved(left: Str, landed: Str, target_was: Str = "") -> Text {
+  compared(
+    "[S]; t|=SUM(A!B1:B4); [A]; a|1; b|2; c|3; d|4; [B]; {target_was}",
+    "[S]; t|=SUM(B!B1:B4); [A]; {left}; [B]; {landed}",
+  )
+}
+
+test "it takes more than half of a range's cells, each by its content or its label" {
+  (landed, is_pasted) = each(
+    ("a|5; b|6; c|7; d|8", true),
+    ("|1; |2; |3; |8", true),
+    ("a|5; x|2; y|3; z|8", true),
+    ("a|1; b; c|n/a; d|4", true),
+    ("a|1; b|2; y|7; z|8", false),
+    ("|1; |2; |7; |8", false),
+    ("d|5; c|6; b|7; a|8", false),
+    ("a; b; c; d", false),
+  )
+  changes = moved("", landed)
+  expect changes.contains("old A!B1:B4 pasted to B!B1:B4") == is_pasted
+  expect changes.contains("logic B1") == not is_pasted
+}
+
+test "an edited copy isn't a paste, and nor is one that landed on other cells" {
+  edited = "a|1; b|2; c|3; d|9"
+  expect moved(each("a|1; b|2; c|3; d|4", "a|5; b|6; c|7; d|8", "|1; |2; |3; |4"), edited)
+    .contains("logic B1")
+  expect moved("", edited, target_was: "a|7; b|7; c|7; d|7").contains("logic B1")
+}
+
+test "a sum that's rolled on by a month has changed, though its label is the same" {
+  expect compared("|p|q|r|s; a|1|2|3||=SUM(B2:D2)", "|p|q|r|s; a||2|3|4|=SUM(C2:E2)") == "logic F2"
+}
+
+test "so has one that's pointed from one renamed column to another" {
+  expect compared(
+    "i|p|x|q; a|1|k|3; b|2|l|4; t||=SUM(B2:B3)",
+    "i|r|x|s; a|5|k|7; b|6|l|8; t||=SUM(D2:D3)",
+  ).contains("logic C4")
+}
+
+test "a paste that wasn't edited comes before one that was" {
+  expect compared(
+    "[S]; t|=SUM(A!B1:B2); u|=SUM(A!B1:B2); [A]; a|1; b|2; [B]; [C]",
+    "[S]; t|=SUM(B!B1:B2); u|=SUM(C!B1:B2); [A]; [B]; a|1; b|2; [C]; a|1; b|9",
+  ).ends_with("old A!B1:B2 pasted to B!B1:B2, logic B2")
+}
+
+test "a cell that's retyped, cleared or added in a pasted range reaches whatever has it" {
+  (row, name) = each(("a|7||3", "B1"), ("a|||3", "B1"), ("a|n/a||3", "B1"), ("a|1|2|3", "C1"))
+  copies = Copies(
+    book("[S]; t|=SUM(A!B1:D1); u|=A!{name}; [A]; a|1||3; ; k|0"),
+    book("[S]; t|=SUM(B!B1:D1); u|=B!{name}; [A]; ; ; k|0; [B]; {row}"),
+  )
+  text = report.write(copies, totals.find(copies, each("t", "u", "a", "B!B1:D1"))).text
+  expect text.contains("pasted to B!B1:D1") and not text.contains("Changed logic")
+  expect not text.contains("none of the findings")
 }

@@ -21,12 +21,12 @@ pub data NoPlace { old_area: Area }
 pub fn Total.used_to_have(self, copies: Copies, old_id: Size) -> Bool {
   if @wiped.has(old_id) { return true }
   cell = copies.before.cells[old_id]
-  not cell.is_text()
-    and copies.alignment.sheets.new_of(cell.place.sheet) == @scope.sheet
-    and Axis.all.all(axis => {
-      copies.alignment.lines(@scope.sheet, axis) is some(map)
-        and map.would_be_in(cell.place.line(axis), @scope.span(axis))
-    })
+  if cell.is_text() { return false }
+  if copies.alignment.pasted.new_of(cell.place) is some(place) and @scope.has(place) { return true }
+  copies.alignment.sheets.new_of(cell.place.sheet) == @scope.sheet and Axis.all.all(axis => {
+    copies.alignment.lines(@scope.sheet, axis) is some(map)
+      and map.would_be_in(cell.place.line(axis), @scope.span(axis))
+  })
 }
 
 // Returns where the total was, or none if it has no old row or no old column.

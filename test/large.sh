@@ -124,6 +124,25 @@ compare renamed
 expect_no_layout_but ''
 expect_line '30,000 findings. 0 formulas only followed moved cells.'
 
+# A column is pasted onto a new sheet and retyped, and its running totals follow it. Those that stop
+# short are flagged for the rest. With other labels it's no paste, and they've all changed.
+pasted() {
+  seq 1 50000 | awk -v sheet="$1" -v label="$2" -v extra="$3" '{
+    printf "[%s]\nA%d %s %d\nB%d %d\n", sheet, NR, label, NR, NR, NR + extra
+    printf "[Sums]\nA%d day %d\nB%d =SUM(%s!B1:B%d)\n", NR, NR, NR, sheet, NR + 1
+  }
+  END { printf "A%d Total\nB%d =B%d\n[Items]\n", NR + 1, NR + 1, NR }'
+}
+
+pasted Items item 0 > old
+pasted Moved item 500000 > moved
+compare moved
+expect_line '199,998 findings. 0 formulas only followed moved cells.'
+
+pasted Moved line 500000 > replaced
+compare replaced
+expect_line '250,000 findings. 0 formulas only followed moved cells.'
+
 # The far corner of a sheet costs no more than the near one.
 printf 'A1 Total\nB1 =SUM(C:XFD)\nXFD1048576 1\n' > old
 printf 'A1 Total\nB1 =SUM(C:XFD)\nXFD1048576 2\n' > corner

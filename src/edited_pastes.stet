@@ -1,0 +1,138 @@
+// Finds ranges that were cut and pasted, and then edited. Their cells are gone, a formula reads a
+// range of the same shape that was blank, and most have kept their content or their label.
+part of pastes
+
+// A cell's label is the nearest text to its left.
+type Labels {
+  book: read Workbook,
+  texts: Map<(Size, Line), List<Size>>,  // the ids of each row's texts, from left to right
+}
+
+fn Labels.new(book: Workbook) -> Labels {
+  var texts = Map<(Size, Line), List<Size>>()
+  for id, cell in book.cells {
+    if cell.is_text() {
+      texts.get_or_insert((cell.place.sheet, cell.place.row), []).push(id)
+    }
+  }
+
+  Labels { book, texts }
+}
+
+fn Labels.at(self, place: Place) -> read Cell? {
+  ids = try @texts.get((place.sheet, place.row))
+  count = ids.partition_point(id => @book.cells[id].place.column < place.column)
+  @book.cells[try ids.get(count - 1)]
+}
+
+// A range that has been looked at, and how many of its cells have kept their content or label.
+data Attempt { from: Area, kept: Int, is_pasted: Bool }
+
+type EditedRanges {
+  before: Labels,
+  after: Labels,
+  // The last one with each corner, by that corner's old and new places. It answers for those that
+  // it covers, so that a column of running totals isn't read again for each.
+  attempts: Map<(Place, Place), Attempt> = Map(),
+}
+
+// Formulas are taken in this order, from the last, so that a range comes before those that it
+// covers.
+fn size_of_ranges(cell: Cell) -> Int {
+  cell.references().sum(each => each.area.rows.count() + each.area.columns.count())
+}
+
+// Returns where each cell went, if one range's cells are now in the other. A cell that was cleared
+// has a new place too.
+fn EditedRanges.pasted_cells(
+  edit self,
+  alignment: Alignment,
+  from: Area,
+  to: Area,
+) -> List<(Place, Place)>? {
+  if from.dimensions() != to.dimensions() { return none }
+  if from.is_single() and not @is_same_formula(from.top_left(), to.top_left()) { return none }
+  corners = [(from.top_left(), to.top_left()), (from.bottom_right(), to.bottom_right())]
+  stretches = @before.book.stretches_in(from)
+  count = stretches.sum(each => each.end - each.start)
+  for corner in corners {
+    larger = @attempts.get(corner) else continue
+    if not larger.from.covers(from) { continue }
+    if larger.is_pasted { return [] }
+    if 2 * larger.kept <= count { return none }
+  }
+
+  var moves = List<(Place, Place)>(), kept = 0, has_moved = false
+  for stretch in stretches {
+    for cell in @before.book.cells[stretch.start..stretch.end] {
+      target = same_part_of(to, from, cell.place)
+      if not @is_gone(alignment, cell, target, to) { return none }
+      if not @was_blank(alignment, target, from) { return none }
+      if @has_kept_something(cell, target) {
+        kept += 1
+        if alignment.pasted.forward.has(cell.place) or alignment.new_place(cell.place) != target {
+          has_moved = true
+        }
+      }
+
+      moves.push((cell.place, target))
+    }
+  }
+
+  arrivals = @after.book.ids_in(to)
+  is_pasted = 2 * kept > count
+    and has_moved
+    and not arrivals.is_empty()
+    and arrivals.all(id => @was_blank(alignment, @after.book.cells[id].place, from))
+  for corner in corners { @attempts[corner] = Attempt { from, kept, is_pasted } }
+  if is_pasted { moves } else { none }
+}
+
+// The rows and columns may already have taken a cell to its target. Within one sheet, they may also
+// pair it with another cell of the pasted table, which shows in that its label has left too. A
+// range that's only rolled on by a month has left no label, and isn't a paste.
+fn EditedRanges.is_gone(self, alignment: Alignment, cell: Cell, target: Place, to: Area) -> Bool {
+  if alignment.pasted.new_of(cell.place) == target { return true }
+  if not alignment.pasted.are_free(cell.place, target) { return false }
+  partner = @after.book.cell_at(alignment.new_place(cell.place) else return true) else return true
+  if partner.place == target { return true }
+  is_untouched = cell.looks_like(partner) and cell.place.name() == partner.place.name()
+  partner.place.sheet == to.sheet
+    and (to.has(partner.place) or not is_untouched)
+    and @has_label_left(alignment, cell.place)
+}
+
+// Likewise, they may take a cell of the table to a place whose address had none.
+fn EditedRanges.was_blank(self, alignment: Alignment, place: Place, cut: Area) -> Bool {
+  was_blank(@before.book, alignment, place, cut)
+    or (alignment.old_place(place) is some(hit)
+      and hit.sheet == cut.sheet
+      and not alignment.pasted.backward.has(place)
+      and @before.book.id_at(Place { ..place, sheet: cut.sheet }) is none
+      and @has_label_left(alignment, hit))
+}
+
+fn EditedRanges.has_label_left(self, alignment: Alignment, old_place: Place) -> Bool {
+  label = @before.at(old_place) else return false
+  partner = @after.book.cell_at(alignment.new_place(label.place) else return true) else return true
+  not label.looks_like(partner)
+}
+
+fn EditedRanges.has_kept_something(self, cell: Cell, target: Place) -> Bool {
+  (@after.book.cell_at(target) is some(now) and cell.looks_like(now))
+    or @has_kept_label(cell.place, target)
+}
+
+// A table's sum can be paired amiss as its amounts can. Any other single cell is too little to go
+// by.
+fn EditedRanges.is_same_formula(self, source: Place, target: Place) -> Bool {
+  @before.book.cell_at(source) is some(was)
+    and was.has_logic()
+    and @after.book.cell_at(target) is some(now)
+    and was.looks_like(now)
+    and @has_kept_label(source, target)
+}
+
+fn EditedRanges.has_kept_label(self, source: Place, target: Place) -> Bool {
+  @before.at(source) is some(was) and @after.at(target) is some(now) and was.looks_like(now)
+}

@@ -21,7 +21,8 @@ fn pair_sheets(before: Workbook, after: Workbook) -> Pairing<Size> {
     }
 
     if readers.forward == aligned.forward { break }
-    alignment = Alignment.starting_with(:columns, before, after, readers)
+    var alignment = Alignment { sheets: readers, maps: Map() }
+    for axis in [Axis.columns, Axis.rows] { _ = alignment.refine(before, after, axis) }
     pairs = candidates.pair(alignment.ballots(before, after, candidates))
     aligned = readers
   }

@@ -67,7 +67,7 @@ fn EditedRanges.pasted_cells(
     for cell in @before.book.cells[stretch.start..stretch.end] {
       target = same_part_of(to, from, cell.place)
       if not @is_gone(alignment, cell, target, to) { return none }
-      if not @was_blank(alignment, target, from) { return none }
+      if not @can_land_on(alignment, target, from) { return none }
       if @has_kept_something(cell, target) {
         kept += 1
         if alignment.pasted.forward.has(cell.place) or alignment.new_place(cell.place) != target {
@@ -79,11 +79,14 @@ fn EditedRanges.pasted_cells(
     }
   }
 
+  // A cell that none of these lands on keeps its partner, so that mustn't be outside the range.
   arrivals = @after.book.ids_in(to)
-  is_pasted = 2 * kept > count
-    and has_moved
-    and not arrivals.is_empty()
-    and arrivals.all(id => @was_blank(alignment, @after.book.cells[id].place, from))
+  is_pasted = 2 * kept > count and has_moved and not arrivals.is_empty() and arrivals.all(id => {
+    place = @after.book.cells[id].place
+    @before.book.id_at(same_part_of(from, to, place)) is not none
+      or was_blank(@before.book, alignment, place, from)
+  })
+
   for corner in corners { @attempts[corner] = Attempt { from, kept, is_pasted } }
   if is_pasted { moves } else { none }
 }
@@ -102,12 +105,11 @@ fn EditedRanges.is_gone(self, alignment: Alignment, cell: Cell, target: Place, t
     and @has_label_left(alignment, cell.place)
 }
 
-// Likewise, they may take a cell of the table to a place whose address had none.
-fn EditedRanges.was_blank(self, alignment: Alignment, place: Place, cut: Area) -> Bool {
+// Likewise, they may take another cell of the table to a target whose address had none.
+fn EditedRanges.can_land_on(self, alignment: Alignment, place: Place, cut: Area) -> Bool {
   was_blank(@before.book, alignment, place, cut)
     or (alignment.old_place(place) is some(hit)
       and hit.sheet == cut.sheet
-      and not alignment.pasted.backward.has(place)
       and @before.book.id_at(Place { ..place, sheet: cut.sheet }) is none
       and @has_label_left(alignment, hit))
 }

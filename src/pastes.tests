@@ -229,3 +229,13 @@ test "a cell that's retyped, cleared or added in a pasted range reaches whatever
   expect text.contains("pasted to B!B1:D1") and not text.contains("Changed logic")
   expect not text.contains("none of the findings")
 }
+
+// Random pastes found this. The columns take old C3 to D3, and no cell of old D2:D3 lands there.
+test "a pasted range doesn't take in an old cell from outside it without a word" {
+  copies = Copies(
+    listing.read("D2 3\nA3 a\nC3 8\nB4 7\nB11 =SUM(D2:D3)"),
+    listing.read("D2 3\nD3 8\nB11 Total\nC11 =SUM(D2:D3)"),
+  )
+  expect not report.write(copies, totals.find(copies, "Total")).text
+    .contains("none of the findings")
+}

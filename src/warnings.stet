@@ -294,12 +294,7 @@ pub fn concerns_about(copies: Copies, new_id: Size, nth: Size, sheet: Size) -> L
     concerns += reading.inserted(copies, columns, :columns) + reading.drift(columns, :columns)
   }
 
-  if copies.alignment.landings.get(sheet) is some(landing) and landing.areas.has(area) {
-    concerns += reading.inserted(copies, landing.rows, :rows)
-      + reading.inserted(copies, landing.columns, :columns)
-  }
-
-  concerns
+  concerns + reading.around_paste(copies)
 }
 
 // These come to the same however their cells are arranged. COUNTIF doesn't, as it can count blanks.
@@ -426,6 +421,13 @@ fn Reading.inserted(self, copies: Copies, map: LineMap, axis: Axis) -> List<Conc
   }
 
   concerns
+}
+
+// Returns the lines that a range leaves out, if it was pasted onto an inserted sheet.
+fn Reading.around_paste(self, copies: Copies) -> List<Concern> {
+  landing = copies.alignment.landings.get(@area.sheet) else return []
+  if not landing.areas.has(@area) { return [] }
+  @inserted(copies, landing.rows, :rows) + @inserted(copies, landing.columns, :columns)
 }
 
 // A new formula over new lines is a new table, and the lines around it are its own headings.

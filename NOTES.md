@@ -67,7 +67,7 @@ Alignment
 - A row isn't renamed by that rule if a new row beyond it would then no longer be flagged at a range's edge.
 - Cells that were cut and pasted apart from their rows are recognized if they landed on blank cells and a formula followed them. Otherwise they're reported as removed, added or changed. A reference can follow any part of a block that's recognized, even a blank part.
 - For README.md's rule on pasted ranges, blank cells aren't counted, and the new range has to hold something. A cell that's cleared there is removed, and one that's filled in is added. A renamed row or column, and a paste that wasn't edited, come first.
-- Within one sheet, a cell is gone even if the rows and columns pair it with another, so long as its label has left too. So a table may land on part of its old place, but a range that's rolled on by a month isn't a paste.
+- Within one sheet, a cell is gone even if the rows and columns pair it with another, so long as its label has gone too. So a table may land on part of its old place, but a range that's rolled on by a month isn't a paste.
 - A moved row that has its old number is listed as "row 2 (Power) kept its place while others moved past it", and a block as having "kept their places while others moved past them". Columns go likewise.
 - Changes of layout alone aren't findings, and exit with 0.
 

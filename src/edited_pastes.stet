@@ -66,8 +66,8 @@ fn EditedRanges.pasted_cells(
   for stretch in stretches {
     for cell in @before.book.cells[stretch.start..stretch.end] {
       target = same_part_of(to, from, cell.place)
-      if not @is_gone(alignment, cell, target, to) { return none }
-      if not @can_land_on(alignment, target, from) { return none }
+      if not @is_gone(alignment, cell, target, from, to) { return none }
+      if not @can_land_on(alignment, target, from, to) { return none }
       if @has_kept_something(cell, target) {
         kept += 1
         if alignment.pasted.forward.has(cell.place) or alignment.new_place(cell.place) != target {
@@ -92,9 +92,16 @@ fn EditedRanges.pasted_cells(
 }
 
 // The rows and columns may already have taken a cell to its target. Within one sheet, they may also
-// pair it with another cell of the pasted table, which shows in that its label has left too. A
+// pair it with another cell of the pasted table, which shows in that its label has gone too. A
 // range that's only rolled on by a month has left no label, and isn't a paste.
-fn EditedRanges.is_gone(self, alignment: Alignment, cell: Cell, target: Place, to: Area) -> Bool {
+fn EditedRanges.is_gone(
+  self,
+  alignment: Alignment,
+  cell: Cell,
+  target: Place,
+  from: Area,
+  to: Area,
+) -> Bool {
   if alignment.pasted.new_of(cell.place) == target { return true }
   if not alignment.pasted.are_free(cell.place, target) { return false }
   partner = @after.book.cell_at(alignment.new_place(cell.place) else return true) else return true
@@ -102,16 +109,46 @@ fn EditedRanges.is_gone(self, alignment: Alignment, cell: Cell, target: Place, t
   is_untouched = cell.looks_like(partner) and cell.place.name() == partner.place.name()
   partner.place.sheet == to.sheet
     and (to.has(partner.place) or not is_untouched)
-    and @has_label_left(alignment, cell.place)
+    and (@has_label_left(alignment, cell.place)
+      or (not cell.looks_like(partner) and @has_label_come_along(alignment, cell.place, from, to)))
 }
 
-// Likewise, they may take another cell of the table to a target whose address had none.
-fn EditedRanges.can_land_on(self, alignment: Alignment, place: Place, cut: Area) -> Bool {
-  was_blank(@before.book, alignment, place, cut)
-    or (alignment.old_place(place) is some(hit)
-      and hit.sheet == cut.sheet
-      and @before.book.id_at(Place { ..place, sheet: cut.sheet }) is none
-      and @has_label_left(alignment, hit))
+// Likewise, a target may seem to have had a cell, if that was in the same table. It was if its
+// label has gone just as far, or if its label has left and the target's address had no cell.
+fn EditedRanges.can_land_on(
+  self,
+  alignment: Alignment,
+  target: Place,
+  from: Area,
+  to: Area,
+) -> Bool {
+  if was_blank(@before.book, alignment, target, from) { return true }
+  hit = alignment.old_place(target) else panic("a place with no partner was blank")
+  hit.sheet == from.sheet
+    and (@has_label_come_along(alignment, hit, from, to)
+      or (@has_label_left(alignment, hit)
+        and @before.book.id_at(Place { ..target, sheet: from.sheet }) is none))
+}
+
+// Whether a cell's label is now just as far away as a range went, and not where it was.
+fn EditedRanges.has_label_come_along(
+  self,
+  alignment: Alignment,
+  old_place: Place,
+  from: Area,
+  to: Area,
+) -> Bool {
+  label = @before.at(old_place) else return false
+  place = Place {
+    sheet: to.sheet,
+    row: Line.of(label.place.row - from.rows.first + to.rows.first) else return false,
+    column: Line.of(label.place.column - from.columns.first + to.columns.first) else return false,
+  }
+
+  @after.book.cell_at(place) is some(now)
+    and label.looks_like(now)
+    and place.name() != label.place.name()
+    and (alignment.new_place(label.place) == place or @has_label_left(alignment, old_place))
 }
 
 fn EditedRanges.has_label_left(self, alignment: Alignment, old_place: Place) -> Bool {

@@ -1,5 +1,5 @@
 // Compares each cell with its partner.
-import ./alignment { Alignment, Version }
+import ./alignment { Alignment, Version, max_rounds }
 import ./pastes
 import ./replaced
 import ./workbook { Cell, Workbook }
@@ -15,8 +15,10 @@ pub fn Copies.new(take before: Workbook, take after: Workbook) -> Copies {
   var copies = Copies { before, after, alignment }
   replaced.pair_renamed(edit copies)
 
-  // A paste that was edited is the weakest evidence, so it mustn't come before a rename.
-  if pastes.add_edited_pastes(copies.before, copies.after, edit copies.alignment) {
+  // A paste that was edited is the weakest evidence, so it mustn't come before a rename. One paste
+  // may clear the place that another landed on.
+  for _ in 0..max_rounds {
+    if not pastes.add_edited_pastes(copies.before, copies.after, edit copies.alignment) { break }
     replaced.pair_renamed(edit copies)
   }
 

@@ -1,7 +1,8 @@
 # Notes
 
 ## Open questions
-None.
+- Should a paste's labels outrank its numbers? If a table is pasted within its sheet, and one row is given exactly another's old amounts, those amounts can be taken for an unedited paste, which comes first. Sums are then called changed, against rule 23. That's so in 2 of 75,000 drawn tables, and about as rarely where a table lands on part of its old place. Mending it would change which unedited pastes are found today, so it's left.
+- A total's rows or columns were all deleted, and its label now has amounts in inserted ones, as when a month is replaced. Should the name be refused, since the old cells have no new place? It isn't: they were replaced and not cleared, so the label stands for the new amounts. The removed and added cells all reach it, so it's never called safe.
 
 ## Rules that must always hold
 1. A formula whose references only followed moved cells is never called changed.

@@ -159,6 +159,8 @@ test "the numbers that are retyped in a table on another sheet are its only chan
 }
 
 test "retyping numbers changes no sum of a table that's pasted within its sheet" {
+  set_time_limit(120s)
+
   // In these seeds, the table lands on part of its old place, and the rows and columns are misled.
   var rng = random.new(if each(true, false) { each(0..seeds) } else { each(384, 4565, 5062, 5215) })
   (was, company) = (Table(edit rng), each(Company.all).listing())

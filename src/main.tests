@@ -1702,3 +1702,38 @@ test "so has one that's pasted within its sheet, and the change may be small" wi
       .contains("It may have changed: 1 small change can reach it.")
   })
 }
+
+test "a total that's moved along its row is still the one that its label means" with scenarios {
+  before = listing_of("Item|Plan|Actual; Rent|900|910; Power|80|85; Costs|=SUM(B2:B3)")
+  after = listing_of("Item|Plan|Actual; Rent|950|910; Power|80|85; Costs||=SUM(B2:B3)")
+  with_listings(before, after, () => {
+    expect run_command("old new --total Costs --explain") == CommandResult {
+      exit_code: 1,
+      stdout: """
+        Changed inputs
+          [1] B2 (Rent, Plan): 900 -> 950
+
+        Added cells
+          [2] C4 (Costs, Actual): =SUM(B2:B3)
+
+        Removed cells
+          [3] old B4 (Costs, Plan): =SUM(B2:B3)
+
+        What can reach C4 (Costs)
+          [1] B2 (Rent, Plan): 900 -> 950
+              through C4
+          [2] C4 (Costs, Actual): =SUM(B2:B3)
+              at the total itself
+          [3] old B4 (Costs, Plan): =SUM(B2:B3)
+              at the total itself
+
+        Amount of C4 (Costs, Actual): 0.00 -> 1030.00
+          +980.00 [2] row 4 (Costs), added cells
+          +50.00 [1] row 2 (Rent), changed inputs
+
+        3 findings. 0 formulas only followed moved cells.
+
+        """,
+    }
+  })
+}

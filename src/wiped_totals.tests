@@ -13,7 +13,14 @@ type Entry = heading(Text) | item(id: Int) | total(first: Int, last: Int, typed:
 
 // Each entry is a row, or a column if the sheet is drawn sideways. Its label comes first, and its
 // amounts begin at `start`.
-data Sheet { axis: Axis, has_codes: Bool, start: Int, width: Int, entries: List<Entry> = [] }
+data Sheet {
+  axis: Axis,
+  has_codes: Bool,
+  start: Int,
+  width: Int,
+  entries: List<Entry> = [],
+  has_sums_again: Bool = false,  // whether a total that's typed in has its sums further along
+}
 
 fn Sheet.new(edit rng: Rng, axis: Axis) -> Sheet {
   // A code to the right of a column's heading would be a second total.
@@ -38,6 +45,16 @@ fn Sheet.item_address(self, id: Int, across: Int) -> Text {
   @address(@entries.find(:item(id)) else panic("no item is deleted"), across)
 }
 
+fn Sheet.sum(self, first: Int, last: Int, across: Int) -> Text {
+  "=SUM({@item_address(first, across)}:{@item_address(last, across)})"
+}
+
+// The cells of an entry, from one line across it on.
+fn Sheet.area(self, index: Int, start: Int) -> Text {
+  first = @address(index, start)
+  if @width == 1 { first } else { "{first}:{@address(index, start + @width - 1)}" }
+}
+
 fn Sheet.listing(self) -> Text {
   var text = ""
   for index, entry in @entries {
@@ -54,11 +71,13 @@ fn Sheet.listing(self) -> Text {
         :heading(_) => ""
         :item(id) => "{100 * id + nth}"
         :total(_, _, some(typed)) => typed[nth]
-        :total(first, last, none) =>
-          "=SUM({@item_address(first, across)}:{@item_address(last, across)})"
+        :total(first, last, none) => @sum(first, last, across)
       }
 
       text.add("{@address(index, across)} {content}\n")
+      if @has_sums_again and entry is :total(first, last, some(_)) {
+        text.add("{@address(index, across + @width)} {@sum(first, last, across)}\n")
+      }
     }
   }
 
@@ -90,7 +109,7 @@ test "a label stands for each of its totals and no more, whatever was typed over
   for index, entry in after.entries {
     :total(_, _, typed) = entry else continue
     cells = List.filled_by(after.width, nth => after.address(index, after.start + nth))
-    area = if after.width == 1 { cells[0] } else { "{cells[0]}:{cells[cells.size - 1]}" }
+    area = after.area(index, after.start)
     section = sections.first_where(each => each.starts_with("What can reach {area} (Total)\n"))
     expect section is some(found)
       and found.contains("none of the findings") == (typed is none)
@@ -100,4 +119,24 @@ test "a label stands for each of its totals and no more, whatever was typed over
   }
 
   expect sections.size == count
+}
+
+test "a label stands for the amounts that it has instead, and the wiped ones still reach it" {
+  var rng = random.new(each(0..seeds))
+  before = Sheet(edit rng, each(Axis.all))
+  after = Sheet { ..before.edited(edit rng), has_sums_again: true }
+  copies = Copies(listing.read(before.listing()), listing.read(after.listing()))
+  text = report.write(copies, totals.find(copies, "Total"), with_amounts: true).text
+  sections = text.split_text("\n\n").filter(section => section.starts_with("What can reach "))
+  expect sections.size == after.entries.count(entry => entry is :total(_, _, _))
+  for index, entry in after.entries {
+    if entry is not :total(_, _, some(_)) { continue }
+    start = after.start + after.width
+    heading = "What can reach {after.area(index, start)} (Total)\n"
+
+    // Each of its sums is added in one place, and wiped in another.
+    expect sections.first_where(each => each.starts_with(heading)) is some(found)
+      and found.count("at the total itself") == 2 * after.width
+    expect text.contains("Amount of {after.address(index, start)} ")
+  }
 }

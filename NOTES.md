@@ -2,7 +2,6 @@
 
 ## Open questions
 - Should a paste's labels outrank its numbers? If a table is pasted within its sheet, and one row is given exactly another's old amounts, those amounts can be taken for an unedited paste, which comes first. Sums are then called changed, against rule 23. That's so in 2 of 75,000 drawn tables, and about as rarely where a table lands on part of its old place. Mending it would change which unedited pastes are found today, so it's left.
-- A total's rows or columns were all deleted, and its label now has amounts in inserted ones, as when a month is replaced. Should the name be refused, since the old cells have no new place? It isn't: they were replaced and not cleared, so the label stands for the new amounts. The removed and added cells all reach it, so it's never called safe.
 
 ## Rules that must always hold
 1. A formula whose references only followed moved cells is never called changed.
@@ -113,7 +112,7 @@ Totals
 - If no finding reaches a total, but a range whose order or size may matter to it has changed in either, the report says that the new layout may reach it.
 - A label with no amounts to its right stands for those below it. One with amounts to its right, whose next cell down is an amount too, stands for both, as two totals.
 - Each of those two is judged by itself for README.md's rule on totals that were cleared or typed over, and one that has lost only some amounts stands for the rest. A name is refused if any total that it fits has no new place.
-- If a total's rows or columns were all deleted, and its label now has amounts there that are all in inserted ones, it stands for those, and isn't refused.
+- An amount whose row or column was deleted counts as cleared, so a label whose month was replaced stands for the new one.
 - A label with no partner, as when it was cut and pasted, is still in both copies if an old one with its text has none either. It's the one whose amounts it has. If it has no amounts to its right or just below it, it's one that has lost them all.
 - A name such as H1 stands for that cell and for any such label. A name that fits nothing is refused.
 

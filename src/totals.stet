@@ -56,19 +56,19 @@ pub fn find(copies: Copies, name: Str) -> List<Total> {
 }
 
 // Returns what a label stands for, given the id that it had in the old copy. It keeps a total that
-// has lost amounts, and finds no other instead of one that has lost them all.
+// has lost amounts, and finds none in another direction instead of one that has lost them all.
 fn totals_of(copies: Copies, label: Cell, former: Size?) -> List<Total> {
   var found = labeled_by(copies.after, label)
   olds = labeled_by(copies.before, copies.before.cells[former else return found.values()])
   for axis, was in olds {
     wiped = Set.of(was.ids.filter(id => is_wiped(copies, id)))
     if wiped.is_empty() { continue }
-    if amounts_after(copies.after, label, axis) is some(now)
-        and (wiped.size < was.ids.size or is_replaced(copies, was, now)) {
-      found[axis] = Total { ..now, wiped }
+    now = amounts_after(copies.after, label, axis)
+    if now is none or wiped.size == was.ids.size { found.retain((each, _) => olds.has(each)) }
+    found[axis] = if now is some(total) {
+      Total { ..total, wiped }
     } else {
-      found[axis] = in_new_places(copies, label, wiped) else fail NoPlace { old_area: was.area }
-      found.retain((each, _) => olds.has(each))
+      in_new_places(copies, label, wiped) else fail NoPlace { old_area: was.area }
     }
   }
 
@@ -77,12 +77,6 @@ fn totals_of(copies: Copies, label: Cell, former: Size?) -> List<Total> {
 
 fn is_wiped(copies: Copies, old_id: Size) -> Bool {
   copies.after.cells[copies.new_id(old_id) else return true].is_text()
-}
-
-// Whether a total's rows or columns were all deleted, and it has inserted ones instead.
-fn is_replaced(copies: Copies, was: Total, now: Total) -> Bool {
-  was.ids.all(id => copies.alignment.new_place(copies.before.cells[id].place) is none)
-    and now.ids.all(id => copies.alignment.old_place(copies.after.cells[id].place) is none)
 }
 
 // Returns the total that's left where some amounts were, or none if they have no new place.

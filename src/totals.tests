@@ -52,9 +52,14 @@ fn found_after(before: Str, after: Str) -> Text {
     .join(" ")
 }
 
-test "a label finds no new amount instead of those that were wiped" {
-  after = each("a|1|2; t||7; b|3", "a|1|2; t|n/a|7; b|3", "a|1|2; t; 7|3")
-  expect found_after("a|1|2; t|=B1; b|3", after) == "B2-1"
+test "a label finds new amounts instead of the wiped ones, but only in the same direction" {
+  (after, expected) = each(
+    ("a|1|2; t||7; b|3", "C2-1"),
+    ("a|1|2; t|n/a|7; b|3", "C2-1"),
+    ("a|1|2; t; 7|3", "B2-1"),
+    ("a|1|2; t||7; 7|3", "C2-1"),
+  )
+  expect found_after("a|1|2; t|=B1; b|3", after) == expected
 }
 
 test "a label that stands for two totals keeps both, whichever was typed over" {

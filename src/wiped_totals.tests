@@ -133,10 +133,10 @@ test "a label stands for the amounts that it has instead, and the wiped ones sti
     if entry is not :total(_, _, some(_)) { continue }
     start = after.start + after.width
     heading = "What can reach {after.area(index, start)} (Total)\n"
-
-    // Each of its sums is added in one place, and wiped in another.
-    expect sections.first_where(each => each.starts_with(heading)) is some(found)
-      and found.count("at the total itself") == 2 * after.width
+    section = sections.first_where(each => each.starts_with(heading))
+    expect section is some(found)
+      and found.count("] old ") + found.count(" -> ") == after.width
+      and not found.contains("through")
     expect text.contains("Amount of {after.address(index, start)} ")
   }
 }

@@ -57,6 +57,9 @@ pub fn Place.line(self, axis: Axis) -> Line {
   if axis is :rows { @row } else { @column }
 }
 
+// A workbook has a sheet's cells in the order of these.
+pub fn Place.sheet_order(self) -> (Int, Int) { (@column, @row) }
+
 pub fn Place.name(self) -> Text { "{Axis.columns.line_name(@column)}{@row}" }
 
 // A rectangle of cells on one sheet.

@@ -126,6 +126,22 @@ pub fn Area.name(self) -> Text {
   if @is_single() { "{left}{@rows.first}" } else { "{left}{@rows.first}:{right}{@rows.last}" }
 }
 
+// How far something has gone within its sheet.
+pub data Shift { down: Int = 0, across: Int = 0 }
+
+pub fn Shift.between(from: Place, to: Place) -> Shift {
+  Shift { down: Int(to.row) - from.row, across: Int(to.column) - from.column }
+}
+
+pub fn Shift.distance(self) -> Int { @down.abs() + @across.abs() }
+
+// Returns none if that's off the sheet.
+pub fn Shift.place(self, from: Place) -> Place? {
+  column = try Line.of(from.column + @across)
+  if column > last_column { return none }
+  Place { ..from, row: try Line.of(from.row + @down), column }
+}
+
 fn parse_row(text: Str) -> Line? { Line.of(try text.trim_prefix("$").parse_digits(10)) }
 
 fn parse_column(text: Str) -> Line? {

@@ -166,7 +166,7 @@ pub fn Alignment.old_place(self, place: Place) -> Place? {
   if @pasted.forward.has(by_lines) { none } else { by_lines }
 }
 
-fn Alignment.new_place_by_lines(self, place: Place) -> Place? {
+pub fn Alignment.new_place_by_lines(self, place: Place) -> Place? {
   sheet = try @sheets.new_of(place.sheet)
   row = try (try @lines(sheet, :rows)).pairing.new_of(place.row)
   Place { sheet, row, column: try (try @lines(sheet, :columns)).pairing.new_of(place.column) }

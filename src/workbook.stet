@@ -140,6 +140,9 @@ fn Workbook.first_id_from(self, sheet: Int, column: Int, row: Int) -> Size {
   @cells.partition_point(cell => cell.sort_key() < key)
 }
 
+// The ids of a sheet's cells count up from this one.
+pub fn Workbook.first_id_on(self, sheet: Size) -> Size { @first_id_from(sheet, 0, 0) }
+
 pub fn Workbook.cells_on(self, sheet: Size) -> [Cell] {
   claim every cell in @cells {
     if cell.place.sheet == sheet {

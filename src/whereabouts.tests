@@ -1,0 +1,36 @@
+import ./grids { book }
+
+// Says how far down and across each table has gone.
+fn shifts_of(old_grid: Str, new_grid: Str) -> Text {
+  (before, after) = (book(old_grid), book(new_grid))
+  Whereabouts(Sheet(before, after, Alignment(before, after), 0)).shifts
+    .map(shift => if shift is some(each) { "{each.down},{each.across}" } else { "?" })
+    .join(" ")
+}
+
+test "a table is where all of its texts are, whatever its numbers" {
+  (after, expected) = each(
+    ("a|1; b|2; ; c|3; d|4", "0,0 0,0"),
+    ("x; a|1; b|2; ; c|3; d|4", "1,0 1,0"),
+    ("a|1; b|2; ; |c|7; |d|8", "0,0 0,1"),
+    ("a|1||c; b|2||d|4", "0,0 -3,3"),
+    ("a|1; b|2; ; |c|3; |x|4", "0,0 ?"),
+    ("a|1; x|9; b|2; ; |c|3; |d|4", "? 1,1"),
+  )
+  expect shifts_of("a|1; b|2; ; c|3; d|4", after) == expected
+}
+
+test "no two tables are in the same place" {
+  twins = "a|1; b|2; ; a|1; b|2"
+  expect shifts_of(twins, "|||a|1; |||b|2; ; a|1; b|2") == "0,3 0,0"
+  expect shifts_of(twins, "a|1; b|2; ; |||a|1; |||b|2") == "0,0 0,3"
+  expect shifts_of(twins, "a|1; b|2") == "0,0 ?"
+}
+
+test "tables with the same texts are told apart by their numbers" {
+  expect shifts_of("a|1; b|2; ; a|3; b|4", "a|5; b|6; ; a|1; b|2; ; a|3; b|4") == "3,0 3,0"
+}
+
+test "a table that was copied hasn't gone anywhere" {
+  expect shifts_of("a|1; b|2", "a|1||a|1; b|2||b|2") == "0,0"
+}

@@ -41,6 +41,11 @@ pub fn Span.count(self) -> Int { @last - @first + 1 }
 pub fn Span.is_whole(self, axis: Axis) -> Bool { @first == 1 and @last == axis.last_line }
 pub fn Span.is_single(self) -> Bool { @first == @last }
 
+pub fn Span.overlap(self, other: Span) -> Span? {
+  (first, last) = (max(@first, other.first), min(@last, other.last))
+  if first <= last { Span { first, last } } else { none }
+}
+
 // One cell's position. `sheet` is an index into its workbook's sheets.
 pub data Place { sheet: Size, row: Line, column: Line }
 
@@ -106,6 +111,19 @@ pub fn Area.has(self, place: Place) -> Bool {
 
 pub fn Area.covers(self, other: Area) -> Bool {
   @has(other.top_left()) and @has(other.bottom_right())
+}
+
+// Returns the cells that both have.
+pub fn Area.overlap(self, other: Area) -> Area? {
+  if @sheet != other.sheet { return none }
+  rows = try @rows.overlap(other.rows)
+  Area { sheet: @sheet, rows, columns: try @columns.overlap(other.columns) }
+}
+
+// Returns the place that's as far into this area as another is into `other`.
+pub fn Area.same_part_as(self, other: Area, place: Place) -> Place {
+  row = place.row - other.rows.first + @rows.first
+  Place { sheet: @sheet, row, column: place.column - other.columns.first + @columns.first }
 }
 
 pub fn Area.extended_to(self, place: Place) -> Area {

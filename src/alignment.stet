@@ -1,8 +1,9 @@
 // Aligns the rows and columns of two copies. Rows are easier to recognize once columns are paired,
 // and the other way around, so this goes back and forth until neither changes.
-part followed_sheets, kept_labels, kept_places, label_order, look_alikes, ties
+part dragged_cells, followed_sheets, kept_labels, kept_places, label_order, look_alikes, ties
 
 import ./address { Area, Axis, Line, Place, Span }
+import ./drags { Drag, Drags }
 import ./formula { Reference }
 import ./line_map { LineMap }
 import ./matching
@@ -26,6 +27,10 @@ pub type Alignment {
   pub readonly pasted: Pairing<Place> = Pairing.new(),
   pub readonly pasted_areas: Set<(Area, Area)> = Set(),
   pub readonly landings: Map<Size, Landing> = Map(),  // by the sheet's index in the new copy
+
+  // The tables whose cells are among those, and the rest of the cells if there are any such tables.
+  pub readonly drags: Drags = Drags.new([]),
+  undragged: Pairing<Place> = Pairing.new(),
 }
   claim every key, map in @maps { map.axis == key.1 }
 
@@ -57,7 +62,13 @@ pub spec fn Alignment.covers(self, after: Workbook, axis: Axis) -> Bool {
 pub fn Alignment.new(before: Workbook, after: Workbook) -> Alignment {
   claim result.covers(after, :rows)
 
-  var alignment = Alignment.first_guess(before, after)
+  Alignment.of_sheets(before, after, pair_sheets(before, after))
+}
+
+fn Alignment.of_sheets(before: Workbook, after: Workbook, pairs: Pairing<Size>) -> Alignment {
+  claim result.covers(after, :rows)
+
+  var alignment = Alignment.first_guess(before, after, pairs)
   alignment.break_ties(before, after)
 
   // Undoing one coincidence can show up another.
@@ -72,10 +83,8 @@ pub fn Alignment.new(before: Workbook, after: Workbook) -> Alignment {
   alignment
 }
 
-fn Alignment.first_guess(before: Workbook, after: Workbook) -> Alignment {
+fn Alignment.first_guess(before: Workbook, after: Workbook, pairs: Pairing<Size>) -> Alignment {
   claim result.covers(after, :rows)
-
-  pairs = pair_sheets(before, after)
 
   // Columns nearly always have headings, so they're the better start. Without any, a wrong first
   // guess can confirm itself, which shows in how few cells agree.
@@ -148,7 +157,7 @@ pub fn Alignment.add_paste(
   moves: [(Place, Place)],
 ) {
   _ = @pasted_areas.add((from, to))
-  for (source, target) in moves { @pasted.relink(source, target) }
+  for (source, target) in moves { @link_pasted(source, target) }
   if not @sheets.backward.has(to.sheet) {
     _ = @landings.get_or_insert_by(to.sheet, () => Landing(after.cells_on(to.sheet))).areas.add(to)
   }
@@ -228,6 +237,8 @@ pub fn Alignment.follows(self, before: Area, after: Area) -> Bool {
     return @pasted.new_of(before.top_left()) == after.top_left()
   }
 
+  if @is_pasted(before, after) { return true }
+  if @is_redrawn(before, after) { return false }
   @sheets.new_of(before.sheet) == after.sheet
     and @lines(after.sheet, :rows) is some(rows)
     and rows.follows_area(before, after)
@@ -251,7 +262,8 @@ pub fn Alignment.blank_change(self, before: Area, after: Area) -> Axis? {
   (rows, columns) = (try @lines(after.sheet, :rows), try @lines(after.sheet, :columns))
   in_rows = rows.differs_in_blanks(before.rows, after.rows)
   in_columns = columns.differs_in_blanks(before.columns, after.columns)
-  if not (in_rows or in_columns) or @pasted_areas.has((before, after)) { return none }
+  if not (in_rows or in_columns) { return none }
+  if @is_pasted(before, after) or @is_redrawn(before, after) { return none }
   if in_rows and (in_columns or columns.follows_area(before, after)) { return :rows }
   if in_columns and rows.follows_area(before, after) { :columns } else { none }
 }

@@ -65,7 +65,7 @@ fn EditedRanges.pasted_cells(
   var moves = List<(Place, Place)>(), kept = 0, has_moved = false
   for stretch in stretches {
     for cell in @before.book.cells[stretch.start..stretch.end] {
-      target = same_part_of(to, from, cell.place)
+      target = to.same_part_as(from, cell.place)
       if not @is_gone(alignment, cell, target, from, to) { return none }
       if not @can_land_on(alignment, target, from, to) { return none }
       if @has_kept_something(cell, target) {
@@ -83,7 +83,7 @@ fn EditedRanges.pasted_cells(
   arrivals = @after.book.ids_in(to)
   is_pasted = 2 * kept > count and has_moved and not arrivals.is_empty() and arrivals.all(id => {
     place = @after.book.cells[id].place
-    @before.book.id_at(same_part_of(from, to, place)) is not none
+    @before.book.id_at(from.same_part_as(to, place)) is not none
       or was_blank(@before.book, alignment, place, from)
   })
 

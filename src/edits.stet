@@ -1,5 +1,6 @@
 // Compares each cell with its partner.
 import ./alignment { Alignment, Version, max_rounds }
+import ./drags { Drags }
 import ./pastes
 import ./replaced
 import ./workbook { Cell, Workbook }
@@ -10,7 +11,18 @@ pub fn Copies.new(take before: Workbook, take after: Workbook) -> Copies {
   // The edge rule goes by the rows that the alignment knows of, so it has to know of them all.
   claim result.alignment.covers(result.after, :rows)
 
-  var alignment = Alignment(before, after)
+  alignment = Alignment(before, after)
+  Copies.with_pastes(before, after, alignment)
+}
+
+// Adds the pastes and the renames to an alignment of whole rows and columns.
+fn Copies.with_pastes(
+  take before: Workbook,
+  take after: Workbook,
+  take alignment: Alignment,
+) -> Copies {
+  claim if (old alignment).covers(old after, :rows) { result.alignment.covers(result.after, :rows) }
+
   pastes.add_pastes(before, after, edit alignment)
   var copies = Copies { before, after, alignment }
   replaced.pair_renamed(edit copies)
@@ -23,6 +35,22 @@ pub fn Copies.new(take before: Workbook, take after: Workbook) -> Copies {
   }
 
   copies
+}
+
+// Compares the copies again, with some tables taken for dragged. The rest is aligned without them.
+pub fn Copies.align_with(self, take drags: Drags) -> Alignment {
+  (before, after) = (drags.lifted(@before, :before), drags.lifted(@after, :after))
+  by_lines = Alignment.of_lifted(before, after, @alignment.sheets, drags)
+  var alignment = Copies.with_pastes(before, after, by_lines).alignment
+  alignment.put_back(@before, @after, drags)
+
+  // A paste may have taken a table's cells, or taken others into it.
+  pastes.add_pastes(@before, @after, edit alignment)
+  for _ in 0..max_rounds {
+    if not pastes.add_edited_pastes(@before, @after, edit alignment) { break }
+  }
+
+  alignment
 }
 
 // Return the id of a cell's partner, or none if that place is blank or gone.

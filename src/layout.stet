@@ -1,5 +1,6 @@
 // Describes what happened to whole sheets, rows and columns, and to pasted cells.
-import ./address { Axis, Line, Span }
+import ./address { Area, Axis, Line, Span }
+import ./alignment { Alignment }
 import ./edits { Copies }
 import ./line_map { LineMap }
 import ./names { Names }
@@ -47,10 +48,19 @@ pub fn describe(copies: Copies, old_names: Names, new_names: Names) -> List<Text
     }
   }
 
-  pastes = copies.alignment.pasted_areas.map(
-    ((from, to)) => "old {old_names.area(from)} pasted to {new_names.area(to)}"
-  )
+  pastes = pastes_in(copies.alignment)
+    .map(((from, to)) => "old {old_names.area(from)} pasted to {new_names.area(to)}")
   lines + pastes.sorted()
+}
+
+// A dragged table stands for any paste inside it.
+fn pastes_in(alignment: Alignment) -> List<(Area, Area)> {
+  others = alignment.pasted_areas.keys().filter(((from, to)) => {
+    not alignment.drags.on(:before, from.sheet)
+      .any(drag => drag.from.covers(from) and drag.to.covers(to))
+  })
+
+  others + alignment.drags.by_sheet.flat_map(drags => drags.map(drag => (drag.from, drag.to)))
 }
 
 // Joins lines, which are in order, wherever they touch.

@@ -26,7 +26,7 @@ pub fn read(bytes: [u8]) -> Workbook {
     if text.is_empty() or text.starts_with("#") { continue }
     if text.starts_with("[") {
       sheet = add_sheet(edit names, edit sheets, read_heading(text, line_number))
-      if names.size > workbook.max_sheets {
+      if names.size > workbook.max_listed_sheets {
         fail ListingError { line_number, message: "there are too many sheets" }
       }
     } else {

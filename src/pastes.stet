@@ -121,10 +121,10 @@ fn pasted_cells(
   var moves = List<(Place, Place)>()
   for stretch in before.stretches_in(from) {
     for cell in before.cells[stretch.start..stretch.end] {
-      target = same_part_of(to, from, cell.place)
+      target = to.same_part_as(from, cell.place)
       if not cell.looks_like(try after.cell_at(target)) { return none }
       if alignment.pasted.new_of(cell.place) != target {
-        if not alignment.pasted.are_free(cell.place, target) { return none }
+        if not alignment.may_paste(cell.place, target) { return none }
 
         // The two areas may overlap, and otherwise both places have to have been blank.
         if alignment.new_place(cell.place) is some(left)
@@ -141,12 +141,6 @@ fn pasted_cells(
   }
 
   if moves.is_empty() or moves.size != after.ids_in(to).size { none } else { moves }
-}
-
-// Returns the place that's as far into `to` as another is into `from`.
-fn same_part_of(to: Area, from: Area, place: Place) -> Place {
-  row = place.row - from.rows.first + to.rows.first
-  Place { sheet: to.sheet, row, column: place.column - from.columns.first + to.columns.first }
 }
 
 // Whether a place of the new copy had no cell, unless that was in the area that was cut.

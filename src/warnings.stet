@@ -241,7 +241,7 @@ fn sheet_concerns(copies: Copies, new_id: Size, nth: Size) -> List<Concern> {
 // Returns the first old cell that a run gained on a new sheet, or lost on one that's gone. Those
 // sheets have no range that followed, so nothing else looks at them.
 fn paste_on_unpaired_sheet(alignment: Alignment, was: Reference, now: Reference) -> Concern? {
-  for from, to in alignment.pasted.forward {
+  for from, to in alignment.other_pastes().forward {
     (was_in, is_in) = (was.on_or_first(from.sheet).has(from), now.on_or_first(to.sheet).has(to))
     is_lost = was_in and not is_in and not alignment.sheets.forward.has(from.sheet)
     is_gained = is_in and not was_in and not alignment.sheets.backward.has(to.sheet)
@@ -336,10 +336,11 @@ fn is_reshuffled(alignment: Alignment, before: Area, after: Area) -> Bool {
     alignment.has_same_layout(before, after)
   }
 
-  if alignment.pasted_areas.has((before, after)) { return false }
+  if alignment.is_pasted(before, after) { return false }
   if before.dimensions() != after.dimensions() { return true }
   if before.is_single() { return false }
-  if alignment.pasted.forward.any((from, _) => before.has(from)) { return true }
+  if alignment.drags.start_in(before) { return true }
+  if alignment.other_pastes().forward.any((from, _) => before.has(from)) { return true }
   (alignment.lines(after.sheet, :rows) is some(rows)
       and not rows.keeps_positions(before.rows, after.rows))
     or (alignment.lines(after.sheet, :columns) is some(columns)
@@ -362,7 +363,7 @@ fn origin_of(copies: Copies, was: Cell, now: Cell, nth: Size, area: Area) -> Are
     try origin_in_rewrite(copies.alignment, was, now, area)
   }
 
-  if copies.alignment.pasted_areas.has((origin, area)) { none } else { origin }
+  if copies.alignment.is_pasted(origin, area) { none } else { origin }
 }
 
 // An area that the formula still reads wasn't pointed at other blank lines.
@@ -377,13 +378,26 @@ fn origin_in_rewrite(alignment: Alignment, was: Cell, now: Cell, area: Area) -> 
 
 // Returns the first cell that was pasted across the range's border.
 fn Reading.crossing_paste(self, copies: Copies) -> Concern? {
-  (before, after) = (try @origin, @area)
+  (before, after) = (try (@origin else @dragged_from(copies)), @area)
   if before.is_single() and after.is_single() { return none }
-  for from, to in copies.alignment.pasted.forward {
+  if @origin is not none
+      and copies.alignment.drags.first_crossing(before, after) is some((from, to)) {
+    return :pasted(from, to)
+  }
+
+  for from, to in copies.alignment.other_pastes().forward {
     if before.has(from) != after.has(to) { return :pasted(from, to) }
   }
 
   none
+}
+
+// Returns what the range covered before, if it went with a dragged table.
+fn Reading.dragged_from(self, copies: Copies) -> Area? {
+  drags = copies.alignment.drags
+  if drags.around(:after, @area) is none { return none }
+  was = try copies.before.cell_at(try copies.alignment.old_place(@cell.place))
+  copy was.areas().first_where(from => drags.is_same_part(from, @area))
 }
 
 // Returns the new lines that the range leaves out.

@@ -78,7 +78,10 @@ pub data Stretch { start: Size, end: Size }
 
 // These keep a sort key within an Int. No row or column gets to `stride`, even one past a range.
 const stride = address.last_row + 2
-pub const max_sheets = 1 << 22
+pub const max_listed_sheets = 1 << 22
+
+// Each of those may need a spare one, for its dragged tables.
+const max_sheets = 2 * max_listed_sheets
 
 spec fn is_before(place: Place, sheet: Int, column: Int, row: Int) -> Bool {
   place.sheet < sheet
@@ -86,7 +89,9 @@ spec fn is_before(place: Place, sheet: Int, column: Int, row: Int) -> Bool {
       and (place.column < column or (place.column == column and place.row < row)))
 }
 
-fn sort_key(sheet: Int, column: Int, row: Int) -> Int { (sheet * stride + column) * stride + row }
+fn sort_key(sheet: Int, column: Int, row: Int) -> Int {
+  ((sheet - max_listed_sheets) * stride + column) * stride + row
+}
 
 fn Cell.sort_key(self) -> Int { sort_key(@place.sheet, @place.column, @place.row) }
 

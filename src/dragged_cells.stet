@@ -1,0 +1,85 @@
+// Dragged tables take precedence over the rows and columns, which only pair the rest of the sheet.
+part of alignment
+
+// Aligns two copies whose dragged tables have been lifted off their sheets.
+pub fn Alignment.of_lifted(
+  before: Workbook,
+  after: Workbook,
+  take sheets: Pairing<Size>,
+  drags: Drags,
+) -> Alignment {
+  claim result.covers(after, :rows)
+
+  for nth in 1..=drags.by_sheet.size {
+    sheets.link(before.sheet_names.size - nth, after.sheet_names.size - nth)
+  }
+
+  Alignment.of_sheets(before, after, sheets)
+}
+
+// Makes that an alignment of the copies themselves.
+pub fn Alignment.put_back(edit self, before: Workbook, after: Workbook, take drags: Drags) {
+  (old_count, new_count) = (before.sheet_names.size, after.sheet_names.size)
+  for nth in 0..drags.by_sheet.size { @sheets.unlink(old_count + nth) }
+  others = replace(edit @pasted, copy drags.cells)
+  drags.set_strangers(drag => @strangers_to(drag, before, after))
+
+  // A range that may have had a table's cells has to be found again, now that they're back.
+  @pasted_areas.retain(((from, to)) => {
+    is_apart = drags.on(:before, from.sheet).all(drag => drag.from.overlap(from) is none)
+      and drags.on(:after, to.sheet).all(drag => drag.to.overlap(to) is none)
+    from.sheet < old_count and to.sheet < new_count and (is_apart or from.is_single())
+  })
+
+  @drags = drags
+  for from, to in others.forward {
+    if from.sheet < old_count and to.sheet < new_count and @pasted.are_free(from, to) {
+      @link_pasted(from, to)
+    }
+  }
+}
+
+fn Alignment.strangers_to(self, drag: Drag, before: Workbook, after: Workbook) -> List<Place> {
+  left = before.ids_in(drag.from).map(id => before.cells[id].place).filter(place => {
+    @new_place(place) is some(now) and now != drag.target(place) and after.id_at(now) is not none
+  })
+
+  met = after.ids_in(drag.to).map(id => after.cells[id].place).filter(place => {
+    @old_place(place) is some(was) and was != drag.source(place) and before.id_at(was) is not none
+  })
+
+  left + met.map(place => drag.source(place))
+}
+
+fn Alignment.link_pasted(edit self, from: Place, to: Place) {
+  @pasted.relink(from, to)
+  if not @drags.is_empty() and @drags.cells.new_of(from) != to { @undragged.relink(from, to) }
+}
+
+// Returns the pasted cells that didn't go with a dragged table.
+pub fn Alignment.other_pastes(self) -> read Pairing<Place> {
+  if @drags.is_empty() { @pasted } else { @undragged }
+}
+
+// Whether no paste has taken either place, unless a cell only went with its table.
+pub fn Alignment.may_paste(self, from: Place, to: Place) -> Bool {
+  not @other_pastes().forward.has(from) and not @pasted.backward.has(to)
+}
+
+// Whether an area was pasted to another, by itself or as a part of a dragged table.
+pub fn Alignment.is_pasted(self, before: Area, after: Area) -> Bool {
+  claim if @pasted.forward.is_empty() { result == @pasted_areas.has((before, after)) }
+
+  @pasted_areas.has((before, after))
+    or (not @pasted.forward.is_empty() and @drags.is_same_part(before, after))
+}
+
+// Whether a range of dragged cells is now written another way. Their old lines can't excuse that.
+fn Alignment.is_redrawn(self, before: Area, after: Area) -> Bool {
+  claim if result { @pasted.forward.has(before.top_left()) }
+
+  @pasted.forward.has(before.top_left())
+    and (before.rows, before.columns) != (after.rows, after.columns)
+    and @drags.has(:before, before.top_left())
+    and @drags.has(:before, before.bottom_right())
+}

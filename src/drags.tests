@@ -1,0 +1,87 @@
+import ./edits { Copies }
+import ./grids { book }
+import ./report
+import ./tables
+import ./totals
+
+// The report, if the table at one cell is taken to have been dragged to an area.
+fn report_of(before: Str, after: Str, cell: Str, landing: Str, total: Str = "") -> Text {
+  var copies = Copies(book(before), book(after))
+  (place, to) = (address.parse_place(cell, 0), address.parse_area(landing, 0))
+  table = copy tables.tables_of(copies.before.cells_on(0))
+      .first_where(each => each.area.top_left() == place)
+    else panic("no table starts there")
+  places = table.cells.map(id => copies.before.cells[id].place)
+  drag = Drag { from: table.area, to: to else panic("that's no area"), places }
+  copies.alignment = copies.align_with(Drags([[drag]]))
+  report.write(copies, totals.find(copies, total), with_amounts: true).text
+}
+
+const costs = "x|5; y|6; ; a|1; b|2; t|=SUM(B4:B5)"
+
+test "a range in a table follows it, wherever the rest of the rows are" {
+  expect report_of(costs, "x|5||a|1; y|6||b|2; |||t|=SUM(E1:E2)", "A4", "D1:E3", "t") == """
+    Layout
+      old A4:B6 pasted to D1:E3
+
+    What can reach E3 (t)
+      none of the findings
+
+    Amount of E3 (t): 3.00 -> 3.00
+
+    0 findings. 1 formula only followed moved cells.
+
+    """
+}
+
+test "one that's cut short has changed, though the rest of the sheet has no cells in its rows" {
+  expect report_of(costs, "x|5; y|6; ; ; a|1; b|2; t|=SUM(B5:B5)", "A4", "A5:B7")
+    .contains("Changed logic\n  [1] B7 (t), was B6: =SUM(B4:B5) -> =SUM(B5:B5)")
+}
+
+test "a range that loses or gains a table's cells is flagged" {
+  (column, concern) = each(("B:B", "no longer covers"), ("D:D", "now also covers"))
+  sum = "[S]; s|=SUM(T!{column})"
+  after = "[T]; x|5; y|6; ; ||a|1; ||b|2; ||t|=SUM(D4:D5); {sum}"
+  expect report_of("[T]; {costs}; {sum}", after, "A4", "C4:D6", "s")
+    .contains("T!{column} {concern} old T!B4, which was pasted to T!D4")
+}
+
+test "one that keeps them all isn't, though their order may matter to it" {
+  (sum, verdict) = each(("SUM(T!A:D)", "none of the findings"), ("INDEX(T!A:D,4,2)", "new layout"))
+  after = "[T]; x|5; y|6; ; ||a|1; ||b|2; ||t|=SUM(D4:D5); [S]; s|={sum}"
+  text = report_of("[T]; {costs}; [S]; s|={sum}", after, "A4", "C4:D6", "s")
+  expect text.contains("0 findings") and text.contains(verdict)
+}
+
+test "a range with spare rows follows a table too" {
+  text = report_of("x|=SUM(B3:B9); ; a|1; b|2", "x|=SUM(D3:D9); ; ||a|1; ||b|7", "A3", "C3:D4")
+  expect text.contains("[1] D4 (b), was B4: 2 -> 7\n\n1 finding. 1 formula only followed")
+}
+
+test "a cell that's pasted out of a table is followed, and so is one that's pasted into it" {
+  (before, after, concern) = each(
+    ("x|=B4; y|6; ; a|1; b|2", "x|=F1||||1; y|6; ; ||a; ||b|2", "no longer covers old B4"),
+    ("x|=B2; y|6; ; a; b|2", "x|=D4; y; ; ||a|6; ||b|2", "now also covers old B2"),
+  )
+  text = report_of("{before}; t|=SUM(B4:B5)", "{after}; ||t|=SUM(D4:D5)", "A4", "C4:D6")
+  expect text.contains("D4:D5 {concern}") and text.contains("1 finding.")
+  expect text.count(" pasted to ") == 3
+}
+
+test "a range doesn't follow a table if another cell in it stayed behind" {
+  before = "x|=SUM(A3:C5); ; a|b|c; d; e||9"
+  after = "x|=SUM(E3:G5); ; ||||a|b|c; ||||d; ||9||e"
+  expect report_of(before, after, "A3", "E3:G5", "x").contains("Changed logic")
+}
+
+test "a paste inside a table isn't listed" {
+  before = "x|=C5; ; a|b|c; d; e||9; ; y|1|2"
+  after = "x|=G5; ; ||||a|b|c; ||||d; ||||e||9; ; y|1|2"
+  expect report_of(before, after, "A3", "E3:G5").count("pasted to") == 1
+}
+
+test "a table's formula still shows that a row was renamed" {
+  expect report_of("x|5; y|6; ; a|=B2; b|2", "x|5; z|7; ; ||a|=B2; ||b|2", "A4", "C4:D5")
+    .contains("Changed inputs\n  [1] A2: y -> z\n  [2] B2 (z): 6 -> 7\n\n2 findings.")
+}

@@ -83,3 +83,10 @@ fn Alignment.is_redrawn(self, before: Area, after: Area) -> Bool {
     and @drags.has(:before, before.top_left())
     and @drags.has(:before, before.bottom_right())
 }
+
+// Returns where an old cell would be if it had only been pushed along by whole rows and columns.
+pub fn Alignment.place_if_kept(self, place: Place) -> Place? {
+  sheet = try @sheets.new_of(place.sheet)
+  row = try @paired_lines(sheet, :rows).line_if_kept(place.row)
+  Place { sheet, row, column: try @paired_lines(sheet, :columns).line_if_kept(place.column) }
+}

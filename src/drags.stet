@@ -14,6 +14,15 @@ pub data Drag {
   strangers: List<Place> = [],
 }
 
+// `sheet` is the index in the new copy. The table has to stay on it.
+pub fn Drag.new(from: Area, shift: Shift, sheet: Size, take places: List<Place>) -> Drag {
+  corners = [from.top_left(), from.bottom_right()].map(corner => {
+    Place { ..(shift.place(corner) else panic("it stays on its sheet")), sheet }
+  })
+
+  Drag { from, to: Area.of_place(corners[0]).extended_to(corners[1]), places }
+}
+
 pub fn Drag.area(self, version: Version) -> Area {
   if version is :before { @from } else { @to }
 }

@@ -1,5 +1,6 @@
 // Compares each cell with its partner.
 import ./alignment { Alignment, Version, max_rounds }
+import ./drag_search
 import ./drags { Drags }
 import ./pastes
 import ./replaced
@@ -12,7 +13,9 @@ pub fn Copies.new(take before: Workbook, take after: Workbook) -> Copies {
   claim result.alignment.covers(result.after, :rows)
 
   alignment = Alignment(before, after)
-  Copies.with_pastes(before, after, alignment)
+  var copies = Copies.with_pastes(before, after, alignment)
+  if drag_search.align_dragged(copies) is some(better) { copies.alignment = better }
+  copies
 }
 
 // Adds the pastes and the renames to an alignment of whole rows and columns.

@@ -493,6 +493,19 @@ pub fn LineMap.would_be_in(self, line: Line, after: Span) -> Bool {
     or (@before.survivor_after(line) is some(below) and after.first < below.partner <= after.last)
 }
 
+// Returns an old line's partner, or else where it would be if it had only been cleared. That's none
+// if its neighbors have closed up.
+pub fn LineMap.line_if_kept(self, line: Line) -> Line? {
+  if @pairing.new_of(line) is some(partner) { return partner }
+  above = @before.survivor_before(line)
+  shift = (above?.partner else 0) - (above?.line else 0)
+  if @before.survivor_after(line) is some(below) and below.partner - below.line < shift {
+    return none
+  }
+
+  Line.of(line + shift)
+}
+
 // Returns where a span of the new copy was: around its survivors, with as much room on each side.
 pub fn LineMap.old_extent(self, after: Span) -> Span? {
   inside = @after.survivors_in(after)

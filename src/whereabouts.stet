@@ -2,6 +2,7 @@
 // all of its texts are.
 import ./address { Place, Shift }
 import ./alignment { Alignment }
+import ./sheets
 import ./tables { Table, tables_of }
 import ./workbook { Cell, Workbook }
 
@@ -15,7 +16,7 @@ pub type Sheet {
   pub readonly news: [Cell],
   pub readonly partners: List<Size?>,  // each old cell's, going by whole rows and columns
   after: read Workbook,
-  index: Size,  // in the new copy
+  pub readonly index: Size,  // in the new copy
   first_id: Size,
 }
 
@@ -88,11 +89,10 @@ pub fn Whereabouts.new(sheet: Sheet) -> Whereabouts {
 fn Finder.place_nearby(edit self) {
   var options = List<Option>()
   for index, table in @found.tables {
-    anchor = @sheet.olds[table.texts.first() else continue].place
     var shifts: List<Shift> = [Shift {}]
     partners = table.texts.filter_map(from => @sheet.alike(from, @sheet.partners[from]))
     if partners.min() is some(to) {
-      shifts.push_unique(Shift.between(anchor, @sheet.news[to].place))
+      shifts.push_unique(Shift.between(@sheet.olds[table.texts[0]].place, @sheet.news[to].place))
     }
 
     options += shifts.filter_map(shift => @option(index, shift))
@@ -106,44 +106,65 @@ fn Finder.place_nearby(edit self) {
   }
 }
 
-// A table whose texts all have partners is left alone, since it's only had lines put in it.
+// The other tables keep the partners that look right, unless they're then found somewhere else.
 fn Finder.place_anywhere(edit self) {
-  var free = @free_texts()
-  for index in 0..@found.tables.size {
-    texts = @found.tables[index].texts
-    if @found.shifts[index] is not none or texts.all(from => @free_partner(from) is not none) {
-      continue
+  unplaced = List
+    .filled_by(@found.tables.size, index => Size(index))
+    .filter(index => @found.shifts[index] is none)
+  for index in unplaced { @keep_partners(index) }
+  var free = @free_cells()
+  for index in unplaced {
+    lost = @found.tables[index].texts.filter(from => @found.sightings[from] is none)
+    anchor = lost.min_by(from => free.get(content_of(@sheet.olds[from]))?.size else 0) else continue
+    from = @sheet.olds[anchor]
+    var places = @release(index).filter(to => from.looks_like(@sheet.news[to]))
+    if edit free.get(content_of(from)) is some(others) {
+      while others.last() is some(to) and @is_taken[to] { _ = others.pop() }
+      places.extend(others.last_items(max_places))
     }
 
-    anchor = texts.min_by(from => free.get(text_of(@sheet.olds[from]))?.size else 0)
-      else panic("it has a text with no partner")
-    from = @sheet.olds[anchor]
-    edit places = free.get(text_of(from)) else continue
-    while places.last() is some(to) and @is_taken[to] { _ = places.pop() }
     options = places.last_items(max_places)
       .filter_map(to => @option(index, Shift.between(from.place, @sheet.news[to].place)))
-    if options.min_by(each => (each.missing, each.shift.distance())) is some(best) { @place(best) }
+    match options.min_by(each => (each.missing, each.shift.distance())) {
+      some(best) => @place(best)
+      none => @keep_partners(index)
+    }
   }
 }
 
-fn text_of(cell: Cell) -> Str {
-  :text(text) = cell.content else panic("only texts are looked for")
-  text
+fn Finder.keep_partners(edit self, table: Size) {
+  for from in copy @found.tables[table].cells {
+    if @sheet.alike(from, @sheet.partners[from]) is some(to) and not @is_taken[to] {
+      @sight(from, to)
+    }
+  }
 }
 
-// Returns the new cells with each text that aren't taken, from the last to the first.
-fn Finder.free_texts(self) -> Map<Text, List<Size>> {
-  var free = Map<Text, List<Size>>()
+// Forgets where a table's cells were sighted, and returns those places.
+fn Finder.release(edit self, table: Size) -> List<Size> {
+  var released = List<Size>()
+  for from in copy @found.tables[table].cells {
+    to = @found.sightings[from].take() else continue
+    @is_taken[to] = false
+    released.push(to)
+  }
+
+  released
+}
+
+fn content_of(cell: Cell) -> u64 { sheets.feature_of(cell).hash }
+
+// Returns the new cells that aren't taken, by their content and from the last to the first. Numbers
+// often match by chance, so only the added ones count.
+fn Finder.free_cells(self) -> Map<u64, List<Size>> {
+  var free = Map<u64, List<Size>>()
   for to, cell in reverse @sheet.news {
-    if cell.is_text() and not @is_taken[to] { free.get_or_insert(text_of(cell), []).push(to) }
+    if not @is_taken[to] and (cell.is_text() or @is_added[to]) {
+      free.get_or_insert(content_of(cell), []).push(to)
+    }
   }
 
   free
-}
-
-fn Finder.free_partner(self, from: Size) -> Size? {
-  to = try @sheet.alike(from, @sheet.partners[from])
-  if @is_taken[to] { none } else { to }
 }
 
 fn Finder.has_texts_at(self, table: Size, shift: Shift) -> Bool {
@@ -158,18 +179,45 @@ fn Finder.option(self, table: Size, shift: Shift) -> Option? {
     @sheet.alike(from, @sheet.cell_beyond(from, shift)) is none
   })
 
+  // Without a text to go by, all of its cells have to be there.
+  if missing > 0 and @found.tables[table].texts.is_empty() { return none }
   Option { table, shift, missing }
 }
 
-// A cell that differs there may only have been pushed along, unless nothing else accounts for it.
 fn Finder.place(edit self, option: Option) {
-  @found.shifts[option.table] = option.shift
-  for from in copy @found.tables[option.table].cells {
-    to = @sheet.cell_beyond(from, option.shift) else continue
-    if @sheet.partners[from] == to or @sheet.alike(from, to) == to or @are_unpaired(from, to) {
+  Option { table, shift, missing } = option
+  @found.shifts[table] = shift
+  is_followed = @is_followed(@found.tables[table], shift)
+  for from in copy @found.tables[table].cells {
+    (partner, beyond) = (@sheet.partners[from], @sheet.cell_beyond(from, shift))
+    if is_followed and partner is some(to) {
       @sight(from, to)
+    } else if beyond is some(to) {
+      is_likely = if is_followed {
+        missing == 0 and @is_added[to]
+      } else {
+        partner == to or @sheet.alike(from, to) == to or @are_unpaired(from, to)
+      }
+
+      if is_likely { @sight(from, to) }
     }
   }
+}
+
+// Whether whole lines take a table's texts where they are, and account for as many of its numbers.
+// A line with no text may have come or gone in it, and formulas that were filled can't show that.
+fn Finder.is_followed(self, table: Table, shift: Shift) -> Bool {
+  var lead = 0
+  for from in table.cells {
+    (cell, partner) = (@sheet.olds[from], @sheet.partners[from])
+    beyond = @sheet.cell_beyond(from, shift)
+    if partner == beyond or cell.has_logic() { continue }
+    if cell.is_text() { return false }
+    if @sheet.alike(from, partner) is not none { lead += 1 }
+    if @sheet.alike(from, beyond) is not none { lead -= 1 }
+  }
+
+  lead >= 0
 }
 
 fn Finder.are_unpaired(self, from: Size, to: Size) -> Bool {
@@ -181,25 +229,24 @@ fn Finder.sight(edit self, from: Size, to: Size) {
   @is_taken[to] = true
 }
 
-// The cells of the other tables go by their partners, or else by their texts or their addresses.
+// What's left of the tables that weren't found goes by its addresses, or else by its content.
 fn Finder.sight_the_rest(edit self) {
-  var lost = List<Size>()
+  var free = @free_cells()
   for index in 0..@found.tables.size {
     if @found.shifts[index] is not none { continue }
-    for from in copy @found.tables[index].cells {
-      if @free_partner(from) is some(to) { @sight(from, to) } else { lost.push(from) }
-    }
-  }
+    for from in @found.tables[index].cells.filter(each => @found.sightings[each] is none) {
+      cell = @sheet.olds[from]
+      there = @sheet.cell_beyond(from, Shift {})
+      anywhere = if cell.is_text() or @sheet.partners[from] is none {
+        free.get(content_of(cell))?.pop()
+      } else {
+        none
+      }
 
-  var free = @free_texts()
-  for from in lost {
-    cell = @sheet.olds[from]
-    if cell.is_text() and free.get(text_of(cell))?.pop() is some(to) {
-      @sight(from, to)
-    } else if @sheet.cell_beyond(from, Shift {}) is some(to)
-        and @are_unpaired(from, to)
-        and not @is_taken[to] {
-      @sight(from, to)
+      to = @sheet.alike(from, there) else anywhere else there else continue
+      if not @is_taken[to] and (cell.looks_like(@sheet.news[to]) or @are_unpaired(from, to)) {
+        @sight(from, to)
+      }
     }
   }
 }

@@ -46,7 +46,11 @@ pub fn Sheet.cell_beyond(self, from: Size, shift: Shift) -> Size? {
   Size(try @after.id_at(Place { ..place, sheet: @index }) - @first_id)
 }
 
-// Returns that cell only if the two look alike.
+fn Sheet.shift_between(self, from: Size, to: Size) -> Shift {
+  Shift.between(@olds[from].place, @news[to].place)
+}
+
+// Returns a new cell only if it looks like an old one.
 fn Sheet.alike(self, from: Size, to: Size?) -> Size? {
   if @olds[from].looks_like(@news[try to]) { to } else { none }
 }
@@ -89,10 +93,10 @@ pub fn Whereabouts.new(sheet: Sheet) -> Whereabouts {
 fn Finder.place_nearby(edit self) {
   var options = List<Option>()
   for index, table in @found.tables {
-    var shifts: List<Shift> = [Shift {}]
-    partners = table.texts.filter_map(from => @sheet.alike(from, @sheet.partners[from]))
-    if partners.min() is some(to) {
-      shifts.push_unique(Shift.between(@sheet.olds[table.texts[0]].place, @sheet.news[to].place))
+    var shifts = Set.of([Shift {}])
+    for from in table.texts {
+      to = @free_partner(from) else continue
+      if shifts.size < max_places { _ = shifts.add(@sheet.shift_between(from, to)) }
     }
 
     options += shifts.filter_map(shift => @option(index, shift))
@@ -106,50 +110,42 @@ fn Finder.place_nearby(edit self) {
   }
 }
 
-// The other tables keep the partners that look right, unless they're then found somewhere else.
+// Any other is looked for by a text that has no partner, in the cells that are no other table's.
 fn Finder.place_anywhere(edit self) {
-  unplaced = List
-    .filled_by(@found.tables.size, index => Size(index))
-    .filter(index => @found.shifts[index] is none)
-  for index in unplaced { @keep_partners(index) }
-  var free = @free_cells()
-  for index in unplaced {
-    lost = @found.tables[index].texts.filter(from => @found.sightings[from] is none)
+  var free = @free_cells(), is_spoken_for = List.filled(@sheet.news.size, false)
+  for index in @unplaced() {
+    for from in @found.tables[index].texts {
+      is_spoken_for[@free_partner(from) else continue] = true
+    }
+  }
+
+  for _, edit places in free { places.retain(to => not is_spoken_for[to]) }
+  for index in @unplaced() {
+    texts = @found.tables[index].texts
+    lost = texts.filter(from => @free_partner(from) is none)
     anchor = lost.min_by(from => free.get(content_of(@sheet.olds[from]))?.size else 0) else continue
-    from = @sheet.olds[anchor]
-    var places = @release(index).filter(to => from.looks_like(@sheet.news[to]))
-    if edit free.get(content_of(from)) is some(others) {
+    var places = texts.filter_map(from => @sheet.alike(anchor, @free_partner(from)))
+    places.truncate(max_places)
+    if edit free.get(content_of(@sheet.olds[anchor])) is some(others) {
       while others.last() is some(to) and @is_taken[to] { _ = others.pop() }
       places.extend(others.last_items(max_places))
     }
 
-    options = places.last_items(max_places)
-      .filter_map(to => @option(index, Shift.between(from.place, @sheet.news[to].place)))
-    match options.min_by(each => (each.missing, each.shift.distance())) {
-      some(best) => @place(best)
-      none => @keep_partners(index)
-    }
+    options = places.filter_map(to => @option(index, @sheet.shift_between(anchor, to)))
+    if options.min_by(each => (each.missing, each.shift.distance())) is some(best) { @place(best) }
   }
 }
 
-fn Finder.keep_partners(edit self, table: Size) {
-  for from in copy @found.tables[table].cells {
-    if @sheet.alike(from, @sheet.partners[from]) is some(to) and not @is_taken[to] {
-      @sight(from, to)
-    }
-  }
+fn Finder.unplaced(self) -> List<Size> {
+  List
+    .filled_by(@found.tables.size, index => Size(index))
+    .filter(index => @found.shifts[index] is none)
 }
 
-// Forgets where a table's cells were sighted, and returns those places.
-fn Finder.release(edit self, table: Size) -> List<Size> {
-  var released = List<Size>()
-  for from in copy @found.tables[table].cells {
-    to = @found.sightings[from].take() else continue
-    @is_taken[to] = false
-    released.push(to)
-  }
-
-  released
+// Returns a cell's partner if the two look alike, unless it's been taken for another cell.
+fn Finder.free_partner(self, from: Size) -> Size? {
+  to = try @sheet.alike(from, @sheet.partners[from])
+  if @is_taken[to] { none } else { to }
 }
 
 fn content_of(cell: Cell) -> u64 { sheets.feature_of(cell).hash }
@@ -229,24 +225,21 @@ fn Finder.sight(edit self, from: Size, to: Size) {
   @is_taken[to] = true
 }
 
-// What's left of the tables that weren't found goes by its addresses, or else by its content.
+// The tables that weren't found go by their cells' partners, addresses or content, in that order.
 fn Finder.sight_the_rest(edit self) {
-  var free = @free_cells()
-  for index in 0..@found.tables.size {
-    if @found.shifts[index] is not none { continue }
-    for from in @found.tables[index].cells.filter(each => @found.sightings[each] is none) {
-      cell = @sheet.olds[from]
-      there = @sheet.cell_beyond(from, Shift {})
-      anywhere = if cell.is_text() or @sheet.partners[from] is none {
-        free.get(content_of(cell))?.pop()
-      } else {
-        none
-      }
+  var lost = List<Size>()
+  for from in @unplaced().flat_map(index => @found.tables[index].cells) {
+    if @free_partner(from) is some(to) { @sight(from, to) } else { lost.push(from) }
+  }
 
-      to = @sheet.alike(from, there) else anywhere else there else continue
-      if not @is_taken[to] and (cell.looks_like(@sheet.news[to]) or @are_unpaired(from, to)) {
-        @sight(from, to)
-      }
+  var free = @free_cells()
+  for from in lost {
+    (cell, there) = (@sheet.olds[from], @sheet.cell_beyond(from, Shift {}))
+    is_sought = cell.is_text() or @sheet.partners[from] is none
+    anywhere = if is_sought { free.get(content_of(cell))?.pop() } else { none }
+    to = @sheet.alike(from, there) else anywhere else there else continue
+    if not @is_taken[to] and (cell.looks_like(@sheet.news[to]) or @are_unpaired(from, to)) {
+      @sight(from, to)
     }
   }
 }

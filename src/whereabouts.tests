@@ -34,3 +34,14 @@ test "tables with the same texts are told apart by their numbers" {
 test "a table that was copied hasn't gone anywhere" {
   expect shifts_of("a|1; b|2", "a|1||a|1; b|2||b|2") == "0,0"
 }
+
+// Drawn edits found this. The rows take the first table's headings for the second's.
+test "a table is found though an edited one has the same headings" {
+  before = "h|m; a|1; b|2; ; h|m; c|3; d|4; e|5; f|6"
+  expect shifts_of(before, "h|m; a|1; x|2; ; |||h|m; |||c|3; |||d|4; |||e|5; |||f|6") == "? 0,3"
+}
+
+test "an edited table isn't taken to be where another has its old texts" {
+  expect shifts_of("h|m||a|1; a|7||b|2; b|8||c|3; c|9", "x|5||6|4; a|7||b|2; b|8||c|3; c|9")
+    == "? ?"
+}

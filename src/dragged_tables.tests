@@ -189,17 +189,26 @@ test "dragging a table, and changing nothing else, never makes a cell added or r
     == []
 }
 
-// Says what was found, and of which old cell or else which new one.
-fn findings_of(before: Sheet, after: Sheet) -> List<Text> {
+// Says what was found, and of which old cell or else which new one. Ranges that start in `unasked`
+// are left out.
+fn findings_of(before: Sheet, after: Sheet, unasked: Table?) -> List<Text> {
   copies = compare(before, after)
-  findings.find_all(copies)
-    .map(finding => match finding {
-      :edited(:changed(change, id, _)) => "{change.name} {name_of(copies.before, id)}"
-      :edited(:added(id)) => "added {name_of(copies.after, id)}"
-      :edited(:removed(id)) => "removed {name_of(copies.before, id)}"
-      :warned(id, found) => "{name_of(copies.after, id)} {found.map(warning => warning.concern)}"
-    })
-    .sorted()
+  skipped = if unasked is some(table) { after.cells(table) } else { Map() }
+  var found = List<Text>()
+  for finding in findings.find_all(copies) {
+    match finding {
+      :edited(:changed(change, id, _)) => found.push("{change.name} {name_of(copies.before, id)}")
+      :edited(:added(id)) => found.push("added {name_of(copies.after, id)}")
+      :edited(:removed(id)) => found.push("removed {name_of(copies.before, id)}")
+      :warned(id, warnings) => for each in warnings {
+        if skipped.has(each.area.top_left()) { continue }
+        was = copies.old_id(id) else panic("no formula is added")
+        found.push("{name_of(copies.before, was)} {each.concern}")
+      }
+    }
+  }
+
+  found.sorted()
 }
 
 test "an edit gets the findings that it would if no table had been dragged" {
@@ -211,5 +220,12 @@ test "an edit gets the findings that it would if no table had been dragged" {
   edited.apply(edit rng, (nth + rng.between(1, count - 1)) % count, step)
   edited.apply(edit rng, nth, [Edit.retype, Edit.type_over, Edit.change_rate][rng.below(3)])
   after = edited.dragged(edit rng, nth, before, goes_across: true)
-  expect findings_of(before, after) == findings_of(before, edited)
+
+  // With no heading or no sums of its own, its edges are wherever it's been dragged to. A column is
+  // only flagged there if it has amounts in the range's rows.
+  (was, now) = (edited.tables[nth], after.tables[nth])
+  has_other_edges = (now.line != was.line or before.axis is :columns)
+    and (not was.has_headings or was.sums is :on_summary)
+  expect findings_of(before, after, if has_other_edges { now } else { none })
+    == findings_of(before, edited, if has_other_edges { was } else { none })
 }

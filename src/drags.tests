@@ -85,3 +85,21 @@ test "a table's formula still shows that a row was renamed" {
   expect report_of("x|5; y|6; ; a|=B2; b|2", "x|5; z|7; ; ||a|=B2; ||b|2", "A4", "C4:D5")
     .contains("Changed inputs\n  [1] A2: y -> z\n  [2] B2 (z): 6 -> 7\n\n2 findings.")
 }
+
+test "a table's own rows are no new ones at its ranges' edges" {
+  before = "x|5; y|6; ; h|m; a|1; b|2; t|=SUM(B5:B6)"
+  after = "n|7||h|m; x|5||a|1; y|6||b|2; |||t|=SUM(E2:E3)"
+  expect not report_of(before, after, "A4", "D1:E4").contains("Ranges to check")
+}
+
+test "but a row that's inserted at the edge of both a table and its range is flagged" {
+  expect report_of(costs, "x|5; y|6; ; ||n|7; ||a|1; ||b|2; ||t|=SUM(D5:D6)", "A4", "C5:D7")
+    .contains("D5:D6 leaves out row 4 (n), inserted at its edge")
+}
+
+test "a table keeps new rows from another range's edge, as it did before it was dragged" {
+  sum = "[S]; s|=SUM(T!B1:B2)"
+  (rows, is_flagged) = each(("; ; ; ; n|7", false), ("; n|7", true))
+  after = "[T]; x|5||a|1; y|6||b|2; |||t|=SUM(E1:E2){rows}; {sum}"
+  expect report_of("[T]; {costs}; {sum}", after, "A4", "D1:E3").contains("leaves out") == is_flagged
+}

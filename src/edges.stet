@@ -5,12 +5,17 @@ import ./line_map { LineMap }
 
 // Returns the inserted lines between a span of the new copy and the nearest old line on each side.
 // If the formula is in line with its range, `own` is its line: what's there or beyond it is no part
-// of the list that it adds up.
-pub fn inserted_beside(map: LineMap, span: Span, own: Line?) -> List<Span> {
-  // A new line that touches either edge is always found, unless the formula itself is in it.
+// of the list that it adds up. Nor is what's out of `reach`.
+pub fn inserted_beside(
+  map: LineMap,
+  span: Span,
+  own: Line?,
+  reach: Span = Span { first: 1, last: address.last_row },
+) -> List<Span> {
+  // A new line that touches either edge is always found, unless it's one of those.
   claim every line in map.after.used {
     touches = line == span.first - 1 or line == span.last + 1
-    if touches and map.pairing.old_of(line) is none and own != line {
+    if touches and map.pairing.old_of(line) is none and own != line and reach.has(line) {
       any lines in result { lines.first <= line <= lines.last }
     }
   }
@@ -20,6 +25,8 @@ pub fn inserted_beside(map: LineMap, span: Span, own: Line?) -> List<Span> {
 
   var low: Int = map.after.survivor_before(span.first)?.line else 0
   var high: Int = map.after.survivor_after(span.last)?.line else (address.last_row + 1)
+  low = max(low, reach.first - 1)
+  high = min(high, reach.last + 1)
   if own is some(line) {
     if line < span.first { low = max(low, line) }
     if line > span.last { high = min(high, line) }

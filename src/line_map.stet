@@ -235,6 +235,23 @@ pub fn Side.used_between(self, low: Int, high: Int) -> Span? {
   Span.between(first, @used[@used.partition_point(line => line < high) - 1])
 }
 
+fn Side.blanks_between(self, low: Line, high: Line) -> Int {
+  used = @used.partition_point(line => line < high) - @used.partition_point(line => line <= low)
+  high - low - 1 - used
+}
+
+// Return the farthest line on one side of another that holds something, and has at most so many
+// blank ones between them. If there's none, it's the line itself.
+pub fn Side.first_within(self, blanks: Int, line: Line) -> Line {
+  count = @used.partition_point(each => each < line and @blanks_between(each, line) > blanks)
+  min(@used.get(count) else line, line)
+}
+
+pub fn Side.last_within(self, blanks: Int, line: Line) -> Line {
+  count = @used.partition_point(each => each <= line or @blanks_between(line, each) <= blanks)
+  max(@used.get(count - 1) else line, line)
+}
+
 fn Side.survivors_in(self, span: Span) -> [Survivor] {
   @survivors[@rank(span.first)..@rank(span.last + 1)]
 }

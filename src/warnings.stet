@@ -1,6 +1,8 @@
 // Finds ranges that may be wrong now, whether or not anybody touched their formulas.
 import ./address { Area, Axis, Line, Place, Span }
 import ./alignment { Alignment }
+import ./dragged_edges
+import ./drags { Drag }
 import ./edges
 import ./edits { Copies }
 import ./formula { Reference }
@@ -79,10 +81,12 @@ pub spec fn omits_row(
 
   is_new_table = copies.old_id(new_id) is none
     and every line, _ in map.pairing.backward { not area.rows.has(line) }
+  came_along =
+    dragged_edges.is_in_own_table(copies.alignment.drags.on(:after, area.sheet), area, :rows, row)
   is_list
     and is_at_edge
     and is_inserted
-    and not (is_the_sum_itself or is_added_anyway or is_new_table)
+    and not (is_the_sum_itself or is_added_anyway or is_new_table or came_along)
 }
 
 pub spec fn names_row(concern: Concern, row: Line) -> Bool {
@@ -408,6 +412,7 @@ fn Reading.inserted(self, copies: Copies, map: LineMap, axis: Axis) -> List<Conc
       if is_at_edge
           and not map.pairing.backward.has(row)
           and @own_line(axis) != row
+          and not dragged_edges.is_in_own_table(@tables(copies), @area, axis, row)
           and not @also_sums(@area.with_span(:rows, Span.of_line(row))) {
         any concern in result { names_row(concern, row) }
       }
@@ -416,8 +421,9 @@ fn Reading.inserted(self, copies: Copies, map: LineMap, axis: Axis) -> List<Conc
 
   if not @runs_along(axis) or @is_new_table(map, axis) { return [] }
   (span, own) = (@area.span(axis), @own_line(axis))
+  reach = dragged_edges.reach_of(@tables(copies), @area, map, axis)
   var concerns = List<Concern>()
-  inserted = edges.inserted_beside(map, span, own)
+  inserted = edges.inserted_beside(map, span, own, reach)
   for nth, lines in inserted {
     invariant every done in inserted[..nth] {
       if axis is :rows and not @also_sums(@area.with_span(:rows, done)) {
@@ -429,12 +435,19 @@ fn Reading.inserted(self, copies: Copies, map: LineMap, axis: Axis) -> List<Conc
   }
 
   for line in edges.twins_beside(map, span) {
-    if own != line and @should_have(copies, axis, Span.of_line(line)) {
+    if own != line and reach.has(line) and @should_have(copies, axis, Span.of_line(line)) {
       concerns.push(:left_out(axis, Span.of_line(line), :duplicated))
     }
   }
 
   concerns
+}
+
+// Returns the tables that were dragged on the range's sheet.
+fn Reading.tables(self, copies: Copies) -> [Drag] {
+  from copies
+
+  copies.alignment.drags.on(:after, @area.sheet)
 }
 
 // Returns the lines that a range leaves out, if it was pasted onto an inserted sheet.
@@ -463,6 +476,7 @@ fn Reading.arrived(self, copies: Copies, map: LineMap) -> List<Concern> {
   var concerns = edges.blanks_beside(map, origin.rows, area.rows)
     .map(lines => Concern.left_out(:rows, lines, :blank))
   for line in edges.moved_beside(map, origin.rows, area.rows) {
+    if not dragged_edges.reach_of(@tables(copies), area, map, :rows).has(line) { continue }
     beside = area.with_span(:rows, Span.of_line(line))
     if @own_line(:rows) != line and copies.after.has_amounts_in(beside) and not @also_sums(beside) {
       concerns.push(:left_out(:rows, beside.rows, :moved))

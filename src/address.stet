@@ -41,6 +41,14 @@ pub fn Span.count(self) -> Int { @last - @first + 1 }
 pub fn Span.is_whole(self, axis: Axis) -> Bool { @first == 1 and @last == axis.last_line }
 pub fn Span.is_single(self) -> Bool { @first == @last }
 
+// Returns what a span around this one has on each side of it.
+pub fn Span.margins_in(self, outer: Span) -> List<Span> {
+  var margins = List<Span>()
+  if outer.first < @first { margins.push(Span { first: outer.first, last: @first - 1 }) }
+  if @last < outer.last { margins.push(Span { first: @last + 1, last: outer.last }) }
+  margins
+}
+
 pub fn Span.overlap(self, other: Span) -> Span? {
   (first, last) = (max(@first, other.first), min(@last, other.last))
   if first <= last { Span { first, last } } else { none }

@@ -3,7 +3,7 @@
 part dragged_cells, followed_sheets, kept_labels, kept_places, label_order, look_alikes, ties
 
 import ./address { Area, Axis, Line, Place, Span }
-import ./drags { Drag, Drags }
+import ./drags { Drags }
 import ./formula { Reference }
 import ./line_map { LineMap }
 import ./matching

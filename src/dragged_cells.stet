@@ -22,7 +22,7 @@ pub fn Alignment.put_back(edit self, before: Workbook, after: Workbook, take dra
   (old_count, new_count) = (before.sheet_names.size, after.sheet_names.size)
   for nth in 0..drags.by_sheet.size { @sheets.unlink(old_count + nth) }
   others = replace(edit @pasted, copy drags.cells)
-  drags.set_strangers(drag => @strangers_to(drag, before, after))
+  drags.survey(before, after, self)
 
   // A range that may have had a table's cells has to be found again, now that they're back.
   @pasted_areas.retain(((from, to)) => {
@@ -37,18 +37,6 @@ pub fn Alignment.put_back(edit self, before: Workbook, after: Workbook, take dra
       @link_pasted(from, to)
     }
   }
-}
-
-fn Alignment.strangers_to(self, drag: Drag, before: Workbook, after: Workbook) -> List<Place> {
-  left = before.ids_in(drag.from).map(id => before.cells[id].place).filter(place => {
-    @new_place(place) is some(now) and now != drag.target(place) and after.id_at(now) is not none
-  })
-
-  met = after.ids_in(drag.to).map(id => after.cells[id].place).filter(place => {
-    @old_place(place) is some(was) and was != drag.source(place) and before.id_at(was) is not none
-  })
-
-  left + met.map(place => drag.source(place))
 }
 
 fn Alignment.link_pasted(edit self, from: Place, to: Place) {
@@ -71,7 +59,32 @@ pub fn Alignment.is_pasted(self, before: Area, after: Area) -> Bool {
   claim if @pasted.forward.is_empty() { result == @pasted_areas.has((before, after)) }
 
   @pasted_areas.has((before, after))
-    or (not @pasted.forward.is_empty() and @drags.is_same_part(before, after))
+    or (not @pasted.forward.is_empty() and @dragged_into(before, after) is not none)
+}
+
+// Returns where a range went with its table, if that's `after`, or if `after` only has inserted
+// lines besides.
+pub fn Alignment.dragged_into(self, before: Area, after: Area) -> Area? {
+  part = try @drags.new_part(before)
+  if part == after { return part }
+  is_extended = after.covers(part) and after.open_axis is none and Axis.all.all(axis => {
+    (inner, outer) = (part.span(axis), after.span(axis))
+    inner == outer
+      or (not inner.is_single() and inner.margins_in(outer)
+        .all(lines => { @are_new_lines(after.with_span(axis, lines), axis) }))
+  })
+
+  if is_extended { part } else { none }
+}
+
+// Whether an area beside a dragged table has new lines, and no old ones.
+fn Alignment.are_new_lines(self, area: Area, axis: Axis) -> Bool {
+  tables = @drags.on(:after, area.sheet)
+  if tables.any(table => table.to.overlap(area) is not none) { return false }
+  (map, span) = (@paired_lines(area.sheet, axis), area.span(axis))
+  tables.any(table => table.grown.covers(area))
+    or (map.after.used_between(span.first - 1, span.last + 1) is not none
+      and not map.has_old_lines(span))
 }
 
 // Whether a range of dragged cells is now written another way. Their old lines can't excuse that.

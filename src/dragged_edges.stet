@@ -48,18 +48,24 @@ pub fn reach_of(tables: [Drag], area: Area, map: LineMap, axis: Axis) -> Span {
 // other old neighbors too.
 fn first_in_reach(tables: [Drag], own: read Drag?, edge: Line, map: LineMap) -> Line? {
   inside = try anchor(own, map.axis, span => span.first, map.after.survivor_after(edge - 1))
-  var neighbors = tables.map(table => table.from.span(map.axis))
+  var neighbors = tables
+    .map(table => table.from.span(map.axis))
     .filter_map(span => if span.first < inside.partner { Int(span.last) } else { none })
-  if own is not none { neighbors.push(map.before.used_between(0, inside.partner)?.last else 0) }
+  if own is not none {
+    neighbors.push(map.before.used_between(0, inside.partner)?.last else 0)
+  }
+
   blanks = max(inside.partner - (try neighbors.max()) - 1, 0)
   map.after.first_within(blanks, inside.line)
 }
 
 fn last_in_reach(tables: [Drag], own: read Drag?, edge: Line, map: LineMap) -> Line? {
   inside = try anchor(own, map.axis, span => span.last, map.after.survivor_before(edge + 1))
-  var neighbors = tables.map(table => table.from.span(map.axis))
+  var neighbors = tables
+    .map(table => table.from.span(map.axis))
     .filter_map(span => if inside.partner < span.last { span.first } else { none })
-  if own is not none and map.before.used_between(inside.partner, address.last_row + 1) is some(rest) {
+  if own is not none
+      and map.before.used_between(inside.partner, address.last_row + 1) is some(rest) {
     neighbors.push(rest.first)
   }
 
@@ -71,4 +77,14 @@ fn last_in_reach(tables: [Drag], own: read Drag?, edge: Line, map: LineMap) -> L
 fn anchor(own: read Drag?, axis: Axis, end: fn(Span) -> Line, paired: Survivor?) -> Survivor? {
   table = own else return paired
   Survivor { line: end(table.to.span(axis)), partner: end(table.from.span(axis)) }
+}
+
+// Returns the new lines along a table's sides that a range in it runs up to, and leaves out. They
+// needn't be inserted ones, since the table may be beside another.
+pub fn added_beside(tables: [Drag], area: Area, axis: Axis) -> List<Span> {
+  table = tables.first_where(each => each.grown.covers(area) and each.to.overlap(area) is not none)
+    else return []
+  area.span(axis)
+    .margins_in(table.grown.span(axis))
+    .filter(lines => lines.overlap(table.to.span(axis)) is none)
 }

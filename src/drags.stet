@@ -1,6 +1,6 @@
 // Tables that were dragged within their sheets, and what that does to a reference.
-import ./address { Area, Place, Shift }
-import ./alignment { Version }
+import ./address { Area, Axis, Line, Place, Shift, Span }
+import ./alignment { Alignment, Version }
 import ./formula { Formula, Reference }
 import ./pairing { Pairing }
 import ./workbook { Cell, Workbook }
@@ -12,6 +12,7 @@ pub data Drag {
   places: List<Place>,  // of its cells in the old copy, in order
   // The places in `from` where another cell stayed behind, or that landed on one.
   strangers: List<Place> = [],
+  grown: Area,  // `to`, with the new cells that were put along its sides
 }
 
 // `sheet` is the index in the new copy. The table has to stay on it.
@@ -20,7 +21,8 @@ pub fn Drag.new(from: Area, shift: Shift, sheet: Size, take places: List<Place>)
     Place { ..(shift.place(corner) else panic("it stays on its sheet")), sheet }
   })
 
-  Drag { from, to: Area.of_place(corners[0]).extended_to(corners[1]), places }
+  to = Area.of_place(corners[0]).extended_to(corners[1])
+  Drag { from, to, places, grown: to }
 }
 
 pub fn Drag.area(self, version: Version) -> Area {
@@ -70,21 +72,74 @@ pub fn Drags.around(self, version: Version, area: Area) -> read Drag? {
   @on(version, area.sheet).first_where(drag => drag.area(version).covers(area))
 }
 
-// Whether two areas are the same part of a table, before and after it was dragged.
-pub fn Drags.is_same_part(self, before: Area, after: Area) -> Bool {
-  @on(:after, after.sheet).any(drag => {
-    drag.to.covers(after)
-      and drag.old_part(after) == before
-      and not drag.strangers.any(place => before.has(place))
+// Returns where a part of a table went, unless it left another cell behind or landed around one.
+pub fn Drags.new_part(self, part: Area) -> Area? {
+  drag = try @on(:before, part.sheet).first_where(each => {
+    each.from.covers(part) and not each.strangers.any(place => part.has(place))
   })
+
+  Area.of_place(drag.target(part.top_left())).extended_to(drag.target(part.bottom_right()))
 }
 
-pub fn Drags.set_strangers(edit self, find: fn(Drag) -> List<Place>) {
-  claim identical(@cells, old @cells)
-
+// Notes the other cells that are in or beside each table, once the rest of its sheet is aligned.
+pub fn Drags.survey(edit self, before: Workbook, after: Workbook, alignment: Alignment) {
   for edit drags in @by_sheet {
-    for edit drag in drags { drag.strangers = find(drag) }
+    for edit drag in drags {
+      drag.strangers = drag.find_strangers(before, after, alignment)
+      for axis in Axis.all {
+        span = Span.between(
+          drag.edge(axis, -1, before, after, alignment),
+          drag.edge(axis, 1, before, after, alignment),
+        )
+        drag.grown = drag.grown.with_span(axis, span)
+      }
+    }
   }
+}
+
+fn Drag.find_strangers(
+  self,
+  before: Workbook,
+  after: Workbook,
+  alignment: Alignment,
+) -> List<Place> {
+  left = before.ids_in(@from).map(id => before.cells[id].place).filter(place => {
+    alignment.new_place(place) is some(now)
+      and now != @target(place)
+      and after.id_at(now) is not none
+  })
+
+  met = after.ids_in(@to).map(id => after.cells[id].place).filter(place => {
+    old_cell_at(place, before, alignment) is some(was) and was.place != @source(place)
+  })
+
+  left + met.map(place => @source(place))
+}
+
+fn old_cell_at(new_place: Place, before: Workbook, alignment: Alignment) -> read Cell? {
+  from before
+
+  before.cell_at(try alignment.old_place(new_place))
+}
+
+// Returns the last line in one direction that has nothing but new cells alongside the table.
+fn Drag.edge(
+  self,
+  axis: Axis,
+  step: Int,
+  before: Workbook,
+  after: Workbook,
+  alignment: Alignment,
+) -> Line {
+  var edge = if step < 0 { @to.span(axis).first } else { @to.span(axis).last }
+  while Line.of(edge + step) is some(next) {
+    ids = after.ids_in(@to.with_span(axis, Span.of_line(next)))
+    is_old = ids.any(id => old_cell_at(after.cells[id].place, before, alignment) is not none)
+    if ids.is_empty() or is_old { break }
+    edge = next
+  }
+
+  edge
 }
 
 // Returns one copy with its dragged tables lifted off their sheets. Each sheet's go on a spare one

@@ -12,7 +12,8 @@ fn report_of(before: Str, after: Str, cell: Str, landing: Str, total: Str = "") 
       .first_where(each => each.area.top_left() == place)
     else panic("no table starts there")
   places = table.cells.map(id => copies.before.cells[id].place)
-  drag = Drag { from: table.area, to: to else panic("that's no area"), places }
+  corner = (to else panic("that's no area")).top_left()
+  drag = Drag(table.area, Shift.between(table.area.top_left(), corner), 0, places)
   copies.alignment = copies.align_with(Drags([[drag]]))
   report.write(copies, totals.find(copies, total), with_amounts: true).text
 }
@@ -102,4 +103,22 @@ test "a table keeps new rows from another range's edge, as it did before it was 
   (rows, is_flagged) = each(("; ; ; ; n|7", false), ("; n|7", true))
   after = "[T]; x|5||a|1; y|6||b|2; |||t|=SUM(E1:E2){rows}; {sum}"
   expect report_of("[T]; {costs}; {sum}", after, "A4", "D1:E3").contains("leaves out") == is_flagged
+}
+
+test "a table's sum that's extended over a new row is a range to check, as ever" {
+  (rows, heading) = each(
+    ("||n|7; ||a|1; ||b|2; ||t|=SUM(D4:D6)", "D4:D6 was extended over row 4 (n)"),
+    ("; ||a|1; ||b|2; ||t|=SUM(D4:D6)", "Changed logic"),
+    ("||n|7; ||a|1; ||b|2; ||t|=SUM(D2:D6)", "Changed logic"),
+  )
+  text = report_of(costs, "x|5; y|6; ; {rows}", "A4", "C5:D7", "t")
+  expect text.contains(heading) and text.contains("Changed logic") != text.contains("was extended")
+}
+
+test "a table's new row counts as one, though it's beside another table's old row" {
+  (range, concern) = each(("E2:E3", "leaves out"), ("E1:E3", "was extended over"))
+  after = "x|5||n|7; y|6||a|1; |||b|2; |||t|=SUM({range})"
+  text = report_of(costs, after, "A4", "D2:E4")
+  expect text.contains("{range} {concern} row 1 (x), inserted at its edge")
+  expect text.contains("3 findings")
 }

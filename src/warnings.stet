@@ -298,7 +298,7 @@ pub fn concerns_about(copies: Copies, new_id: Size, nth: Size, sheet: Size) -> L
     concerns += reading.inserted(copies, columns, :columns) + reading.drift(columns, :columns)
   }
 
-  concerns + reading.around_paste(copies)
+  concerns + reading.around_paste(copies) + reading.besides_drag(copies, concerns)
 }
 
 // These come to the same however their cells are arranged. COUNTIF doesn't, as it can count blanks.
@@ -382,26 +382,60 @@ fn origin_in_rewrite(alignment: Alignment, was: Cell, now: Cell, area: Area) -> 
 
 // Returns the first cell that was pasted across the range's border.
 fn Reading.crossing_paste(self, copies: Copies) -> Concern? {
-  (before, after) = (try (@origin else @dragged_from(copies)), @area)
+  (before, after) = (try @origin, @area)
   if before.is_single() and after.is_single() { return none }
-  if @origin is not none
-      and copies.alignment.drags.first_crossing(before, after) is some((from, to)) {
-    return :pasted(from, to)
-  }
+  (from, to) = copies.alignment.drags.first_crossing(before, after)
+    else return other_crossing(copies.alignment, before, after)
+  :pasted(from, to)
+}
 
-  for from, to in copies.alignment.other_pastes().forward {
+// The same, leaving out the cells that went with a dragged table.
+fn other_crossing(alignment: Alignment, before: Area, after: Area) -> Concern? {
+  for from, to in alignment.other_pastes().forward {
     if before.has(from) != after.has(to) { return :pasted(from, to) }
   }
 
   none
 }
 
-// Returns what the range covered before, if it went with a dragged table.
-fn Reading.dragged_from(self, copies: Copies) -> Area? {
-  drags = copies.alignment.drags
-  if drags.around(:after, @area) is none { return none }
+// Returns what else a range has gained, lost or left out, if it went with a dragged table. The rest
+// of the sheet may already have given some of that as `known`.
+fn Reading.besides_drag(self, copies: Copies, known: [Concern]) -> List<Concern> {
+  (before, part) = @dragged_from(copies) else return []
+  var concerns = List<Concern>()
+  if not @area.is_single() and other_crossing(copies.alignment, before, @area) is some(concern) {
+    concerns.push(concern)
+  }
+
+  for axis in Axis.all {
+    for lines in part.span(axis).margins_in(@area.span(axis)) {
+      concerns.push(:stretched(axis, lines))
+    }
+
+    if not @runs_along(axis) { continue }
+    for lines in dragged_edges.added_beside(@tables(copies), @area, axis) {
+      is_known = known.any(each => {
+        each is :left_out(along, other, _) and along == axis and other.overlap(lines) is not none
+      })
+
+      if not is_known and @should_have(copies, axis, lines) {
+        concerns.push(:left_out(axis, lines, :inserted))
+      }
+    }
+  }
+
+  concerns
+}
+
+// Returns what the formula read in a dragged table, and where that went, if it's in this range.
+fn Reading.dragged_from(self, copies: Copies) -> (Area, Area)? {
+  if @tables(copies).is_empty() { return none }
   was = try copies.before.cell_at(try copies.alignment.old_place(@cell.place))
-  copy was.areas().first_where(from => drags.is_same_part(from, @area))
+  for before in was.areas() {
+    if copies.alignment.dragged_into(before, @area) is some(part) { return (before, part) }
+  }
+
+  none
 }
 
 // Returns the new lines that the range leaves out.

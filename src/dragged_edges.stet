@@ -22,11 +22,8 @@ pub fn reach_of(tables: [Drag], area: Area, map: LineMap, axis: Axis) -> Span {
 
   if tables.is_empty() { return Span.between(1, address.last_row) }
   span = area.span(axis)
-  (above, below) = (
-    tables.first_where(table => table.to.has(area.top_left())),
-    tables.first_where(table => table.to.has(area.bottom_right())),
-  )
-
+  above = tables.first_where(table => table.to.has(area.top_left()))
+  below = tables.first_where(table => table.to.has(area.bottom_right()))
   first = if above is some(own) and own.to.span(axis).first < span.first {
     span.first
   } else {
@@ -87,4 +84,15 @@ pub fn added_beside(tables: [Drag], area: Area, axis: Axis) -> List<Span> {
   area.span(axis)
     .margins_in(table.grown.span(axis))
     .filter(lines => lines.overlap(table.to.span(axis)) is none)
+}
+
+// Whether a table is as far from a range as it was, on the side where some blank rows seem to have
+// been inserted. Then they're beyond that table.
+pub fn keeps_distance(table: Drag, before: Span, after: Span, blanks: Span) -> Bool {
+  (was, now) = (table.from.rows, table.to.rows)
+  if blanks.last < after.first {
+    was.last < before.first and before.first - was.last == after.first - now.last
+  } else {
+    before.last < was.first and was.first - before.last == now.first - after.last
+  }
 }

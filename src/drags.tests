@@ -122,3 +122,12 @@ test "a table's new row counts as one, though it's beside another table's old ro
   expect text.contains("{range} {concern} row 1 (x), inserted at its edge")
   expect text.contains("3 findings")
 }
+
+test "a blank row isn't at a range's edge if it was inserted beyond a table that's still there" {
+  sum = "[S]; s|=SUM(T!B1:B2)"
+  (rows, landing, is_flagged) =
+    each(("||a|1; ||b|2; ", "C4:D5", false), ("; ||a|1; ||b|2", "C5:D6", true))
+  (before, after) =
+    ("[T]; x|5; y|6; ; a|1; b|2; ; z|9; {sum}", "[T]; x|5; y|6; ; {rows}; ; z|9; {sum}")
+  expect report_of(before, after, "A4", landing).contains("still blank") == is_flagged
+}

@@ -507,10 +507,14 @@ fn Reading.should_have(self, copies: Copies, axis: Axis, lines: Span) -> Bool {
 fn Reading.arrived(self, copies: Copies, map: LineMap) -> List<Concern> {
   (origin, area) = (@origin else return [], @area)
   if not @runs_along(:rows) or map.differs_in_blanks(origin.rows, area.rows) { return [] }
+  tables = @tables(copies)
   var concerns = edges.blanks_beside(map, origin.rows, area.rows)
+    .filter(lines => {
+      not tables.any(table => dragged_edges.keeps_distance(table, origin.rows, area.rows, lines))
+    })
     .map(lines => Concern.left_out(:rows, lines, :blank))
   for line in edges.moved_beside(map, origin.rows, area.rows) {
-    if not dragged_edges.reach_of(@tables(copies), area, map, :rows).has(line) { continue }
+    if not dragged_edges.reach_of(tables, area, map, :rows).has(line) { continue }
     beside = area.with_span(:rows, Span.of_line(line))
     if @own_line(:rows) != line and copies.after.has_amounts_in(beside) and not @also_sums(beside) {
       concerns.push(:left_out(:rows, beside.rows, :moved))

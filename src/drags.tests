@@ -131,3 +131,16 @@ test "a blank row isn't at a range's edge if it was inserted beyond a table that
     ("[T]; x|5; y|6; ; a|1; b|2; ; z|9; {sum}", "[T]; x|5; y|6; ; {rows}; ; z|9; {sum}")
   expect report_of(before, after, "A4", landing).contains("still blank") == is_flagged
 }
+
+test "a total isn't reached by the cell that was at its address before the drag" {
+  below = "; ; w|1||k|2"
+  (before, after) = ("x|5||a|1; y|6||b|2; z|7{below}", "x|5; y|6||a|1; z|7||b|9{below}")
+  text = report_of(before, after, "D1", "D2:E3", "E2")
+  expect text.contains("none of the findings")
+}
+
+test "a total in a table may have been spilled into where the table was" {
+  before = "x|5; y|6; ; a|=SEQUENCE(1,2); t|1||3; u|4|5|6"
+  after = "x|5; y|6; ; ||||a; ||||t|1||3; ||||u|4|5|6"
+  expect report_of(before, after, "A4", "E4:H6", "t").contains("old B4 may spill")
+}

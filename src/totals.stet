@@ -23,6 +23,7 @@ pub fn Total.used_to_have(self, copies: Copies, old_id: Size) -> Bool {
   cell = copies.before.cells[old_id]
   if cell.is_text() { return false }
   if copies.alignment.pasted.new_of(cell.place) is some(place) and @scope.has(place) { return true }
+  if copies.alignment.drags.has(:before, cell.place) { return false }
   copies.alignment.sheets.new_of(cell.place.sheet) == @scope.sheet and Axis.all.all(axis => {
     copies.alignment.lines(@scope.sheet, axis) is some(map)
       and map.would_be_in(cell.place.line(axis), @scope.span(axis))
@@ -31,6 +32,7 @@ pub fn Total.used_to_have(self, copies: Copies, old_id: Size) -> Bool {
 
 // Returns where the total was, or none if it has no old row or no old column.
 pub fn Total.old_area(self, copies: Copies) -> Area? {
+  if copies.alignment.drags.around(:after, @area) is some(drag) { return drag.old_part(@area) }
   Area {
     sheet: try copies.alignment.sheets.old_of(@area.sheet),
     rows: try (try copies.alignment.lines(@area.sheet, :rows)).old_extent(@area.rows),

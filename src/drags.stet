@@ -3,7 +3,7 @@ import ./address { Area, Axis, Line, Place, Shift, Span }
 import ./alignment { Alignment, Version }
 import ./formula { Formula, Reference }
 import ./pairing { Pairing }
-import ./workbook { Cell, Workbook }
+import ./workbook { Cell, Content, Workbook }
 
 // The areas are the smallest that hold the table.
 pub data Drag {
@@ -142,27 +142,37 @@ fn Drag.edge(
   edge
 }
 
-// Returns one copy with its dragged tables lifted off their sheets. Each sheet's go on a spare one
-// after the last, at their old addresses, so that their formulas still show what they read.
+// Returns one copy with its dragged tables lifted off their sheets. Each sheet's are on a spare one
+// after the last, at their old addresses. That way, a reference to a table says nothing about the
+// lines that it left or landed on, and the table's formulas still show what else they read.
 pub fn Drags.lifted(self, book: Workbook, version: Version) -> Workbook {
-  count = book.sheet_names.size
-  cells = book.cells.map(cell => Cell {
-    place: if @has(version, cell.place) {
-      @spare_place(version, cell.place, count)
-    } else {
-      cell.place
-    },
-    source: "",
-    content: match cell.content {
-      :formula(was) => :formula(Formula {
-        ..was,
-        references: was.references.map(each => @lifted_reference(each, book, version)),
-      })
-      else => cell.content
-    },
-  })
+  claim every cell in book.cells {
+    @has(version, cell.place) or any each in result.cells { each.place == cell.place }
+  }
+
+  var cells = List<Cell>()
+  for cell in book.cells {
+    content = @lifted_content(cell, book, version)
+    if not @has(version, cell.place) {
+      cells.push(Cell { place: cell.place, source: "", content })
+      continue
+    }
+
+    // Aligning any of a table's other cells would only take time.
+    place = @spare_place(version, cell.place, book.sheet_names.size)
+    if content is :formula(formula)
+        and formula.references.any(each => each.area.sheet != place.sheet) {
+      cells.push(Cell { place, source: "", content })
+    }
+  }
 
   Workbook(book.sheet_names + List.filled(@by_sheet.size, ""), cells)
+}
+
+fn Drags.lifted_content(self, cell: Cell, book: Workbook, version: Version) -> Content {
+  :formula(formula) = cell.content else return cell.content
+  references = formula.references.map(each => @lifted_reference(each, book, version))
+  :formula(Formula { ..formula, references })
 }
 
 fn Drags.spare_sheet(self, version: Version, sheet: Size, count: Size) -> Size {

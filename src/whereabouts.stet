@@ -120,20 +120,27 @@ fn Finder.place_anywhere(edit self) {
   }
 
   for _, edit places in free { places.retain(to => not is_spoken_for[to]) }
-  for index in @unplaced() {
-    texts = @found.tables[index].texts
-    lost = texts.filter(from => @free_partner(from) is none)
-    anchor = lost.min_by(from => free.get(content_of(@sheet.olds[from]))?.size else 0) else continue
-    var places = texts.filter_map(from => @sheet.alike(anchor, @free_partner(from)))
-    places.truncate(max_places)
-    if edit free.get(content_of(@sheet.olds[anchor])) is some(others) {
-      while others.last() is some(to) and @is_taken[to] { _ = others.pop() }
-      places.extend(others.last_items(max_places))
-    }
 
-    options = places.filter_map(to => @option(index, @sheet.shift_between(anchor, to)))
-    if options.min_by(each => (each.missing, each.shift.distance())) is some(best) { @place(best) }
+  // One that's lost a row may fit where a like one has gone, so the best fits are placed first.
+  fits = @unplaced().filter_map(index => @best_option(index, edit free))
+  for fit in fits.sorted_by(each => each.missing) {
+    if @best_option(fit.table, edit free) is some(best) { @place(best) }
   }
+}
+
+fn Finder.best_option(self, table: Size, edit free: Map<u64, List<Size>>) -> Option? {
+  texts = @found.tables[table].texts
+  lost = texts.filter(from => @free_partner(from) is none)
+  anchor = try lost.min_by(from => free.get(content_of(@sheet.olds[from]))?.size else 0)
+  var places = texts.filter_map(from => @sheet.alike(anchor, @free_partner(from)))
+  places.truncate(max_places)
+  if edit free.get(content_of(@sheet.olds[anchor])) is some(others) {
+    while others.last() is some(to) and @is_taken[to] { _ = others.pop() }
+    places.extend(others.last_items(max_places))
+  }
+
+  options = places.filter_map(to => @option(table, @sheet.shift_between(anchor, to)))
+  copy options.min_by(each => (each.missing, each.shift.distance()))
 }
 
 fn Finder.unplaced(self) -> List<Size> {

@@ -45,3 +45,8 @@ test "an edited table isn't taken to be where another has its old texts" {
   expect shifts_of("h|m||a|1; a|7||b|2; b|8||c|3; c|9", "x|5||6|4; a|7||b|2; b|8||c|3; c|9")
     == "? ?"
 }
+
+test "of two tables that could have gone to one place, it's the one whose numbers are there" {
+  rest = "; ; x|5; y|6; z|7"
+  expect shifts_of("a|1; b|2; ; a|3; b|4{rest}", "a|1; ; ; ||a|3; ||b|4{rest}") == "? 0,2 0,0"
+}

@@ -49,6 +49,15 @@ pub fn Alignment.other_pastes(self) -> read Pairing<Place> {
   if @drags.is_empty() { @pasted } else { @undragged }
 }
 
+// Returns the first of those that was pasted out of a range, or into it.
+pub fn Alignment.other_crossing(self, before: Area, after: Area) -> (Place, Place)? {
+  for from, to in @other_pastes().forward {
+    if before.has(from) != after.has(to) { return (from, to) }
+  }
+
+  none
+}
+
 // Whether no paste has taken either place, unless a cell only went with its table.
 pub fn Alignment.may_paste(self, from: Place, to: Place) -> Bool {
   not @other_pastes().forward.has(from) and not @pasted.backward.has(to)

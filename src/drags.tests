@@ -55,9 +55,18 @@ test "one that keeps them all isn't, though their order may matter to it" {
   expect text.contains("0 findings") and text.contains(verdict)
 }
 
-test "a range with spare rows follows a table too" {
-  text = report_of("x|=SUM(B3:B9); ; a|1; b|2", "x|=SUM(D3:D9); ; ||a|1; ||b|7", "A3", "C3:D4")
-  expect text.contains("[1] D4 (b), was B4: 2 -> 7\n\n1 finding. 1 formula only followed")
+test "a range with spare rows follows a table too, however much was retyped" {
+  text =
+    report_of("x|=SUM(B4:B9); ; a|b; |1; |2", "x|=SUM(D4:D9); ; ||a|b; |||6; |||7", "A3", "C3:D5")
+  expect text.contains("[2] D5 (b), was B5: 2 -> 7\n\n2 findings. 1 formula only followed")
+}
+
+test "but not if it left another cell behind, or one was cut out of it" {
+  (before, after) = each(
+    ("x|=SUM(B3:B9); ; a|1; b|2; ; y|8", "x|=SUM(D3:D9); ; ||a|1; ||b|2; ; y|8"),
+    ("x|=SUM(B3:B9)|=B4; ; a|1; b|2", "x|=SUM(D3:D9)|=F1|||2; ; ||a|1; ||b"),
+  )
+  expect report_of(before, after, "A3", "C3:D4", "B1").contains("Changed logic\n  [1] B1 ")
 }
 
 test "a cell that's pasted out of a table is followed, and so is one that's pasted into it" {

@@ -56,10 +56,15 @@ fn follow(
   claim if (old alignment).covers(after, :rows) { alignment.covers(after, :rows) }
 
   // A formula that turns out to have been pasted has a new partner, so it's looked at again.
-  var unexplained = Set<(Area, Area)>()
+  var unexplained = Set<(Area, Area)>(), dragged = Set<(Area, Area)>()
   while pending.pop() is some(id) {
     for (from, to) in counterparts_of(before.cells[id], after, alignment) {
       if alignment.follows(from, to) { continue }
+      if has_only_dragged_cells(before, after, alignment, from, to) {
+        _ = dragged.add((from, to))
+        continue
+      }
+
       with_edits = if not unexplained.has((from, to)) and edit edited is some(ranges) {
         ranges.pasted_cells(alignment, from, to)
       } else {
@@ -86,6 +91,10 @@ fn follow(
     }
   }
 
+  for (from, to) in dragged {
+    if alignment.other_crossing(from, to) is none { alignment.add_paste(after, from, to, []) }
+  }
+
   // A part of a block may show no paste by itself, as when it's blank.
   blocks = alignment.pasted_areas.keys().filter(((from, _)) => not from.is_single())
   for (from, to) in unexplained {
@@ -97,6 +106,25 @@ fn follow(
 
     if is_part { alignment.add_paste(after, from, to, []) }
   }
+}
+
+// Whether a range went as far as a dragged table, and is blank in both copies where it sticks out
+// of that. It needn't be read cell by cell, which would be slow for a column of running totals.
+fn has_only_dragged_cells(
+  before: Workbook,
+  after: Workbook,
+  alignment: Alignment,
+  from: Area,
+  to: Area,
+) -> Bool {
+  from.dimensions() == to.dimensions() and alignment.drags.on(:before, from.sheet).any(drag => {
+    part = drag.from.overlap(from) else return false
+    moved = alignment.drags.new_part(part) else return false
+    not from.is_single()
+      and moved.top_left() == to.same_part_as(from, part.top_left())
+      and before.count_in(part) == before.count_in(from)
+      and after.count_in(moved) == after.count_in(to)
+  })
 }
 
 // Whether two areas are the same part of a block, before and after it was pasted.

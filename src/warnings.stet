@@ -384,18 +384,9 @@ fn origin_in_rewrite(alignment: Alignment, was: Cell, now: Cell, area: Area) -> 
 fn Reading.crossing_paste(self, copies: Copies) -> Concern? {
   (before, after) = (try @origin, @area)
   if before.is_single() and after.is_single() { return none }
-  (from, to) = copies.alignment.drags.first_crossing(before, after)
-    else return other_crossing(copies.alignment, before, after)
+  (from, to) = try (copies.alignment.drags.first_crossing(before, after)
+    else copies.alignment.other_crossing(before, after))
   :pasted(from, to)
-}
-
-// The same, leaving out the cells that went with a dragged table.
-fn other_crossing(alignment: Alignment, before: Area, after: Area) -> Concern? {
-  for from, to in alignment.other_pastes().forward {
-    if before.has(from) != after.has(to) { return :pasted(from, to) }
-  }
-
-  none
 }
 
 // Returns what else a range has gained, lost or left out, if it went with a dragged table. The rest
@@ -403,8 +394,8 @@ fn other_crossing(alignment: Alignment, before: Area, after: Area) -> Concern? {
 fn Reading.besides_drag(self, copies: Copies, known: [Concern]) -> List<Concern> {
   (before, part) = @dragged_from(copies) else return []
   var concerns = List<Concern>()
-  if not @area.is_single() and other_crossing(copies.alignment, before, @area) is some(concern) {
-    concerns.push(concern)
+  if not @area.is_single() and copies.alignment.other_crossing(before, @area) is some((from, to)) {
+    concerns.push(:pasted(from, to))
   }
 
   for axis in Axis.all {

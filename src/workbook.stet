@@ -208,6 +208,10 @@ pub fn Workbook.ids_in(self, area: Area) -> List<Size> {
   ids
 }
 
+pub fn Workbook.count_in(self, area: Area) -> Int {
+  @stretches_in(area).sum(stretch => stretch.end - stretch.start)
+}
+
 pub fn Workbook.has_amounts_in(self, area: Area) -> Bool {
   @stretches_in(area).any(each => @cells[each.start..each.end].any(cell => not cell.is_text()))
 }

@@ -143,6 +143,43 @@ pasted Moved line 500000 > replaced
 compare replaced
 expect_line '250,000 findings. 0 formulas only followed moved cells.'
 
+# A ledger is dragged a column to the right, and the rates above it stay. Its running totals start
+# from a blank row.
+dragged() {
+  printf 'A1 Rate\nB1 %s\nA2 Fee\nB2 5\n' "$4"
+  seq 4 50003 | awk -v a="$1" -v b="$2" -v c="$3" '{
+    printf "%s%d item %d\n%s%d %d\n", a, $1, $1, b, $1, $1 * 7
+    printf "%s%d =SUM(%s$3:%s%d)*$B$1\n", c, $1, b, b, $1
+  }
+  END { printf "%s50004 Total\n%s50004 =%s50003\n", a, c, c }'
+}
+
+dragged A B C 2 > old
+dragged B C D 3 > aside
+compare aside
+expect_line '  old A4:C50004 pasted to B4:D50004'
+expect_no_layout_but ''
+expect_line '1 finding. 50,001 formulas only followed moved cells.'
+
+# Each of 5,000 like tables gains or loses a row, and one that does neither is dragged.
+tables() {
+  seq 1 5000 | awk -v edit="$1" '{
+    columns = edit && NR == 50 ? "BC" : "AB"
+    for (item = 1; item <= 4 + (NR == 50 ? 0 : edit * (NR % 2 * 2 - 1)); item++) {
+      printf "%s%d item %d\n", substr(columns, 1, 1), ++row, item == 5 ? 9 : item
+      printf "%s%d %d\n", substr(columns, 2, 1), row, 10 * NR + item
+    }
+    row++
+  }
+  END { printf "A%d Total\nB%d 1\n", row + 1, row + 1 }'
+}
+
+tables 0 > old
+tables 1 > one_dragged
+compare one_dragged
+expect_line '  old A246:B249 pasted to B247:C250'
+expect_line '9,998 findings. 0 formulas only followed moved cells.'
+
 # The far corner of a sheet costs no more than the near one.
 printf 'A1 Total\nB1 =SUM(C:XFD)\nXFD1048576 1\n' > old
 printf 'A1 Total\nB1 =SUM(C:XFD)\nXFD1048576 2\n' > corner

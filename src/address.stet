@@ -168,6 +168,12 @@ pub fn Shift.place(self, from: Place) -> Place? {
   Place { ..from, row: try Line.of(from.row + @down), column }
 }
 
+// The same for an area, whose sheet has the index `sheet` now.
+pub fn Shift.area(self, from: Area, sheet: Size) -> Area? {
+  (start, end) = (try @place(from.top_left()), try @place(from.bottom_right()))
+  Area { ..Area.of_place(start).extended_to(end), sheet }
+}
+
 fn parse_row(text: Str) -> Line? { Line.of(try text.trim_prefix("$").parse_digits(10)) }
 
 fn parse_column(text: Str) -> Line? {

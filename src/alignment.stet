@@ -52,10 +52,15 @@ spec fn has_all_lines(lines: [Line], book: Workbook, sheet: Size, axis: Axis) ->
   }
 }
 
-// Whether every paired sheet is aligned along an axis, and no line with a cell in it was left out.
+// Whether every paired sheet is aligned along an axis, and no line with a cell in it was left out,
+// unless it only has those of dragged tables.
 pub spec fn Alignment.covers(self, after: Workbook, axis: Axis) -> Bool {
   every _, sheet in @sheets.forward {
-    @maps.get((sheet, axis)) is some(map) and has_all_lines(map.after.used, after, sheet, axis)
+    @maps.get((sheet, axis)) is some(map) and every cell in after.cells {
+      if cell.place.sheet == sheet and not @drags.has(:after, cell.place) {
+        map.after.used.has(cell.place.line(axis))
+      }
+    }
   }
 }
 

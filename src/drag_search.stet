@@ -98,8 +98,7 @@ fn Search.start(copies: Copies, old_index: Size) -> Search? {
   var movers = Set<Size>()
   for index, table in found.tables {
     shift = found.shifts[index] else continue
-    is_on_sheet = shift.place(table.area.top_left()) is not none
-      and shift.place(table.area.bottom_right()) is not none
+    is_on_sheet = shift.area(table.area, sheet.index) is not none
     if table.texts.size >= 2 and shift != Shift {} and is_on_sheet { _ = movers.add(index) }
   }
 

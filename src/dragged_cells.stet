@@ -19,6 +19,13 @@ pub fn Alignment.of_lifted(
 
 // Makes that an alignment of the copies themselves.
 pub fn Alignment.put_back(edit self, before: Workbook, after: Workbook, take drags: Drags) {
+  require @drags.cells.backward.is_empty()
+  claim every lifted: Workbook {
+    if (old self).covers(lifted, :rows) and (old drags).has_left_the_rest(after, :after, lifted) {
+      @covers(after, :rows)
+    }
+  }
+
   (old_count, new_count) = (before.sheet_names.size, after.sheet_names.size)
   for nth in 0..drags.by_sheet.size { @sheets.unlink(old_count + nth) }
   others = replace(edit @pasted, copy drags.cells)
@@ -90,7 +97,7 @@ pub fn Alignment.dragged_into(self, before: Area, after: Area) -> Area? {
 fn Alignment.are_new_lines(self, area: Area, axis: Axis) -> Bool {
   tables = @drags.on(:after, area.sheet)
   if tables.any(table => table.to.overlap(area) is not none) { return false }
-  (map, span) = (@paired_lines(area.sheet, axis), area.span(axis))
+  (map, span) = (@lines(area.sheet, axis) else return false, area.span(axis))
   tables.any(table => table.grown.covers(area))
     or (map.after.used_between(span.first - 1, span.last + 1) is not none
       and not map.has_old_lines(span))

@@ -17,11 +17,7 @@ pub data Drag {
 
 // `sheet` is the index in the new copy. The table has to stay on it.
 pub fn Drag.new(from: Area, shift: Shift, sheet: Size, take places: List<Place>) -> Drag {
-  corners = [from.top_left(), from.bottom_right()].map(corner => {
-    Place { ..(shift.place(corner) else panic("it stays on its sheet")), sheet }
-  })
-
-  to = Area.of_place(corners[0]).extended_to(corners[1])
+  to = shift.area(from, sheet) else panic("it stays on its sheet")
   Drag { from, to, places, grown: to }
 }
 
@@ -43,6 +39,7 @@ pub type Drags {
   pub readonly cells: Pairing<Place> = Pairing.new(),
   indexes: Map<(Version, Size), Size> = Map(),  // into `by_sheet`, by a sheet of either copy
 }
+  claim every _, index in @indexes { index < @by_sheet.size }
 
 // Each list has some drags of one sheet, which mustn't land on one another.
 pub fn Drags.new(take by_sheet: List<List<Drag>>) -> Drags {
@@ -78,7 +75,7 @@ pub fn Drags.new_part(self, part: Area) -> Area? {
     each.from.covers(part) and not each.strangers.any(place => part.has(place))
   })
 
-  Area.of_place(drag.target(part.top_left())).extended_to(drag.target(part.bottom_right()))
+  Shift.between(drag.from.top_left(), drag.to.top_left()).area(part, drag.to.sheet)
 }
 
 // Notes the other cells that are in or beside each table, once the rest of its sheet is aligned.
@@ -142,13 +139,23 @@ fn Drag.edge(
   edge
 }
 
+// Whether each cell that wasn't dragged is still in its place.
+pub spec fn Drags.has_left_the_rest(
+  self,
+  book: Workbook,
+  version: Version,
+  lifted: Workbook,
+) -> Bool {
+  every cell in book.cells {
+    @has(version, cell.place) or any each in lifted.cells { each.place == cell.place }
+  }
+}
+
 // Returns one copy with its dragged tables lifted off their sheets. Each sheet's are on a spare one
 // after the last, at their old addresses. That way, a reference to a table says nothing about the
 // lines that it left or landed on, and the table's formulas still show what else they read.
 pub fn Drags.lifted(self, book: Workbook, version: Version) -> Workbook {
-  claim every cell in book.cells {
-    @has(version, cell.place) or any each in result.cells { each.place == cell.place }
-  }
+  claim @has_left_the_rest(book, version, result)
 
   var cells = List<Cell>()
   for cell in book.cells {

@@ -25,6 +25,7 @@ fn Copies.with_pastes(
   take alignment: Alignment,
 ) -> Copies {
   claim if (old alignment).covers(old after, :rows) { result.alignment.covers(result.after, :rows) }
+  claim identical(result.after, old after)
 
   pastes.add_pastes(before, after, edit alignment)
   var copies = Copies { before, after, alignment }
@@ -42,6 +43,8 @@ fn Copies.with_pastes(
 
 // Compares the copies again, with some tables taken for dragged. The rest is aligned without them.
 pub fn Copies.align_with(self, take drags: Drags) -> Alignment {
+  claim result.covers(@after, :rows)
+
   (before, after) = (drags.lifted(@before, :before), drags.lifted(@after, :after))
   by_lines = Alignment.of_lifted(before, after, @alignment.sheets, drags)
   var alignment = Copies.with_pastes(before, after, by_lines).alignment

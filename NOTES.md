@@ -1,7 +1,7 @@
 # Notes
 
 ## Open questions
-- Should a paste's labels outrank its numbers? If a table is pasted within its sheet, and one row is given exactly another's old amounts, those amounts can be taken for an unedited paste, which comes first. Sums are then called changed, against rule 23. That's so in 2 of 75,000 drawn tables, and about as rarely where a table lands on part of its old place. Mending it would change which unedited pastes are found today, so it's left.
+- Should a drag also be taken when it leaves just as many cells added and removed, but fewer changed? It isn't, since the rule asks for fewer. So rule 25 can fail, as where a table is dragged by one column while a column is inserted in another, and whole columns pair as many cells. README.md gives that as a limit.
 
 ## Rules that must always hold
 1. A formula whose references only followed moved cells is never called changed.
@@ -26,9 +26,13 @@
 20. That option never changes how sheets, rows and columns are paired, and without it no change is small.
 21. A total that was cleared or typed over is never left out, or called safe, while its label is there.
 22. A sheet that's renamed by README.md's rules gets the findings that it would under its old name.
-23. Retyping numbers in a pasted table that kept its labels never makes its sum changed logic.
+23. Retyping numbers in a pasted table that kept its labels never makes its sum changed logic, unless a row is given exactly another's old amounts.
+24. Dragging a table with two texts or more onto blank cells of its sheet, and changing nothing else, never makes a cell added or removed.
+25. An edit to the rest of that sheet gets the findings that it would if the table hadn't been dragged.
 
 For rules 5 and 12, a small change that's ignored still counts as a finding.
+
+For rule 25, the table has to meet README.md's rule for a drag, and a range that ends at the table's own edge has the neighbors that it landed among.
 
 Different histories can leave the same two listings, so these rules go by the simplest one:
 - A formula that followed a traceless exchange of identical rows is called changed.
@@ -70,6 +74,18 @@ Alignment
 - Within one sheet, a cell is gone even if the rows and columns pair it with another, so long as its label has gone too. So a table may land on part of its old place, but a range that's rolled on by a month isn't a paste.
 - A moved row that has its old number is listed as "row 2 (Power) kept its place while others moved past it", and a block as having "kept their places while others moved past them". Columns go likewise.
 - Changes of layout alone aren't findings, and exit with 0.
+
+Dragged tables
+- A table that's at its old address wasn't dragged. One that was only pushed along by insertions can be taken for dragged, if it's the smallest that would do.
+- The smallest has the fewest cells, and on a tie it's the one that went farther. One table is taken before two, and several are taken together if it needs them all.
+- Whether a table landed on blank cells goes by where the other cells would be now, so it may land where rows were before they shifted. It may not land where another dragged table was.
+- Cells are counted as added and removed before any other paste is followed.
+- A table is only tried if it and other cells would take one row or column to two places, or if whole rows and columns have lost a cell of it. At most three choices of tables are tried on a sheet, and a table is looked for in about 64 places that have its texts.
+- A cell that's put in or beside a dragged table belongs to the rest of the sheet, so its row and column may be listed as inserted.
+- A range within a dragged table follows it, unless another old cell in it stayed behind or was landed around. One that's written any other way is changed logic, unless it was only extended over new lines, or wasn't touched. A range that sticks out over blank cells is listed as a paste too.
+- A cell that was then pasted out of a dragged table, or into it, is followed as any other paste is.
+- A dragged table's own lines are never left out at its ranges' edges. New cells along its side count as an inserted line there, even in a row that another table uses.
+- A range's edge reaches across only as many blank lines as there were between it and a dragged table. A blank row that's inserted between the two can pass for a part of the drag.
 
 Edits
 - Spacing, `$` signs, the case of names and the spelling of numbers don't change a formula. The case of text does count.

@@ -161,8 +161,11 @@ test "the numbers that are retyped in a table on another sheet are its only chan
 test "retyping numbers changes no sum of a table that's pasted within its sheet" {
   set_time_limit(120s)
 
-  // In these seeds, the table lands on part of its old place, and the rows and columns are misled.
-  var rng = random.new(if each(true, false) { each(0..seeds) } else { each(384, 4565, 5062, 5215) })
+  // In these seeds, the rows and columns are misled. The table lands on part of its old place, or
+  // in the last two, a row is given another's old amounts.
+  var rng = random.new(
+    if each(true, false) { each(0..seeds) } else { each(384, 4565, 5062, 5215, 18481, 19170) }
+  )
   (was, company) = (Table(edit rng), each(Company.all).listing())
   now = Table { ..was.retyped(edit rng), corner: any_corner(edit rng) }
   changes = changes_between(

@@ -80,7 +80,6 @@ fn pulls_in(sheet: Sheet, found: Whereabouts, alignment: Alignment) -> List<List
 
 // Tables go by their indexes.
 type Search {
-  old_index: Size,
   sheet: Sheet,
   found: Whereabouts,
   pulls: List<List<Pull>>,
@@ -104,7 +103,7 @@ fn Search.start(copies: Copies, old_index: Size) -> Search? {
 
   if movers.is_empty() { return none }
   pulls = pulls_in(sheet, found, copies.alignment)
-  var search = Search { old_index, sheet, found, pulls, movers }
+  var search = Search { sheet, found, pulls, movers }
   search.choose_without([])
   search
 }
@@ -178,8 +177,7 @@ fn Search.misfits(self) -> List<Size> {
   misfits
 }
 
-// Returns the smallest mover that the rows and columns could have followed, and have lost a cell
-// of.
+// Returns the smallest mover with a cell that's seen, though whole rows and columns have lost it.
 fn Search.lost_mover(self) -> Size? {
   copy @movers.keys()
     .filter(

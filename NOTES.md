@@ -1,38 +1,31 @@
 # Notes
 
-## Open questions
-- Should a drag also be taken when it leaves just as many cells added and removed, but fewer changed? It isn't, since the rule asks for fewer. So rule 25 can fail, as where a table is dragged by one column while a column is inserted in another, and whole columns pair as many cells. README.md gives that as a limit.
-
 ## Rules that must always hold
-1. A formula whose references only followed moved cells is never called changed.
-2. A sum that leaves out a row inserted at the edge of its range is always flagged, on whichever of its sheets that happens.
-3. Each old row pairs with at most one new row, and each new row with at most one old row. So do columns and sheets.
-4. No edit is hidden: every cell that differs from its partner, or has none, is in the report. A small change that I asked to ignore is only counted there.
-5. If I'm told that none of the findings can reach my total, then it comes to the same in both copies, even where spilled cells aren't listed.
-6. A listing that can't be read is refused, with its line number. No cell is skipped, and no reference in a formula.
-7. A range that takes in an old row, column or sheet, or loses one that's still there, is always a finding, unless it followed cells that were pasted there.
-8. Identical rows or columns are never reported as having only traded places. If they can be paired so that none of them has moved, they are, whatever points at them. Being pushed along by insertions or deletions isn't moving.
-9. A formula that's pointed from one such row to another, or a sum that's cut short of one, is changed logic, and reaches the totals that depend on it.
-10. A total's shares add up exactly to its new amount less its old one, as printed.
-11. An old or new amount is what that copy calculates to by itself, and never a guess.
-12. A total that none of the findings can reach has no shares, and its two amounts are the same.
-13. If two copies differ only in their numbers, no label is reported as changed.
-14. A few numbers that match by chance never make a row or column move, appear or disappear on a sheet whose layout is as it was.
-15. A move that shows in the listings is still followed, and a formula that only followed it is never called changed.
-16. If a column stays in its place with amounts in the same rows, a new heading and new numbers don't make it deleted and inserted, unless a range beside it would then be flagged, or other columns came or went right beside it.
-17. In such a column, an edited formula is changed logic, and one that's typed over is reported as that.
-18. A row or column that would be flagged as left out of a range isn't taken for renamed because of its place, unless a formula that read the old row alone shows that it isn't new.
-19. A change of `--ignore-below`'s AMOUNT or more is never ignored, and nor is anything but a change from one plain number to another.
-20. That option never changes how sheets, rows and columns are paired, and without it no change is small.
-21. A total that was cleared or typed over is never left out, or called safe, while its label is there.
-22. A sheet that's renamed by README.md's rules gets the findings that it would under its old name.
-23. Retyping numbers in a pasted table that kept its labels never makes its sum changed logic, unless a row is given exactly another's old amounts.
-24. Dragging a table with two texts or more onto blank cells of its sheet, and changing nothing else, never makes a cell added or removed.
-25. An edit to the rest of that sheet gets the findings that it would if the table hadn't been dragged.
+Pairing
 
-For rules 5 and 12, a small change that's ignored still counts as a finding.
+1. Each old row pairs with at most one new row, and each new row with at most one old row. So do columns and sheets.
+2. A move that shows in the listings is followed, and a formula whose references only followed moved cells is never called changed.
+3. Identical rows or columns are never reported as having only traded places. If they can be paired so that none of them has moved, they are, whatever points at them. So a formula that's pointed from one to another, or a sum that's cut short of one, is changed logic, and reaches the totals that depend on it. Being pushed along by insertions or deletions isn't moving.
+4. If two copies differ only in their numbers, no label is reported as changed. A few numbers that match by chance never make a row or column move, appear or disappear on a sheet whose layout is as it was.
+5. If a column stays in its place with amounts in the same rows, a new heading and new numbers don't make it deleted and inserted, unless a range beside it would then be flagged, or other columns came or went right beside it. So an edited formula in it is changed logic, and one that's typed over is reported as that.
+6. A sheet that's renamed by README.md's rules gets the findings that it would under its old name.
+7. Retyping numbers in a pasted table that kept its labels never makes its sum changed logic, unless a row is given exactly another's old amounts.
+8. Dragging a table with two texts or more onto blank cells of its sheet, and changing nothing else, never makes a cell added or removed.
+9. An edit to the rest of that sheet gets the findings that it would if the table hadn't been dragged, provided that the table meets README.md's rule for a drag. So this isn't promised where whole rows and columns leave just as many cells added and removed, since that drag isn't taken. A range that ends at the table's own edge has the neighbors that it landed among.
 
-For rule 25, the table has to meet README.md's rule for a drag, and a range that ends at the table's own edge has the neighbors that it landed among.
+Findings
+
+10. A listing that can't be read is refused, with its line number. No cell is skipped, and no reference in a formula.
+11. No edit is hidden: every cell that differs from its partner, or has none, is in the report. Only a change from one plain number to another, by less than `--ignore-below`'s AMOUNT, is just counted there.
+12. A sum that leaves out a row inserted at the edge of its range is always flagged, on whichever of its sheets that happens. So a row or column that would be flagged isn't taken for renamed because of its place, unless a formula that read the old row alone shows that it isn't new.
+13. A range that takes in an old row, column or sheet, or loses one that's still there, is always a finding, unless it followed cells that were pasted there.
+
+Totals
+
+14. If I'm told that none of the findings can reach my total, then it comes to the same in both copies, even where spilled cells aren't listed, and it has no shares. A small change that's ignored counts as a finding here.
+15. A total that was cleared or typed over is never left out, or called safe, while its label is there.
+16. An old or new amount is what that copy calculates to by itself, and never a guess.
+17. A total's shares add up exactly to its new amount less its old one, as printed.
 
 Different histories can leave the same two listings, so these rules go by the simplest one:
 - A formula that followed a traceless exchange of identical rows is called changed.
@@ -55,7 +48,7 @@ Alignment
 - On a sheet where some row was inserted, deleted or moved, a reference that goes from one blank row to another isn't a change. There, a range whose end is dragged from a row that holds something onto blank rows has changed, unless they may have been inserted or sorted there. Columns go likewise.
 - Rows are identical if they have the same labels and numbers, and the same formulas over their own row or over the same other cells. A running total from the same cell down to its own row counts, and it's enough to be identical in one copy. The same goes for columns.
 - If one of them has only changed places with its neighbor, it's paired as though the neighbor had moved.
-- Where rule 8 leaves a choice among rows or columns that look alike, a pairing that leaves fewer formulas changed is preferred, unless it only excuses a range that lost an end.
+- Where rule 3 leaves a choice among rows or columns that look alike, a pairing that leaves fewer formulas changed is preferred, unless it only excuses a range that lost an end.
 - Rows or columns with repeated labels are taken to have stayed in order and had their numbers retyped, if that leaves fewer formulas changed or flagged, and is simpler than the moves or renames that their numbers suggest.
 - The searches for those two pairings are limited, and are skipped above about 100,000 cells a copy.
 - README.md's rule that labels outrank numbers adds up the rows inserted, deleted and moved, and counts a formula that's typed over as changed. Each set of rows that would have to change partners together is judged by itself. Sets that plainly meet the rule are put right at any size. The doubtful ones are tried one by one, and a large workbook gets as few as four tries at a time.

@@ -126,12 +126,12 @@ test "a few matches show a change of layout if a formula followed it, or broke" 
   expect said.contains("column") == shows
 }
 
-test "but not if as many formulas stayed behind" {
+test "a few matches show no change of layout if as many formulas stayed behind as followed" {
   said = compared("[S]; {months}; [T]; t|=S!C1; u|=S!D1", "[S]; {rolled}; [T]; t|=S!B1; u|=S!D1")
   expect said.contains("logic B1") and not said.contains("column")
 }
 
-test "nor if a formula was only edited where a column would have been inserted" {
+test "a formula that was only edited doesn't show that its column was inserted" {
   sums = "t|=SUM(B1:B5)|=SUM(C1:C5)"
   said = compared("{months}; {sums}|=SUM(D1:D5)", "{rolled}; {sums}|=2*SUM(D1:D5)")
   expect said.ends_with("logic D6") and not said.contains("column")

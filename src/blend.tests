@@ -35,7 +35,7 @@ test "a formula that's as it was reads both its added cells and its removed ones
   expect amounts(costs, after, "B2 B1 -B3") == "4321 54321 54322 54022"
 }
 
-test "one with changed logic reads only its old cells until its step" {
+test "a formula with changed logic reads only its old cells until its step" {
   after = "a|2; x|50000; b|20; d|4000; t|=-SUM(B1:B4)"
   expect amounts(costs, after, "B2 B1 B5 -B3") == "4321 4321 4322 -54022 -54022"
   expect amounts(costs, "a|2; b|20; c|300; d|4000; t|7", "B1 B5") == "4321 4322 7"

@@ -34,7 +34,7 @@ test "no digit is lost, however long the numbers are" {
   expect are_close("1{zeros}", "9".repeat(zeros.size), "1.5")
 }
 
-test "nor is one that's far from the others" {
+test "no digit is lost from a number whose exponent is far from the others'" {
   power = each(400, Int.max_value())
   (huge, tiny) = ("10E{power}", "0.1E-{power}")
   expect are_close(tiny, huge, huge) and not are_close("-{tiny}", huge, huge)
@@ -49,7 +49,10 @@ fn spelled(digits: Int, shift: u8) -> (Text, Integer) {
   ("{digits}e{places - 9}", Integer.from_int(digits).mul(Integer.from_int(10).pow(places)))
 }
 
-test "it agrees with whole numbers, even right at the limit" (digits: [i16; 3], shifts: [u8; 3]) {
+test "comparing a difference agrees with whole numbers, even right at the limit" (
+  digits: [i16; 3],
+  shifts: [u8; 3],
+) {
   (one, a) = spelled(digits[0], shifts[0])
   (other, b) = spelled(digits[1], shifts[1])
   (limit, c) = spelled(Int(digits[2]).abs(), shifts[2])

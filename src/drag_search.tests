@@ -7,7 +7,7 @@ test "of two tables that have both moved, the smaller was dragged" {
   expect compared(two_tables, "; ||x|1; ||y|2; ; a|3; b|4; c|5") == "old A1:B2 pasted to C2:D3"
 }
 
-test "but one table comes before two" {
+test "one table is taken for dragged before two are" {
   expect compared("p|8; q|9; ; {two_tables}", "; p|8; q|9; ; x|1; y|2; ; ||a|3; ||b|4; ||c|5")
     == "old A7:B9 pasted to C8:D10"
 }
@@ -20,7 +20,7 @@ test "several tables can be dragged, together or apart" {
     == "old A4:B5 pasted to D1:E2, old A7:B9 pasted to G1:H3"
 }
 
-test "each sheet is judged by itself" {
+test "each sheet's drags are judged by themselves" {
   expect compared(
     "[A]; {two_tables}; [B]; {two_tables}",
     "[B]; x|1; y|2; ; |a|3; |b|4; |c|5; [A]; x|1; y|2||a|3; |||b|4; |||c|5",
@@ -34,7 +34,7 @@ test "a table may land on its own cells, or where other rows were before they sh
     == "row 9 (z) inserted, old A1:B3 pasted to B4:C6"
 }
 
-test "it takes two texts, all unchanged and all as far away" {
+test "a dragged table needs two texts, all unchanged and all as far away" {
   (before, after) = each(
     ("a|3; |4; |5", "||a|3; |||4; |||5"),
     ("a|3; b|4; c|5", "||a|3; ||b|4; ||d|5"),
@@ -62,7 +62,7 @@ test "tables that only shifted weren't dragged, whatever else was moved or repla
 }
 
 // Random edits found this. Column C was deleted, and another inserted after the old D.
-test "nor was one whose formulas look alike, though a column of them came and went" {
+test "a table of like formulas wasn't dragged because a column of them came and went" {
   before = "i|p|q|r; a|1|2|3; ; t|=B2|=C2|=D2; u|=B4|=C4|=D4"
   after = "i|p|r|s; n|7|8|9; a|1|3|5; ; t|=B3|=C3|=D3; u|=B5|=C5|=D5"
   expect not compared(before, after).contains("pasted")

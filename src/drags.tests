@@ -35,7 +35,7 @@ test "a range in a table follows it, wherever the rest of the rows are" {
     """
 }
 
-test "one that's cut short has changed, though the rest of the sheet has no cells in its rows" {
+test "a dragged range that's cut short has changed, though no other cells are in its rows" {
   expect report_of(costs, "x|5; y|6; ; ; a|1; b|2; t|=SUM(B5:B5)", "A4", "A5:B7")
     .contains("Changed logic\n  [1] B7 (t), was B6: =SUM(B4:B5) -> =SUM(B5:B5)")
 }
@@ -48,7 +48,7 @@ test "a range that loses or gains a table's cells is flagged" {
     .contains("T!{column} {concern} old T!B4, which was pasted to T!D4")
 }
 
-test "one that keeps them all isn't, though their order may matter to it" {
+test "a range that keeps all of a table's cells isn't flagged, though their order may matter" {
   (sum, verdict) = each(("SUM(T!A:D)", "none of the findings"), ("INDEX(T!A:D,4,2)", "new layout"))
   after = "[T]; x|5; y|6; ; ||a|1; ||b|2; ||t|=SUM(D4:D5); [S]; s|={sum}"
   text = report_of("[T]; {costs}; [S]; s|={sum}", after, "A4", "C4:D6", "s")
@@ -61,7 +61,7 @@ test "a range with spare rows follows a table too, however much was retyped" {
   expect text.contains("[2] D5 (b), was B5: 2 -> 7\n\n2 findings. 1 formula only followed")
 }
 
-test "but not if it left another cell behind, or one was cut out of it" {
+test "a range with spare rows doesn't follow a table if a cell stayed behind or was cut out" {
   (before, after) = each(
     ("x|=SUM(B3:B9); ; a|1; b|2; ; y|8", "x|=SUM(D3:D9); ; ||a|1; ||b|2; ; y|8"),
     ("x|=SUM(B3:B9)|=B4; ; a|1; b|2", "x|=SUM(D3:D9)|=F1|||2; ; ||a|1; ||b"),
@@ -102,7 +102,7 @@ test "a table's own rows are no new ones at its ranges' edges" {
   expect not report_of(before, after, "A4", "D1:E4").contains("Ranges to check")
 }
 
-test "but a row that's inserted at the edge of both a table and its range is flagged" {
+test "a row that's inserted at the edge of both a table and its range is flagged" {
   expect report_of(costs, "x|5; y|6; ; ||n|7; ||a|1; ||b|2; ||t|=SUM(D5:D6)", "A4", "C5:D7")
     .contains("D5:D6 leaves out row 4 (n), inserted at its edge")
 }

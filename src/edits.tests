@@ -80,7 +80,7 @@ test "a reference follows a blank cell of a pasted block" {
   ) == ""
 }
 
-test "but not if it's pointed at another blank cell there" {
+test "a reference that's pointed at another blank cell of a pasted block has changed" {
   expect edits_in(
     "a|1|x; b||y; c||z; t|=SUM(B1:B3); u|=B2",
     "a||x|1; b||y; c||z; t|=SUM(D1:D3); u|=D3",

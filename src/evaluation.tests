@@ -35,7 +35,7 @@ fn result_of(text: Str) -> Text {
   }
 }
 
-test "operators" {
+test "arithmetic is worked out as Excel does it" {
   expect result_of("ROUND(1.005,2)+-2^2*50%") == "3.01"
   expect result_of("2^3^2-10/4*2") == "59"
   expect result_of("ABS(A4)+A3+A5+A6") == "9"
@@ -44,7 +44,7 @@ test "operators" {
   expect result_of("--(A1>3)") == "1"
 }
 
-test "comparisons" {
+test "values are compared as Excel compares them" {
   truth = each(
     "0.1+0.2=0.3",
     "1/3*3>=1",
@@ -74,7 +74,7 @@ test "ranges and references skip text, truths and blanks" {
   expect results == ["3", "1.50", "-1", "4", "2"]
 }
 
-test "a function with no numbers" {
+test "a function of no numbers comes to 0, apart from AVERAGE" {
   results = Summary.all.map(summary => result_of("{summary.name}(A2:A3)"))
   expect results == ["0", "math(divides_by_zero)", "0", "0", "0"]
 }

@@ -160,13 +160,13 @@ test "a formula may spill if it comes to a list" {
   expect parsed(each(list, "SUM(A1:A2)+ABS({list})", "\{={list}}")).may_spill
 }
 
-test "it doesn't if a function makes one value of that list" {
+test "a formula doesn't spill if a function makes one value of its list" {
   list = each(lists)
   text = each("SUM({list})", "ROUND(MAX(0,2*{list}),0)", "\{=SUM(IF({list}>0,1))}")
   expect not parsed(text).may_spill
 }
 
-test "nor does an ordinary formula" {
+test "an ordinary formula doesn't spill" {
   text = each(
     "ROUND(B2:B2,0)+Elsewhere!A1+Budget!#REF!",
     "IF(TRUE,RAND(),\"a\")",

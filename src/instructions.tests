@@ -38,7 +38,7 @@ test "an argument that gives up leaves the others their references" {
   expect compiled("IF(A1,A2+VLOOKUP(A3,\{1,2},2),A4)") == "@0 choose(4,5) <VLOOKUP> jump(5) @3"
 }
 
-test "anything else gives up, and says what it is" {
+test "what can't be calculated gives up, and says what it is" {
   (text, what) = each(
     ("1+vlookup(A1,B:C,2)", "VLOOKUP"),
     ("_xlfn._xlws.SORT(B:C)", "SORT"),

@@ -71,18 +71,18 @@ test "a range follows an end that was moved and then deleted, or the other way a
   expect not follows("h[ab]tu", "h[t]u")
 }
 
-test "a blank end doesn't excuse a dragged edge, if nothing was moved" {
+test "a blank end doesn't excuse a resized range, if nothing was moved" {
   expect not follows("h[abc.]tu", "h[ab]c.tu")
 }
 
-test "a range whose edge was dragged hasn't followed" {
+test "a range that was resized hasn't followed" {
   expect not follows(
     "h[abc]tu",
     each("h[ab]ctu", "[habc]tu", "ha[bct]u", "habc[tu]", "h[abx]ctu", "habctu[xy]", "habctu[..]"),
   )
 }
 
-test "nor has one that was dragged over blank lines, or onto them" {
+test "a range that was resized over blank lines, or pointed at them, hasn't followed" {
   expect not follows("h.[abc]..t", each("h.[abc.].t", "h[.abc]..t", "h.[abc..]", "xh.[aybc..]t"))
   expect not follows("h[.ab.]t..", each("h.ab.t[..]", "h.ab[.]t.."))
   expect not follows("h[..]t.ab.", "h..t[.ab.]")

@@ -177,7 +177,8 @@ test "a total that can't be traced in full is never called safe" with scenarios 
   })
 }
 
-test "nor is one whose function reads more cells than its last range names" with scenarios {
+test "a total isn't safe if its function reads more cells than its last range names"
+    with scenarios {
   total = each(
     `SUM(SUMIF(A1:A3,{"a","b"},B1))`,
     `LOOKUP("b",A1:A3,B1)`,
@@ -190,7 +191,8 @@ test "nor is one whose function reads more cells than its last range names" with
   })
 }
 
-test "nor is a total that may depend on the order of its cells" with scenarios {
+test "a total isn't safe if it may depend on the order of cells that changed places"
+    with scenarios {
   rest = "; [B]; x|3; y|4; Weighted|=SUMPRODUCT(A!B1:B2,B1:B2); Plain|=SUM(A!B1:B2)"
   with_listings(listing_of("[A]; a|1; b|2{rest}"), listing_of("[A]; b|2; a|1{rest}"), () => {
     expect run_command("old new -t Weighted -t Plain").stdout.contains("""
@@ -203,7 +205,7 @@ test "nor is a total that may depend on the order of its cells" with scenarios {
   })
 }
 
-test "nor is one that multiplies ranges in a SUM, or counts blank cells" with scenarios {
+test "a new layout reaches a SUM of ranges' products, and a count of blank cells" with scenarios {
   (before, after) = each(
     (
       "a|1; b|2; [B]; x|3; y|4; t|=SUM(A!B1:B2*B1:B2)",
@@ -391,7 +393,7 @@ test "a formula that's pointed at an identical row has changed" with scenarios {
   })
 }
 
-test "such an edit is a finding even where there's no sum" with scenarios {
+test "a formula that's pointed at an identical row has changed, even with no sum" with scenarios {
   before = listing_of("North; Rate|0.2; Sales|900; Tax|=B3*B2; South; Rate|0.2; Sales|500")
   after = listing_of("North; Rate|0.2; Sales|900; Tax|=B3*B6; South; Rate|0.2; Sales|500")
   with_listings(before, after, () => {
@@ -524,7 +526,7 @@ test "a total that reads a cell that a formula may spill into isn't called safe"
   })
 }
 
-test "nor is one that may mean its own row of a column" with scenarios {
+test "a total isn't safe if it may mean its own row of a column" with scenarios {
   before =
     listing_of("[Data]; Rent|900; Power|75; Phones|40; [Summary]; Title; Pick|=ROUND(Data!B:B,0)")
   after =
@@ -644,7 +646,7 @@ test "a run that has lost a sheet is a range to check, and its total is never sa
   })
 }
 
-test "nor is one whose run is down to one sheet" with scenarios {
+test "a total isn't safe even if its run is down to one sheet" with scenarios {
   before = listing_of("[Summary]; t|=SUM(Start:Jan!B1); [Start]; [Jan]; a|1")
   with_listings(before, listing_of("[Summary]; t|=SUM(Jan!B1); [Jan]; a|1"), () => {
     expect run_command("old new -t t").stdout.contains("uses a run of sheets")
@@ -1682,7 +1684,8 @@ test "a pasted table with a retyped number has one changed input" with scenarios
   })
 }
 
-test "so has one that's pasted within its sheet, and the change may be small" with scenarios {
+test "a number that's retyped in a table pasted within its sheet may be a small change"
+    with scenarios {
   rest = "Rent|900; Power|80; Water|30; Tax|=SUM*0.2"
   before = listing_of("Fees|70; Gifts|20; Income|=SUM(B1:B2); {rest.replace("SUM", "B3")}")
   after =
@@ -1826,7 +1829,7 @@ test "a formula that's typed over isn't hidden by a dragged table" with scenario
   })
 }
 
-test "nor is a row that's inserted at a range's edge" with scenarios {
+test "a row that's inserted at a range's edge isn't hidden by a dragged table" with scenarios {
   before = listing_of(
     "Fees|700; Gifts|200; Income|=SUM(B1:B2); ; Item|Amount; Rent|900; Power|80; Water|40; "
       + "Wages|3000; Costs|=SUM(B6:B9)"

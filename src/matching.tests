@@ -73,7 +73,7 @@ test "a move isn't undone at the price of a deleted and an inserted line" {
     == "0 1 7 3 4 2 5 6"
 }
 
-test "it is a move if the readers or many numbers went along" {
+test "a line has moved if its readers or many of its numbers went along" {
   expect matched("1, 2 @r, 3, 4", "1, 3, 2 @r, 4") == "0 2 1 3"
   expect matched("1 2 3, 4 5 6", "4 5 6, 1 2 3") == "1 0"
 }

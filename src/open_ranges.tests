@@ -76,7 +76,7 @@ test "an open range follows whichever line is moved or deleted" {
   expect not compared(before, after).contains("Changed logic")
 }
 
-test "one that's pointed at another start has changed" {
+test "an open range that's pointed at another start has changed" {
   before = any_table()
   after = Table { ..before, start: each(1..=4) }
   expect compared(before, after).contains("Changed logic") == (after.start != before.start)

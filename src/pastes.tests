@@ -184,7 +184,7 @@ fn moved(left: Str, landed: Str, target_was: Str = "") -> Text {
   )
 }
 
-test "it takes more than half of a range's cells, each by its content or its label" {
+test "a pasted range has to keep more than half of its cells, each by its content or its label" {
   (landed, is_pasted) = each(
     ("a|5; b|6; c|7; d|8", true),
     ("|1; |2; |3; |8", true),
@@ -211,7 +211,7 @@ test "a sum that's rolled on by a month has changed, though its label is the sam
   expect compared("|p|q|r|s; a|1|2|3||=SUM(B2:D2)", "|p|q|r|s; a||2|3|4|=SUM(C2:E2)") == "logic F2"
 }
 
-test "so has one that's pointed from one renamed column to another" {
+test "a sum that's pointed from one renamed column to another has changed" {
   expect compared(
     "i|p|x|q; a|1|k|3; b|2|l|4; t||=SUM(B2:B3)",
     "i|r|x|s; a|5|k|7; b|6|l|8; t||=SUM(D2:D3)",

@@ -60,7 +60,7 @@ test "ROUND goes by whole places, on either side of the point" {
   expect real(text).rounded(real(places)).is_just(rounded)
 }
 
-test "powers" {
+test "powers are worked out, or have no value" {
   expect real("1.05").to_the(real("3")).is_just("1.157625")
   expect real("-2").to_the(real("-3")).is_just("-0.125")
   expect real("2").to_the(real("0.5")).shown() == "1.41"

@@ -36,7 +36,7 @@ test "a row that was moved and retyped keeps its label too" {
     == "old row 1 (a) moved to row 4, input B1, input B4"
 }
 
-test "it does even if another row then has to have been renamed" {
+test "a row keeps its label even if another row then has to have been renamed" {
   expect outline("h; a#1; b#2; t", "h; a#2; c#1; t") == "input A3, input B2, input B3"
 }
 
@@ -45,7 +45,7 @@ test "a row is renamed if keeping its label would take more changes of layout" {
   expect outline("a#1; b#2; c#3", "x#1; b#2; c#3; a#4") == "row 4 (a) inserted, input A1"
 }
 
-test "or if it would change a formula that followed the row" {
+test "a row is renamed if keeping its label would change a formula that followed it" {
   expect outline("h; a#1; t|=B2", "h; a#2; b#1; t|=B3") == "row 2 (a) inserted, input A3"
   expect outline("h; a#1; t|=B2", "h; a#2; b#1; t|=B2") == "row 3 (b) inserted, input B2"
 }
@@ -55,12 +55,12 @@ test "a coincidence is undone beside labels that really traded places" {
     == "input A1, input A4, input B5, input B6"
 }
 
-test "and beside a rename that a formula followed" {
+test "a coincidence is undone beside a rename that a formula followed" {
   expect outline("a#1; m; c#3; n; d#4; t|=B1|=B3|=B5", "a#2; b#1; m; c#4; n; d#3; t|=B2|=B4|=B6")
     == "row 1 (a) inserted, input A2, input B4, input B6"
 }
 
-test "and beside rows with one label that visibly changed places" {
+test "a coincidence is undone beside rows with one label that visibly changed places" {
   expect outline("r#1; m; n; r#2; c#3; d#4", "r#2; m; n; r#1; c#4; d#3")
     == "old row 1 (r) moved to row 4, old row 4 (r) moved to row 1, input B5, input B6"
 }

@@ -9,21 +9,21 @@ test "identical rows don't trade places, however little is between them" {
   expect compared("[A]; 5; 5; [B]; =A!A1", "[A]; 5; 5; [B]; =A!A2") == "logic A1"
 }
 
-test "nor do they take along the rows that read them" {
+test "identical rows don't trade places along with the rows that read them" {
   rows = "a|1; r|5; x|=B2; y|=B3; z|=B4; b|2; r|5; x|=B7; y|=B8; z|=B9"
   row = each(2..=5)
   expect compared("{rows}; t|=B{row}", "{rows}; t|=B{row + 5}") == "logic B11"
   expect compared("r|5; x|=B1; r|5; x|=B3; t|=B2", "r|5; x|=B1; r|5; x|=B3; t|=B4") == "logic B5"
 }
 
-test "nor the retyped rows beside them" {
+test "identical rows don't trade places along with the retyped rows beside them" {
   expect compared(
     "a|1; r|5; |2; s|6; b|1; r|5; |3; s|6; t|=B2+B4",
     "a|1; r|5; |8; s|6; b|1; r|5; |9; s|6; t|=B6+B8",
   ) == "input B3, input B7, logic B9"
 }
 
-test "they stay in place while other rows move past them" {
+test "identical rows stay in place while other rows move past them" {
   expect compared("a|1; r|5; r|5; r|5; t|=B2", "r|5; r|5; a|1; r|5; t|=B4")
     == "old row 1 (a) moved to row 3, logic B5"
   expect compared("a|1; r|5; b|2; c|3; r|5; t|=B2", "r|5; a|1; b|2; c|3; r|5; t|=B5")

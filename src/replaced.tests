@@ -57,12 +57,12 @@ test "a column was deleted if that broke or shrank a formula on another sheet" {
   expect said.contains("old column C (Draft) deleted") == is_deleted
 }
 
-test "a formula that broke in the column itself shows nothing" {
+test "a formula that broke in a column doesn't show that this column was deleted" {
   expect compared("h|Draft; a|1; b|2; c|3; t|=B2", "h|Final; a|4; b|5; c|6; t|=#REF!")
     == "input B1, input B2, input B3, input B4, logic B5"
 }
 
-test "but one in a renamed column beside it does" {
+test "a formula that broke in a renamed column shows that the one beside it was deleted" {
   expect compared("h|Q1|Q2; a|1|2; b|3|4; t|5|=B2", "h|x|y; a|6|7; b|8|9; t|10|=#REF!")
     .starts_with("old column B (Q1) deleted, column B (x) inserted, input C1")
 }
@@ -79,7 +79,7 @@ test "a cell that was pasted out of a renamed column is still followed" {
   ) == "column D inserted, old B4 pasted to D5, input B1, input B2, input B3"
 }
 
-test "so is one that a formula in a renamed column followed" {
+test "a paste that a formula in a renamed column followed is found" {
   expect compared(
     "h|Draft|x; a|1|7; b|2|8; c|3|9; t|=C2; u|4; v|5",
     "h|Final|x; a|11; b|12|8; c|13|9; t|=C6; u|14|7; v|15",
@@ -101,12 +101,12 @@ test "rows that only a renamed column tells apart are paired by what it holds" {
   expect said.starts_with("{inserted}, input") and not said.contains("logic")
 }
 
-test "but no row is called moved to excuse a reference that was pointed at another" {
+test "a renamed column moves no row to excuse a reference that was pointed at another" {
   expect compared("h|Draft; a|1; a|2; t|=B2", "h|Final; a|5; a|6; t|=B3")
     == "input B1, input B2, input B3, logic B4"
 }
 
-test "nor is one called deleted to excuse a sum that was cut short" {
+test "a renamed column deletes no row to excuse a sum that was cut short" {
   expect compared("Draft; 1; 2; 3; =SUM(A2:A4)", "Final; 5; 6; 7; =SUM(A2:A3)")
     == "input A1, input A2, input A3, input A4, logic A5"
 }
@@ -134,17 +134,17 @@ test "a row is renamed just if a formula read it alone, and reads the new one in
   expect said.contains("old row 2 (Rate) deleted") == not is_renamed
 }
 
-test "a formula in the row itself shows nothing" {
+test "a formula in a row doesn't show that this row was renamed" {
   expect compared("h|x|y|z; a|1|2|3; Rate|3|4|=B3", "h|x|y|z; a|1|2|3; Fee|7|8|=B3")
     == "old row 3 (Rate) deleted, row 3 (Fee) inserted"
 }
 
-test "but one in another renamed row does" {
+test "a formula in one renamed row shows that another was renamed" {
   expect compared("a|1|2|3; b|4|5|=B1; t|=B2", "x|6|7|8; y|9|10|=B1; t|=B2")
     == "input A1, input A2, input B1, input B2, input C1, input C2, input D1"
 }
 
-test "and so does one in a renamed column" {
+test "a formula in a renamed column shows that a row was renamed" {
   expect compared(
     "h|Draft|x; a|1|2; b|3|4; Rate|5|6; t|=C4|7",
     "h|Final|x; a|8|2; b|9|4; Fee|10|11; t|=C4|7",

@@ -81,7 +81,7 @@ test "each retyped number and overwritten formula is reported as that" {
   expect trial.changes() == trial.real_changes()
 }
 
-test "a range that was dragged over old lines is called changed, and no other formula is" {
+test "a range that was resized over old lines is called changed, and no other formula is" {
   trial = Trial(each(0..seeds), each(Style.all), :unique, insertions + [:drag, :drag])
   changes = trial.changes()
   for spot in trial.before.formula_spots() {
@@ -116,7 +116,7 @@ test "a total that no finding reaches comes to the same, whatever was done" {
   expect_safe_totals_to_agree(Trial.editing(edit rng, book, every_step))
 }
 
-test "it does so even where formulas spill into cells that aren't listed" {
+test "a total that no finding reaches comes to the same, even with spills that aren't listed" {
   var rng = random.new(each(0..seeds))
   var book = trials.draw(edit rng, each(Style.all), :unique)
   for _ in 0..rng.between(1, 2) { book.add_spilling_formula(edit rng) }

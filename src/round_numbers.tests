@@ -160,7 +160,7 @@ test "whatever is retyped, an item with a label of its own is paired with itself
   expect trial.mispaired() == []
 }
 
-test "it is even if a sheet of formulas repeats the items, and could be shuffled to match" {
+test "a retyped item is paired with itself, even if a sheet of formulas repeats the items" {
   set_time_limit(120s)
   trial = retyped(each(0..seeds), 1, each(Event.nothing, Event.insert), has_mirror: true)
   expect trial.mispaired() == []

@@ -77,7 +77,7 @@ fn new_name(before: Str, after: Str) -> Text? {
 
 const padding = "p|q|r|s|t|u|v|w|x|y|z"
 
-test "it takes more than half of the texts and numbers, each as often as it came" {
+test "a renamed sheet has to hold most of the texts and numbers, each as often as it came" {
   expect new_name("a|1; b|2", "[New]; a|1; b|7; {padding}") == "New"
   expect new_name("a|1; b|2", "[New]; a|1; c|7; {padding}") is none
   expect new_name("a|0|0|0|0", "[New]; a|0; {padding}") is none
@@ -103,7 +103,7 @@ fn is_still_read(before: Book, after: Book) -> Bool {
   })
 }
 
-test "so does one that other sheets still read, whatever copies of it were kept" {
+test "a renamed sheet that others still read gets the same findings, whatever copies were kept" {
   set_time_limit(120s)
   var rng = random.new(each(0..seeds))
   before = trials.draw(edit rng, :budget, Labels.all[rng.below(3)])
@@ -172,7 +172,7 @@ test "a run reads the sheets between its ends" {
   ).contains("D>Final")
 }
 
-test "the formulas may be on a sheet that was renamed and copied too" {
+test "a renamed sheet's readers may be on a sheet that was renamed and copied too" {
   expect names_in(
     "[D]; {draft}; [S]; x|=D!B1; y|5; [Top]; t|=S!B1",
     "{copies_of_draft}; [Copy]; x|=Backup!B1; y|5; [Sum]; x|=Final!B1; y|6; [Top]; t|=Sum!B1",

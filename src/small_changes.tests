@@ -94,16 +94,16 @@ test "the small changes that reach a total have one share, after the findings ha
     == ["Amount of B5 (t): 207.00 -> 206.50", "-0.50 small changes"]
 }
 
-test "they have none if they come to less than a hundredth" {
+test "small changes have no share if they come to less than a hundredth" {
   expect explained("a|900.004; t|=B1", "a|900; t|=B1") == ["Amount of B2 (t): 900.00 -> 900.00"]
 }
 
-test "a step that has no number without them is joined to them" {
+test "a step that has no number without the small changes is joined to them" {
   expect explained("a|10; b|0; t|=B1*B2", "a|10; b|0.5; t|=B1/B2")
     == ["Amount of B3 (t): 0.00 -> 20.00", "+20.00 [1] and small changes together"]
 }
 
-test "they're taken back before a total's next cell" {
+test "small changes are taken back before a total's next cell" {
   shares: List<Text> = ["+4.00 small changes", "+2.00 [1] row 2 (b), changed inputs"]
   lines = explained("a|0.2; b|10; t|=B1*B2|=B1*B2", "a|0.4; b|20; t|=B1*B2|=B1*B2")
   expect lines.filter(line => line.starts_with("+")) == shares + shares

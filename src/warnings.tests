@@ -65,7 +65,7 @@ test "a row that's moved to an edge is flagged" {
   ) == "B4 omits moved row 3"
 }
 
-test "so is one that only had to pass the total to get there" {
+test "a row that only had to pass the total to get to an edge is flagged" {
   expect warnings_in("a|1; b|2; t|=SUM(B1:B2); x|9", "a|1; b|2; x|9; t|=SUM(B1:B2)")
     == "B4 omits moved row 3"
 }
@@ -150,7 +150,7 @@ test "a range that was extended over a new row is pointed out" {
     == "B6 stretched over row 2, B6 stretched over row 5"
 }
 
-test "so is an open one, even if it now starts in the first row" {
+test "an open range that was extended is pointed out, even if it now starts in the first row" {
   expect warnings_in("a|1|=SUM(B1:B); b|2", "x|9; a|1|=SUM(B1:B); b|2; y|8")
     == "C2 stretched over row 1"
 }
@@ -209,12 +209,12 @@ test "a reference to other blank lines is flagged once, whatever it followed the
   expect warnings_in("a|1; b|2; ; ; t|=SUM(B1:C4)", after) == expected
 }
 
-test "so is one in a rewritten formula, unless that still reads the old ones" {
+test "a rewritten formula is flagged for other blank lines, unless it still reads the old ones" {
   (now, expected) = each(("SUM(B1:B2)*2", "B4 was B1:B3 in rows"), ("SUM(B1:B3)-SUM(B1:B2)", ""))
   expect warnings_in("a|1; b|2; ; t|=SUM(B1:B3)", "a|1; b|2; ; t|={now}") == expected
 }
 
-test "but not one that followed a blank row of a pasted block" {
+test "a reference that followed a blank row of a pasted block isn't flagged" {
   expect warnings_in(
     "a|1; ; b|2; ; c; ; d; t|=SUM(B1:B3)|=B2",
     "a; ; b; ; c|1; ; d|2; t|=SUM(B5:B7)|=B6",

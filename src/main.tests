@@ -1,8 +1,9 @@
-// These tests run the real main on a simulated machine.
+// These tests run the real main on a simulated machine. Here are the report's outline, the exit
+// codes and what's refused. Each other subject has a file in command/.
 import server/scenarios { CommandResult, run_command }
 import ./grids { listing_of }
 
-fn with_listings(before: Str, after: Str, scene: fn()) {
+pub fn with_listings(before: Str, after: Str, scene: fn()) {
   scenarios.run(main, autostart: false, files: [("old", before), ("new", after)], scene)
 }
 
@@ -103,127 +104,6 @@ test "a cell that's pasted out of a range is flagged" with scenarios {
       1 finding. 1 formula only followed moved cells.
 
       """
-  })
-}
-
-test "each total shows the edits that can reach it" with scenarios {
-  before = listing_of(
-    "[In]; a|1; b|2; c|3; d|4; Sum|=SUM(B1:B3); [Out]; Net|=In!B5*2; Idle|=In!B2; Own|=In!B4"
-  )
-  after =
-    listing_of("[In]; a|9; b|2; d|5; Sum|=SUM(B1:B2); [Out]; Net|=In!B4*2; Idle|=In!B2; Own|4")
-  with_listings(before, after, () => {
-    expect run_command("old new --total net -t Out!B2 -t Own").stdout.contains("""
-      What can reach Out!B1 (Net)
-        [2] In!B1 (a): 1 -> 9
-            through In!B4, then Out!B1
-        [5] old In!B3 (c): 3
-            through In!B4, then Out!B1
-
-      What can reach Out!B2 (Idle)
-        none of the findings
-
-      What can reach Out!B3 (Own)
-        [1] Out!B3 (Own): =In!B4 -> 4
-            at the total itself
-
-      5 findings.
-      """)
-  })
-}
-
-test "a total isn't passed over because its name fits something else too" with scenarios {
-  (grid, name, total) = each(
-    ("Item|Jan|Feb|||||Notes; Rent|900|2; H1|=B2+C2", "H1", "B3"),
-    ("Item|Total|2026|2027; Rent|=C2+D2|1|900", "Total", "B2"),
-    ("[A]; Item|Jan|Total; Rent|900|=B2*12; [B]; Pets|1; Total|=B1", "Total", "A!C2"),
-  )
-  with_listings(listing_of(grid), listing_of(grid.replace("900", "950")), () => {
-    expect run_command("old new -t {name}").stdout
-      .contains("What can reach {total} ({name})\n  [1] ")
-  })
-}
-
-test "a total of several cells is reached if one of them is gone" with scenarios {
-  (row, finding) = each(
-    ("Total|=B1|n/a|=D1", "[1] C2 (Total): =C1 -> n/a"),
-    ("Total|=B1|=C1|n/a", "[1] D2 (Total): =D1 -> n/a"),
-    ("Total|=B1||=D1", "[1] old C2 (Total): =C1"),
-    ("Total|=B1|=C1", "[1] old D2 (Total): =D1"),
-  )
-  with_listings(listing_of("a|1|2|3; Total|=B1|=C1|=D1"), listing_of("a|1|2|3; {row}"), () => {
-    expect run_command("old new -t {each("Total", "B2:D2")}").stdout
-      .contains("{finding}\n      at the total itself\n")
-    expect run_command("old new -t B2").stdout.contains("none of the findings")
-  })
-}
-
-test "a range of totals is reached by a row deleted inside it, but not beside it" with scenarios {
-  with_listings(listing_of("a|1; b|2; c|3; d|4"), listing_of("a|1; b|2; d|4"), () => {
-    expect run_command("old new -t B2:B3").stdout.contains("(c): 3\n      at the total itself")
-    expect run_command("old new -t B1:B2").stdout.contains("none of the findings")
-  })
-}
-
-test "a total that can't be traced in full is never called safe" with scenarios {
-  rest = `; =INDIRECT("A1"); =Rate; =A2+A3`
-  with_listings(listing_of("1{rest}"), listing_of("2{rest}"), () => {
-    expect run_command("old new -t A4").stdout.contains("""
-      What can reach A4
-        Any edit may reach it: A2 uses INDIRECT, which can't be traced, and nor can 1 other formula.
-
-      1 finding.
-      """)
-  })
-}
-
-test "a total isn't safe if its function reads more cells than its last range names"
-    with scenarios {
-  total = each(
-    `SUM(SUMIF(A1:A3,{"a","b"},B1))`,
-    `LOOKUP("b",A1:A3,B1)`,
-    `SUMIF(A1:A3,"b",INDEX(B1,1))`,
-    `SUMIF(INDEX(A1:A3,0),"b",B1)`,
-  )
-  rest = "c|3; t|={total}"
-  with_listings(listing_of("a|1; b|2; {rest}"), listing_of("a|1; b|7; {rest}"), () => {
-    expect run_command("old new -t t").stdout.contains("Any edit may reach it")
-  })
-}
-
-test "a total isn't safe if it may depend on the order of cells that changed places"
-    with scenarios {
-  rest = "; [B]; x|3; y|4; Weighted|=SUMPRODUCT(A!B1:B2,B1:B2); Plain|=SUM(A!B1:B2)"
-  with_listings(listing_of("[A]; a|1; b|2{rest}"), listing_of("[A]; b|2; a|1{rest}"), () => {
-    expect run_command("old new -t Weighted -t Plain").stdout.contains("""
-      What can reach B!B3 (Weighted)
-        The new layout may reach it: B!B3 reads cells that changed places.
-
-      What can reach B!B4 (Plain)
-        none of the findings
-      """)
-  })
-}
-
-test "a new layout reaches a SUM of ranges' products, and a count of blank cells" with scenarios {
-  (before, after) = each(
-    (
-      "a|1; b|2; [B]; x|3; y|4; t|=SUM(A!B1:B2*B1:B2)",
-      "b|2; a|1; [B]; x|3; y|4; t|=SUM(A!B1:B2*B1:B2)",
-    ),
-    (`a|1; b|2; t|=COUNTIF(B1:B2,"<>1")`, `a|1; ; b|2; t|=COUNTIF(B1:B3,"<>1")`),
-    ("; a|1; t|=ROWS(B1:B2)", "a|1; t|=ROWS(B1:B1)"),
-  )
-  with_listings(listing_of("[A]; {before}"), listing_of("[A]; {after}"), () => {
-    expect run_command("old new -t t").stdout.contains("The new layout may reach it")
-  })
-}
-
-test "a long way to a total is cut short" with scenarios {
-  chain = "; =A1; =A2; =A3; =A4; =A5; =A6; =A7"
-  with_listings(listing_of("1{chain}"), listing_of("2{chain}"), () => {
-    expect run_command("old new -t A8").stdout
-      .contains("through A2, then A3, then A4, then A5, then A6, then 2 more\n")
   })
 }
 
@@ -498,66 +378,6 @@ test "rows that differ are followed when they trade places" with scenarios {
 
         """,
     }
-  })
-}
-
-test "a total that reads a cell that a formula may spill into isn't called safe" with scenarios {
-  before = listing_of(
-    "Rent|900||=SORT(B1:B3); Power|75; Phones|40; ; Largest|=D3; "
-      + `Utilities|=ROUND(SUM(B2:B3),0)+VLOOKUP("Power",A2:B3,2,FALSE)`
-  )
-  with_listings(before, before.replace("900", "950"), () => {
-    expect run_command("old new --total Largest --total Utilities") == CommandResult {
-      exit_code: 1,
-      stdout: """
-        Changed inputs
-          [1] B1 (Rent): 900 -> 950
-
-        What can reach B5 (Largest)
-          Any edit may reach it: D1 may spill, which can't be traced.
-
-        What can reach B6 (Utilities)
-          none of the findings
-
-        1 finding. 0 formulas only followed moved cells.
-
-        """,
-    }
-  })
-}
-
-test "a total isn't safe if it may mean its own row of a column" with scenarios {
-  before =
-    listing_of("[Data]; Rent|900; Power|75; Phones|40; [Summary]; Title; Pick|=ROUND(Data!B:B,0)")
-  after =
-    listing_of("[Data]; Rent|900; Power|75; Phones|40; [Summary]; ; Title; Pick|=ROUND(Data!B:B,0)")
-  with_listings(before, after, () => {
-    expect run_command("old new --total Pick") == CommandResult {
-      stdout: """
-        What can reach Summary!B3 (Pick)
-          Any edit may reach it: Summary!B3 may spill, which can't be traced.
-
-        0 findings. 0 formulas only followed moved cells.
-
-        """,
-    }
-  })
-}
-
-test "a spill counts in either copy, and in the total's own range" with scenarios {
-  (was, now, total, reason) = each(
-    ("=SORT(B1:B2)", "7", "t", "old C1 may spill"),
-    ("=SORT(B1:B2)", "", "t", "old C1 may spill"),
-    ("7", "=SORT(B1:B2)", "t", "C1 may spill"),
-    ("=SORT(B1:B2)", "=SORT(B1:B2)", "B2:C2", "C1 may spill"),
-    ("=SORT(B1:B2)", "7", "B2:C2", "old C1 may spill"),
-    ("=B1:B2*2", "=B1:B2*2", "t", "C1 may spill"),
-    ("=B1:B2*2", "=B1:B2*2", "C1", "C1 uses a range outside a function"),
-  )
-  rest = "; b|2; c|=C2; t|=B3"
-  with_listings(listing_of("a|1|{was}{rest}"), listing_of("a|1|{now}{rest}"), () => {
-    expect run_command("old new -t {total}").stdout
-      .contains("  Any edit may reach it: {reason}, which can't be traced.\n")
   })
 }
 
@@ -1387,88 +1207,6 @@ test "an amount that isn't a plain number, zero or more, is refused" with scenar
   })
 }
 
-test "a total that reads a what-if table isn't called safe" with scenarios {
-  before = listing_of(
-    `Price|10; Units|100; Sales|=B1*B2; ; |=B3; 12|{=TABLE(,B1)}; 15|{=TABLE(,B1)}; ; `
-      + `Best|=MAX(B6:B7)`
-  )
-  after = listing_of(
-    `Price|10; Units|500; Sales|=B1*B2; ; |=B3; 12|{=TABLE(,B1)}; 15|{=TABLE(,B1)}; ; `
-      + `Best|=MAX(B6:B7)`
-  )
-  with_listings(before, after, () => {
-    expect run_command("old new --total Best") == CommandResult {
-      exit_code: 1,
-      stdout: """
-        Changed inputs
-          [1] B2 (Units): 100 -> 500
-
-        What can reach B9 (Best)
-          Any edit may reach it: B6 uses TABLE, which can't be traced, and nor can 1 other formula.
-
-        1 finding. 0 formulas only followed moved cells.
-
-        """,
-    }
-  })
-}
-
-test "a total that's typed over with text is still what its label stands for" with scenarios {
-  before = listing_of("Code|Amount; 4010|900; Costs|=SUM(B2:B2); ; Income; 5010|70")
-  after = listing_of("Code|Amount; 4010|900; Costs|1,500; ; Income; 5010|70")
-  with_listings(before, after, () => {
-    expect run_command("old new --total Costs --explain") == CommandResult {
-      exit_code: 1,
-      stdout: """
-        Formulas replaced by typed values
-          [1] B3 (Costs): =SUM(B2:B2) -> 1,500
-
-        What can reach B3 (Costs)
-          [1] B3 (Costs): =SUM(B2:B2) -> 1,500
-              at the total itself
-
-        1 finding. 0 formulas only followed moved cells.
-
-        """,
-    }
-  })
-}
-
-test "a total that's cleared isn't left out for another with its label" with scenarios {
-  before = listing_of("Rent|900; Total|=B1; ; Fees|70; Total|=B4")
-  after = listing_of("Rent|900; Total; ; Fees|70; Total|=B4")
-  with_listings(before, after, () => {
-    expect run_command("old new --total Total") == CommandResult {
-      exit_code: 1,
-      stdout: """
-        Removed cells
-          [1] old B2 (Total): =B1
-
-        What can reach B2 (Total)
-          [1] old B2 (Total): =B1
-              at the total itself
-
-        What can reach B5 (Total)
-          none of the findings
-
-        1 finding. 0 formulas only followed moved cells.
-
-        """,
-    }
-  })
-}
-
-test "a name is refused if its total's cells have no new place" with scenarios {
-  rest = each("Income; 5010||70", "Fees||70; Costs||=C3")
-  before = listing_of("Rent|900|5; Costs|=B1; {rest}")
-  with_listings(before, listing_of("Rent||5; Costs; {rest}"), () => {
-    expect run_command("old new --total Costs") == CommandResult {
-      exit_code: 2,
-      stderr: "sheetdiff: new has no place for the total labeled Costs, which was at B2\n",
-    }
-  })
-}
-
 test "a renamed sheet is found however much it has grown" with scenarios {
   before = listing_of("[Sheet2]; Ann|100; Bob|200; Total|=SUM(B1:B2); [Summary]; Wages|=Sheet2!B3")
   after = listing_of(
@@ -1703,41 +1441,6 @@ test "a number that's retyped in a table pasted within its sheet may be a small 
       """)
     expect run_command("old new -t Tax --ignore-below 0.01").stdout
       .contains("It may have changed: 1 small change can reach it.")
-  })
-}
-
-test "a total that's moved along its row is still the one that its label means" with scenarios {
-  before = listing_of("Item|Plan|Actual; Rent|900|910; Power|80|85; Costs|=SUM(B2:B3)")
-  after = listing_of("Item|Plan|Actual; Rent|950|910; Power|80|85; Costs||=SUM(B2:B3)")
-  with_listings(before, after, () => {
-    expect run_command("old new --total Costs --explain") == CommandResult {
-      exit_code: 1,
-      stdout: """
-        Changed inputs
-          [1] B2 (Rent, Plan): 900 -> 950
-
-        Added cells
-          [2] C4 (Costs, Actual): =SUM(B2:B3)
-
-        Removed cells
-          [3] old B4 (Costs, Plan): =SUM(B2:B3)
-
-        What can reach C4 (Costs)
-          [1] B2 (Rent, Plan): 900 -> 950
-              through C4
-          [2] C4 (Costs, Actual): =SUM(B2:B3)
-              at the total itself
-          [3] old B4 (Costs, Plan): =SUM(B2:B3)
-              at the total itself
-
-        Amount of C4 (Costs, Actual): 0.00 -> 1030.00
-          +980.00 [2] row 4 (Costs), added cells
-          +50.00 [1] row 2 (Rent), changed inputs
-
-        3 findings. 0 formulas only followed moved cells.
-
-        """,
-    }
   })
 }
 

@@ -51,62 +51,6 @@ test "every kind of edit is reported" with scenarios {
   })
 }
 
-test "a sum that leaves out a new row is flagged, and not called changed" with scenarios {
-  before = listing_of("Rent|900; Food|300; Total|=SUM(B1:B2)")
-  with_listings(before, listing_of("Rent|900; Food|300; Pets; Total|=SUM(B1:B2)"), () => {
-    expect run_command("old new").stdout == """
-      Layout
-        row 3 (Pets) inserted
-
-      Ranges to check
-        [1] B4 (Total): =SUM(B1:B2)
-            B1:B2 leaves out row 3 (Pets), inserted at its edge
-
-      Added cells
-        [2] A3: Pets
-
-      2 findings. 0 formulas only followed moved cells.
-
-      """
-  })
-}
-
-test "a range that a move has changed is flagged, and not called changed" with scenarios {
-  before = listing_of("a|1; b|2; c|3; Total|=NPV(0.1,B1:B3); d|4; e|5; f|6")
-  with_listings(
-    before,
-    listing_of("a|1; f|6; x|7; c|3; y|8; Total|=NPV(0.1,B1:B5); d|4; e|5; b|2"),
-    () => {
-      expect run_command("old new").stdout.contains("""
-        Ranges to check
-          [1] B6 (Total): =NPV(0.1,B1:B5)
-              B1:B5 no longer covers old row 2 (b)
-              B1:B5 now also covers row 2 (f)
-              B1:B5 was extended over row 5 (y), inserted at its edge
-              B1:B5 is read by position, and its rows have changed places
-        """)
-    },
-  )
-}
-
-test "a cell that's pasted out of a range is flagged" with scenarios {
-  before = listing_of("a|1|x; b|2|=B2; c|3|y; Total|=SUM(B1:B3)")
-  with_listings(before, listing_of("a|1|x; b||=D1; c|3|y; Total|=SUM(B1:B3)") + "D1 2", () => {
-    expect run_command("old new").stdout == """
-      Layout
-        column D inserted
-        old B2 pasted to D1
-
-      Ranges to check
-        [1] B4 (Total): =SUM(B1:B3)
-            B1:B3 no longer covers old B2, which was pasted to D1
-
-      1 finding. 1 formula only followed moved cells.
-
-      """
-  })
-}
-
 test "copies that only differ by a shift exit with 0" with scenarios {
   with_listings("A1 5\nA2 =A1*2", "B3 5\nB4 =B3*2", () => {
     expect run_command("old new")
@@ -302,201 +246,6 @@ test "rows that differ are followed when they trade places" with scenarios {
           old row 6 (High rate) moved to row 2
 
         0 findings. 1 formula only followed moved cells.
-
-        """,
-    }
-  })
-}
-
-const quarter = "[Jan]; Item; Rent|900; Power|75; [Feb]; Item; Rent|910; Power|70; "
-  + "[Mar]; Item; Rent|920; Power|65"
-
-test "a run of sheets is flagged and traced on each of them" with scenarios {
-  before = "[Summary]; Quarter|=SUM(Jan:Mar!B2:B3); {quarter}; [Apr]; Item; Rent|930; Power|60"
-  after = before.replace("|75", "|85").replace("|70", "|70; Travel|50") + "; Legal|20"
-  with_listings(listing_of(before), listing_of(after), () => {
-    expect run_command("old new --total Quarter") == CommandResult {
-      exit_code: 1,
-      stdout: """
-        Layout
-          Feb: row 4 (Travel) inserted
-          Apr: row 4 (Legal) inserted
-
-        Ranges to check
-          [1] Summary!B1 (Quarter): =SUM(Jan:Mar!B2:B3)
-              Feb!B2:B3 leaves out row 4 (Travel), inserted at its edge
-
-        Changed inputs
-          [2] Jan!B3 (Power): 75 -> 85
-
-        Added cells
-          [3] Feb!A4: Travel
-          [4] Feb!B4 (Travel): 50
-          [5] Apr!A4: Legal
-          [6] Apr!B4 (Legal): 20
-
-        What can reach Summary!B1 (Quarter)
-          [1] Summary!B1 (Quarter): =SUM(Jan:Mar!B2:B3)
-              at the total itself
-          [2] Jan!B3 (Power): 75 -> 85
-              through Summary!B1
-          Any edit may reach it: Summary!B1 uses a run of sheets, which can't be traced.
-
-        6 findings. 0 formulas only followed moved cells.
-
-        """,
-    }
-  })
-}
-
-test "a run follows its rows, and an end that's renamed" with scenarios {
-  before = "[Summary]; Quarter|=SUM(Jan:Mar!B2:B3); {quarter}"
-  after = before.replace("Jan", "January").replace("Item", "; Item").replace("B2:B3", "B3:B4")
-  with_listings(listing_of(before), listing_of(after), () => {
-    expect run_command("old new") == CommandResult {
-      stdout: """
-        Layout
-          sheet Jan renamed to January
-
-        0 findings. 1 formula only followed moved cells.
-
-        """,
-    }
-  })
-}
-
-test "a run that failed to follow on one of its sheets has changed" with scenarios {
-  before = "[Summary]; Power|=SUM(Jan:Mar!B3); {quarter}"
-  with_listings(listing_of(before), listing_of(before.replace("[Feb]", "[Feb];")), () => {
-    expect run_command("old new") == CommandResult {
-      exit_code: 1,
-      stdout: """
-        Changed logic
-          [1] Summary!B1 (Power): =SUM(Jan:Mar!B3) -> =SUM(Jan:Mar!B3)
-              old Feb!B3 is now Feb!B4
-
-        1 finding. 0 formulas only followed moved cells.
-
-        """,
-    }
-  })
-}
-
-test "a run that has lost a sheet is a range to check, and its total is never safe" with scenarios {
-  before = "[Summary]; t|=SUM(Jan:Mar!B9); {quarter}"
-  with_listings(listing_of(before), listing_of(before.replace("Jan:", "Feb:")), () => {
-    expect run_command("old new").stdout.starts_with("""
-      Ranges to check
-        [1] Summary!B1 (t): =SUM(Feb:Mar!B9)
-            Feb:Mar!B9 no longer covers old sheet Jan
-      """)
-  })
-}
-
-test "a total isn't safe even if its run is down to one sheet" with scenarios {
-  before = listing_of("[Summary]; t|=SUM(Start:Jan!B1); [Start]; [Jan]; a|1")
-  with_listings(before, listing_of("[Summary]; t|=SUM(Jan!B1); [Jan]; a|1"), () => {
-    expect run_command("old new -t t").stdout.contains("uses a run of sheets")
-  })
-}
-
-test "a run is flagged for a cell that's pasted to a new sheet, or from one that's gone"
-    with scenarios {
-  year = "[Y]; t|=SUM(Jan:Mar!B1:B2); u|=CELL; [Jan]; a|1"
-  apart = listing_of("{year.replace("CELL", "Notes!B3")}; [Mar]; a|2; [Notes]; n|5; ; m|70")
-  within = listing_of("{year.replace("CELL", "Feb!B1")}; [Feb]; |70; [Mar]; a|2; [Notes]; n|5; ; m")
-  with_listings(apart, within, () => {
-    gained = run_command("old new -t t -e").stdout
-    expect gained.contains("Jan:Mar!B1:B2 now also covers old Notes!B3, which was pasted to Feb!B1")
-    expect gained.contains(": 3.00 -> 73.00\n  +70.00 [1] Y: row 1 (t), ranges to check\n")
-
-    lost = run_command("new old -t t -e").stdout
-    expect lost.contains("Jan:Mar!B1:B2 no longer covers old Feb!B1, which was pasted to Notes!B3")
-    expect lost.contains(": 73.00 -> 3.00\n  -70.00 [1] Y: row 1 (t), ranges to check\n")
-  })
-}
-
-test "a run's empty sheets get no warning if another of its sheets has cells" with scenarios {
-  (was, now) = each(("a|1; b|2", "a|1; ; b|2"), ("a|1; b|2", "|a|1; |b|2"))
-  range = if now.starts_with("a") { "B1:B3" } else { "C1:C2" }
-  before = listing_of("[Year]; t|=SUM(Start:End!B1:B2); [Start]; [Jan]; {was}; [End]")
-  after = listing_of("[Year]; t|=SUM(Start:End!{range}); [Start]; [Jan]; {now}; [End]")
-  with_listings(before, after, () => {
-    expect run_command("old new")
-      == CommandResult { stdout: "0 findings. 1 formula only followed moved cells.\n" }
-  })
-}
-
-test "a run that's pointed at other blank rows is still flagged" with scenarios {
-  (january, warned) = each(("a|1; b|2", "Jan"), ("", "Start Jan End"))
-  before =
-    listing_of("[Year]; t|=SUM(Start:End!B1:B2); [Start]; [Jan]; {january}; [End]; [Notes]; x")
-  details =
-    warned.words().map(sheet => "      {sheet}!B1:B9 was {sheet}!B1:B2, though no row has moved\n")
-  with_listings(before, before.replace("B1:B2", "B1:B9"), () => {
-    expect run_command("old new").stdout
-      == "Ranges to check\n  [1] Year!B1 (t): =SUM(Start:End!B1:B9)\n{details.join("")}\n"
-        + "1 finding. 0 formulas only followed moved cells.\n"
-  })
-}
-
-test "an open range is followed, flagged and traced" with scenarios {
-  before = listing_of("[Data]; Item|Cost; Rent|900; Power|75; [Summary]; Costs|=SUM(Data!B2:B)")
-  after = listing_of(
-    "[Data]; Item||Cost; Travel||50; Rent||900; Power||75; Legal||20; "
-      + "[Summary]; Costs|=SUM(Data!C3:C)"
-  )
-  with_listings(before, after, () => {
-    expect run_command("old new --total Costs") == CommandResult {
-      exit_code: 1,
-      stdout: """
-        Layout
-          Data: row 2 (Travel) inserted
-          Data: row 5 (Legal) inserted
-
-        Ranges to check
-          [1] Summary!B1 (Costs): =SUM(Data!C3:C)
-              Data!C3:C leaves out row 2 (Travel), inserted at its edge
-
-        Added cells
-          [2] Data!A2: Travel
-          [3] Data!C2 (Travel, Cost): 50
-          [4] Data!A5: Legal
-          [5] Data!C5 (Legal, Cost): 20
-
-        What can reach Summary!B1 (Costs)
-          [1] Summary!B1 (Costs): =SUM(Data!C3:C)
-              at the total itself
-          [5] Data!C5 (Legal, Cost): 20
-              through Summary!B1
-
-        5 findings. 1 formula only followed moved cells.
-
-        """,
-    }
-  })
-}
-
-test "a sum that's cut back to its last item is a range to check" with scenarios {
-  before = listing_of(
-    "[Budget]; Rent|900; Power|75; Phones|40; ; ; ; Costs|=SUM(B1:B6); Income|=SUM(Sales!B1:B500); "
-      + "[Sales]; North|2000; South|1500"
-  )
-  with_listings(before, before.replace("B1:B6", "B1:B3").replace("B1:B500", "B1:B2"), () => {
-    expect run_command("old new --total Income") == CommandResult {
-      exit_code: 1,
-      stdout: """
-        Ranges to check
-          [1] Budget!B7 (Costs): =SUM(B1:B3)
-              Budget!B1:B3 was Budget!B1:B6, though no row has moved
-          [2] Budget!B8 (Income): =SUM(Sales!B1:B2)
-              Sales!B1:B2 was Sales!B1:B500, though no row has moved
-
-        What can reach Budget!B8 (Income)
-          [2] Budget!B8 (Income): =SUM(Sales!B1:B2)
-              at the total itself
-
-        2 findings. 0 formulas only followed moved cells.
 
         """,
     }

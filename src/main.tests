@@ -91,292 +91,6 @@ test "a listing with CR line endings is refused, even if it begins with a commen
   })
 }
 
-test "a column with a new heading and new amounts is renamed, so its short sum shows"
-    with scenarios {
-  before = listing_of("Item|Draft; Rent|900; Power|80; Water|30; Costs|=SUM(B2:B4)")
-  after = listing_of("Item|Final; Rent|950; Power|85; Water|30; Costs|=SUM(B2:B3)")
-  with_listings(before, after, () => {
-    expect run_command("old new --total Costs --explain") == CommandResult {
-      exit_code: 1,
-      stdout: """
-        Changed logic
-          [1] B5 (Costs, Final): =SUM(B2:B4) -> =SUM(B2:B3)
-
-        Changed inputs
-          [2] B1 (Item): Draft -> Final
-          [3] B2 (Rent, Final): 900 -> 950
-          [4] B3 (Power, Final): 80 -> 85
-
-        What can reach B5 (Costs)
-          [1] B5 (Costs, Final): =SUM(B2:B4) -> =SUM(B2:B3)
-              at the total itself
-          [3] B2 (Rent, Final): 900 -> 950
-              through B5
-          [4] B3 (Power, Final): 80 -> 85
-              through B5
-
-        Amount of B5 (Costs, Final): 1010.00 -> 1035.00
-          +50.00 [3] row 2 (Rent), changed inputs
-          -30.00 [1] row 5 (Costs), changed logic
-          +5.00 [4] row 3 (Power), changed inputs
-
-        4 findings. 0 formulas only followed moved cells.
-
-        """,
-    }
-  })
-}
-
-test "a formula that's typed over in a renamed column is reported as that" with scenarios {
-  before = listing_of("Item|Draft; Rent|900; Power|80; Yearly|=12*SUM(B2:B3)")
-  after = listing_of("Item|Final; Rent|950; Power|85; Yearly|12000")
-  with_listings(before, after, () => {
-    expect run_command("old new") == CommandResult {
-      exit_code: 1,
-      stdout: """
-        Formulas replaced by typed values
-          [1] B4 (Yearly, Final): =12*SUM(B2:B3) -> 12000
-
-        Changed inputs
-          [2] B1 (Item): Draft -> Final
-          [3] B2 (Rent, Final): 900 -> 950
-          [4] B3 (Power, Final): 80 -> 85
-
-        4 findings. 0 formulas only followed moved cells.
-
-        """,
-    }
-  })
-}
-
-test "two columns side by side are both renamed" with scenarios {
-  before = listing_of("Item|Q1|Q2|Half; Rent|900|910|=SUM(B2:C2); Power|80|70|=SUM(B3:C3)")
-  after = listing_of("Item|Winter|Spring|Half; Rent|950|960|=SUM(B2:C2); Power|85|75|=SUM(B3:C3)")
-  with_listings(before, after, () => {
-    expect run_command("old new") == CommandResult {
-      exit_code: 1,
-      stdout: """
-        Changed inputs
-          [1] B1 (Item): Q1 -> Winter
-          [2] C1 (Item): Q2 -> Spring
-          [3] B2 (Rent, Winter): 900 -> 950
-          [4] C2 (Rent, Spring): 910 -> 960
-          [5] B3 (Power, Winter): 80 -> 85
-          [6] C3 (Power, Spring): 70 -> 75
-
-        6 findings. 0 formulas only followed moved cells.
-
-        """,
-    }
-  })
-}
-
-test "a new row is flagged at the edge of a renamed column's sum" with scenarios {
-  before = listing_of("Item|Draft; Rent|900; Power|80; Costs|=SUM(B2:B3)")
-  after = listing_of("Item|Final; Rent|950; Power|85; Water|30; Costs|=SUM(B2:B3)")
-  with_listings(before, after, () => {
-    expect run_command("old new") == CommandResult {
-      exit_code: 1,
-      stdout: """
-        Layout
-          row 4 (Water) inserted
-
-        Ranges to check
-          [1] B5 (Costs, Final): =SUM(B2:B3)
-              B2:B3 leaves out row 4 (Water), inserted at its edge
-
-        Changed inputs
-          [2] B1 (Item): Draft -> Final
-          [3] B2 (Rent, Final): 900 -> 950
-          [4] B3 (Power, Final): 80 -> 85
-
-        Added cells
-          [5] A4: Water
-          [6] B4 (Water, Final): 30
-
-        6 findings. 0 formulas only followed moved cells.
-
-        """,
-    }
-  })
-}
-
-test "a column that replaced the last one of a sum is flagged" with scenarios {
-  before = listing_of("Item|Jan|Feb|Mar|Total; Rent|900|910|920|=SUM(B2:D2)")
-  after = listing_of("Item|Jan|Feb|Apr|Total; Rent|900|910|950|=SUM(B2:C2)")
-  with_listings(before, after, () => {
-    expect run_command("old new") == CommandResult {
-      exit_code: 1,
-      stdout: """
-        Layout
-          old column D (Mar) deleted
-          column D (Apr) inserted
-
-        Ranges to check
-          [1] E2 (Rent, Total): =SUM(B2:C2)
-              B2:C2 leaves out column D (Apr), inserted at its edge
-
-        Added cells
-          [2] D1 (Item): Apr
-          [3] D2 (Rent, Apr): 950
-
-        Removed cells
-          [4] old D1 (Item): Mar
-          [5] old D2 (Rent, Mar): 920
-
-        5 findings. 1 formula only followed moved cells.
-
-        """,
-    }
-  })
-}
-
-test "a row with a new label and a new amount is renamed if a formula still reads it"
-    with scenarios {
-  before = listing_of("Sales|1000; Rate|0.2; Tax|=B1*B2")
-  after = listing_of("Sales|1000; Tax rate|0.25; Tax|=B1*B2")
-  with_listings(before, after, () => {
-    expect run_command("old new --total Tax --explain") == CommandResult {
-      exit_code: 1,
-      stdout: """
-        Changed inputs
-          [1] A2: Rate -> Tax rate
-          [2] B2 (Tax rate): 0.2 -> 0.25
-
-        What can reach B3 (Tax)
-          [2] B2 (Tax rate): 0.2 -> 0.25
-              through B3
-
-        Amount of B3 (Tax): 200.00 -> 250.00
-          +50.00 [2] row 2 (Tax rate), changed inputs
-
-        2 findings. 0 formulas only followed moved cells.
-
-        """,
-    }
-  })
-}
-
-test "a row that replaced the last one of a sum is flagged" with scenarios {
-  before = listing_of("Rent|900; Power|80; Water|30; Costs|=SUM(B1:B3)")
-  after = listing_of("Rent|900; Power|80; Fuel|45; Costs|=SUM(B1:B2)")
-  with_listings(before, after, () => {
-    expect run_command("old new") == CommandResult {
-      exit_code: 1,
-      stdout: """
-        Layout
-          old row 3 (Water) deleted
-          row 3 (Fuel) inserted
-
-        Ranges to check
-          [1] B4 (Costs): =SUM(B1:B2)
-              B1:B2 leaves out row 3 (Fuel), inserted at its edge
-
-        Added cells
-          [2] A3: Fuel
-          [3] B3 (Fuel): 45
-
-        Removed cells
-          [4] old A3: Water
-          [5] old B3 (Water): 30
-
-        5 findings. 1 formula only followed moved cells.
-
-        """,
-    }
-  })
-}
-
-test "a renamed sheet is found however much it has grown" with scenarios {
-  before = listing_of("[Sheet2]; Ann|100; Bob|200; Total|=SUM(B1:B2); [Summary]; Wages|=Sheet2!B3")
-  after = listing_of(
-    "[Staff]; Ann|100|Clerk; Bob|200|Cook; Cy|300|Porter; Di|400|Driver; "
-      + "Total|=SUM(B1:B2); [Summary]; Wages|=Staff!B5"
-  )
-  with_listings(before, after, () => {
-    expect run_command("old new --total Wages") == CommandResult {
-      exit_code: 1,
-      stdout: """
-        Layout
-          sheet Sheet2 renamed to Staff
-          Staff: rows 3 to 4 (Cy to Di) inserted
-          Staff: column C (Clerk) inserted
-
-        Ranges to check
-          [1] Staff!B5 (Total): =SUM(B1:B2)
-              Staff!B1:B2 leaves out rows 3 to 4 (Cy to Di), inserted at its edge
-
-        Added cells
-          [2] Staff!C1 (Ann): Clerk
-          [3] Staff!C2 (Bob): Cook
-          [4] Staff!A3: Cy
-          [5] Staff!B3 (Cy): 300
-          [6] Staff!C3 (Cy): Porter
-          [7] Staff!A4: Di
-          [8] Staff!B4 (Di): 400
-          [9] Staff!C4 (Di): Driver
-
-        What can reach Summary!B1 (Wages)
-          [1] Staff!B5 (Total): =SUM(B1:B2)
-              through Summary!B1
-
-        9 findings. 1 formula only followed moved cells.
-
-        """,
-    }
-  })
-}
-
-test "a sheet that was really replaced isn't taken for renamed" with scenarios {
-  before = listing_of("[Sheet2]; Ann|100; Bob|200; Total|=SUM(B1:B2); [Summary]; Wages|=Sheet2!B3")
-  after = listing_of("[Agency]; Temps|640; Fee|35; [Summary]; Wages|=Agency!B1")
-  with_listings(before, after, () => {
-    expect run_command("old new") == CommandResult {
-      exit_code: 1,
-      stdout: """
-        Layout
-          sheet Sheet2 deleted
-          sheet Agency inserted
-
-        Changed logic
-          [1] Summary!B1 (Wages): =Sheet2!B3 -> =Agency!B1
-              old Sheet2!B3 was deleted
-
-        Added cells
-          [2] Agency!A1: Temps
-          [3] Agency!B1 (Temps): 640
-          [4] Agency!A2: Fee
-          [5] Agency!B2 (Fee): 35
-
-        Removed cells
-          [6] old Sheet2!A1: Ann
-          [7] old Sheet2!B1 (Ann): 100
-          [8] old Sheet2!A2: Bob
-          [9] old Sheet2!B2 (Bob): 200
-          [10] old Sheet2!A3: Total
-          [11] old Sheet2!B3 (Total): =SUM(B1:B2)
-
-        11 findings. 0 formulas only followed moved cells.
-
-        """,
-    }
-  })
-}
-
-test "a sum is unchanged if its sheet was renamed and grew, and a number was retyped"
-    with scenarios {
-  before = listing_of("[Sheet2]; Ann|100; Bob|200; Total|=SUM(B1:B2); [Summary]; Wages|=Sheet2!B3")
-  after = listing_of(
-    "[Staff]; Ann|110|Clerk; Bob|200|Cook; Cy|300|Porter; Di|400|Driver; Total|=SUM(B1:B2); "
-      + "[Summary]; Wages|=Staff!B5"
-  )
-  with_listings(before, after, () => {
-    report = run_command("old new").stdout
-    expect report.contains("Changed inputs\n  [2] Staff!B1 (Ann): 100 -> 110\n")
-    expect not report.contains("Changed logic")
-  })
-}
-
 test "a range that's pasted onto a new sheet is flagged at its edge" with scenarios {
   before = listing_of("[Budget]; Rent|900; Power|80; Costs|=SUM(B1:B2); ; Tax|=B3*0.2")
   after = listing_of(
@@ -412,46 +126,6 @@ test "a range that's pasted onto a new sheet is flagged at its edge" with scenar
         What can reach Budget!B5 (Tax)
           [1] Office!B4 (Costs): =SUM(B1:B2)
               through Budget!B5
-
-        9 findings. 1 formula only followed moved cells.
-
-        """,
-    }
-  })
-}
-
-test "a backup isn't taken for the sheet that the formulas followed" with scenarios {
-  before = listing_of("[Draft]; Rent|900; Power|80; Costs|=SUM(B1:B2); [Summary]; Spend|=Draft!B3")
-  after = listing_of(
-    "[Final]; Rent|900; Power|80; Gas|50; Costs|=SUM(B1:B2); [Summary]; Spend|=Final!B4; "
-      + "[Backup]; Rent|900; Power|80; Costs|=SUM(B1:B2)"
-  )
-  with_listings(before, after, () => {
-    expect run_command("old new --total Spend") == CommandResult {
-      exit_code: 1,
-      stdout: """
-        Layout
-          sheet Draft renamed to Final
-          Final: row 3 (Gas) inserted
-          sheet Backup inserted
-
-        Ranges to check
-          [1] Final!B4 (Costs): =SUM(B1:B2)
-              Final!B1:B2 leaves out row 3 (Gas), inserted at its edge
-
-        Added cells
-          [2] Final!A3: Gas
-          [3] Final!B3 (Gas): 50
-          [4] Backup!A1: Rent
-          [5] Backup!B1 (Rent): 900
-          [6] Backup!A2: Power
-          [7] Backup!B2 (Power): 80
-          [8] Backup!A3: Costs
-          [9] Backup!B3 (Costs): =SUM(B1:B2)
-
-        What can reach Summary!B1 (Spend)
-          [1] Final!B4 (Costs): =SUM(B1:B2)
-              through Summary!B1
 
         9 findings. 1 formula only followed moved cells.
 

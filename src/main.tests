@@ -90,3 +90,10 @@ test "a listing with CR line endings is refused, even if it begins with a commen
       == CommandResult { exit_code: 2, stderr: "sheetdiff: old:1: a line has to end with LF\n" }
   })
 }
+
+test "a cell that's listed again is refused at its own line, counting comments" with scenarios {
+  with_listings("A1 Rent\nB1 900\n", "A1 Rent\nB1 900\n# again\nB1 950\n", () => {
+    expect run_command("old new")
+      == CommandResult { exit_code: 2, stderr: "sheetdiff: new:4: B1 is listed twice\n" }
+  })
+}

@@ -213,3 +213,42 @@ test "a move that whole columns explain as well isn't a drag" with scenarios {
     }
   })
 }
+
+test "a row that's added below a dragged table is flagged, and isn't counted" with scenarios {
+  before = listing_of(
+    "Income|5000; Rate|0.2; Tax|=(B1-B5)*B2; ; Costs|=SUM(B6:B8); Rent|900; Power|80; Water|40"
+  )
+  after = listing_of(
+    "Income|5000; Rate|0.2; Tax|=(B1-E5)*B2; ; |||Costs|=SUM(E6:E8); |||Rent|900; "
+      + "|||Power|80; |||Water|40; |||Gas|50"
+  )
+  with_listings(before, after, () => {
+    expect run_command("old new --total Tax --explain") == CommandResult {
+      exit_code: 1,
+      stdout: """
+        Layout
+          row 9 (Gas) inserted
+          columns D to E (Costs) inserted
+          old A5:B8 pasted to D5:E8
+
+        Ranges to check
+          [1] E5 (Costs): =SUM(E6:E8)
+              E6:E8 leaves out row 9 (Gas), inserted at its edge
+
+        Added cells
+          [2] D9: Gas
+          [3] E9 (Gas): 50
+
+        What can reach B3 (Tax)
+          [1] E5 (Costs): =SUM(E6:E8)
+              through B3
+
+        Amount of B3 (Tax): 796.00 -> 796.00
+          not counted: -10.00 row 9 (Gas)
+
+        3 findings. 2 formulas only followed moved cells.
+
+        """,
+    }
+  })
+}

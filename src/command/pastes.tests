@@ -109,3 +109,27 @@ test "a number that's retyped in a table pasted within its sheet may be a small 
       .contains("It may have changed: 1 small change can reach it.")
   })
 }
+
+test "a total that followed a pasted cell isn't reached by the sum that lost it" with scenarios {
+  before = listing_of("Rent|900|due; Power|80; Water|40; Costs|=SUM(B1:B3); Levy|=B2*0.1")
+  after = listing_of("Rent|900|due; Power||80; Water|40; Costs|=SUM(B1:B3); Levy|=C2*0.1")
+  with_listings(before, after, () => {
+    expect run_command("old new --total Levy") == CommandResult {
+      exit_code: 1,
+      stdout: """
+        Layout
+          old B2 pasted to C2
+
+        Ranges to check
+          [1] B4 (Costs): =SUM(B1:B3)
+              B1:B3 no longer covers old B2, which was pasted to C2
+
+        What can reach B5 (Levy)
+          none of the findings
+
+        1 finding. 1 formula only followed moved cells.
+
+        """,
+    }
+  })
+}

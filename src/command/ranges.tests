@@ -121,3 +121,98 @@ test "a sum that's cut back to its last item is a range to check" with scenarios
     }
   })
 }
+
+test "one sum is extended over a new row, and another leaves out a blank one" with scenarios {
+  before =
+    listing_of("Rent|900; Power|80; Costs|=SUM(B1:B2); Fees|70; Gifts|20; Income|=SUM(B4:B5)")
+  after = listing_of(
+    "Rent|900; Power|80; Gas|50; Costs|=SUM(B1:B3); Fees|70; Gifts|20; ; Income|=SUM(B5:B6)"
+  )
+  with_listings(before, after, () => {
+    expect run_command("old new") == CommandResult {
+      exit_code: 1,
+      stdout: """
+        Layout
+          row 3 (Gas) inserted
+
+        Ranges to check
+          [1] B4 (Costs): =SUM(B1:B3)
+              B1:B3 was extended over row 3 (Gas), inserted at its edge
+          [2] B8 (Income): =SUM(B5:B6)
+              B5:B6 leaves out row 7, inserted at its edge and still blank
+
+        Added cells
+          [3] A3: Gas
+          [4] B3 (Gas): 50
+
+        4 findings. 2 formulas only followed moved cells.
+
+        """,
+    }
+  })
+}
+
+test "a row that moves from one sum to another is flagged in both, and has a share" with scenarios {
+  before = listing_of(
+    "Rent|900; Phone|30; Power|80; Office|=SUM(B1:B3); Fuel|200; Tolls|15; Vans|=SUM(B5:B6)"
+  )
+  after = listing_of(
+    "Rent|900; Power|80; Office|=SUM(B1:B2); Fuel|200; Phone|30; Tolls|15; Vans|=SUM(B4:B6)"
+  )
+  with_listings(before, after, () => {
+    expect run_command("old new --total Office --explain") == CommandResult {
+      exit_code: 1,
+      stdout: """
+        Layout
+          old row 2 (Phone) moved to row 5
+
+        Ranges to check
+          [1] B3 (Office): =SUM(B1:B2)
+              B1:B2 no longer covers old row 2 (Phone)
+          [2] B7 (Vans): =SUM(B4:B6)
+              B4:B6 now also covers row 5 (Phone)
+
+        What can reach B3 (Office)
+          [1] B3 (Office): =SUM(B1:B2)
+              at the total itself
+
+        Amount of B3 (Office): 1010.00 -> 980.00
+          -30.00 [1] row 3 (Office), ranges to check
+
+        2 findings. 2 formulas only followed moved cells.
+
+        """,
+    }
+  })
+}
+
+test "a lookup is flagged when the columns that it counts change places" with scenarios {
+  before = listing_of(
+    `[Prices]; Part|Price|Cost|Stock; Bolt|12|7|400; Nut|5|3|900; `
+      + `[Order]; Quote|=VLOOKUP("Bolt",Prices!A2:D3,2,FALSE)`
+  )
+  after = listing_of(
+    `[Prices]; Part|Cost|Price|Stock; Bolt|7|12|400; Nut|3|5|900; `
+      + `[Order]; Quote|=VLOOKUP("Bolt",Prices!A2:D3,2,FALSE)`
+  )
+  with_listings(before, after, () => {
+    expect run_command("old new --total Quote") == CommandResult {
+      exit_code: 1,
+      stdout: """
+        Layout
+          Prices: old column B (Price) moved to column C
+
+        Ranges to check
+          [1] Order!B1 (Quote): =VLOOKUP("Bolt",Prices!A2:D3,2,FALSE)
+              Prices!A2:D3 is read by position, and its columns have changed places
+
+        What can reach Order!B1 (Quote)
+          [1] Order!B1 (Quote): =VLOOKUP("Bolt",Prices!A2:D3,2,FALSE)
+              at the total itself
+
+        1 finding. 0 formulas only followed moved cells.
+
+        """,
+    }
+  })
+}

@@ -134,3 +134,31 @@ test "a run that's pointed at other blank rows is still flagged" with scenarios 
         + "1 finding. 0 formulas only followed moved cells.\n"
   })
 }
+
+test "a run is flagged for a sheet that's moved out of it" with scenarios {
+  before =
+    listing_of("[Jan]; Rent|900; [Feb]; Rent|910; [Mar]; Rent|920; [Year]; Spend|=SUM(Jan:Mar!B1)")
+  after =
+    listing_of("[Jan]; Rent|900; [Mar]; Rent|920; [Feb]; Rent|910; [Year]; Spend|=SUM(Jan:Mar!B1)")
+  with_listings(before, after, () => {
+    expect run_command("old new --total Spend --explain") == CommandResult {
+      exit_code: 1,
+      stdout: """
+        Ranges to check
+          [1] Year!B1 (Spend): =SUM(Jan:Mar!B1)
+              Jan:Mar!B1 no longer covers old sheet Feb
+
+        What can reach Year!B1 (Spend)
+          [1] Year!B1 (Spend): =SUM(Jan:Mar!B1)
+              at the total itself
+          Any edit may reach it: Year!B1 uses a run of sheets, which can't be traced.
+
+        Amount of Year!B1 (Spend): 2730.00 -> 1820.00
+          -910.00 [1] Year: row 1 (Spend), ranges to check
+
+        1 finding. 0 formulas only followed moved cells.
+
+        """,
+    }
+  })
+}

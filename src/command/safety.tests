@@ -142,3 +142,24 @@ test "a spill counts in either copy, and in the total's own range" with scenario
       .contains("  Any edit may reach it: {reason}, which can't be traced.\n")
   })
 }
+
+test "a total isn't safe if it weighs rows that changed places by a typed array" with scenarios {
+  value = `B5 =SUMPRODUCT(B1:B4,{1;2;3;4})`
+  before = listing_of("Bolt|12; Nut|5; Pin|2; Cap|9; Value") + value
+  after = listing_of("Bolt|12; Pin|2; Nut|5; Cap|9; Value") + value
+  with_listings(before, after, () => {
+    expect run_command("old new --total Value") == CommandResult {
+      exit_code: 0,
+      stdout: """
+        Layout
+          old row 2 (Nut) moved to row 3
+
+        What can reach B5 (Value)
+          The new layout may reach it: B5 reads cells that changed places.
+
+        0 findings. 0 formulas only followed moved cells.
+
+        """,
+    }
+  })
+}

@@ -1,11 +1,11 @@
 import ./calculator { Calculator }
-import ./grids { book }
+import ./grids { copies_of }
 import ./real
 
 // Carries out the findings about some cells in turn, and returns the last cell's amount after each.
 // A name such as B4? stands for that cell's ranges to check.
 fn amounts(before: Str, after: Str, steps: Str) -> Text {
-  copies = Copies(book(before), book(after))
+  copies = copies_of(before, after)
   found = findings.find_all(copies)
   total = CellId { version: :after, id: copies.after.cells.size - 1 }
   var calculator = Calculator(Blend(copies))

@@ -1,4 +1,4 @@
-import ./address { Place }
+import ./address
 import ./grids { book }
 import ./scene { Alone }
 import ./workbook { Workbook }

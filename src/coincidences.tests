@@ -1,12 +1,10 @@
 import random { Rng }
-import ./edits { Copies }
-import ./grids { book }
-import ./report
+import ./grids { report_of }
 import ./trials { seeds }
 
 // All that the report says before its changed inputs.
 fn said_besides_inputs(before: Str, after: Str) -> Text {
-  report.write(Copies(book(before), book(after)), []).text.cut_text("Changed inputs").0
+  report_of(before, after).cut_text("Changed inputs").0
 }
 
 test "departments don't trade places because a new number is the other's old one" {
@@ -47,8 +45,8 @@ test "whatever numbers are retyped, no formula is called changed or flagged" {
   var rng = random.new(if each(true, false) { each(0..seeds) } else { 16033 })
   sizes = List.filled_by(rng.between(2, 4), _ => rng.between(1, items.size))
   columns = months[..each(1, 2)]
-  before = book(budget(edit rng, sizes, columns, has_new_item: false))
-  after = book(budget(edit rng, sizes, columns, has_new_item: each(false, true)))
-  text = report.write(Copies(before, after), []).text
+  before = budget(edit rng, sizes, columns, has_new_item: false)
+  after = budget(edit rng, sizes, columns, has_new_item: each(false, true))
+  text = report_of(before, after)
   expect not text.contains("Changed logic") and not text.contains("Ranges to check")
 }

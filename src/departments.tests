@@ -3,8 +3,7 @@
 import random { Rng }
 import ./address { Axis }
 import ./colleague { Book, Spot, Term, any_number }
-import ./edits { Change, Copies }
-import ./listing
+import ./edits { Change }
 import ./trials { Trial }
 
 // What each item has beside its amount.
@@ -184,7 +183,6 @@ pub fn draw(seed: Int, what: Edit, event: Event) -> (Trial, Map<Text, Change>) {
   budget.edit_formulas(what)
   budget.undergo(edit rng, event)
   after = budget.book
-  copies = Copies(listing.read(before.listing()), listing.read(after.listing()))
   changes = Map.of_pairs(budget.changes.map((spot, change) => (after.name(spot), change)))
-  (Trial { before, after, copies }, changes)
+  (Trial.of(before, after), changes)
 }

@@ -1,9 +1,9 @@
 // Draws a sheet with several tables, drags one of them, and edits the others.
 import random { Rng }
-import ./address { Area, Axis, Line, Place, Span }
-import ./edits { Copies }
+import ./address { Axis, Line, Place }
+import ./edits
 import ./findings
-import ./listing
+import ./grids { copies_of_listings }
 import ./trials { name_of, seeds }
 
 // One that's `left_out` isn't in its table's sums.
@@ -177,22 +177,19 @@ fn Sheet.apply(edit self, edit rng: Rng, nth: Int, step: Edit) {
   for edit later in @tables[nth + 1..] { later.line += growth }
 }
 
-fn compare(before: Sheet, after: Sheet) -> Copies {
-  Copies(listing.read(before.listing()), listing.read(after.listing()))
-}
-
 test "dragging a table, and changing nothing else, never makes a cell added or removed" {
   var rng = random.new(each(0..seeds))
   before = Sheet(edit rng, each(Axis.all), are_labels_shared: each(false, true))
   after = before.dragged(edit rng, rng.below(before.tables.size), before, goes_across: false)
-  expect edits.find_edits(compare(before, after)).filter(each => each is not :changed(_, _, _))
+  expect edits.find_edits(copies_of_listings(before.listing(), after.listing()))
+      .filter(each => each is not :changed(_, _, _))
     == []
 }
 
 // Says what was found, and of which old cell or else which new one. Ranges that start in `unasked`
 // are left out.
-fn findings_of(before: Sheet, after: Sheet, unasked: Table?) -> List<Text> {
-  copies = compare(before, after)
+fn findings_by_old_name(before: Sheet, after: Sheet, unasked: Table?) -> List<Text> {
+  copies = copies_of_listings(before.listing(), after.listing())
   skipped = if unasked is some(table) { after.cells(table) } else { Map() }
   var found = List<Text>()
   for finding in findings.find_all(copies) {
@@ -226,6 +223,6 @@ test "an edit gets the findings that it would if no table had been dragged" {
   (was, now) = (edited.tables[nth], after.tables[nth])
   has_other_edges = (now.line != was.line or before.axis is :columns)
     and (not was.has_headings or was.sums is :on_summary)
-  expect findings_of(before, after, if has_other_edges { now } else { none })
-    == findings_of(before, edited, if has_other_edges { was } else { none })
+  expect findings_by_old_name(before, after, if has_other_edges { now } else { none })
+    == findings_by_old_name(before, edited, if has_other_edges { was } else { none })
 }

@@ -6,7 +6,7 @@ import ./amounts { Accountant }
 import ./colleague { Book, Labels }
 import ./decimals { Number }
 import ./edits { CellId, Copies }
-import ./evaluation { Fault, Operand, Tally, Value }
+import ./evaluation { Operand, Tally, Value }
 import ./findings { Finding, find_all, section_of }
 import ./formula { Reference }
 import ./instructions

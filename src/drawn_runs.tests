@@ -1,10 +1,7 @@
 // Draws workbooks with a sheet for each month, and a sum over a run of them. On each of its sheets,
 // the run has to be treated as that range would be by itself.
 import random { Rng }
-import ./edits { Copies }
-import ./grids { book }
-import ./report
-import ./totals
+import ./grids { report_of }
 import ./trials { seeds }
 
 data Month { id: Int, name: Text, rows: List<Text> }
@@ -48,11 +45,6 @@ fn Year.with_total(self, total: Str) -> Text {
   "[Summary]; Total|{total}; {sheets.join("; ")}"
 }
 
-fn compared(before: Str, after: Str) -> Text {
-  copies = Copies(book(before), book(after))
-  report.write(copies, totals.find(copies, "Total")).text
-}
-
 fn Year.edit_rows(edit self, edit rng: Rng, step: Int) {
   (month, at) = (rng.below(@months.size), rng.below(5))
   match rng.below(4) {
@@ -86,11 +78,16 @@ test "a run has the findings that its range would have on each of its sheets" {
   var after = copy before
   for step in 0..rng.between(1, 3) { after.edit_rows(edit rng, step) }
 
-  text = compared(before.with_total(before.sum_over_run()), after.with_total(after.sum_over_run()))
+  text = report_of(
+    before.with_total(before.sum_over_run()),
+    after.with_total(after.sum_over_run()),
+    "Total",
+  )
   parts = before.run().map(
-    month => compared(
+    month => report_of(
       before.with_total(before.sum_over_month(month.id)),
       after.with_total(after.sum_over_month(month.id)),
+      "Total",
     )
   )
 
@@ -115,7 +112,11 @@ test "a run is flagged just if moving, adding and deleting sheets changed its ol
     }
   }
 
-  text = compared(before.with_total(before.sum_over_run()), after.with_total(after.sum_over_run()))
+  text = report_of(
+    before.with_total(before.sum_over_run()),
+    after.with_total(after.sum_over_run()),
+    "Total",
+  )
   expect not text.contains("Changed logic")
   for month in after.months.filter(month => month.id < 5) {
     (was_in, is_in) = (before.run().has(month), after.run().has(month))

@@ -1,9 +1,8 @@
 import ./address { Area, Place, Span }
-import ./grids { book }
-import ./listing
+import ./grids { copies_of, copies_of_listings }
 
 fn edits_in(before: Str, after: Str) -> Text {
-  copies = Copies(book(before), book(after))
+  copies = copies_of(before, after)
   find_edits(copies)
     .map(each => match each {
       :changed(change, _, id) => "{change.name} {copies.after.cells[id].place.name()}"
@@ -124,9 +123,9 @@ test "a reference to any part of a pasted block follows it" (
   is_part_first = each(true, false)
   from = Place { sheet: 0, row: 3, column: 3 }
   to = Place { sheet: 0, row: each(2, 3, 4, 7), column: each(2, 3, 7) }
-  copies = Copies(
-    listing.read(with_block(from, filled, part, is_part_first)),
-    listing.read(with_block(to, filled, part, is_part_first)),
+  copies = copies_of_listings(
+    with_block(from, filled, part, is_part_first),
+    with_block(to, filled, part, is_part_first),
   )
   expect find_edits(copies) == []
 }

@@ -1,7 +1,7 @@
-import ./grids { book }
+import ./grids { copies_of }
 
 fn layout_of(before: Str, after: Str) -> List<Text> {
-  copies = Copies(book(before), book(after))
+  copies = copies_of(before, after)
   describe(copies, Names(copies.before), Names(copies.after))
 }
 

@@ -1,9 +1,6 @@
 // Tries every open range of a small table, such as B2:B, B2:D and B2:2, while lines come and go.
 import ./address { Axis, Line }
-import ./edits { Copies }
-import ./grids { book }
-import ./report
-import ./totals
+import ./grids { report_of }
 
 // The ids of a table's lines, in order. The range starts at the line `start`, and runs on along
 // `axis`. Across that, it's from the line `side` to the line `other_side`.
@@ -44,11 +41,6 @@ fn any_table() -> Table {
   }
 }
 
-fn compared(before: Table, after: Table) -> Text {
-  copies = Copies(book(before.grid()), book(after.grid()))
-  report.write(copies, totals.find(copies, "Total")).text
-}
-
 test "a new line is flagged just before an open range, and reaches its total anywhere after" {
   before = any_table()
   var after = copy before
@@ -56,7 +48,8 @@ test "a new line is flagged just before an open range, and reaches its total any
   after.along.insert(at, 9)
   if each(true, false) { after.across.insert(0, 8) }
 
-  (findings, some(reach)) = compared(before, after).cut_text("What can reach") else panic("a total")
+  (findings, some(reach)) =
+    report_of(before.grid(), after.grid(), "Total").cut_text("What can reach") else panic("a total")
   expect not findings.contains("Changed logic") and not reach.contains("Any edit")
   expect findings.contains("Data!{after.range()} leaves out {before.axis.noun}")
     == (at == before.start - 1)
@@ -73,11 +66,12 @@ test "an open range follows whichever line is moved or deleted" {
     else => if after.along.remove(from) == before.start { after.start += 1 }
   }
 
-  expect not compared(before, after).contains("Changed logic")
+  expect not report_of(before.grid(), after.grid(), "Total").contains("Changed logic")
 }
 
 test "an open range that's pointed at another start has changed" {
   before = any_table()
   after = Table { ..before, start: each(1..=4) }
-  expect compared(before, after).contains("Changed logic") == (after.start != before.start)
+  expect report_of(before.grid(), after.grid(), "Total").contains("Changed logic")
+    == (after.start != before.start)
 }

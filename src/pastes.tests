@@ -1,11 +1,8 @@
 // Draws tables that are cut and pasted, and then edited where they've landed.
 import random { Rng }
 import ./address { Line }
-import ./edits { Change, Copies }
-import ./grids { book, compared }
-import ./listing
-import ./report
-import ./totals
+import ./edits { Change }
+import ./grids { compared, copies_of, copies_of_listings, report_on }
 import ./trials { name_of, seeds }
 
 // Each item has a label and an amount for each month. Its last row adds up the months' columns, and
@@ -78,10 +75,9 @@ fn any_corner(edit rng: Rng) -> Place {
   Place { sheet: 0, row: Line(rng.between(1, 12)), column: Line(rng.between(1, 8)) }
 }
 
-// The report, from the section after its Layout.
-fn findings_of(before: Str, after: Str) -> Text {
-  copies = Copies(listing.read(before), listing.read(after))
-  report.write(copies, totals.find(copies, "Tax"), with_amounts: true).text.cut_text("\n\n").1
+// The report on two listings, from the section after its Layout.
+fn past_layout(before: Str, after: Str) -> Text {
+  report_on(copies_of_listings(before, after), "Tax", with_amounts: true).cut_text("\n\n").1
     else panic("a paste is a change of layout")
 }
 
@@ -97,8 +93,8 @@ test "a table's edges are checked on a new sheet just as on an old one that was 
 
   before = "[Budget]\n{was.listing()}{was.summary("Budget")}"
   after = "[Budget]\n{now.summary("Office")}[Office]\n{now.listing()}"
-  found = findings_of(before, after)
-  expect found == findings_of(before + "[Office]\n", after)
+  found = past_layout(before, after)
+  expect found == past_layout(before + "[Office]\n", after)
   expect now.extra_rows == 0 or found.contains("not counted: +")
 }
 
@@ -131,7 +127,7 @@ fn Company.listing(self) -> Text {
 
 // Returns the kind of each change, by its new cell's address.
 fn changes_between(before: Str, after: Str) -> Map<Text, Change> {
-  copies = Copies(listing.read(before), listing.read(after))
+  copies = copies_of_listings(before, after)
   Map.of_pairs(edits.find_edits(copies).filter_map(each => {
     :changed(change, _, id) = each else return none
     (name_of(copies.after, id), change)
@@ -227,21 +223,20 @@ test "a paste that wasn't edited comes before one that was" {
 
 test "a cell that's retyped, cleared or added in a pasted range reaches whatever has it" {
   (row, name) = each(("a|7||3", "B1"), ("a|||3", "B1"), ("a|n/a||3", "B1"), ("a|1|2|3", "C1"))
-  copies = Copies(
-    book("[S]; t|=SUM(A!B1:D1); u|=A!{name}; [A]; a|1||3; ; k|0"),
-    book("[S]; t|=SUM(B!B1:D1); u|=B!{name}; [A]; ; ; k|0; [B]; {row}"),
+  copies = copies_of(
+    "[S]; t|=SUM(A!B1:D1); u|=A!{name}; [A]; a|1||3; ; k|0",
+    "[S]; t|=SUM(B!B1:D1); u|=B!{name}; [A]; ; ; k|0; [B]; {row}",
   )
-  text = report.write(copies, totals.find(copies, each("t", "u", "a", "B!B1:D1"))).text
+  text = report_on(copies, each("t", "u", "a", "B!B1:D1"))
   expect text.contains("pasted to B!B1:D1") and not text.contains("Changed logic")
   expect not text.contains("none of the findings")
 }
 
 // Random pastes found this. The columns take old C3 to D3, and no cell of old D2:D3 lands there.
 test "a pasted range doesn't take in an old cell from outside it without a word" {
-  copies = Copies(
-    listing.read("D2 3\nA3 a\nC3 8\nB4 7\nB11 =SUM(D2:D3)"),
-    listing.read("D2 3\nD3 8\nB11 Total\nC11 =SUM(D2:D3)"),
+  copies = copies_of_listings(
+    "D2 3\nA3 a\nC3 8\nB4 7\nB11 =SUM(D2:D3)",
+    "D2 3\nD3 8\nB11 Total\nC11 =SUM(D2:D3)",
   )
-  expect not report.write(copies, totals.find(copies, "Total")).text
-    .contains("none of the findings")
+  expect not report_on(copies, "Total").contains("none of the findings")
 }

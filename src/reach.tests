@@ -1,4 +1,4 @@
-import ./grids { book }
+import ./grids { copies_of }
 import ./workbook { Cell }
 
 fn reads(reader: Cell, cell: Cell) -> Bool {
@@ -19,7 +19,7 @@ test "a trace agrees with a slow search" (corners: [[u8; 5]; 12]) {
     grid.add(if index % 3 == 2 { ";" } else { "|" })
   }
 
-  copies = Copies(book(grid), book(grid))
+  copies = copies_of(grid, grid)
   cells = copies.after.cells
   if cells.is_empty() { return }
 
@@ -47,12 +47,12 @@ test "a trace agrees with a slow search" (corners: [[u8; 5]; 12]) {
 }
 
 test "a deleted cell is linked to the formula that used to read it" {
-  copies = Copies(book("a|1; b|2; c|3; t|=SUM(B1:B2)"), book("a|1; t|=SUM(B1:B1)"))
+  copies = copies_of("a|1; b|2; c|3; t|=SUM(B1:B2)", "a|1; t|=SUM(B1:B1)")
   expect trace(copies, [3]).old_links.keys().map(id => copies.before.cells[id].source) == ["1", "2"]
 }
 
 test "nothing reaches a total through a formula that was typed over" {
-  copies = Copies(book("a|1; t|=B1"), book("a|2; t|1"))
+  copies = copies_of("a|1; t|=B1", "a|2; t|1")
   found = trace(copies, [3])
   expect found.links.keys() == [3] and found.old_links.is_empty()
 }

@@ -3,6 +3,7 @@ import random
 import ./address { Axis }
 import ./colleague { Labels, Step }
 import ./departments { Event }
+import ./grids { report_on }
 import ./trials { Style, Trial, deletions, every_step, fills, insertions, name_of, seeds, shifts }
 
 test "no formula is called changed after insertions and moves, even with no labels to go by" {
@@ -139,7 +140,7 @@ fn expect_safe_totals_to_agree(trial: Trial) {
 
 test "the report prints every finding, and every concern about a range" {
   copies = Trial(each(0..seeds), each(Style.all), :repeated, every_step).copies
-  (found, lines) = (find_all(copies), write(copies, []).text.lines())
+  (found, lines) = (find_all(copies), report_on(copies).lines())
   expect lines.count(line => line.starts_with("  [")) == found.size
   for finding in found {
     (address, source) = match finding {
@@ -163,7 +164,7 @@ test "the report prints every finding, and every concern about a range" {
 test "a copy has no findings against itself, however alike its lines are" {
   trial = Trial(each(0..seeds), each(Style.all), each(Labels.all), every_step)
   book = trial.copies.after
-  expect write(Copies(book, book), []).text == "0 findings. 0 formulas only followed moved cells.\n"
+  expect report_on(Copies(book, book)) == "0 findings. 0 formulas only followed moved cells.\n"
 }
 
 test "identical lines neither explain an edit away nor make one up" {
@@ -174,7 +175,7 @@ test "identical lines neither explain an edit away nor make one up" {
   expect trial.changes() == real
 
   // Every formula that's edited counts toward this total.
-  report = write(trial.copies, totals.find(trial.copies, "All")).text
+  report = report_on(trial.copies, "All")
   (findings, some(reach)) = report.cut_text("What can reach") else panic("there's a total")
   expect findings.contains(" moved to ") == event.is_move
   for name, change in real {

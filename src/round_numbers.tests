@@ -1,10 +1,10 @@
 // Draws budgets of round numbers, and retypes so many that some match others by chance. The items
 // are rows or columns. Whatever matches, each cell has to be paired with the one that it really is.
 import random { Rng }
-import ./address { Axis, Place }
+import ./address { Axis }
 import ./colleague { Book, Spot, Term, Value }
-import ./edits { Copies }
-import ./grids { book, compared }
+import ./edits
+import ./grids { compared, copies_of }
 import ./trials { Trial, name_of, seeds }
 
 // These are ids. The items are lines along `axis`, and the months cross them.
@@ -260,7 +260,7 @@ test "if two copies differ only in their numbers, no text is called changed" {
     for edit grid in grids { grid.add(";") }
   }
 
-  copies = Copies(book(grids[0]), book(grids[1]))
+  copies = copies_of(grids[0], grids[1])
   for each in edits.find_edits(copies) {
     :changed(_, old_id, new_id) = each else continue
     expect not copies.before.cells[old_id].is_text() and not copies.after.cells[new_id].is_text()

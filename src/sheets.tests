@@ -2,15 +2,12 @@
 // would get under its old name.
 import random { Rng }
 import ./colleague { Book, Labels, Value }
-import ./edits { Copies }
-import ./grids { book }
-import ./listing
-import ./report
+import ./grids { copies_of, copies_of_listings, report_on }
 import ./trials { Style, every_step, seeds }
 
 // The report's lines, apart from those that say which sheets were renamed.
-fn report_of(before: Str, after: Str) -> List<Text> {
-  report.write(Copies(listing.read(before), listing.read(after)), []).text
+fn lines_but_renames(before: Str, after: Str) -> List<Text> {
+  report_on(copies_of_listings(before, after))
     .lines()
     .filter(line => not (line.is_empty() or line == "Layout" or line.contains(" renamed to ")))
     .map(line => line.replace("Final", "Draft"))
@@ -65,13 +62,13 @@ test "a renamed sheet that has kept most of its texts and numbers gets the same 
   gone = if rng.chance(0.5) { "[Gone]\nA1 note 0\nA2 old\nA3 older\n" } else { "" }
   added = if rng.chance(0.5) { "[Added]\nA1 Total\nB1 0\n" } else { "" }
   was = gone + listing_as(before, "Draft") + notes
-  expect report_of(was, added + listing_as(after, "Final") + growth("Final", rows) + notes)
-    == report_of(was, added + listing_as(after, "Draft") + growth("Draft", rows) + notes)
+  expect lines_but_renames(was, added + listing_as(after, "Final") + growth("Final", rows) + notes)
+    == lines_but_renames(was, added + listing_as(after, "Draft") + growth("Draft", rows) + notes)
 }
 
 // Returns the name that the sheet Old has now, if any.
 fn new_name(before: Str, after: Str) -> Text? {
-  copies = Copies(book("[Old]; {before}; [Kept]"), book("{after}; [Kept]"))
+  copies = copies_of("[Old]; {before}; [Kept]", "{after}; [Kept]")
   copies.after.sheet_names[try copies.alignment.sheets.new_of(0)]
 }
 
@@ -123,8 +120,8 @@ test "a renamed sheet that others still read gets the same findings, whatever co
   }
 
   was = joined(listing_as(before, "Draft"), in_old, is_first)
-  expect report_of(was, joined(listing_as(after, "Final"), in_new, is_first) + checks)
-    == report_of(was, joined(listing_as(after, "Draft"), in_new, is_first) + checks)
+  expect lines_but_renames(was, joined(listing_as(after, "Final"), in_new, is_first) + checks)
+    == lines_but_renames(was, joined(listing_as(after, "Draft"), in_new, is_first) + checks)
 }
 
 fn joined(sheets: Str, backup: Str, is_backup_first: Bool) -> Text {
@@ -133,7 +130,7 @@ fn joined(sheets: Str, backup: Str, is_backup_first: Bool) -> Text {
 
 // Returns each old sheet's name, with its new one.
 fn names_in(before: Str, after: Str) -> Text {
-  copies = Copies(book(before), book(after))
+  copies = copies_of(before, after)
   copies.alignment.sheets.forward
     .map((from, to) => "{copies.before.sheet_names[from]}>{copies.after.sheet_names[to]}")
     .join(" ")

@@ -1,6 +1,6 @@
 // Finds the lines of one copy that are identical: they have the same labels and numbers, and the
 // same formulas over their own line or over the same other cells.
-import ./address { Area, Axis, Line, Span }
+import ./address { Area, Axis, Line }
 import ./profile { mix }
 import ./sheets
 import ./workbook { Cell }

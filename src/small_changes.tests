@@ -1,21 +1,18 @@
 import ./colleague { Labels }
-import ./grids { book }
+import ./grids { amount_lines, report_of, report_on }
 import ./report
-import ./totals
 import ./trials { Style, Trial, every_step, seeds }
 
 // Returns the lines of a report that ignores changes below 1.
-fn reported(before: Str, after: Str, total: Str? = none, with_amounts: Bool = false) -> List<Text> {
-  copies = Copies(book(before), book(after))
-  named = if total is some(name) { totals.find(copies, name) } else { [] }
-  report.write(copies, named, with_amounts, parse_limit("1")).text
+fn lines_below_1(before: Str, after: Str, total: Str? = none) -> List<Text> {
+  report_of(before, after, total, ignore_below: "1")
     .lines()
     .filter(line => not line.is_empty())
     .map(line => Text(line.trim()))
 }
 
 test "a small change is only counted" {
-  expect reported("a|1.5; b|2; c|3", "a|1; b|3; c|3.999") == [
+  expect lines_below_1("a|1.5; b|2; c|3", "a|1; b|3; c|3.999") == [
     "Changed inputs",
     "[1] B2 (b): 2 -> 3",
     "1 finding. 0 formulas only followed moved cells. 2 small changes ignored.",
@@ -36,12 +33,12 @@ test "nothing is small but a change from one plain number to another" {
     ("", "0"),
     ("0", ""),
   )
-  expect reported("a|5; b|{was}", "a|5; b|{now}").last()
+  expect lines_below_1("a|5; b|{was}", "a|5; b|{now}").last()
     == "1 finding. 0 formulas only followed moved cells."
 }
 
 test "a number that's only spelled differently isn't counted" {
-  expect reported("a|5", "a|5.0") == ["0 findings. 0 formulas only followed moved cells."]
+  expect lines_below_1("a|5", "a|5.0") == ["0 findings. 0 formulas only followed moved cells."]
 }
 
 test "a total that only small changes reach isn't called safe" {
@@ -53,12 +50,12 @@ test "a total that only small changes reach isn't called safe" {
     ("v", "It may have changed: 1 small change can reach it."),
     ("u", "none of the findings"),
   )
-  expect reported(before, after, total)[1..]
+  expect lines_below_1(before, after, total)[1..]
     == [verdict, "0 findings. 0 formulas only followed moved cells. 3 small changes ignored."]
 }
 
 test "a total that a finding reaches lists just the findings" {
-  expect reported("a|1; b|2; t|=B1+B2", "a|1.5; b|9; t|=B1+B2", "t")[2..] == [
+  expect lines_below_1("a|1; b|2; t|=B1+B2", "a|1.5; b|9; t|=B1+B2", "t")[2..] == [
     "What can reach B3 (t)",
     "[1] B2 (b): 2 -> 9",
     "through B3",
@@ -73,39 +70,38 @@ test "a small change hides no other reason why a total isn't safe" {
     ("SUMPRODUCT", "The new layout may reach it: B5 reads cells that changed places."),
     ("RAND()*SUM", "Any edit may reach it: B5 uses RAND, which can't be traced."),
   )
-  expect reported(before.replace("F", function), after.replace("F", function), "t").has(verdict)
+  expect lines_below_1(before.replace("F", function), after.replace("F", function), "t")
+    .has(verdict)
 }
 
-// Returns the lines that --explain adds for the total t.
-fn explained(before: Str, after: Str) -> List<Text> {
-  lines = reported(before, after, "t", with_amounts: true)
-  start = lines.find_where(line => line.starts_with("Amount of ")) else panic("t has a block")
-  copy lines[start..lines.size - 1]
+fn amounts_below_1(before: Str, after: Str) -> List<Text> {
+  amount_lines(before, after, ignore_below: "1")
 }
 
 test "the small changes that reach a total have one share, after the findings have had theirs" {
   before = "rate|0.2; a|1000; b|7; c|1; t|=B1*B2+B3"
-  expect explained(before, "rate|0.9; a|1100; b|7.5; c|1.5; t|=B1*B2+B3") == [
+  expect amounts_below_1(before, "rate|0.9; a|1100; b|7.5; c|1.5; t|=B1*B2+B3") == [
     "Amount of B5 (t): 207.00 -> 997.50",
     "+770.50 small changes",
     "+20.00 [1] row 2 (a), changed inputs",
   ]
-  expect explained(before, "rate|0.2; a|1000; b|6.5; c|1; t|=B1*B2+B3")
+  expect amounts_below_1(before, "rate|0.2; a|1000; b|6.5; c|1; t|=B1*B2+B3")
     == ["Amount of B5 (t): 207.00 -> 206.50", "-0.50 small changes"]
 }
 
 test "small changes have no share if they come to less than a hundredth" {
-  expect explained("a|900.004; t|=B1", "a|900; t|=B1") == ["Amount of B2 (t): 900.00 -> 900.00"]
+  expect amounts_below_1("a|900.004; t|=B1", "a|900; t|=B1")
+    == ["Amount of B2 (t): 900.00 -> 900.00"]
 }
 
 test "a step that has no number without the small changes is joined to them" {
-  expect explained("a|10; b|0; t|=B1*B2", "a|10; b|0.5; t|=B1/B2")
+  expect amounts_below_1("a|10; b|0; t|=B1*B2", "a|10; b|0.5; t|=B1/B2")
     == ["Amount of B3 (t): 0.00 -> 20.00", "+20.00 [1] and small changes together"]
 }
 
 test "small changes are taken back before a total's next cell" {
   shares: List<Text> = ["+4.00 small changes", "+2.00 [1] row 2 (b), changed inputs"]
-  lines = explained("a|0.2; b|10; t|=B1*B2|=B1*B2", "a|0.4; b|20; t|=B1*B2|=B1*B2")
+  lines = amounts_below_1("a|0.2; b|10; t|=B1*B2|=B1*B2", "a|0.4; b|20; t|=B1*B2|=B1*B2")
   expect lines.filter(line => line.starts_with("+")) == shares + shares
 }
 
@@ -134,7 +130,7 @@ test "a report only loses its small changes, and counts each of them" {
   seed = each(0..seeds)
   steps = every_step + [:retype, :retype, :retype, :retype, :retype, :retype]
   copies = Trial(seed, each(Style.all), Labels.all[seed % 3], steps, max_steps: 10).copies
-  full = unnumbered(report.write(copies, []).text)
+  full = unnumbered(report_on(copies))
   for limit in [0, 2, 1_000_000] {
     written = report.write(copies, [], ignore_below: parse_limit("{limit}"))
     lines = unnumbered(written.text)

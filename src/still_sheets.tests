@@ -1,8 +1,6 @@
 // Tries every edit of a reference to a small sheet on which nothing else has changed.
 import ./address { Area, Axis, Line, Place, Span }
-import ./edits { Copies }
-import ./listing
-import ./report
+import ./grids { copies_of_listings, report_on }
 
 // Each x is a line that holds something.
 const sheets: List<Text> = ["xx.x..", ".x..x.", "......"]
@@ -29,8 +27,8 @@ test "where no line has moved, every edit of a reference is the right finding" {
   (axis, sheet) = (each(Axis.all), each(sheets))
   (was, now) = (any_area(axis, sheet.size), any_area(axis, sheet.size))
   used = List.filled_by(sheet.size, index => Line(index + 1)).filter(line => sheet[line - 1] == 'x')
-  copies = Copies(listing.read(listed(axis, used, was)), listing.read(listed(axis, used, now)))
-  lines = report.write(copies, []).text.lines().map(line => Text(line.trim()))
+  copies = copies_of_listings(listed(axis, used, was), listed(axis, used, now))
+  lines = report_on(copies).lines().map(line => Text(line.trim()))
 
   none_followed = "0 formulas only followed moved cells."
   (before, after) = (was.span(axis), now.span(axis))

@@ -1,10 +1,8 @@
-import ./grids { book }
+import ./grids { book, copies_of }
 
 fn found(name: Str) -> Text {
   grid = "[Costs]; |Q1|Year|Total; a|1|2|3; Total:|4|5|6|ok; [Ann's]; Net!|7; Total|8"
-  find(Copies(book(grid), book(grid)), name)
-    .map(total => "{total.area.sheet}/{total.area.name()}")
-    .join(" ")
+  find(copies_of(grid, grid), name).map(total => "{total.area.sheet}/{total.area.name()}").join(" ")
 }
 
 expect found(each("Costs!B3", "costs!$b$3", "B3")) == "0/B3"
@@ -47,7 +45,7 @@ test "all that a name fits is shown, whatever else it fits" (sheets: [[[Sample; 
 
 // What the label t stands for, each with how many of its old amounts are wiped.
 fn found_after(before: Str, after: Str) -> Text {
-  find(Copies(book(before), book(after)), "t")
+  find(copies_of(before, after), "t")
     .map(total => "{total.area.name()}-{total.wiped.size}")
     .join(" ")
 }

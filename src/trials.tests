@@ -4,7 +4,7 @@ import ./address { Axis }
 import ./budgets
 import ./colleague { Book, Labels, Spot, Step, Term, Value }
 import ./edits { Change, Copies }
-import ./listing
+import ./grids { copies_of_listings }
 import ./warnings { Warning }
 import ./workbook { Workbook }
 
@@ -30,7 +30,7 @@ pub fn draw(edit rng: Rng, style: Style, labels: Labels) -> Book {
 }
 
 pub fn Trial.of(take before: Book, take after: Book) -> Trial {
-  copies = Copies(listing.read(before.listing()), listing.read(after.listing()))
+  copies = copies_of_listings(before.listing(), after.listing())
   Trial { before, after, copies }
 }
 

@@ -1,8 +1,8 @@
-import ./grids { book }
+import ./grids { copies_of }
 import ./names
 
 fn warnings_in(before: Str, after: Str) -> Text {
-  copies = Copies(book(before), book(after))
+  copies = copies_of(before, after)
   var found = List<Text>()
   for id, cell in copies.after.cells {
     for warning in for_cell(copies, id) {

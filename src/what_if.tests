@@ -1,9 +1,6 @@
 // A what-if table's cells name only the inputs that they vary. Each is really the formula at the
 // table's edge, worked out with the values beside it, so it depends on cells that it doesn't name.
-import ./edits { Copies }
-import ./grids { book }
-import ./report
-import ./totals
+import ./grids { copies_of, report_on }
 
 // The table tries two prices down its side, or two counts of units along its top, or both.
 table Varied | arguments: Str {
@@ -42,7 +39,7 @@ test "a total over a what-if table is only called safe if it comes to the same" 
   before = Plan.of(numbers)
   numbers[each(0..numbers.size)] += 1000
   (after, varied, function) = (Plan.of(numbers), each(Varied.all), each("TABLE", "table"))
-  copies = Copies(book(before.grid(varied, function)), book(after.grid(varied, function)))
-  text = report.write(copies, totals.find(copies, "Best")).text
+  copies = copies_of(before.grid(varied, function), after.grid(varied, function))
+  text = report_on(copies, "Best")
   expect after.best(varied) == before.best(varied) or not text.contains("none of the findings")
 }

@@ -1,10 +1,7 @@
 // Draws sheets with several totals under one label, and clears some or types over them with text.
 import random { Rng }
 import ./address { Axis, Line, Place }
-import ./edits { Copies }
-import ./listing
-import ./report
-import ./totals
+import ./grids { copies_of_listings, report_on }
 import ./trials { seeds }
 
 // A total has the ids of the items that it adds up, and what's been typed in its cells, if
@@ -102,8 +99,8 @@ test "a label stands for each of its totals and no more, whatever was typed over
   var rng = random.new(each(0..seeds))
   before = Sheet(edit rng, each(Axis.all))
   after = before.edited(edit rng)
-  copies = Copies(listing.read(before.listing()), listing.read(after.listing()))
-  text = report.write(copies, totals.find(copies, "Total"), with_amounts: true).text
+  copies = copies_of_listings(before.listing(), after.listing())
+  text = report_on(copies, "Total", with_amounts: true)
   sections = text.split_text("\n\n").filter(section => section.starts_with("What can reach "))
   var count = 0
   for index, entry in after.entries {
@@ -125,8 +122,8 @@ test "a label stands for the amounts that it has instead, and the wiped ones sti
   var rng = random.new(each(0..seeds))
   before = Sheet(edit rng, each(Axis.all))
   after = Sheet { ..before.edited(edit rng), has_sums_again: true }
-  copies = Copies(listing.read(before.listing()), listing.read(after.listing()))
-  text = report.write(copies, totals.find(copies, "Total"), with_amounts: true).text
+  copies = copies_of_listings(before.listing(), after.listing())
+  text = report_on(copies, "Total", with_amounts: true)
   sections = text.split_text("\n\n").filter(section => section.starts_with("What can reach "))
   expect sections.size == after.entries.count(entry => entry is :total(_, _, _))
   for index, entry in after.entries {

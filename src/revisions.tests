@@ -2,61 +2,47 @@
 // the one that it really is, unless a formula shows that its line was replaced.
 import random { Rng }
 import ./address { Axis }
-import ./colleague { Book, Labels, Spot, Step, Term, any_number }
+import ./budget_parts { Budget }
+import ./colleague { Labels, Spot, Step, Term, any_number }
 import ./trials { Trial, insertions, seeds }
 
-// These are ids on the first sheet. The second is a summary.
-data Budget { book: Book, months: List<Int> = [], items: List<Int> = [] }
-
-fn Budget.label_of(self, axis: Axis, line: Int, sheet: Int = 0) -> Spot {
-  Spot { row: @book.sheets[sheet].rows[0], column: @book.sheets[sheet].columns[0] }.with_line(
-    axis, line,
-  )
-}
-
-fn Budget.add_line(edit self, axis: Axis, sheet: Int = 0) -> Int {
-  line = @book.insert_blank(sheet, axis, @book.sheets[sheet].lines(axis).size)
-  @book.cells[@label_of(axis, line, sheet)] = :text("line {line}")
-  line
+fn Budget.add_labeled(edit self, axis: Axis, sheet: Int = 0) -> Int {
+  @add_line(axis, "line {@book.next_id}", sheet)
 }
 
 // Sections of items by month. Their subtotals may have no labels, and there may be a year's column.
-fn Budget.new(edit rng: Rng, has_labeled_sums: Bool = true) -> Budget {
-  var budget = Budget { book: Book { labels: :unique } }
-  budget.book.add_sheet("Budget")
+// The second sheet is a summary.
+fn budget_in_sections(edit rng: Rng, has_labeled_sums: Bool = true) -> Budget {
+  var budget = Budget(:rows)
   budget.book.add_sheet("Summary")
-  _ = budget.add_line(:rows, 1)
-  budget.months = List.filled_by(rng.between(1, 3), _ => budget.add_line(:columns))
+  _ = budget.add_labeled(:rows, 1)
+  budget.months = List.filled_by(rng.between(1, 3), _ => budget.add_labeled(:columns))
   for _ in 0..rng.between(1, 3) { budget.add_section(edit rng, has_labeled_sums) }
-  if budget.months is [first, .., last] and rng.below(2) == 0 {
-    column = budget.add_line(:columns)
-    for row in copy budget.items {
-      budget.book.cells[Spot { row, column }] =
-        :formula(:sum, [:range(Spot { row, column: first }, Spot { row, column: last })])
-    }
+  if budget.months.size > 1 and rng.below(2) == 0 {
+    year = budget.add_labeled(:columns)
+    for item in copy budget.items { budget.add_up_months(year, item) }
   }
 
   budget
 }
 
 fn Budget.add_section(edit self, edit rng: Rng, has_labeled_sum: Bool) {
-  items = List.filled_by(rng.between(4, 8), _ => @add_line(:rows))
-  total = @add_line(:rows)
+  items = List.filled_by(rng.between(4, 8), _ => @add_labeled(:rows))
+  total = @add_labeled(:rows)
   if not has_labeled_sum { _ = @book.cells.swap_remove(@label_of(:rows, total)) }
   for column in copy @months {
     for row in items {
       @book.cells[Spot { row, column }] = :number(100 * row + column)
     }
 
-    range = Term.range(Spot { row: items[0], column }, Spot { row: items[items.size - 1], column })
-    @book.cells[Spot { row: total, column }] = :formula(:sum, [range])
+    @add_up(total, items, [column])
   }
 
   @items += items
 }
 
 fn Budget.add_reader(edit self, term: Term) {
-  @book.cells[Spot { row: @add_line(:rows, 1), column: @add_line(:columns, 1) }] =
+  @book.cells[Spot { row: @add_labeled(:rows, 1), column: @add_labeled(:columns, 1) }] =
     :formula(if term is :cell(_) { :difference } else { :sum }, [term])
 }
 
@@ -92,7 +78,7 @@ test "months that get new headings and any share of new amounts are paired with 
   set_time_limit(120s)
   var rng = random.new(each(0..seeds))
   has_labeled_sums = rng.below(2) == 0
-  var budget = Budget(edit rng, has_labeled_sums)
+  var budget = budget_in_sections(edit rng, has_labeled_sums)
   if rng.below(2) == 0 {
     column = any_of(edit rng, budget.months)
     budget.add_reader(:cell(Spot { row: any_of(edit rng, budget.items), column }))
@@ -117,7 +103,7 @@ test "months that get new headings and any share of new amounts are paired with 
 
 test "a month that's replaced isn't renamed if a formula broke or shrank by it" {
   var rng = random.new(each(0..seeds))
-  var budget = Budget(edit rng)
+  var budget = budget_in_sections(edit rng)
   column = any_of(edit rng, budget.months)
   spot = Spot { row: any_of(edit rng, budget.items), column }
 
@@ -144,7 +130,7 @@ test "a month that's replaced isn't renamed if a formula broke or shrank by it" 
 test "a new row is flagged, and changes no formula, even if only the renamed month tells it apart" {
   set_time_limit(5m)
   var rng = random.new(each(0..seeds))
-  var budget = Budget(edit rng, has_labeled_sums: rng.below(2) == 0)
+  var budget = budget_in_sections(edit rng, has_labeled_sums: rng.below(2) == 0)
   budget.book.labels = [Labels.repeated, Labels.missing][rng.below(2)]
   for item in copy budget.items {
     _ = budget.book.cells.swap_remove(budget.label_of(:rows, item))
@@ -169,7 +155,7 @@ fn Budget.read_alone(edit self, edit rng: Rng, row: Int) {
 test "items that get new labels and new amounts are paired with themselves if they're read alone" {
   set_time_limit(120s)
   var rng = random.new(each(0..seeds))
-  var budget = Budget(edit rng)
+  var budget = budget_in_sections(edit rng)
   revised = rng.sample(budget.items, rng.between(1, 4))
   for item in revised { budget.read_alone(edit rng, item) }
   before = copy budget.book
@@ -188,7 +174,7 @@ test "items that get new labels and new amounts are paired with themselves if th
 test "an item that's replaced is still new, whatever is read or renamed beside it" {
   set_time_limit(120s)
   var rng = random.new(each(0..seeds))
-  var budget = Budget(edit rng)
+  var budget = budget_in_sections(edit rng)
   nth = rng.below(budget.items.size - 1)
   neighbors = copy budget.items[nth..nth + 2]
   (replaced, revised) = (neighbors[nth % 2], neighbors[1 - nth % 2])

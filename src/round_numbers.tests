@@ -2,24 +2,11 @@
 // are rows or columns. Whatever matches, each cell has to be paired with the one that it really is.
 import random { Rng }
 import ./address { Axis }
-import ./colleague { Book, Spot, Term, Value }
+import ./budget_parts { Budget }
+import ./colleague { Term }
 import ./edits
 import ./grids { compared, copies_of }
 import ./trials { Trial, name_of, seeds }
-
-// These are ids. The items are lines along `axis`, and the months cross them.
-data Budget { book: Book, axis: Axis, months: List<Int> = [], items: List<Int> = [] }
-
-fn Budget.spot(self, line: Int, across: Int) -> Spot {
-  Spot { row: across, column: across }.with_line(@axis, line)
-}
-
-fn Budget.first(self, axis: Axis, sheet: Int = 0) -> Int { @book.sheets[sheet].lines(axis)[0] }
-fn Budget.label_of(self, line: Int) -> Spot { @spot(line, @first(@axis.other())) }
-
-fn Budget.add_line(edit self, axis: Axis, sheet: Int = 0) -> Int {
-  @book.insert_blank(sheet, axis, @book.sheets[sheet].lines(axis).size)
-}
 
 // An item has the same amount in every month.
 fn Budget.type_amounts(edit self, edit rng: Rng, item: Int) {
@@ -27,16 +14,13 @@ fn Budget.type_amounts(edit self, edit rng: Rng, item: Int) {
   for month in @months { @book.cells[@spot(item, month)] = :number(amount) }
 }
 
-fn sum(one: Spot, other: Spot) -> Value { :formula(:sum, [:range(one, other)]) }
-
 // Every department has the same labels. Each item has a total for the year.
-fn Budget.new(edit rng: Rng, axis: Axis, departments: Int) -> Budget {
-  var budget = Budget { book: Book { labels: :unique }, axis }
-  budget.book.add_sheet("Budget")
+fn round_budget(edit rng: Rng, axis: Axis, departments: Int) -> Budget {
+  var budget = Budget(axis)
   budget.months = List.filled_by([4, 12][rng.below(2)], _ => budget.add_line(axis.other()))
   year = budget.add_line(axis.other())
-  for across in budget.book.sheets[0].lines(axis.other()).map(id => id) {
-    budget.book.cells[budget.spot(budget.first(axis), across)] = :text("heading {across}")
+  for across in copy budget.lines(axis.other()) {
+    budget.book.cells[budget.label_of(axis.other(), across)] = :text("heading {across}")
   }
 
   for nth in 0..departments { budget.add_department(edit rng, nth, 20 / departments, year) }
@@ -44,20 +28,14 @@ fn Budget.new(edit rng: Rng, axis: Axis, departments: Int) -> Budget {
 }
 
 fn Budget.add_department(edit self, edit rng: Rng, number: Int, size: Int, year: Int) {
-  items = List.filled_by(size, _ => @add_line(@axis))
-  for nth, item in items {
-    @book.cells[@label_of(item)] = :text("item {nth}")
+  items = List.filled_by(size, nth => {
+    item = @add_line(@axis, "item {nth}")
     @type_amounts(edit rng, item)
-    @book.cells[@spot(item, year)] =
-      sum(@spot(item, @months[0]), @spot(item, @months[@months.size - 1]))
-  }
+    @add_up_months(year, item)
+    item
+  })
 
-  total = @add_line(@axis)
-  @book.cells[@label_of(total)] = :text("Total {number}")
-  for across in @months + [year] {
-    @book.cells[@spot(total, across)] = sum(@spot(items[0], across), @spot(items[size - 1], across))
-  }
-
+  @add_up(@add_line(@axis, "Total {number}"), items, @months + [year])
   @items += items
 }
 
@@ -66,7 +44,7 @@ type Heading = none_at_all | date
 
 // Takes the months' headings away, and gives each month amounts of its own, from a narrow range.
 fn Budget.vary_months(edit self, edit rng: Rng, heading: Heading) {
-  top = @first(@axis)
+  top = @lines(@axis)[0]
   for nth, month in copy @months {
     _ = @book.cells.swap_remove(@spot(top, month))
     if heading is :date {
@@ -94,10 +72,10 @@ fn Budget.raise(edit self, items: [Int]) {
 // Adds a sheet that has nothing but formulas, which repeat each item's label and its first month.
 fn Budget.add_mirror(edit self) {
   @book.add_sheet("Mirror")
-  (labels, amounts) = (@first(@axis.other(), 1), @add_line(@axis.other(), 1))
+  (labels, amounts) = (@lines(@axis.other(), 1)[0], @add_line(@axis.other(), sheet: 1))
   for item in copy @items {
-    line = @add_line(@axis, 1)
-    for (across, source) in [(labels, @label_of(item)), (amounts, @spot(item, @months[0]))] {
+    line = @add_line(@axis, sheet: 1)
+    for (across, source) in [(labels, @label_of(@axis, item)), (amounts, @spot(item, @months[0]))] {
       @book.cells[@spot(line, across)] = :formula(:difference, [Term.cell(source)])
     }
   }
@@ -114,7 +92,7 @@ fn Budget.undergo(edit self, edit rng: Rng, event: Event) -> Int? {
     :nothing => return none
     :insert => {
       line = @book.insert_blank(0, @axis, at)
-      @book.cells[@label_of(line)] = :text("new item")
+      @book.cells[@label_of(@axis, line)] = :text("new item")
       @type_amounts(edit rng, line)
       return line
     }
@@ -131,7 +109,7 @@ fn Budget.undergo(edit self, edit rng: Rng, event: Event) -> Int? {
 // Retypes about half of the items, but not the one that the event happened to.
 fn retyped(seed: Int, departments: Int, event: Event, has_mirror: Bool = false) -> Trial {
   var rng = random.new(seed)
-  var budget = Budget(edit rng, Axis.all[seed % 2], departments)
+  var budget = round_budget(edit rng, Axis.all[seed % 2], departments)
   if has_mirror { budget.add_mirror() }
   before = copy budget.book
   spared = budget.undergo(edit rng, event)
@@ -203,7 +181,7 @@ test "when every amount is raised, months with no text heading keep their places
   set_time_limit(120s)
   seed = each(0..seeds)
   var rng = random.new(seed)
-  var budget = Budget(edit rng, Axis.all[seed % 2], 1)
+  var budget = round_budget(edit rng, Axis.all[seed % 2], 1)
   budget.vary_months(edit rng, each(Heading.all))
   if rng.below(2) == 0 { budget.add_mirror() }
   before = copy budget.book
@@ -217,7 +195,7 @@ test "a month with no heading is still followed if it's moved, and less than hal
   set_time_limit(120s)
   seed = each(0..seeds)
   var rng = random.new(seed)
-  var budget = Budget(edit rng, Axis.all[seed % 2], 1)
+  var budget = round_budget(edit rng, Axis.all[seed % 2], 1)
   budget.vary_months(edit rng, :none_at_all)
   before = copy budget.book
 

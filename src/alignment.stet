@@ -1,6 +1,6 @@
 // Aligns the rows and columns of two copies. Rows are easier to recognize once columns are paired,
 // and the other way around, so this goes back and forth until neither changes.
-part dragged_cells, followed_sheets, kept_labels, kept_places, label_order, look_alikes, ties
+part dragged_cells, followed_sheets, kept_labels, unshown_moves, label_order, look_alikes, ties
 
 import ./address { Area, Axis, Line, Place, Span }
 import ./drags { Drags }
@@ -81,7 +81,7 @@ fn Alignment.of_sheets(before: Workbook, after: Workbook, pairs: Pairing<Size>) 
     alignment.try_label_order(before, after)
     has_new_rows = alignment.keep_labels(before, after, :rows)
     has_new_columns = alignment.keep_labels(before, after, :columns)
-    has_new_places = alignment.keep_places(before, after)
+    has_new_places = alignment.undo_unshown_moves(before, after)
     if not (has_new_rows or has_new_columns or has_new_places) { break }
   }
 
@@ -404,7 +404,7 @@ fn Alignment.match_again(
         pairs.link_if_free(from, to)
       }
 
-      @maps[(sheet, axis)] = lines.map_of(axis, lines.with_repeats_in_place(axis, pairs))
+      @maps[(sheet, axis)] = lines.map_of(axis, lines.without_trades(axis, pairs))
     }
   }
 }
@@ -448,24 +448,24 @@ fn Alignment.lines_to_pair(
 fn Lines.guess(self, axis: Axis) -> Pairing<Size> {
   first = matching.match_lines(@olds, @news)
   var put_back = Pairing<Size>()
-  for from, to in @with_repeats_in_place(axis, first).forward {
+  for from, to in @without_trades(axis, first).forward {
     if first.new_of(from) != to { put_back.link(from, to) }
   }
 
   if put_back.forward.is_empty() { return first }
 
   // A line that was taken for its double may have led its neighbors astray.
-  @with_repeats_in_place(axis, matching.match_lines(@olds, @news, put_back))
+  @without_trades(axis, matching.match_lines(@olds, @news, put_back))
 }
 
-fn Lines.with_repeats_in_place(self, axis: Axis, take guess: Pairing<Size>) -> Pairing<Size> {
+fn Lines.without_trades(self, axis: Axis, take guess: Pairing<Size>) -> Pairing<Size> {
   // Signatures take another pass over the cells, which most sheets can do without.
   partners = List.filled_by(@olds.size, from => guess.new_of(from)).filter_map(to => to)
   if partners.is_sorted() or (all_look_different(@olds) and all_look_different(@news)) {
     return guess
   }
 
-  repeats.keep_in_place(
+  repeats.undo_trades(
     repeats.Side { profiles: @olds, signatures: signatures.of_lines(@old_cells, axis, @old_lines) },
     repeats.Side { profiles: @news, signatures: signatures.of_lines(@new_cells, axis, @new_lines) },
     guess,

@@ -3,7 +3,7 @@ import ./alignment { Alignment, Version, max_rounds }
 import ./drag_search
 import ./drags { Drags }
 import ./pastes
-import ./replaced
+import ./renamed_lines
 import ./workbook { Cell, Workbook }
 
 pub data Copies { before: Workbook, after: Workbook, alignment: Alignment }
@@ -29,13 +29,13 @@ fn Copies.with_pastes(
 
   pastes.add_pastes(before, after, edit alignment)
   var copies = Copies { before, after, alignment }
-  replaced.pair_renamed(edit copies)
+  renamed_lines.pair_renamed(edit copies)
 
   // A paste that was edited is the weakest evidence, so it mustn't come before a rename. One paste
   // may clear the place that another landed on.
   for _ in 0..max_rounds {
     if not pastes.add_edited_pastes(copies.before, copies.after, edit copies.alignment) { break }
-    replaced.pair_renamed(edit copies)
+    renamed_lines.pair_renamed(edit copies)
   }
 
   copies

@@ -3,7 +3,7 @@
 // formulas changed.
 part of alignment
 
-import ./renames { Repair }
+import ./label_repairs { Repair }
 
 // `sheet` is an index in the new copy.
 data SheetRepair { sheet: Size, repair: Repair }
@@ -44,8 +44,9 @@ fn Alignment.find_repairs(
     guess = @paired_lines(sheet, axis)
     if guess.count_changes() == 0 { continue }
     across = @paired_lines(sheet, axis.other()).pairing
-    labels = renames.Labels(before.cells_on(old_sheet), after.cells_on(sheet), axis, across)
-    repairs += renames.find_repairs(guess, labels).map(repair => SheetRepair { sheet, repair })
+    labels = label_repairs.Labels(before.cells_on(old_sheet), after.cells_on(sheet), axis, across)
+    repairs += label_repairs.find_repairs(guess, labels)
+      .map(repair => SheetRepair { sheet, repair })
   }
 
   repairs
@@ -96,7 +97,7 @@ fn Alignment.repaired(
   var other = self, touched = Set<(Size, Axis)>(), relinked = Set<(Size, Line)>()
   for on_sheet in repairs.chunks_by(each => each.sheet) {
     (sheet, chosen) = (on_sheet[0].sheet, on_sheet.map(each => each.repair))
-    map = renames.apply(chosen, @paired_lines(sheet, axis))
+    map = label_repairs.apply(chosen, @paired_lines(sheet, axis))
     if map.count_changes() > @paired_lines(sheet, axis).count_changes() { continue }
     other.maps[(sheet, axis)] = map
     _ = touched.add((sheet, axis))

@@ -66,7 +66,7 @@ fn Lines.in_label_order(self, axis: Axis) -> Pairing<Size> {
     if change is :same(from, to) and @olds[from].wording != 0 { known.link(from, to) }
   }
 
-  @with_repeats_in_place(axis, matching.match_lines(@olds, @news, known))
+  @without_trades(axis, matching.match_lines(@olds, @news, known))
 }
 
 fn Alignment.account(self, before: Workbook, after: Workbook) -> Account {

@@ -124,7 +124,7 @@ pub fn LineMap.replacements(self) -> List<Replacement> {
 pub fn LineMap.uses_same_lines(self) -> Bool { @before.used == @after.used }
 
 // Pairs each line with the one that has its number. Both copies have to use the same lines.
-pub fn LineMap.in_place(self) -> LineMap {
+pub fn LineMap.unmoved(self) -> LineMap {
   claim result.axis == @axis and result.after.used == @after.used
 
   var pairs = Pairing<Line>()

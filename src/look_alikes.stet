@@ -68,7 +68,7 @@ fn Alignment.match_look_alikes(
     }
 
     for from, to in current.forward { pairs.link_if_free(from, to) }
-    pairs = lines.with_repeats_in_place(:rows, pairs)
+    pairs = lines.without_trades(:rows, pairs)
     rows = lines.map_of(:rows, pairs)
 
     // A made-up move or deletion could excuse a formula that was edited.

@@ -2,7 +2,7 @@
 // named here by their indexes in the two lists. A poor guess makes a report longer, but can't hide
 // an edit.
 import diff
-import ./in_place
+import ./retyped_blocks
 import ./pairing { Pairing }
 import ./profile { Census, Likeness, Profile }
 
@@ -28,7 +28,7 @@ pub fn match_lines(
   // Subtotals all look alike until the lines that they add up have been paired.
   matcher.pair_unique(line => profile.mix(line.content, line.sources))
   matcher.pair_the_rest()
-  in_place.prefer_edits(before, after, edit matcher.pairs)
+  retyped_blocks.prefer_edits(before, after, edit matcher.pairs)
 
   // That may have left a line without the partner that it had by coincidence.
   matcher.pair_the_rest()

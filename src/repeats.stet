@@ -9,7 +9,7 @@ import ./profile { Profile }
 pub data Side { profiles: [Profile], signatures: List<u64> }
 
 // Returns the guess, with identical lines' partners dealt out again where that spares them a move.
-pub fn keep_in_place(before: Side, after: Side, guess: Pairing<Size>) -> Pairing<Size> {
+pub fn undo_trades(before: Side, after: Side, guess: Pairing<Size>) -> Pairing<Size> {
   // Lines may be identical in just one copy, if one of them was inserted, deleted or retyped.
   olds_in_place = redeal(before, after, guess)
   redeal(after, before, olds_in_place.inverse()).inverse()

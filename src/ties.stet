@@ -58,7 +58,7 @@ fn Alignment.improve(
         tries -= 1
         var exchanged = copy current
         exchanged.exchange(from, to)
-        @maps[(new_sheet, axis)] = lines.map_of(axis, lines.with_repeats_in_place(axis, exchanged))
+        @maps[(new_sheet, axis)] = lines.map_of(axis, lines.without_trades(axis, exchanged))
         if @count_changed_formulas(before, after).are_fewer_than(changed) { return true }
         if steps > 1 and @improve(before, after, changed, steps - 1, edit tries) { return true }
         @maps[(new_sheet, axis)] = guess

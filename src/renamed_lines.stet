@@ -61,7 +61,7 @@ fn is_typed_number(cell: Cell) -> Bool { not cell.is_text() and not cell.has_log
 
 // A new item often takes an old one's place, so a row is only renamed if a formula still reads it.
 fn renamed_rows(copies: Copies) -> Renames {
-  renames = rows_still_read(copies, rows_in_place(copies))
+  renames = rows_still_read(copies, replacement_rows(copies))
   if renames.is_empty() { return renames }
 
   // A renamed row is an old one, so a new row beyond it would no longer be at a range's edge.
@@ -87,7 +87,7 @@ fn renamed_rows(copies: Copies) -> Renames {
 data RowPair { sheet: Size, from: Line, to: Line }
 
 // Returns each deleted row with the inserted one in its place, counting from above and from below.
-fn rows_in_place(copies: Copies) -> Set<RowPair> {
+fn replacement_rows(copies: Copies) -> Set<RowPair> {
   var found = Set<RowPair>()
   for old_sheet, sheet in copies.alignment.sheets.forward {
     for Replacement { olds, news } in replacements_on(copies, old_sheet, sheet, :rows) {

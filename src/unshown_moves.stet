@@ -3,13 +3,13 @@
 part of alignment
 
 // Returns whether any pair changed.
-fn Alignment.keep_places(edit self, before: Workbook, after: Workbook) -> Bool {
+fn Alignment.undo_unshown_moves(edit self, before: Workbook, after: Workbook) -> Bool {
   claim if (old self).covers(after, :rows) { @covers(after, :rows) }
 
   // A wrong guess at the rows can bear out a wrong one at the columns, so both are tried at once.
   var placed = Set<(Size, Axis)>()
   choices: List<List<Axis>> = [[:rows, :columns], [:columns], [:rows]]
-  for axes in choices { placed.add_all(@put_in_place(before, after, axes)) }
+  for axes in choices { placed.add_all(@undo_moves_along(before, after, axes)) }
   if placed.is_empty() { return false }
 
   // The lines that cross them were guessed at from the wrong cells.
@@ -28,7 +28,7 @@ fn Alignment.keep_places(edit self, before: Workbook, after: Workbook) -> Bool {
 
 // Returns the maps that it changed. All the sheets are tried at once, since a formula seems to have
 // followed a false move if its own line was moved to match.
-fn Alignment.put_in_place(
+fn Alignment.undo_moves_along(
   edit self,
   before: Workbook,
   after: Workbook,
@@ -44,7 +44,7 @@ fn Alignment.put_in_place(
   }
 
   if placed.is_empty() { return placed }
-  unmoved = @with_in_place(placed, after)
+  unmoved = @with_unmoved(placed, after)
   for old_sheet, sheet in @sheets.forward {
     tried = axes.filter(axis => placed.has((sheet, axis)))
     if not tried.is_empty() and @shows_in_inputs(before, after, old_sheet, unmoved, tried) {
@@ -53,7 +53,7 @@ fn Alignment.put_in_place(
   }
 
   while not placed.is_empty() {
-    other = @with_in_place(placed, after)
+    other = @with_unmoved(placed, after)
     followed = @followed_maps(before, after, other).intersection(placed)
     if followed.is_empty() {
       self = other
@@ -66,12 +66,12 @@ fn Alignment.put_in_place(
   placed
 }
 
-fn Alignment.with_in_place(self, keys: Set<(Size, Axis)>, after: Workbook) -> Alignment {
+fn Alignment.with_unmoved(self, keys: Set<(Size, Axis)>, after: Workbook) -> Alignment {
   claim if @covers(after, :rows) { result.covers(after, :rows) }
 
   var other = self
   for (sheet, axis) in keys {
-    other.maps[(sheet, axis)] = @paired_lines(sheet, axis).in_place()
+    other.maps[(sheet, axis)] = @paired_lines(sheet, axis).unmoved()
   }
 
   other
@@ -95,7 +95,7 @@ fn Alignment.shows_in_inputs(
     <= unmoved.count_changed_texts(before, after, old_cells, new_cells)
   axes.any(axis => {
     (guess, across) = (@paired_lines(sheet, axis), unmoved.paired_lines(sheet, axis.other()))
-    labels = renames.Labels(old_cells, new_cells, axis, across.pairing)
+    labels = label_repairs.Labels(old_cells, new_cells, axis, across.pairing)
     if not guess.before.used.all(line => labels.agree(line, line)) { return true }
     displaced = Displaced(old_cells, after, sheet, guess)
     if displaced.shows_move(:texts, across) { return true }

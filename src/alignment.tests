@@ -1,4 +1,4 @@
-import ./colleague { Book, Labels }
+import ./colleague { Book, Labeling }
 import ./edits { Copies }
 import ./grids { book, compared }
 import ./trials { Style, Trial, deletions, fills, seeds, shifts }
@@ -77,12 +77,12 @@ fn with_true_alignment(trial: Trial) -> Trial {
 const history: List<colleague.Step> = shifts + fills + deletions + [:copy_row, :retype, :overwrite]
 
 test "given the true alignment, just what was changed is called changed" {
-  trial = with_true_alignment(Trial(each(0..seeds), each(Style.all), each(Labels.all), history))
+  trial = with_true_alignment(Trial(each(0..seeds), each(Style.all), each(Labeling.all), history))
   expect trial.changes() == trial.real_changes()
 }
 
 test "given the true alignment, a sum with a new row just outside its range is flagged" {
-  trial = with_true_alignment(Trial(each(0..seeds), each(Style.all), each(Labels.all), history))
+  trial = with_true_alignment(Trial(each(0..seeds), each(Style.all), each(Labeling.all), history))
   expect trial.missed_edges() == []
 }
 

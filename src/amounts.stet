@@ -6,7 +6,7 @@ import ./calculator { Calculator }
 import ./edits { CellId, Copies }
 import ./evaluation { Fault }
 import ./findings { Finding, section_of }
-import ./omissions { Gap, Omissions, Omitted }
+import ./omissions { Extension, Omissions, Omitted }
 import ./reach { Trace }
 import ./scene { Alone }
 import ./shares { Share, Step }
@@ -140,21 +140,25 @@ fn Accountant.not_counted(
 ) -> List<(Omitted, Integer)> {
   var gains = List<(Omitted, Integer)>()
   for omission in @omissions.flagged_for(trace.links.keys()) {
-    gain = amount_with(edit @after, omission.gaps, cell)?.sub(amount) else continue
+    gain = amount_with(edit @after, omission.extensions, cell)?.sub(amount) else continue
     if not gain.is_zero() { gains.push((omission.omitted, gain)) }
   }
 
   gains
 }
 
-// Returns what a cell of the new copy would amount to if some gaps were taken in.
-fn amount_with(edit after: Calculator<Alone>, gaps: Set<Gap>, cell: CellId) -> Integer? {
-  for Gap { new_id: id, nth, area } in gaps {
+// Returns what a cell of the new copy would amount to if some ranges were extended.
+fn amount_with(
+  edit after: Calculator<Alone>,
+  extensions: Set<Extension>,
+  cell: CellId,
+) -> Integer? {
+  for Extension { new_id: id, nth, area } in extensions {
     after.change(CellId { version: :after, id }, (edit alone) => alone.take_in(id, nth, area))
   }
 
   amount: Integer? = after.value(cell).cents(cell) catch _ { none }
-  for Gap { new_id: id, nth, .. } in gaps {
+  for Extension { new_id: id, nth, .. } in extensions {
     after.change(CellId { version: :after, id }, (edit alone) => alone.restore(id, nth))
   }
 

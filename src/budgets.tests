@@ -1,6 +1,6 @@
 // Draws workbooks that look like budgets, for the simulated colleague to edit.
 import random { Rng }
-import ./colleague { Book, Labels, Spot, Term, any_number }
+import ./colleague { Book, Labeling, Spot, Term, any_number }
 
 const months: List<Text> = ["Jan", "Feb", "Mar", "Apr"]
 
@@ -11,7 +11,7 @@ fn Columns.amounts(self) -> List<Int> { @months + [@year] }
 
 // The sheet Budget has sections of items by month, each with a Subtotal, and then a total and a
 // running total. The sheet Summary has a rate, which Budget reads, and results from Budget.
-pub fn draw(edit rng: Rng, labels: Labels) -> Book {
+pub fn draw(edit rng: Rng, labels: Labeling) -> Book {
   var book = Book { labels }
   book.add_sheet("Budget")
   book.add_sheet("Summary")

@@ -40,7 +40,7 @@ pub table Function | start: Str    | separator: Str | end: Str {
 pub type Value = text(Text) | number(Int) | formula(Function, List<Term>)
 
 // How much there is to recognize lines by.
-pub type Labels = unique | repeated | missing
+pub type Labeling = unique | repeated | missing
 
 // The first row and column hold the labels, and are never moved or deleted.
 pub data Sheet { name: Text, rows: List<Int>, columns: List<Int> }
@@ -50,7 +50,7 @@ pub fn Sheet.lines(self, axis: Axis) -> [Int] {
 }
 
 pub data Book {
-  labels: Labels,
+  labels: Labeling,
   sheets: List<Sheet> = [],
   cells: Map<Spot, Value> = Map(),
   anchored: Set<Spot> = Set(),  // the cells that formulas name with $ signs
@@ -58,7 +58,7 @@ pub data Book {
 }
 
 // One sheet of numbers, with a few formulas that point anywhere.
-pub fn Book.scattered(edit rng: Rng, labels: Labels) -> Book {
+pub fn Book.scattered(edit rng: Rng, labels: Labeling) -> Book {
   var book = Book { labels }
   book.add_sheet("Data")
   for at in 1..=rng.between(2, 5) { book.insert_numbers(edit rng, 0, :columns, at) }
@@ -282,13 +282,13 @@ fn Book.shifted(self, spot: Spot, axis: Axis, offset: Int) -> Spot? {
   }
 }
 
-// Drags one end of a range to another line, or changes a whole column to a part of it.
-fn Book.drag(edit self, edit rng: Rng) {
+// Moves one end of a range to another line, or changes a whole column to a part of it.
+fn Book.resize(edit self, edit rng: Rng) {
   spot = rng.choice(@formula_spots()
       .filter(each => { @terms_at(each)[0] is :range(_, _) | :whole_column(_) }))
     else return
   (one, other) = @corners(@terms_at(spot)[0]) else panic("only ranges were kept")
-  dragged: Term = match @terms_at(spot)[0] {
+  resized: Term = match @terms_at(spot)[0] {
     :range(_, _) => {
       axis = Axis.all[rng.below(2)]
       (kept, end) = if rng.below(2) == 0 { (one, other) } else { (other, one) }
@@ -297,7 +297,7 @@ fn Book.drag(edit self, edit rng: Rng) {
     else => :range(one, other)
   }
 
-  if edit @cells.get(spot) is some(:formula(_, terms)) { terms[0] = dragged }
+  if edit @cells.get(spot) is some(:formula(_, terms)) { terms[0] = resized }
 }
 
 // A range that loses an end shrinks. Any other reference to the line breaks.
@@ -347,7 +347,7 @@ pub type Step =
   | retype
   | overwrite
   | rewrite
-  | drag
+  | resize
   | clear
 
 pub fn Book.apply(edit self, edit rng: Rng, step: Step) {
@@ -358,7 +358,7 @@ pub fn Book.apply(edit self, edit rng: Rng, step: Step) {
       @insert_numbers(edit rng, sheet, axis, at, is_late: true)
     }
     :fill(axis) => @fill(edit rng, sheet, axis)
-    :drag => @drag(edit rng)
+    :resize => @resize(edit rng)
     :clear => _ = @cells.swap_remove(@any_spot(edit rng, sheet))
     :insert_blank_row => _ = @insert_blank(sheet, :rows, 1 + rng.below(@sheets[sheet].rows.size))
     :copy_row => {

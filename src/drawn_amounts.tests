@@ -3,7 +3,7 @@ import big { Integer }
 import random
 import ./address { Area }
 import ./amounts { Accountant }
-import ./colleague { Book, Labels }
+import ./colleague { Book, Labeling }
 import ./decimals { Number }
 import ./edits { CellId, Copies }
 import ./evaluation { Operand, Tally, Value }
@@ -21,7 +21,7 @@ fn any_trial() -> Trial {
   // Seed 9035 has the ABS of one negative cell.
   (seed, style) = (if each(true, false) { each(0..seeds) } else { 9035 }, each(Style.all))
   var rng = random.new(seed)
-  var book = trials.draw(edit rng, style, Labels.all[seed % 3])
+  var book = trials.draw(edit rng, style, Labeling.all[seed % 3])
   if seed % 5 == 0 { book.add_spilling_formula(edit rng) }
   Trial.editing(edit rng, book, every_step, max_steps: 10)
 }

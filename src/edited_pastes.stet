@@ -1,14 +1,15 @@
 // Finds ranges that were cut and pasted, and then edited. Their cells are gone, a formula reads a
-// range of the same shape that was blank, and most have kept their content or their label.
+// range of the same shape that was blank, and most have kept their content or their caption.
 part of pastes
 
-// A cell's label is the nearest text to its left.
-type Labels {
+// A cell's caption is the nearest text to its left. Unlike its row's label, that's its own table's
+// even where tables stand side by side.
+type Captions {
   book: read Workbook,
   texts: Map<(Size, Line), List<Size>>,  // the ids of each row's texts, from left to right
 }
 
-fn Labels.new(book: Workbook) -> Labels {
+fn Captions.new(book: Workbook) -> Captions {
   var texts = Map<(Size, Line), List<Size>>()
   for id, cell in book.cells {
     if cell.is_text() {
@@ -16,21 +17,21 @@ fn Labels.new(book: Workbook) -> Labels {
     }
   }
 
-  Labels { book, texts }
+  Captions { book, texts }
 }
 
-fn Labels.at(self, place: Place) -> read Cell? {
+fn Captions.at(self, place: Place) -> read Cell? {
   ids = try @texts.get((place.sheet, place.row))
   count = ids.partition_point(id => @book.cells[id].place.column < place.column)
   @book.cells[try ids.get(count - 1)]
 }
 
-// A range that has been looked at, and how many of its cells have kept their content or label.
+// A range that has been looked at, and how many of its cells have kept their content or caption.
 data Attempt { from: Area, kept: Int, is_pasted: Bool }
 
 type EditedRanges {
-  before: Labels,
-  after: Labels,
+  before: Captions,
+  after: Captions,
   // The last one with each corner, by that corner's old and new places. It answers for those that
   // it covers, so that a column of running totals isn't read again for each.
   attempts: Map<(Place, Place), Attempt> = Map(),
@@ -92,8 +93,8 @@ fn EditedRanges.pasted_cells(
 }
 
 // The rows and columns may already have taken a cell to its target. Within one sheet, they may also
-// pair it with another cell of the pasted table, which shows in that its label has gone too. A
-// range that's only rolled on by a month has left no label, and isn't a paste.
+// pair it with another cell of the pasted table, which shows in that its caption has gone too. A
+// range that's only rolled on by a month has left no caption, and isn't a paste.
 fn EditedRanges.is_gone(
   self,
   alignment: Alignment,
@@ -109,12 +110,13 @@ fn EditedRanges.is_gone(
   is_untouched = cell.looks_like(partner) and cell.place.name() == partner.place.name()
   partner.place.sheet == to.sheet
     and (to.has(partner.place) or not is_untouched)
-    and (@has_label_left(alignment, cell.place)
-      or (not cell.looks_like(partner) and @has_label_come_along(alignment, cell.place, from, to)))
+    and (@has_caption_left(alignment, cell.place)
+      or (not cell.looks_like(partner)
+        and @has_caption_come_along(alignment, cell.place, from, to)))
 }
 
 // Likewise, a target may seem to have had a cell, if that was in the same table. It was if its
-// label has gone just as far, or if its label has left and the target's address had no cell.
+// caption has gone just as far, or if its caption has left and the target's address had no cell.
 fn EditedRanges.can_land_on(
   self,
   alignment: Alignment,
@@ -125,41 +127,42 @@ fn EditedRanges.can_land_on(
   if was_blank(@before.book, alignment, target, from) { return true }
   hit = alignment.old_place(target) else panic("a place with no partner was blank")
   hit.sheet == from.sheet
-    and (@has_label_come_along(alignment, hit, from, to)
-      or (@has_label_left(alignment, hit)
+    and (@has_caption_come_along(alignment, hit, from, to)
+      or (@has_caption_left(alignment, hit)
         and @before.book.id_at(Place { ..target, sheet: from.sheet }) is none))
 }
 
-// Whether a cell's label is now just as far away as a range went, and not where it was.
-fn EditedRanges.has_label_come_along(
+// Whether a cell's caption is now just as far away as a range went, and not where it was.
+fn EditedRanges.has_caption_come_along(
   self,
   alignment: Alignment,
   old_place: Place,
   from: Area,
   to: Area,
 ) -> Bool {
-  label = @before.at(old_place) else return false
+  caption = @before.at(old_place) else return false
   place = Place {
     sheet: to.sheet,
-    row: Line.of(label.place.row - from.rows.first + to.rows.first) else return false,
-    column: Line.of(label.place.column - from.columns.first + to.columns.first) else return false,
+    row: Line.of(caption.place.row - from.rows.first + to.rows.first) else return false,
+    column: Line.of(caption.place.column - from.columns.first + to.columns.first) else return false,
   }
 
   @after.book.cell_at(place) is some(now)
-    and label.looks_like(now)
-    and place.name() != label.place.name()
-    and (alignment.new_place(label.place) == place or @has_label_left(alignment, old_place))
+    and caption.looks_like(now)
+    and place.name() != caption.place.name()
+    and (alignment.new_place(caption.place) == place or @has_caption_left(alignment, old_place))
 }
 
-fn EditedRanges.has_label_left(self, alignment: Alignment, old_place: Place) -> Bool {
-  label = @before.at(old_place) else return false
-  partner = @after.book.cell_at(alignment.new_place(label.place) else return true) else return true
-  not label.looks_like(partner)
+fn EditedRanges.has_caption_left(self, alignment: Alignment, old_place: Place) -> Bool {
+  caption = @before.at(old_place) else return false
+  partner =
+    @after.book.cell_at(alignment.new_place(caption.place) else return true) else return true
+  not caption.looks_like(partner)
 }
 
 fn EditedRanges.has_kept_something(self, cell: Cell, target: Place) -> Bool {
   (@after.book.cell_at(target) is some(now) and cell.looks_like(now))
-    or @has_kept_label(cell.place, target)
+    or @has_kept_caption(cell.place, target)
 }
 
 // A table's sum can be paired amiss as its amounts can. Any other single cell is too little to go
@@ -169,9 +172,9 @@ fn EditedRanges.is_same_formula(self, source: Place, target: Place) -> Bool {
     and was.has_logic()
     and @after.book.cell_at(target) is some(now)
     and was.looks_like(now)
-    and @has_kept_label(source, target)
+    and @has_kept_caption(source, target)
 }
 
-fn EditedRanges.has_kept_label(self, source: Place, target: Place) -> Bool {
+fn EditedRanges.has_kept_caption(self, source: Place, target: Place) -> Bool {
   @before.at(source) is some(was) and @after.at(target) is some(now) and was.looks_like(now)
 }

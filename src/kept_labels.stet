@@ -44,7 +44,8 @@ fn Alignment.find_repairs(
     guess = @paired_lines(sheet, axis)
     if guess.count_changes() == 0 { continue }
     across = @paired_lines(sheet, axis.other()).pairing
-    labels = label_repairs.Labels(before.cells_on(old_sheet), after.cells_on(sheet), axis, across)
+    labels =
+      label_repairs.LineLabels(before.cells_on(old_sheet), after.cells_on(sheet), axis, across)
     repairs += label_repairs.find_repairs(guess, labels)
       .map(repair => SheetRepair { sheet, repair })
   }

@@ -7,19 +7,19 @@ import ./pairing { Pairing }
 import ./workbook { Cell }
 
 // The labels of one sheet's rows, or its columns, in each copy.
-pub type Labels { before: Map<Line, Str>, after: Map<Line, Str> }
+pub type LineLabels { before: Map<Line, Str>, after: Map<Line, Str> }
 
 // As in the report, a line's label is its first text. But inserting, deleting or moving a column
 // renames no row, so this goes by the old order of the lines that are paired `across`.
-pub fn Labels.new(
+pub fn LineLabels.new(
   old_cells: [Cell],
   new_cells: [Cell],
   axis: Axis,
   across: Pairing<Line>,
-) -> Labels {
+) -> LineLabels {
   from old_cells, new_cells
 
-  Labels {
+  LineLabels {
     before: first_texts(old_cells, axis, line => across.new_of(line).map(_ => line)),
     after: first_texts(new_cells, axis, line => across.old_of(line)),
   }
@@ -39,9 +39,9 @@ fn first_texts(cells: [Cell], axis: Axis, rank_of: fn(Line) -> Line?) -> Map<Lin
 }
 
 // Whether two lines have the same label, or neither has one.
-pub fn Labels.agree(self, from: Line, to: Line) -> Bool { @before.get(from) == @after.get(to) }
+pub fn LineLabels.agree(self, from: Line, to: Line) -> Bool { @before.get(from) == @after.get(to) }
 
-fn Labels.is_kept(self, from: Line, partner: Line?) -> Bool {
+fn LineLabels.is_kept(self, from: Line, partner: Line?) -> Bool {
   partner is some(to) and @before.has(from) and @agree(from, to)
 }
 
@@ -77,7 +77,7 @@ pub fn apply(repairs: [Repair], guess: LineMap) -> LineMap {
 }
 
 // Returns the repairs that are worth trying, best first. The cheap ones have no line in common.
-pub fn find_repairs(guess: LineMap, labels: Labels) -> List<Repair> {
+pub fn find_repairs(guess: LineMap, labels: LineLabels) -> List<Repair> {
   strays = find_strays(guess, labels)
   if strays.is_empty() { return [] }
   var repairs = repairs_toward(by_label(guess, labels, keeps_pairs: true), guess, labels, strays)
@@ -102,7 +102,7 @@ pub fn find_repairs(guess: LineMap, labels: Labels) -> List<Repair> {
 }
 
 // Returns the old lines that have lost a label which a new line has to spare.
-fn find_strays(guess: LineMap, labels: Labels) -> List<Line> {
+fn find_strays(guess: LineMap, labels: LineLabels) -> List<Line> {
   var spare = Set<Str>()
   for to, label in labels.after {
     if not (guess.pairing.old_of(to) is some(from) and labels.agree(from, to)) {
@@ -123,7 +123,7 @@ fn find_strays(guess: LineMap, labels: Labels) -> List<Line> {
 data Token { pair: Line? = none, label: Str? = none }
 
 // Pairs as many labels as can stay in order, and then the ones that have moved.
-fn by_label(guess: LineMap, labels: Labels, keeps_pairs: Bool) -> LineMap {
+fn by_label(guess: LineMap, labels: LineLabels, keeps_pairs: Bool) -> LineMap {
   (olds, news) = (guess.before.used, guess.after.used)
   var agreeing = Pairing<Line>()
   for from, to in guess.pairing.forward {
@@ -160,7 +160,12 @@ fn by_label(guess: LineMap, labels: Labels, keeps_pairs: Bool) -> LineMap {
 
 // Splits the difference between two pairings into its separate parts, so that a real change in one
 // place has no say in what's made of a coincidence in another.
-fn repairs_toward(target: LineMap, guess: LineMap, labels: Labels, strays: [Line]) -> List<Repair> {
+fn repairs_toward(
+  target: LineMap,
+  guess: LineMap,
+  labels: LineLabels,
+  strays: [Line],
+) -> List<Repair> {
   var repairs = List<Repair>(), seen = Set<Line>()
   for stray in strays {
     var relinks = List<Relink>(), pending: List<Line> = [stray]
@@ -183,7 +188,7 @@ fn repairs_toward(target: LineMap, guess: LineMap, labels: Labels, strays: [Line
 
 // A line may have lost its label by being renamed, or by being deleted to make way for a namesake
 // that moved. One that's only been deleted here and inserted there is left as it is.
-fn gives_labels_back(relinks: [Relink], guess: LineMap, labels: Labels) -> Bool {
+fn gives_labels_back(relinks: [Relink], guess: LineMap, labels: LineLabels) -> Bool {
   pairs = relinks.filter_map(each => each.was.map(to => (each.line, to)))
   is_renamed = pairs.any(((from, to)) => not labels.agree(from, to))
   is_ousted = not pairs.is_empty() and pairs.all(((from, _)) => guess.moved.has(from))

@@ -434,7 +434,7 @@ fn LineMap.follows_ends(self, before: Span, after: Span) -> Bool {
     return after.is_single() and @stands_in(before.first, after.first)
   }
 
-  if @was_dragged(before, after) { return false }
+  if @was_resized(before, after) { return false }
   if not @before.survivors_in(before).any(each => after.has(each.partner)) {
     return @stands_in(before.first, after.first) or @stands_in(before.last, after.last)
   }
@@ -444,12 +444,13 @@ fn LineMap.follows_ends(self, before: Span, after: Span) -> Bool {
   }
 
   // A range also survives a sort, or the departure of an end. A move takes whole runs in or out of
-  // it, whereas a hand that drags its edge cuts through one.
+  // it, whereas resizing it by hand cuts through one.
   not @before.cuts_run(before, after) and not @after.cuts_run(after, before)
 }
 
-// Whether a range takes in or gives up lines in a way that nothing else accounts for.
-fn LineMap.was_dragged(self, before: Span, after: Span) -> Bool {
+// Whether somebody resized a range: it takes in or gives up lines in a way that nothing else
+// accounts for.
+fn LineMap.was_resized(self, before: Span, after: Span) -> Bool {
   claim if not @may_have_moved(before) and not @has_same_lines(before, after) { result }
 
   if not @may_have_moved(before) {

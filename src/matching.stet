@@ -2,9 +2,9 @@
 // named here by their indexes in the two lists. A poor guess makes a report longer, but can't hide
 // an edit.
 import diff
-import ./retyped_blocks
 import ./pairing { Pairing }
 import ./profile { Census, Likeness, Profile }
+import ./retyped_blocks
 
 // A feature that more lines than this have doesn't suggest a partner.
 const max_candidates = 8

@@ -8,9 +8,9 @@ import ./warnings
 pub data Omitted { sheet: Size, axis: Axis, lines: Span }
 
 // The cells that a formula's nth reference would take in.
-pub data Gap { new_id: Size, nth: Size, area: Area }
+pub data Extension { new_id: Size, nth: Size, area: Area }
 
-pub data Omission { omitted: Omitted, gaps: Set<Gap> }
+pub data Omission { omitted: Omitted, extensions: Set<Extension> }
 
 pub type Omissions {
   all: List<Omission>,                // in the order first flagged
@@ -22,10 +22,10 @@ pub fn Omissions.new(copies: Copies, found: [Finding]) -> Omissions {
   var all = List<Omission>(), by_formula = Map<Size, List<Size>>(), indexes = Map<Omitted, Size>()
   for finding in found {
     :warned(new_id, _) = finding else continue
-    for (omitted, gap) in gaps_of(copies, new_id) {
+    for (omitted, extension) in extensions_of(copies, new_id) {
       index = indexes.get_or_insert(omitted, all.size)
-      if index == all.size { all.push(Omission { omitted, gaps: Set() }) }
-      _ = all[index].gaps.add(gap)
+      if index == all.size { all.push(Omission { omitted, extensions: Set() }) }
+      _ = all[index].extensions.add(extension)
       by_formula.get_or_insert(new_id, []).push(index)
     }
   }
@@ -35,19 +35,19 @@ pub fn Omissions.new(copies: Copies, found: [Finding]) -> Omissions {
 
 // A formula can read the same range twice and be flagged for only one, which its warnings don't
 // show. So this goes by each reference.
-fn gaps_of(copies: Copies, new_id: Size) -> List<(Omitted, Gap)> {
-  var gaps = List<(Omitted, Gap)>()
+fn extensions_of(copies: Copies, new_id: Size) -> List<(Omitted, Extension)> {
+  var extensions = List<(Omitted, Extension)>()
   for nth, reference in copies.after.cells[new_id].references() {
     for area in reference.areas() {
       for concern in warnings.concerns_about(copies, new_id, nth, area.sheet) {
         :left_out(axis, lines, _) = concern else continue
-        gap = Gap { new_id, nth, area: area.with_span(axis, lines) }
-        gaps.push((Omitted { sheet: area.sheet, axis, lines }, gap))
+        extension = Extension { new_id, nth, area: area.with_span(axis, lines) }
+        extensions.push((Omitted { sheet: area.sheet, axis, lines }, extension))
       }
     }
   }
 
-  gaps
+  extensions
 }
 
 // Returns those that any of some formulas is flagged for, in the order first flagged.

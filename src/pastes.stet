@@ -25,12 +25,12 @@ pub fn add_edited_pastes(before: Workbook, after: Workbook, edit alignment: Alig
   })
 
   if pending.is_empty() { return false }
-  edited = EditedRanges { before: Labels(before), after: Labels(after) }
+  edited = EditedRanges { before: Captions(before), after: Captions(after) }
 
-  // A formula that has lost its label may have the wrong partner, so the others are taken first.
+  // A formula that has lost its caption may have the wrong partner, so the others are taken first.
   pending.sort_by(id => {
     cell = before.cells[id]
-    (not edited.has_label_left(alignment, cell.place), size_of_ranges(cell))
+    (not edited.has_caption_left(alignment, cell.place), size_of_ranges(cell))
   })
 
   count = alignment.pasted_areas.size

@@ -66,30 +66,31 @@ pub fn Profile.each_shared(self, other: Profile, visit: fn(Feature)) {
 }
 
 // How many lines of each copy have a feature, and the last line that was counted.
-data Tally { before: Int = 0, after: Int = 0, last_seen: Int = -1 }
+data Frequency { before: Int = 0, after: Int = 0, last_seen: Int = -1 }
 
 // How common each feature is. The more lines have one, the less it says about any of them.
-pub type Census { tallies: Map<u64, Tally> }
+pub type Census { frequencies: Map<u64, Frequency> }
 
 pub fn Census.new(before: [Profile], after: [Profile]) -> Census {
-  var tallies = Map<u64, Tally>()
+  var frequencies = Map<u64, Frequency>()
   for index in 0..before.size + after.size {
     is_old = index < before.size
     line = if is_old { before[index] } else { after[index - before.size] }
     for feature in line.features {
-      edit tally = tallies.get_or_insert(feature.hash, Tally {})
-      if tally.last_seen == index { continue }
-      tally.last_seen = index
-      if is_old { tally.before += 1 } else { tally.after += 1 }
+      edit frequency = frequencies.get_or_insert(feature.hash, Frequency {})
+      if frequency.last_seen == index { continue }
+      frequency.last_seen = index
+      if is_old { frequency.before += 1 } else { frequency.after += 1 }
     }
   }
 
-  Census { tallies }
+  Census { frequencies }
 }
 
 pub fn Census.lines_with(self, feature: Feature) -> Int {
-  tally = @tallies.get(feature.hash) else panic("a census has the features of all its lines")
-  max(tally.before, tally.after)
+  frequency =
+    @frequencies.get(feature.hash) else panic("a census has the features of all its lines")
+  max(frequency.before, frequency.after)
 }
 
 fn Census.weight(self, feature: Feature) -> Int {

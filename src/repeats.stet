@@ -20,19 +20,19 @@ type Dealer {
   here: read Side,
   there: read Side,
   guess: read Pairing<Size>,
-  paired: Gap,                            // the lines that the guess has paired
+  paired: Selection,                      // the lines that the guess has paired
   places: Pairing<Size> = Pairing.new(),  // the partner that's in each line's own place
 }
 
 // Some lines of each copy, in order.
-data Gap { froms: List<Size> = [], tos: List<Size> = [] }
+data Selection { froms: List<Size> = [], tos: List<Size> = [] }
 
 fn redeal(here: Side, there: Side, guess: Pairing<Size>) -> Pairing<Size> {
   var counts = Map<u64, Int>()
   for signature in here.signatures { counts.increment(signature) }
   if counts.size == here.signatures.size { return guess }
 
-  paired = Gap { froms: guess.forward.keys().sorted(), tos: guess.backward.keys().sorted() }
+  paired = Selection { froms: guess.forward.keys().sorted(), tos: guess.backward.keys().sorted() }
   landmarks = guess.forward
     .map((from, to) => (Int(from), Int(to)))
     .filter(((from, _)) => counts.get(here.signatures[from]) == 1)
@@ -54,7 +54,7 @@ fn redeal(here: Side, there: Side, guess: Pairing<Size>) -> Pairing<Size> {
 fn Dealer.find_places(edit self, landmarks: [(Int, Int)]) {
   top = (-1, -1)
   bottom = (Int(@here.signatures.size), Int(@there.signatures.size))
-  sheet = @gap_between(top, bottom)
+  sheet = @lines_between(top, bottom)
   unmoved = Set.of(@most_in_order(sheet).map(((from, _)) => Int(from)))
 
   // A line inside a block that moved has its place in that block.
@@ -63,43 +63,45 @@ fn Dealer.find_places(edit self, landmarks: [(Int, Int)]) {
     (start, end) = (landmarks[index - 1], landmarks[index])
     if unmoved.has(start.0) or unmoved.has(end.0) { continue }
     if partners.get(partners.partition_point(to => to <= start.1)) == end.1 {
-      @find_places_in(@gap_between(start, end))
+      @find_places_in(@lines_between(start, end))
     }
   }
 
   var above = top
   for (from, to) in landmarks {
     if not unmoved.has(from) { continue }
-    @find_places_in(@gap_between(above, (from, to)))
+    @find_places_in(@lines_between(above, (from, to)))
     @places.link(from, to)
     above = (from, to)
   }
 
-  @find_places_in(@gap_between(above, bottom))
+  @find_places_in(@lines_between(above, bottom))
 }
 
 // Leaves out the lines that have a place already, and those there that have no partner.
-fn Dealer.gap_between(self, start: (Int, Int), end: (Int, Int)) -> Gap {
-  var gap = Gap {}
+fn Dealer.lines_between(self, start: (Int, Int), end: (Int, Int)) -> Selection {
+  var selection = Selection {}
   for from in start.0 + 1..end.0 {
-    if not @places.forward.has(Size(from)) { gap.froms.push(from) }
+    if not @places.forward.has(Size(from)) { selection.froms.push(from) }
   }
 
   for to in start.1 + 1..end.1 {
-    if @guess.backward.has(Size(to)) and not @places.backward.has(Size(to)) { gap.tos.push(to) }
+    if @guess.backward.has(Size(to)) and not @places.backward.has(Size(to)) {
+      selection.tos.push(to)
+    }
   }
 
-  gap
+  selection
 }
 
 // Of the ways to leave the most lines unmoved, this prefers the guess, so readers still say which
 // of two neighbors was inserted or deleted. Failing that, it disturbs as little as it can.
-fn Dealer.find_places_in(edit self, gap: Gap) {
-  var best = @guessed_in_order(gap)
-  if best.size < gap.tos.size {
+fn Dealer.find_places_in(edit self, selection: Selection) {
+  var best = @guessed_in_order(selection)
+  if best.size < selection.tos.size {
     stayed = Set.of(best.map(((from, _)) => from))
-    unfollowed = @paired_in(gap, from => stayed.has(from) or not @is_followed(from))
-    for lines in [unfollowed, @paired_in(gap, _ => true), gap] {
+    unfollowed = @paired_in(selection, from => stayed.has(from) or not @is_followed(from))
+    for lines in [unfollowed, @paired_in(selection, _ => true), selection] {
       other = @most_in_order(lines)
       if other.size > best.size { best = other }
     }
@@ -108,17 +110,17 @@ fn Dealer.find_places_in(edit self, gap: Gap) {
   for (from, to) in best { @places.link(from, to) }
 }
 
-// Returns the lines of a gap that belong to the guess's chosen pairs.
-fn Dealer.paired_in(self, gap: Gap, is_chosen: fn(Size) -> Bool) -> Gap {
-  Gap {
-    froms: gap.froms.filter(from => @guess.forward.has(from) and is_chosen(from)),
-    tos: gap.tos.filter(to => @guess.old_of(to) is some(from) and is_chosen(from)),
+// Returns the selected lines that belong to the guess's chosen pairs.
+fn Dealer.paired_in(self, selection: Selection, is_chosen: fn(Size) -> Bool) -> Selection {
+  Selection {
+    froms: selection.froms.filter(from => @guess.forward.has(from) and is_chosen(from)),
+    tos: selection.tos.filter(to => @guess.old_of(to) is some(from) and is_chosen(from)),
   }
 }
 
-fn Dealer.guessed_in_order(self, gap: Gap) -> List<(Size, Size)> {
-  tos = Set.of(gap.tos)
-  pairs = gap.froms
+fn Dealer.guessed_in_order(self, selection: Selection) -> List<(Size, Size)> {
+  tos = Set.of(selection.tos)
+  pairs = selection.froms
     .filter_map(from => @guess.new_of(from).map(to => (from, to)))
     .filter(((_, to)) => tos.has(to))
   var found = List<(Size, Size)>()
@@ -129,11 +131,12 @@ fn Dealer.guessed_in_order(self, gap: Gap) -> List<(Size, Size)> {
   found
 }
 
-fn Dealer.most_in_order(self, gap: Gap) -> List<(Size, Size)> {
-  wanted = gap.tos.map(to => @wanted_by(to) else panic("a gap has only paired lines there"))
-  diff.items(gap.froms.map(from => @here.signatures[from]), wanted).filter_map(change => {
+fn Dealer.most_in_order(self, selection: Selection) -> List<(Size, Size)> {
+  wanted =
+    selection.tos.map(to => @wanted_by(to) else panic("only paired lines are selected there"))
+  diff.items(selection.froms.map(from => @here.signatures[from]), wanted).filter_map(change => {
     :same(from, to) = change else return none
-    (gap.froms[from], gap.tos[to])
+    (selection.froms[from], selection.tos[to])
   })
 }
 

@@ -1,7 +1,7 @@
 // Tries the rules in NOTES.md on workbooks that a simulated colleague has edited.
 import random
 import ./address { Axis }
-import ./colleague { Labels, Step }
+import ./colleague { Labeling, Step }
 import ./departments { Event }
 import ./grids { report_on }
 import ./trials { Style, Trial, deletions, every_step, fills, insertions, name_of, seeds, shifts }
@@ -13,7 +13,7 @@ test "no formula is called changed after insertions and moves, even with no labe
   // In seed 3701, one passes its double and a range's blank end, and nothing else.
   seed = if each(true, false) { each(0..seeds) } else { 3701 }
   (style, has_doubles) = (each(Style.all), each(false, true))
-  labels = if has_doubles { Labels.repeated } else { each(Labels.all) }
+  labels = if has_doubles { Labeling.repeated } else { each(Labeling.all) }
   trial = if has_doubles {
     Trial.moving_a_double(seed, style, each(Axis.all))
   } else {
@@ -37,7 +37,9 @@ test "no formula is called changed after insertions and moves, even with no labe
 }
 
 test "nothing is called changed after rows are copied" {
-  expect Trial(each(0..seeds), each(Style.all), each(Labels.all), [:copy_row]).changes().is_empty()
+  expect Trial(each(0..seeds), each(Style.all), each(Labeling.all), [:copy_row])
+    .changes()
+    .is_empty()
 }
 
 test "nothing is called changed after a cell is cut and pasted" {
@@ -83,7 +85,7 @@ test "each retyped number and overwritten formula is reported as that" {
 }
 
 test "a range that was resized over old lines is called changed, and no other formula is" {
-  trial = Trial(each(0..seeds), each(Style.all), :unique, insertions + [:drag, :drag])
+  trial = Trial(each(0..seeds), each(Style.all), :unique, insertions + [:resize, :resize])
   changes = trial.changes()
   for spot in trial.before.formula_spots() {
     (was, now) = (trial.before.terms_at(spot)[0], trial.after.terms_at(spot)[0])
@@ -99,10 +101,10 @@ test "a range that was resized over old lines is called changed, and no other fo
 
 test "a sum with a new row just outside its range is flagged" {
   (labels, steps) = match each(0..4) {
-    0 => (Labels.unique, shifts + deletions + [:insert(:rows), :insert(:rows), :fill(:rows)])
-    1 => (Labels.repeated, shifts)
-    2 => (Labels.missing, shifts)
-    else => (each(Labels.all), insertions + [:copy_row])
+    0 => (Labeling.unique, shifts + deletions + [:insert(:rows), :insert(:rows), :fill(:rows)])
+    1 => (Labeling.repeated, shifts)
+    2 => (Labeling.missing, shifts)
+    else => (each(Labeling.all), insertions + [:copy_row])
   }
 
   trial = Trial(each(0..seeds), each(Style.all), labels, steps)
@@ -112,7 +114,7 @@ test "a sum with a new row just outside its range is flagged" {
 test "a total that no finding reaches comes to the same, whatever was done" {
   set_time_limit(120s)
   var rng = random.new(each(0..seeds))
-  var book = trials.draw(edit rng, each(Style.all), each(Labels.all))
+  var book = trials.draw(edit rng, each(Style.all), each(Labeling.all))
   for _ in 0..rng.below(4) { book.add_positional_formula(edit rng) }
   expect_safe_totals_to_agree(Trial.editing(edit rng, book, every_step))
 }
@@ -162,7 +164,7 @@ test "the report prints every finding, and every concern about a range" {
 }
 
 test "a copy has no findings against itself, however alike its lines are" {
-  trial = Trial(each(0..seeds), each(Style.all), each(Labels.all), every_step)
+  trial = Trial(each(0..seeds), each(Style.all), each(Labeling.all), every_step)
   book = trial.copies.after
   expect report_on(Copies(book, book)) == "0 findings. 0 formulas only followed moved cells.\n"
 }

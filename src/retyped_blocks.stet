@@ -14,7 +14,7 @@ const other_ends_cost = 5
 const other_ranges_cost = 1
 
 // Lines that could be paired by position: `count` of them, from these indexes on.
-data Gap { old_start: Size, new_start: Size, count: Size }
+data Block { old_start: Size, new_start: Size, count: Size }
 
 // Pairs lines by position wherever their labels allow it, and that explains them at least as
 // simply.
@@ -30,45 +30,48 @@ pub fn prefer_edits(before: [Profile], after: [Profile], edit pairs: Pairing<Siz
   }
 
   anchors.push((before.size, after.size))
-  var gaps = List<(Gap, Int)>()  // each with what it would save
+  var blocks = List<(Block, Int)>()  // each with what it would save
   for index in 1..anchors.size {
     (old_start, new_start) = (anchors[index - 1].0 + 1, anchors[index - 1].1 + 1)
-    gap = Gap { old_start, new_start, count: anchors[index].0 - old_start }
-    if gap.count == 0 or anchors[index].1 - new_start != gap.count { continue }
-    cost = cost_by_position(before, after, gap) else continue
-    gaps.push((gap, cost_as_paired(before, after, gap, pairs, moved) - cost))
+    block = Block { old_start, new_start, count: anchors[index].0 - old_start }
+    if block.count == 0 or anchors[index].1 - new_start != block.count { continue }
+    cost = cost_by_position(before, after, block) else continue
+    blocks.push((block, cost_as_paired(before, after, block, pairs, moved) - cost))
   }
 
-  drop_poor_bargains(before, after, pairs, edit gaps)
-  for (gap, _) in gaps {
-    for offset in 0..gap.count { pairs.relink(gap.old_start + offset, gap.new_start + offset) }
+  drop_poor_bargains(before, after, pairs, edit blocks)
+  for (block, _) in blocks {
+    for offset in 0..block.count {
+      pairs.relink(block.old_start + offset, block.new_start + offset)
+    }
   }
 }
 
-// A gap has to save enough to pay for the lines elsewhere that it leaves without a partner.
-// Dropping one gap can strand the partners of another.
+// A block has to save enough to pay for the lines elsewhere that it leaves without a partner.
+// Dropping one block can strand the partners of another.
 fn drop_poor_bargains(
   before: [Profile],
   after: [Profile],
   pairs: Pairing<Size>,
-  edit gaps: List<(Gap, Int)>,
+  edit blocks: List<(Block, Int)>,
 ) {
   loop {
-    var old_in_gap = List.filled(before.size, false), new_in_gap = List.filled(after.size, false)
-    for (gap, _) in gaps {
-      old_in_gap[gap.old_start..gap.old_start + gap.count].fill(true)
-      new_in_gap[gap.new_start..gap.new_start + gap.count].fill(true)
+    var old_in_block = List.filled(before.size, false)
+    var new_in_block = List.filled(after.size, false)
+    for (block, _) in blocks {
+      old_in_block[block.old_start..block.old_start + block.count].fill(true)
+      new_in_block[block.new_start..block.new_start + block.count].fill(true)
     }
 
-    count = gaps.size
-    gaps.retain(((gap, saving)) => {
+    count = blocks.size
+    blocks.retain(((block, saving)) => {
       var cost = 0
-      for offset in 0..gap.count {
-        if pairs.new_of(Size(gap.old_start + offset)) is some(to) and not new_in_gap[to] {
+      for offset in 0..block.count {
+        if pairs.new_of(Size(block.old_start + offset)) is some(to) and not new_in_block[to] {
           cost += cost_alone(after[to])
         }
 
-        if pairs.old_of(Size(gap.new_start + offset)) is some(from) and not old_in_gap[from] {
+        if pairs.old_of(Size(block.new_start + offset)) is some(from) and not old_in_block[from] {
           cost += cost_alone(before[from])
         }
       }
@@ -76,7 +79,7 @@ fn drop_poor_bargains(
       if cost == 0 { saving >= 0 } else { saving > cost + other_ranges_cost }
     })
 
-    if gaps.size == count { return }
+    if blocks.size == count { return }
   }
 }
 
@@ -91,10 +94,10 @@ fn edit_cost(before: Profile, after: Profile) -> Int {
 }
 
 // Returns none if the labels don't line up.
-fn cost_by_position(before: [Profile], after: [Profile], gap: Gap) -> Int? {
+fn cost_by_position(before: [Profile], after: [Profile], block: Block) -> Int? {
   var cost = 0
-  for offset in 0..gap.count {
-    (line, other) = (before[gap.old_start + offset], after[gap.new_start + offset])
+  for offset in 0..block.count {
+    (line, other) = (before[block.old_start + offset], after[block.new_start + offset])
     if line.wording != other.wording { return none }
     cost += edit_cost(line, other)
   }
@@ -105,13 +108,13 @@ fn cost_by_position(before: [Profile], after: [Profile], gap: Gap) -> Int? {
 fn cost_as_paired(
   before: [Profile],
   after: [Profile],
-  gap: Gap,
+  block: Block,
   pairs: Pairing<Size>,
   moved: Set<Int>,
 ) -> Int {
   var cost = 0
-  for offset in 0..gap.count {
-    (from, to) = (Size(gap.old_start + offset), Size(gap.new_start + offset))
+  for offset in 0..block.count {
+    (from, to) = (Size(block.old_start + offset), Size(block.new_start + offset))
     if pairs.new_of(from) is some(partner) {
       cost += edit_cost(before[from], after[partner])
       if moved.has(from) { cost += move_cost }

@@ -3,7 +3,7 @@
 import random { Rng }
 import ./address { Axis }
 import ./budget_parts { Budget }
-import ./colleague { Labels, Spot, Step, Term, any_number }
+import ./colleague { Labeling, Spot, Step, Term, any_number }
 import ./trials { Trial, insertions, seeds }
 
 fn Budget.add_labeled(edit self, axis: Axis, sheet: Int = 0) -> Int {
@@ -131,7 +131,7 @@ test "a new row is flagged, and changes no formula, even if only the renamed mon
   set_time_limit(5m)
   var rng = random.new(each(0..seeds))
   var budget = budget_in_sections(edit rng, has_labeled_sums: rng.below(2) == 0)
-  budget.book.labels = [Labels.repeated, Labels.missing][rng.below(2)]
+  budget.book.labels = [Labeling.repeated, Labeling.missing][rng.below(2)]
   for item in copy budget.items {
     _ = budget.book.cells.swap_remove(budget.label_of(:rows, item))
     budget.book.add_label(edit rng, budget.label_of(:rows, item), item)

@@ -17,9 +17,9 @@ pub fn feature_of(cell: Cell) -> Feature {
 }
 
 // A count of cells: those on a sheet, or those that two sheets share.
-data Tally { texts: Int = 0, numbers: Int = 0, formulas: Int = 0 }
+data CellCounts { texts: Int = 0, numbers: Int = 0, formulas: Int = 0 }
 
-fn Tally.add(edit self, kind: Kind, count: Int) {
+fn CellCounts.add(edit self, kind: Kind, count: Int) {
   match kind {
     :text => @texts += count
     :number => @numbers += count
@@ -27,34 +27,36 @@ fn Tally.add(edit self, kind: Kind, count: Int) {
   }
 }
 
-fn Tally.values(self) -> Int { @texts + @numbers }
-fn Tally.cells(self) -> Int { @values() + @formulas }
+fn CellCounts.values(self) -> Int { @texts + @numbers }
+fn CellCounts.cells(self) -> Int { @values() + @formulas }
 
 // Sharing a word such as "Total" isn't enough. They share half of their cells, or most labels.
-fn are_alike(before: Tally, after: Tally, shared: Tally) -> Bool {
+fn are_alike(before: CellCounts, after: CellCounts, shared: CellCounts) -> Bool {
   2 * shared.cells() >= max(before.cells(), after.cells())
     or 2 * shared.texts > max(before.texts, after.texts)
 }
 
 // Whether a new sheet holds more than half of an old one's texts and numbers, whatever else it has.
-fn holds_most(before: Tally, shared: Tally) -> Bool { 2 * shared.values() > before.values() }
+fn holds_most(before: CellCounts, shared: CellCounts) -> Bool {
+  2 * shared.values() > before.values()
+}
 
-fn could_be_renamed(before: Tally, after: Tally, shared: Tally) -> Bool {
+fn could_be_renamed(before: CellCounts, after: CellCounts, shared: CellCounts) -> Bool {
   are_alike(before, after, shared) or holds_most(before, shared)
 }
 
 // The sheets whose names are in just one copy, in order.
-data Strays { sheets: List<Size>, profiles: List<Profile>, tallies: List<Tally> }
+data Strays { sheets: List<Size>, profiles: List<Profile>, counts: List<CellCounts> }
 
 fn Strays.new(book: Workbook, take sheets: List<Size>) -> Strays {
   profiles = sheets.map(sheet => Profile(book.cells_on(sheet).map(feature_of)))
-  tallies = profiles.map(each => Tally {
+  counts = profiles.map(each => CellCounts {
     texts: each.count(:text),
     numbers: each.count(:number),
     formulas: each.formulas,
   })
 
-  Strays { sheets, profiles, tallies }
+  Strays { sheets, profiles, counts }
 }
 
 // Returns those from one sheet of the workbook to another.
@@ -194,7 +196,7 @@ fn Sheets.is_only_pasted(self, from: Size, to: Size) -> Bool {
 // Adds the renames that show in what the sheets hold.
 fn Sheets.with_the_rest(self, take renames: Pairing<Size>) -> Pairing<Size> {
   for from, to in matching.match_lines(@olds.profiles, @news.profiles, renames).forward {
-    if could_be_renamed(@olds.tallies[from], @news.tallies[to], @shared(from, to)) {
+    if could_be_renamed(@olds.counts[from], @news.counts[to], @shared(from, to)) {
       renames.link_if_free(from, to)
     }
   }
@@ -212,16 +214,16 @@ fn Sheets.with_the_rest(self, take renames: Pairing<Size>) -> Pairing<Size> {
 fn Sheets.best_holder(self, from: Size, sheets: [Size]) -> Size? {
   holders = sheets
     .map(to => (to, @shared(from, to)))
-    .filter(((_, shared)) => holds_most(@olds.tallies[from], shared))
+    .filter(((_, shared)) => holds_most(@olds.counts[from], shared))
   (try holders.min_by(((_, shared)) => -shared.cells())).0
 }
 
 fn Sheets.are_alike(self, from: Size, to: Size) -> Bool {
-  are_alike(@olds.tallies[from], @news.tallies[to], @shared(from, to))
+  are_alike(@olds.counts[from], @news.counts[to], @shared(from, to))
 }
 
-fn Sheets.shared(self, from: Size, to: Size) -> Tally {
-  var shared = Tally {}
+fn Sheets.shared(self, from: Size, to: Size) -> CellCounts {
+  var shared = CellCounts {}
   @olds.profiles[from].each_shared(@news.profiles[to], feature => shared.add(feature.kind, 1))
   shared
 }
@@ -229,16 +231,16 @@ fn Sheets.shared(self, from: Size, to: Size) -> Tally {
 // Returns the sheets that share enough with an old one to be it, apart from the guess.
 fn Sheets.rivals(self, from: Size) -> List<Size> {
   (was, features, guessed) =
-    (@olds.tallies[from], @olds.profiles[from].features, @guess.new_of(from))
+    (@olds.counts[from], @olds.profiles[from].features, @guess.new_of(from))
 
   // If all of them together don't share enough, there's no need to try each.
-  var at_most = Tally {}
+  var at_most = CellCounts {}
   for feature in features {
     if @holdings_of(feature).any(each => each.holder != guessed) { at_most.add(feature.kind, 1) }
   }
 
-  if not could_be_renamed(was, Tally {}, at_most) { return [] }
-  var shared = List.filled(@news.sheets.size, Tally {})
+  if not could_be_renamed(was, CellCounts {}, at_most) { return [] }
+  var shared = List.filled(@news.sheets.size, CellCounts {})
   for equal in features.chunks_by(feature => feature.hash) {
     for Holding { holder, count, .. } in @holdings_of(equal[0]) {
       shared[holder].add(equal[0].kind, min(count, equal.size))
@@ -247,7 +249,7 @@ fn Sheets.rivals(self, from: Size) -> List<Size> {
 
   List
     .filled_by(shared.size, to => Size(to))
-    .filter(to => to != guessed and could_be_renamed(was, @news.tallies[to], shared[to]))
+    .filter(to => to != guessed and could_be_renamed(was, @news.counts[to], shared[to]))
 }
 
 fn Sheets.holdings_of(self, feature: Feature) -> [Holding] {

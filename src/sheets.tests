@@ -1,7 +1,7 @@
 // Renames a sheet that the simulated colleague has edited. Its findings have to be those that it
 // would get under its old name.
 import random { Rng }
-import ./colleague { Book, Labels, Value }
+import ./colleague { Book, Labeling, Value }
 import ./grids { copies_of, copies_of_listings, report_on }
 import ./trials { Style, every_step, seeds }
 
@@ -54,7 +54,7 @@ const notes = "[Notes]\nA1 Checked\n"
 test "a renamed sheet that has kept most of its texts and numbers gets the same findings" {
   set_time_limit(120s)
   var rng = random.new(each(0..seeds))
-  before = trials.draw(edit rng, each(Style.all), Labels.all[rng.below(3)])
+  before = trials.draw(edit rng, each(Style.all), Labeling.all[rng.below(3)])
   (after, rows) = (edited(edit rng, before), rng.below(120))
   if not has_kept_most(before, after) { return }
 
@@ -103,7 +103,7 @@ fn is_still_read(before: Book, after: Book) -> Bool {
 test "a renamed sheet that others still read gets the same findings, whatever copies were kept" {
   set_time_limit(120s)
   var rng = random.new(each(0..seeds))
-  before = trials.draw(edit rng, :budget, Labels.all[rng.below(3)])
+  before = trials.draw(edit rng, :budget, Labeling.all[rng.below(3)])
   after = edited(edit rng, before)
   if not has_kept_most(before, after) or not is_still_read(before, after) { return }
 

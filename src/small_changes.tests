@@ -1,4 +1,4 @@
-import ./colleague { Labels }
+import ./colleague { Labeling }
 import ./grids { amount_lines, report_of, report_on }
 import ./report
 import ./trials { Style, Trial, every_step, seeds }
@@ -129,7 +129,7 @@ test "a report only loses its small changes, and counts each of them" {
   set_time_limit(120s)
   seed = each(0..seeds)
   steps = every_step + [:retype, :retype, :retype, :retype, :retype, :retype]
-  copies = Trial(seed, each(Style.all), Labels.all[seed % 3], steps, max_steps: 10).copies
+  copies = Trial(seed, each(Style.all), Labeling.all[seed % 3], steps, max_steps: 10).copies
   full = unnumbered(report_on(copies))
   for limit in [0, 2, 1_000_000] {
     written = report.write(copies, [], ignore_below: parse_limit("{limit}"))

@@ -2,7 +2,7 @@
 import random { Rng }
 import ./address { Axis }
 import ./budgets
-import ./colleague { Book, Labels, Spot, Step, Term, Value }
+import ./colleague { Book, Labeling, Spot, Step, Term, Value }
 import ./edits { Change, Copies }
 import ./grids { copies_of_listings }
 import ./warnings { Warning }
@@ -19,13 +19,13 @@ pub const deletions: List<Step> = [:delete(:rows), :delete(:columns)]
 pub const every_step: List<Step> = shifts
   + deletions
   + fills
-  + [:copy_row, :cut_and_paste, :retype, :overwrite, :rewrite, :drag, :clear]
+  + [:copy_row, :cut_and_paste, :retype, :overwrite, :rewrite, :resize, :clear]
 
 pub type Style = scattered | budget
 
 pub data Trial { before: Book, after: Book, copies: Copies }
 
-pub fn draw(edit rng: Rng, style: Style, labels: Labels) -> Book {
+pub fn draw(edit rng: Rng, style: Style, labels: Labeling) -> Book {
   if style is :budget { budgets.draw(edit rng, labels) } else { Book.scattered(edit rng, labels) }
 }
 
@@ -37,7 +37,7 @@ pub fn Trial.of(take before: Book, take after: Book) -> Trial {
 pub fn Trial.new(
   seed: Int,
   style: Style,
-  labels: Labels,
+  labels: Labeling,
   steps: [Step],
   max_steps: Int = 6,
 ) -> Trial {
@@ -100,7 +100,7 @@ fn Trial.warnings_at(self, name: Str) -> List<Warning> {
   panic("no such cell")
 }
 
-// What should be called changed, unless formulas were rewritten, dragged or pasted.
+// What should be called changed, unless formulas were rewritten, resized or pasted.
 pub fn Trial.real_changes(self) -> Map<Text, Change> {
   var changes = Map<Text, Change>()
   for spot, was in @before.cells {

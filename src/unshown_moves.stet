@@ -95,7 +95,7 @@ fn Alignment.shows_in_inputs(
     <= unmoved.count_changed_texts(before, after, old_cells, new_cells)
   axes.any(axis => {
     (guess, across) = (@paired_lines(sheet, axis), unmoved.paired_lines(sheet, axis.other()))
-    labels = label_repairs.Labels(old_cells, new_cells, axis, across.pairing)
+    labels = label_repairs.LineLabels(old_cells, new_cells, axis, across.pairing)
     if not guess.before.used.all(line => labels.agree(line, line)) { return true }
     displaced = Displaced(old_cells, after, sheet, guess)
     if displaced.shows_move(:texts, across) { return true }

@@ -578,7 +578,7 @@ fn Alignment.profiles(
     // A cell in an inserted or deleted column says nothing about which row this is.
     across = @shared_name(version, cell.place.sheet, axis.other(), cell.place.line(axis.other()))
       else continue
-    feature = sheets.feature_of(cell)
+    feature = Feature.of(cell)
     hash = mix(feature.hash, across)
     line.push(Feature { ..feature, hash })
     if not cell.references().is_empty() {

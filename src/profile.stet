@@ -1,6 +1,8 @@
 // What a row or a column is recognized by. Features are hashes, and a collision can only make an
 // alignment worse, since cells are compared in full afterward.
 import splitmix
+import xxh
+import ./workbook { Cell }
 
 pub table Kind | weight: Int {
   text         | 10  // A label says more about which line this is than a few numbers do.
@@ -10,6 +12,19 @@ pub table Kind | weight: Int {
 }
 
 pub data Feature { kind: Kind, hash: u64 }
+
+// What a cell holds, wherever it is and wherever its references point.
+pub fn Feature.of(cell: Cell) -> Feature {
+  match cell.content {
+    :number(value) => Feature { kind: :number, hash: xxh.xxh64(value, 1) }
+    :text(text) => Feature { kind: :text, hash: xxh.xxh64(text, 2) }
+    :formula(parsed) => Feature { kind: :shape, hash: xxh.xxh64(parsed.shape, 3) }
+  }
+}
+
+// Long lists are sorted faster by an Int, and only 63 of a hash's bits fit in one that's not
+// negative. Whatever searches or merges such a list has to go by this too.
+pub fn sort_key(hash: u64) -> Int { Int(hash >> 1) }
 
 pub fn mix(hash: u64, more: u64) -> u64 { splitmix.mix(splitmix.mix(hash) +% more +% 1) }
 
@@ -23,7 +38,7 @@ pub data Readers {
 pub fn Readers.all(self) -> u64 { @ends +% @ranges }
 
 pub data Profile {
-  features: List<Feature>,  // sorted by hash
+  features: List<Feature>,  // in the order of `sort_key`
   content: u64,             // a hash of all the features
   wording: u64,             // a hash of the text alone, which is 0 if there's none
   formulas: Int,
@@ -32,7 +47,7 @@ pub data Profile {
 }
 
 pub fn Profile.new(take features: List<Feature>, readers: Readers = Readers {}) -> Profile {
-  features.sort_by_int(feature => Int(feature.hash >> 1))
+  features.sort_by_int(feature => sort_key(feature.hash))
   var content: u64 = 0, wording: u64 = 0
   for feature in features {
     content = content +% feature.hash
@@ -60,8 +75,8 @@ pub fn Profile.each_shared(self, other: Profile, visit: fn(Feature)) {
   var mine = 0, theirs = 0
   while @features.get(mine) is some(one) and other.features.get(theirs) is some(another) {
     if one.hash == another.hash { visit(one) }
-    if one.hash >> 1 <= another.hash >> 1 { mine += 1 }
-    if one.hash >> 1 >= another.hash >> 1 { theirs += 1 }
+    if sort_key(one.hash) <= sort_key(another.hash) { mine += 1 }
+    if sort_key(one.hash) >= sort_key(another.hash) { theirs += 1 }
   }
 }
 

@@ -1,20 +1,10 @@
 // Pairs the sheets of two copies: by name, and then the renamed ones by what they hold, and by
 // the formulas that followed them.
-import xxh
 import ./formula
 import ./matching
 import ./pairing { Pairing }
-import ./profile { Feature, Kind, Profile }
+import ./profile { Feature, Kind, Profile, sort_key }
 import ./workbook { Cell, Workbook }
-
-// What a cell holds, wherever it is and wherever its references point.
-pub fn feature_of(cell: Cell) -> Feature {
-  match cell.content {
-    :number(value) => Feature { kind: :number, hash: xxh.xxh64(value, 1) }
-    :text(text) => Feature { kind: :text, hash: xxh.xxh64(text, 2) }
-    :formula(parsed) => Feature { kind: :shape, hash: xxh.xxh64(parsed.shape, 3) }
-  }
-}
 
 // A count of cells: those on a sheet, or those that two sheets share.
 data CellCounts { texts: Int = 0, numbers: Int = 0, formulas: Int = 0 }
@@ -49,7 +39,7 @@ fn could_be_renamed(before: CellCounts, after: CellCounts, shared: CellCounts) -
 data Strays { sheets: List<Size>, profiles: List<Profile>, counts: List<CellCounts> }
 
 fn Strays.new(book: Workbook, take sheets: List<Size>) -> Strays {
-  profiles = sheets.map(sheet => Profile(book.cells_on(sheet).map(feature_of)))
+  profiles = sheets.map(sheet => Profile(book.cells_on(sheet).map(Feature.of)))
   counts = profiles.map(each => CellCounts {
     texts: each.count(:text),
     numbers: each.count(:number),
@@ -79,7 +69,7 @@ pub type Sheets {
   by_name: Pairing<Size>,
   olds: Strays,
   news: Strays,
-  holdings: List<Holding>,               // sorted by hash
+  holdings: List<Holding>,               // in the order of `sort_key`
   guess: Pairing<Size> = Pairing.new(),  // the renames, going just by what the sheets hold
 }
 
@@ -104,7 +94,7 @@ pub fn Sheets.new(before: Workbook, after: Workbook) -> Sheets {
     }
   }
 
-  holdings.sort_by_int(holding => Int(holding.hash >> 1))
+  holdings.sort_by_int(holding => sort_key(holding.hash))
   var sheets = Sheets { by_name, olds: Strays(before, gone), news, holdings }
   sheets.guess = sheets.with_the_rest(Pairing())
   sheets
@@ -253,6 +243,7 @@ fn Sheets.rivals(self, from: Size) -> List<Size> {
 }
 
 fn Sheets.holdings_of(self, feature: Feature) -> [Holding] {
-  start = @holdings.partition_point(each => each.hash >> 1 < feature.hash >> 1)
-  @holdings[start..@holdings.partition_point(each => each.hash >> 1 <= feature.hash >> 1)]
+  key = sort_key(feature.hash)
+  start = @holdings.partition_point(each => sort_key(each.hash) < key)
+  @holdings[start..@holdings.partition_point(each => sort_key(each.hash) <= key)]
 }

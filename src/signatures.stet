@@ -1,8 +1,7 @@
 // Finds the lines of one copy that are identical: they have the same labels and numbers, and the
 // same formulas over their own line or over the same other cells.
 import ./address { Area, Axis, Line }
-import ./profile { mix }
-import ./sheets
+import ./profile { Feature, mix }
 import ./workbook { Cell }
 
 // Returns a hash for each of a sheet's lines that hold something. Identical lines share theirs.
@@ -36,7 +35,7 @@ pub fn of_lines(cells: [Cell], axis: Axis, lines: [Line]) -> List<u64> {
 
 // What a cell holds, and how far along its line it is.
 fn looks_of(cell: Cell, axis: Axis) -> u64 {
-  mix(sheets.feature_of(cell).hash, u64(cell.place.line(axis.other())))
+  mix(Feature.of(cell).hash, u64(cell.place.line(axis.other())))
 }
 
 fn hash_of(area: Area, axis: Axis, own: Line?) -> u64 {

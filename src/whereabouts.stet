@@ -2,7 +2,7 @@
 // all of its texts are.
 import ./address { Place, Shift }
 import ./alignment { Alignment }
-import ./sheets
+import ./profile { Feature }
 import ./tables { Table, tables_of }
 import ./workbook { Cell, Workbook }
 
@@ -155,7 +155,7 @@ fn Finder.free_partner(self, from: Size) -> Size? {
   if @is_taken[to] { none } else { to }
 }
 
-fn content_of(cell: Cell) -> u64 { sheets.feature_of(cell).hash }
+fn content_of(cell: Cell) -> u64 { Feature.of(cell).hash }
 
 // Returns the new cells that aren't taken, by their content and from the last to the first. Numbers
 // often match by chance, so only the added ones count.

@@ -5,30 +5,31 @@ import ./address { Axis, Line, Place, Shift }
 import ./alignment { Alignment, Version, max_rounds }
 import ./drags { Drag, Drags }
 import ./edits { Copies }
+import ./passes
 import ./whereabouts { Sheet, Whereabouts }
 
 // How many choices of tables are tried on one sheet.
 const max_choices = 3
 
-// Returns the alignment that takes the dragged tables for that, or none if there aren't any.
-pub fn align_dragged(copies: Copies) -> Alignment? {
-  claim if result is some(alignment) { alignment.covers(copies.after, :rows) }
+// Returns the copies as they're aligned with their dragged tables, or none if there aren't any.
+pub fn align_dragged(copies: Copies) -> Copies? {
+  claim if result is some(dragged) { dragged.covers_rows() }
 
   var searches =
     copies.alignment.sheets.forward.filter_map((sheet, _) => Search.start(copies, sheet))
   for _ in 0..max_rounds {
     searches.retain(search => not search.chosen.is_empty())
     if searches.is_empty() { break }
-    alignment = copies.align_with(Drags(searches.map(search => search.drags())))
+    dragged = passes.align_with_drags(copies, Drags(searches.map(search => search.drags())))
     var is_settled = true
     for edit search in searches {
-      refused = search.refused_by(copies, alignment)
+      refused = search.refused_by(dragged)
       if refused.is_empty() { continue }
       search.choose_without(refused)
       is_settled = false
     }
 
-    if is_settled { return alignment }
+    if is_settled { return dragged }
   }
 
   none
@@ -190,7 +191,8 @@ fn Search.lost_mover(self) -> Size? {
 
 // Returns the chosen tables that weren't dragged after all, going by an alignment that takes them
 // to have been.
-fn Search.refused_by(self, copies: Copies, alignment: Alignment) -> List<Size> {
+fn Search.refused_by(self, copies: Copies) -> List<Size> {
+  alignment = copies.alignment
   var landed = Map<Place, Size>()
   for table in @chosen {
     drag = @drag(table)

@@ -1,9 +1,10 @@
 import ./grids { copies_of, report_on }
+import ./passes
 import ./tables
 
 // The report, if the table at one cell is taken to have been dragged to an area.
 fn report_with_drag(before: Str, after: Str, cell: Str, landing: Str, total: Str? = none) -> Text {
-  var copies = copies_of(before, after)
+  copies = copies_of(before, after)
   (place, to) = (address.parse_place(cell, 0), address.parse_area(landing, 0))
   table = copy tables.tables_of(copies.before.cells_on(0))
       .first_where(each => each.area.top_left() == place)
@@ -11,8 +12,7 @@ fn report_with_drag(before: Str, after: Str, cell: Str, landing: Str, total: Str
   places = table.cells.map(id => copies.before.cells[id].place)
   corner = (to else panic("that's no area")).top_left()
   drag = Drag(table.area, Shift.between(table.area.top_left(), corner), 0, places)
-  copies.alignment = copies.align_with(Drags([[drag]]))
-  report_on(copies, total, with_amounts: true)
+  report_on(passes.align_with_drags(copies, Drags([[drag]])), total, with_amounts: true)
 }
 
 const costs = "x|5; y|6; ; a|1; b|2; t|=SUM(B4:B5)"

@@ -1,63 +1,12 @@
 // Compares each cell with its partner.
-import ./alignment { Alignment, Version, max_rounds }
-import ./drag_search
-import ./drags { Drags }
-import ./pastes
-import ./renamed_lines
+import ./alignment { Alignment, Version }
 import ./workbook { Cell, Workbook }
 
-pub data Copies { before: Workbook, after: Workbook, alignment: Alignment }
+// The workbooks are shared, so trying another alignment of them doesn't copy their cells.
+pub data Copies { before: Frozen<Workbook>, after: Frozen<Workbook>, alignment: Alignment }
 
-pub fn Copies.new(take before: Workbook, take after: Workbook) -> Copies {
-  // The edge rule goes by the rows that the alignment knows of, so it has to know of them all.
-  claim result.alignment.covers(result.after, :rows)
-
-  alignment = Alignment(before, after)
-  var copies = Copies.with_pastes(before, after, alignment)
-  if drag_search.align_dragged(copies) is some(better) { copies.alignment = better }
-  copies
-}
-
-// Adds the pastes and the renames to an alignment of whole rows and columns.
-fn Copies.with_pastes(
-  take before: Workbook,
-  take after: Workbook,
-  take alignment: Alignment,
-) -> Copies {
-  claim if (old alignment).covers(old after, :rows) { result.alignment.covers(result.after, :rows) }
-  claim identical(result.after, old after)
-
-  pastes.add_pastes(before, after, edit alignment)
-  var copies = Copies { before, after, alignment }
-  renamed_lines.pair_renamed(edit copies)
-
-  // A paste that was edited is the weakest evidence, so it mustn't come before a rename. One paste
-  // may clear the place that another landed on.
-  for _ in 0..max_rounds {
-    if not pastes.add_edited_pastes(copies.before, copies.after, edit copies.alignment) { break }
-    renamed_lines.pair_renamed(edit copies)
-  }
-
-  copies
-}
-
-// Compares the copies again, with some tables taken for dragged. The rest is aligned without them.
-pub fn Copies.align_with(self, take drags: Drags) -> Alignment {
-  claim result.covers(@after, :rows)
-
-  (before, after) = (drags.lifted(@before, :before), drags.lifted(@after, :after))
-  by_lines = Alignment.of_lifted(before, after, @alignment.sheets, drags)
-  var alignment = Copies.with_pastes(before, after, by_lines).alignment
-  alignment.put_back(@before, @after, drags)
-
-  // A paste may have taken a table's cells, or taken others into it.
-  pastes.add_pastes(@before, @after, edit alignment)
-  for _ in 0..max_rounds {
-    if not pastes.add_edited_pastes(@before, @after, edit alignment) { break }
-  }
-
-  alignment
-}
+// The edge rule goes by the rows that the alignment knows of, so it has to know of them all.
+pub spec fn Copies.covers_rows(self) -> Bool { @alignment.covers(@after, :rows) }
 
 // Return the id of a cell's partner, or none if that place is blank or gone.
 pub fn Copies.old_id(self, new_id: Size) -> Size? {

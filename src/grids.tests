@@ -5,6 +5,7 @@ import ./edits { Copies }
 import ./layout
 import ./listing
 import ./names { Names }
+import ./passes
 import ./report
 import ./small_changes
 import ./totals
@@ -32,7 +33,7 @@ pub fn listing_of(grid: Str) -> Text {
 pub fn book(grid: Str) -> Workbook { listing.read(listing_of(grid)) }
 
 pub fn copies_of_listings(before: Str, after: Str) -> Copies {
-  Copies(listing.read(before), listing.read(after))
+  passes.align(listing.read(before), listing.read(after))
 }
 
 pub fn copies_of(before: Str, after: Str) -> Copies {

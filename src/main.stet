@@ -5,9 +5,9 @@ import cli
 import io
 import system
 import ./decimals { Number }
-import ./edits { Copies }
 import ./listing
 import ./names { Names }
+import ./passes
 import ./report
 import ./small_changes
 import ./totals
@@ -47,7 +47,7 @@ fn read_limit(amount: Str) -> Number {
 // Returns whether anything was found.
 fn run(options: Options) -> Bool {
   ignore_below = options.ignore_below.map(amount => read_limit(amount))
-  copies = Copies(read_workbook(options.before), read_workbook(options.after))
+  copies = passes.align(read_workbook(options.before), read_workbook(options.after))
   named_totals = options.total_names.flat_map(name => {
     found = totals.find(copies, name) catch e {
       was = Names(copies.before).area(e.old_area)

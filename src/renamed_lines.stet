@@ -13,9 +13,7 @@ import ./warnings
 import ./workbook { Cell }
 
 pub fn pair_renamed(edit copies: Copies) {
-  claim if (old copies).alignment.covers((old copies).after, :rows) {
-    copies.alignment.covers(copies.after, :rows)
-  }
+  claim if (old copies).covers_rows() { copies.covers_rows() }
 
   // A renamed column may have the formula that shows a renamed row, and the other way around.
   for _ in 0..alignment.max_rounds {

@@ -4,6 +4,7 @@ import ./address { Axis }
 import ./colleague { Labeling, Step }
 import ./departments { Event }
 import ./grids { report_on }
+import ./passes
 import ./trials { Style, Trial, deletions, every_step, fills, insertions, name_of, seeds, shifts }
 
 test "no formula is called changed after insertions and moves, even with no labels to go by" {
@@ -166,7 +167,8 @@ test "the report prints every finding, and every concern about a range" {
 test "a copy has no findings against itself, however alike its lines are" {
   trial = Trial(each(0..seeds), each(Style.all), each(Labeling.all), every_step)
   book = trial.copies.after
-  expect report_on(Copies(book, book)) == "0 findings. 0 formulas only followed moved cells.\n"
+  expect report_on(passes.align(book, book))
+    == "0 findings. 0 formulas only followed moved cells.\n"
 }
 
 test "identical lines neither explain an edit away nor make one up" {

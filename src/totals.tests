@@ -1,4 +1,5 @@
 import ./grids { book, copies_of }
+import ./passes
 
 fn found(name: Str) -> Text {
   grid = "[Costs]; |Q1|Year|Total; a|1|2|3; Total:|4|5|6|ok; [Ann's]; Net!|7; Total|8"
@@ -25,7 +26,7 @@ table Sample | source: Str {
 test "all that a name fits is shown, whatever else it fits" (sheets: [[[Sample; 3]; 3]; 2]) {
   grids = sheets.map(rows => rows.map(row => row.map(cell => cell.source).join("|")).join(";"))
   drawn = book("[A]; {grids[0]}; [B]; {grids[1]}")
-  shown = find(Copies(drawn, drawn), "B2").flat_map(total => total.ids)
+  shown = find(passes.align(drawn, drawn), "B2").flat_map(total => total.ids)
   for id, cell in drawn.cells {
     here = cell.place
     labels = drawn.cells_on(here.sheet).filter(each => each.source == "B2").map(each => each.place)

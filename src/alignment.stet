@@ -1,6 +1,13 @@
 // Aligns the rows and columns of two copies. Rows are easier to recognize once columns are paired,
 // and the other way around, so this goes back and forth until neither changes.
-part dragged_cells, followed_sheets, kept_labels, unshown_moves, label_order, look_alikes, ties
+part dragged_cells
+part followed_sheets
+part formula_fates
+part kept_labels
+part label_order
+part look_alikes
+part ties
+part unshown_moves
 
 import ./address { Area, Axis, Line, Place, Span }
 import ./drags { Drags }

@@ -24,7 +24,7 @@ fn Alignment.keep_labels(edit self, before: Workbook, after: Workbook, axis: Axi
     if not each.repair.fits(@paired_lines(each.sheet, axis).pairing) { continue }
     tries -= 1
     other = @repaired(before, after, axis, [each]) else continue
-    if other.changed_formulas(before, after).size <= @changed_formulas(before, after).size {
+    if other.listed_as_changed(before, after).size <= @listed_as_changed(before, after).size {
       self = other
       has_changed = true
     }
@@ -65,7 +65,7 @@ fn Alignment.repair_together(
   claim if (old self).covers(after, :rows) { @covers(after, :rows) }
 
   while @repaired(before, after, axis, repairs) is some(other) {
-    harmed = other.changed_formulas(before, after).difference(@changed_formulas(before, after))
+    harmed = other.listed_as_changed(before, after).difference(@listed_as_changed(before, after))
     if harmed.is_empty() {
       self = other
       return true
@@ -111,7 +111,7 @@ fn Alignment.repaired(
 
   // A line of formulas may have been moved just to match the lines that it reads.
   var readers = Set<(Size, Axis, Line)>()
-  for id in other.changed_formulas(before, after) {
+  for id in other.listed_as_changed(before, after) {
     cell = before.cells[id]
     is_reader = cell.areas().any(area => {
       @sheets.new_of(area.sheet) is some(sheet) and relinked.has((sheet, area.span(axis).first))
@@ -136,23 +136,4 @@ fn Alignment.repaired(
   })
 
   if is_simple { other } else { none }
-}
-
-// Returns the ids of the old cells that would be listed as changed logic, or as typed over.
-fn Alignment.changed_formulas(self, before: Workbook, after: Workbook) -> Set<Size> {
-  var changed = Set<Size>()
-  for id, cell in before.cells {
-    if not cell.has_logic() or @unchanged_partner(cell, after) is not none { continue }
-    if @new_place(cell.place) is some(place) and after.id_at(place) is not none {
-      _ = changed.add(id)
-    }
-  }
-
-  for cell in after.cells {
-    if not cell.has_logic() { continue }
-    id = before.id_at(@old_place(cell.place) else continue) else continue
-    if not before.cells[id].has_logic() { _ = changed.add(id) }
-  }
-
-  changed
 }

@@ -4,21 +4,16 @@
 part of alignment
 
 import diff
-import ./edges
 
 // What each part of a history costs, where a retyped cell costs 1.
 const move_cost = 2
 const upset_cost = 3
 
-// How much a pairing leaves to be explained.
-data Account {
-  changed: Int = 0,  // formulas
-  upset: Int = 0,    // those, and the ones with a range that has other old lines, or was extended
-  cost: Int = 0,     // This only has a meaning beside another pairing's.
-}
+// How much a pairing leaves to be explained. Its cost only has a meaning beside another's.
+data History { upsets: Upsets, cost: Int }
 
-fn Account.is_simpler_than(self, other: Account) -> Bool {
-  @changed <= other.changed and @upset < other.upset and @cost < other.cost
+fn History.is_simpler_than(self, other: History) -> Bool {
+  @upsets.changed <= other.upsets.changed and @upsets.all < other.upsets.all and @cost < other.cost
 }
 
 fn Alignment.try_label_order(edit self, before: Workbook, after: Workbook) {
@@ -26,9 +21,9 @@ fn Alignment.try_label_order(edit self, before: Workbook, after: Workbook) {
 
   var tries = max_tries(before, after)
   if tries <= min_tries { return }
-  var account = @account(before, after)
+  var history = @history(before, after)
   for axis in Axis.all {
-    if account.upset == 0 { return }
+    if history.upsets.all == 0 { return }
     sightings = @sightings(before, after, axis)
     for old_sheet, new_sheet in copy @sheets.forward {
       if tries <= 0 { return }
@@ -43,9 +38,9 @@ fn Alignment.try_label_order(edit self, before: Workbook, after: Workbook) {
       claims_inserted = in_order.pairing.backward.any((to, _) => not guess.pairing.backward.has(to))
       if has_kept_labels and claims_inserted { continue }
       @maps[(new_sheet, axis)] = in_order
-      other = @account(before, after)
-      if other.is_simpler_than(account) {
-        account = other
+      other = @history(before, after)
+      if other.is_simpler_than(history) {
+        history = other
       } else {
         @maps[(new_sheet, axis)] = guess
       }
@@ -69,31 +64,11 @@ fn Lines.in_label_order(self, axis: Axis) -> Pairing<Size> {
   @without_trades(axis, matching.match_lines(@olds, @news, known))
 }
 
-fn Alignment.account(self, before: Workbook, after: Workbook) -> Account {
-  var account = Account {}
-  for cell in before.cells {
-    if not cell.has_logic() { continue }
-    partner = @unchanged_partner(cell, after)
-    if partner is none { account.changed += 1 }
-    if not (partner is some(now) and @has_kept_lines(cell, now)) { account.upset += 1 }
-  }
-
-  account.cost = upset_cost * account.upset - @count_agreeing(before, after)
-  for _, map in @maps { account.cost += move_cost * map.moved.size }
-  account
-}
-
-// Whether each reference of an unchanged formula has the old lines that it had, and wasn't
-// extended.
-fn Alignment.has_kept_lines(self, was: Cell, now: Cell) -> Bool {
-  for (before, after) in @counterparts(was, now) {
-    for axis in Axis.all {
-      map = @lines(after.sheet, axis) else panic("the reference has followed its sheet")
-      (from, to) = (before.span(axis), after.span(axis))
-      drift = map.lost(from, to, 1) + map.gained(from, to, 1) + edges.stretched_over(map, from, to)
-      if not drift.is_empty() { return false }
-    }
-  }
-
-  true
+// A false move between two departments changes no formula, but has their subtotals gain and lose
+// lines. So this asks for a range's lines to be kept, and not just its ends.
+fn Alignment.history(self, before: Workbook, after: Workbook) -> History {
+  upsets = @count_upsets(before, after, :lines)
+  var cost = upset_cost * upsets.all - @count_agreeing(before, after)
+  for _, map in @maps { cost += move_cost * map.moved.size }
+  History { upsets, cost }
 }

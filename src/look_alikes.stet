@@ -21,13 +21,13 @@ pub fn Alignment.rename_columns(
   if doubted.is_empty() { return }
 
   // Rows of formulas are put right first, and then the rows that they read.
-  var other = copy self, changed = @changed_formulas(before, after).size
+  var other = copy self, changed = @listed_as_changed(before, after).size
   for _ in 0..2 {
     if changed == 0 or not other.match_look_alikes(before, after, blind, doubted, flagged) {
       return
     }
 
-    count = other.changed_formulas(before, after).size
+    count = other.listed_as_changed(before, after).size
     if count < changed {
       self = copy other
       changed = count

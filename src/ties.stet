@@ -1,5 +1,6 @@
 // Takes a second look at lines that hold just the same things, where the first guess can be wrong.
-// If pairing them another way leaves fewer formulas changed, that's the simpler history.
+// If pairing them another way leaves fewer formulas changed, that's the simpler history. Such
+// a line may really have moved out of a range, so only a range's ends are asked to be kept.
 part of alignment
 
 // Each try compares every cell, so a large workbook gets few tries or none.
@@ -18,24 +19,23 @@ fn Alignment.break_ties(edit self, before: Workbook, after: Workbook) {
   var tries = max_tries(before, after)
   while tries > min_tries {
     tries -= 1
-    changed = @count_changed_formulas(before, after)
-    if changed.formulas == 0 { return }
+    upsets = @count_upsets(before, after, :ends)
+    if upsets.changed == 0 { return }
 
     // It can take two exchanges in a chain of formulas that each read the one before.
-    if not @improve(before, after, changed, 1, edit tries)
-        and not @improve(before, after, changed, 2, edit tries) {
+    if not @improve(before, after, upsets, 1, edit tries)
+        and not @improve(before, after, upsets, 2, edit tries) {
       return
     }
   }
 }
 
-// Looks for at most `steps` exchanges that leave fewer than `changed` formulas changed, and returns
-// whether it made them.
+// Looks for at most `steps` exchanges that leave fewer `upsets`, and returns whether it made them.
 fn Alignment.improve(
   edit self,
   before: Workbook,
   after: Workbook,
-  changed: Changes,
+  upsets: Upsets,
   steps: Int,
   edit tries: Int,
 ) -> Bool {
@@ -59,57 +59,14 @@ fn Alignment.improve(
         var exchanged = copy current
         exchanged.exchange(from, to)
         @maps[(new_sheet, axis)] = lines.map_of(axis, lines.without_trades(axis, exchanged))
-        if @count_changed_formulas(before, after).are_fewer_than(changed) { return true }
-        if steps > 1 and @improve(before, after, changed, steps - 1, edit tries) { return true }
+        if @count_upsets(before, after, :ends).are_fewer_than(upsets) { return true }
+        if steps > 1 and @improve(before, after, upsets, steps - 1, edit tries) { return true }
         @maps[(new_sheet, axis)] = guess
       }
     }
   }
 
   false
-}
-
-// Returns a cell's partner, unless it has changed.
-fn Alignment.unchanged_partner(self, cell: Cell, after: Workbook) -> read Cell? {
-  partner = try after.cell_at(try @new_place(cell.place))
-  if cell.looks_like(partner) and @references_pass(cell, partner) { partner } else { none }
-}
-
-data Changes {
-  formulas: Int = 0,
-  // Those, and the ones that only pass because a range may lose an end to a move.
-  inexact: Int = 0,
-}
-
-// If fewer changed formulas were enough, a made-up move could excuse a sum that was cut short.
-fn Changes.are_fewer_than(self, other: Changes) -> Bool {
-  @formulas < other.formulas and @inexact < other.inexact
-}
-
-// One that has lost its partner counts too, or it would pay to leave a changed formula unpaired.
-fn Alignment.count_changed_formulas(self, before: Workbook, after: Workbook) -> Changes {
-  var changes = Changes {}
-  for cell in before.cells {
-    if not cell.has_logic() { continue }
-    partner = @unchanged_partner(cell, after)
-    if partner is none { changes.formulas += 1 }
-    if not (partner is some(now) and @has_kept_ends(cell, now)) { changes.inexact += 1 }
-  }
-
-  changes
-}
-
-// Whether each reference of an unchanged formula ends on the lines that it did, if they're left.
-fn Alignment.has_kept_ends(self, was: Cell, now: Cell) -> Bool {
-  for (before, after) in @counterparts(was, now) {
-    for axis in Axis.all {
-      map = @lines(after.sheet, axis) else panic("the reference has followed its sheet")
-      (from, to) = (before.span(axis), after.span(axis))
-      if not map.fits_end(from.first, to) or not map.fits_end(from.last, to) { return false }
-    }
-  }
-
-  true
 }
 
 // Returns the old lines of the cells that seem to have changed, and those that they read at an end.
@@ -120,15 +77,6 @@ fn Alignment.doubted_lines(self, before: Workbook, after: Workbook) -> Set<(Size
   }
 
   doubted
-}
-
-fn add_lines_touched(cell: Cell, edit lines: Set<(Size, Axis, Line)>) {
-  for area in [Area.of_place(cell.place)] + cell.areas() {
-    for axis in Axis.all {
-      span = area.span(axis)
-      lines.extend([(area.sheet, axis, span.first), (area.sheet, axis, span.last)])
-    }
-  }
 }
 
 // Returns up to `limit` other pairs, of an old line that's in doubt and a new one that looks like

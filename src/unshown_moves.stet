@@ -21,8 +21,10 @@ fn Alignment.undo_unshown_moves(edit self, before: Workbook, after: Workbook) ->
   if crossing.is_empty() { return true }
   var other = self
   other.match_again(before, after, crossing, (_, _, profile) => profile.wording == 0)
-  changed = @count_changed_formulas(before, after)
-  if not changed.are_fewer_than(other.count_changed_formulas(before, after)) { self = other }
+
+  // Nothing holds this to fewer changes of layout, so it's judged as a tie is.
+  upsets = @count_upsets(before, after, :ends)
+  if not upsets.are_fewer_than(other.count_upsets(before, after, :ends)) { self = other }
   true
 }
 
@@ -194,7 +196,7 @@ fn Alignment.followed_maps(
   after: Workbook,
   without: Alignment,
 ) -> Set<(Size, Axis)> {
-  changed = @changed_formulas(before, after)
+  changed = @listed_as_changed(before, after)
   var witnesses = Map<(Size, Axis), Witnesses>(), followed = Set<(Size, Axis)>()
   for id, cell in before.cells {
     if not cell.has_logic() { continue }
@@ -221,14 +223,6 @@ fn Alignment.followed_maps(
   }
 
   followed
-}
-
-// Whether an old formula has gained a #REF!, which is how it follows a deletion.
-pub fn Alignment.has_broken(self, was: Cell, after: Workbook) -> Bool {
-  @new_place(was.place) is some(place)
-    and after.cell_at(place) is some(now)
-    and (was.content, now.content) is (:formula(one), :formula(other))
-    and other.shape.count("#ref!") > one.shape.count("#ref!")
 }
 
 // Whether a cell of the new copy is an old one, unchanged.

@@ -1,6 +1,10 @@
-// Aligns the rows and columns of two copies. Rows are easier to recognize once columns are paired,
-// and the other way around, so this goes back and forth until neither changes.
+// Says which old sheet, row, column and cell is which new one, and whether a reference has followed
+// its cells.
 part dragged_cells
+part effort
+part first_guess
+part line_profiles
+part sheet_lines
 part followed_sheets
 part formula_fates
 part kept_labels
@@ -20,9 +24,6 @@ import ./repeats
 import ./sheets { Ballot, Sheets }
 import ./signatures
 import ./workbook { Cell, Workbook }
-
-// Two or three rounds usually settle it, but lines that are all alike can go on trading partners.
-pub const max_rounds = 5
 
 pub type Version = before | after
 
@@ -51,12 +52,6 @@ fn Landing.new(cells: [Cell]) -> Landing {
 
 fn all_inserted(cells: [Cell], axis: Axis) -> LineMap {
   LineMap(axis, [], Set.of(cells.map(cell => cell.place.line(axis))).keys().sorted(), Pairing())
-}
-
-spec fn has_all_lines(lines: [Line], book: Workbook, sheet: Size, axis: Axis) -> Bool {
-  every cell in book.cells {
-    if cell.place.sheet == sheet { lines.has(cell.place.line(axis)) }
-  }
 }
 
 // Whether every paired sheet is aligned along an axis, and no line with a cell in it was left out,
@@ -93,46 +88,6 @@ fn Alignment.of_sheets(before: Workbook, after: Workbook, pairs: Pairing<Size>) 
   }
 
   alignment
-}
-
-fn Alignment.first_guess(before: Workbook, after: Workbook, pairs: Pairing<Size>) -> Alignment {
-  claim result.covers(after, :rows)
-
-  // Columns nearly always have headings, so they're the better start. Without any, a wrong first
-  // guess can confirm itself, which shows in how few cells agree.
-  usual = Alignment.starting_with(:columns, before, after, pairs)
-  agreeing = usual.count_agreeing(before, after)
-  if 10 * agreeing >= 9 * min(before.cells.size, after.cells.size) { return usual }
-  other = Alignment.starting_with(:rows, before, after, pairs)
-  if other.count_agreeing(before, after) > agreeing { other } else { usual }
-}
-
-fn Alignment.starting_with(
-  first: Axis,
-  before: Workbook,
-  after: Workbook,
-  take sheet_pairs: Pairing<Size>,
-) -> Alignment {
-  claim result.covers(after, :rows)
-
-  var alignment = Alignment { sheets: sheet_pairs, maps: Map() }
-  for round in 0..max_rounds {
-    invariant round == 0 or alignment.covers(after, :rows)
-
-    first_changed = alignment.refine(before, after, first)
-    second_changed = alignment.refine(before, after, first.other())
-    if not first_changed and not second_changed { break }
-  }
-
-  alignment
-}
-
-fn Alignment.count_agreeing(self, before: Workbook, after: Workbook) -> Int {
-  before.cells.count(cell => {
-    @new_place(cell.place) is some(place)
-      and after.cell_at(place) is some(partner)
-      and cell.looks_like(partner)
-  })
 }
 
 // Returns none for a sheet that's only in the new copy.
@@ -365,300 +320,4 @@ pub fn Alignment.references_pass(self, before: Cell, after: Cell) -> Bool {
   }
 
   true
-}
-
-// Pairs every sheet's lines along one axis afresh, and returns whether any pair changed.
-fn Alignment.refine(edit self, before: Workbook, after: Workbook, axis: Axis) -> Bool {
-  claim if axis is :rows or (old self).covers(after, :rows) { @covers(after, :rows) }
-
-  sightings = @sightings(before, after, axis)
-  var has_changed = false
-  for old_sheet, new_sheet in copy @sheets.forward {
-    lines = @lines_to_pair(before, after, old_sheet, new_sheet, axis, sightings[new_sheet])
-    map = lines.map_of(axis, lines.guess(axis))
-    is_settled = @lines(new_sheet, axis) is some(was) and was.pairing.forward == map.pairing.forward
-    if not is_settled { has_changed = true }
-    @maps[(new_sheet, axis)] = map
-  }
-
-  has_changed
-}
-
-// Guesses again at the lines of some maps that have no partner, and at the old ones that are loose.
-fn Alignment.match_again(
-  edit self,
-  before: Workbook,
-  after: Workbook,
-  keys: Set<(Size, Axis)>,
-  is_loose: fn((Size, Axis), Line, Profile) -> Bool,
-) {
-  claim if (old self).covers(after, :rows) { @covers(after, :rows) }
-
-  for axis in Axis.all {
-    if not keys.any(key => key.1 == axis) { continue }
-    sightings = @sightings(before, after, axis)
-    for old_sheet, sheet in copy @sheets.forward {
-      if not keys.has((sheet, axis)) { continue }
-      lines = @lines_to_pair(before, after, old_sheet, sheet, axis, sightings[sheet])
-      var pairs = Pairing<Size>()
-      for from, to in lines.indexes_of(@paired_lines(sheet, axis).pairing).forward {
-        if not is_loose((sheet, axis), lines.old_lines[from], lines.olds[from]) {
-          pairs.link(from, to)
-        }
-      }
-
-      for from, to in matching.match_lines(lines.olds, lines.news, pairs).forward {
-        pairs.link_if_free(from, to)
-      }
-
-      @maps[(sheet, axis)] = lines.map_of(axis, lines.without_trades(axis, pairs))
-    }
-  }
-}
-
-// A sheet's rows, or its columns, that hold something in each copy, with the profile of each.
-data Lines {
-  old_cells: [Cell],
-  old_lines: List<Line>,
-  olds: List<Profile>,
-  new_cells: [Cell],
-  new_lines: List<Line>,
-  news: List<Profile>,
-}
-
-fn Alignment.lines_to_pair(
-  self,
-  before: Workbook,
-  after: Workbook,
-  old_sheet: Size,
-  new_sheet: Size,
-  axis: Axis,
-  sightings: [Sighting],
-) -> Lines {
-  from before, after
-
-  claim has_all_lines(result.new_lines, after, new_sheet, axis)
-
-  (old_cells, new_cells) = (before.cells_on(old_sheet), after.cells_on(new_sheet))
-  (old_lines, olds) = @profiles(old_cells, :before, axis, sightings)
-  (new_lines, news) = @profiles(new_cells, :after, axis, sightings)
-  var lines = Lines { old_cells, old_lines, olds, new_cells, new_lines, news }
-  if @lines(new_sheet, axis) is none {
-    note_sources(old_cells, axis, lines.old_lines, edit lines.olds)
-    note_sources(new_cells, axis, lines.new_lines, edit lines.news)
-  }
-
-  lines
-}
-
-// Pairs the lines by their indexes.
-fn Lines.guess(self, axis: Axis) -> Pairing<Size> {
-  first = matching.match_lines(@olds, @news)
-  var put_back = Pairing<Size>()
-  for from, to in @without_trades(axis, first).forward {
-    if first.new_of(from) != to { put_back.link(from, to) }
-  }
-
-  if put_back.forward.is_empty() { return first }
-
-  // A line that was taken for its double may have led its neighbors astray.
-  @without_trades(axis, matching.match_lines(@olds, @news, put_back))
-}
-
-fn Lines.without_trades(self, axis: Axis, take guess: Pairing<Size>) -> Pairing<Size> {
-  // Signatures take another pass over the cells, which most sheets can do without.
-  partners = List.filled_by(@olds.size, from => guess.new_of(from)).filter_map(to => to)
-  if partners.is_sorted() or (all_look_different(@olds) and all_look_different(@news)) {
-    return guess
-  }
-
-  repeats.undo_trades(
-    repeats.Side { profiles: @olds, signatures: signatures.of_lines(@old_cells, axis, @old_lines) },
-    repeats.Side { profiles: @news, signatures: signatures.of_lines(@new_cells, axis, @new_lines) },
-    guess,
-  )
-}
-
-fn all_look_different(lines: [Profile]) -> Bool {
-  Set.of(lines.map(line => line.looks())).size == lines.size
-}
-
-// `matched` pairs the lines by their indexes.
-fn Lines.map_of(self, axis: Axis, matched: Pairing<Size>) -> LineMap {
-  claim result.axis == axis and result.after.used == @new_lines
-
-  var pairs = Pairing<Line>()
-  for from, to in matched.forward { pairs.link(@old_lines[from], @new_lines[to]) }
-  doubtful = Set.of(twins(@news, matched).map(index => @new_lines[index]))
-  LineMap(axis, @old_lines, @new_lines, pairs, doubtful)
-}
-
-// Returns the paired lines that nothing tells apart from a line that was inserted near them, with
-// no other old line in between. Any one of such twins could be the new line.
-fn twins(news: [Profile], matched: Pairing<Size>) -> List<Size> {
-  var found = List<Size>(), indexes = List.filled_by(news.size, index => Size(index))
-  for _ in 0..2 {
-    var inserted = Set<(u64, Readers)>()
-    for index in indexes {
-      key = (news[index].content, news[index].readers)
-      if not matched.backward.has(index) {
-        _ = inserted.add(key)
-      } else if inserted.has(key) {
-        found.push(index)
-      } else if not inserted.is_empty() {
-        inserted = Set()
-      }
-    }
-
-    indexes.reverse()
-  }
-
-  found
-}
-
-// The lines that one reference covers in each copy of a formula.
-data Sighting { hash: u64, before: Span, after: Span }
-
-// Collects, for each new sheet, the references to it from formulas that have kept their shape.
-fn Alignment.sightings(
-  self,
-  before: Workbook,
-  after: Workbook,
-  axis: Axis,
-) -> List<List<Sighting>> {
-  var sightings = List.filled(after.sheet_names.size, List<Sighting>())
-  for id, cell in before.cells {
-    if cell.references().is_empty() { continue }
-    partner = after.cell_at(@new_place(cell.place) else continue) else continue
-    if not cell.looks_like(partner) { continue }
-    for nth, (from, to) in @counterparts(cell, partner) {
-      if @sheets.new_of(from.sheet) != to.sheet { continue }
-
-      // A formula that reads its own line would only confirm the last round's guess.
-      if from.sheet == cell.place.sheet and from.span(axis) == Span.of_line(cell.place.line(axis)) {
-        continue
-      }
-
-      hash = mix(u64(id), u64(nth))
-      sightings[to.sheet].push(Sighting { hash, before: from.span(axis), after: to.span(axis) })
-    }
-  }
-
-  sightings
-}
-
-// Returns the readers of each of the lines, which are in order.
-fn readers_of(lines: [Line], version: Version, sightings: [Sighting]) -> List<Readers> {
-  // `steps` has the change in the sum of the ranges at each line.
-  var ends = Map<Line, u64>(), steps = List.filled(lines.size + 1, u64(0))
-  for Sighting { hash, before, after } in sightings {
-    span = if version is :before { before } else { after }
-    for end in [span.first, span.last] { add_hash(edit ends.get_or_insert(end, 0), hash) }
-    if before.is_single() { continue }
-    add_hash(edit steps[lines.partition_point(line => line < span.first)], hash)
-    add_hash(edit steps[lines.partition_point(line => line <= span.last)], 0 -% hash)
-  }
-
-  var ranges: u64 = 0
-  List.filled_by(lines.size, index => {
-    add_hash(edit ranges, steps[index])
-    Readers { ends: ends.get(lines[index]) else 0, ranges }
-  })
-}
-
-fn add_hash(edit sum: u64, hash: u64) { sum = sum +% hash }
-
-// Returns a sheet's lines that hold something, in order, and the profile of each.
-fn Alignment.profiles(
-  self,
-  cells: [Cell],
-  version: Version,
-  axis: Axis,
-  sightings: [Sighting],
-) -> (List<Line>, List<Profile>) {
-  claim every cell in cells { result.0.has(cell.place.line(axis)) }
-
-  var features = Map<Line, List<Feature>>()
-  for cell in cells {
-    edit line = features.get_or_insert(cell.place.line(axis), [])
-
-    // A cell in an inserted or deleted column says nothing about which row this is.
-    across = @shared_name(version, cell.place.sheet, axis.other(), cell.place.line(axis.other()))
-      else continue
-    feature = Feature.of(cell)
-    hash = mix(feature.hash, across)
-    line.push(Feature { ..feature, hash })
-    if not cell.references().is_empty() {
-      line.push(Feature { kind: :targets, hash: mix(hash, @targets_hash(cell, version)) })
-    }
-  }
-
-  lines = features.keys().sorted()
-  readers = readers_of(lines, version, sightings)
-  profiles = List.filled_by(lines.size, index => {
-    Profile(features.swap_remove(lines[index]) else panic("each key comes once"), readers[index])
-  })
-
-  (lines, profiles)
-}
-
-// Until lines are paired, what a formula reads can only be named by its labels.
-fn note_sources(cells: [Cell], axis: Axis, lines: [Line], edit profiles: [Profile]) {
-  indexes = Map.of_pairs(List.filled_by(lines.size, index => (lines[index], index)))
-  for cell in cells {
-    own = cell.place.line(axis)
-    for area in cell.areas() {
-      span = area.span(axis)
-      if area.sheet != cell.place.sheet or span.has(own) { continue }
-      reader = indexes.get(own) else panic("the line holds this cell")
-      for end in [span.first, span.last] {
-        wording = profiles[indexes.get(end) else continue].wording
-        add_hash(edit profiles[reader].sources, wording)
-      }
-    }
-  }
-}
-
-fn Alignment.shared_sheet(self, version: Version, sheet: Size) -> Size? {
-  if version is :before {
-    @sheets.new_of(sheet)
-  } else if @sheets.backward.has(sheet) {
-    sheet
-  } else {
-    none
-  }
-}
-
-// A number that a line and its partner share, or none if it has no partner. Until an axis has been
-// aligned, all its lines share 0.
-fn Alignment.shared_name(self, version: Version, sheet: Size, axis: Axis, line: Line) -> u64? {
-  map = @lines(try @shared_sheet(version, sheet), axis) else return 0
-  if version is :before { return u64(try map.pairing.new_of(line)) }
-  if map.pairing.backward.has(line) { u64(line) } else { none }
-}
-
-// A hash of the cells that a formula reads, which is the same in both copies if it followed them.
-fn Alignment.targets_hash(self, cell: Cell, version: Version) -> u64 {
-  var hash: u64 = 0
-  for area in cell.areas() {
-    hash = mix(hash, u64(@shared_sheet(version, area.sheet) else continue))
-    for axis in Axis.all {
-      // The ends are added up, since a move can swap them.
-      var ends: u64 = 0
-      for end in [area.span(axis).first, area.span(axis).last] {
-        is_own_line = area.sheet == cell.place.sheet and end == cell.place.line(axis)
-        name = if is_own_line {
-          u64.max_value()
-        } else {
-          @shared_name(version, area.sheet, axis, end) else 0
-        }
-
-        add_hash(edit ends, mix(name, 0))
-      }
-
-      hash = mix(hash, ends)
-    }
-  }
-
-  hash
 }

@@ -10,6 +10,14 @@ part of alignment
 
 import ./edges
 
+fn Alignment.count_agreeing(self, before: Workbook, after: Workbook) -> Int {
+  before.cells.count(cell => {
+    @new_place(cell.place) is some(place)
+      and after.cell_at(place) is some(partner)
+      and cell.looks_like(partner)
+  })
+}
+
 // Returns a cell's partner, unless it has changed.
 fn Alignment.unchanged_partner(self, cell: Cell, after: Workbook) -> read Cell? {
   partner = try after.cell_at(try @new_place(cell.place))

@@ -3,16 +3,6 @@
 // a line may really have moved out of a range, so only a range's ends are asked to be kept.
 part of alignment
 
-// Each try compares every cell, so a large workbook gets few tries or none.
-const max_tie_work = 1_000_000
-
-// It takes about this many just to find the ties.
-const min_tries = 4
-
-fn max_tries(before: Workbook, after: Workbook) -> Int {
-  max_tie_work / (1 + before.cells.size + after.cells.size)
-}
-
 fn Alignment.break_ties(edit self, before: Workbook, after: Workbook) {
   claim if (old self).covers(after, :rows) { @covers(after, :rows) }
 
@@ -110,16 +100,4 @@ fn Lines.ties(
   }
 
   ties
-}
-
-fn Lines.indexes_of(self, pairs: Pairing<Line>) -> Pairing<Size> {
-  var indexes = Pairing<Size>()
-  for from, to in pairs.forward {
-    indexes.link(
-      @old_lines.partition_point(line => line < from),
-      @new_lines.partition_point(line => line < to),
-    )
-  }
-
-  indexes
 }

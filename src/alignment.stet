@@ -1,35 +1,19 @@
 // Says which old sheet, row, column and cell is which new one, and whether a reference has followed
 // its cells.
 part dragged_cells
-part effort
-part first_guess
-part line_profiles
-part sheet_lines
-part followed_sheets
-part formula_fates
-part kept_labels
-part label_order
-part look_alikes
-part ties
-part unshown_moves
 
 import ./address { Area, Axis, Line, Place, Span }
 import ./drags { Drags }
 import ./formula { Reference }
 import ./line_map { LineMap }
-import ./matching
 import ./pairing { Pairing }
-import ./profile { Feature, Profile, Readers, mix }
-import ./repeats
-import ./sheets { Ballot, Sheets }
-import ./signatures
 import ./workbook { Cell, Workbook }
 
 pub type Version = before | after
 
 pub type Alignment {
   pub readonly sheets: Pairing<Size>,
-  maps: Map<(Size, Axis), LineMap>,  // by the sheet's index in the new copy
+  pub readonly maps: Map<(Size, Axis), LineMap>,  // by the sheet's index in the new copy
 
   // Cells that went their own way. These take precedence over the rows and columns.
   pub readonly pasted: Pairing<Place> = Pairing.new(),
@@ -66,29 +50,8 @@ pub spec fn Alignment.covers(self, after: Workbook, axis: Axis) -> Bool {
   }
 }
 
-pub fn Alignment.new(before: Workbook, after: Workbook) -> Alignment {
-  claim result.covers(after, :rows)
-
-  Alignment.of_sheets(before, after, pair_sheets(before, after))
-}
-
-fn Alignment.of_sheets(before: Workbook, after: Workbook, pairs: Pairing<Size>) -> Alignment {
-  claim result.covers(after, :rows)
-
-  var alignment = Alignment.first_guess(before, after, pairs)
-  alignment.break_ties(before, after)
-
-  // Undoing one coincidence can show up another.
-  for _ in 0..max_rounds {
-    alignment.try_label_order(before, after)
-    has_new_rows = alignment.keep_labels(before, after, :rows)
-    has_new_columns = alignment.keep_labels(before, after, :columns)
-    has_new_places = alignment.undo_unshown_moves(before, after)
-    if not (has_new_rows or has_new_columns or has_new_places) { break }
-  }
-
-  alignment
-}
+// No lines are paired yet.
+pub fn Alignment.new(take sheets: Pairing<Size>) -> Alignment { Alignment { sheets, maps: Map() } }
 
 // Returns none for a sheet that's only in the new copy.
 pub fn Alignment.lines(self, new_sheet: Size, axis: Axis) -> read LineMap? {
@@ -97,6 +60,10 @@ pub fn Alignment.lines(self, new_sheet: Size, axis: Axis) -> read LineMap? {
 
 pub fn Alignment.paired_lines(self, new_sheet: Size, axis: Axis) -> read LineMap {
   @lines(new_sheet, axis) else panic("every paired sheet is aligned")
+}
+
+pub fn Alignment.set_lines(edit self, new_sheet: Size, take map: LineMap) {
+  @maps[(new_sheet, map.axis)] = map
 }
 
 // Pairs of lines that have no partners yet, by their sheet's index in the new copy.

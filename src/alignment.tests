@@ -1,14 +1,14 @@
+import ./address { Axis, Line }
 import ./colleague { Book, Labeling }
 import ./edits { Copies }
-import ./grids { book, compared }
+import ./grids { by_whole_lines, compared }
 import ./trials { Style, Trial, deletions, fills, seeds, shifts }
 
 // Where each old cell went, a column at a time.
 fn destinations(before: Str, after: Str) -> Text {
-  old_book = book(before)
-  alignment = Alignment(old_book, book(after))
-  old_book.cells
-    .map(cell => alignment.new_place(cell.place).map(to => to.name()) else "-")
+  copies = by_whole_lines(before, after)
+  copies.before.cells
+    .map(cell => copies.alignment.new_place(cell.place).map(to => to.name()) else "-")
     .join(" ")
 }
 
@@ -36,9 +36,9 @@ test "rows of formulas are told apart by what they read" {
 }
 
 test "a renamed sheet is found, but an unrelated one isn't" {
-  before = book("[Keep]; 1; [Costs]; Rent|1; Food|2; [Old]; Total|5; a|6")
-  after = book("[New]; Total|7; b|8; [Spending]; Rent|3; Food|4; [KEEP]; 2")
-  expect Alignment(before, after).sheets.forward
+  before = "[Keep]; 1; [Costs]; Rent|1; Food|2; [Old]; Total|5; a|6"
+  after = "[New]; Total|7; b|8; [Spending]; Rent|3; Food|4; [KEEP]; 2"
+  expect by_whole_lines(before, after).alignment.sheets.forward
     == Map.of_pairs([(Size(0), Size(2)), (Size(1), Size(1))])
 }
 

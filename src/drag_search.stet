@@ -2,9 +2,10 @@
 // others, so the tables that would need them to are tried. Each try aligns the copies again, and
 // most comparisons need none.
 import ./address { Axis, Line, Place, Shift }
-import ./alignment { Alignment, Version, max_rounds }
+import ./alignment { Alignment, Version }
 import ./drags { Drag, Drags }
 import ./edits { Copies }
+import ./effort { max_rounds }
 import ./passes
 import ./whereabouts { Sheet, Whereabouts }
 

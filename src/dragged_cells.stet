@@ -1,23 +1,7 @@
 // Dragged tables take precedence over the rows and columns, which only pair the rest of the sheet.
 part of alignment
 
-// Aligns two copies whose dragged tables have been lifted off their sheets.
-pub fn Alignment.of_lifted(
-  before: Workbook,
-  after: Workbook,
-  take sheets: Pairing<Size>,
-  drags: Drags,
-) -> Alignment {
-  claim result.covers(after, :rows)
-
-  for nth in 1..=drags.by_sheet.size {
-    sheets.link(before.sheet_names.size - nth, after.sheet_names.size - nth)
-  }
-
-  Alignment.of_sheets(before, after, sheets)
-}
-
-// Makes that an alignment of the copies themselves.
+// Turns an alignment of the copies without their dragged tables into one of the copies themselves.
 pub fn Alignment.put_back(edit self, before: Workbook, after: Workbook, take drags: Drags) {
   require @drags.cells.backward.is_empty()
   claim every lifted: Workbook {

@@ -1,6 +1,7 @@
 // Tables that were dragged within their sheets, and what that does to a reference.
 import ./address { Area, Axis, Line, Place, Shift, Span }
 import ./alignment { Alignment, Version }
+import ./edits { Copies }
 import ./formula { Formula, Reference }
 import ./pairing { Pairing }
 import ./workbook { Cell, Content, Workbook }
@@ -174,6 +175,16 @@ pub fn Drags.lifted(self, book: Workbook, version: Version) -> Workbook {
   }
 
   Workbook(book.sheet_names + List.filled(@by_sheet.size, ""), cells)
+}
+
+// Returns the pairs of sheets, with those of the spare ones.
+pub fn Drags.with_spare_sheets(self, copies: Copies) -> Pairing<Size> {
+  var sheets = copy copies.alignment.sheets
+  for nth in reverse 0..@by_sheet.size {
+    sheets.link(copies.before.sheet_names.size + nth, copies.after.sheet_names.size + nth)
+  }
+
+  sheets
 }
 
 fn Drags.lifted_content(self, cell: Cell, book: Workbook, version: Version) -> Content {

@@ -1,5 +1,5 @@
 // Limits how long the passes search.
-part of alignment
+import ./edits { Copies }
 
 // Two or three rounds usually settle it, but lines that are all alike can go on trading partners.
 pub const max_rounds = 5
@@ -8,8 +8,8 @@ pub const max_rounds = 5
 const max_work = 1_000_000
 
 // It takes about this many just to find out what to try.
-const min_tries = 4
+pub const min_tries = 4
 
-fn max_tries(before: Workbook, after: Workbook) -> Int {
-  max_work / (1 + before.cells.size + after.cells.size)
+pub fn max_tries(copies: Copies) -> Int {
+  max_work / (1 + copies.before.cells.size + copies.after.cells.size)
 }

@@ -1,8 +1,15 @@
 // Where several sheets could be the renamed one, the formulas that read it show which. Finding what
 // they read now takes a first alignment of the sheets that they're on.
-part of alignment
+import ./address { Axis }
+import ./alignment { Alignment }
+import ./edits { Copies }
+import ./effort { max_rounds }
+import ./pairing { Pairing }
+import ./sheet_lines
+import ./sheets { Ballot, Sheets }
+import ./workbook { Cell, Workbook }
 
-fn pair_sheets(before: Workbook, after: Workbook) -> Pairing<Size> {
+pub fn pair_sheets(before: Frozen<Workbook>, after: Frozen<Workbook>) -> Pairing<Size> {
   candidates = Sheets(before, after)
   var pairs = candidates.pair([])
   homes = Set.of(before.cells.filter_map(cell => {
@@ -21,20 +28,20 @@ fn pair_sheets(before: Workbook, after: Workbook) -> Pairing<Size> {
     }
 
     if readers.forward == aligned.forward { break }
-    var alignment = Alignment { sheets: readers, maps: Map() }
-    for axis in [Axis.columns, Axis.rows] { _ = alignment.refine(before, after, axis) }
-    pairs = candidates.pair(alignment.ballots(before, after, candidates))
+    var copies = Copies { before, after, alignment: Alignment(readers) }
+    for axis in [Axis.columns, Axis.rows] { _ = sheet_lines.refine(edit copies, axis) }
+    pairs = candidates.pair(ballots(copies, candidates))
     aligned = readers
   }
 
   pairs
 }
 
-fn Alignment.ballots(self, before: Workbook, after: Workbook, candidates: Sheets) -> List<Ballot> {
+fn ballots(copies: Copies, candidates: Sheets) -> List<Ballot> {
   var counts = Map<(Size, List<(Size, Size)>, List<(Size, Size)>), Int>()
-  for was in before.cells {
+  for was in copies.before.cells {
     if not candidates.is_voter(was) { continue }
-    now = after.cell_at(@new_place(was.place) else continue) else continue
+    now = copies.after.cell_at(copies.alignment.new_place(was.place) else continue) else continue
     if now.references().is_empty() { continue }
     counts.increment((was.place.sheet, runs_read_by(was), runs_read_by(now)))
   }

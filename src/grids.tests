@@ -2,6 +2,7 @@
 // cells.
 import ./address { Axis }
 import ./edits { Copies }
+import ./followed_sheets
 import ./layout
 import ./listing
 import ./names { Names }
@@ -38,6 +39,12 @@ pub fn copies_of_listings(before: Str, after: Str) -> Copies {
 
 pub fn copies_of(before: Str, after: Str) -> Copies {
   copies_of_listings(listing_of(before), listing_of(after))
+}
+
+// Two grids as they're aligned before any paste or renamed line is looked for.
+pub fn by_whole_lines(old_grid: Str, new_grid: Str) -> Copies {
+  (before, after) = (Frozen.of(book(old_grid)), Frozen.of(book(new_grid)))
+  passes.pair_lines(before, after, followed_sheets.pair_sheets(before, after))
 }
 
 // What the command prints. The last three are its options.

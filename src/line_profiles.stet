@@ -1,23 +1,23 @@
 // Works out each line's profile: what it holds and what reads it, as far as the guess can tell yet.
-part of alignment
+import ./address { Axis, Line, Span }
+import ./alignment { Alignment, Version }
+import ./edits { Copies }
+import ./profile { Feature, Profile, Readers, mix }
+import ./workbook { Cell }
 
 // The lines that one reference covers in each copy of a formula.
-data Sighting { hash: u64, before: Span, after: Span }
+pub data Sighting { hash: u64, before: Span, after: Span }
 
 // Collects, for each new sheet, the references to it from formulas that have kept their shape.
-fn Alignment.sightings(
-  self,
-  before: Workbook,
-  after: Workbook,
-  axis: Axis,
-) -> List<List<Sighting>> {
-  var sightings = List.filled(after.sheet_names.size, List<Sighting>())
-  for id, cell in before.cells {
+pub fn sightings(copies: Copies, axis: Axis) -> List<List<Sighting>> {
+  var sightings = List.filled(copies.after.sheet_names.size, List<Sighting>())
+  for id, cell in copies.before.cells {
     if cell.references().is_empty() { continue }
-    partner = after.cell_at(@new_place(cell.place) else continue) else continue
+    partner =
+      copies.after.cell_at(copies.alignment.new_place(cell.place) else continue) else continue
     if not cell.looks_like(partner) { continue }
-    for nth, (from, to) in @counterparts(cell, partner) {
-      if @sheets.new_of(from.sheet) != to.sheet { continue }
+    for nth, (from, to) in copies.alignment.counterparts(cell, partner) {
+      if copies.alignment.sheets.new_of(from.sheet) != to.sheet { continue }
 
       // A formula that reads its own line would only confirm the last round's guess.
       if from.sheet == cell.place.sheet and from.span(axis) == Span.of_line(cell.place.line(axis)) {
@@ -54,8 +54,8 @@ fn readers_of(lines: [Line], version: Version, sightings: [Sighting]) -> List<Re
 fn add_hash(edit sum: u64, hash: u64) { sum = sum +% hash }
 
 // Returns a sheet's lines that hold something, in order, and the profile of each.
-fn Alignment.profiles(
-  self,
+pub fn profiles(
+  alignment: Alignment,
   cells: [Cell],
   version: Version,
   axis: Axis,
@@ -68,13 +68,18 @@ fn Alignment.profiles(
     edit line = features.get_or_insert(cell.place.line(axis), [])
 
     // A cell in an inserted or deleted column says nothing about which row this is.
-    across = @shared_name(version, cell.place.sheet, axis.other(), cell.place.line(axis.other()))
-      else continue
+    across = shared_name(
+      alignment,
+      version,
+      cell.place.sheet,
+      axis.other(),
+      cell.place.line(axis.other()),
+    ) else continue
     feature = Feature.of(cell)
     hash = mix(feature.hash, across)
     line.push(Feature { ..feature, hash })
     if not cell.references().is_empty() {
-      line.push(Feature { kind: :targets, hash: mix(hash, @targets_hash(cell, version)) })
+      line.push(Feature { kind: :targets, hash: mix(hash, targets_hash(alignment, cell, version)) })
     }
   }
 
@@ -88,7 +93,7 @@ fn Alignment.profiles(
 }
 
 // Until lines are paired, what a formula reads can only be named by its labels.
-fn note_sources(cells: [Cell], axis: Axis, lines: [Line], edit profiles: [Profile]) {
+pub fn note_sources(cells: [Cell], axis: Axis, lines: [Line], edit profiles: [Profile]) {
   indexes = Map.of_pairs(List.filled_by(lines.size, index => (lines[index], index)))
   for cell in cells {
     own = cell.place.line(axis)
@@ -104,10 +109,10 @@ fn note_sources(cells: [Cell], axis: Axis, lines: [Line], edit profiles: [Profil
   }
 }
 
-fn Alignment.shared_sheet(self, version: Version, sheet: Size) -> Size? {
+fn shared_sheet(alignment: Alignment, version: Version, sheet: Size) -> Size? {
   if version is :before {
-    @sheets.new_of(sheet)
-  } else if @sheets.backward.has(sheet) {
+    alignment.sheets.new_of(sheet)
+  } else if alignment.sheets.backward.has(sheet) {
     sheet
   } else {
     none
@@ -116,17 +121,23 @@ fn Alignment.shared_sheet(self, version: Version, sheet: Size) -> Size? {
 
 // A number that a line and its partner share, or none if it has no partner. Until an axis has been
 // aligned, all its lines share 0.
-fn Alignment.shared_name(self, version: Version, sheet: Size, axis: Axis, line: Line) -> u64? {
-  map = @lines(try @shared_sheet(version, sheet), axis) else return 0
+fn shared_name(
+  alignment: Alignment,
+  version: Version,
+  sheet: Size,
+  axis: Axis,
+  line: Line,
+) -> u64? {
+  map = alignment.lines(try shared_sheet(alignment, version, sheet), axis) else return 0
   if version is :before { return u64(try map.pairing.new_of(line)) }
   if map.pairing.backward.has(line) { u64(line) } else { none }
 }
 
 // A hash of the cells that a formula reads, which is the same in both copies if it followed them.
-fn Alignment.targets_hash(self, cell: Cell, version: Version) -> u64 {
+fn targets_hash(alignment: Alignment, cell: Cell, version: Version) -> u64 {
   var hash: u64 = 0
   for area in cell.areas() {
-    hash = mix(hash, u64(@shared_sheet(version, area.sheet) else continue))
+    hash = mix(hash, u64(shared_sheet(alignment, version, area.sheet) else continue))
     for axis in Axis.all {
       // The ends are added up, since a move can swap them.
       var ends: u64 = 0
@@ -135,7 +146,7 @@ fn Alignment.targets_hash(self, cell: Cell, version: Version) -> u64 {
         name = if is_own_line {
           u64.max_value()
         } else {
-          @shared_name(version, area.sheet, axis, end) else 0
+          shared_name(alignment, version, area.sheet, axis, end) else 0
         }
 
         add_hash(edit ends, mix(name, 0))

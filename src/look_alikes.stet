@@ -1,62 +1,61 @@
 // While a column has no partner, rows that differ only in that column look alike, and are paired
 // blindly. So they get a second look once it turns out to have been renamed.
-part of alignment
+import ./address { Line }
+import ./alignment { Renames }
+import ./edits { Copies }
+import ./judging { listed_as_changed }
+import ./line_profiles
+import ./matching
+import ./pairing { Pairing }
+import ./sheet_lines { Lines }
 
 // A new row that's `flagged` for being left out of a range stays inserted, unless it holds just
 // what an old one did.
-pub fn Alignment.rename_columns(
-  edit self,
-  before: Workbook,
-  after: Workbook,
-  renames: Renames,
-  flagged: Set<(Size, Line)>,
-) {
-  claim if (old self).covers(after, :rows) { @covers(after, :rows) }
+pub fn rename_columns(edit copies: Copies, renames: Renames, flagged: Set<(Size, Line)>) {
+  claim if (old copies).covers_rows() { copies.covers_rows() }
 
-  blind = copy self
-  @add_renames(:columns, renames)
+  blind = copy copies
+  copies.alignment.add_renames(:columns, renames)
 
   // Where no row has come, gone or moved, any other pairing would need one to.
-  doubted = Set.of(renames.keys().filter(sheet => @paired_lines(sheet, :rows).count_changes() > 0))
+  doubted = Set.of(
+    renames.keys().filter(sheet => copies.alignment.paired_lines(sheet, :rows).count_changes() > 0)
+  )
   if doubted.is_empty() { return }
 
   // Rows of formulas are put right first, and then the rows that they read.
-  var other = copy self, changed = @listed_as_changed(before, after).size
+  var other = copy copies, changed = listed_as_changed(copies).size
   for _ in 0..2 {
-    if changed == 0 or not other.match_look_alikes(before, after, blind, doubted, flagged) {
-      return
-    }
+    if changed == 0 or not match_look_alikes(edit other, blind, doubted, flagged) { return }
 
-    count = other.listed_as_changed(before, after).size
+    count = listed_as_changed(other).size
     if count < changed {
-      self = copy other
+      copies.alignment = copy other.alignment
       changed = count
     }
   }
 }
 
 // Only rows that looked the same in `blind` change partners. Returns whether any did.
-fn Alignment.match_look_alikes(
-  edit self,
-  before: Workbook,
-  after: Workbook,
-  blind: Alignment,
+fn match_look_alikes(
+  edit copies: Copies,
+  blind: Copies,
   doubted: Set<Size>,
   flagged: Set<(Size, Line)>,
 ) -> Bool {
-  claim if (old self).covers(after, :rows) { @covers(after, :rows) }
+  claim if (old copies).covers_rows() { copies.covers_rows() }
 
-  sightings = @sightings(before, after, :rows)
+  sightings = line_profiles.sightings(copies, :rows)
   var has_changed = false
-  for old_sheet, sheet in copy @sheets.forward {
+  for old_sheet, sheet in copy copies.alignment.sheets.forward {
     if not doubted.has(sheet) { continue }
-    seen = blind.lines_to_pair(before, after, old_sheet, sheet, :rows, [])
+    seen = Lines(blind, old_sheet, sheet, :rows, [])
     (olds, news) = (seen.olds.map(line => line.looks()), seen.news.map(line => line.looks()))
     repeated = repeated_in(olds).union(repeated_in(news))
     if repeated.is_empty() { continue }
 
-    lines = @lines_to_pair(before, after, old_sheet, sheet, :rows, sightings[sheet])
-    map = @paired_lines(sheet, :rows)
+    lines = Lines(copies, old_sheet, sheet, :rows, sightings[sheet])
+    map = copies.alignment.paired_lines(sheet, :rows)
     current = lines.indexes_of(map.pairing)
     var pairs = Pairing<Size>()
     for from, to in current.forward {
@@ -68,8 +67,8 @@ fn Alignment.match_look_alikes(
     }
 
     for from, to in current.forward { pairs.link_if_free(from, to) }
-    pairs = lines.without_trades(:rows, pairs)
-    rows = lines.map_of(:rows, pairs)
+    pairs = lines.without_trades(pairs)
+    rows = lines.map_of(pairs)
 
     // A made-up move or deletion could excuse a formula that was edited.
     is_simple =
@@ -81,7 +80,7 @@ fn Alignment.match_look_alikes(
 
     if is_simple and not hides_flag {
       if rows.pairing.forward != map.pairing.forward { has_changed = true }
-      @maps[(sheet, :rows)] = map.with_pairs(rows.pairing, map.twins)
+      copies.alignment.set_lines(sheet, map.with_pairs(rows.pairing, map.twins))
     }
   }
 

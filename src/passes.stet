@@ -1,19 +1,53 @@
-// Guesses which old sheet, row, column and cell is which new one.
-import ./alignment { Alignment, max_rounds }
+// Guesses which old sheet, row, column and cell is which new one. These are all the passes, in
+// order. None of their choices is proved right, and the claims about the report hold whatever they
+// choose, so long as no row is left out.
 import ./drag_search
 import ./drags { Drags }
 import ./edits { Copies }
+import ./effort { max_rounds }
+import ./first_guess
+import ./followed_sheets
+import ./kept_labels
+import ./label_order
+import ./pairing { Pairing }
 import ./pastes
 import ./renamed_lines
+import ./ties
+import ./unshown_moves
 import ./workbook { Workbook }
 
 pub fn align(take before: Workbook, take after: Workbook) -> Copies {
   claim result.covers_rows()
 
-  alignment = Alignment(before, after)
-  var copies = Copies { before: Frozen.of(before), after: Frozen.of(after), alignment }
+  (old_book, new_book) = (Frozen.of(before), Frozen.of(after))
+  var copies = pair_lines(old_book, new_book, followed_sheets.pair_sheets(old_book, new_book))
   follow_pastes(edit copies, with_renames: true)
+
+  // That calls `align_with_drags` for each choice of tables that it tries.
   drag_search.align_dragged(copies) else copies
+}
+
+// Pairs the whole rows and columns of the paired sheets.
+pub fn pair_lines(
+  before: Frozen<Workbook>,
+  after: Frozen<Workbook>,
+  sheets: Pairing<Size>,
+) -> Copies {
+  claim result.covers_rows() and identical(result.after, after)
+
+  var copies = first_guess.of(before, after, sheets)
+  ties.break_ties(edit copies)
+
+  // Retyped numbers can match others by chance. Undoing one coincidence can show up another.
+  for _ in 0..max_rounds {
+    label_order.try_label_order(edit copies)
+    has_new_rows = kept_labels.keep_labels(edit copies, :rows)
+    has_new_columns = kept_labels.keep_labels(edit copies, :columns)
+    has_fewer_moves = unshown_moves.undo_unshown_moves(edit copies)
+    if not (has_new_rows or has_new_columns or has_fewer_moves) { break }
+  }
+
+  copies
 }
 
 // Aligns the copies again, with some tables taken for dragged. The rest is aligned without them.
@@ -22,8 +56,7 @@ pub fn align_with_drags(copies: Copies, take drags: Drags) -> Copies {
 
   before = Frozen.of(drags.lifted(copies.before, :before))
   after = Frozen.of(drags.lifted(copies.after, :after))
-  alignment = Alignment.of_lifted(before, after, copies.alignment.sheets, drags)
-  var lifted = Copies { before, after, alignment }
+  var lifted = pair_lines(before, after, drags.with_spare_sheets(copies))
   follow_pastes(edit lifted, with_renames: true)
   var whole = Copies {
     before: copies.before,

@@ -5,8 +5,11 @@ import ./address { Area, Axis, Line, Place, Span }
 import ./alignment { Alignment, Renames }
 import ./edges
 import ./edits { Copies }
+import ./effort { max_rounds }
 import ./formula { Reference }
+import ./judging
 import ./line_map { Replacement }
+import ./look_alikes
 import ./pairing { Pairing }
 import ./pastes
 import ./warnings
@@ -16,14 +19,14 @@ pub fn pair_renamed(edit copies: Copies) {
   claim if (old copies).covers_rows() { copies.covers_rows() }
 
   // A renamed column may have the formula that shows a renamed row, and the other way around.
-  for _ in 0..alignment.max_rounds {
+  for _ in 0..max_rounds {
     rows = renamed_rows(copies)
     copies.alignment.add_renames(:rows, rows)
     columns = renamed_columns(copies)
     if rows.is_empty() and columns.is_empty() { return }
     if not columns.is_empty() {
       flagged = lines_of(left_out(copies, :rows, columns))
-      copies.alignment.rename_columns(copies.before, copies.after, columns, flagged)
+      look_alikes.rename_columns(edit copies, columns, flagged)
     }
 
     // The formulas that have just been paired may have followed a paste.
@@ -254,13 +257,14 @@ fn lines_of(flags: [LeftOut]) -> Set<(Size, Line)> {
 // Returns the old columns whose deletion broke or shrank a formula in another column, each with its
 // sheet's index in the new copy. That formula may itself be in one of the columns to be renamed.
 fn shown_deleted(copies: Copies, renames: Renames) -> Set<(Size, Line)> {
-  var renamed = copy copies.alignment, deleted = Set<(Size, Line)>()
-  renamed.add_renames(:columns, renames)
+  var renamed = copy copies, deleted = Set<(Size, Line)>()
+  renamed.alignment.add_renames(:columns, renames)
   for was in copies.before.cells {
     if was.references().is_empty() { continue }
-    now = copies.after.cell_at(renamed.new_place(was.place) else continue) else continue
-    for lost in lost_areas(copies, renamed, was, now) {
-      sheet = renamed.sheets.new_of(lost.sheet) else panic("only paired sheets lose columns")
+    now = copies.after.cell_at(renamed.alignment.new_place(was.place) else continue) else continue
+    for lost in lost_areas(copies.alignment, renamed, was, now) {
+      sheet =
+        renamed.alignment.sheets.new_of(lost.sheet) else panic("only paired sheets lose columns")
       for column in lost.columns.first..=lost.columns.last {
         is_own = lost.sheet == was.place.sheet and column == was.place.column
         if not is_own { _ = deleted.add((sheet, column)) }
@@ -272,14 +276,14 @@ fn shown_deleted(copies: Copies, renames: Renames) -> Set<(Size, Line)> {
 }
 
 // Returns what a formula read, and has lost just as if its columns had been deleted.
-fn lost_areas(copies: Copies, renamed: Alignment, was: Cell, now: Cell) -> List<Area> {
-  guess = copies.alignment
+fn lost_areas(guess: Alignment, with_renames: Copies, was: Cell, now: Cell) -> List<Area> {
+  renamed = with_renames.alignment
   if was.looks_like(now) {
     return renamed.counterparts(was, now)
       .flat_map(((from, to)) => cut_off(guess, renamed, from, to))
   }
 
-  (areas, has_broken) = (now.areas(), renamed.has_broken(was, copies.after))
+  (areas, has_broken) = (now.areas(), judging.has_broken(with_renames, was))
   was.areas().flat_map(from => {
     if areas.any(to => renamed.follows(from, to) and cut_off(guess, renamed, from, to).is_empty()) {
       return []

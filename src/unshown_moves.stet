@@ -1,64 +1,73 @@
 // A few matches are no evidence. Where a sheet uses the same lines in both copies, each with the
 // same label or none, they all keep their places unless a change of layout shows.
-part of alignment
+import ./address { Axis, Line, Place }
+import ./edits { Copies }
+import ./judging {
+  add_lines_touched, count_upsets, has_broken, listed_as_changed, unchanged_partner,
+}
+import ./label_repairs { LineLabels }
+import ./line_map { LineMap }
+import ./sheet_lines
+import ./workbook { Cell, Workbook }
 
 // Returns whether any pair changed.
-fn Alignment.undo_unshown_moves(edit self, before: Workbook, after: Workbook) -> Bool {
-  claim if (old self).covers(after, :rows) { @covers(after, :rows) }
+pub fn undo_unshown_moves(edit copies: Copies) -> Bool {
+  claim if (old copies).covers_rows() { copies.covers_rows() }
 
   // A wrong guess at the rows can bear out a wrong one at the columns, so both are tried at once.
   var placed = Set<(Size, Axis)>()
   choices: List<List<Axis>> = [[:rows, :columns], [:columns], [:rows]]
-  for axes in choices { placed.add_all(@undo_moves_along(before, after, axes)) }
+  for axes in choices { placed.add_all(undo_moves_along(edit copies, axes)) }
   if placed.is_empty() { return false }
 
   // The lines that cross them were guessed at from the wrong cells.
   crossing = Set.of(
     placed
       .map(((sheet, axis)) => (sheet, axis.other()))
-      .filter(((sheet, axis)) => @paired_lines(sheet, axis).count_changes() > 0)
+      .filter(((sheet, axis)) => copies.alignment.paired_lines(sheet, axis).count_changes() > 0)
   )
   if crossing.is_empty() { return true }
-  var other = self
-  other.match_again(before, after, crossing, (_, _, profile) => profile.wording == 0)
+  var other = copy copies
+  sheet_lines.match_again(edit other, crossing, (_, _, profile) => profile.wording == 0)
 
   // Nothing holds this to fewer changes of layout, so it's judged as a tie is.
-  upsets = @count_upsets(before, after, :ends)
-  if not upsets.are_fewer_than(other.count_upsets(before, after, :ends)) { self = other }
+  upsets = count_upsets(copies, :ends)
+  if not upsets.are_fewer_than(count_upsets(other, :ends)) {
+    copies.alignment = take other.alignment
+  }
+
   true
 }
 
 // Returns the maps that it changed. All the sheets are tried at once, since a formula seems to have
 // followed a false move if its own line was moved to match.
-fn Alignment.undo_moves_along(
-  edit self,
-  before: Workbook,
-  after: Workbook,
-  axes: [Axis],
-) -> Set<(Size, Axis)> {
-  claim if (old self).covers(after, :rows) { @covers(after, :rows) }
+fn undo_moves_along(edit copies: Copies, axes: [Axis]) -> Set<(Size, Axis)> {
+  claim if (old copies).covers_rows() { copies.covers_rows() }
 
   var placed = Set<(Size, Axis)>()
-  for _, sheet in @sheets.forward {
-    maps =
-      axes.map(axis => (sheet, axis)).filter(key => @paired_lines(sheet, key.1).count_changes() > 0)
-    if maps.all(key => @paired_lines(sheet, key.1).uses_same_lines()) { placed.extend(maps) }
+  for _, sheet in copies.alignment.sheets.forward {
+    maps = axes
+      .map(axis => (sheet, axis))
+      .filter(key => copies.alignment.paired_lines(sheet, key.1).count_changes() > 0)
+    if maps.all(key => copies.alignment.paired_lines(sheet, key.1).uses_same_lines()) {
+      placed.extend(maps)
+    }
   }
 
   if placed.is_empty() { return placed }
-  unmoved = @with_unmoved(placed, after)
-  for old_sheet, sheet in @sheets.forward {
+  unmoved = with_unmoved(copies, placed)
+  for old_sheet, sheet in copies.alignment.sheets.forward {
     tried = axes.filter(axis => placed.has((sheet, axis)))
-    if not tried.is_empty() and @shows_in_inputs(before, after, old_sheet, unmoved, tried) {
+    if not tried.is_empty() and shows_in_inputs(copies, old_sheet, unmoved, tried) {
       for axis in tried { _ = placed.swap_remove((sheet, axis)) }
     }
   }
 
   while not placed.is_empty() {
-    other = @with_unmoved(placed, after)
-    followed = @followed_maps(before, after, other).intersection(placed)
+    other = with_unmoved(copies, placed)
+    followed = followed_maps(copies, other).intersection(placed)
     if followed.is_empty() {
-      self = other
+      copies.alignment = take other.alignment
       break
     }
 
@@ -68,12 +77,12 @@ fn Alignment.undo_moves_along(
   placed
 }
 
-fn Alignment.with_unmoved(self, keys: Set<(Size, Axis)>, after: Workbook) -> Alignment {
-  claim if @covers(after, :rows) { result.covers(after, :rows) }
+fn with_unmoved(copies: Copies, keys: Set<(Size, Axis)>) -> Copies {
+  claim if copies.covers_rows() { result.alignment.covers(copies.after, :rows) }
 
-  var other = self
+  var other = copy copies
   for (sheet, axis) in keys {
-    other.maps[(sheet, axis)] = @paired_lines(sheet, axis).unmoved()
+    other.alignment.set_lines(sheet, copies.alignment.paired_lines(sheet, axis).unmoved())
   }
 
   other
@@ -81,51 +90,42 @@ fn Alignment.with_unmoved(self, keys: Set<(Size, Axis)>, after: Workbook) -> Ali
 
 // Whether a sheet's labels, texts or numbers show a change of layout along any of some axes.
 // `unmoved` has the lines along those in their places.
-fn Alignment.shows_in_inputs(
-  self,
-  before: Workbook,
-  after: Workbook,
-  old_sheet: Size,
-  unmoved: Alignment,
-  axes: [Axis],
-) -> Bool {
-  sheet = @sheets.new_of(old_sheet) else panic("only paired sheets are tried")
-  (old_cells, new_cells) = (before.cells_on(old_sheet), after.cells_on(sheet))
+fn shows_in_inputs(copies: Copies, old_sheet: Size, unmoved: Copies, axes: [Axis]) -> Bool {
+  sheet = copies.alignment.sheets.new_of(old_sheet) else panic("only paired sheets are tried")
+  (old_cells, new_cells) = (copies.before.cells_on(old_sheet), copies.after.cells_on(sheet))
 
   // Texts that are better off where they were outrank any numbers.
-  do_numbers_count = @count_changed_texts(before, after, old_cells, new_cells)
-    <= unmoved.count_changed_texts(before, after, old_cells, new_cells)
+  do_numbers_count = count_changed_texts(copies, old_cells, new_cells)
+    <= count_changed_texts(unmoved, old_cells, new_cells)
   axes.any(axis => {
-    (guess, across) = (@paired_lines(sheet, axis), unmoved.paired_lines(sheet, axis.other()))
-    labels = label_repairs.LineLabels(old_cells, new_cells, axis, across.pairing)
+    (guess, across) = (
+      copies.alignment.paired_lines(sheet, axis),
+      unmoved.alignment.paired_lines(sheet, axis.other()),
+    )
+    labels = LineLabels(old_cells, new_cells, axis, across.pairing)
     if not guess.before.used.all(line => labels.agree(line, line)) { return true }
-    displaced = Displaced(old_cells, after, sheet, guess)
+    displaced = Displaced(old_cells, copies.after, sheet, guess)
     if displaced.shows_move(:texts, across) { return true }
     if not do_numbers_count { return false }
 
     // If lines have moved both ways, that only shows with both as they were guessed.
     displaced.shows_move(:numbers, across)
-      or (axes.size > 1 and displaced.shows_move(:numbers, @paired_lines(sheet, axis.other())))
+      or (axes.size > 1
+        and displaced.shows_move(:numbers, copies.alignment.paired_lines(sheet, axis.other())))
   })
 }
 
 // Counts the texts among some cells of each copy that are paired with anything else, or a blank.
-fn Alignment.count_changed_texts(
-  self,
-  before: Workbook,
-  after: Workbook,
-  old_cells: [Cell],
-  new_cells: [Cell],
-) -> Int {
+fn count_changed_texts(copies: Copies, old_cells: [Cell], new_cells: [Cell]) -> Int {
   old_cells.count(
     cell => cell.is_text()
-      and @new_place(cell.place) is some(place)
-      and not has_like(after, place, cell)
+      and copies.alignment.new_place(cell.place) is some(place)
+      and not has_like(copies.after, place, cell)
   )
     + new_cells.count(
       cell => cell.is_text()
-        and @old_place(cell.place) is some(place)
-        and not has_like(before, place, cell)
+        and copies.alignment.old_place(cell.place) is some(place)
+        and not has_like(copies.before, place, cell)
     )
 }
 
@@ -190,27 +190,22 @@ data Witnesses {
 fn Witnesses.have_followed(self) -> Bool { min(@old_spared, @new_spared) > @harmed }
 
 // Returns the maps whose changes a formula has followed, to judge by an alignment without them.
-fn Alignment.followed_maps(
-  self,
-  before: Workbook,
-  after: Workbook,
-  without: Alignment,
-) -> Set<(Size, Axis)> {
-  changed = @listed_as_changed(before, after)
+fn followed_maps(copies: Copies, without: Copies) -> Set<(Size, Axis)> {
+  changed = listed_as_changed(copies)
   var witnesses = Map<(Size, Axis), Witnesses>(), followed = Set<(Size, Axis)>()
-  for id, cell in before.cells {
+  for id, cell in copies.before.cells {
     if not cell.has_logic() { continue }
-    if @has_broken(cell, after) {
-      followed.add_all(@maps_touched_by(cell, (map, line) => map.is_deleted(line)))
+    if has_broken(copies, cell) {
+      followed.add_all(maps_touched_by(copies, cell, (map, line) => map.is_deleted(line)))
     }
 
-    is_kept = without.unchanged_partner(cell, after) is not none
-    partner = @unchanged_partner(cell, after)
+    is_kept = unchanged_partner(without, cell) is not none
+    partner = unchanged_partner(copies, cell)
     is_old_spared = partner is not none and not is_kept
-    is_new_spared = partner is some(now) and not without.is_unchanged(now, before, after)
+    is_new_spared = partner is some(now) and not is_unchanged(without, now)
     is_harmed = is_kept and changed.has(id)
     if not (is_old_spared or is_new_spared or is_harmed) { continue }
-    for key in @maps_touched_by(cell, (map, line) => map.pairing.new_of(line) != line) {
+    for key in maps_touched_by(copies, cell, (map, line) => map.pairing.new_of(line) != line) {
       edit each = witnesses.get_or_insert(key, Witnesses {})
       if is_old_spared { each.old_spared += 1 }
       if is_new_spared { each.new_spared += 1 }
@@ -226,23 +221,23 @@ fn Alignment.followed_maps(
 }
 
 // Whether a cell of the new copy is an old one, unchanged.
-fn Alignment.is_unchanged(self, now: Cell, before: Workbook, after: Workbook) -> Bool {
-  @old_place(now.place) is some(place)
-    and before.cell_at(place) is some(was)
-    and @unchanged_partner(was, after) is not none
+fn is_unchanged(copies: Copies, now: Cell) -> Bool {
+  copies.alignment.old_place(now.place) is some(place)
+    and copies.before.cell_at(place) is some(was)
+    and unchanged_partner(copies, was) is not none
 }
 
 // Returns the maps in which an old formula's own line, or an end of what it reads, is chosen.
-fn Alignment.maps_touched_by(
-  self,
+fn maps_touched_by(
+  copies: Copies,
   cell: Cell,
   is_chosen: fn(LineMap, Line) -> Bool,
 ) -> Set<(Size, Axis)> {
   var lines = Set<(Size, Axis, Line)>(), keys = Set<(Size, Axis)>()
   add_lines_touched(cell, edit lines)
   for (old_sheet, axis, line) in lines {
-    sheet = @sheets.new_of(old_sheet) else continue
-    if is_chosen(@paired_lines(sheet, axis), line) { _ = keys.add((sheet, axis)) }
+    sheet = copies.alignment.sheets.new_of(old_sheet) else continue
+    if is_chosen(copies.alignment.paired_lines(sheet, axis), line) { _ = keys.add((sheet, axis)) }
   }
 
   keys

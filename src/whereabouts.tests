@@ -1,9 +1,9 @@
-import ./grids { book }
+import ./grids { by_whole_lines }
 
 // Says how far down and across each table has gone.
 fn shifts_of(old_grid: Str, new_grid: Str) -> Text {
-  (before, after) = (book(old_grid), book(new_grid))
-  Whereabouts(Sheet(before, after, Alignment(before, after), 0)).shifts
+  copies = by_whole_lines(old_grid, new_grid)
+  Whereabouts(Sheet(copies.before, copies.after, copies.alignment, 0)).shifts
     .map(shift => if shift is some(each) { "{each.down},{each.across}" } else { "?" })
     .join(" ")
 }

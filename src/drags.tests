@@ -1,6 +1,6 @@
 import ./grids { copies_of, report_on }
-import ./passes
-import ./tables
+import ./guess/passes
+import ./guess/tables
 
 // The report, if the table at one cell is taken to have been dragged to an area.
 fn report_with_drag(before: Str, after: Str, cell: Str, landing: Str, total: Str? = none) -> Text {

@@ -2,11 +2,11 @@
 // cells.
 import ./address { Axis }
 import ./edits { Copies }
-import ./followed_sheets
+import ./guess/followed_sheets
+import ./guess/passes
 import ./layout
 import ./listing
 import ./names { Names }
-import ./passes
 import ./report
 import ./small_changes
 import ./totals

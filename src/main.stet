@@ -5,9 +5,9 @@ import cli
 import io
 import system
 import ./decimals { Number }
+import ./guess/passes
 import ./listing
 import ./names { Names }
-import ./passes
 import ./report
 import ./small_changes
 import ./totals

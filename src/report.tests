@@ -4,7 +4,7 @@ import ./address { Axis }
 import ./colleague { Labeling, Step }
 import ./departments { Event }
 import ./grids { report_on }
-import ./passes
+import ./guess/passes
 import ./trials { Style, Trial, deletions, every_step, fills, insertions, name_of, seeds, shifts }
 
 test "no formula is called changed after insertions and moves, even with no labels to go by" {

@@ -1,5 +1,5 @@
 import ./grids { book, copies_of }
-import ./passes
+import ./guess/passes
 
 fn found(name: Str) -> Text {
   grid = "[Costs]; |Q1|Year|Total; a|1|2|3; Total:|4|5|6|ok; [Ann's]; Net!|7; Total|8"

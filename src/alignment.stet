@@ -15,14 +15,12 @@ pub type Alignment {
   pub readonly sheets: Pairing<Size>,
   pub readonly maps: Map<(Size, Axis), LineMap>,  // by the sheet's index in the new copy
 
-  // Cells that went their own way. These take precedence over the rows and columns.
-  pub readonly pasted: Pairing<Place> = Pairing.new(),
+  // Cells that were carried off apart from their rows and columns. A paste takes precedence over a
+  // drag, and both over the lines.
+  pub readonly drags: Drags = Drags.new([]),
+  pub readonly pasted: Pairing<Place> = Pairing.new(),  // those that didn't just go with a table
   pub readonly pasted_areas: Set<(Area, Area)> = Set(),
   pub readonly landings: Map<Size, Landing> = Map(),  // by the sheet's index in the new copy
-
-  // The tables whose cells are among those, and the rest of the cells if there are any such tables.
-  pub readonly drags: Drags = Drags.new([]),
-  undragged: Pairing<Place> = Pairing.new(),
 }
   claim every key, map in @maps { map.axis == key.1 }
 
@@ -91,22 +89,50 @@ pub fn Alignment.add_paste(
   moves: [(Place, Place)],
 ) {
   _ = @pasted_areas.add((from, to))
-  for (source, target) in moves { @link_pasted(source, target) }
+  for (source, target) in moves {
+    if @drags.cells.new_of(source) != target { @pasted.relink(source, target) }
+  }
+
   if not @sheets.backward.has(to.sheet) {
     _ = @landings.get_or_insert_by(to.sheet, () => Landing(after.cells_on(to.sheet))).areas.add(to)
   }
 }
 
+// Return where a paste or a drag took a cell, and where it brought one from.
+pub fn Alignment.carried_to(self, place: Place) -> Place? {
+  @pasted.new_of(place) else @drags.cells.new_of(place)
+}
+
+pub fn Alignment.carried_from(self, place: Place) -> Place? {
+  if @pasted.old_of(place) is some(source) { return source }
+  source = try @drags.cells.old_of(place)
+  if @pasted.forward.has(source) { none } else { source }
+}
+
+// Whether any cell was carried from one place, or any to another.
+pub fn Alignment.has_carried(self, from: Place, to: Place) -> Bool {
+  @carried_to(from) is not none or @carried_from(to) is not none
+}
+
+// Returns the first cell that was pasted out of a range, or into it.
+pub fn Alignment.first_pasted_across(self, before: Area, after: Area) -> (Place, Place)? {
+  for from, to in @pasted.forward {
+    if before.has(from) != after.has(to) { return (from, to) }
+  }
+
+  none
+}
+
 pub fn Alignment.new_place(self, place: Place) -> Place? {
-  if @pasted.new_of(place) is some(target) { return target }
+  if @carried_to(place) is some(target) { return target }
   by_lines = try @new_place_by_lines(place)
-  if @pasted.backward.has(by_lines) { none } else { by_lines }
+  if @carried_from(by_lines) is none { by_lines } else { none }
 }
 
 pub fn Alignment.old_place(self, place: Place) -> Place? {
-  if @pasted.old_of(place) is some(source) { return source }
+  if @carried_from(place) is some(source) { return source }
   by_lines = try @old_place_by_lines(place)
-  if @pasted.forward.has(by_lines) { none } else { by_lines }
+  if @carried_to(by_lines) is none { by_lines } else { none }
 }
 
 pub fn Alignment.new_place_by_lines(self, place: Place) -> Place? {
@@ -121,16 +147,23 @@ fn Alignment.old_place_by_lines(self, place: Place) -> Place? {
   Place { sheet: try @sheets.old_of(place.sheet), row, column }
 }
 
+pub spec fn Alignment.has_carried_no_cells(self) -> Bool {
+  @pasted.forward.is_empty()
+    and @pasted.backward.is_empty()
+    and @drags.cells.forward.is_empty()
+    and @drags.cells.backward.is_empty()
+}
+
+// A dragged table counts as pasted.
 pub spec fn Alignment.has_no_pastes(self) -> Bool {
-  @pasted.forward.is_empty() and @pasted.backward.is_empty() and @pasted_areas.is_empty()
+  @has_carried_no_cells() and @pasted_areas.is_empty()
 }
 
 // Whether a reference to `before` became one to `after` only by following its cells.
 pub fn Alignment.follows(self, before: Area, after: Area) -> Bool {
   // If nothing was pasted, a reference whose corners went where their cells went has followed them.
   // Whole rows and columns have no corners, and open ranges have only one.
-  claim if @pasted.forward.is_empty()
-      and @pasted.backward.is_empty()
+  claim if @has_carried_no_cells()
       and before.open_axis is none
       and not before.rows.is_whole(:rows)
       and not before.columns.is_whole(:columns)
@@ -150,7 +183,7 @@ pub fn Alignment.follows(self, before: Area, after: Area) -> Bool {
   }
 
   // The harm: one that points anywhere but at its cell's new place hasn't.
-  claim if @pasted.forward.is_empty() and @pasted_areas.is_empty() and before.is_single() {
+  claim if @has_no_pastes() and before.is_single() {
     if result and @new_place(before.top_left()) is some(place) { after == Area.of_place(place) }
   }
 
@@ -167,8 +200,8 @@ pub fn Alignment.follows(self, before: Area, after: Area) -> Bool {
   if @pasted_areas.has((before, after)) { return true }
   if before.is_single()
       and after.is_single()
-      and not @pasted.are_free(before.top_left(), after.top_left()) {
-    return @pasted.new_of(before.top_left()) == after.top_left()
+      and @has_carried(before.top_left(), after.top_left()) {
+    return @carried_to(before.top_left()) == after.top_left()
   }
 
   if @is_pasted(before, after) { return true }

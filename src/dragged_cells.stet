@@ -12,7 +12,10 @@ pub fn Alignment.put_back(edit self, before: Workbook, after: Workbook, take dra
 
   (old_count, new_count) = (before.sheet_names.size, after.sheet_names.size)
   for nth in 0..drags.by_sheet.size { @sheets.unlink(old_count + nth) }
-  others = replace(edit @pasted, copy drags.cells)
+
+  // What's in and around each table goes by the drags and the lines, and not by any paste.
+  pasted = replace(edit @pasted, Pairing())
+  @drags = copy drags
   drags.survey(before, after, self)
 
   // A range that may have had a table's cells has to be found again, now that they're back.
@@ -23,43 +26,19 @@ pub fn Alignment.put_back(edit self, before: Workbook, after: Workbook, take dra
   })
 
   @drags = drags
-  for from, to in others.forward {
-    if from.sheet < old_count and to.sheet < new_count and @pasted.are_free(from, to) {
-      @link_pasted(from, to)
+  for from, to in pasted.forward {
+    if from.sheet < old_count and to.sheet < new_count and not @has_carried(from, to) {
+      @pasted.link(from, to)
     }
   }
 }
 
-fn Alignment.link_pasted(edit self, from: Place, to: Place) {
-  @pasted.relink(from, to)
-  if not @drags.is_empty() and @drags.cells.new_of(from) != to { @undragged.relink(from, to) }
-}
-
-// Returns the pasted cells that didn't go with a dragged table.
-pub fn Alignment.other_pastes(self) -> read Pairing<Place> {
-  if @drags.is_empty() { @pasted } else { @undragged }
-}
-
-// Returns the first of those that was pasted out of a range, or into it.
-pub fn Alignment.other_crossing(self, before: Area, after: Area) -> (Place, Place)? {
-  for from, to in @other_pastes().forward {
-    if before.has(from) != after.has(to) { return (from, to) }
-  }
-
-  none
-}
-
-// Whether no paste has taken either place, unless a cell only went with its table.
-pub fn Alignment.may_paste(self, from: Place, to: Place) -> Bool {
-  not @other_pastes().forward.has(from) and not @pasted.backward.has(to)
-}
-
 // Whether an area was pasted to another, by itself or as a part of a dragged table.
 pub fn Alignment.is_pasted(self, before: Area, after: Area) -> Bool {
-  claim if @pasted.forward.is_empty() { result == @pasted_areas.has((before, after)) }
+  claim if @drags.cells.forward.is_empty() { result == @pasted_areas.has((before, after)) }
 
   @pasted_areas.has((before, after))
-    or (not @pasted.forward.is_empty() and @dragged_into(before, after) is not none)
+    or (not @drags.cells.forward.is_empty() and @dragged_into(before, after) is not none)
 }
 
 // Returns where a range went with its table, if that's `after`, or if `after` only has inserted
@@ -89,10 +68,9 @@ fn Alignment.are_new_lines(self, area: Area, axis: Axis) -> Bool {
 
 // Whether a range of dragged cells is now written another way. Their old lines can't excuse that.
 fn Alignment.is_redrawn(self, before: Area, after: Area) -> Bool {
-  claim if result { @pasted.forward.has(before.top_left()) }
+  claim if result { @drags.has(:before, before.top_left()) }
 
-  @pasted.forward.has(before.top_left())
-    and (before.rows, before.columns) != (after.rows, after.columns)
+  (before.rows, before.columns) != (after.rows, after.columns)
     and @drags.has(:before, before.top_left())
     and @drags.has(:before, before.bottom_right())
 }

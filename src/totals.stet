@@ -22,7 +22,7 @@ pub fn Total.used_to_have(self, copies: Copies, old_id: Size) -> Bool {
   if @wiped.has(old_id) { return true }
   cell = copies.before.cells[old_id]
   if cell.is_text() { return false }
-  if copies.alignment.pasted.new_of(cell.place) is some(place) and @scope.has(place) { return true }
+  if copies.alignment.carried_to(cell.place) is some(place) and @scope.has(place) { return true }
   if copies.alignment.drags.has(:before, cell.place) { return false }
   copies.alignment.sheets.new_of(cell.place.sheet) == @scope.sheet and Axis.all.all(axis => {
     copies.alignment.lines(@scope.sheet, axis) is some(map)

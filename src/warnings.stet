@@ -245,7 +245,7 @@ fn sheet_concerns(copies: Copies, new_id: Size, nth: Size) -> List<Concern> {
 // Returns the first old cell that a run gained on a new sheet, or lost on one that's gone. Those
 // sheets have no range that followed, so nothing else looks at them.
 fn paste_on_unpaired_sheet(alignment: Alignment, was: Reference, now: Reference) -> Concern? {
-  for from, to in alignment.other_pastes().forward {
+  for from, to in alignment.pasted.forward {
     (was_in, is_in) = (was.on_or_first(from.sheet).has(from), now.on_or_first(to.sheet).has(to))
     is_lost = was_in and not is_in and not alignment.sheets.forward.has(from.sheet)
     is_gained = is_in and not was_in and not alignment.sheets.backward.has(to.sheet)
@@ -344,7 +344,7 @@ fn is_reshuffled(alignment: Alignment, before: Area, after: Area) -> Bool {
   if before.dimensions() != after.dimensions() { return true }
   if before.is_single() { return false }
   if alignment.drags.start_in(before) { return true }
-  if alignment.other_pastes().forward.any((from, _) => before.has(from)) { return true }
+  if alignment.pasted.forward.any((from, _) => before.has(from)) { return true }
   (alignment.lines(after.sheet, :rows) is some(rows)
       and not rows.keeps_positions(before.rows, after.rows))
     or (alignment.lines(after.sheet, :columns) is some(columns)
@@ -385,7 +385,7 @@ fn Reading.crossing_paste(self, copies: Copies) -> Concern? {
   (before, after) = (try @origin, @area)
   if before.is_single() and after.is_single() { return none }
   (from, to) = try (copies.alignment.drags.first_crossing(before, after)
-    else copies.alignment.other_crossing(before, after))
+    else copies.alignment.first_pasted_across(before, after))
   :pasted(from, to)
 }
 
@@ -394,7 +394,8 @@ fn Reading.crossing_paste(self, copies: Copies) -> Concern? {
 fn Reading.besides_drag(self, copies: Copies, known: [Concern]) -> List<Concern> {
   (before, part) = @dragged_from(copies) else return []
   var concerns = List<Concern>()
-  if not @area.is_single() and copies.alignment.other_crossing(before, @area) is some((from, to)) {
+  if not @area.is_single()
+      and copies.alignment.first_pasted_across(before, @area) is some((from, to)) {
     concerns.push(:pasted(from, to))
   }
 

@@ -71,7 +71,8 @@ fn EditedRanges.pasted_cells(
       if not @can_land_on(alignment, target, from, to) { return none }
       if @has_kept_something(cell, target) {
         kept += 1
-        if alignment.pasted.forward.has(cell.place) or alignment.new_place(cell.place) != target {
+        if alignment.carried_to(cell.place) is not none
+            or alignment.new_place(cell.place) != target {
           has_moved = true
         }
       }
@@ -103,8 +104,8 @@ fn EditedRanges.is_gone(
   from: Area,
   to: Area,
 ) -> Bool {
-  if alignment.pasted.new_of(cell.place) == target { return true }
-  if not alignment.pasted.are_free(cell.place, target) { return false }
+  if alignment.carried_to(cell.place) == target { return true }
+  if alignment.has_carried(cell.place, target) { return false }
   partner = @after.book.cell_at(alignment.new_place(cell.place) else return true) else return true
   if partner.place == target { return true }
   is_untouched = cell.looks_like(partner) and cell.place.name() == partner.place.name()

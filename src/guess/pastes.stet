@@ -78,7 +78,7 @@ fn follow(
 
       start = pending.size
       for (source, _) in moves {
-        if not alignment.pasted.forward.has(source) {
+        if alignment.carried_to(source) is none {
           pending.push(before.id_at(source) else panic("only cells are pasted"))
         }
       }
@@ -92,14 +92,14 @@ fn follow(
   }
 
   for (from, to) in dragged {
-    if alignment.other_crossing(from, to) is none { alignment.add_paste(after, from, to, []) }
+    if alignment.first_pasted_across(from, to) is none { alignment.add_paste(after, from, to, []) }
   }
 
   // A part of a block may show no paste by itself, as when it's blank.
   blocks = alignment.pasted_areas.keys().filter(((from, _)) => not from.is_single())
   for (from, to) in unexplained {
     is_part = if from.is_single() and before.id_at(from.top_left()) is not none {
-      to.is_single() and alignment.pasted.new_of(from.top_left()) == to.top_left()
+      to.is_single() and alignment.carried_to(from.top_left()) == to.top_left()
     } else {
       blocks.any(block => is_same_part(block, from, to))
     }
@@ -151,8 +151,10 @@ fn pasted_cells(
     for cell in before.cells[stretch.start..stretch.end] {
       target = to.same_part_as(from, cell.place)
       if not cell.looks_like(try after.cell_at(target)) { return none }
-      if alignment.pasted.new_of(cell.place) != target {
-        if not alignment.may_paste(cell.place, target) { return none }
+      if alignment.carried_to(cell.place) != target {
+        // A cell that has only gone with its table may have been cut again.
+        if alignment.pasted.forward.has(cell.place) { return none }
+        if alignment.carried_from(target) is not none { return none }
 
         // The two areas may overlap, and otherwise both places have to have been blank.
         if alignment.new_place(cell.place) is some(left)

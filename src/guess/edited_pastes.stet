@@ -1,15 +1,59 @@
 // Finds ranges that were cut and pasted, and then edited. Their cells are gone, a formula reads a
 // range of the same shape that was blank, and most have kept their content or their caption.
-part of pastes
+import ../address { Area, Line, Place }
+import ../alignment { Alignment }
+import ../edits { Copies }
+import ../workbook { Cell, Workbook }
+import ./paste_leads { Leads, counterparts_of, newly_carried }
+import ./pastes
+
+// Returns whether there were any.
+pub fn add_edited_pastes(edit copies: Copies) -> Bool {
+  claim if (old copies).covers_rows() { copies.covers_rows() }
+
+  var formulas = List.filled_by(copies.before.cells.size, id => Size(id)).filter(id => {
+    counterparts_of(copies, id).any(((from, to)) => {
+      from.dimensions() == to.dimensions() and not copies.alignment.follows(from, to)
+    })
+  })
+
+  if formulas.is_empty() { return false }
+  var ranges = EditedRanges { before: Captions(copies.before), after: Captions(copies.after) }
+
+  // A formula that has lost its caption may have the wrong partner, so the others are taken first.
+  formulas.sort_by(id => {
+    cell = copies.before.cells[id]
+    (not ranges.has_caption_left(copies.alignment, cell.place), size_of_ranges(cell))
+  })
+
+  count = copies.alignment.pasted_areas.size
+  var leads = Leads(formulas)
+  while leads.next(copies) is some((from, to)) {
+    edited = if leads.has_given_up(from, to) { none } else { ranges.edited_moves(copies, from, to) }
+
+    // A formula that has just been pasted may read a cell that went with it, unedited.
+    if (edited else pastes.intact_moves(copies, from, to)) is some(moves) {
+      var carried = newly_carried(copies, moves)
+      carried.sort_by_int(id => size_of_ranges(copies.before.cells[id]))
+      leads.look_again(carried)
+      copies.alignment.add_paste(copies.after, from, to, moves)
+    } else {
+      leads.give_up(from, to)
+    }
+  }
+
+  leads.finish(edit copies)
+  copies.alignment.pasted_areas.size > count
+}
 
 // A cell's caption is the nearest text to its left. Unlike its row's label, that's its own table's
 // even where tables stand side by side.
 type Captions {
-  book: read Workbook,
+  book: Frozen<Workbook>,
   texts: Map<(Size, Line), List<Size>>,  // the ids of each row's texts, from left to right
 }
 
-fn Captions.new(book: Workbook) -> Captions {
+fn Captions.new(book: Frozen<Workbook>) -> Captions {
   var texts = Map<(Size, Line), List<Size>>()
   for id, cell in book.cells {
     if cell.is_text() {
@@ -45,12 +89,13 @@ fn size_of_ranges(cell: Cell) -> Int {
 
 // Returns where each cell went, if one range's cells are now in the other. A cell that was cleared
 // has a new place too.
-fn EditedRanges.pasted_cells(
+fn EditedRanges.edited_moves(
   edit self,
-  alignment: Alignment,
+  copies: Copies,
   from: Area,
   to: Area,
 ) -> List<(Place, Place)>? {
+  alignment = copies.alignment
   if from.dimensions() != to.dimensions() { return none }
   if from.is_single() and not @is_same_formula(from.top_left(), to.top_left()) { return none }
   corners = [(from.top_left(), to.top_left()), (from.bottom_right(), to.bottom_right())]
@@ -68,7 +113,7 @@ fn EditedRanges.pasted_cells(
     for cell in @before.book.cells[stretch.start..stretch.end] {
       target = to.same_part_as(from, cell.place)
       if not @is_gone(alignment, cell, target, from, to) { return none }
-      if not @can_land_on(alignment, target, from, to) { return none }
+      if not @can_land_on(copies, target, from, to) { return none }
       if @has_kept_something(cell, target) {
         kept += 1
         if alignment.carried_to(cell.place) is not none
@@ -86,7 +131,7 @@ fn EditedRanges.pasted_cells(
   is_pasted = 2 * kept > count and has_moved and not arrivals.is_empty() and arrivals.all(id => {
     place = @after.book.cells[id].place
     @before.book.id_at(from.same_part_as(to, place)) is not none
-      or was_blank(@before.book, alignment, place, from)
+      or pastes.was_blank(copies, place, from)
   })
 
   for corner in corners { @attempts[corner] = Attempt { from, kept, is_pasted } }
@@ -118,14 +163,9 @@ fn EditedRanges.is_gone(
 
 // Likewise, a target may seem to have had a cell, if that was in the same table. It was if its
 // caption has gone just as far, or if its caption has left and the target's address had no cell.
-fn EditedRanges.can_land_on(
-  self,
-  alignment: Alignment,
-  target: Place,
-  from: Area,
-  to: Area,
-) -> Bool {
-  if was_blank(@before.book, alignment, target, from) { return true }
+fn EditedRanges.can_land_on(self, copies: Copies, target: Place, from: Area, to: Area) -> Bool {
+  if pastes.was_blank(copies, target, from) { return true }
+  alignment = copies.alignment
   hit = alignment.old_place(target) else panic("a place with no partner was blank")
   hit.sheet == from.sheet
     and (@has_caption_come_along(alignment, hit, from, to)

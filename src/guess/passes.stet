@@ -6,6 +6,7 @@ import ../edits { Copies }
 import ../pairing { Pairing }
 import ../workbook { Workbook }
 import ./drag_search
+import ./edited_pastes
 import ./effort { max_rounds }
 import ./first_guess
 import ./followed_sheets
@@ -76,10 +77,10 @@ pub fn align_with_drags(copies: Copies, take drags: Drags) -> Copies {
 fn follow_pastes(edit copies: Copies, with_renames: Bool) {
   claim if (old copies).covers_rows() { copies.covers_rows() }
 
-  pastes.add_pastes(copies.before, copies.after, edit copies.alignment)
+  pastes.add_pastes(edit copies)
   if with_renames { renamed_lines.pair_renamed(edit copies) }
   for _ in 0..max_rounds {
-    if not pastes.add_edited_pastes(copies.before, copies.after, edit copies.alignment) { break }
+    if not edited_pastes.add_edited_pastes(edit copies) { break }
     if with_renames { renamed_lines.pair_renamed(edit copies) }
   }
 }

@@ -30,7 +30,7 @@ pub fn pair_renamed(edit copies: Copies) {
     }
 
     // The formulas that have just been paired may have followed a paste.
-    pastes.add_pastes(copies.before, copies.after, edit copies.alignment)
+    pastes.add_pastes(edit copies)
   }
 }
 

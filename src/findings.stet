@@ -5,6 +5,7 @@ import ./address { Area, Line }
 import ./edits { CellId, Copies, Edit }
 import ./formula { run_of_sheets }
 import ./reach { Link, Trace }
+import ./reshuffles
 import ./spills
 import ./totals { Total }
 import ./warnings { Warning }
@@ -210,7 +211,7 @@ spec fn is_worked_out_alike(copies: Copies, new_id: Size, traced: Map<Size, Link
       old_formula.references.get(nth) is some(origin)
         and not (origin.is_run() or reference.is_run())
         and has_same_cells(copies, origin.area, reference.area, traced)
-        and (warnings.is_order_blind(reference)
+        and (reshuffles.is_order_blind(reference)
           or copies.alignment.has_same_layout(origin.area, reference.area))
     }
 }
@@ -284,7 +285,7 @@ spec fn keeps_layout(copies: Copies, new_id: Size) -> Bool {
   was = copies.before.cells.get(old_id) else return false
   every nth, reference in now.references() {
     was.references().get(nth) is some(origin)
-      and (warnings.is_order_blind(reference)
+      and (reshuffles.is_order_blind(reference)
         or not copies.alignment.has_same_lines(origin.area, reference.area)
         or copies.alignment.has_same_layout(origin.area, reference.area))
   }
@@ -300,7 +301,7 @@ fn first_reshuffled(copies: Copies, new_ids: [Size]) -> Size? {
     was = copies.before.cells[copies.old_id(id) else panic("an added cell is a finding")]
     now = copies.after.cells[id]
     if now.content is :number(_) { continue }
-    if warnings.reads_reshuffled_range(copies.alignment, was, now) { return id }
+    if reshuffles.reads_reshuffled_range(copies.alignment, was, now) { return id }
   }
 
   none

@@ -78,27 +78,12 @@ fn count_shifted(copies: Copies) -> Int {
     was = copies.before.cells[copies.old_id(new_id) else continue]
     if spans_read_by(was) != spans_read_by(cell)
         and edits.change_between(was, cell, copies.alignment) is none
-        and not is_repointed(copies, was, cell) {
+        and not warnings.is_repointed(copies, was, cell) {
       count += 1
     }
   }
 
   count
-}
-
-// Whether a formula was pointed at other blank lines. The two have to look alike.
-fn is_repointed(copies: Copies, was: Cell, now: Cell) -> Bool {
-  for nth, reference in now.references() {
-    for sheet in reference.area.sheet..reference.last_sheet() + 1 {
-      from = was.references()[nth].on_or_first(copies.alignment.sheets.old_of(sheet))
-      if copies.alignment.blank_change(from, reference.on(sheet)) is not none
-          and not warnings.is_spacer(copies.after, reference, sheet) {
-        return true
-      }
-    }
-  }
-
-  false
 }
 
 fn spans_read_by(cell: Cell) -> List<(Span, Span)> {

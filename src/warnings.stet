@@ -121,6 +121,24 @@ pub fn is_spacer(book: Workbook, reference: Reference, sheet: Size) -> Bool {
     and book.has_cells_on(reference.area.sheet, reference.last_sheet())
 }
 
+// Returns the axis on which a reference was pointed from one area at other blank lines of a sheet.
+fn repointed_axis(copies: Copies, from: Area, reference: Reference, sheet: Size) -> Axis? {
+  axis = try copies.alignment.blank_change(from, reference.on(sheet))
+  if is_spacer(copies.after, reference, sheet) { none } else { axis }
+}
+
+// Whether any reference of a formula was. The two have to look alike.
+pub fn is_repointed(copies: Copies, was: Cell, now: Cell) -> Bool {
+  for nth, reference in now.references() {
+    for sheet in reference.area.sheet..reference.last_sheet() + 1 {
+      from = was.references()[nth].on_or_first(copies.alignment.sheets.old_of(sheet))
+      if repointed_axis(copies, from, reference, sheet) is not none { return true }
+    }
+  }
+
+  false
+}
+
 pub fn for_cell(copies: Copies, new_id: Size) -> List<Warning> {
   claim every reference in copies.after.cells[new_id].references() {
     every sheet: Size, row: Line {
@@ -281,9 +299,7 @@ pub fn concerns_about(copies: Copies, new_id: Size, nth: Size, sheet: Size) -> L
 
   reading = Reading { cell, reference, area, origin, is_in_new_cell: old_id is none }
   var concerns = List<Concern>()
-  if origin is some(from)
-      and copies.alignment.blank_change(from, area) is some(axis)
-      and not is_spacer(copies.after, reference, sheet) {
+  if origin is some(from) and repointed_axis(copies, from, reference, sheet) is some(axis) {
     concerns.push(:repointed(axis, from))
   }
 
@@ -299,56 +315,6 @@ pub fn concerns_about(copies: Copies, new_id: Size, nth: Size, sheet: Size) -> L
   }
 
   concerns + reading.around_paste(copies) + reading.besides_drag(copies, concerns)
-}
-
-// These come to the same however their cells are arranged. COUNTIF doesn't, as it can count blanks.
-const order_blind: List<Text> = [
-  "sum", "average", "min", "max", "count", "counta", "median", "product", "subtotal",
-]
-
-// In SUM(B2:B8*Rates!B2:B8), the cells are matched by position before they're added up.
-pub fn is_order_blind(reference: Reference) -> Bool {
-  reference.is_whole_argument and order_blind.has(reference.function())
-}
-
-// Whether a formula reads a range whose cells have changed places, in a way that might matter, as
-// to SUMPRODUCT or a lookup. That's too common for a warning, but it's no ground to call a total
-// safe.
-pub fn reads_reshuffled_range(alignment: Alignment, was: Cell, now: Cell) -> Bool {
-  require was.looks_like(now)
-  claim if not result and alignment.has_no_pastes() {
-    every nth, reference in now.references() {
-      origin = was.references()[nth].area
-      if alignment.has_same_lines(origin, reference.area) and not is_order_blind(reference) {
-        alignment.has_same_layout(origin, reference.area)
-      }
-    }
-  }
-
-  for nth, reference in now.references() {
-    if not is_order_blind(reference)
-        and is_reshuffled(alignment, was.references()[nth].area, reference.area) {
-      return true
-    }
-  }
-
-  false
-}
-
-fn is_reshuffled(alignment: Alignment, before: Area, after: Area) -> Bool {
-  claim if not result and alignment.has_no_pastes() and alignment.has_same_lines(before, after) {
-    alignment.has_same_layout(before, after)
-  }
-
-  if alignment.is_pasted(before, after) { return false }
-  if before.dimensions() != after.dimensions() { return true }
-  if before.is_single() { return false }
-  if alignment.drags.start_in(before) { return true }
-  if alignment.pasted.forward.any((from, _) => before.has(from)) { return true }
-  (alignment.lines(after.sheet, :rows) is some(rows)
-      and not rows.keeps_positions(before.rows, after.rows))
-    or (alignment.lines(after.sheet, :columns) is some(columns)
-      and not columns.keeps_positions(before.columns, after.columns))
 }
 
 // Returns the old area whose rows and columns a formula's nth reference has followed to `area`, or

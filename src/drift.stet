@@ -4,13 +4,17 @@ part of warnings
 import ./names
 
 // Following its cells can change what a range means, although its formula hasn't changed.
-fn Reading.drift(self, map: LineMap, axis: Axis) -> List<Concern> {
-  claim if result.is_empty() and @origin is some(origin) and not origin.span(axis).is_single() {
+fn Reading.drift(self, copies: Copies, axis: Axis) -> List<Concern> {
+  claim if result.is_empty()
+      and copies.alignment.lines(@area.sheet, axis) is some(map)
+      and @origin is some(origin)
+      and not origin.span(axis).is_single() {
     map.has_same_lines(origin.span(axis), @area.span(axis))
   }
 
   before = (@origin else return []).span(axis)
   after = @area.span(axis)
+  map = copies.alignment.lines(@area.sheet, axis) else return []
   if before.is_single() or map.differs_in_blanks(before, after) { return [] }
 
   var concerns = List<Concern>()
@@ -56,34 +60,16 @@ fn Reading.crossing_paste(self, copies: Copies) -> Concern? {
   :pasted(from, to)
 }
 
-// Returns what else a range has gained, lost or left out, if it went with a dragged table. The rest
-// of the sheet may already have given some of that as `known`.
-fn Reading.besides_drag(self, copies: Copies, known: [Concern]) -> List<Concern> {
-  (before, part) = @dragged_from(copies) else return []
-  var concerns = List<Concern>()
-  if not @area.is_single()
-      and copies.alignment.first_pasted_across(before, @area) is some((from, to)) {
-    concerns.push(:pasted(from, to))
-  }
+// The same for a range that went with a dragged table, and is `area` now.
+fn DraggedPart.crossing_paste(self, copies: Copies, area: Area) -> Concern? {
+  if area.is_single() { return none }
+  (from, to) = try copies.alignment.first_pasted_across(@from, area)
+  :pasted(from, to)
+}
 
-  for axis in Axis.all {
-    for lines in part.span(axis).margins_in(@area.span(axis)) {
-      concerns.push(:stretched(axis, lines))
-    }
-
-    if not @runs_along(axis) { continue }
-    for lines in dragged_edges.added_beside(@tables(copies), @area, axis) {
-      is_known = known.any(each => {
-        each is :left_out(along, other, _) and along == axis and other.overlap(lines) is not none
-      })
-
-      if not is_known and @should_have(copies, axis, lines) {
-        concerns.push(:left_out(axis, lines, :inserted))
-      }
-    }
-  }
-
-  concerns
+// Returns the new lines that such a range was extended over.
+fn DraggedPart.stretches(self, area: Area, axis: Axis) -> List<Concern> {
+  @to.span(axis).margins_in(area.span(axis)).map(lines => Concern.stretched(axis, lines))
 }
 
 // Whether a sheet is an empty one of a run that has cells on another, as Start often is in

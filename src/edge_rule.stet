@@ -56,22 +56,66 @@ pub spec fn names_row(concern: Concern, row: Line) -> Bool {
   concern is :left_out(:rows, lines, :inserted) and lines.first <= row <= lines.last
 }
 
-// Returns the new lines that the range leaves out.
-fn Reading.inserted(self, copies: Copies, map: LineMap, axis: Axis) -> List<Concern> {
-  claim if axis is :rows and @runs_along(axis) and not @is_new_table(map, axis) {
-    every row in map.after.used {
-      is_at_edge = row == @area.rows.first - 1 or row == @area.rows.last + 1
-      if is_at_edge
-          and not map.pairing.backward.has(row)
-          and @own_line(axis) != row
-          and not dragged_edges.is_in_own_table(@tables(copies), @area, axis, row)
-          and not @also_sums(@area.with_span(:rows, Span.of_line(row))) {
-        any concern in result { names_row(concern, row) }
-      }
+// The lines that a range leaves out along one axis. No line is in both lists.
+data LeftOut {
+  on_sheet: List<Concern> = [],      // those that the sheet's own rows or columns show
+  beside_table: List<Concern> = [],  // new cells in old lines, along a dragged table's side
+}
+
+// This is the one check of a range's edges, however the range came to be where it is.
+fn Reading.left_out(self, copies: Copies, axis: Axis) -> LeftOut {
+  claim every row: Line {
+    if axis is :rows
+        and copies.alignment.lines(@area.sheet, axis) is some(map)
+        and @misses_row(copies, map, row) {
+      any concern in result.on_sheet { names_row(concern, row) }
     }
   }
 
-  if not @runs_along(axis) or @is_new_table(map, axis) { return [] }
+  if not @runs_along(axis) { return LeftOut {} }
+  map = copies.alignment.lines(@area.sheet, axis)
+    else return LeftOut { on_sheet: @around_paste(copies, axis) }
+  var on_sheet = @inserted(copies, map, axis)
+  if axis is :rows { on_sheet += @arrived(copies, map) }
+  if @dragged is none { return LeftOut { on_sheet } }
+  added = dragged_edges.added_beside(@tables(copies), @area, axis).filter(
+    lines => not on_sheet.any(each => is_about(each, lines)) and @should_have(copies, axis, lines)
+  )
+  LeftOut { on_sheet, beside_table: added.map(lines => Concern.left_out(axis, lines, :inserted)) }
+}
+
+fn is_about(concern: Concern, lines: Span) -> Bool {
+  concern is :left_out(_, others, _) and others.overlap(lines) is not none
+}
+
+// On an inserted sheet, only a range that was pasted there has edges to check.
+fn Reading.around_paste(self, copies: Copies, axis: Axis) -> List<Concern> {
+  landing = copies.alignment.landings.get(@area.sheet) else return []
+  if not landing.areas.has(@area) { return [] }
+  @inserted(copies, if axis is :rows { landing.rows } else { landing.columns }, axis)
+}
+
+// `omits_row` in the code's own terms, as a step in its proof.
+spec fn Reading.misses_row(self, copies: Copies, map: LineMap, row: Line) -> Bool {
+  @runs_along(:rows)
+    and not @is_new_table(map, :rows)
+    and map.after.used.has(row)
+    and (row == @area.rows.first - 1 or row == @area.rows.last + 1)
+    and not map.pairing.backward.has(row)
+    and @own_line(:rows) != row
+    and not dragged_edges.is_in_own_table(@tables(copies), @area, :rows, row)
+    and not @also_sums(@area.with_span(:rows, Span.of_line(row)))
+}
+
+// Returns the new lines that the range leaves out.
+fn Reading.inserted(self, copies: Copies, map: LineMap, axis: Axis) -> List<Concern> {
+  claim every row: Line {
+    if axis is :rows and @misses_row(copies, map, row) {
+      any concern in result { names_row(concern, row) }
+    }
+  }
+
+  if @is_new_table(map, axis) { return [] }
   (span, own) = (@area.span(axis), @own_line(axis))
   reach = dragged_edges.reach_of(@tables(copies), @area, map, axis)
   var concerns = List<Concern>()
@@ -95,17 +139,10 @@ fn Reading.inserted(self, copies: Copies, map: LineMap, axis: Axis) -> List<Conc
   concerns
 }
 
-// Returns the lines that a range leaves out, if it was pasted onto an inserted sheet.
-fn Reading.around_paste(self, copies: Copies) -> List<Concern> {
-  landing = copies.alignment.landings.get(@area.sheet) else return []
-  if not landing.areas.has(@area) { return [] }
-  @inserted(copies, landing.rows, :rows) + @inserted(copies, landing.columns, :columns)
-}
-
 // Returns the blank rows and the moved ones that have turned up at the range's edges.
 fn Reading.arrived(self, copies: Copies, map: LineMap) -> List<Concern> {
   (origin, area) = (@origin else return [], @area)
-  if not @runs_along(:rows) or map.differs_in_blanks(origin.rows, area.rows) { return [] }
+  if map.differs_in_blanks(origin.rows, area.rows) { return [] }
   tables = @tables(copies)
   var concerns = edges.blanks_beside(map, origin.rows, area.rows)
     .filter(lines => {

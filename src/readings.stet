@@ -9,6 +9,7 @@ data Reading {
   reference: read Reference,
   area: Area,
   origin: Area?,  // what it covered before, unless that makes it changed logic
+  dragged: DraggedPart?,
   is_in_new_cell: Bool,
 }
 
@@ -65,12 +66,15 @@ fn Reading.tables(self, copies: Copies) -> [Drag] {
   copies.alignment.drags.on(:after, @area.sheet)
 }
 
-// Returns what the formula read in a dragged table, and where that went, if it's in this range.
-fn Reading.dragged_from(self, copies: Copies) -> (Area, Area)? {
-  if @tables(copies).is_empty() { return none }
-  was = try copies.before.cell_at(try copies.alignment.old_place(@cell.place))
-  for before in was.areas() {
-    if copies.alignment.dragged_into(before, @area) is some(part) { return (before, part) }
+// What a formula read in a dragged table, and where that went.
+data DraggedPart { from: Area, to: Area }
+
+// Returns the one that a range of a new formula is, or has only new lines besides.
+fn dragged_part(copies: Copies, now: Cell, area: Area) -> DraggedPart? {
+  if copies.alignment.drags.on(:after, area.sheet).is_empty() { return none }
+  was = try copies.before.cell_at(try copies.alignment.old_place(now.place))
+  for from in was.areas() {
+    if copies.alignment.dragged_into(from, area) is some(to) { return DraggedPart { from, to } }
   }
 
   none

@@ -146,22 +146,24 @@ pub fn concerns_about(copies: Copies, new_id: Size, nth: Size, sheet: Size) -> L
     none
   }
 
-  reading = Reading { cell, reference, area, origin, is_in_new_cell: old_id is none }
+  dragged = dragged_part(copies, cell, area)
+  reading = Reading { cell, reference, area, origin, dragged, is_in_new_cell: old_id is none }
+  (rows, columns) = (reading.left_out(copies, :rows), reading.left_out(copies, :columns))
+
+  // This is the order in which they're printed.
   var concerns = List<Concern>()
   if origin is some(from) and repointed_axis(copies, from, reference, sheet) is some(axis) {
     concerns.push(:repointed(axis, from))
   }
 
   if reading.crossing_paste(copies) is some(concern) { concerns.push(concern) }
-  if copies.alignment.lines(sheet, :rows) is some(rows) {
-    concerns += reading.inserted(copies, rows, :rows)
-      + reading.arrived(copies, rows)
-      + reading.drift(rows, :rows)
+  concerns += rows.on_sheet + reading.drift(copies, :rows)
+  concerns += columns.on_sheet + reading.drift(copies, :columns)
+  if dragged is some(part) {
+    if part.crossing_paste(copies, area) is some(concern) { concerns.push(concern) }
+    concerns += part.stretches(area, :rows) + rows.beside_table
+    concerns += part.stretches(area, :columns) + columns.beside_table
   }
 
-  if copies.alignment.lines(sheet, :columns) is some(columns) {
-    concerns += reading.inserted(copies, columns, :columns) + reading.drift(columns, :columns)
-  }
-
-  concerns + reading.around_paste(copies) + reading.besides_drag(copies, concerns)
+  concerns
 }

@@ -85,6 +85,8 @@ fn repaired(copies: Copies, axis: Axis, repairs: [SheetRepair]) -> Copies? {
 
   var other = copy copies, touched = Set<(Size, Axis)>(), relinked = Set<(Size, Line)>()
   for on_sheet in repairs.chunks_by(each => each.sheet) {
+    invariant if copies.covers_rows() { other.alignment.covers(copies.after, :rows) }
+
     (sheet, chosen) = (on_sheet[0].sheet, on_sheet.map(each => each.repair))
     map = label_repairs.apply(chosen, copies.alignment.paired_lines(sheet, axis))
     if map.count_changes() > copies.alignment.paired_lines(sheet, axis).count_changes() { continue }

@@ -144,7 +144,15 @@ pub fn refine(edit copies: Copies, axis: Axis) -> Bool {
 
   sightings = line_profiles.sightings(copies, axis)
   var has_changed = false
-  for old_sheet, new_sheet in copy copies.alignment.sheets.forward {
+  sheets = copy copies.alignment.sheets.forward
+  for old_sheet, new_sheet in sheets {
+    invariant if axis is :columns and (old copies).covers_rows() { copies.covers_rows() }
+    invariant every from, sheet in sheets {
+      _rest.has(from)
+        or (copies.alignment.lines(sheet, axis) is some(done)
+          and has_all_lines(done.after.used, copies.after, sheet, axis))
+    }
+
     lines = Lines(copies, old_sheet, new_sheet, axis, sightings[new_sheet])
     map = lines.map_of(lines.guess())
     is_settled = copies.alignment.lines(new_sheet, axis) is some(was)

@@ -98,6 +98,14 @@ pub fn Alignment.add_paste(
   }
 }
 
+// That's so of most comparisons, which then needn't look each cell up.
+pub fn Alignment.has_carried_no_cells(self) -> Bool {
+  @pasted.forward.is_empty()
+    and @pasted.backward.is_empty()
+    and @drags.cells.forward.is_empty()
+    and @drags.cells.backward.is_empty()
+}
+
 // Return where a paste or a drag took a cell, and where it brought one from.
 pub fn Alignment.carried_to(self, place: Place) -> Place? {
   @pasted.new_of(place) else @drags.cells.new_of(place)
@@ -124,12 +132,14 @@ pub fn Alignment.first_pasted_across(self, before: Area, after: Area) -> (Place,
 }
 
 pub fn Alignment.new_place(self, place: Place) -> Place? {
+  if @has_carried_no_cells() { return @new_place_by_lines(place) }
   if @carried_to(place) is some(target) { return target }
   by_lines = try @new_place_by_lines(place)
   if @carried_from(by_lines) is none { by_lines } else { none }
 }
 
 pub fn Alignment.old_place(self, place: Place) -> Place? {
+  if @has_carried_no_cells() { return @old_place_by_lines(place) }
   if @carried_from(place) is some(source) { return source }
   by_lines = try @old_place_by_lines(place)
   if @carried_to(by_lines) is none { by_lines } else { none }
@@ -145,13 +155,6 @@ fn Alignment.old_place_by_lines(self, place: Place) -> Place? {
   row = try (try @lines(place.sheet, :rows)).pairing.old_of(place.row)
   column = try (try @lines(place.sheet, :columns)).pairing.old_of(place.column)
   Place { sheet: try @sheets.old_of(place.sheet), row, column }
-}
-
-pub spec fn Alignment.has_carried_no_cells(self) -> Bool {
-  @pasted.forward.is_empty()
-    and @pasted.backward.is_empty()
-    and @drags.cells.forward.is_empty()
-    and @drags.cells.backward.is_empty()
 }
 
 // A dragged table counts as pasted.

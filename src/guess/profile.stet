@@ -22,9 +22,9 @@ pub fn Feature.of(cell: Cell) -> Feature {
   }
 }
 
-// Long lists are sorted faster by an Int, and only 63 of a hash's bits fit in one that's not
-// negative. Whatever searches or merges such a list has to go by this too.
-pub fn sort_key(hash: u64) -> Int { Int(hash >> 1) }
+// Long lists are sorted faster by an Int, so this drops a bit for the hash to fit in one. Whatever
+// searches or merges such a list has to go by this too.
+pub fn sort_key(hash: u64) -> u64 { hash >> 1 }
 
 pub fn mix(hash: u64, more: u64) -> u64 { splitmix.mix(splitmix.mix(hash) +% more +% 1) }
 
@@ -47,7 +47,7 @@ pub data Profile {
 }
 
 pub fn Profile.new(take features: List<Feature>, readers: Readers = Readers {}) -> Profile {
-  features.sort_by_int(feature => sort_key(feature.hash))
+  features.sort_by_int(feature => Int(sort_key(feature.hash)))
   var content: u64 = 0, wording: u64 = 0
   for feature in features {
     content = content +% feature.hash

@@ -94,7 +94,7 @@ pub fn Sheets.new(before: Workbook, after: Workbook) -> Sheets {
     }
   }
 
-  holdings.sort_by_int(holding => sort_key(holding.hash))
+  holdings.sort_by_int(holding => Int(sort_key(holding.hash)))
   var sheets = Sheets { by_name, olds: Strays(before, gone), news, holdings }
   sheets.guess = sheets.with_the_rest(Pairing())
   sheets

@@ -55,8 +55,6 @@ pub fn Drags.new(take by_sheet: List<List<Drag>>) -> Drags {
   Drags { by_sheet, cells, indexes }
 }
 
-pub fn Drags.is_empty(self) -> Bool { @by_sheet.is_empty() }
-
 pub fn Drags.on(self, version: Version, sheet: Size) -> [Drag] {
   @by_sheet[@indexes.get((version, sheet)) else return []]
 }

@@ -2,11 +2,11 @@
 // same label or none, they all keep their places unless a change of layout shows.
 import ../address { Axis, Line, Place }
 import ../edits { Copies }
+import ../line_map { LineMap }
+import ../workbook { Cell, Workbook }
 import ./judging {
   add_lines_touched, count_upsets, has_broken, listed_as_changed, unchanged_partner,
 }
-import ../line_map { LineMap }
-import ../workbook { Cell, Workbook }
 import ./label_repairs { LineLabels }
 import ./sheet_lines
 

@@ -1,5 +1,10 @@
 # Notes
 
+## Open questions
+- Should a range that was pasted be flagged when another old cell is then pasted into it? It isn't always, and that breaks rule 14: the total changes, and is told "none of the findings". With `--explain`, the program stops. The tidying that found this was to change no answer, so it stands among README.md's limits. To see it, give `--total Total` and these listings, where `|` is a line break:
+  - old: `[S]|A1 Rent|B1 900|A2 Fee|B2 =B6*0.1|A5 Total|B5 =SUM(B1:B3)|A6 Gas|B6 50`
+  - new: `[S]|A1 Rent|A2 Fee|A5 Total|B5 =SUM(N!B1:B3)|A6 Gas|[N]|B1 900|B2 =B3*0.1|B3 50`
+
 ## Rules that must always hold
 Pairing
 
@@ -28,49 +33,58 @@ Totals
 17. A total's shares add up exactly to its new amount less its old one, as printed.
 
 Different histories can leave the same two listings, so these rules go by the simplest one:
-- A formula that followed a traceless exchange of identical rows is called changed.
-- Any other move that leaves no trace looks like an edit of the range that followed it, and is called one. That's so if the range ends on a blank row and no row passed any but blank ones, or if none of the range's old rows is left in it.
+- A move that leaves no trace looks like an edit of the formula that followed it, and is called one. That's so of an exchange of identical rows, and if a range ends on a blank row and no row passed any but blank ones, or if none of the range's old rows is left in it.
 - A row that's deleted, with another inserted in its place that has the same numbers (or, like it, none) or mostly the same formulas, is taken to have been renamed. So it isn't flagged as inserted.
-- So is a row that a formula reads as it read the old one, and a column that meets README.md's rule for a new heading. If that column was moved before it was replaced, a range that ended on it may be called changed.
+- So is a row or column that meets the rules below for a new label and new amounts. If such a column was moved before it was replaced, a range that ended on it may be called changed.
 
 ## Other rules
 Listings
-- A listing is as README.md defines it, with no defined names or tables.
+- A listing has no defined names or tables.
 - A cell that's listed twice is refused. An address with no content is a blank cell, and spaces around content are ignored.
 - Cells before any heading are on Sheet1. A heading that comes again continues its sheet. The case of a sheet's name doesn't matter. More than 4,194,304 sheets are refused.
 
-Alignment
+Sheets
 - Sheets pair by name, and then by content if they were renamed. If each copy has one sheet, those pair.
-- For README.md's rule on renamed sheets, a text or number counts wherever it is on the new sheet, but only as many times as it's there. Two sheets are much alike if they share half of the larger one's cells, or most of the texts of the one that has more.
-- In choosing among several sheets, a formula counts once for each that it now reads, even if it was edited, and a run reads all of its sheets. New formulas don't count.
+- In a renamed sheet, a text or number counts wherever it is, but only as many times as it's there, and however much was added. Two sheets are much alike if they share half of the larger one's cells, or most of the texts of the one that has more.
+- In choosing among several, a formula on another sheet counts once for each that it now reads, even if it was edited, and a run reads all of its sheets. New formulas don't count. On a tie it's the likest.
 - If two old sheets could each be the same new one, it goes to the one that more formulas followed there. But a sheet that it only holds most of doesn't take it from one that it's much like.
-- Blank rows and columns aren't paired or listed. One that's filled in counts as inserted, and one that's cleared as deleted.
-- On a sheet where some row was inserted, deleted or moved, a reference that goes from one blank row to another isn't a change. There, a range whose end is dragged from a row that holds something onto blank rows has changed, unless they may have been inserted or sorted there. Columns go likewise.
-- Rows are identical if they have the same labels and numbers, and the same formulas over their own row or over the same other cells. A running total from the same cell down to its own row counts, and it's enough to be identical in one copy. The same goes for columns.
-- If one of them has only changed places with its neighbor, it's paired as though the neighbor had moved.
-- Where rule 3 leaves a choice among rows or columns that look alike, a pairing that leaves fewer formulas changed is preferred, unless it only excuses a range that lost an end.
-- Rows or columns with repeated labels are taken to have stayed in order and had their numbers retyped, if that leaves fewer formulas changed or flagged, and is simpler than the moves or renames that their numbers suggest.
-- The searches for those two pairings are limited, and are skipped above about 100,000 cells a copy.
-- README.md's rule that labels outrank numbers adds up the rows inserted, deleted and moved, and counts a formula that's typed over as changed. Each set of rows that would have to change partners together is judged by itself. Sets that plainly meet the rule are put right at any size. The doubtful ones are tried one by one, and a large workbook gets as few as four tries at a time.
-- It also keeps a row from being called deleted where another is renamed to its label, or where a namesake is moved in for it and a third inserted.
-- For that rule, a text in an inserted or deleted column isn't a row's label, and moving a column renames no row. Columns go likewise.
-- For README.md's rule that a few matches are no evidence, a column's other texts show a move as its numbers do. Numbers don't show one that would call more texts changed, and those in deleted rows aren't counted if fewer rows are left.
-- For that rule, a change of layout has been followed if a formula broke to `#REF!` by it, or if it leaves more formulas unchanged than it calls changed. Only those that fare differently without it count.
-- For README.md's rules about a new heading or label, lines are in the same place if they're between the same two lines that aren't listed as moved. Blank lines don't count. Neither rule applies to a sheet that differs only in its numbers.
-- Of columns side by side, each is judged by itself, but all those that a range is flagged for stay inserted. A formula that broke because its rows were deleted shows nothing about a column, and nor does a range that was also cut short of other columns, or extended over them, where none has moved.
+
+Rows and columns (what's said of one goes for the other, unless a rule names both)
+- Blank rows aren't paired or listed. One that's filled in counts as inserted, and one that's cleared as deleted.
+- A moved row that has its old number is listed as "row 2 (Power) kept its place while others moved past it", and a block as having "kept their places while others moved past them".
+- Rows are identical if they have the same labels and numbers, and the same formulas over their own row or over the same other cells. A running total from the same cell down to its own row counts, and it's enough to be identical in one copy.
+- If one of them has only changed places with its neighbor, it's paired as though the neighbor had moved. If one has visibly moved, a formula that now reads the other is taken to have followed, since both may have. When two blocks visibly change places, an identical row inside one goes with its neighbors, but one at a block's very edge stays in its place.
+- Where rule 3 leaves a choice among rows that look alike, a pairing that leaves fewer formulas changed is preferred, unless it only excuses a range that lost an end.
+- Rows with repeated labels are taken to have stayed in order and had their numbers retyped, if that leaves fewer formulas changed or flagged, and is simpler than the moves or renames that their numbers suggest.
+- The searches for those two pairings are skipped above about 100,000 cells a copy.
+
+Labels outrank numbers
+- A row keeps its label if that needs no more rows inserted, deleted and moved in all, and calls no more formulas changed or typed over, however many numbers that makes retyped. So two labels that traded places while all else stayed are two changed inputs.
+- That also keeps a row from being called deleted where another is renamed to its label, or where a namesake is moved in for it and a third inserted.
+- Each set of rows that would have to change partners together is judged by itself. Sets that plainly meet the rule are put right at any size. The doubtful ones are tried one by one, and a large workbook gets as few as four tries at a time.
+- A text in an inserted or deleted column isn't a row's label here, and moving a column renames no row.
+
+A few matches are no evidence
+- Where a sheet uses just the same columns in both copies, each with the same label or none, they all keep their places unless a change of layout shows.
+- It shows if more than half of a column's numbers, or of its other texts, turn up row for row in another column, and fewer in its own. One round number in every row counts as a match in each, and with only a few rows that many can match by chance. Numbers don't show a move that would call more texts changed, and those in deleted rows aren't counted if fewer rows are left.
+- It also shows if a formula broke to `#REF!` by it, or if it leaves more formulas unchanged than it calls changed. Only those that fare differently without it count.
+
+A new label and new amounts (rows and columns differ here)
+- Lines are in the same place if they're between the same two lines that aren't listed as moved. Blank lines don't count. Nothing is renamed this way on a sheet that differs only in its numbers.
+- Where columns seem to have been deleted, and as many inserted in just their place, they're taken in order. Each new one is the old one, renamed, if more than half of the old one's amounts (numbers or formulas) have an amount in the same row of it.
+- It's still deleted and inserted if a formula in another column or sheet broke or shrank by that deletion, or if a range would be flagged for leaving it out, as for a Budget column next to the months. A formula that broke because its rows were deleted shows nothing, and nor does a range that was also cut short of other columns, or extended over them, where none has moved.
 - Once a column is renamed, rows that differ only in that column are paired again, if that calls fewer formulas changed, needs no more rows inserted, deleted or moved, and leaves every flagged row inserted, unless it holds just what an old one did.
-- Where several rows were deleted or inserted together, a new row is in an old one's place if it's as far from the top of its block, or from the bottom.
-- A formula reads the new row "in the same way" if its logic is the same, and that reference has the same columns. A run of sheets doesn't count, since deleting a row on one of them doesn't break it.
-- A row isn't renamed by that rule if a new row beyond it would then no longer be flagged at a range's edge.
+- A row in a deleted row's place is that row, renamed, if a formula in another row or sheet read the old one alone, by one cell or a range within it, and now reads the new one with the same logic and the same columns. A run of sheets doesn't count, since deleting a row on one of them doesn't break it.
+- Where several rows were deleted or inserted together, a new row is in an old one's place if it's as far from the top of its block, or from the bottom. It isn't renamed if a new row beyond it would then no longer be flagged at a range's edge.
+
+Pastes
 - Cells that were cut and pasted apart from their rows are recognized if they landed on blank cells and a formula followed them. Otherwise they're reported as removed, added or changed. A reference can follow any part of a block that's recognized, even a blank part.
-- For README.md's rule on pasted ranges, blank cells aren't counted, and the new range has to hold something. A cell that's cleared there is removed, and one that's filled in is added. A renamed row or column, and a paste that wasn't edited, come first.
-- Within one sheet, a cell is gone even if the rows and columns pair it with another, so long as its label has gone too. So a table may land on part of its old place, but a range that's rolled on by a month isn't a paste.
-- A moved row that has its old number is listed as "row 2 (Power) kept its place while others moved past it", and a block as having "kept their places while others moved past them". Columns go likewise.
-- Changes of layout alone aren't findings, and exit with 0.
+- In a pasted range, blank cells aren't counted, and the new range has to hold something. Its cells are compared like any others, so one that's cleared is removed, one that's filled in is added, and a change can be small. A renamed row or column, and a paste that wasn't edited, come first.
+- A table may land on part of its old place, but a range that's rolled on by a month has left no caption, and isn't a paste.
 
 Dragged tables
-- A table that's at its old address wasn't dragged. One that was only pushed along by insertions can be taken for dragged, if it's the smallest that would do.
-- The smallest has the fewest cells, and on a tie it's the one that went farther. One table is taken before two, and several are taken together if it needs them all.
+- A dragged table is followed whether or not a formula reads it. Layout has one line for it, such as "old A5:B10 pasted to B5:C10". Each of its cells is compared with the one that's as far away, and the rest of the sheet as though the table were in neither copy. The move is no finding, unless a range gained or lost cells by it.
+- Where any one of several tables would do, it's the one with the fewest cells, and on a tie the one that went farther. One table is taken before two, and several are taken together if it needs them all. A table that's at its old address wasn't dragged, but one that was only pushed along by insertions can be taken.
 - Whether a table landed on blank cells goes by where the other cells would be now, so it may land where rows were before they shifted. It may not land where another dragged table was.
 - Cells are counted as added and removed before any other paste is followed.
 - A table is only tried if it and other cells would take one row or column to two places, or if whole rows and columns have lost a cell of it. At most three choices of tables are tried on a sheet, and a table is looked for in about 64 places that have its texts.
@@ -86,11 +100,12 @@ Edits
 - A value that becomes a formula is changed logic. So is a reference that broke because its cell was deleted.
 - An open range such as `B2:B` is shown in that form. `B1:B` follows its first row, unlike `B:B`. One that no longer runs to the end hasn't followed, and nor has a shorter range that's made open.
 - A reference to a sheet that isn't listed is compared as it's written.
+- On a sheet where some row was inserted, deleted or moved, a reference that goes from one blank row to another isn't a change. There, a range whose end is taken from a row that holds something onto blank rows has changed, unless they may have been inserted or sorted there. If it ended on a blank row, a move anywhere on the sheet can make it a range to check and not changed logic. Columns go likewise.
 
 Small changes
-- Numbers are compared with all their digits, however many there are and whatever their exponents.
-- AMOUNT may be spelled in any way that a listing's number may, such as `+.5`, `1E-2` or `-0`, but with no spaces around it. With 0, nothing is small. If the option is given twice, only the last is read.
-- Under "What can reach", small changes are only mentioned in place of "none of the findings".
+- Numbers are compared exactly, with all their digits and whatever their exponents, so 0.3 to 0.2 isn't less than 0.1. Typed arithmetic such as `=80+5` is never small, and the option has no effect on the pairing.
+- AMOUNT is zero or more. It may be spelled in any way that a listing's number may, such as `+.5`, `1E-2` or `-0`, but with no spaces around it. With 0, nothing is small. If the option is given twice, only the last is read.
+- A total that only small changes reach is told "It may have changed: 1 small change can reach it."
 - The small changes that can reach a cell are one step, which comes after all the findings. If it's joined to those before it, their share is for "[1] and small changes together".
 
 Runs of sheets
@@ -98,7 +113,7 @@ Runs of sheets
 - A run is changed logic if it failed to follow on a sheet that it has kept, or if all its sheets are gone. So is a reference to one sheet that's made into a run.
 - It's a range to check if it takes in an old sheet, loses one that's still there, or was extended to a new one. A new sheet between its ends, or beside them, isn't flagged.
 - It's one too if it takes in an old cell that was pasted onto a new sheet, or loses one that was pasted from a sheet that's gone.
-- The reason why its totals aren't safe is "a run of sheets".
+- It's followed, flagged and traced on each of its sheets. The reason why its totals aren't safe is "a run of sheets".
 
 Ranges to check
 - Every range of several rows has its top and bottom edges checked, whatever its function, even across blank rows. So has a list of one cell, as in `SUM(B2)`, unless its formula is beside it in the same row.
@@ -106,7 +121,6 @@ Ranges to check
 - A range that's pasted onto an inserted sheet has its edges checked as on an old sheet that was empty. Every row there is new, so a heading that was pasted just above it is flagged too. No other range on an inserted sheet is checked.
 - A sum that was extended over a row inserted at its edge is listed here, and isn't changed logic.
 - Where a sheet uses just the same rows in both copies, each at its old number, a reference that changed only in which blank rows it reads is listed here, whether it was cut back, extended or pointed elsewhere. Its one warning about rows is "B1:B3 was B1:B6, though no row has moved", and it isn't counted as having followed moved cells. That covers extending `B1:B3` to `B1:B6`, and cutting `B:B` to `B1:B3`. An empty sheet of a run gets no such warning if another of its sheets has cells in the new copy. Columns go likewise.
-- `SUM(B2:D2)` is the total of one row, and `=B2+B3+B4` has no range, so neither is flagged for a row that's inserted beside it.
 - A column that's inserted at a range's edge is flagged only if it has amounts in the range's rows.
 - It isn't flagged if the same SUM takes the row in by another argument that's just a reference, or if both the formula and all the range's rows are new.
 - A range that gained or lost old cells as it followed a move is flagged. So is one that VLOOKUP, HLOOKUP, INDEX, NPV, IRR or MIRR reads by position, if the positions changed (for the first three, unless the formula has a MATCH).
@@ -115,30 +129,31 @@ Totals
 - An edit reaches a total through the new copy's formulas, so none gets through a formula that was typed over. A removed cell reaches it through a formula that used to read it.
 - A total of several cells is also reached by an amount of its own that was cleared, deleted or typed over with text.
 - If a total depends on INDIRECT, OFFSET, RAND, a what-if table such as `{=TABLE(,B1)}`, a defined name, an unlisted sheet, a range outside any function or the like, the report says that any edit may reach it. That includes a SUMIF, AVERAGEIF or LOOKUP whose third argument reads cells, and isn't just a range of the size that it searches.
+- A total isn't safe if, in either copy, it depends on a formula that may spill, or on a blank cell of that formula's sheet that's neither above it nor left of it. A formula may spill if it makes a list, as SEQUENCE does, or has a range outside every function that's known to give one value.
 - An array such as `{1,2}` is a list that may spill. So are a defined name, INDIRECT and OFFSET, which could be ranges. None of them spills from inside a function that's known to make one value of it, as in `SUM(SEQUENCE(3))`.
 - That goes by the argument, so a SUMIF with a range of criteria may spill. INDEX gives one value only if each position that it needs is a typed number above 0 or a MATCH, and XLOOKUP only if its two ranges are the same size.
 - A total depends on the blank cells in its own range too. The report says "D1 may spill, which can't be traced", or "old D1" if that only matters in the old copy. Any other reason why a total can't be traced comes first.
 - If no finding reaches a total, but a range whose order or size may matter to it has changed in either, the report says that the new layout may reach it.
 - A label with no amounts to its right stands for those below it. One with amounts to its right, whose next cell down is an amount too, stands for both, as two totals.
-- Each of those two is judged by itself for README.md's rule on totals that were cleared or typed over, and one that has lost only some amounts stands for the rest. A name is refused if any total that it fits has no new place.
+- If a label is in both copies, and all of its total's amounts were cleared or typed over with text, those findings reach it "at the total itself". If the label now has other amounts in the same direction, it stands for those. Otherwise it stands for the old cells in their new places, finds none in another direction instead, and gets no "Amount of" block.
+- A label's two totals are each judged by themselves, and one that has lost only some amounts stands for the rest. A name is refused if any total that it fits has no new place, as when its whole column was cleared.
 - An amount whose row or column was deleted counts as cleared, so a label whose month was replaced stands for the new one.
 - A label with no partner, as when it was cut and pasted, is still in both copies if an old one with its text has none either. It's the one whose amounts it has. If it has no amounts to its right or just below it, it's one that has lost them all.
 - A name such as H1 stands for that cell and for any such label. A name that fits nothing is refused.
 
 Amounts
-- `--explain` without a `--total` is refused with exit 2.
 - Each of a total's cells that isn't text gets a block, in reading order. An added total was 0.00, unless a formula may have spilled into its place. One that was text in the old copy, such as "tbc", can't be calculated.
 - Arithmetic is decimal, to 40 digits, so the order of a range's cells never matters. As in Excel, a number is cut to 15 digits before it's compared, rounded or printed, and one above about 1.8E308 is an error.
-- Only what's needed counts: an IF's unused branch may hold an error, another function, a circle or a spill. COUNT skips an error, but not a cell that can't be calculated for another reason.
+- An amount can't be calculated if it's an error in either copy, or may be touched by a spill. Only what's needed counts: an IF's unused branch may hold an error, another function, a circle or a spill. COUNT skips an error, but not a cell that can't be calculated for another reason.
 - Text that's a plain number, such as `'007`, is that number in arithmetic, and is skipped in a range. Other text in arithmetic can't be calculated, and nor can the order of two texts that have more than ASCII letters, digits and spaces.
 - A range where one value is needed can't be calculated. Nor can a run with an end that isn't listed, a formula that's nested deeper than Excel's 8,192 characters allow, or a total that comes to text, TRUE or FALSE.
 - The reason that's given is the new copy's, if it has one. Within a copy it's the first that's met, but an error gives way to anything that can't be calculated.
 
 Shares
-- The findings that can reach the cell are carried out on the old copy: added cells first, then the rest in the report's order. Those of one section in one row are one step. A removed cell also reaches it through a removed formula that does.
+- The findings that can reach the cell are carried out on the old copy: added cells first, then the rest in the report's order. Those of one section in one row are one step. A removed cell also reaches it through a removed formula that does, so a share can name one that "What can reach" doesn't list.
 - A formula with changed logic, or one that's typed over, reads its old cells until its step, and then has its new content.
 - Any other old formula reads both the added cells that it now covers and the removed ones that it did cover. Old cells that its range gained or lost count at its step under "Ranges to check". A reference to one cell that has both an added and a removed number reads their sum.
 - A share is the change in the total, rounded to two decimals with halves away from zero. Shares are listed largest first, ignoring sign, with ties in step order. Zeros are left out.
-- A step that leaves the total with no number is joined to those after it, until it has one again.
+- A step that leaves the total with no number is joined to those after it, until it has one again. They get one share, "together".
 - A removed cell's row is named as in the old copy, after the sheet's new name if it has one.
 - Each row, column or block that's flagged as left out gets a "not counted" line, in the order first flagged, with what the new amount would gain if every range that's flagged for it took it in. There's none if that's zero or no number. Two ranges of one SUM that are both flagged for it both take it in.

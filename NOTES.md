@@ -33,7 +33,7 @@ Totals
 17. A total's shares add up exactly to its new amount less its old one, as printed.
 
 Different histories can leave the same two listings, so these rules go by the simplest one:
-- A move that leaves no trace looks like an edit of the formula that followed it, and is called one. That's so of an exchange of identical rows, and if a range ends on a blank row and no row passed any but blank ones, or if none of the range's old rows is left in it.
+- A move that leaves no trace looks like an edit of the formula that followed it, and is called one. That's so of an exchange of identical rows. It's also so if a range ends on a blank row and no row passed any but blank ones, or if none of its old rows is left in it.
 - A row that's deleted, with another inserted in its place that has the same numbers (or, like it, none) or mostly the same formulas, is taken to have been renamed. So it isn't flagged as inserted.
 - So is a row or column that meets the rules below for a new label and new amounts. If such a column was moved before it was replaced, a range that ended on it may be called changed.
 
